@@ -1,0 +1,12 @@
+# Notes
+
+## Open questions about the spec
+- Are two sequences with the same letters "different sequences"? Here they are: each call of `add` is one sequence, as twins are two people. A caller who adds one sample twice makes it count twice.
+- Has a stretch "appeared" in a sequence that has it on the other strand, or in lowercase? Here it has, since a copy can bridge both.
+
+## Rules that must always hold
+1. A sequence comes back exactly as I stored it, including unknown letters and lowercase stretches.
+2. A region is exactly that part of the whole sequence.
+3. Growing the reference never changes how an earlier sequence decodes.
+4. A stretch is added to the reference only after all of it has appeared in the number of different sequences that I chose. Repeats inside one sequence count once.
+5. A bank that I save and load gives the same sequences, and a damaged one is refused.
