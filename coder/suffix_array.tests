@@ -1,0 +1,34 @@
+import random
+
+fn plainly_sorted(text: [u8]) -> List<u32> {
+  var suffixes = List.filled_by(text.size, at => u32(at))
+  suffixes.sort_with((a, b) => text[a..].less(text[b..]))
+  suffixes
+}
+
+expect build("banana", byte => byte) == [5, 3, 1, 0, 4, 2]
+expect build("", byte => byte) == []
+
+test "every short text of two letters" {
+  for size in 0..=10 {
+    for bits in 0..1 << size {
+      text = List.filled_by(size, at => u8((bits >> at) & 1))
+      expect build(text, byte => byte) == plainly_sorted(text)
+    }
+  }
+}
+
+test "any text sorts as it does by comparing suffixes" (bytes: List<u8>) {
+  expect build(bytes, byte => byte / 2) == plainly_sorted(bytes.map(byte => byte / 2))
+}
+
+test "a text full of repeats, which takes several levels of sorting" (seed: u32) {
+  var rng = random.new(seed), text: List<u8> = [0]
+  while text.size < 600 {
+    start = rng.below(text.size)
+    text.append(copy text[start..rng.between(start, text.size)])
+    text.push(u8(rng.below(4)))
+  }
+
+  expect build(text, byte => byte) == plainly_sorted(text)
+}
