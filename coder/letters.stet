@@ -1,0 +1,63 @@
+// What the coder knows about letters. A "base" is A, C, G or T in either case, and every other byte
+// is an unknown letter.
+
+// The bit that ASCII sets in a lowercase letter. The coder calls it the case of any byte, which
+// lets it compare letters many at a time, and loses nothing as long as the bit is stored.
+pub const case_bit: u8 = 0x20
+
+// The uppercase bases, in the order of their two-bit codes.
+pub const bases: [u8; 4] = ['A', 'C', 'T', 'G']
+
+pub inline fn upper(letter: u8) -> u8 { letter & ~case_bit }
+
+pub inline fn is_base(letter: u8) -> Bool { bases[code(letter)] == upper(letter) }
+
+// A base's two-bit code. It means nothing for an unknown letter.
+pub inline fn code(base: u8) -> Int { Int((base >> 1) & 3) }
+
+// The letter on the other strand, in the same case. An unknown letter stays as it is.
+pub inline fn complement(letter: u8) -> u8 {
+  flip = if letter & 2 == 0 { u8('A') ^ 'T' } else { u8('C') ^ 'G' }
+  if is_base(letter) { letter ^ flip } else { letter }
+}
+
+// Returns the letters as they read on the other strand.
+pub fn other_strand(letters: [u8]) -> List<u8> {
+  List.filled_by(letters.size, at => complement(letters[letters.size - 1 - at]))
+}
+
+// A letter's place in the order that suffixes are sorted by. Case is ignored, and the bases come
+// first, in the order of their codes.
+pub inline fn rank(letter: u8) -> u8 { ranks[letter] }
+
+const ranks: List<u8> = all_ranks()
+
+fn all_ranks() -> List<u8> {
+  var order = copy bases[..]
+  for letter in 0..256 { order.push_unique(upper(u8(letter))) }
+  List.filled_by(256, letter => u8(order.find(upper(u8(letter))) else panic("all were pushed")))
+}
+
+// Returns how many letters the two have in common at their starts, ignoring case.
+pub inline fn common_size(a: [u8], b: [u8]) -> Size {
+  size = min(a.size, b.size)
+  var at: Size = 0
+  while at + 8 <= size {
+    difference = (a.load_le64(at) ^ b.load_le64(at)) & 0xdfdf_dfdf_dfdf_dfdf
+    if difference != 0 { return at + difference.trailing_zeros() / 8 }
+    at += 8
+  }
+
+  while at < size and upper(a[at]) == upper(b[at]) { at += 1 }
+  at
+}
+
+// Returns how many letters the two have in common at their ends, ignoring case.
+pub fn common_size_at_end(a: [u8], b: [u8]) -> Size {
+  var size: Size = 0
+  while size < min(a.size, b.size) and upper(a[a.size - 1 - size]) == upper(b[b.size - 1 - size]) {
+    size += 1
+  }
+
+  size
+}

@@ -1,0 +1,43 @@
+// Helpers that the tests share.
+import random
+
+pub fn random_bases(edit rng: random.Rng, size: Size) -> List<u8> {
+  List.filled_by(size, _ => "ACGT".bytes[rng.below(4)])
+}
+
+// The same bases each time for a seed, and unrelated ones for another.
+pub fn bases(seed: Int, size: Size) -> List<u8> {
+  var rng = random.new(seed)
+  random_bases(edit rng, size)
+}
+
+// A plain version of reading the other strand.
+pub fn flipped(text: [u8]) -> List<u8> {
+  text.reversed().map(letter => {
+    if "ACGTacgt".bytes.find(letter) is some(at) { "TGCAtgca".bytes[at] } else { letter }
+  })
+}
+
+// Returns some part of the text, which may be empty.
+pub fn random_part(edit rng: random.Rng, text: [u8], max_size: Size) -> List<u8> {
+  start = rng.between(0, text.size)
+  copy text[start..rng.between(start, min(start + max_size, text.size))]
+}
+
+// Bases with all that makes an index work hard: repeats, runs, unknown letters and lowercase.
+pub fn awkward_text(edit rng: random.Rng, size: Size) -> List<u8> {
+  var text = List<u8>()
+  while text.size < size {
+    piece = match rng.below(6) {
+      0 => random_part(edit rng, text, 90)
+      1 => random_part(edit rng, text, 90).lower_ascii()
+      2 => List.filled(rng.below(40), "AGNn-".bytes[rng.below(5)])
+      else => random_bases(edit rng, rng.below(60))
+    }
+
+    text.append(piece)
+  }
+
+  text.truncate(size)
+  text
+}
