@@ -1,0 +1,204 @@
+// The format of a coded sequence.
+//
+// A decoder has a cursor in the reference, which starts at 0, and a Case. A sequence is a series of
+// phrases, and each says "copy so many letters from the cursor, and then make this change". No
+// phrase names where its copy starts, so a copy that resumes after a small change costs almost
+// nothing: with a substitution, it's two bytes for up to 2,047 letters.
+//
+// A phrase starts with a varint (LEB128), which is 8 times the copy's size plus the kind of change:
+//
+//   0 to 3  substitute  the base with that code, in place of the reference's next letter
+//   4       move        a zigzag varint follows, which is added to the cursor
+//   5       insert      a literal follows, and the cursor stays
+//   6       replace     a literal follows, and the cursor skips as many letters
+//   7       set case    a byte follows, which is the position of a Case in its table
+//
+// A literal starts with a varint, which is 4 times its size plus the position of its Form.
+import leb128
+import ./letters
+
+// How copies and substitutions get their case. Following the reference is free for a sequence
+// that's masked like it, and the other two are for wherever they differ.
+pub table Case | keep: u8 | set: u8 {
+  as_reference | 0xff     | 0
+  upper        | 0xdf     | 0
+  lower        | 0xff     | 0x20
+}
+
+pub inline fn Case.apply(self, letter: u8) -> u8 { (letter & @keep) | @set }
+
+// Bases are packed four to a byte, lowest bits first. A run is one byte that's repeated, such as N.
+pub type Form = upper_bases | lower_bases | run | raw
+
+pub data Literal { form: Form, size: Size, payload: [u8] }
+
+pub type Change = substitute(u8) | move(Int) | insert(Literal) | replace(Literal) | set_case(Case)
+
+pub data Phrase { copy_size: Size, change: Change }
+
+const move_kind = 4
+const insert_kind = 5
+const replace_kind = 6
+const set_case_kind = 7
+
+// Fewer bases or repeats than this, among other letters, don't pay for a literal of their own.
+const min_form_size = 8
+
+// How many letters the change adds to the sequence.
+pub inline fn Change.size(self) -> Size {
+  match self {
+    :substitute(_) => 1
+    :insert(literal) | :replace(literal) => literal.size
+    :move(_) | :set_case(_) => 0
+  }
+}
+
+// How far the change moves the cursor.
+pub inline fn Change.shift(self) -> Int {
+  match self {
+    :substitute(_) => 1
+    :move(distance) => distance
+    :replace(literal) => literal.size
+    :insert(_) | :set_case(_) => 0
+  }
+}
+
+// Reads the phrase at `offset` and moves past it, or returns none if the bytes aren't a phrase.
+pub inline fn read_phrase(bytes: [u8], edit offset: Int) -> Phrase? {
+  head = try leb128.read(bytes, edit offset)
+  copy_size = try Size.of(head >> 3)
+  kind = Int(head & 7)
+  if kind < move_kind {
+    return Phrase { copy_size, change: :substitute(letters.bases[kind]) }
+  }
+
+  change: Change = if kind == move_kind {
+    :move(leb128.from_zigzag(try leb128.read(bytes, edit offset)))
+  } else if kind == insert_kind {
+    :insert(try read_literal(bytes, edit offset))
+  } else if kind == replace_kind {
+    :replace(try read_literal(bytes, edit offset))
+  } else {
+    case = try Case.all.get(try bytes.get(offset))
+    offset += 1
+    :set_case(case)
+  }
+
+  Phrase { copy_size, change }
+}
+
+fn read_literal(bytes: [u8], edit offset: Int) -> Literal? {
+  head = try leb128.read(bytes, edit offset)
+  form = Form.all[Int(head & 3)]
+  size = try Size.of(head >> 2)
+  payload_size = match form {
+    :upper_bases | :lower_bases => size.ceil_div(4)
+    :run => 1
+    :raw => size
+  }
+
+  payload = try bytes.slice(offset, offset + payload_size)
+  offset += payload_size
+  Literal { form, size, payload }
+}
+
+// Appends the literal's letters from `start` up to `end`.
+pub fn Literal.spell(self, start: Size, end: Size, edit out: List<u8>) {
+  require start <= end <= @size
+
+  match @form {
+    :upper_bases | :lower_bases => {
+      case = if @form == :lower_bases { Case.lower } else { Case.upper }
+      for at in start..end {
+        out.push(case.apply(letters.bases[(@payload[at / 4] >> (at % 4 * 2)) & 3]))
+      }
+    }
+    :run => out.grow_by(end - start, @payload[0])
+    :raw => out.extend(@payload[start..end])
+  }
+}
+
+// A copy is held back until the change that ends its phrase is known.
+pub type Writer { bytes: List<u8> = [], copy_size: Size = 0 }
+
+pub fn Writer.new() -> Writer { Writer {} }
+
+pub fn Writer.copy_letters(edit self, size: Size) { @copy_size += size }
+
+pub fn Writer.substitute(edit self, base: u8) { @put_head(letters.code(base)) }
+
+pub fn Writer.move(edit self, distance: Int) {
+  @put_head(move_kind)
+  leb128.put_zigzag(edit @bytes, distance)
+}
+
+pub fn Writer.insert(edit self, text: [u8]) { @put_literals(insert_kind, text) }
+
+pub fn Writer.replace(edit self, text: [u8]) { @put_literals(replace_kind, text) }
+
+pub fn Writer.set_case(edit self, case: Case) {
+  @put_head(set_case_kind)
+  @bytes.push(u8(Int(case)))
+}
+
+pub fn Writer.finish(take self) -> List<u8> {
+  var writer = take self
+  if writer.copy_size > 0 { writer.move(0) }
+  writer.bytes.shrink_to_fit()
+  writer.bytes
+}
+
+inline fn Writer.put_head(edit self, kind: Int) {
+  leb128.put(edit @bytes, u64(@copy_size * 8 + kind))
+  @copy_size = 0
+}
+
+fn Writer.put_literals(edit self, kind: Int, text: [u8]) {
+  var at = 0
+  while at < text.size {
+    (form, size) = next_literal(text[at..])
+    piece = text[at..at + size]
+    @put_head(kind)
+    leb128.put(edit @bytes, u64(size * 4 + Int(form)))
+    match form {
+      :upper_bases | :lower_bases => for four in piece.chunks(4) { @bytes.push(packed(four)) }
+      :run => @bytes.push(piece[0])
+      :raw => @bytes.extend(piece)
+    }
+
+    at += size
+  }
+}
+
+inline fn packed(bases: [u8]) -> u8 {
+  var byte = 0
+  for at, base in bases { byte |= letters.code(base) << (2 * at) }
+  u8(byte)
+}
+
+// Chooses a form for the start of the text, and says how many letters it takes.
+fn next_literal(text: [u8]) -> (Form, Size) {
+  (form, size) = uniform_start(text)
+  if size >= min_form_size or size == text.size { return (form, size) }
+
+  var raw_size = size
+  while raw_size < text.size and uniform_start(text[raw_size..]).1 < min_form_size { raw_size += 1 }
+  (:raw, raw_size)
+}
+
+// Measures the bases of one case, or else the repeats of one letter, that the text starts with.
+fn uniform_start(text: [u8]) -> (Form, Size) {
+  first = text[0]
+  if not letters.is_base(first) {
+    return (:run, text.find_where(letter => letter != first) else text.size)
+  }
+
+  if first == letters.upper(first) {
+    (:upper_bases, text.skip(0, upper_bases))
+  } else {
+    (:lower_bases, text.skip(0, lower_bases))
+  }
+}
+
+const upper_bases = ascii_set("ACGT")
+const lower_bases = ascii_set("acgt")

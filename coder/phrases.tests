@@ -1,0 +1,53 @@
+fn inserted(text: [u8]) -> List<u8> {
+  var writer = Writer.new()
+  writer.insert(text)
+  writer.finish()
+}
+
+test "the format, worked by hand" {
+  var writer = Writer.new()
+  writer.copy_letters(5)
+  writer.substitute('G')
+  writer.copy_letters(2047)
+  writer.substitute('A')
+  writer.move(-2)
+  writer.set_case(:lower)
+  writer.replace("NNN")
+  writer.copy_letters(1)
+  expect writer.finish() == [5 * 8 + 3, 0xf8, 0x7f, 4, 3, 7, 2, 6, 3 * 4 + 2, 'N', 1 * 8 + 4, 0]
+}
+
+test "each stretch of letters gets the form that suits it" {
+  expect inserted("ACTGC") == [5, 5 * 4, 0b11_10_01_00, 0b01]
+  expect inserted("g") == [5, 1 * 4 + 1, 0b11]
+  expect inserted("aR-NNNNNNNN") == [5, 3 * 4 + 3, 'a', 'R', '-', 5, 8 * 4 + 2, 'N']
+  expect inserted("") == []
+}
+
+type Letter = u8 where it is 'A' | 'C' | 'g' | 't' | 'N' | 0 | 0xff
+
+test "literals spell what was written" (runs: List<(Letter, u8)>) {
+  text = runs.flat_map(((letter, size)) => List<u8>.filled(size % 12, letter))
+  bytes = inserted(text)
+  var offset = 0, spelled = List<u8>()
+  while offset < bytes.size {
+    phrase = read_phrase(bytes, edit offset) else panic("not a phrase")
+    :insert(literal) = phrase.change else panic("not an insertion")
+    literal.spell(0, literal.size / 2, edit spelled)
+    literal.spell(literal.size / 2, literal.size, edit spelled)
+  }
+
+  expect spelled == text
+}
+
+fn is_phrase(bytes: [u8]) -> Bool {
+  var offset = 0
+  read_phrase(bytes, edit offset) is not none
+}
+
+test "a phrase that's cut short or names no case is refused" {
+  whole = inserted("ACGTACGTACGT")
+  expect is_phrase(whole) and is_phrase([7, 2])
+  for size in 0..whole.size { expect not is_phrase(whole[..size]) }
+  expect not is_phrase([0x80]) and not is_phrase([4]) and not is_phrase([7, 3])
+}
