@@ -27,6 +27,11 @@ pub table Case | keep: u8 | set: u8 {
 
 pub inline fn Case.apply(self, letter: u8) -> u8 { (letter & @keep) | @set }
 
+// The letter that a substitution gives. It has the case that a copy of the replaced letter would.
+pub inline fn Case.of_substitute(self, base: u8, replaced: u8) -> u8 {
+  letters.upper(base) | (@apply(replaced) & letters.case_bit)
+}
+
 // Bases are packed four to a byte, lowest bits first. A run is one byte that's repeated, such as N.
 pub type Form = upper_bases | lower_bases | run | raw
 
