@@ -41,3 +41,29 @@ pub fn awkward_text(edit rng: random.Rng, size: Size) -> List<u8> {
   text.truncate(size)
   text
 }
+
+// Returns the text with some changes of every kind: small and large, of case, and of strand.
+pub fn mutated(edit rng: random.Rng, text: [u8], change_count: Size) -> List<u8> {
+  var changed = copy text
+  for _ in 0..change_count {
+    start = rng.between(0, changed.size)
+    longest = [1, 3, 20, 150][rng.below(4)]
+    end = rng.between(start, min(start + longest, changed.size))
+    part = copy changed[start..end]
+    replacement = match rng.below(9) {
+      0 => random_bases(edit rng, part.size)
+      1 => random_bases(edit rng, rng.between(0, longest))
+      2 => List.filled(part.size, u8('N'))
+      3 => part.lower_ascii()
+      4 => part.upper_ascii()
+      5 => flipped(part)
+      6 => part + random_part(edit rng, text, longest)
+      7 => rng.bytes(rng.below(4))
+      else => List<u8>()
+    }
+
+    changed.replace_range(start, end, replacement)
+  }
+
+  changed
+}
