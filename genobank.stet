@@ -1,3 +1,75 @@
 // Stores nearly identical DNA sequences as copies from one shared reference.
+//
+//     var bank = Bank.new(reference)
+//     id = bank.add(sequence)
+//     gene = bank.region(id, 12_000, 13_500)
+//
+// A sequence is any bytes, and comes back exactly. A, C, G and T compress best, in either case.
 
 pub module
+
+import ./coder/parser
+import ./coder/record { Record, Span }
+import ./coder/reference { Reference }
+
+pub type Bank { reference: Reference, records: List<Record> = [] }
+
+pub type LookupError = no_sequence(Int) | outside_sequence(Int, Int, Size)
+
+LookupError is Shown {
+  fn text(self) -> Text {
+    match self {
+      :no_sequence(id) => "the bank has no sequence {id}"
+      :outside_sequence(start, end, size) => "{start}..{end} isn't a region of {size} letters"
+    }
+  }
+}
+
+// Makes an empty bank. The reference isn't indexed until the first sequence is added.
+pub fn Bank.new(original: [u8]) -> Bank {
+  var reference = Reference.new()
+  reference.append(original)
+  Bank { reference }
+}
+
+// Stores a sequence and returns its id. Ids count up from 0.
+pub fn Bank.add(edit self, sequence: [u8]) -> Size {
+  tested claim @sequence(result) == sequence
+
+  @reference.update_index()
+  coded = parser.encode(sequence, @reference)
+  record = Record.of(coded, @reference.text.size) else panic("the parser wrote a bad phrase")
+  @records.push(record)
+  @records.size - 1
+}
+
+// How many sequences the bank has.
+pub fn Bank.count(self) -> Size { @records.size }
+
+// How many letters a sequence has.
+pub fn Bank.size_of(self, id: Int) -> Size fails LookupError { @record(id).size }
+
+// How many bytes a sequence is coded in.
+pub fn Bank.coded_size_of(self, id: Int) -> Size fails LookupError { @record(id).coded.size }
+
+pub fn Bank.sequence(self, id: Int) -> List<u8> fails LookupError { @region(id, 0, @size_of(id)) }
+
+// Returns a sequence's letters from `start` up to, but not including, `end`, counting from 0. The
+// time depends on the region's size, and hardly on the sequence's.
+pub fn Bank.region(self, id: Int, start: Int, end: Int) -> List<u8> fails LookupError {
+  var letters = List<u8>()
+  @append_region(id, start, end, edit letters)
+  letters
+}
+
+// The same as `region`, for a caller that reuses one buffer. A failure leaves `out` as it was.
+pub fn Bank.append_region(self, id: Int, start: Int, end: Int, edit out: List<u8>)
+    fails LookupError {
+  record = @record(id)
+  if not (0 <= start <= end <= record.size) { fail :outside_sequence(start, end, record.size) }
+  record.decode(@reference.text[..record.reference_size], Span { start, end }, edit out)
+}
+
+fn Bank.record(self, id: Int) -> read Record fails LookupError {
+  @records.get(id) else fail :no_sequence(id)
+}

@@ -15,7 +15,9 @@ const part_ratio = 4
 
 pub data Match { position: Size, size: Size }
 
-pub type Index { parts: List<Part> = [], max_part_size: Size = suffix_array.max_size }
+pub type Index { parts: List<Part> = [], max_part_size: PartSize = suffix_array.max_size }
+
+type PartSize = Int where 1 <= it <= suffix_array.max_size
 
 // `suffixes` are counted from `start`. Those whose first `key_size` bases have the key k are among
 // the slots from `bounds[k]` up to `bounds[k + 1]`, which saves most of a binary search's steps.
