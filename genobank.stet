@@ -9,10 +9,22 @@
 pub module
 
 import ./coder/parser
+import ./coder/pool { Pool }
 import ./coder/record { Record, Span }
 import ./coder/reference { Reference }
+import ./coder/sightings
 
-pub type Bank { reference: Reference, records: List<Record> = [] }
+pub type StretchSize = sightings.StretchSize
+
+pub type SequenceCount = sightings.SequenceCount
+
+// When the reference grows. A stretch of bases that it lacks is added once `min_sequences`
+// different sequences have had all of it, if it has at least `min_size` letters. The defaults are 3
+// and 64, and the least allowed are 1 and 32.
+pub type Growth = sightings.Growth
+
+// There's no pool if the reference is fixed.
+pub type Bank { reference: Reference, records: List<Record> = [], pool: Pool? }
 
 pub type LookupError = no_sequence(Int) | outside_sequence(Int, Int, Size)
 
@@ -25,14 +37,16 @@ LookupError is Shown {
   }
 }
 
-// Makes an empty bank. The reference isn't indexed until the first sequence is added.
-pub fn Bank.new(original: [u8]) -> Bank {
+// Makes an empty bank, whose reference never grows if `growth` is none. The reference isn't indexed
+// until the first sequence is added.
+pub fn Bank.new(original: [u8], growth: Growth? = Growth {}) -> Bank {
   var reference = Reference.new()
   reference.append(original)
-  Bank { reference }
+  Bank { reference, pool: growth.map(rule => Pool.new(rule)) }
 }
 
-// Stores a sequence and returns its id. Ids count up from 0.
+// Stores a sequence and returns its id. Ids count up from 0. Any stretch that has now recurred
+// often enough is then added to the reference, for later sequences to copy.
 pub fn Bank.add(edit self, sequence: [u8]) -> Size {
   tested claim @sequence(result) == sequence
 
@@ -40,7 +54,21 @@ pub fn Bank.add(edit self, sequence: [u8]) -> Size {
   coded = parser.encode(sequence, @reference)
   record = Record.of(coded, @reference.text.size) else panic("the parser wrote a bad phrase")
   @records.push(record)
+  if edit @pool is some(pool) {
+    for stretch in pool.observe(@records[@records.size - 1].uncopied(pool.growth.min_size)) {
+      @reference.append(stretch)
+    }
+  }
+
   @records.size - 1
+}
+
+// The reference that the bank began with.
+pub fn Bank.original(self) -> [u8] { @reference.piece(0) }
+
+// The stretches that have been added to the reference, oldest first.
+pub fn Bank.added_stretches(self) -> List<[u8]> {
+  List.filled_by(@reference.pieces.size - 1, number => @reference.piece(number + 1))
 }
 
 // How many sequences the bank has.

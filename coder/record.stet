@@ -68,6 +68,32 @@ pub fn Record.decode(self, reference: [u8], region: Span, edit out: List<u8>) {
   }
 }
 
+// Returns each unbroken part of the sequence that's spelled out and has at least `min_size`
+// letters. A run of one unknown letter counts as a break, so the result is at most four times the
+// coded size.
+pub fn Record.uncopied(self, min_size: Size) -> List<List<u8>> {
+  require min_size > 0
+
+  var parts = List<List<u8>>(), part = List<u8>(), place = Place {}
+  while place.offset < @coded.size {
+    Phrase { copy_size, change } = @next_phrase(edit place)
+    if copy_size > 0 { end_part(edit part, min_size, edit parts) }
+    match change {
+      :insert(literal) | :replace(literal) if literal.form != :run => {
+        literal.spell(0, literal.size, edit part)
+      }
+      else => end_part(edit part, min_size, edit parts)
+    }
+  }
+
+  end_part(edit part, min_size, edit parts)
+  parts
+}
+
+inline fn end_part(edit part: List<u8>, min_size: Size, edit parts: List<List<u8>>) {
+  if part.size >= min_size { parts.push(part.take()) } else { part.clear() }
+}
+
 inline fn Record.next_phrase(self, edit place: Place) -> Phrase {
   phrases.read_phrase(@coded, edit place.offset) else panic("Record.of has read every phrase")
 }

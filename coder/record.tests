@@ -49,6 +49,18 @@ test "regions that start at every distance from a checkpoint" {
   }
 }
 
+test "uncopied parts span changes of case, and end at a copy or a run" {
+  var writer = Writer.new()
+  writer.insert("ACGTACGTacgtacgtRA")
+  writer.copy_letters(1)
+  writer.replace("GG")
+  writer.substitute('A')
+  writer.insert("CCCCCCCCNNNNNNNNTTT")
+  record = Record.of(writer.finish(), reference.size) else panic("refused")
+  expect record.uncopied(3).map(part => part.utf8_lossy())
+    == ["ACGTACGTacgtacgtRA", "CCCCCCCC", "TTT"]
+}
+
 fn is_accepted(copy_size: Size, change: fn(edit Writer)) -> Bool {
   var writer = Writer.new()
   writer.copy_letters(copy_size)

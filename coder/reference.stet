@@ -26,4 +26,8 @@ pub fn Reference.append(edit self, piece: [u8]) {
   @text.extend(letters.other_strand(piece))
 }
 
+pub fn Reference.piece(self, number: Size) -> [u8] {
+  @text[@pieces[number].start..@pieces[number].end]
+}
+
 pub fn Reference.update_index(edit self) { @index.catch_up(@text) }
