@@ -8,23 +8,26 @@
 
 pub module
 
+import system
+import ./coder/archive
 import ./coder/parser
 import ./coder/pool { Pool }
 import ./coder/record { Record, Span }
 import ./coder/reference { Reference }
 import ./coder/sightings
 
-pub type StretchSize = sightings.StretchSize
-
-pub type SequenceCount = sightings.SequenceCount
-
 // When the reference grows. A stretch of bases that it lacks is added once `min_sequences`
 // different sequences have had all of it, if it has at least `min_size` letters. The defaults are 3
 // and 64, and the least allowed are 1 and 32.
 pub type Growth = sightings.Growth
+pub type SequenceCount = sightings.SequenceCount
+pub type StretchSize = sightings.StretchSize
 
 // There's no pool if the reference is fixed.
 pub type Bank { reference: Reference, records: List<Record> = [], pool: Pool? }
+
+// `from_bytes` fails with `not_a_bank`, `damaged` or `reference_too_large(limit)`.
+pub type LoadError = archive.LoadError
 
 pub type LookupError = no_sequence(Int) | outside_sequence(Int, Int, Size)
 
@@ -53,14 +56,19 @@ pub fn Bank.add(edit self, sequence: [u8]) -> Size {
   @reference.update_index()
   coded = parser.encode(sequence, @reference)
   record = Record.of(coded, @reference.text.size) else panic("the parser wrote a bad phrase")
-  @records.push(record)
   if edit @pool is some(pool) {
-    for stretch in pool.observe(@records[@records.size - 1].uncopied(pool.growth.min_size)) {
-      @reference.append(stretch)
-    }
+    // A bank that was loaded has an empty pool, which first has to see the earlier sequences again.
+    // What recurred among those is in the reference already.
+    for earlier in @records[pool.sequence_count..] { _ = observe(edit pool, earlier) }
+    for stretch in observe(edit pool, record) { @reference.append(stretch) }
   }
 
+  @records.push(record)
   @records.size - 1
+}
+
+fn observe(edit pool: Pool, record: Record) -> List<List<u8>> {
+  pool.observe(record.uncopied(pool.growth.min_size))
 }
 
 // The reference that the bank began with.
@@ -100,4 +108,15 @@ pub fn Bank.append_region(self, id: Int, start: Int, end: Int, edit out: List<u8
 
 fn Bank.record(self, id: Int) -> read Record fails LookupError {
   @records.get(id) else fail :no_sequence(id)
+}
+
+// Saves the whole bank, with its reference.
+pub fn Bank.to_bytes(self) -> List<u8> { archive.save(@pool?.growth, @reference, @records) }
+
+// Loads a bank, which remembers the stretches that have yet to recur. A few bytes can stand for a
+// huge reference, so pass a limit on its letters if they come from someone that you don't trust.
+pub fn Bank.from_bytes(saved: [u8], max_reference_size: Size = system.default_decode_limit) -> Bank
+    fails LoadError {
+  archive.Contents { growth, reference, records } = archive.load(saved, max_reference_size)
+  Bank { reference, records, pool: growth.map(rule => Pool.new(rule)) }
 }

@@ -1,3 +1,4 @@
+import codec
 import random
 import ./coder/samples
 
@@ -64,6 +65,62 @@ test "a bank can start with no reference, and learn one" {
   expect bank.added_stretches() == [genome[..]] and bank.coded_size_of(bank.add(genome)) == 3
 }
 
+test "a loaded bank remembers who has had a stretch, and what it has added" {
+  var bank = Bank.new(genome)
+  for count in 1..=7 {
+    bank = Bank.from_bytes(bank.to_bytes())
+    _ = bank.add(carrier)
+    expect bank.added_stretches().size == if count < 3 { 0 } else { 1 }
+  }
+}
+
+test "a fixed reference stays fixed once it's loaded" {
+  var bank = Bank.from_bytes(Bank.new(genome, growth: none).to_bytes())
+  for _ in 0..5 { _ = bank.add(carrier) }
+  expect bank.added_stretches() == []
+}
+
+fn small_bank() -> Bank {
+  var bank = Bank.new(concat([genome[..60], "NNNNNNNNacgtacgt"]), Growth { min_sequences: 1 })
+  _ = bank.add(concat([genome[..20], "T", genome[21..40].lower_ascii(), "R", novel[..64]]))
+  _ = bank.add(samples.flipped(novel[..64]))
+  bank
+}
+
+test "a saved bank that's cut short, extended or has any bit flipped is refused" {
+  saved = small_bank().to_bytes()
+  expect Bank.from_bytes(saved).sequence(1) == samples.flipped(novel[..64])
+  expect Bank.from_bytes(">chr1\nACGT\n") fails :not_a_bank
+  expect Bank.from_bytes(saved + [0]) fails :damaged
+  for size in 8..saved.size { expect Bank.from_bytes(saved[..size]) fails :damaged }
+  for bit in 0..8 * saved.size {
+    var damaged = copy saved
+    damaged[bit / 8] ^= u8(1) << (bit % 8)
+    if bit < 64 {
+      expect Bank.from_bytes(damaged) fails :not_a_bank
+    } else {
+      expect Bank.from_bytes(damaged) fails :damaged
+    }
+  }
+}
+
+// These bytes are `small_bank` as the first version saved it. Later versions have to read them.
+test "a bank that was saved earlier still loads" {
+  hex = "47454e4f42414e4b83df300541709e62581905f0017f43aebe0475918a3558d0f5c62ab305224e0521b4"
+    + "b45305800230cffcad7c113f74197178fb2113f4e482aa0e45e6011840a2027d3ea96a581ba20107029d"
+    + "01075205800230cffcad7c113f74197178fb2113f4e418984604b0038404001918016df00ceb"
+  bank = Bank.from_bytes(codec.from_hex(hex) else panic("not hex"))
+  expect bank.count() == 2 and bank.added_stretches() == [novel[..64]]
+  for id in 0..2 { expect bank.sequence(id) == small_bank().sequence(id) }
+}
+
+test "a caller can limit the reference that's loaded" {
+  saved = Bank.new(genome).to_bytes()
+  expect saved.size < genome.size / 4 + 100
+  expect Bank.from_bytes(saved, max_reference_size: 2000).original() == genome
+  expect Bank.from_bytes(saved, max_reference_size: 1999) fails :reference_too_large(1999)
+}
+
 fn plain_carrier_count(sequences: [List<u8>], stretch: [u8]) -> Int {
   sequences.map(sequence => sequence.upper_ascii()).count(sequence => {
     sequence.contains(stretch) or sequence.contains(samples.flipped(stretch))
@@ -80,6 +137,7 @@ test "a growing bank agrees with a plain list of sequences" (seed: u32, min_sequ
     // Most sequences descend from an earlier one, so that their changes recur.
     parent = if rng.chance(0.9) { rng.choice(model) else original } else { original }
     model.push(samples.mutated(edit rng, parent, rng.below(30)))
+    if rng.chance(0.3) { bank = Bank.from_bytes(bank.to_bytes()) }
     known = bank.added_stretches().size
     expect bank.add(model[model.size - 1]) == model.size - 1
     for stretch in bank.added_stretches()[known..] {

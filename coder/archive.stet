@@ -1,0 +1,90 @@
+// Saves a bank as bytes: a signature, an Archive in Stet's binary format, and a CRC-32 of both.
+//
+// The index, the checkpoints and the pool aren't saved. They're worked out again from the rest, so
+// they can't disagree with it.
+import bytes { Bytes }
+import crc
+import ./phrases { Writer }
+import ./record { Record, Span }
+import ./reference { Reference }
+import ./sightings { Growth }
+
+const signature = "GENOBANK"
+
+// Each piece of the reference is coded as a sequence that copies nothing, at two bits a base.
+data Archive { growth: Growth?, pieces: List<List<u8>>, sequences: List<Sequence> }
+Archive is Bytes
+
+data Sequence { reference_size: Size, coded: List<u8> }
+
+pub data Contents { growth: Growth?, reference: Reference, records: List<Record> }
+
+pub type LoadError = not_a_bank | damaged | reference_too_large(Size)
+
+LoadError is Shown {
+  fn text(self) -> Text {
+    match self {
+      :not_a_bank => "the bytes aren't a saved bank"
+      :damaged => "the saved bank is damaged"
+      :reference_too_large(limit) =>
+        "the reference has more letters than max_reference_size, {limit}"
+    }
+  }
+}
+
+pub fn save(growth: Growth?, reference: Reference, records: [Record]) -> List<u8> {
+  sealed(Archive {
+    growth,
+    pieces: List.filled_by(reference.pieces.size, number => packed(reference.piece(number))),
+    sequences: records.map(each => Sequence {
+      reference_size: each.reference_size,
+      coded: each.coded,
+    }),
+  })
+}
+
+fn packed(piece: [u8]) -> List<u8> {
+  var writer = Writer.new()
+  writer.insert(piece)
+  writer.finish()
+}
+
+fn sealed(archive: Archive) -> List<u8> {
+  var saved = copy signature.bytes
+  bytes.encode_to(archive, edit saved)
+  saved.put_le32(crc.crc32(0, saved))
+  saved
+}
+
+pub fn load(saved: [u8], max_reference_size: Size) -> Contents fails LoadError {
+  if not saved.starts_with(signature) { fail :not_a_bank }
+  end = saved.size - 4
+  body = saved.slice(signature.size, end) else fail :damaged
+  if saved.load_le32(end) != crc.crc32(0, saved[..end]) { fail :damaged }
+  Archive { growth, pieces, sequences } = bytes.try_decode<Archive>(body) else fail :damaged
+
+  reference = unpacked(pieces, max_reference_size)
+  var records = List<Record>()
+  for sequence in take sequences {
+    if sequence.reference_size > reference.text.size { fail :damaged }
+    records.push(Record.of(sequence.coded, sequence.reference_size) else fail :damaged)
+  }
+
+  Contents { growth, reference, records }
+}
+
+fn unpacked(pieces: [List<u8>], max_size: Size) -> Reference fails LoadError {
+  if pieces.is_empty() { fail :damaged }
+  var reference = Reference.new(), room = max_size
+  for coded in pieces {
+    // A few bytes can stand for a huge run of N, so the size is tested before it's allocated.
+    record = Record.of(coded, 0) else fail :damaged
+    if record.size > room { fail :reference_too_large(max_size) }
+    room -= record.size
+    var piece = List<u8>()
+    record.decode([], Span { start: 0, end: record.size }, edit piece)
+    reference.append(piece)
+  }
+
+  reference
+}

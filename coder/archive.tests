@@ -1,0 +1,38 @@
+// These archives have the right checksum, so only the checks of their contents can refuse them.
+fn loaded(pieces: List<List<u8>>, sequences: List<Sequence>) -> Contents {
+  load(sealed(Archive { growth: none, pieces, sequences }), 1000)
+}
+
+test "a sequence can't reach past the reference" {
+  // This copies 8 letters, which is both strands.
+  coded: List<u8> = [8 * 8 + 4, 0]
+  pieces = [packed("ACGG")].list()
+  expect loaded(pieces, [Sequence { reference_size: 8, coded }]).records[0].size == 8
+  expect loaded(pieces, [Sequence { reference_size: 9, coded }]) fails :damaged
+  expect loaded(pieces, [Sequence { reference_size: 7, coded }]) fails :damaged
+}
+
+test "the reference has to be there, and can't copy" {
+  expect loaded([], []) fails :damaged
+  expect loaded([[1 * 8 + 4, 0]], []) fails :damaged
+}
+
+test "the limit is on all the reference's pieces together" {
+  half = packed("N".repeat(500))
+  expect loaded([half, half], []).reference.pieces.size == 2
+  expect loaded([half, half, packed("A")], []) fails :reference_too_large(1000)
+}
+
+test "whatever is loaded can be decoded" (pieces: List<List<u8>>, sequences: List<Sequence>) {
+  contents = loaded([packed("ACGTNacgt")].list() + pieces, sequences) catch _ { return }
+  for record in contents.records {
+    var out = List<u8>()
+    size = min(record.size, 100)
+    record.decode(
+      contents.reference.text[..record.reference_size],
+      Span { start: 0, end: size },
+      edit out,
+    )
+    expect out.size == size
+  }
+}
