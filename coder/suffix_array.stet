@@ -44,6 +44,7 @@ pub fn build(text: [u8], rank: fn(u8) -> u8) -> List<u32> {
 
 // `symbols` are doubled but not yet marked, and `suffixes` is all zeros. A zero can stand for an
 // empty slot, since the suffix at 0 has none before it to place.
+// allow(may-not-terminate): each level sorts at most half as many symbols, so there are at most 32.
 fn sort<T: Symbol>(edit symbols: [T], symbol_count: Size, edit suffixes: [u32]) {
   if symbols.size < 2 { return }
   mark_rising(edit symbols)

@@ -1,0 +1,60 @@
+// Times inputs that are nothing like a biobank's, and checks that they come back. At two million
+// letters, any of them would take hours if the time grew with the square of the size.
+import genobank { Bank }
+import random { Rng }
+
+const size = 2_000_000
+
+data Mismatch { id: Int }
+
+fn main() {
+  var rng = random.new(1)
+  genome = bases(edit rng, size)
+  satellite = bases(edit rng, 171).repeat(size / 171)
+  poly_a = List.filled(size, u8('A'))
+  gap = List.filled(size, u8('N'))
+  flickering = genome.map(base => if rng.chance(0.5) { base.lower_ascii() } else { base })
+
+  run("unrelated", genome, bases(edit rng, size))
+  run("one base in 20 changed", genome, changed(edit rng, genome, 20))
+  run("one base in 4 changed", genome, changed(edit rng, genome, 4))
+  run("random case", genome, flickering)
+  run("random bytes", genome, rng.bytes(size))
+  run("all unknown", genome, gap)
+  run("unknown reference", gap, poly_a)
+  run("one base, changed", poly_a, changed(edit rng, poly_a, 10))
+  run("new run of one base", genome, changed(edit rng, poly_a, 60))
+  run("tandem repeat", satellite, changed(edit rng, satellite, 50))
+  run("new tandem repeat", genome, changed(edit rng, satellite, 50))
+  run("many short new stretches", genome, interleaved(edit rng, genome))
+}
+
+fn bases(edit rng: Rng, count: Size) -> List<u8> {
+  rng.bytes(count).map(byte => "ACGT".bytes[byte & 3])
+}
+
+fn changed(edit rng: Rng, text: [u8], one_in: Int) -> List<u8> {
+  text.map(base => if rng.below(one_in) > 0 { base } else if base == 'C' { u8('G') } else { 'C' })
+}
+
+fn interleaved(edit rng: Rng, genome: [u8]) -> List<u8> {
+  var sequence = List<u8>()
+  for chunk in genome[..size / 2].chunks(100) { sequence.append(chunk + bases(edit rng, 100)) }
+  sequence
+}
+
+// Adds four variations of the sequence, which is enough for the reference to grow and be used.
+fn run(name: Str, reference: [u8], sequence: [u8]) {
+  var rng = random.new(2), bank = Bank.new(reference)
+  variations = List.filled_by(4, _ => changed(edit rng, sequence, 5000))
+  start = Clock.monotonic()
+  for variation in variations { _ = bank.add(variation) }
+  time = Clock.monotonic() - start
+  loaded = Bank.from_bytes(bank.to_bytes())
+  for id, variation in variations {
+    if loaded.sequence(id) != variation { fail Mismatch { id } }
+  }
+
+  sizes = List.filled_by(4, id => loaded.coded_size_of(id))
+  Console.print("{name.pad_end(26)}{"{time.ms()}".pad_start(6)} ms  coded in {sizes} bytes")
+}

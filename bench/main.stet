@@ -1,0 +1,99 @@
+// Times each call on a made-up biobank, and checks every letter that comes back.
+//
+//     bench LETTERS SEQUENCES
+import genobank { Bank }
+import random
+import ../synthetic { Population }
+
+const region_count = 1_000_000
+const region_size = 100
+
+data Mismatch { id: Int }
+
+fn main() -> u8 {
+  numbers = Env.args().map(arg => arg.to_int() else 0)
+  [size, count] = numbers else return usage()
+  if size < 100_000 or count < 2 { return usage() }
+
+  population = Population.new(size)
+  bank = build(population, count)
+  var time = 0s
+  saved = timed(edit time, () => bank.to_bytes())
+  Console.print("save      {saved.size.with_commas()} bytes in {time.ms()} ms")
+
+  time = 0s
+  loaded = timed(edit time, () => Bank.from_bytes(saved))
+  Console.print("load      {time.ms()} ms")
+  check_all(loaded, population)
+  time_regions(loaded)
+  0
+}
+
+fn usage() -> u8 {
+  Log.line("usage: bench LETTERS SEQUENCES, with at least 100000 letters and 2 sequences")
+  2
+}
+
+// Adds the time that some work takes to a total.
+fn timed<T, E>(edit total: Duration, work: fn() -> T fails E) -> T fails E {
+  start = Clock.monotonic()
+  answer = work()
+  total += Clock.monotonic() - start
+  answer
+}
+
+fn speed(letter_count: Int, time: Duration) -> Text {
+  billions = F64(letter_count) / time.float_seconds() / 1e9
+  "{letter_count.with_commas()} letters in {time.ms()} ms, {billions.to_fixed(2)} billion a second"
+}
+
+fn build(population: Population, count: Int) -> Bank {
+  var bank = Bank.new(population.reference), time = 0s, letter_count = 0
+  first = population.sequence(0)
+  _ = timed(edit time, () => bank.add(first))
+  Console.print("index     {time.ms()} ms, with the first sequence")
+
+  time = 0s
+  for member in 1..count {
+    sequence = population.sequence(member)
+    _ = timed(edit time, () => bank.add(sequence))
+    letter_count += sequence.size
+  }
+
+  Console.print("add       {speed(letter_count, time)}")
+  stretches = bank.added_stretches()
+  Console.print("growth    {stretches.size} stretches, {stretches.sum(each => each.size)} letters")
+  bank
+}
+
+fn check_all(bank: Bank, population: Population) {
+  var rng = random.new(1), out = List<u8>(), time = 0s, letter_count = 0
+  for id in 0..bank.count() {
+    expected = population.sequence(id)
+    out.clear()
+    timed(edit time, () => bank.append_region(id, 0, bank.size_of(id), edit out))
+    letter_count += out.size
+    if out != expected { fail Mismatch { id } }
+    for _ in 0..100 {
+      start = rng.below(expected.size)
+      end = min(start + rng.below(5000), expected.size)
+      if bank.region(id, start, end) != expected[start..end] { fail Mismatch { id } }
+    }
+  }
+
+  Console.print("extract   {speed(letter_count, time)}, all exact")
+}
+
+fn time_regions(bank: Bank) {
+  var rng = random.new(2), out = List<u8>(), time = 0s
+  timed(edit time, () => {
+    for _ in 0..region_count {
+      id = rng.below(bank.count())
+      start = rng.below(bank.size_of(id) - region_size)
+      out.clear()
+      bank.append_region(id, start, start + region_size, edit out)
+    }
+  })
+
+  Console.print("region    {time.micros() * 1000 / region_count} ns for {region_size} letters")
+}

@@ -1,0 +1,13 @@
+#!/bin/sh
+# Stores 2,000 sequences of five million letters, saves and loads them, and checks every letter.
+set -e
+folder=$(mktemp -d)
+trap 'rm -r "$folder"' EXIT
+stet build bench/main.stet -o "$folder/bench"
+"$folder/bench" 5000000 2000 > "$folder/report"
+cat "$folder/report"
+grep -q 'all exact' "$folder/report"
+
+# Ten billion letters have to fit in 27 MB, and the reference has to have grown.
+test "$(awk '$1 == "save" { gsub(",", ""); print $2 }' "$folder/report")" -lt 27000000
+test "$(awk '$1 == "growth" { print $2 }' "$folder/report")" -gt 0
