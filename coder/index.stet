@@ -1,8 +1,10 @@
 // Finds the longest match for some letters in a text that grows at its end.
 //
-// A suffix array can't be extended, so the index has one for each part of the text. New text starts
-// a part, which swallows the parts before it until they're much larger than it is. So a search has
-// few parts to try, and a letter is sorted again only a few times however often the text grows.
+// A suffix array can't be extended, so the index has one for each part of the text. New text
+// swallows the parts before it until they're much larger than it is, and is then sorted. So a
+// search has few parts to try, and a letter is sorted again only a few times however often the text
+// grows.
+import parallel
 import ./letters
 import ./suffix_array
 
@@ -10,8 +12,13 @@ import ./suffix_array
 // about one chance in 2,000 of being in the longest human chromosome by accident.
 pub const seed_size = 20
 
-// Each part is at least this many times the size of the next.
+// A part is left alone if it's at least this many times the size of the text after it.
 const part_ratio = 4
+
+// Sorting mostly waits for memory, so a long text is cut into parts that are sorted side by side.
+// Each part slows every search. These don't depend on the machine, so neither does what's found.
+const max_parallel_parts = 4
+const min_parallel_size = 4_000_000
 
 pub data Match { position: Size, size: Size }
 
@@ -29,19 +36,17 @@ pub fn Index.new() -> Index { Index {} }
 
 // Indexes whatever has been appended to the text since the last call.
 pub fn Index.catch_up(edit self, text: [u8]) {
-  loop {
-    var start = if @parts.last() is some(last) { last.start + last.suffixes.size } else { 0 }
-    if start == text.size { return }
-    end = min(text.size, start + @max_part_size)
-    while @parts.last() is some(last) {
-      is_much_larger = last.suffixes.size >= part_ratio * (end - start)
-      if is_much_larger or end - last.start > @max_part_size { break }
-      start = last.start
-      @parts.pop()
-    }
-
-    @parts.push(Part.of(text[start..end], start))
+  var start = if @parts.last() is some(last) { last.start + last.suffixes.size } else { 0 }
+  if start == text.size { return }
+  while @parts.last() is some(last) and last.suffixes.size < part_ratio * (text.size - start) {
+    start = last.start
+    @parts.pop()
   }
+
+  size = text.size - start
+  count = max(size.ceil_div(@max_part_size), min(size / min_parallel_size, max_parallel_parts))
+  cuts = List.filled_by(count + 1, number => start + size * number / count)
+  @parts.append(parallel.filled_by(count, at => Part.of(text[cuts[at]..cuts[at + 1]], cuts[at])))
 }
 
 // Returns the longest match for the start of `query`, ignoring case. It's none if the query doesn't
@@ -98,6 +103,8 @@ fn Part.search(self, text: [u8], query: [u8], seed: Int) -> Match {
   var low = Int(@bounds[key]), high = Int(@bounds[key + 1])
   var best = Match { position: 0, size: 0 }
   while low < high {
+    decreases high - low
+
     middle = (low + high) / 2
     suffix = own_text[@suffixes[middle]..]
     size = letters.common_size(suffix, query)

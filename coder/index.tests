@@ -42,6 +42,6 @@ test "a text that's too long for one suffix array gets several" {
   text = samples.bases(0, 1000)
   var index = Index { max_part_size: 300 }
   index.catch_up(text)
-  expect index.parts.map(part => part.suffixes.size) == [300, 300, 300, 100]
+  expect index.parts.map(part => part.suffixes.size) == [250, 250, 250, 250]
   expect index.longest_match(text, text[610..650]) == Match { position: 610, size: 40 }
 }

@@ -15,7 +15,8 @@ const resume_size = 12
 const max_small_change = 16
 
 // Among letters that aren't in the reference, only one position in this many is searched for. A
-// match is then extended backward, so none of 27 bases or more is missed.
+// match is then extended backward, so the search misses none that has 27 bases in one part of the
+// index.
 const search_stride = 8
 
 // How to get past a difference: spell out some of the sequence's letters, and move the cursor.
