@@ -25,6 +25,7 @@ pub type StretchSize = sightings.StretchSize
 
 // There's no pool if the reference is fixed.
 pub type Bank { reference: Reference, records: List<Record> = [], pool: Pool? }
+  claim every record in @records { record.reference_size <= @reference.text.size }
 
 // `from_bytes` fails with `not_a_bank`, `damaged` or `reference_too_large(limit)`.
 pub type LoadError = archive.LoadError
@@ -51,7 +52,9 @@ pub fn Bank.new(original: [u8], growth: Growth? = Growth {}) -> Bank {
 // Stores a sequence and returns its id. Ids count up from 0. Any stretch that has now recurred
 // often enough is then added to the reference, for later sequences to copy.
 pub fn Bank.add(edit self, sequence: [u8]) -> Size {
+  claim result == old @count() and @count() == result + 1
   tested claim @sequence(result) == sequence
+  claim @extends(old self)
 
   @reference.update_index()
   coded = parser.encode(sequence, @reference)
@@ -65,6 +68,13 @@ pub fn Bank.add(edit self, sequence: [u8]) -> Size {
 
   @records.push(record)
   @records.size - 1
+}
+
+// Whether this bank has all that an earlier one had, in the same places.
+pub spec fn Bank.extends(self, earlier: Bank) -> Bool {
+  @reference.text.starts_with(earlier.reference.text)
+    and @records.size >= earlier.records.size
+    and every id, record in earlier.records { identical(@records[id], record) }
 }
 
 fn observe(edit pool: Pool, record: Record) -> List<List<u8>> {
@@ -93,6 +103,8 @@ pub fn Bank.sequence(self, id: Int) -> List<u8> fails LookupError { @region(id, 
 // Returns a sequence's letters from `start` up to, but not including, `end`, counting from 0. The
 // time depends on the region's size, and hardly on the sequence's.
 pub fn Bank.region(self, id: Int, start: Int, end: Int) -> List<u8> fails LookupError {
+  claim succeeds == (0 <= id < @count() and 0 <= start <= end <= @size_of(id))
+
   var letters = List<u8>()
   @append_region(id, start, end, edit letters)
   letters

@@ -57,6 +57,10 @@ fn sealed(archive: Archive) -> List<u8> {
 }
 
 pub fn load(saved: [u8], max_reference_size: Size) -> Contents fails LoadError {
+  claim if succeeds {
+    every record in result.records { record.reference_size <= result.reference.text.size }
+  }
+
   if not saved.starts_with(signature) { fail :not_a_bank }
   end = saved.size - 4
   body = saved.slice(signature.size, end) else fail :damaged

@@ -23,6 +23,8 @@ pub type Record {
 
 // Returns none unless the bytes are whole phrases whose cursor stays inside the reference.
 pub fn Record.of(take coded: List<u8>, reference_size: Size) -> Record? {
+  claim if result is some(record) { record.reference_size == reference_size }
+
   var place = Place {}, checkpoints = [Place {}].list(), count = 0
   while place.offset < coded.size {
     Phrase { copy_size, change } = try phrases.read_phrase(coded, edit place.offset)

@@ -20,6 +20,8 @@ pub type Reference {
 pub fn Reference.new() -> Reference { Reference {} }
 
 pub fn Reference.append(edit self, piece: [u8]) {
+  claim @text.size >= old @text.size and @text[..old @text.size] == old @text
+
   @pieces.push(Span { start: @text.size, end: @text.size + piece.size })
   @text.reserve(2 * piece.size)
   @text.extend(piece)
@@ -30,4 +32,8 @@ pub fn Reference.piece(self, number: Size) -> [u8] {
   @text[@pieces[number].start..@pieces[number].end]
 }
 
-pub fn Reference.update_index(edit self) { @index.catch_up(@text) }
+pub fn Reference.update_index(edit self) {
+  claim @text == old @text
+
+  @index.catch_up(@text)
+}

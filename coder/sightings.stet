@@ -13,17 +13,49 @@ pub type StretchSize = Size where it >= 32
 // One sequence had the stretch's letters from `start` up to `end`.
 pub data Sighting { sequence: Size, start: Size, end: Size }
 
+// Whether one sighting of the sequence covers all from `start` up to `end`.
+spec fn has_had(sightings: [Sighting], sequence: Int, start: Int, end: Int) -> Bool {
+  any each in sightings {
+    each.sequence == sequence and each.start <= start and end <= each.end
+  }
+}
+
+spec fn are_carriers(sequences: [Size], sightings: [Sighting], span: Span) -> Bool {
+  sequences.all_distinct(sequence => sequence)
+    and every sequence in sequences { has_had(sightings, sequence, span.start, span.end) }
+}
+
+// Whether at least `count` different sequences have each had the whole span.
+spec fn has_recurred(sightings: [Sighting], span: Span, count: Int) -> Bool {
+  any sequences: List<Size> {
+    sequences.size >= count and are_carriers(sequences, sightings, span)
+  }
+}
+
 // Returns the spans that have recurred, in order and with no overlaps.
 pub fn recurring(sightings: [Sighting], growth: Growth) -> List<Span> {
+  claim every span in result { has_recurred(sightings, span, growth.min_sequences) }
+  claim every span in result { span.end - span.start >= growth.min_size }
+
   var spans = List<Span>(), start: Size = 0
 
   // For each sequence that has enough letters from `start` on, where those letters end.
   var ends = Map<Size, Size>()
   for sighting in sightings.sorted_by(each => each.start) {
+    invariant every span in spans { has_recurred(sightings, span, growth.min_sequences) }
+    invariant every sequence, end in ends { has_had(sightings, sequence, start, end) }
+
     start = max(start, sighting.start)
+    prove has_had(sightings, sighting.sequence, start, sighting.end)
     ends[sighting.sequence] = max(sighting.end, ends.get(sighting.sequence) else 0)
     ends.retain((_, end) => end - start >= growth.min_size)
     if ends.size >= growth.min_sequences and ends.values().min() is some(end) {
+      prove every sequence, each in ends {
+        end <= each and has_had(sightings, sequence, start, end)
+      }
+
+      prove are_carriers(ends.keys(), sightings, Span { start, end })
+      prove has_recurred(sightings, Span { start, end }, growth.min_sequences)
       spans.push(Span { start, end })
       start = end
     }
