@@ -14,6 +14,7 @@ pub fn region_outlasts_growth(
 
   before = bank.region(id, start, end) catch _ { return true }
   for sequence in later {
+    // A region is decoded from its record and the text that there was then, and `add` keeps both.
     invariant bank.extends(old bank)
 
     _ = bank.add(sequence)

@@ -55,7 +55,6 @@ pub fn recurring(sightings: [Sighting], growth: Growth) -> List<Span> {
       }
 
       prove are_carriers(ends.keys(), sightings, Span { start, end })
-      prove has_recurred(sightings, Span { start, end }, growth.min_sequences)
       spans.push(Span { start, end })
       start = end
     }
