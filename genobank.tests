@@ -1,4 +1,5 @@
 import codec
+import crc
 import random
 import ./coder/samples
 
@@ -102,6 +103,24 @@ test "a saved bank that's cut short, extended or has any bit flipped is refused"
       expect Bank.from_bytes(damaged) fails :damaged
     }
   }
+}
+
+test "a forged bank with the right checksum is refused, or else works" {
+  saved = small_bank().to_bytes()
+  end = saved.size - 4
+  var loaded_count = 0
+  for bit in 64..8 * end {
+    var forged = copy saved[..end]
+    forged[bit / 8] ^= u8(1) << (bit % 8)
+    forged.put_le32(crc.crc32(0, forged))
+    var bank = Bank.from_bytes(forged, max_reference_size: 1000) catch _ { continue }
+    loaded_count += 1
+    for id in 0..bank.count() { expect bank.sequence(id).size == bank.size_of(id) }
+    id = bank.add(novel[..80])
+    expect bank.sequence(id) == novel[..80]
+  }
+
+  expect loaded_count > 100
 }
 
 // These bytes are `small_bank` as the first version saved it. Later versions have to read them.
