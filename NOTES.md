@@ -10,3 +10,13 @@
 3. Growing the reference never changes how an earlier sequence decodes.
 4. A stretch is added to the reference only after all of it has appeared in the number of different sequences that I chose. Repeats inside one sequence count once.
 5. A bank that I save and load gives the same sequences, and a damaged one is refused.
+
+## Other rules
+- Only A, C, G and T are added to the reference, in uppercase. An unknown letter ends a stretch.
+- A stretch is "missing" only where it couldn't be copied. One that differs from the reference by scattered small changes is coded as those changes, and is never added.
+- If carriers differ inside a stretch, the parts that enough of them share are added as separate stretches.
+- The sequence that completes the count still spells the stretch out. Only later ones copy it, and earlier ones are never coded again.
+- `min_size` can't be under 32, since the parser might not find a much shorter stretch.
+- On the other strand, an ambiguous letter such as R isn't complemented. It's stored exactly, as a small change.
+- A sequence can't be changed or removed, and has no name but its id.
+- A saved bank keeps its growth settings, and later versions have to load it.
