@@ -34,9 +34,16 @@ type KeySize = Int where 1 <= it <= 15
 
 pub fn Index.new() -> Index { Index {} }
 
+// How much of the text has been indexed.
+pub fn Index.text_size(self) -> Int {
+  if @parts.last() is some(last) { last.start + last.suffixes.size } else { 0 }
+}
+
 // Indexes whatever has been appended to the text since the last call.
 pub fn Index.catch_up(edit self, text: [u8]) {
-  var start = if @parts.last() is some(last) { last.start + last.suffixes.size } else { 0 }
+  require text.size >= @text_size()
+
+  var start = @text_size()
   if start == text.size { return }
   while @parts.last() is some(last) and last.suffixes.size < part_ratio * (text.size - start) {
     start = last.start
@@ -52,6 +59,8 @@ pub fn Index.catch_up(edit self, text: [u8]) {
 // Returns the longest match for the start of `query`, ignoring case. It's none if the query doesn't
 // start with `seed_size` bases that are in the text.
 pub fn Index.longest_match(self, text: [u8], query: [u8]) -> Match? {
+  require text.size >= @text_size()
+
   seed = try seed_key(query)
   var best = Match { position: 0, size: 0 }
   for part in @parts {
@@ -77,7 +86,7 @@ inline fn seed_key(query: [u8]) -> Int? {
 fn Part.of(text: [u8], start: Size) -> Part {
   // This leaves two to eight suffixes for each key.
   key_size = (text.size.bit_width() / 2 - 1).clamp(1, 15)
-  suffixes = suffix_array.build(text, letter => letters.rank(letter))
+  suffixes = suffix_array.build(text.map(letter => letters.rank(letter)))
   Part { start, suffixes, key_size, bounds: key_bounds(text, key_size) }
 }
 

@@ -31,13 +31,13 @@ u32 is Symbol {
   fn mark(edit self, is_rising: Bool) { self |= u32(Int(is_rising)) }
 }
 
-// Returns where each suffix starts, from the least suffix to the greatest. `rank` gives each byte's
-// place in the alphabet.
-pub fn build(text: [u8], rank: fn(u8) -> u8) -> List<u32> {
-  require text.size <= max_size
+// Returns where each suffix starts, from the least suffix to the greatest.
+pub fn build(take text: List<u8>) -> List<u32> {
+  require text.size <= max_size, text.all(symbol => symbol < alphabet_size)
 
-  var symbols = text.map(byte => 2 * rank(byte))
-  var suffixes = List.filled(text.size, u32(0))
+  var symbols = take text
+  for edit symbol in symbols { symbol *= 2 }
+  var suffixes = List.filled(symbols.size, u32(0))
   sort(edit symbols, alphabet_size, edit suffixes)
   suffixes
 }

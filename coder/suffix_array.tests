@@ -6,20 +6,21 @@ fn plainly_sorted(text: [u8]) -> List<u32> {
   suffixes
 }
 
-expect build("banana", byte => byte) == [5, 3, 1, 0, 4, 2]
-expect build("", byte => byte) == []
+expect build(copy "banana".bytes) == [5, 3, 1, 0, 4, 2]
+expect build([]) == []
 
 test "every short text of two letters" {
   for size in 0..=10 {
     for bits in 0..1 << size {
       text = List.filled_by(size, at => u8((bits >> at) & 1))
-      expect build(text, byte => byte) == plainly_sorted(text)
+      expect build(text) == plainly_sorted(text)
     }
   }
 }
 
 test "any text sorts as it does by comparing suffixes" (bytes: List<u8>) {
-  expect build(bytes, byte => byte / 2) == plainly_sorted(bytes.map(byte => byte / 2))
+  text = bytes.map(byte => byte / 2)
+  expect build(text) == plainly_sorted(text)
 }
 
 test "a text full of repeats, which takes several levels of sorting" (seed: u32) {
@@ -30,5 +31,5 @@ test "a text full of repeats, which takes several levels of sorting" (seed: u32)
     text.push(u8(rng.below(4)))
   }
 
-  expect build(text, byte => byte) == plainly_sorted(text)
+  expect build(text) == plainly_sorted(text)
 }
