@@ -170,3 +170,12 @@ test "a growing bank agrees with a plain list of sequences" (seed: u32, min_sequ
     }
   }
 }
+
+test "a failure's message says what was wrong" {
+  expect "{LookupError.no_sequence(7)}" == "the bank has no sequence 7"
+  expect "{LookupError.outside_sequence(2, 9, 4)}" == "2..9 isn't a region of 4 letters"
+  expect "{LoadError.not_a_bank}" == "the bytes aren't a saved bank"
+  expect "{LoadError.damaged}" == "the saved bank is damaged"
+  expect "{LoadError.reference_too_large(5)}"
+    == "the reference has more letters than max_reference_size, 5"
+}

@@ -1,3 +1,4 @@
+import leb128
 import ./phrases { Writer }
 
 const reference = "ACGTacgtNNACGT"
@@ -87,4 +88,11 @@ test "any bytes are either refused, or decode to as many letters as they say" (c
     size = min(record.size, 1000)
     expect record.region(record.size - size, record.size).size == size
   }
+}
+
+test "runs that add up to more than any size are refused" {
+  var run: List<u8> = [5]
+  leb128.put(edit run, (1 << 55) * 4 + 2)
+  run.push('N')
+  expect Record.of(run, 0)?.size == 1 << 55 and Record.of(run.repeat(3), 0) is none
 }
