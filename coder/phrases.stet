@@ -15,6 +15,7 @@
 //
 // A literal starts with a varint, which is 4 times its size plus the position of its Form.
 import leb128
+import ./codes
 import ./letters
 
 // How copies and substitutions get their case. Following the reference is free for a sequence
@@ -107,19 +108,15 @@ fn read_literal(bytes: [u8], edit offset: Int) -> Literal? {
   Literal { form, size, payload }
 }
 
-// Appends the literal's letters from `start` up to `end`.
-pub fn Literal.spell(self, start: Size, end: Size, edit out: List<u8>) {
-  require start <= end <= @size
+// Fills `out` with the literal's letters from `start` on.
+pub fn Literal.spell(self, start: Size, edit out: [u8]) {
+  require start + out.size <= @size
 
   match @form {
-    :upper_bases | :lower_bases => {
-      case = if @form == :lower_bases { Case.lower } else { Case.upper }
-      for at in start..end {
-        out.push(case.apply(letters.bases[(@payload[at / 4] >> (at % 4 * 2)) & 3]))
-      }
-    }
-    :run => out.grow_by(end - start, @payload[0])
-    :raw => out.extend(@payload[start..end])
+    :upper_bases => codes.unpack(@payload, start, 0, edit out)
+    :lower_bases => codes.unpack(@payload, start, letters.case_bit, edit out)
+    :run => out.fill(@payload[0])
+    :raw => out.copy_from(@payload[start..start + out.size])
   }
 }
 
@@ -166,19 +163,17 @@ fn Writer.put_literals(edit self, kind: Int, text: [u8]) {
     @put_head(kind)
     leb128.put(edit @bytes, u64(size * 4 + Int(form)))
     match form {
-      :upper_bases | :lower_bases => for four in piece.chunks(4) { @bytes.push(packed(four)) }
+      :upper_bases | :lower_bases => {
+        start = @bytes.size
+        @bytes.grow_by(size.ceil_div(4), 0)
+        codes.pack(piece, edit @bytes[start..])
+      }
       :run => @bytes.push(piece[0])
       :raw => @bytes.extend(piece)
     }
 
     at += size
   }
-}
-
-inline fn packed(bases: [u8]) -> u8 {
-  var byte = 0
-  for at, base in bases { byte |= letters.code(base) << (2 * at) }
-  u8(byte)
 }
 
 // Chooses a form for the start of the text, and says how many letters it takes.

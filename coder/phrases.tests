@@ -33,8 +33,11 @@ test "literals spell what was written" (runs: List<(Letter, u8)>) {
   while offset < bytes.size {
     phrase = read_phrase(bytes, edit offset) else panic("not a phrase")
     :insert(literal) = phrase.change else panic("not an insertion")
-    literal.spell(0, literal.size / 2, edit spelled)
-    literal.spell(literal.size / 2, literal.size, edit spelled)
+    var out = List.filled(literal.size, u8(0))
+    half = literal.size / 2
+    literal.spell(0, edit out[..half])
+    literal.spell(half, edit out[half..])
+    spelled.append(out)
   }
 
   expect spelled == text

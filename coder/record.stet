@@ -1,5 +1,5 @@
 // A coded sequence, with the checkpoints that let any region be decoded by itself.
-import ./phrases { Case, Change, Phrase }
+import ./phrases { Case, Change, Literal, Phrase }
 
 // A region costs a binary search, and then half this many phrases on average before it starts. A
 // checkpoint takes as much memory as 15 substitutions do.
@@ -61,7 +61,7 @@ pub fn Record.decode(self, reference: [u8], region: Span, edit out: List<u8>) {
     if place.wanted(change.size(), region) is some(part) {
       match change {
         :substitute(base) => out.push(place.case.of_substitute(base, reference[place.cursor]))
-        :insert(literal) | :replace(literal) => literal.spell(part.start, part.end, edit out)
+        :insert(literal) | :replace(literal) => append_literal(literal, part, edit out)
         :move(_) | :set_case(_) => {}
       }
     }
@@ -82,7 +82,7 @@ pub fn Record.uncopied(self, min_size: Size) -> List<List<u8>> {
     if copy_size > 0 { end_part(edit part, min_size, edit parts) }
     match change {
       :insert(literal) | :replace(literal) if literal.form != :run => {
-        literal.spell(0, literal.size, edit part)
+        append_literal(literal, Span { start: 0, end: literal.size }, edit part)
       }
       else => end_part(edit part, min_size, edit parts)
     }
@@ -116,6 +116,12 @@ inline fn Place.pass_change(edit self, change: Change) {
   @position += change.size()
   @cursor += change.shift()
   if change is :set_case(case) { @case = case }
+}
+
+fn append_literal(literal: Literal, part: Span, edit out: List<u8>) {
+  start = out.size
+  out.grow_by(part.end - part.start, 0)
+  literal.spell(part.start, edit out[start..])
 }
 
 inline fn append_copy(source: [u8], case: Case, edit out: List<u8>) {
