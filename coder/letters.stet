@@ -10,7 +10,7 @@ pub const bases: [u8; 4] = ['A', 'C', 'T', 'G']
 
 pub inline fn upper(letter: u8) -> u8 { letter & ~case_bit }
 
-pub inline fn is_base(letter: u8) -> Bool { bases[code(letter)] == upper(letter) }
+pub inline fn is_base(letter: u8) -> Bool { bases[(letter >> 1) & 3] == upper(letter) }
 
 // A base's two-bit code. It means nothing for an unknown letter.
 pub inline fn code(base: u8) -> Int { Int((base >> 1) & 3) }
@@ -23,7 +23,15 @@ pub inline fn complement(letter: u8) -> u8 {
 
 // Returns the letters as they read on the other strand.
 pub fn other_strand(letters: [u8]) -> List<u8> {
-  List.filled_by(letters.size, at => complement(letters[letters.size - 1 - at]))
+  var flipped = List.filled(letters.size, u8(0))
+  write_other_strand(letters, edit flipped)
+  flipped
+}
+
+pub simd fn write_other_strand(letters: [u8], edit out: [u8]) {
+  require out.size == letters.size
+
+  for at in 0..out.size { out[at] = complement(letters[letters.size - 1 - at]) }
 }
 
 // A letter's place in the order that suffixes are sorted by. Case is ignored, and the bases come
