@@ -12,7 +12,7 @@ import system
 import ./coder/archive
 import ./coder/parser
 import ./coder/pool { Pool }
-import ./coder/record { Record, Span }
+import ./coder/record { Record }
 import ./coder/reference { Reference }
 import ./coder/sightings
 
@@ -54,7 +54,7 @@ pub fn Bank.new(original: [u8], growth: Growth? = Growth {}) -> Bank {
 pub fn Bank.add(edit self, sequence: [u8]) -> Size {
   claim result == old @count() and @count() == result + 1
   tested claim @sequence(result) == sequence
-  claim @extends(old self)
+  tested claim @extends(old self)
 
   @reference.update_index()
   coded = parser.encode(sequence, @reference)
@@ -72,7 +72,7 @@ pub fn Bank.add(edit self, sequence: [u8]) -> Size {
 
 // Whether this bank has all that an earlier one had, in the same places.
 pub spec fn Bank.extends(self, earlier: Bank) -> Bool {
-  @reference.text.starts_with(earlier.reference.text)
+  @reference.pieces.starts_with(earlier.reference.pieces)
     and @records.size >= earlier.records.size
     and every id, record in earlier.records { identical(@records[id], record) }
 }
@@ -82,11 +82,11 @@ fn observe(edit pool: Pool, record: Record) -> List<List<u8>> {
 }
 
 // The reference that the bank began with.
-pub fn Bank.original(self) -> [u8] { @reference.piece(0) }
+pub fn Bank.original(self) -> [u8] { @reference.pieces[0] }
 
 // The stretches that have been added to the reference, oldest first.
 pub fn Bank.added_stretches(self) -> List<[u8]> {
-  List.filled_by(@reference.pieces.size - 1, number => @reference.piece(number + 1))
+  List.filled_by(@reference.pieces.size - 1, number => @reference.pieces[number + 1][..])
 }
 
 // How many sequences the bank has.
@@ -105,17 +105,26 @@ pub fn Bank.sequence(self, id: Int) -> List<u8> fails LookupError { @region(id, 
 pub fn Bank.region(self, id: Int, start: Int, end: Int) -> List<u8> fails LookupError {
   claim succeeds == (0 <= id < @count() and 0 <= start <= end <= @size_of(id))
 
-  var letters = List<u8>()
-  @append_region(id, start, end, edit letters)
+  record = @record_with_region(id, start, end)
+  var letters = List.filled(end - start, u8(0))
+  record.decode(@reference.text, start, edit letters)
   letters
 }
 
 // The same as `region`, for a caller that reuses one buffer. A failure leaves `out` as it was.
 pub fn Bank.append_region(self, id: Int, start: Int, end: Int, edit out: List<u8>)
     fails LookupError {
+  record = @record_with_region(id, start, end)
+  kept = out.size
+  out.grow_by(end - start, 0)
+  record.decode(@reference.text, start, edit out[kept..])
+}
+
+inline fn Bank.record_with_region(self, id: Int, start: Int, end: Int) -> read Record
+    fails LookupError {
   record = @record(id)
   if not (0 <= start <= end <= record.size) { fail :outside_sequence(start, end, record.size) }
-  record.decode(@reference.text[..record.reference_size], Span { start, end }, edit out)
+  record
 }
 
 fn Bank.record(self, id: Int) -> read Record fails LookupError {

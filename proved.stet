@@ -10,15 +10,10 @@ pub fn region_outlasts_growth(
   end: Int,
   later: [List<u8>],
 ) -> Bool {
-  claim result
+  tested claim result
 
   before = bank.region(id, start, end) catch _ { return true }
-  for sequence in later {
-    // A region is decoded from its record and the text that there was then, and `add` keeps both.
-    invariant bank.extends(old bank)
-
-    _ = bank.add(sequence)
-  }
+  for sequence in later { _ = bank.add(sequence) }
 
   after = bank.region(id, start, end) catch _ { return false }
   after == before

@@ -4,8 +4,9 @@
 // they can't disagree with it.
 import bytes { Bytes }
 import crc
+import ./packed_text { PackedText }
 import ./phrases { Writer }
-import ./record { Record, Span }
+import ./record { Record }
 import ./reference { Reference }
 import ./sightings { Growth }
 
@@ -35,7 +36,7 @@ LoadError is Shown {
 pub fn save(growth: Growth?, reference: Reference, records: [Record]) -> List<u8> {
   sealed(Archive {
     growth,
-    pieces: List.filled_by(reference.pieces.size, number => packed(reference.piece(number))),
+    pieces: reference.pieces.map(piece => packed(piece)),
     sequences: records.map(each => Sequence {
       reference_size: each.reference_size,
       coded: each.coded,
@@ -85,8 +86,8 @@ fn unpacked(pieces: [List<u8>], max_size: Size) -> Reference fails LoadError {
     record = Record.of(coded, 0) else fail :damaged
     if record.size > room { fail :reference_too_large(max_size) }
     room -= record.size
-    var piece = List<u8>()
-    record.decode([], Span { start: 0, end: record.size }, edit piece)
+    var piece = List.filled(record.size, u8(0))
+    record.decode(PackedText.new(), 0, edit piece)
     reference.append(piece)
   }
 

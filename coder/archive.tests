@@ -26,13 +26,7 @@ test "the limit is on all the reference's pieces together" {
 test "whatever is loaded can be decoded" (pieces: List<List<u8>>, sequences: List<Sequence>) {
   contents = loaded([packed("ACGTNacgt")].list() + pieces, sequences) catch _ { return }
   for record in contents.records {
-    var out = List<u8>()
-    size = min(record.size, 100)
-    record.decode(
-      contents.reference.text[..record.reference_size],
-      Span { start: 0, end: size },
-      edit out,
-    )
-    expect out.size == size
+    var out = List.filled(min(record.size, 100), u8(0))
+    record.decode(contents.reference.text, 0, edit out)
   }
 }

@@ -25,6 +25,7 @@ pub type PackedText {
   odd_bytes: List<u8> = [],
   odd_before: List<Size> = [],
 }
+  claim @codes.size == @size.ceil_div(block_size) * (block_size / 4)
 
 pub fn PackedText.new() -> PackedText { PackedText {} }
 

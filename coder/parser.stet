@@ -24,7 +24,7 @@ data Detour { spelled: Size, distance: Int }
 
 // Returns the coded sequence. Only the part of the reference that's been indexed is searched.
 pub fn encode(sequence: [u8], reference: Reference) -> List<u8> {
-  text = reference.text[..]
+  text = reference.bytes[..]
   var writer = Writer.new(), at = 0, cursor = 0, case = Case.as_reference
   loop {
     size = exact_size(sequence[at..], text[cursor..], case)
@@ -104,7 +104,7 @@ inline fn small_change(rest: [u8], ahead: [u8]) -> Detour? {
 // Finds the next letters that are anywhere in the reference. If there are none, all the rest is
 // spelled out.
 fn search(rest: [u8], cursor: Size, reference: Reference) -> Detour {
-  text = reference.text[..]
+  text = reference.bytes[..]
   for skipped in 0..rest.size by search_stride {
     // After a gap of unknown letters, the copy usually goes on as if they had matched.
     position = if resumes(rest, skipped, text[cursor..], skipped) {

@@ -1,5 +1,5 @@
 import random
-import ./record { Record, Span }
+import ./record { Record }
 import ./samples
 
 // Codes the sequence, and checks that it comes back.
@@ -8,8 +8,8 @@ fn coded(sequence: [u8], original: [u8]) -> List<u8> {
   reference.append(original)
   reference.update_index()
   record = Record.of(encode(sequence, reference), reference.text.size) else panic("refused")
-  var decoded = List<u8>()
-  record.decode(reference.text, Span { start: 0, end: record.size }, edit decoded)
+  var decoded = List.filled(record.size, u8(0))
+  record.decode(reference.text, 0, edit decoded)
   expect decoded == sequence
   copy record.coded
 }

@@ -14,6 +14,7 @@
 //   7       set case    a byte follows, which is the position of a Case in its table
 //
 // A literal starts with a varint, which is 4 times its size plus the position of its Form.
+import hint
 import leb128
 import ./codes
 import ./letters
@@ -71,7 +72,7 @@ pub inline fn Change.shift(self) -> Int {
 
 // Reads the phrase at `offset` and moves past it, or returns none if the bytes aren't a phrase.
 pub inline fn read_phrase(bytes: [u8], edit offset: Int) -> Phrase? {
-  head = try leb128.read(bytes, edit offset)
+  head = try read_varint(bytes, edit offset)
   copy_size = try Size.of(head >> 3)
   kind = Int(head & 7)
   if kind < move_kind {
@@ -79,7 +80,7 @@ pub inline fn read_phrase(bytes: [u8], edit offset: Int) -> Phrase? {
   }
 
   change: Change = if kind == move_kind {
-    :move(leb128.from_zigzag(try leb128.read(bytes, edit offset)))
+    :move(leb128.from_zigzag(try read_varint(bytes, edit offset)))
   } else if kind == insert_kind {
     :insert(try read_literal(bytes, edit offset))
   } else if kind == replace_kind {
@@ -93,8 +94,38 @@ pub inline fn read_phrase(bytes: [u8], edit offset: Int) -> Phrase? {
   Phrase { copy_size, change }
 }
 
-fn read_literal(bytes: [u8], edit offset: Int) -> Literal? {
-  head = try leb128.read(bytes, edit offset)
+// Whether the phrase that starts with this byte ends in a substitution, as most do.
+pub inline fn is_substitution(first_byte: u8) -> Bool { first_byte & 7 < move_kind }
+
+// Reads a phrase that `is_substitution`, and returns the size of its copy and its base.
+pub inline fn read_substitution(bytes: [u8], edit offset: Int) -> (Size, u8)? {
+  head = try read_varint(bytes, edit offset)
+  (try Size.of(head >> 3), codes.first_base(head))
+}
+
+// A varint's size is hard to predict, so one of up to three bytes is read without a branch on it.
+inline fn read_varint(bytes: [u8], edit offset: Int) -> u64? {
+  tested claim same as plain_read_varint
+
+  word = bytes.le32(offset) else 0xffff_ffff
+  ends = ~word & 0x80_8080
+  if ends == 0 {
+    hint.cold_path()
+    var at = offset
+    number = leb128.read(bytes, edit at)
+    offset = at
+    return number
+  }
+
+  offset += ends.trailing_zeros() / 8 + 1
+  own = word & (ends ^ (ends - 1))
+  u64((own & 0x7f) | ((own >> 1) & 0x3f80) | ((own >> 2) & 0x1f_c000))
+}
+
+fn plain_read_varint(bytes: [u8], edit offset: Int) -> u64? { leb128.read(bytes, edit offset) }
+
+inline fn read_literal(bytes: [u8], edit offset: Int) -> Literal? {
+  head = try read_varint(bytes, edit offset)
   form = Form.all[Int(head & 3)]
   size = try Size.of(head >> 2)
   payload_size = match form {

@@ -1,9 +1,19 @@
 // A coded sequence, with the checkpoints that let any region be decoded by itself.
-import ./phrases { Case, Change, Literal, Phrase }
+import cpu/simd512
+import ./letters
+import ./packed_text { PackedText }
+import ./phrases { Case, Change, Phrase }
 
 // A region costs a binary search, and then half this many phrases on average before it starts. A
 // checkpoint takes as much memory as 15 substitutions do.
 const phrases_per_checkpoint = 64
+
+// A region of at least this size is decoded in several parts, side by side.
+const min_parallel_size = 1 << 20
+const parallel_parts = 8
+
+// How many substitutions are held back while their letters are copied.
+const max_substitutions = 16
 
 // The positions from `start` up to, but not including, `end`.
 pub data Span { start: Size, end: Size }
@@ -41,34 +51,73 @@ pub fn Record.of(take coded: List<u8>, reference_size: Size) -> Record? {
   Record { coded, size: place.position, reference_size, checkpoints }
 }
 
-// Appends a region of the sequence to `out`.
-pub fn Record.decode(self, reference: [u8], region: Span, edit out: List<u8>) {
-  require reference.size == @reference_size, region.start <= region.end <= @size
+// Fills `out` with the sequence's letters from `start` on.
+pub fn Record.decode(self, reference: PackedText, start: Size, edit out: [u8]) {
+  require reference.size >= @reference_size, start + out.size <= @size
 
-  out.reserve(region.end - region.start)
-  var place = @checkpoints[@checkpoints.partition_point(each => each.position <= region.start) - 1]
-  while place.position < region.end {
-    Phrase { copy_size, change } = @next_phrase(edit place)
-    if place.wanted(copy_size, region) is some(part) {
-      append_copy(
-        reference[place.cursor + part.start..place.cursor + part.end],
-        place.case,
-        edit out,
-      )
+  if out.size < min_parallel_size { return @decode_part(reference, start, edit out) }
+  out.parallel_chunks(out.size.ceil_div(parallel_parts), (at, edit part) => {
+    @decode_part(reference, start + at, edit part)
+  })
+}
+
+// A substitution doesn't move the cursor out of step with the sequence. So the letters up to the
+// next change of another kind are copied all at once, and the substitutions are made afterward.
+simd fn Record.decode_part(self, reference: PackedText, start: Size, edit out: [u8]) {
+  simd512.enable()
+  coded = @coded[..]
+  place = @checkpoints[@checkpoints.partition_point(each => each.position <= start) - 1]
+
+  // These count from the start of `out`, which is in step with `origin` in the reference.
+  var at = place.position - start, done = 0, origin = place.cursor - at
+  var offset = place.offset, case = place.case
+  var positions = [0; max_substitutions], bases = [u8(0); max_substitutions]
+  while done < out.size {
+    var count = 0
+    while count < max_substitutions and at < out.size and phrases.is_substitution(coded[offset]) {
+      (copy_size, base) = phrases.read_substitution(coded, edit offset) else unreadable()
+      at += copy_size
+      (positions[count], bases[count]) = (at, base)
+      count += Int((0 <= at) & (at < out.size))
+      at += 1
     }
 
-    place.pass_copy(copy_size)
-    if place.wanted(change.size(), region) is some(part) {
-      match change {
-        :substitute(base) => out.push(place.case.of_substitute(base, reference[place.cursor]))
-        :insert(literal) | :replace(literal) => append_literal(literal, part, edit out)
-        :move(_) | :set_case(_) => {}
+    var change = Change.move(0)
+    if count < max_substitutions and at < out.size {
+      phrase = phrases.read_phrase(coded, edit offset) else unreadable()
+      at += phrase.copy_size
+      change = phrase.change
+    }
+
+    copy_end = min(at, out.size)
+    if copy_end > done {
+      reference.read(origin + done, case, edit out[done..copy_end])
+      done = copy_end
+    }
+
+    for number in 0..count {
+      edit letter = out[positions[number]]
+      letter = bases[number] | (letter & letters.case_bit)
+    }
+
+    match change {
+      :insert(literal) | :replace(literal) => {
+        end = min(at + literal.size, out.size)
+        if end > done {
+          literal.spell(done - at, edit out[done..end])
+          done = end
+        }
       }
+      :set_case(next) => case = next
+      :move(_) | :substitute(_) => {}
     }
 
-    place.pass_change(change)
+    at += change.size()
+    origin += change.shift() - change.size()
   }
 }
+
+fn unreadable() -> never { panic("Record.of has read every phrase") }
 
 // Returns each unbroken part of the sequence that's spelled out and has at least `min_size`
 // letters. A run of one unknown letter counts as a break, so the result is at most four times the
@@ -82,7 +131,9 @@ pub fn Record.uncopied(self, min_size: Size) -> List<List<u8>> {
     if copy_size > 0 { end_part(edit part, min_size, edit parts) }
     match change {
       :insert(literal) | :replace(literal) if literal.form != :run => {
-        append_literal(literal, Span { start: 0, end: literal.size }, edit part)
+        start = part.size
+        part.grow_by(literal.size, 0)
+        literal.spell(0, edit part[start..])
       }
       else => end_part(edit part, min_size, edit parts)
     }
@@ -97,14 +148,7 @@ inline fn end_part(edit part: List<u8>, min_size: Size, edit parts: List<List<u8
 }
 
 inline fn Record.next_phrase(self, edit place: Place) -> Phrase {
-  phrases.read_phrase(@coded, edit place.offset) else panic("Record.of has read every phrase")
-}
-
-// Which of the next `size` letters are in the region, counting from the first of them.
-inline fn Place.wanted(self, size: Size, region: Span) -> Span? {
-  start = max(region.start - @position, 0)
-  end = min(region.end - @position, size)
-  if start < end { Span { start, end } } else { none }
+  phrases.read_phrase(@coded, edit place.offset) else unreadable()
 }
 
 inline fn Place.pass_copy(edit self, size: Size) {
@@ -116,20 +160,4 @@ inline fn Place.pass_change(edit self, change: Change) {
   @position += change.size()
   @cursor += change.shift()
   if change is :set_case(case) { @case = case }
-}
-
-fn append_literal(literal: Literal, part: Span, edit out: List<u8>) {
-  start = out.size
-  out.grow_by(part.end - part.start, 0)
-  literal.spell(part.start, edit out[start..])
-}
-
-inline fn append_copy(source: [u8], case: Case, edit out: List<u8>) {
-  start = out.size
-  out.extend(source)
-  if case != :as_reference { apply_case(case, edit out[start..]) }
-}
-
-simd fn apply_case(case: Case, edit text: [u8]) {
-  for edit letter in text { letter = case.apply(letter) }
 }

@@ -1,39 +1,37 @@
 // The letters that sequences are copied from.
 //
 // The reference is a series of pieces: the original, and then each stretch that was added. In the
-// text, each piece is followed by its other strand. So a copy from either strand is a plain slice,
-// and a position keeps its meaning however much is appended.
+// text, each piece is followed by its other strand. So a copy from either strand just reads on from
+// its cursor, and a position keeps its meaning however much is appended.
 import ./index { Index }
 import ./letters
-import ./record { Span }
+import ./packed_text { PackedText }
 
 pub type Reference {
-  pub readonly text: List<u8> = [],
+  pub readonly text: PackedText = PackedText.new(),
+  pub readonly pieces: List<List<u8>> = [],
 
-  // Where each piece's own strand is in the text.
-  pub readonly pieces: List<Span> = [],
+  // The text as bytes, for the index.
+  pub readonly bytes: List<u8> = [],
 
   // Decoding doesn't need the index, so it lags behind the text until `update_index` is called.
   pub readonly index: Index = Index.new(),
 }
+  claim @bytes.size == @text.size
 
 pub fn Reference.new() -> Reference { Reference {} }
 
-pub fn Reference.append(edit self, piece: [u8]) {
-  claim @text.size >= old @text.size and @text[..old @text.size] == old @text
+pub fn Reference.append(edit self, take piece: List<u8>) {
+  claim @text.size >= old @text.size and @pieces == old @pieces + [old piece]
 
-  @pieces.push(Span { start: @text.size, end: @text.size + piece.size })
-  @text.reserve(2 * piece.size)
-  @text.extend(piece)
-  @text.extend(letters.other_strand(piece))
-}
-
-pub fn Reference.piece(self, number: Size) -> [u8] {
-  @text[@pieces[number].start..@pieces[number].end]
+  @text.append_strands(piece)
+  @bytes.extend(piece)
+  @bytes.extend(letters.other_strand(piece))
+  @pieces.push(piece)
 }
 
 pub fn Reference.update_index(edit self) {
-  claim @text == old @text
+  claim identical(@text, old @text) and @pieces == old @pieces
 
-  @index.catch_up(@text)
+  @index.catch_up(@bytes)
 }
