@@ -86,7 +86,7 @@ inline fn seed_key(query: [u8]) -> Int? {
 fn Part.of(text: [u8], start: Size) -> Part {
   // This leaves two to eight suffixes for each key.
   key_size = (text.size.bit_width() / 2 - 1).clamp(1, 15)
-  suffixes = suffix_array.build(text.map(letter => letters.rank(letter)))
+  suffixes = suffix_array.build(text.map(letter => u32(letters.rank(letter))), 128)
   Part { start, suffixes, key_size, bounds: key_bounds(text, key_size) }
 }
 
