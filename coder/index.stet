@@ -1,67 +1,123 @@
-// Finds the longest match for some letters in a text that grows at its end.
+// Finds matches for some letters in a text that grows at its end.
+//
+// The suffix array is sparse, so a match is found from a sample inside it. Any 27 bases of the text
+// hold a sample's whole seed.
 //
 // A suffix array can't be extended, so the index has one for each part of the text. New text
 // swallows the parts before it until they're much larger than it is, and is then sorted. So a
 // search has few parts to try, and a letter is sorted again only a few times however often the text
 // grows.
 import parallel
+import ./codes { row_size }
 import ./letters
-import ./suffix_array
-
-// A search starts from this many bases, and finds no match that's shorter. A given run of 20 has
-// about one chance in 2,000 of being in the longest human chromosome by accident.
-pub const seed_size = 20
+import ./packed_text { PackedText }
+import ./record { Span }
+import ./seed_filter { SeedFilter }
+import ./sparse_suffixes { SparseSuffixes, seed_size, stride }
 
 // A part is left alone if it's at least this many times the size of the text after it.
 const part_ratio = 4
 
-// Sorting mostly waits for memory, so a long text is cut into parts that are sorted side by side.
-// Each part slows every search. These don't depend on the machine, so neither does what's found.
-const max_parallel_parts = 4
-const min_parallel_size = 4_000_000
+// A part with fewer samples than this isn't worth a second core.
+const min_parallel_size = 100_000
+
+// How many seeds ahead the filter is asked for the word that it will need.
+const lookahead = 48
 
 pub data Match { position: Size, size: Size }
 
-pub type Index { parts: List<Part> = [], max_part_size: PartSize = suffix_array.max_size }
+pub type Index {
+  parts: List<Part> = [],
+  filter: SeedFilter = SeedFilter.new(0),
+  max_part_size: PartSize = sparse_suffixes.max_sample_count,
+}
 
-type PartSize = Int where 1 <= it <= suffix_array.max_size
+type PartSize = Int where 1 <= it <= sparse_suffixes.max_sample_count
 
-// `suffixes` are counted from `start`. Those whose first `key_size` bases have the key k are among
-// the slots from `bounds[k]` up to `bounds[k + 1]`, which saves most of a binary search's steps.
-type Part { start: Size, suffixes: List<u32>, key_size: KeySize, bounds: List<u32> }
-
-type KeySize = Int where 1 <= it <= 15
+// The array counts its samples from the first of the part's.
+type Part { samples: Span, suffixes: SparseSuffixes }
 
 pub fn Index.new() -> Index { Index {} }
 
-// How much of the text has been indexed.
-pub fn Index.text_size(self) -> Int {
-  if @parts.last() is some(last) { last.start + last.suffixes.size } else { 0 }
-}
+// How many samples have been indexed.
+fn Index.sample_count(self) -> Size { @parts.last()?.samples.end else 0 }
+
+// How many samples of a text have a whole seed.
+fn samples_in(text: PackedText) -> Size { max(text.size - seed_size + stride, 0) / stride }
 
 // Indexes whatever has been appended to the text since the last call.
-pub fn Index.catch_up(edit self, text: [u8]) {
-  require text.size >= @text_size()
+pub fn Index.catch_up(edit self, text: PackedText) {
+  require samples_in(text) >= @sample_count()
 
-  var start = @text_size()
-  if start == text.size { return }
-  while @parts.last() is some(last) and last.suffixes.size < part_ratio * (text.size - start) {
-    start = last.start
-    @parts.pop()
+  new = Span { start: @sample_count(), end: samples_in(text) }
+  if new.start == new.end { return }
+  edit parts = @parts
+  edit filter = @filter
+  max_part_size = @max_part_size
+  if new.end - new.start < min_parallel_size {
+    add_parts(text, new, max_part_size, edit parts)
+    add_seeds(text, new, edit filter)
+  } else {
+    _ = parallel.both_complete(
+      () => add_parts(text, new, max_part_size, edit parts),
+      () => add_seeds(text, new, edit filter),
+    )
   }
-
-  size = text.size - start
-  count = max(size.ceil_div(@max_part_size), min(size / min_parallel_size, max_parallel_parts))
-  cuts = List.filled_by(count + 1, number => start + size * number / count)
-  @parts.append(parallel.filled_by(count, at => Part.of(text[cuts[at]..cuts[at + 1]], cuts[at])))
 }
 
-// Returns the longest match for the start of `query`, ignoring case. It's none if the query doesn't
-// start with `seed_size` bases that are in the text.
-pub fn Index.longest_match(self, text: [u8], query: [u8]) -> Match? {
-  require text.size >= @text_size()
+fn add_parts(text: PackedText, new: Span, max_part_size: PartSize, edit parts: List<Part>) {
+  var start = new.start
+  while parts.last() is some(last) and last.suffixes.samples.size < part_ratio * (new.end - start) {
+    start = last.samples.start
+    parts.pop()
+  }
 
-  seed = try seed_key(query)
+  size = new.end - start
+  count = size.ceil_div(max_part_size)
+  for number in 0..count {
+    samples = Span {
+      start: start + size * number / count,
+      end: start + size * (number + 1) / count,
+    }
+
+    suffixes = SparseSuffixes.of(sparse_suffixes.codes_of(text.codes, samples))
+    parts.push(Part { samples, suffixes })
+  }
+}
+
+fn add_seeds(text: PackedText, new: Span, edit filter: SeedFilter) {
+  var start = new.start
+  if filter.is_too_small(new.end) { (filter, start) = (SeedFilter.new(new.end), 0) }
+  for sample in start..new.end {
+    filter.prefetch(sparse_suffixes.seed_of(text.codes, min(sample + lookahead, new.end - 1)))
+    filter.add(sparse_suffixes.seed_of(text.codes, sample))
+  }
+}
+
+// Returns a bit for each of the query's first `count` positions, which is 0 only if `longest_match`
+// would find nothing there.
+pub simd fn Index.likely_starts(self, query: [u8], count: Size) -> u64 {
+  require count <= row_size
+
+  known = query.first_items(row_size + seed_size)
+  var packed = [u8(0); 32], likely = u64(0)
+  codes.pack(known, edit packed[..(known.size + 3) / 4])
+  end = min(count, known.size - seed_size + 1)
+  for at in 0..end { @filter.prefetch(u32.wrap(codes.window(packed, at))) }
+  for at in 0..end {
+    likely |= u64(Int(@filter.may_have(u32.wrap(codes.window(packed, at))))) << at
+  }
+
+  likely
+}
+
+// Returns the longest match for the start of `query` that starts at a sample, ignoring case. It's
+// none if the query doesn't start with a sample's seed. A match is always real, but it can be
+// hidden by a copy of it that runs into an unknown letter whose made-up code happens to fit.
+pub fn Index.longest_match(self, text: PackedText, query: [u8]) -> Match? {
+  require samples_in(text) >= @sample_count()
+
+  seed = try seed_of(query)
   var best = Match { position: 0, size: 0 }
   for part in @parts {
     found = part.search(text, query, seed)
@@ -71,55 +127,42 @@ pub fn Index.longest_match(self, text: [u8], query: [u8]) -> Match? {
   if best.size >= seed_size { best } else { none }
 }
 
-// The codes of the first `seed_size` letters, with the first one highest, if they're all bases.
-inline fn seed_key(query: [u8]) -> Int? {
-  var key = 0
-  for letter in try query.slice(0, seed_size) {
-    rank = letters.rank(letter)
-    if rank > 3 { return none }
-    key = key * 4 + rank
+// The codes of the first `seed_size` letters, if they're all bases.
+inline fn seed_of(query: [u8]) -> u32? {
+  var seed = u32(0)
+  for at, letter in try query.slice(0, seed_size) {
+    if not letters.is_base(letter) { return none }
+    seed |= u32(letters.code(letter)) << (2 * at)
   }
 
-  key
-}
-
-fn Part.of(text: [u8], start: Size) -> Part {
-  // This leaves two to eight suffixes for each key.
-  key_size = (text.size.bit_width() / 2 - 1).clamp(1, 15)
-  suffixes = suffix_array.build(text.map(letter => u32(letters.rank(letter))), 128)
-  Part { start, suffixes, key_size, bounds: key_bounds(text, key_size) }
-}
-
-// Counts the suffixes that come before each key. The end of the text sorts first and an unknown
-// letter sorts last, so they fill the rest of a key with the least code and the greatest.
-fn key_bounds(text: [u8], key_size: KeySize) -> List<u32> {
-  key_count = 1 << (2 * key_size)
-  var bounds = List.filled(key_count + 1, u32(0)), key = 0
-  for _, letter in reverse text {
-    rank = Int(letters.rank(letter))
-    key = if rank > 3 { key_count - 1 } else { (rank * key_count + key) >> 2 }
-    bounds[key + 1] += 1
-  }
-
-  for each in 0..key_count { bounds[each + 1] += bounds[each] }
-  bounds
+  seed
 }
 
 // The longest match is next to where the query would be sorted, so a binary search passes it.
-fn Part.search(self, text: [u8], query: [u8], seed: Int) -> Match {
-  own_text = text[@start..@start + @suffixes.size]
-  key = seed >> (2 * (seed_size - @key_size))
-  var low = Int(@bounds[key]), high = Int(@bounds[key + 1])
-  var best = Match { position: 0, size: 0 }
+fn Part.search(self, text: PackedText, query: [u8], seed: u32) -> Match {
+  own_codes = sparse_suffixes.codes_of(text.codes, @samples)
+  slots = @suffixes.slots(seed)
+  var low = slots.start, high = slots.end, best = Match { position: 0, size: 0 }
+  for sample in @suffixes.samples[low..high].first_items(16) { own_codes.prefetch(3 * Int(sample)) }
   while low < high {
     decreases high - low
 
     middle = (low + high) / 2
-    suffix = own_text[@suffixes[middle]..]
-    size = letters.common_size(suffix, query)
-    if size > best.size { best = Match { position: @start + @suffixes[middle], size } }
-    if size == query.size { break }
-    if size == suffix.size or letters.rank(suffix[size]) < letters.rank(query[size]) {
+    sample = Int(@suffixes.samples[middle])
+
+    // Most samples are ruled out by their seeds, with no need to look at the letters.
+    difference = sparse_suffixes.seed_of(own_codes, sample) ^ seed
+    var size = difference.trailing_zeros() / 2
+    if difference == 0 {
+      position = (@samples.start + sample) * stride
+      size = text.common_size(position, query)
+      if size > best.size { best = Match { position, size } }
+      if size == query.size { break }
+    }
+
+    next = sample * stride + size
+    if next >= 4 * own_codes.size
+        or Int(codes.window(own_codes, next) & 3) < letters.code(query[size]) {
       low = middle + 1
     } else {
       high = middle

@@ -34,18 +34,6 @@ pub simd fn write_other_strand(letters: [u8], edit out: [u8]) {
   for at in 0..out.size { out[at] = complement(letters[letters.size - 1 - at]) }
 }
 
-// A letter's place in the order that suffixes are sorted by. Case is ignored, and the bases come
-// first, in the order of their codes.
-pub inline fn rank(letter: u8) -> u8 { ranks[letter] }
-
-const ranks: List<u8> = all_ranks()
-
-fn all_ranks() -> List<u8> {
-  var order = copy bases[..]
-  for letter in 0..256 { order.push_unique(upper(u8(letter))) }
-  List.filled_by(256, letter => u8(order.find(upper(u8(letter))) else panic("all were pushed")))
-}
-
 // Returns how many letters the two have in common at their starts, ignoring case.
 pub inline fn common_size(a: [u8], b: [u8]) -> Size {
   size = min(a.size, b.size)

@@ -6,14 +6,6 @@ test "the bases are A, C, G and T, in either case" {
   }
 }
 
-test "letters have the same rank exactly when only their case differs" {
-  for a in 0..256 {
-    expect rank(u8(a)) < 128
-    expect if is_base(u8(a)) { rank(u8(a)) == code(u8(a)) } else { rank(u8(a)) > 3 }
-    for b in 0..a { expect (rank(u8(a)) == rank(u8(b))) == (a ^ b == 0x20) }
-  }
-}
-
 test "a difference is found wherever it is, and case is no difference" {
   text = "ACGTNACGTTGCAACGTNAC".bytes
   expect common_size(text, text.lower_ascii()) == 20 and common_size(text, text[..11]) == 11

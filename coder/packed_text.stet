@@ -213,6 +213,20 @@ pub simd fn PackedText.read(self, start: Size, case: Case, edit out: [u8]) {
   }
 }
 
+// Copies the letters from `start` on, as many as there are and will fit, and says how many.
+pub inline fn PackedText.peek<size>(self, start: Size, edit out: [u8; size]) -> Size {
+  require start <= @size, size % 8 == 0
+
+  if start + size < @size and start + size <= @next_odd(start) {
+    for at in 0..size by 8 { out.store_le64(at, @eight_bases(start + at, :as_reference)) }
+    return size
+  }
+
+  count = min(size, @size - start)
+  @read(start, :as_reference, edit out[..count])
+  count
+}
+
 // Returns how many letters of `wanted` a copy from `start` would get right.
 pub inline fn PackedText.exact_size(self, start: Size, case: Case, wanted: [u8]) -> Size {
   @size_in_common(start, case, wanted, 0xff)

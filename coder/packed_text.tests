@@ -53,6 +53,9 @@ test "reading and comparing agree with plain bytes" (seed: u32, case: Case) {
     var wanted = plain[start..end].map(letter => case.apply(letter))
     expect text.part(start, end, case) == wanted
       and text.exact_size(start, case, wanted) == wanted.size
+    var nearby = [u8(0); 32]
+    nearby_size = text.peek(start, edit nearby)
+    expect nearby[..nearby_size] == plain[start..].first_items(32)
     if wanted.is_empty() { continue }
 
     at = rng.below(wanted.size)

@@ -4,9 +4,15 @@
 // carry on: a change of case, then a small change after which the same copy resumes, and only then
 // a search of the index. A typical sequence needs few searches, so most of the time goes on
 // comparing letters, 64 at a time.
+import masks
+import cpu/simd512
+import ./codes { row_size }
+import ./index { Match }
 import ./letters
+import ./packed_text { PackedText }
 import ./phrases { Case, Writer }
 import ./reference { Reference }
+import ./sparse_suffixes { stride }
 
 // A copy has resumed if this many letters agree. That's seldom chance, as few places are tried.
 const resume_size = 12
@@ -14,27 +20,38 @@ const resume_size = 12
 // The most letters that a small change inserts, deletes or replaces.
 const max_small_change = 16
 
-// Among letters that aren't in the reference, only one position in this many is searched for. A
-// match is then extended backward, so the search misses none that has 27 bases in one part of the
-// index.
-const search_stride = 8
+// After a larger change, the copy is tried again at one position in this many.
+const resume_stride = 8
+
+// Spelling out this many letters is cheaper than moving the cursor away and back.
+const max_unsearched = 24
+
+// A match from the index has at least this many letters. A given run of 20 has about one chance in
+// 2,000 of being in the longest human chromosome by accident.
+const min_match_size = 20
 
 // How to get past a difference: spell out some of the sequence's letters, and move the cursor.
 data Detour { spelled: Size, distance: Int }
 
+// A match that follows `skipped` letters of the sequence.
+data Found { skipped: Size, position: Size, size: Size }
+
 // Returns the coded sequence. Only the part of the reference that's been indexed is searched.
-pub fn encode(sequence: [u8], reference: Reference) -> List<u8> {
-  text = reference.bytes[..]
+pub simd fn encode(sequence: [u8], reference: Reference) -> List<u8> {
+  simd512.enable()
+  text = reference.text
   var writer = Writer.new(), at = 0, cursor = 0, case = Case.as_reference
   loop {
-    size = exact_size(sequence[at..], text[cursor..], case)
+    size = text.exact_size(cursor, case, sequence[at..])
     writer.copy_letters(size)
     at += size
     cursor += size
     if at == sequence.size { return writer.finish() }
 
     rest = sequence[at..]
-    ahead = text[cursor..]
+    var nearby = [u8(0); 32]
+    nearby_size = text.peek(cursor, edit nearby)
+    ahead = nearby[..nearby_size]
     if ahead.size > 0 and letters.upper(ahead[0]) == letters.upper(rest[0]) {
       case = case_that_gives(rest[0], ahead[0])
       writer.set_case(case)
@@ -46,26 +63,6 @@ pub fn encode(sequence: [u8], reference: Reference) -> List<u8> {
     at += detour.spelled
     cursor += detour.distance
   }
-}
-
-// Returns how many letters a copy from `source` would get right.
-simd fn exact_size(wanted: [u8], source: [u8], case: Case) -> Size {
-  size = min(wanted.size, source.size)
-  (keep, set) = (case.keep, case.set)
-  var at: Size = 0
-  while at + 64 <= size {
-    var differences = u64(0)
-    for lane in 0..64 {
-      is_different = wanted[at + lane] != (source[at + lane] & keep) | set
-      differences |= if is_different { u64(1) << lane } else { 0 }
-    }
-
-    if differences != 0 { return at + differences.trailing_zeros() }
-    at += 64
-  }
-
-  while at < size and wanted[at] == case.apply(source[at]) { at += 1 }
-  at
 }
 
 fn case_that_gives(wanted: u8, source: u8) -> Case {
@@ -104,20 +101,63 @@ inline fn small_change(rest: [u8], ahead: [u8]) -> Detour? {
 // Finds the next letters that are anywhere in the reference. If there are none, all the rest is
 // spelled out.
 fn search(rest: [u8], cursor: Size, reference: Reference) -> Detour {
-  text = reference.bytes[..]
-  for skipped in 0..rest.size by search_stride {
+  for start in 0..rest.size by row_size {
     // After a gap of unknown letters, the copy usually goes on as if they had matched.
-    position = if resumes(rest, skipped, text[cursor..], skipped) {
-      cursor + skipped
-    } else {
-      reference.index.longest_match(text, rest[skipped..])?.position else continue
+    resumed = resumed_in_row(rest, start, cursor, reference.text)
+    count = (resumed else start + row_size) - start
+    if start + count > max_unsearched
+        and match_among(rest, start, count, reference) is some(found) {
+      return Detour { spelled: found.skipped, distance: found.position - cursor }
     }
 
-    overshoot = letters.common_size_at_end(rest[..skipped], text[..position])
-    return Detour { spelled: skipped - overshoot, distance: position - overshoot - cursor }
+    if resumed is some(skipped) {
+      spelled = skipped - reference.text.common_size_before(cursor + skipped, rest[..skipped])
+      return Detour { spelled, distance: spelled }
+    }
   }
 
   Detour { spelled: rest.size, distance: 0 }
+}
+
+// Looks in a row of positions from `start` for one at which the copy from `cursor` resumes.
+fn resumed_in_row(rest: [u8], start: Size, cursor: Size, text: PackedText) -> Size? {
+  if cursor + start > text.size { return none }
+  var nearby = [u8(0); row_size + 16]
+  size = text.peek(cursor + start, edit nearby)
+  for at in 0..min(row_size, rest.size - start) by resume_stride {
+    if resumes(rest, start + at, nearby[..size], at) { return start + at }
+  }
+
+  none
+}
+
+// Looks for a match from each of `count` positions. The first that's found may be another copy of a
+// repeat, but the right copy also has a sample within `stride` letters, so those are all tried.
+fn match_among(rest: [u8], start: Size, count: Size, reference: Reference) -> Found? {
+  var likely = reference.index.likely_starts(rest[start..], count)
+  while likely != 0 {
+    at = start + masks.first_set_bit(likely)
+    likely = masks.clear_first_set_bit(likely)
+    var best = match_at(rest, at, reference) else continue
+    var others = reference.index.likely_starts(rest[at + 1..], stride - 1)
+    while others != 0 {
+      other = match_at(rest, at + 1 + masks.first_set_bit(others), reference)
+      others = masks.clear_first_set_bit(others)
+      if other is some(found) and found.size > best.size { best = found }
+    }
+
+    return best
+  }
+
+  none
+}
+
+// Returns the longest match from a position, extended backward.
+fn match_at(rest: [u8], at: Size, reference: Reference) -> Found? {
+  Match { position, size } = try reference.index.longest_match(reference.text, rest[at..])
+  before = reference.text.common_size_before(position, rest[..at])
+  if before + size < min_match_size { return none }
+  Found { skipped: at - before, position: position - before, size: before + size }
 }
 
 inline fn write_detour(spelled: [u8], distance: Int, ahead: [u8], case: Case, edit writer: Writer) {

@@ -4,20 +4,15 @@
 // text, each piece is followed by its other strand. So a copy from either strand just reads on from
 // its cursor, and a position keeps its meaning however much is appended.
 import ./index { Index }
-import ./letters
 import ./packed_text { PackedText }
 
 pub type Reference {
   pub readonly text: PackedText = PackedText.new(),
   pub readonly pieces: List<List<u8>> = [],
 
-  // The text as bytes, for the index.
-  pub readonly bytes: List<u8> = [],
-
   // Decoding doesn't need the index, so it lags behind the text until `update_index` is called.
   pub readonly index: Index = Index.new(),
 }
-  claim @bytes.size == @text.size
 
 pub fn Reference.new() -> Reference { Reference {} }
 
@@ -25,13 +20,11 @@ pub fn Reference.append(edit self, take piece: List<u8>) {
   claim @text.size >= old @text.size and @pieces == old @pieces + [old piece]
 
   @text.append_strands(piece)
-  @bytes.extend(piece)
-  @bytes.extend(letters.other_strand(piece))
   @pieces.push(piece)
 }
 
 pub fn Reference.update_index(edit self) {
   claim identical(@text, old @text) and @pieces == old @pieces
 
-  @index.catch_up(@bytes)
+  @index.catch_up(@text)
 }
