@@ -62,8 +62,8 @@ pub fn Bank.add(edit self, sequence: [u8]) -> Size {
   if edit @pool is some(pool) {
     // A bank that was loaded has an empty pool, which first has to see the earlier sequences again.
     // What recurred among those is in the reference already.
-    for earlier in @records[pool.sequence_count..] { _ = observe(edit pool, earlier) }
-    for stretch in observe(edit pool, record) { @reference.append(stretch) }
+    for earlier in @records[pool.sequence_count..] { _ = observe(edit pool, earlier, @reference) }
+    for stretch in observe(edit pool, record, @reference) { @reference.append(stretch) }
   }
 
   @records.push(record)
@@ -77,8 +77,8 @@ pub spec fn Bank.extends(self, earlier: Bank) -> Bool {
     and every id, record in earlier.records { identical(@records[id], record) }
 }
 
-fn observe(edit pool: Pool, record: Record) -> List<List<u8>> {
-  pool.observe(record.uncopied(pool.growth.min_size))
+fn observe(edit pool: Pool, record: Record, reference: Reference) -> List<List<u8>> {
+  pool.observe(record.uncopied(reference.text, pool.growth.min_size))
 }
 
 // The reference that the bank began with.
@@ -124,6 +124,7 @@ inline fn Bank.record_with_region(self, id: Int, start: Int, end: Int) -> read R
     fails LookupError {
   record = @record(id)
   if not (0 <= start <= end <= record.size) { fail :outside_sequence(start, end, record.size) }
+  record.prefetch(start)
   record
 }
 

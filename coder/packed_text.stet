@@ -185,6 +185,18 @@ inline fn PackedText.row(self, at: Size, case: Case) -> Row {
   lanes
 }
 
+// Starts fetching some letters, or the first few thousand of them. They needn't be in the text.
+pub inline fn PackedText.prefetch(self, start: Int, size: Size) {
+  @odd_before.prefetch(start / block_size)
+  for at in start..start + min(size, max_prefetch_size) + 512 by 512 {
+    @cases.prefetch(at >> 3)
+    @codes.prefetch(at >> 2)
+    @codes.prefetch((at >> 2) + 64)
+  }
+}
+
+const max_prefetch_size = 16_384
+
 // Fills `out` with a copy of the letters from `start` on.
 pub simd fn PackedText.read(self, start: Size, case: Case, edit out: [u8]) {
   require start + out.size <= @size

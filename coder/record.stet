@@ -1,12 +1,10 @@
 // A coded sequence, with the checkpoints that let any region be decoded by itself.
+import parallel
 import cpu/simd512
+import ./checkpoints { Checkpoints, Place, phrases_per_place }
 import ./letters
 import ./packed_text { PackedText }
 import ./phrases { Case, Change, Phrase }
-
-// A region costs a binary search, and then half this many phrases on average before it starts. A
-// checkpoint takes as much memory as 15 substitutions do.
-const phrases_per_checkpoint = 64
 
 // A region of at least this size is decoded in several parts, side by side.
 const min_parallel_size = 1 << 20
@@ -18,9 +16,8 @@ const max_substitutions = 16
 // The positions from `start` up to, but not including, `end`.
 pub data Span { start: Size, end: Size }
 
-// All that a decoder knows between two phrases. `offset` is in the coded bytes, `position` in the
-// sequence and `cursor` in the reference.
-data Place { offset: Int = 0, position: Int = 0, cursor: Int = 0, case: Case = :as_reference }
+// No shorter stretch is ever added to the reference.
+pub const min_stretch_size = 32
 
 pub type Record {
   pub readonly coded: List<u8>,
@@ -28,28 +25,77 @@ pub type Record {
 
   // How much of the reference there was when the sequence was coded. It can't read past that.
   pub readonly reference_size: Size,
-  checkpoints: List<Place>,
+  checkpoints: Checkpoints,
+
+  // The unbroken parts that are spelled out, and have at least `min_stretch_size` letters. A run of
+  // one unknown letter counts as a break, so in all they have at most four letters a coded byte.
+  spelled: List<Span>,
 }
 
-// Returns none unless the bytes are whole phrases whose cursor stays inside the reference.
-pub fn Record.of(take coded: List<u8>, reference_size: Size) -> Record? {
+// Returns none unless the bytes are whole phrases whose cursor stays inside the reference. If the
+// caller knows some places at which a phrase starts with a copy, the parts between those `seams`
+// are read side by side, and it's also none if one of them is wrong.
+pub fn Record.of(take coded: List<u8>, reference_size: Size, seams: [Place] = []) -> Record? {
   claim if result is some(record) { record.reference_size == reference_size }
 
-  var place = Place {}, checkpoints = [Place {}].list(), count = 0
+  surveys = parallel.filled_by(seams.size + 1, number => {
+    end = seams.get(number)?.offset else coded.size
+    survey(coded[..end], seams.get(number - 1) else Place {}, reference_size)
+  })
+
+  var places = List<[Place]>(), spelled = List<Span>(), size: Size = 0
+  for number, each in surveys {
+    part = try each
+    if seams.get(number) is some(seam) and part.end != seam { return none }
+    places.push(part.places)
+    spelled.extend(part.spelled)
+    size = part.end.position
+  }
+
+  spelled.shrink_to_fit()
+  Record { coded, size, reference_size, checkpoints: Checkpoints.of(places, size), spelled }
+}
+
+data Survey { places: List<Place>, spelled: List<Span>, end: Place }
+
+// Checks the phrases from `start` to the end of the bytes.
+fn survey(coded: [u8], start: Place, reference_size: Size) -> Survey? {
+  var place = start, places = List<Place>(), count = 0
+  var spelled = List<Span>(), part = Span { start: 0, end: 0 }
   while place.offset < coded.size {
+    if count % phrases_per_place == 0 { places.push(place) }
+    count += 1
+    if phrases.is_substitution(coded[place.offset]) {
+      (size, _) = try phrases.read_substitution(coded, edit place.offset)
+      place.pass_copy(size + 1)
+      if place.cursor > reference_size or Size.of(place.position) is none { return none }
+      continue
+    }
+
     Phrase { copy_size, change } = try phrases.read_phrase(coded, edit place.offset)
     room = reference_size - place.cursor - copy_size
     if room < 0 or not (room - reference_size <= change.shift() <= room) { return none }
-    if Size.of(place.position + copy_size + change.size()) is none { return none }
+    end = try Size.of(place.position + copy_size + change.size())
     place.pass_copy(copy_size)
+    if change is :insert(literal) | :replace(literal) and literal.form != :run {
+      if part.end != place.position { start_part(place.position, edit part, edit spelled) }
+      part.end = end
+    }
+
     place.pass_change(change)
-    count += 1
-    if count % phrases_per_checkpoint == 0 { checkpoints.push(place) }
   }
 
-  checkpoints.shrink_to_fit()
-  Record { coded, size: place.position, reference_size, checkpoints }
+  start_part(0, edit part, edit spelled)
+  Survey { places, spelled, end: place }
 }
+
+inline fn start_part(start: Size, edit part: Span, edit parts: List<Span>) {
+  if part.end - part.start >= min_stretch_size { parts.push(part) }
+  part = Span { start, end: start }
+}
+
+// Starts fetching what a region from `start` will need first.
+pub inline fn Record.prefetch(self, start: Size) { @checkpoints.prefetch(start) }
 
 // Fills `out` with the sequence's letters from `start` on.
 pub fn Record.decode(self, reference: PackedText, start: Size, edit out: [u8]) {
@@ -66,11 +112,13 @@ pub fn Record.decode(self, reference: PackedText, start: Size, edit out: [u8]) {
 simd fn Record.decode_part(self, reference: PackedText, start: Size, edit out: [u8]) {
   simd512.enable()
   coded = @coded[..]
-  place = @checkpoints[@checkpoints.partition_point(each => each.position <= start) - 1]
+  place = @checkpoints.before(start)
 
   // These count from the start of `out`, which is in step with `origin` in the reference.
   var at = place.position - start, done = 0, origin = place.cursor - at
   var offset = place.offset, case = place.case
+  coded.prefetch(offset + 64)
+  reference.prefetch(origin, out.size)
   var positions = [0; max_substitutions], bases = [u8(0); max_substitutions]
   while done < out.size {
     var count = 0
@@ -120,44 +168,13 @@ simd fn Record.decode_part(self, reference: PackedText, start: Size, edit out: [
 fn unreadable() -> never { panic("Record.of has read every phrase") }
 
 // Returns each unbroken part of the sequence that's spelled out and has at least `min_size`
-// letters. A run of one unknown letter counts as a break, so the result is at most four times the
-// coded size.
-pub fn Record.uncopied(self, min_size: Size) -> List<List<u8>> {
-  require min_size > 0
+// letters.
+pub fn Record.uncopied(self, reference: PackedText, min_size: Size) -> List<List<u8>> {
+  require min_size >= min_stretch_size
 
-  var parts = List<List<u8>>(), part = List<u8>(), place = Place {}
-  while place.offset < @coded.size {
-    Phrase { copy_size, change } = @next_phrase(edit place)
-    if copy_size > 0 { end_part(edit part, min_size, edit parts) }
-    match change {
-      :insert(literal) | :replace(literal) if literal.form != :run => {
-        start = part.size
-        part.grow_by(literal.size, 0)
-        literal.spell(0, edit part[start..])
-      }
-      else => end_part(edit part, min_size, edit parts)
-    }
-  }
-
-  end_part(edit part, min_size, edit parts)
-  parts
-}
-
-inline fn end_part(edit part: List<u8>, min_size: Size, edit parts: List<List<u8>>) {
-  if part.size >= min_size { parts.push(part.take()) } else { part.clear() }
-}
-
-inline fn Record.next_phrase(self, edit place: Place) -> Phrase {
-  phrases.read_phrase(@coded, edit place.offset) else unreadable()
-}
-
-inline fn Place.pass_copy(edit self, size: Size) {
-  @position += size
-  @cursor += size
-}
-
-inline fn Place.pass_change(edit self, change: Change) {
-  @position += change.size()
-  @cursor += change.shift()
-  if change is :set_case(case) { @case = case }
+  @spelled.filter(span => span.end - span.start >= min_size).map(span => {
+    var part = List.filled(span.end - span.start, u8(0))
+    @decode(reference, span.start, edit part)
+    part
+  })
 }

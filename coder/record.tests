@@ -140,7 +140,6 @@ test "regions that start at every distance from a checkpoint" {
   for _ in 0..64 { write_sample(edit writer) }
   record = Record.of(writer.finish(), reference.size) else panic("refused")
   whole = sample.repeat(64).into_bytes()
-  expect record.checkpoints.size == 9
   for start in 0..=whole.size {
     end = min(start + 25, whole.size)
     expect record.region(start, end) == whole[start..end]
@@ -148,15 +147,29 @@ test "regions that start at every distance from a checkpoint" {
 }
 
 test "uncopied parts span changes of case, and end at a copy or a run" {
-  var writer = Writer.new()
-  writer.insert("ACGTACGTacgtacgtRA")
+  (first, second, third) = ("ACGTACGTacgtacgtRA".repeat(2), "C".repeat(32), "T".repeat(33))
+  var writer = Writer.new(), text = PackedText.new()
+  writer.insert(first)
   writer.copy_letters(1)
   writer.replace("GG")
+  writer.insert("G".repeat(29))
   writer.substitute('A')
-  writer.insert("CCCCCCCCNNNNNNNNTTT")
+  writer.insert("{second}NNNNNNNN{third}")
   record = Record.of(writer.finish(), reference.size) else panic("refused")
-  expect record.uncopied(3).map(part => part.utf8_lossy())
-    == ["ACGTACGTacgtacgtRA", "CCCCCCCC", "TTT"]
+  text.append_strands(reference)
+  expect record.uncopied(text, 32).map(part => part.utf8_lossy()) == [first, second, third]
+  expect record.uncopied(text, 34).map(part => part.utf8_lossy()) == [first]
+}
+
+test "a record is the same from any seams, and a wrong one is refused" {
+  var writer = Writer.new()
+  for _ in 0..3 { write_sample(edit writer) }
+  coded = writer.finish()
+  seams =
+    [1, 2].map(count => Place { offset: count * coded.size / 3, position: count * sample.size })
+  record = Record.of(coded, reference.size, seams) else panic("refused")
+  expect record.region(0, record.size) == sample.repeat(3).bytes
+  expect Record.of(coded, reference.size, [Place { ..seams[0], cursor: 1 }]) is none
 }
 
 fn is_accepted(copy_size: Size, change: fn(edit Writer)) -> Bool {
