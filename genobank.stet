@@ -57,8 +57,7 @@ pub fn Bank.add(edit self, sequence: [u8]) -> Size {
   tested claim @extends(old self)
 
   @reference.update_index()
-  coded = parser.encode(sequence, @reference)
-  record = Record.of(coded, @reference.text.size) else panic("the parser wrote a bad phrase")
+  record = parser.encode(sequence, @reference)
   if edit @pool is some(pool) {
     // A bank that was loaded has an empty pool, which first has to see the earlier sequences again.
     // What recurred among those is in the reference already.

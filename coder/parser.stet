@@ -5,12 +5,15 @@
 // a search of the index. A typical sequence needs few searches, so most of the time goes on
 // comparing letters, 64 at a time.
 import masks
+import parallel
 import cpu/simd512
+import ./checkpoints { Place }
 import ./codes { row_size }
 import ./index { Match }
 import ./letters
 import ./packed_text { PackedText }
 import ./phrases { Case, Writer }
+import ./record { Record }
 import ./reference { Reference }
 import ./sparse_suffixes { stride }
 
@@ -30,39 +33,141 @@ const max_unsearched = 24
 // 2,000 of being in the longest human chromosome by accident.
 const min_match_size = 20
 
+// A long sequence is parsed in parts, side by side. The cuts don't depend on the machine, so
+// neither do the coded bytes.
+const max_parts = 32
+const max_cut_search = 16_384
+
 // How to get past a difference: spell out some of the sequence's letters, and move the cursor.
 data Detour { spelled: Size, distance: Int }
 
 // A match that follows `skipped` letters of the sequence.
 data Found { skipped: Size, position: Size, size: Size }
 
-// Returns the coded sequence. Only the part of the reference that's been indexed is searched.
-pub simd fn encode(sequence: [u8], reference: Reference) -> List<u8> {
+// Where two parts of the sequence meet, and the cursor that the second starts with.
+data Cut { at: Size, cursor: Size }
+
+// Codes a sequence. Only the part of the reference that's been indexed is searched.
+pub fn encode(sequence: [u8], reference: Reference, min_part_size: Size = 1 << 18) -> Record {
+  require min_part_size > 0
+  claim result.reference_size == reference.text.size
+
+  cuts = cuts_of(sequence, reference, min_part_size)
+  parts = parallel.filled_by(cuts.size, number => {
+    next = cuts.get(number + 1)
+    part = sequence[cuts[number].at..next?.at else sequence.size]
+    encode_part(part, cuts[number].cursor, next?.cursor, reference)
+  })
+
+  var writer = Writer.new(), seams = List<Place>()
+  writer.reserve(parts.sum(part => part.bytes.size + 8))
+  for number, part in parts {
+    // A copy goes on across the cut, so the phrase that's there starts before it.
+    Cut { at, cursor } = cuts[number]
+    held = writer.copy_size
+    if held > 0 and not part.bytes.is_empty() {
+      seams.push(Place { offset: writer.bytes.size, position: at - held, cursor: cursor - held })
+    }
+
+    writer.append(part)
+  }
+
+  Record.of(writer.finish(), reference.text.size, seams) else panic("the parser wrote a bad phrase")
+}
+
+// Cuts the sequence at the ends of some matches, so that no new stretch is cut in two. There's no
+// cut where no match is near.
+fn cuts_of(sequence: [u8], reference: Reference, min_part_size: Size) -> List<Cut> {
+  count = (sequence.size / min_part_size).clamp(1, max_parts)
+  part_size = sequence.size / count
+  var cuts = [Cut { at: 0, cursor: 0 }].list()
+  for cut in parallel.filled_by(count - 1, number => {
+    cut_in(sequence, (number + 1) * part_size, min(part_size, max_cut_search), reference)
+  }) {
+    if cut is some(found) { cuts.push(found) }
+  }
+
+  cuts
+}
+
+fn cut_in(sequence: [u8], start: Size, size: Size, reference: Reference) -> Cut? {
+  window = sequence[start..start + size]
+  for at in 0..size by row_size {
+    found = match_among(window, at, row_size, reference) else continue
+    return Cut { at: start + found.skipped + found.size, cursor: found.position + found.size }
+  }
+
+  none
+}
+
+// If another part follows, this one leaves a decoder as that one expects it.
+simd fn encode_part(
+  part: [u8],
+  first_cursor: Size,
+  next_cursor: Size?,
+  reference: Reference,
+) -> Writer {
   simd512.enable()
   text = reference.text
-  var writer = Writer.new(), at = 0, cursor = 0, case = Case.as_reference
+  var writer = Writer.new(), at = 0, cursor: Int = first_cursor, case = Case.as_reference
+  var size = text.exact_size(cursor, case, part)
   loop {
-    size = text.exact_size(cursor, case, sequence[at..])
     writer.copy_letters(size)
     at += size
     cursor += size
-    if at == sequence.size { return writer.finish() }
+    if at == part.size { break }
 
-    rest = sequence[at..]
-    var nearby = [u8(0); 32]
-    nearby_size = text.peek(cursor, edit nearby)
-    ahead = nearby[..nearby_size]
-    if ahead.size > 0 and letters.upper(ahead[0]) == letters.upper(rest[0]) {
-      case = case_that_gives(rest[0], ahead[0])
-      writer.set_case(case)
-      continue
+    rest = part[at..]
+    if cursor < text.size and is_substitute(rest[0], text.letter(cursor), case) {
+      // Most differences are a lone substitution, and measuring the next copy shows that.
+      size = text.exact_size(cursor + 1, case, rest[1..])
+      if size >= resume_size {
+        writer.substitute(rest[0])
+        at += 1
+        cursor += 1
+        continue
+      }
     }
 
-    detour = small_change(rest, ahead) else search(rest, cursor, reference)
-    write_detour(rest[..detour.spelled], detour.distance, ahead, case, edit writer)
+    detour = pass_difference(rest, cursor, edit case, reference, edit writer)
     at += detour.spelled
     cursor += detour.distance
+    size = text.exact_size(cursor, case, part[at..])
   }
+
+  if next_cursor is some(next) {
+    if next != cursor { writer.move(next - cursor) }
+    if case != :as_reference { writer.set_case(:as_reference) }
+  }
+
+  writer
+}
+
+// Whether the wanted letter is a base, in the case that a copy of the source would have.
+inline fn is_substitute(wanted: u8, source: u8, case: Case) -> Bool {
+  letters.is_base(wanted) & (case.of_substitute(wanted, source) == wanted)
+}
+
+// Writes the cheapest change after which copying can go on.
+simd fn pass_difference(
+  rest: [u8],
+  cursor: Size,
+  edit case: Case,
+  reference: Reference,
+  edit writer: Writer,
+) -> Detour {
+  var nearby = [u8(0); 32]
+  nearby_size = reference.text.peek(cursor, edit nearby)
+  ahead = nearby[..nearby_size]
+  if ahead.size > 0 and letters.upper(ahead[0]) == letters.upper(rest[0]) {
+    case = case_that_gives(rest[0], ahead[0])
+    writer.set_case(case)
+    return Detour { spelled: 0, distance: 0 }
+  }
+
+  detour = small_change(rest, ahead) else search(rest, cursor, reference)
+  write_detour(rest[..detour.spelled], detour.distance, ahead, case, edit writer)
+  detour
 }
 
 fn case_that_gives(wanted: u8, source: u8) -> Case {
@@ -164,9 +269,7 @@ inline fn write_detour(spelled: [u8], distance: Int, ahead: [u8], case: Case, ed
   if spelled.size != distance {
     writer.insert(spelled)
     if distance != 0 { writer.move(distance) }
-  } else if spelled is [base]
-      and letters.is_base(base)
-      and case.of_substitute(base, ahead[0]) == base {
+  } else if spelled is [base] and is_substitute(base, ahead[0], case) {
     writer.substitute(base)
   } else {
     writer.replace(spelled)

@@ -1,13 +1,13 @@
 import random
-import ./record { Record }
+import ./plain_parser
 import ./samples
 
 // Codes the sequence, and checks that it comes back.
-fn coded(sequence: [u8], original: [u8]) -> List<u8> {
+fn coded(sequence: [u8], original: [u8], min_part_size: Size = 1 << 18) -> List<u8> {
   var reference = Reference.new()
   reference.append(original)
   reference.update_index()
-  record = Record.of(encode(sequence, reference), reference.text.size) else panic("refused")
+  record = encode(sequence, reference, min_part_size)
   var decoded = List.filled(record.size, u8(0))
   record.decode(reference.text, 0, edit decoded)
   expect decoded == sequence
@@ -32,6 +32,45 @@ test "a changed copy of an awkward reference comes back" (seed: u32, change_coun
   var rng = random.new(seed)
   original = samples.awkward_text(edit rng, rng.below(1200))
   _ = coded(samples.mutated(edit rng, original, change_count % 40), original)
+}
+
+test "it comes back wherever it's cut into parts" (seed: u32, change_count: u8, part_size: u8) {
+  var rng = random.new(seed)
+  original = samples.awkward_text(edit rng, rng.below(1200))
+  _ = coded(samples.mutated(edit rng, original, change_count % 40), original, Int(part_size) + 1)
+}
+
+test "a cut costs nothing, and leaves a new stretch whole" {
+  sequence = each(copy genome, samples.flipped(genome), spliced(500, 500, samples.bases(2, 400)))
+  expect coded(sequence, genome, each(100, 333)) == coded(sequence, genome)
+}
+
+test "small changes are coded just as the plain parser codes them" (seed: u32) {
+  var rng = random.new(seed), sequence = List<u8>()
+  original = samples.bases(seed, 600) + samples.bases(Int(seed) + 1, 600).lower_ascii()
+  for part in original.chunks(100) {
+    spelled = [samples.random_bases(edit rng, rng.below(4)), rng.bytes(1)][rng.below(2)]
+    rest = part[50 + rng.below(4)..]
+    sequence.append(concat([
+      part[..50],
+      spelled,
+      if rng.chance(0.2) { rest.lower_ascii() } else { copy rest },
+    ]))
+  }
+
+  expect coded(sequence, original) == plain_parser.encode(sequence, original)
+}
+
+test "changes of every kind take no more bytes in all than a search of every position gives" {
+  var rng = random.new(1), size = 0, plain_size = 0
+  for _ in 0..30 {
+    original = samples.awkward_text(edit rng, 1000)
+    sequence = samples.mutated(edit rng, original, 15)
+    size += coded(sequence, original).size
+    plain_size += plain_parser.encode(sequence, original).size
+  }
+
+  expect size <= plain_size
 }
 
 test "every byte can take the place of a base, in each case" {

@@ -152,7 +152,7 @@ pub fn Literal.spell(self, start: Size, edit out: [u8]) {
 }
 
 // A copy is held back until the change that ends its phrase is known.
-pub type Writer { bytes: List<u8> = [], copy_size: Size = 0 }
+pub type Writer { pub readonly bytes: List<u8> = [], pub readonly copy_size: Size = 0 }
 
 pub fn Writer.new() -> Writer { Writer {} }
 
@@ -172,6 +172,20 @@ pub fn Writer.replace(edit self, text: [u8]) { @put_literals(replace_kind, text)
 pub fn Writer.set_case(edit self, case: Case) {
   @put_head(set_case_kind)
   @bytes.push(u8(Int(case)))
+}
+
+pub fn Writer.reserve(edit self, byte_count: Size) { @bytes.reserve_exact(byte_count) }
+
+// Writes all that the other writer has. A copy that's held back here joins its first one.
+pub fn Writer.append(edit self, other: Writer) {
+  var offset = 0
+  if leb128.read(other.bytes, edit offset) is some(head) {
+    @copy_size += Int(head >> 3)
+    @put_head(Int(head & 7))
+    @bytes.extend(other.bytes[offset..])
+  }
+
+  @copy_size += other.copy_size
 }
 
 pub fn Writer.finish(take self) -> List<u8> {
