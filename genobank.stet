@@ -59,10 +59,8 @@ pub fn Bank.add(edit self, sequence: [u8]) -> Size {
   @reference.update_index()
   record = parser.encode(sequence, @reference)
   if edit @pool is some(pool) {
-    // A bank that was loaded has an empty pool, which first has to see the earlier sequences again.
-    // What recurred among those is in the reference already.
-    for earlier in @records[pool.sequence_count..] { _ = observe(edit pool, earlier, @reference) }
-    for stretch in observe(edit pool, record, @reference) { @reference.append(stretch) }
+    pool.catch_up(@records, @reference.text)
+    for stretch in pool.observe_record(record, @reference.text) { @reference.append(stretch) }
   }
 
   @records.push(record)
@@ -74,10 +72,6 @@ pub spec fn Bank.extends(self, earlier: Bank) -> Bool {
   @reference.pieces.starts_with(earlier.reference.pieces)
     and @records.size >= earlier.records.size
     and every id, record in earlier.records { identical(@records[id], record) }
-}
-
-fn observe(edit pool: Pool, record: Record, reference: Reference) -> List<List<u8>> {
-  pool.observe(record.uncopied(reference.text, pool.growth.min_size))
 }
 
 // The reference that the bank began with.

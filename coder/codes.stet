@@ -30,6 +30,28 @@ pub inline fn window(codes: [u8], at: Size) -> u64 {
   (codes.le64(at >> 2) else codes[at >> 2..].load_le64_padded()) >> (2 * (at & 3))
 }
 
+// Returns how many codes are the same from the two positions on, up to `limit`.
+pub fn common_size(a: [u8], a_start: Size, b: [u8], b_start: Size, limit: Size) -> Size {
+  for size in 0..limit by window_size {
+    same = (window(a, a_start + size) ^ window(b, b_start + size)).trailing_zeros() / 2
+    if same < window_size { return min(size + same, limit) }
+  }
+
+  limit
+}
+
+// Returns how many codes are the same just before the two positions, up to `limit`.
+pub fn common_size_before(a: [u8], a_end: Size, b: [u8], b_end: Size, limit: Size) -> Size {
+  for size in 0..limit by window_size {
+    step = min(limit - size, window_size)
+    difference = window(a, a_end - size - step) ^ window(b, b_end - size - step)
+    same = (difference <<% (64 - 2 * step)).leading_zeros() / 2
+    if same < step { return size + same }
+  }
+
+  limit
+}
+
 // The uppercase base for a window's first code.
 pub inline fn first_base(window: u64) -> u8 { letters.bases[Int(window & 3)] }
 

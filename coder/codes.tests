@@ -26,3 +26,17 @@ test "bases come back from any start, and in any number" {
     }
   }
 }
+
+test "a difference is found wherever it is, within the limit" {
+  text = samples.bases(1, 70)
+  shift = each(0..4)
+  for at in 0..text.size {
+    var changed = copy text
+    changed[at] = letters.complement(changed[at])
+    (a, b) = (packed(text), packed(text[..shift] + changed))
+    for limit in [0, 28, 30, 70] {
+      expect common_size(a, 0, b, shift, limit) == min(at, limit)
+      expect common_size_before(a, 70, b, shift + 70, limit) == min(69 - at, limit)
+    }
+  }
+}

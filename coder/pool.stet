@@ -4,45 +4,72 @@
 // The same stretch seldom comes out of the parser twice with just the same ends, and one carrier
 // may have a substitution in it or have it on the other strand. So stretches are matched piecewise
 // against the first one of their kind, its "candidate", and not compared whole.
-import ./letters
-import ./record { Span }
-import ./sightings { Growth, Sighting }
+import parallel
+import ./anchor_table { AnchorTable }
+import ./codes
+import ./packed_text { PackedText }
+import ./record { Record, Span }
+import ./sightings { Growth, Sighting, StretchSize }
+import ./stretches { Anchor, Stretch, anchor_size }
 
-// A match starts from this many bases, whose codes make a key of 48 bits.
-const anchor_size = 24
+// Catching up gets this many sequences ready at a time, side by side.
+const records_per_batch = 16
 
-// Uppercase bases, and the sightings of those parts that haven't been added yet.
-type Candidate { bases: List<u8>, sightings: List<Sighting> }
+// Where its bases are in the pool's codes, and the sightings of those parts that haven't been added
+// yet, which count from its start.
+type Candidate { start: Size, end: Size, sightings: List<Sighting> }
 
-// Only this many of the newest anchors with a key are tried, which bounds the work for a key such
-// as a run of A. A candidate that's hidden that way is still found by any of its other anchors.
-const max_anchors_tried = 16
-
-// Where a key's bases are, and the number of the anchor before it that has the same key.
-data Anchor { candidate: Size, position: Size, previous: Size? }
-
-// How far a stretch and a candidate agree on each side of an anchor's start.
-data Overlap { anchor: Anchor, before: Size, after: Size }
+// Letters that a stretch shares with a candidate: their span in the stretch, and their start in the
+// pool's codes.
+data Overlap { own: Span, candidate: Size, start: Size }
 
 pub type Pool {
   pub readonly growth: Growth,
 
   // How many sequences have been observed, which is also the number of the next.
-  pub readonly sequence_count: Size = 0,
+  sequence_count: Size = 0,
+  codes: List<u8> = [],
   candidates: List<Candidate> = [],
-  anchors: List<Anchor> = [],
-  newest_anchors: Map<u64, Size> = Map(),
+  anchors: AnchorTable = AnchorTable.new(),
 }
 
 pub fn Pool.new(growth: Growth) -> Pool { Pool { growth } }
 
-// Takes all the parts of one sequence that couldn't be copied. Returns the stretches that have now
+// A bank that was loaded has an empty pool, which first has to see the earlier sequences again.
+// What recurred among those is in the reference already.
+pub fn Pool.catch_up(edit self, records: [Record], reference: PackedText) {
+  min_size = @growth.min_size
+  for batch in records[@sequence_count..].chunks(records_per_batch) {
+    for uncopied in parallel.map(batch, record => uncopied_in(record, reference, min_size)) {
+      _ = @observe(uncopied)
+    }
+  }
+}
+
+// Takes the next sequence, and returns the stretches that the reference should gain.
+pub fn Pool.observe_record(edit self, record: Record, reference: PackedText) -> List<List<u8>> {
+  @observe(uncopied_in(record, reference, @growth.min_size))
+}
+
+fn uncopied_in(record: Record, reference: PackedText, min_size: StretchSize) -> List<Stretch> {
+  var all = List<Stretch>()
+  parts = record.uncopied(reference, min_size)
+  for found in take parallel.map(parts, part => stretches.in_text(part, min_size)) {
+    all.append(found)
+  }
+
+  all
+}
+
+// Takes all the stretches of one sequence that couldn't be copied. Returns those that have now
 // recurred often enough, in uppercase, and forgets their sightings.
-pub fn Pool.observe(edit self, uncopied: [List<u8>]) -> List<List<u8>> {
+fn Pool.observe(edit self, uncopied: [Stretch]) -> List<List<u8>> {
   var touched = Set<Size>()
-  for part in uncopied {
-    for stretch in part.split_where(letter => not letters.is_base(letter)) {
-      if stretch.size >= @growth.min_size { @observe_stretch(stretch.upper_ascii(), edit touched) }
+  for stretch in uncopied {
+    for anchor in stretch.anchors { @anchors.prefetch(anchor.key) }
+    for new in @record_sightings(stretch, edit touched) {
+      _ = touched.add(@candidates.size)
+      @add_candidate(stretch, new)
     }
   }
 
@@ -51,88 +78,93 @@ pub fn Pool.observe(edit self, uncopied: [List<u8>]) -> List<List<u8>> {
   for number in touched {
     edit candidate = @candidates[number]
     spans = sightings.recurring(candidate.sightings, @growth)
-    for span in spans { recurred.push(copy candidate.bases[span.start..span.end]) }
-    candidate.sightings = sightings.outside(candidate.sightings, spans, @growth)
+    for span in spans {
+      var bases = List.filled(span.end - span.start, u8(0))
+      codes.unpack(@codes, candidate.start + span.start, 0, edit bases)
+      recurred.push(bases)
+    }
+
+    if not spans.is_empty() {
+      candidate.sightings = sightings.outside(candidate.sightings, spans, @growth)
+    }
   }
 
   recurred
 }
 
-fn Pool.observe_stretch(edit self, stretch: [u8], edit touched: Set<Size>) {
-  for unmatched in @record_sightings(stretch, edit touched) {
-    flipped = letters.other_strand(stretch[unmatched.start..unmatched.end])
-    for new in @record_sightings(flipped, edit touched) {
-      _ = touched.add(@candidates.size)
-      @add_candidate(letters.other_strand(flipped[new.start..new.end]))
-    }
-  }
-}
+// Records a sighting for each part of the stretch that a candidate has. Returns the spans between
+// those parts that are long enough to matter.
+fn Pool.record_sightings(edit self, stretch: Stretch, edit touched: Set<Size>) -> List<Span> {
+  var unmatched = List<Span>(), matched_end: Size = 0
+  for anchor in stretch.anchors {
+    if anchor.position < matched_end { continue }
+    overlap = @longest_overlap(stretch, anchor) else continue
+    edit candidate = @candidates[overlap.candidate]
+    start = overlap.start - candidate.start
+    end = start + overlap.own.size()
+    candidate.sightings.push(Sighting { sequence: @sequence_count, start, end })
 
-// Records a sighting for each part of the stretch that a candidate has on the same strand. Returns
-// the spans between those parts that are long enough to matter.
-fn Pool.record_sightings(edit self, stretch: [u8], edit touched: Set<Size>) -> List<Span> {
-  var unmatched = List<Span>(), matched_end: Size = 0, key = u64(0)
-  for at, base in stretch {
-    key = next_key(key, base)
-    start = at + 1 - anchor_size
-    if start < matched_end { continue }
-    newest = @newest_anchors.get(key) else continue
-    Overlap { anchor, before, after } = @longest_overlap(stretch, start, newest) else continue
-    @candidates[anchor.candidate].sightings.push(Sighting {
-      sequence: @sequence_count,
-      start: anchor.position - before,
-      end: anchor.position + after,
-    })
-
-    _ = touched.add(anchor.candidate)
-    unmatched.push(Span { start: matched_end, end: start - before })
-    matched_end = start + after
+    _ = touched.add(overlap.candidate)
+    unmatched.push(Span { start: matched_end, end: overlap.own.start })
+    matched_end = overlap.own.end
   }
 
   unmatched.push(Span { start: matched_end, end: stretch.size })
-  unmatched.filter(span => span.end - span.start >= @growth.min_size)
+  unmatched.filter(span => span.size() >= @growth.min_size)
 }
 
-// Tries the anchors from `newest` back, and returns none if no overlap is long enough to matter.
-fn Pool.longest_overlap(self, stretch: [u8], start: Size, newest: Size) -> Overlap? {
-  var longest: Overlap? = none, size_to_beat = @growth.min_size - 1, anchor = @anchors[newest]
-  for _ in 0..max_anchors_tried {
-    bases = @candidates[anchor.candidate].bases[..]
-    before = letters.common_size_at_end(stretch[..start], bases[..anchor.position])
-    after = letters.common_size(stretch[start..], bases[anchor.position..])
-    if before + after > size_to_beat {
-      longest = Overlap { anchor, before, after }
-      size_to_beat = before + after
+// Tries the anchor's places on both strands, and returns none if no overlap is long enough to
+// matter. Of equal ones it takes the first in the pool, so that all carriers count in one place.
+inline fn Pool.longest_overlap(self, stretch: Stretch, anchor: Anchor) -> Overlap? {
+  var longest: Overlap? = none
+  @anchors.each_end(anchor.key, end => {
+    for overlap in @overlaps(stretch, anchor.position, end - anchor_size) {
+      if overlap.own.size() >= @growth.min_size and overlap.beats(longest) { longest = overlap }
     }
-
-    anchor = @anchors[anchor.previous else break]
-  }
+  })
 
   longest
 }
 
-fn Pool.add_candidate(edit self, take bases: List<u8>) {
-  // Any `min_size` letters of the candidate hold a whole anchor. They're added last to first, so
-  // that in a tandem repeat the one with the most letters after it is tried first.
-  spacing = @growth.min_size - anchor_size + 1
-  for number in reverse 0..=(bases.size - anchor_size) / spacing {
-    position = number * spacing
-    var key = u64(0)
-    for base in bases[position..position + anchor_size] { key = next_key(key, base) }
-    @anchors.push(Anchor {
-      candidate: @candidates.size,
-      position,
-      previous: @newest_anchors.get(key),
-    })
-
-    @newest_anchors[key] = @anchors.size - 1
-  }
-
-  first = Sighting { sequence: @sequence_count, start: 0, end: bases.size }
-  @candidates.push(Candidate { bases, sightings: [first] })
+fn Overlap.beats(self, rival: Overlap?) -> Bool {
+  other = rival else return true
+  (@own.size(), other.start) > (other.own.size(), @start)
 }
 
-// Drops a key's first base, and appends another.
-inline fn next_key(key: u64, base: u8) -> u64 {
-  ((key << 2) | u64(letters.code(base))) & ((1 << (2 * anchor_size)) - 1)
+// Lines the anchor at `position` in the stretch up with the one at `at` in the pool, each way
+// round.
+fn Pool.overlaps(self, stretch: Stretch, position: Size, at: Size) -> [Overlap; 2] {
+  number = @candidates.partition_point(each => each.start <= at) - 1
+  own = @overlap(stretch.codes, stretch.size, position, number, at)
+  mirrored = stretch.size - anchor_size - position
+  other = @overlap(stretch.flipped_codes, stretch.size, mirrored, number, at)
+  span = Span { start: stretch.size - other.own.end, end: stretch.size - other.own.start }
+  [own, Overlap { ..other, own: span }]
+}
+
+fn Pool.overlap(self, strand: [u8], size: Size, position: Size, number: Size, at: Size) -> Overlap {
+  candidate = @candidates[number]
+  after = codes.common_size(strand, position, @codes, at, min(size - position, candidate.end - at))
+  before = if after < anchor_size {
+    0  // The anchor is on the other strand.
+  } else {
+    codes.common_size_before(strand, position, @codes, at, min(position, at - candidate.start))
+  }
+
+  own = Span { start: position - before, end: position + after }
+  Overlap { own, candidate: number, start: at - before }
+}
+
+fn Pool.add_candidate(edit self, stretch: Stretch, span: Span) {
+  start = 4 * @codes.size + span.start % 4
+  @codes.extend(stretch.codes[span.start / 4..span.end.ceil_div(4)])
+  first_anchor = stretch.anchors.partition_point(anchor => anchor.position < span.start)
+  for anchor in stretch.anchors[first_anchor..] {
+    end = anchor.position + anchor_size
+    if end > span.end { break }
+    @anchors.add(anchor.key, start + end - span.start, start)
+  }
+
+  first = Sighting { sequence: @sequence_count, start: 0, end: span.size() }
+  @candidates.push(Candidate { start, end: start + span.size(), sightings: [first] })
 }

@@ -1,55 +1,106 @@
+import random
+import ./letters
+import ./plain_pool { PlainPool }
 import ./samples
 
 const stretch = samples.bases(1, 300)
 
 fn pool_of(min_sequences: sightings.SequenceCount) -> Pool { Pool.new(Growth { min_sequences }) }
 
+fn Pool.see(edit self, parts: [List<u8>]) -> List<List<u8>> {
+  @observe(parts.flat_map(part => stretches.in_text(part, @growth.min_size)))
+}
+
 test "a stretch recurs with the chosen sequence, and not before" {
   needed = each(1..=4)
   var pool = pool_of(needed)
-  for _ in 1..needed { expect pool.observe([stretch]) == [] }
-  expect pool.observe([stretch]) == [stretch]
+  for _ in 1..needed { expect pool.see([stretch]) == [] }
+  expect pool.see([stretch]) == [stretch]
 }
 
 test "repeats inside one sequence count once, and are added once" {
   repeats = [stretch, samples.flipped(stretch), stretch + stretch]
   var pool = pool_of(2)
-  expect pool.observe(repeats) == []
-  expect pool.observe(repeats) == [stretch]
+  expect pool.see(repeats) == []
+  expect pool.see(repeats) == [stretch]
 }
 
 test "strand, case and surroundings don't matter" {
   var pool = pool_of(3)
-  expect pool.observe([concat(["AAAA", stretch, "AAAA"])]) == []
-  expect pool.observe([samples.flipped(concat(["CC", stretch, "CC"]))]) == []
-  expect pool.observe([concat([samples.bases(2, 99), "N", stretch.lower_ascii()])]) == [stretch]
+  expect pool.see([concat(["AAAA", stretch, "AAAA"])]) == []
+  expect pool.see([samples.flipped(concat(["CC", stretch, "CC"]))]) == []
+  expect pool.see([concat([samples.bases(2, 99), "N", stretch.lower_ascii()])]) == [stretch]
 }
 
 test "a substitution in one carrier leaves out only that letter" {
   var changed = copy stretch, pool = pool_of(2)
   changed[100] = letters.complement(changed[100])
-  expect pool.observe([changed]) == []
-  expect pool.observe([stretch]) == [copy stretch[..100], copy stretch[101..]]
+  expect pool.see([changed]) == []
+  expect pool.see([stretch]) == [copy stretch[..100], copy stretch[101..]]
 }
 
 test "a shared part of the minimum size is found at any offset, and a shorter one isn't added" {
   for start in 0..=stretch.size - 64 {
     var pool = pool_of(2)
-    expect pool.observe([stretch]) == []
-    expect pool.observe([stretch[start..start + 63] + [letters.complement(stretch[start + 63])]])
-      == []
-    expect pool.observe([copy stretch[start..start + 64]]) == [copy stretch[start..start + 64]]
+    expect pool.see([stretch]) == []
+    expect pool.see([stretch[start..start + 63] + [letters.complement(stretch[start + 63])]]) == []
+    expect pool.see([copy stretch[start..start + 64]]) == [copy stretch[start..start + 64]]
   }
 }
 
 test "unknown letters are never added" {
   var pool = pool_of(1)
-  expect pool.observe([List.filled(500, u8('N')), concat(["R", stretch, "-"])]) == [stretch]
+  expect pool.see([List.filled(500, u8('N')), concat(["R", stretch, "-"])]) == [stretch]
 }
 
 test "a tandem repeat recurs whole" {
   satellite = stretch[..each(1, 7, 171)].repeat(100)
   var pool = pool_of(2)
-  expect pool.observe([satellite]) == []
-  expect pool.observe([satellite]) == [satellite]
+  expect pool.see([satellite]) == []
+  expect pool.see([satellite]) == [satellite]
+}
+
+type Few = Int where 1 <= it <= 4
+
+// Returns one of the stretches, with a change at some of the positions that are multiples of `gap`.
+fn carried(edit rng: random.Rng, catalog: [List<u8>], gap: Size) -> List<u8> {
+  var part = copy catalog[rng.below(catalog.size)]
+  for _ in 0..rng.below(3) {
+    part[gap * rng.between(1, part.size / gap - 1)] = "ACGTNa".bytes[rng.below(6)]
+  }
+
+  if rng.chance(0.3) { samples.flipped(part) } else { part }
+}
+
+test "the same stretches recur as in the plain pool" (seed: u32, min_sequences: Few, extra: u8) {
+  growth = Growth { min_sequences, min_size: 32 + Int(extra % 64) }
+  var rng = random.new(seed), pool = Pool.new(growth), plain = PlainPool.new(growth)
+  catalog = List.filled_by(3, _ => samples.random_bases(edit rng, rng.between(200, 400)))
+  for _ in 0..8 {
+    part = carried(edit rng, catalog, growth.min_size + 1)
+    expect pool.see([part]).sorted() == plain.observe([part]).sorted()
+  }
+}
+
+// Changes that are closer than `min_size` can make two candidates that overlap. A carrier of both
+// is then counted in whichever its anchors lead to first, which isn't always the plain pool's
+// choice.
+test "with changes anywhere, what recurs has its carriers, and is as much as in the plain pool" {
+  var rng = random.new(1), letter_count = 0, plain_count = 0
+  for _ in 0..60 {
+    var pool = pool_of(3), plain = PlainPool.new(Growth {}), parts = List<List<u8>>()
+    catalog = [samples.random_bases(edit rng, rng.between(100, 400))]
+    for _ in 0..5 {
+      part = carried(edit rng, catalog, 1)
+      parts.push(part.upper_ascii())
+      plain_count += plain.observe([part]).sum(found => found.size)
+      for found in pool.see([part]) {
+        expect parts.count(each => each.contains(found) or each.contains(samples.flipped(found)))
+          >= 3
+        letter_count += found.size
+      }
+    }
+  }
+
+  expect letter_count >= plain_count * 99 / 100
 }

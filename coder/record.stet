@@ -16,6 +16,8 @@ const max_substitutions = 16
 // The positions from `start` up to, but not including, `end`.
 pub data Span { start: Size, end: Size }
 
+pub fn Span.size(self) -> Int { @end - @start }
+
 // No shorter stretch is ever added to the reference.
 pub const min_stretch_size = 32
 
@@ -90,7 +92,7 @@ fn survey(coded: [u8], start: Place, reference_size: Size) -> Survey? {
 }
 
 inline fn start_part(start: Size, edit part: Span, edit parts: List<Span>) {
-  if part.end - part.start >= min_stretch_size { parts.push(part) }
+  if part.size() >= min_stretch_size { parts.push(part) }
   part = Span { start, end: start }
 }
 
@@ -172,8 +174,8 @@ fn unreadable() -> never { panic("Record.of has read every phrase") }
 pub fn Record.uncopied(self, reference: PackedText, min_size: Size) -> List<List<u8>> {
   require min_size >= min_stretch_size
 
-  @spelled.filter(span => span.end - span.start >= min_size).map(span => {
-    var part = List.filled(span.end - span.start, u8(0))
+  @spelled.filter(span => span.size() >= min_size).map(span => {
+    var part = List.filled(span.size(), u8(0))
     @decode(reference, span.start, edit part)
     part
   })

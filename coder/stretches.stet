@@ -1,0 +1,118 @@
+// Gets a stretch of bases ready for the pool: packs both its strands, and chooses its anchors.
+//
+// An anchor is 16 bases by which a stretch is looked up. It's chosen by the letters around it, as
+// the one with the least hash in some `min_size` of them (a "minimizer"). So two stretches that
+// share that many letters, on either strand, share an anchor, though few positions are anchors.
+import masks
+import cpu/simd512
+import ./codes { row_size }
+import ./letters
+import ./sightings { StretchSize }
+
+pub const anchor_size = 16
+
+// The key is the same on both strands.
+pub data Anchor { key: u32, position: Size }
+
+// The anchors are in order.
+pub data Stretch { size: Size, codes: List<u8>, flipped_codes: List<u8>, anchors: List<Anchor> }
+
+// Returns each run of at least `min_size` bases in the text.
+pub fn in_text(text: [u8], min_size: StretchSize) -> List<Stretch> {
+  var found = List<Stretch>(), start = 0
+  while start < text.size {
+    end = text.skip(start, bases)
+    if end - start >= min_size { found.push(Stretch.of(text[start..end], min_size)) }
+    start = end + 1
+  }
+
+  found
+}
+
+const bases = ascii_set("ACGTacgt")
+
+fn Stretch.of(text: [u8], min_size: StretchSize) -> Stretch {
+  require text.size >= min_size
+
+  (own, flipped) = (packed(text), packed(letters.other_strand(text)))
+  anchors = least_positions(hashes_of(text), min_size - anchor_size + 1).map(position => {
+    mirrored = text.size - anchor_size - position
+    key = min(u32.wrap(codes.window(own, position)), u32.wrap(codes.window(flipped, mirrored)))
+    Anchor { key, position }
+  })
+
+  Stretch { size: text.size, codes: own, flipped_codes: flipped, anchors }
+}
+
+fn packed(text: [u8]) -> List<u8> {
+  var all = List.filled(text.size.ceil_div(4), u8(0))
+  codes.pack(text, edit all)
+  all
+}
+
+// Hashes the middle eight bases of each possible anchor, to the same number on either strand.
+simd fn hashes_of(text: [u8]) -> List<u16> {
+  require text.size >= anchor_size
+
+  simd512.enable()
+  var hashes = List.filled(text.size - anchor_size + 1, u16(0))
+  for at in 0..hashes.size {
+    var own = u16(0), reversed = u16(0)
+    for offset in 0..8 {
+      code = u16((text[at + 4 + offset] >> 1) & 3)
+      own |= code << (2 * offset)
+      reversed |= code << (14 - 2 * offset)
+    }
+
+    // A code's complement differs from it in the higher bit.
+    hashes[at] = (min(own, reversed ^ 0xaaaa) ^ 0x5bd1) *% 0x9e37
+  }
+
+  hashes
+}
+
+// Returns each position whose hash is the least of some `width` in a row, or ties for that. It's
+// one whose hash is the greatest of the least hashes of the windows that it's in.
+simd fn least_positions(hashes: [u16], width: Size) -> List<Size> {
+  require 1 <= width <= hashes.size
+
+  simd512.enable()
+
+  // A window that's partly outside has a 0 in it, so it's never the greatest.
+  var values = List.filled(hashes.size + 2 * (width - 1), u16(0))
+  values[width - 1..][..hashes.size].copy_from(hashes)
+  combine_windows(edit values, width, (a, b) => min(a, b))
+  combine_windows(edit values, width, (a, b) => max(a, b))
+
+  var positions = List<Size>(), at = 0
+  positions.reserve(3 * hashes.size / width)
+  while at + row_size <= hashes.size {
+    (own, greatest) = (hashes[at..at + row_size], values[at..at + row_size])
+    var least = masks.bitmask_x64(lane => own[lane] == greatest[lane])
+    while least != 0 {
+      positions.push(at + masks.first_set_bit(least))
+      least = masks.clear_first_set_bit(least)
+    }
+
+    at += row_size
+  }
+
+  for position in at..hashes.size {
+    if hashes[position] == values[position] { positions.push(position) }
+  }
+
+  positions
+}
+
+// Replaces the values with one for each window of `width`, by doubling the windows' size.
+inline fn combine_windows(edit values: List<u16>, width: Size, combine: fn(u16, u16) -> u16) {
+  var combined = List.filled(values.size, u16(0)), covered = 1
+  while covered < width {
+    step = min(covered, width - covered)
+    combined.truncate(values.size - step)
+    later = values[step..]
+    for at in 0..later.size { combined[at] = combine(values[at], later[at]) }
+    swap(edit values, edit combined)
+    covered += step
+  }
+}
