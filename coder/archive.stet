@@ -4,6 +4,7 @@
 // they can't disagree with it.
 import bytes { Bytes }
 import crc
+import parallel
 import ./packed_text { PackedText }
 import ./phrases { Writer }
 import ./record { Record }
@@ -13,10 +14,10 @@ import ./sightings { Growth }
 const signature = "GENOBANK"
 
 // Each piece of the reference is coded as a sequence that copies nothing, at two bits a base.
-data Archive { growth: Growth?, pieces: List<List<u8>>, sequences: List<Sequence> }
+data Archive { growth: Growth?, pieces: List<[u8]>, sequences: List<Sequence> }
 Archive is Bytes
 
-data Sequence { reference_size: Size, coded: List<u8> }
+data Sequence { reference_size: Size, coded: [u8] }
 
 pub data Contents { growth: Growth?, reference: Reference, records: List<Record> }
 
@@ -34,9 +35,10 @@ LoadError is Shown {
 }
 
 pub fn save(growth: Growth?, reference: Reference, records: [Record]) -> List<u8> {
+  pieces = reference.pieces.map(piece => packed(piece))
   sealed(Archive {
     growth,
-    pieces: reference.pieces.map(piece => packed(piece)),
+    pieces: pieces.map(piece => piece[..]),
     sequences: records.map(each => Sequence {
       reference_size: each.reference_size,
       coded: each.coded,
@@ -52,6 +54,12 @@ fn packed(piece: [u8]) -> List<u8> {
 
 fn sealed(archive: Archive) -> List<u8> {
   var saved = copy signature.bytes
+  saved.reserve(
+    archive.pieces.sum(piece => piece.size + 16)
+      + archive.sequences.sum(each => each.coded.size + 32)
+      + 64
+  )
+
   bytes.encode_to(archive, edit saved)
   saved.put_le32(crc.crc32(0, saved))
   saved
@@ -70,15 +78,16 @@ pub fn load(saved: [u8], max_reference_size: Size) -> Contents fails LoadError {
 
   reference = unpacked(pieces, max_reference_size)
   var records = List<Record>()
-  for sequence in take sequences {
-    if sequence.reference_size > reference.text.size { fail :damaged }
-    records.push(Record.of(sequence.coded, sequence.reference_size) else fail :damaged)
+  for checked in take parallel.map(sequences, each => Record.of(each.coded, each.reference_size)) {
+    record = take checked else fail :damaged
+    if record.reference_size > reference.text.size { fail :damaged }
+    records.push(record)
   }
 
   Contents { growth, reference, records }
 }
 
-fn unpacked(pieces: [List<u8>], max_size: Size) -> Reference fails LoadError {
+fn unpacked(pieces: [[u8]], max_size: Size) -> Reference fails LoadError {
   if pieces.is_empty() { fail :damaged }
   var reference = Reference.new(), room = max_size
   for coded in pieces {

@@ -1,6 +1,6 @@
 // These archives have the right checksum, so only the checks of their contents can refuse them.
 fn loaded(pieces: List<List<u8>>, sequences: List<Sequence>) -> Contents {
-  load(sealed(Archive { growth: none, pieces, sequences }), 1000)
+  load(sealed(Archive { growth: none, pieces: pieces.map(piece => piece[..]), sequences }), 1000)
 }
 
 test "a sequence can't reach past the reference" {
@@ -23,7 +23,8 @@ test "the limit is on all the reference's pieces together" {
   expect loaded([half, half, packed("A")], []) fails :reference_too_large(1000)
 }
 
-test "whatever is loaded can be decoded" (pieces: List<List<u8>>, sequences: List<Sequence>) {
+test "whatever is loaded can be decoded" (pieces: List<List<u8>>, records: List<(Size, List<u8>)>) {
+  sequences = records.map(each => Sequence { reference_size: each.0, coded: each.1 })
   contents = loaded([packed("ACGTNacgt")].list() + pieces, sequences) catch _ { return }
   for record in contents.records {
     var out = List.filled(min(record.size, 100), u8(0))
