@@ -14,6 +14,7 @@ import ./coder/parser
 import ./coder/pool { Pool }
 import ./coder/record { Record }
 import ./coder/reference { Reference }
+import ./coder/shelf { Entry, Shelf }
 import ./coder/sightings
 
 // When the reference grows. A stretch of bases that it lacks is added once `min_sequences`
@@ -24,8 +25,8 @@ pub type SequenceCount = sightings.SequenceCount
 pub type StretchSize = sightings.StretchSize
 
 // There's no pool if the reference is fixed.
-pub type Bank { reference: Reference, records: List<Record> = [], pool: Pool? }
-  claim every record in @records { record.reference_size <= @reference.text.size }
+pub type Bank { reference: Reference, shelf: Shelf = Shelf.new(), pool: Pool? }
+  claim every entry in @shelf.entries { entry.outline.reference_size <= @reference.text.size }
 
 // `from_bytes` fails with `not_a_bank`, `damaged` or `reference_too_large(limit)`.
 pub type LoadError = archive.LoadError
@@ -57,21 +58,20 @@ pub fn Bank.add(edit self, sequence: [u8]) -> Size {
   tested claim @extends(old self)
 
   @reference.update_index()
-  record = parser.encode(sequence, @reference)
+  (coded, survey) = parser.encode(sequence, @reference)
   if edit @pool is some(pool) {
-    pool.catch_up(@records, @reference.text)
-    for stretch in pool.observe_record(record, @reference.text) { @reference.append(stretch) }
+    pool.catch_up(@shelf, @reference.text)
+    recurred = pool.observe_record(survey.record(coded), @reference.text)
+    for stretch in take recurred { @reference.append(stretch) }
   }
 
-  @records.push(record)
-  @records.size - 1
+  @shelf.push(coded, survey)
+  @count() - 1
 }
 
 // Whether this bank has all that an earlier one had, in the same places.
 pub spec fn Bank.extends(self, earlier: Bank) -> Bool {
-  @reference.pieces.starts_with(earlier.reference.pieces)
-    and @records.size >= earlier.records.size
-    and every id, record in earlier.records { identical(@records[id], record) }
+  @reference.pieces.starts_with(earlier.reference.pieces) and @shelf.extends(earlier.shelf)
 }
 
 // The reference that the bank began with.
@@ -83,13 +83,13 @@ pub fn Bank.added_stretches(self) -> List<[u8]> {
 }
 
 // How many sequences the bank has.
-pub fn Bank.count(self) -> Size { @records.size }
+pub fn Bank.count(self) -> Size { @shelf.entries.size }
 
 // How many letters a sequence has.
-pub fn Bank.size_of(self, id: Int) -> Size fails LookupError { @record(id).size }
+pub fn Bank.size_of(self, id: Int) -> Size fails LookupError { @entry(id).outline.size }
 
 // How many bytes a sequence is coded in.
-pub fn Bank.coded_size_of(self, id: Int) -> Size fails LookupError { @record(id).coded.size }
+pub fn Bank.coded_size_of(self, id: Int) -> Size fails LookupError { @entry(id).coded.size() }
 
 pub fn Bank.sequence(self, id: Int) -> List<u8> fails LookupError { @region(id, 0, @size_of(id)) }
 
@@ -113,25 +113,25 @@ pub fn Bank.append_region(self, id: Int, start: Int, end: Int, edit out: List<u8
   record.decode(@reference.text, start, edit out[kept..])
 }
 
-inline fn Bank.record_with_region(self, id: Int, start: Int, end: Int) -> read Record
-    fails LookupError {
-  record = @record(id)
-  if not (0 <= start <= end <= record.size) { fail :outside_sequence(start, end, record.size) }
+inline fn Bank.record_with_region(self, id: Int, start: Int, end: Int) -> Record fails LookupError {
+  size = @size_of(id)
+  if not (0 <= start <= end <= size) { fail :outside_sequence(start, end, size) }
+  record = @shelf.record(id)
   record.prefetch(start)
   record
 }
 
-fn Bank.record(self, id: Int) -> read Record fails LookupError {
-  @records.get(id) else fail :no_sequence(id)
+fn Bank.entry(self, id: Int) -> read Entry fails LookupError {
+  @shelf.entries.get(id) else fail :no_sequence(id)
 }
 
 // Saves the whole bank, with its reference.
-pub fn Bank.to_bytes(self) -> List<u8> { archive.save(@pool?.growth, @reference, @records) }
+pub fn Bank.to_bytes(self) -> List<u8> { archive.save(@pool?.growth, @reference, @shelf) }
 
 // Loads a bank, which remembers the stretches that have yet to recur. A few bytes can stand for a
 // huge reference, so pass a limit on its letters if they come from someone that you don't trust.
 pub fn Bank.from_bytes(saved: [u8], max_reference_size: Size = system.default_decode_limit) -> Bank
     fails LoadError {
-  archive.Contents { growth, reference, records } = archive.load(saved, max_reference_size)
-  Bank { reference, records, pool: growth.map(rule => Pool.new(rule)) }
+  archive.Contents { growth, reference, shelf } = archive.load(saved, max_reference_size)
+  Bank { reference, shelf, pool: growth.map(rule => Pool.new(rule)) }
 }

@@ -7,11 +7,15 @@ import crc
 import parallel
 import ./packed_text { PackedText }
 import ./phrases { Writer }
-import ./record { Record }
 import ./reference { Reference }
+import ./shelf { Shelf }
 import ./sightings { Growth }
+import ./survey { Survey }
 
 const signature = "GENOBANK"
+
+// Loading surveys this many sequences at a time, side by side.
+const sequences_per_batch = 64
 
 // Each piece of the reference is coded as a sequence that copies nothing, at two bits a base.
 data Archive { growth: Growth?, pieces: List<[u8]>, sequences: List<Sequence> }
@@ -19,7 +23,7 @@ Archive is Bytes
 
 data Sequence { reference_size: Size, coded: [u8] }
 
-pub data Contents { growth: Growth?, reference: Reference, records: List<Record> }
+pub data Contents { growth: Growth?, reference: Reference, shelf: Shelf }
 
 pub type LoadError = not_a_bank | damaged | reference_too_large(Size)
 
@@ -34,14 +38,14 @@ LoadError is Shown {
   }
 }
 
-pub fn save(growth: Growth?, reference: Reference, records: [Record]) -> List<u8> {
+pub fn save(growth: Growth?, reference: Reference, shelf: Shelf) -> List<u8> {
   pieces = reference.pieces.map(piece => packed(piece))
   sealed(Archive {
     growth,
     pieces: pieces.map(piece => piece[..]),
-    sequences: records.map(each => Sequence {
-      reference_size: each.reference_size,
-      coded: each.coded,
+    sequences: List.filled_by(shelf.entries.size, id => Sequence {
+      reference_size: shelf.entries[id].outline.reference_size,
+      coded: shelf.record(id).coded,
     }),
   })
 }
@@ -67,7 +71,9 @@ fn sealed(archive: Archive) -> List<u8> {
 
 pub fn load(saved: [u8], max_reference_size: Size) -> Contents fails LoadError {
   claim if succeeds {
-    every record in result.records { record.reference_size <= result.reference.text.size }
+    every entry in result.shelf.entries {
+      entry.outline.reference_size <= result.reference.text.size
+    }
   }
 
   if not saved.starts_with(signature) { fail :not_a_bank }
@@ -77,14 +83,18 @@ pub fn load(saved: [u8], max_reference_size: Size) -> Contents fails LoadError {
   Archive { growth, pieces, sequences } = bytes.try_decode<Archive>(body) else fail :damaged
 
   reference = unpacked(pieces, max_reference_size)
-  var records = List<Record>()
-  for checked in take parallel.map(sequences, each => Record.of(each.coded, each.reference_size)) {
-    record = take checked else fail :damaged
-    if record.reference_size > reference.text.size { fail :damaged }
-    records.push(record)
+  var shelf = Shelf.new()
+  shelf.reserve(sequences.sum(each => each.coded.size))
+  for batch in sequences.chunks(sequences_per_batch) {
+    surveys = parallel.map(batch, each => Survey.of(each.coded, each.reference_size))
+    for number, checked in take surveys {
+      survey = take checked else fail :damaged
+      if survey.outline.reference_size > reference.text.size { fail :damaged }
+      shelf.push(batch[number].coded, survey)
+    }
   }
 
-  Contents { growth, reference, records }
+  Contents { growth, reference, shelf }
 }
 
 fn unpacked(pieces: [[u8]], max_size: Size) -> Reference fails LoadError {
@@ -92,11 +102,12 @@ fn unpacked(pieces: [[u8]], max_size: Size) -> Reference fails LoadError {
   var reference = Reference.new(), room = max_size
   for coded in pieces {
     // A few bytes can stand for a huge run of N, so the size is tested before it's allocated.
-    record = Record.of(coded, 0) else fail :damaged
-    if record.size > room { fail :reference_too_large(max_size) }
-    room -= record.size
-    var piece = List.filled(record.size, u8(0))
-    record.decode(PackedText.new(), 0, edit piece)
+    survey = Survey.of(coded, 0) else fail :damaged
+    size = survey.outline.size
+    if size > room { fail :reference_too_large(max_size) }
+    room -= size
+    var piece = List.filled(size, u8(0))
+    survey.record(coded).decode(PackedText.new(), 0, edit piece)
     reference.append(piece)
   }
 

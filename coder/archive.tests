@@ -7,7 +7,7 @@ test "a sequence can't reach past the reference" {
   // This copies 8 letters, which is both strands.
   coded: List<u8> = [8 * 8 + 4, 0]
   pieces = [packed("ACGG")].list()
-  expect loaded(pieces, [Sequence { reference_size: 8, coded }]).records[0].size == 8
+  expect loaded(pieces, [Sequence { reference_size: 8, coded }]).shelf.entries[0].outline.size == 8
   expect loaded(pieces, [Sequence { reference_size: 9, coded }]) fails :damaged
   expect loaded(pieces, [Sequence { reference_size: 7, coded }]) fails :damaged
 }
@@ -26,8 +26,9 @@ test "the limit is on all the reference's pieces together" {
 test "whatever is loaded can be decoded" (pieces: List<List<u8>>, records: List<(Size, List<u8>)>) {
   sequences = records.map(each => Sequence { reference_size: each.0, coded: each.1 })
   contents = loaded([packed("ACGTNacgt")].list() + pieces, sequences) catch _ { return }
-  for record in contents.records {
-    var out = List.filled(min(record.size, 100), u8(0))
+  for id in 0..contents.shelf.entries.size {
+    record = contents.shelf.record(id)
+    var out = List.filled(min(record.outline.size, 100), u8(0))
     record.decode(contents.reference.text, 0, edit out)
   }
 }

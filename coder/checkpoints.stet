@@ -30,12 +30,13 @@ const places_per_extra = 16
 
 // The sequence is cut into slots of 2^`slot_bits` letters, and each has the last place that isn't
 // after its start.
-pub type Checkpoints { slots: List<Place>, slot_bits: SlotBits, extras: List<Place> }
+pub type Checkpoints { slot_bits: SlotBits, extras: List<Place> }
 
 type SlotBits = Int where 0 <= it <= 62
 
-// Takes the places of a sequence with `size` letters, in order from its start, in any batches.
-pub fn Checkpoints.of(batches: [[Place]], size: Size) -> Checkpoints {
+// Takes the places of a sequence with `size` letters, in order from its start, in any batches. Also
+// returns the slots, which the caller keeps.
+pub fn Checkpoints.of(batches: [[Place]], size: Size) -> (Checkpoints, List<Place>) {
   place_count = max(batches.sum(places => places.size), 1)
   slot_bits = max((size / place_count * places_per_slot).bit_width() - 1, 0)
   var slots = List<Place>(), extras = List<Place>(), last = Place {}, skipped = 0
@@ -55,14 +56,16 @@ pub fn Checkpoints.of(batches: [[Place]], size: Size) -> Checkpoints {
 
   slots.grow_to((size >> slot_bits) + 1, last)
   extras.shrink_to_fit()
-  Checkpoints { slots, slot_bits, extras }
+  (Checkpoints { slot_bits, extras }, slots)
 }
 
 // Returns a place that isn't after the position, which is in the sequence or at its end.
-pub inline fn Checkpoints.before(self, position: Size) -> Place {
-  place = @slots[position >> @slot_bits]
+pub inline fn Checkpoints.before(self, slots: [Place], position: Size) -> Place {
+  place = slots[position >> @slot_bits]
   extra = @extras.get(@extras.partition_point(each => each.position <= position) - 1)
   if extra is some(later) and later.offset > place.offset { later } else { place }
 }
 
-pub inline fn Checkpoints.prefetch(self, position: Size) { @slots.prefetch(position >> @slot_bits) }
+pub inline fn Checkpoints.prefetch(self, slots: [Place], position: Size) {
+  slots.prefetch(position >> @slot_bits)
+}

@@ -10,10 +10,11 @@ fn places_with(gaps: [Size]) -> List<Place> {
 }
 
 fn check(places: [Place], size: Size, positions: [Int]) {
-  checkpoints = Checkpoints.of([places[..places.size / 2], places[places.size / 2..]], size)
-  expect checkpoints.slots.size + checkpoints.extras.size <= places.size + 2
+  (checkpoints, slots) =
+    Checkpoints.of([places[..places.size / 2], places[places.size / 2..]], size)
+  expect slots.size + checkpoints.extras.size <= places.size + 2
   for position in positions {
-    found = checkpoints.before(position)
+    found = checkpoints.before(slots, position)
     nearest = places.partition_point(place => place.position <= position) - 1
     expect found == places[found.offset] and 0 <= nearest - found.offset <= places_per_extra
   }

@@ -13,9 +13,9 @@ import ./index { Match }
 import ./letters
 import ./packed_text { PackedText }
 import ./phrases { Case, Writer }
-import ./record { Record }
 import ./reference { Reference }
 import ./sparse_suffixes { stride }
+import ./survey { Survey }
 
 // A copy has resumed if this many letters agree. That's seldom chance, as few places are tried.
 const resume_size = 12
@@ -48,9 +48,13 @@ data Found { skipped: Size, position: Size, size: Size }
 data Cut { at: Size, cursor: Size }
 
 // Codes a sequence. Only the part of the reference that's been indexed is searched.
-pub fn encode(sequence: [u8], reference: Reference, min_part_size: Size = 1 << 18) -> Record {
+pub fn encode(
+  sequence: [u8],
+  reference: Reference,
+  min_part_size: Size = 1 << 18,
+) -> (List<u8>, Survey) {
   require min_part_size > 0
-  claim result.reference_size == reference.text.size
+  claim result.1.outline.reference_size == reference.text.size
 
   cuts = cuts_of(sequence, reference, min_part_size)
   parts = parallel.filled_by(cuts.size, number => {
@@ -72,7 +76,9 @@ pub fn encode(sequence: [u8], reference: Reference, min_part_size: Size = 1 << 1
     writer.append(part)
   }
 
-  Record.of(writer.finish(), reference.text.size, seams) else panic("the parser wrote a bad phrase")
+  coded = writer.finish()
+  survey = Survey.of(coded, reference.text.size, seams) else panic("the parser wrote a bad phrase")
+  (coded, survey)
 }
 
 // Cuts the sequence at the ends of some matches, so that no new stretch is cut in two. There's no

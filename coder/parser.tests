@@ -7,11 +7,11 @@ fn coded(sequence: [u8], original: [u8], min_part_size: Size = 1 << 18) -> List<
   var reference = Reference.new()
   reference.append(original)
   reference.update_index()
-  record = encode(sequence, reference, min_part_size)
-  var decoded = List.filled(record.size, u8(0))
-  record.decode(reference.text, 0, edit decoded)
+  (bytes, survey) = encode(sequence, reference, min_part_size)
+  var decoded = List.filled(survey.outline.size, u8(0))
+  survey.record(bytes).decode(reference.text, 0, edit decoded)
   expect decoded == sequence
-  copy record.coded
+  bytes
 }
 
 const genome = samples.bases(1, 2000)

@@ -191,7 +191,6 @@ pub fn Writer.append(edit self, other: Writer) {
 pub fn Writer.finish(take self) -> List<u8> {
   var writer = take self
   if writer.copy_size > 0 { writer.move(0) }
-  writer.bytes.shrink_to_fit()
   writer.bytes
 }
 

@@ -9,6 +9,7 @@ import ./anchor_table { AnchorTable }
 import ./codes
 import ./packed_text { PackedText }
 import ./record { Record, Span }
+import ./shelf { Shelf }
 import ./sightings { Growth, Sighting, StretchSize }
 import ./stretches { Anchor, Stretch, anchor_size }
 
@@ -37,12 +38,14 @@ pub fn Pool.new(growth: Growth) -> Pool { Pool { growth } }
 
 // A bank that was loaded has an empty pool, which first has to see the earlier sequences again.
 // What recurred among those is in the reference already.
-pub fn Pool.catch_up(edit self, records: [Record], reference: PackedText) {
+pub fn Pool.catch_up(edit self, shelf: Shelf, reference: PackedText) {
   min_size = @growth.min_size
-  for batch in records[@sequence_count..].chunks(records_per_batch) {
-    for uncopied in parallel.map(batch, record => uncopied_in(record, reference, min_size)) {
-      _ = @observe(uncopied)
-    }
+  for first in @sequence_count..shelf.entries.size by records_per_batch {
+    batch = parallel.filled_by(min(records_per_batch, shelf.entries.size - first), number => {
+      uncopied_in(shelf.record(first + number), reference, min_size)
+    })
+
+    for uncopied in batch { _ = @observe(uncopied) }
   }
 }
 

@@ -1,14 +1,25 @@
 import leb128
 import random
-import ./phrases { Writer }
+import ./phrases { Case, Phrase, Writer }
 import ./samples
+import ./survey { Survey }
 
 const reference = "ACGTacgtNNACGT"
 
-fn Record.region(self, start: Size, end: Size) -> List<u8> {
+// A record that owns its parts.
+data Stored { coded: List<u8>, survey: Survey, size: Size }
+
+fn Stored.of(coded: [u8], reference_size: Size, seams: [Place] = []) -> Stored? {
+  survey = try Survey.of(coded, reference_size, seams)
+  Stored { coded, survey, size: survey.outline.size }
+}
+
+fn Stored.view(self) -> Record { @survey.record(@coded) }
+
+fn Stored.region(self, start: Size, end: Size) -> List<u8> {
   var text = PackedText.new(), out = List.filled(end - start, u8(0))
   text.append_strands(reference)
-  @decode(text, start, edit out)
+  @view().decode(text, start, edit out)
   out
 }
 
@@ -83,13 +94,13 @@ test "any region is what the plain decoder gives" (seed: u32) {
   text.append_strands(genome)
   coded = random_phrases(edit rng, text.size)
   whole = plainly_decoded(coded, genome + samples.flipped(genome))
-  record = Record.of(coded, text.size) else panic("refused")
+  record = Stored.of(coded, text.size) else panic("refused")
   expect record.size == whole.size
   for round in 0..6 {
     start = if round == 0 { 0 } else { rng.between(0, whole.size) }
     end = if round == 0 { whole.size } else { min(start + rng.below(500), whole.size) }
     var out = List.filled(end - start, u8(0))
-    record.decode(text, start, edit out)
+    record.view().decode(text, start, edit out)
     expect out == whole[start..end]
   }
 }
@@ -101,7 +112,7 @@ test "a region that's long enough to be decoded in parts" {
     writer.insert(List.filled(min_parallel_size / 8, u8('-')))
   }
 
-  record = Record.of(writer.finish(), reference.size) else panic("refused")
+  record = Stored.of(writer.finish(), reference.size) else panic("refused")
   whole = (sample + "-".repeat(min_parallel_size / 8)).repeat(9).into_bytes()
   expect record.region(3, whole.size) == whole[3..]
 }
@@ -128,7 +139,7 @@ const sample = "ACTTaaGggatctnRRcgt"
 test "every region of every kind of phrase" {
   var writer = Writer.new()
   write_sample(edit writer)
-  record = Record.of(writer.finish(), reference.size) else panic("refused")
+  record = Stored.of(writer.finish(), reference.size) else panic("refused")
   expect record.size == sample.size
   for end in 0..=sample.size {
     for start in 0..=end { expect record.region(start, end) == sample.bytes[start..end] }
@@ -138,7 +149,7 @@ test "every region of every kind of phrase" {
 test "regions that start at every distance from a checkpoint" {
   var writer = Writer.new()
   for _ in 0..64 { write_sample(edit writer) }
-  record = Record.of(writer.finish(), reference.size) else panic("refused")
+  record = Stored.of(writer.finish(), reference.size) else panic("refused")
   whole = sample.repeat(64).into_bytes()
   for start in 0..=whole.size {
     end = min(start + 25, whole.size)
@@ -155,10 +166,10 @@ test "uncopied parts span changes of case, and end at a copy or a run" {
   writer.insert("G".repeat(29))
   writer.substitute('A')
   writer.insert("{second}NNNNNNNN{third}")
-  record = Record.of(writer.finish(), reference.size) else panic("refused")
+  record = Stored.of(writer.finish(), reference.size) else panic("refused")
   text.append_strands(reference)
-  expect record.uncopied(text, 32).map(part => part.utf8_lossy()) == [first, second, third]
-  expect record.uncopied(text, 34).map(part => part.utf8_lossy()) == [first]
+  expect record.view().uncopied(text, 32).map(part => part.utf8_lossy()) == [first, second, third]
+  expect record.view().uncopied(text, 34).map(part => part.utf8_lossy()) == [first]
 }
 
 test "a record is the same from any seams, and a wrong one is refused" {
@@ -167,16 +178,16 @@ test "a record is the same from any seams, and a wrong one is refused" {
   coded = writer.finish()
   seams =
     [1, 2].map(count => Place { offset: count * coded.size / 3, position: count * sample.size })
-  record = Record.of(coded, reference.size, seams) else panic("refused")
+  record = Stored.of(coded, reference.size, seams) else panic("refused")
   expect record.region(0, record.size) == sample.repeat(3).bytes
-  expect Record.of(coded, reference.size, [Place { ..seams[0], cursor: 1 }]) is none
+  expect Stored.of(coded, reference.size, [Place { ..seams[0], cursor: 1 }]) is none
 }
 
 fn is_accepted(copy_size: Size, change: fn(edit Writer)) -> Bool {
   var writer = Writer.new()
   writer.copy_letters(copy_size)
   change(edit writer)
-  Record.of(writer.finish(), 10) is not none
+  Stored.of(writer.finish(), 10) is not none
 }
 
 test "the cursor can reach either end of the reference, and go no further" {
@@ -194,7 +205,7 @@ test "the cursor can reach either end of the reference, and go no further" {
 }
 
 test "any bytes are either refused, or decode to as many letters as they say" (coded: List<u8>) {
-  if Record.of(coded, reference.size) is some(record) {
+  if Stored.of(coded, reference.size) is some(record) {
     size = min(record.size, 1000)
     expect record.region(record.size - size, record.size).size == size
   }
@@ -204,5 +215,5 @@ test "runs that add up to more than any size are refused" {
   var run: List<u8> = [5]
   leb128.put(edit run, (1 << 55) * 4 + 2)
   run.push('N')
-  expect Record.of(run, 0)?.size == 1 << 55 and Record.of(run.repeat(3), 0) is none
+  expect Stored.of(run, 0)?.size == 1 << 55 and Stored.of(run.repeat(3), 0) is none
 }

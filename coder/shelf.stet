@@ -1,0 +1,56 @@
+// All of a bank's coded sequences.
+//
+// Their bytes are in one list, and their slots in another, because only a large list gets huge
+// pages. In small ones, a random region would wait longer for page tables than for its data.
+import ./checkpoints { Place }
+import ./record { Record, Span }
+import ./survey { Outline, Survey }
+
+pub type Shelf {
+  pub readonly entries: List<Entry> = [],
+  pub readonly coded: List<u8> = [],
+  pub readonly slots: List<Place> = [],
+}
+
+// Where a sequence is in the two lists.
+pub data Entry { coded: Span, slots: Span, outline: Outline }
+
+pub fn Shelf.new() -> Shelf { Shelf {} }
+
+pub fn Shelf.reserve(edit self, byte_count: Size) {
+  claim @entries.size == old @entries.size
+
+  @coded.reserve(byte_count)
+}
+
+pub fn Shelf.push(edit self, coded: [u8], take survey: Survey) {
+  claim @extends(old self) and @entries.size == old @entries.size + 1
+  claim @entries[old @entries.size].outline.reference_size == old survey.outline.reference_size
+
+  Survey { outline, slots } = take survey
+  @entries.push(Entry {
+    coded: Span { start: @coded.size, end: @coded.size + coded.size },
+    slots: Span { start: @slots.size, end: @slots.size + slots.size },
+    outline,
+  })
+
+  @coded.extend(coded)
+  @slots.extend(slots)
+}
+
+// Whether this shelf has all that an earlier one had, in the same places.
+pub spec fn Shelf.extends(self, earlier: Shelf) -> Bool {
+  @coded.starts_with(earlier.coded)
+    and @slots.starts_with(earlier.slots)
+    and @entries.size >= earlier.entries.size
+    and every id, entry in earlier.entries { identical(@entries[id], entry) }
+}
+
+pub inline fn Shelf.record(self, id: Size) -> Record {
+  entry = @entries[id]
+  Record {
+    coded: @coded[entry.coded.start..entry.coded.end],
+    slots: @slots[entry.slots.start..entry.slots.end],
+    outline: entry.outline,
+  }
+}
