@@ -117,7 +117,7 @@ inline fn Bank.record_with_region(self, id: Int, start: Int, end: Int) -> Record
   size = @size_of(id)
   if not (0 <= start <= end <= size) { fail :outside_sequence(start, end, size) }
   record = @shelf.record(id)
-  record.prefetch(start)
+  record.prefetch(@reference.text, start, end - start)
   record
 }
 

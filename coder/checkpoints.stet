@@ -25,27 +25,57 @@ pub const phrases_per_place = 8
 // A slot has up to this many places on average, and at least half as many.
 const places_per_slot = 4
 
-// Where changes are so dense that a slot has many more, one place in this many is also kept.
+// Where changes are so dense that a slot has many more, or it can't hold its own, one place in this
+// many is also kept.
 const places_per_extra = 16
 
-// The sequence is cut into slots of 2^`slot_bits` letters, and each has the last place that isn't
-// after its start.
-pub type Checkpoints { slot_bits: SlotBits, extras: List<Place> }
+// A sequence has up to 2^`guide_count_bits` guides, so that a whole bank's stay in the cache.
+const guide_count_bits = 4
+const min_guide_bits = 4
 
-type SlotBits = Int where 0 <= it <= 62
+// The sequence is cut into slots of 2^`slot_bits` letters, and each has the last place that isn't
+// after its start. One slot in 2^`guide_bits` also has it as a "guide", which the next ones count
+// from. The last guide is the last place.
+pub type Checkpoints { slot_bits: Bits, guide_bits: Bits, guides: List<Place>, extras: List<Place> }
+
+type Bits = Int where 0 <= it <= 58
+
+// How far a place is from its guide. The cursor's two low bits are the Case, to save a word.
+pub data Slot { offset: u32, position: u32, cursor: i32 }
+
+inline fn Slot.of(place: Place, guide: Place) -> Slot? {
+  Slot {
+    offset: try u32.of(place.offset - guide.offset),
+    position: try u32.of(place.position - guide.position),
+    cursor: try i32.of(4 * (place.cursor - guide.cursor) + Int(place.case)),
+  }
+}
+
+inline fn Slot.place(self, guide: Place) -> Place {
+  Place {
+    offset: guide.offset + @offset,
+    position: guide.position + @position,
+    cursor: guide.cursor + (@cursor >> 2),
+    case: Case.all[@cursor & 3],
+  }
+}
 
 // Takes the places of a sequence with `size` letters, in order from its start, in any batches. Also
 // returns the slots, which the caller keeps.
-pub fn Checkpoints.of(batches: [[Place]], size: Size) -> (Checkpoints, List<Place>) {
+pub fn Checkpoints.of(batches: [[Place]], size: Size) -> (Checkpoints, List<Slot>) {
   place_count = max(batches.sum(places => places.size), 1)
   slot_bits = max((size / place_count * places_per_slot).bit_width() - 1, 0)
-  var slots = List<Place>(), extras = List<Place>(), last = Place {}, skipped = 0
-  slots.reserve_exact((size >> slot_bits) + 1)
+  slot_count = (size >> slot_bits) + 1
+  guide_bits = max(slot_count.bit_width() - guide_count_bits, min_guide_bits)
+  var guides = List<Place>(), slots = List<Slot>(), extras = List<Place>()
+  guides.reserve_exact((slot_count >> guide_bits) + 2)
+  slots.reserve_exact(slot_count)
+
+  var last = Place {}, skipped = 0
   for places in batches {
     for place in places {
       while slots.size << slot_bits < place.position {
-        slots.push(last)
-        skipped = 0
+        if add_slot(last, guide_bits, edit guides, edit slots) { skipped = 0 }
       }
 
       last = place
@@ -54,18 +84,49 @@ pub fn Checkpoints.of(batches: [[Place]], size: Size) -> (Checkpoints, List<Plac
     }
   }
 
-  slots.grow_to((size >> slot_bits) + 1, last)
+  while slots.size < slot_count { _ = add_slot(last, guide_bits, edit guides, edit slots) }
+  guides.push(last)
   extras.shrink_to_fit()
-  (Checkpoints { slot_bits, extras }, slots)
+  (Checkpoints { slot_bits, guide_bits, guides, extras }, slots)
+}
+
+// Returns false if the place is too far from its guide, and the slot repeats the one before.
+inline fn add_slot(
+  place: Place,
+  guide_bits: Bits,
+  edit guides: List<Place>,
+  edit slots: List<Slot>,
+) -> Bool {
+  if slots.size & ((1 << guide_bits) - 1) == 0 { guides.push(place) }
+  slot = Slot.of(place, guides[guides.size - 1])
+  slots.push(slot else slots[slots.size - 1])
+  slot is not none
 }
 
 // Returns a place that isn't after the position, which is in the sequence or at its end.
-pub inline fn Checkpoints.before(self, slots: [Place], position: Size) -> Place {
-  place = slots[position >> @slot_bits]
+pub inline fn Checkpoints.before(self, slots: [Slot], position: Size) -> Place {
+  number = position >> @slot_bits
+  place = slots[number].place(@guides[number >> @guide_bits])
   extra = @extras.get(@extras.partition_point(each => each.position <= position) - 1)
   if extra is some(later) and later.offset > place.offset { later } else { place }
 }
 
-pub inline fn Checkpoints.prefetch(self, slots: [Place], position: Size) {
-  slots.prefetch(position >> @slot_bits)
+// Starts fetching a position's slot, and meanwhile guesses its place from the guides on either
+// side. The guess may be outside the bytes or the reference.
+pub inline fn Checkpoints.guess(self, slots: [Slot], position: Size) -> Place {
+  number = position >> @slot_bits
+  slots.prefetch(number)
+  (guide, next) = (@guides[number >> @guide_bits], @guides[(number >> @guide_bits) + 1])
+  passed = position - guide.position
+  share = F64(passed) / F64(max(next.position - guide.position, passed) + 1)
+  offset = guide.offset + (share * F64(next.offset - guide.offset)).to_int_clamped(0, next.offset)
+  drift = (next.cursor - next.position) - (guide.cursor - guide.position)
+  Place {
+    offset,
+    position,
+    cursor: guide.cursor + passed + (share * F64(drift)).to_int_clamped(-max_drift, max_drift),
+  }
 }
+
+// A cursor that's further out of step at the next guide has jumped, and not drifted.
+const max_drift = 1 << 20

@@ -73,36 +73,38 @@ fn all_fours() -> [u32; 256] {
   all
 }
 
-// The uppercase bases for 16 bytes of codes. Each lane keeps only its own two bits of its byte and
-// folds them into the low four, so a code is looked up either as it is or times 4.
+// The uppercase bases for 16 bytes of codes. Each lane keeps only its own two bits of its byte, in
+// the low four, so a code is looked up either as it is or times 4.
 pub inline fn row(codes: [u8]) -> Row {
   require codes.size == row_size / 4
 
   var lanes = [u8(0); row_size]
   for lane in 0..row_size { lanes[lane] = codes[lane / 4] }
-  for lane in 0..row_size { lanes[lane] &= code_bits[lane % 4] }
   for lane in 0..row_size {
-    lanes[lane] = folded_bases[(lanes[lane] | (lanes[lane] >> 4)) & 15]
+    lanes[lane] = if lane % 4 < 2 { lanes[lane] } else { lanes[lane] >> 4 }
+  }
+
+  for lane in 0..row_size {
+    lanes[lane] = row_bases[lanes[lane] & (if lane % 2 == 0 { u8(3) } else { 12 })]
   }
 
   lanes
 }
 
-const code_bits: [u8; 4] = [0x03, 0x0c, 0x30, 0xc0]
-const folded_bases: [u8; 16] = ['A', 'C', 'T', 'G', 'C', 0, 0, 0, 'T', 0, 0, 0, 'G', 0, 0, 0]
+const row_bases: [u8; 16] = ['A', 'C', 'T', 'G', 'C', 0, 0, 0, 'T', 0, 0, 0, 'G', 0, 0, 0]
 
 // The byte in each of a word's eight places.
 pub inline fn repeated(byte: u8) -> u64 { u64(byte) * 0x0101_0101_0101_0101 }
 
 // Fills `out` with the letters from `start` on, as the three functions give them for a position.
-// `row_at` is only asked about multiples of 8. The rows and eights overlap at the ends, which is
-// quicker than finishing a letter at a time.
+// `write_rows` is only asked for whole rows, from a multiple of 8. The rows and eights overlap at
+// the ends, which is quicker than finishing a letter at a time.
 pub inline fn spell_with(
   start: Size,
   edit out: [u8],
   letter_at: fn(Size) -> u8,
   eight_at: fn(Size) -> u64,
-  row_at: fn(Size) -> Row,
+  write_rows: fn(Size, edit [u8]),
 ) {
   if out.size < 8 {
     for at in 0..out.size { out[at] = letter_at(start + at) }
@@ -115,14 +117,14 @@ pub inline fn spell_with(
     out.store_le64(0, eight_at(start))
     first = -start & 7
     last = first + ((out.size - first - row_size) & ~7)
-    for at in first..last by row_size { store(row_at(start + at), edit out[at..at + row_size]) }
-    store(row_at(start + last), edit out[last..last + row_size])
+    write_rows(start + first, edit out[first..first + ((out.size - first) & -row_size)])
+    write_rows(start + last, edit out[last..last + row_size])
   }
 
   out.store_le64(out.size - 8, eight_at(start + out.size - 8))
 }
 
-inline fn store(lanes: Row, edit out: [u8]) {
+pub inline fn store(lanes: Row, edit out: [u8]) {
   require out.size == row_size
 
   for lane in 0..row_size { out[lane] = lanes[lane] }
@@ -138,10 +140,12 @@ pub simd fn unpack(codes: [u8], start: Size, case_bit: u8, edit out: [u8]) {
     edit out,
     at => first_base(window(codes, at)) | case_bit,
     at => first_eight(window(codes, at)) | repeated(case_bit),
-    at => {
-      var lanes = row(codes[at >> 2..][..row_size / 4])
-      for lane in 0..row_size { lanes[lane] |= case_bit }
-      lanes
+    (at, edit rows) => {
+      for number in 0..rows.size / row_size {
+        var lanes = row(codes[at >> 2..].chunk(number, row_size / 4))
+        for lane in 0..row_size { lanes[lane] |= case_bit }
+        store(lanes, edit rows.chunk(number, row_size))
+      }
     },
   )
 }

@@ -173,10 +173,21 @@ fn all_case_bits() -> [u64; 256] {
   all
 }
 
-// The row of bases that starts at `at`, which is a multiple of 8.
-inline fn PackedText.row(self, at: Size, case: Case) -> Row {
-  var lanes = codes.row(@codes[at >> 2..][..row_size / 4])
-  bits = @cases.load_le64(at >> 3)
+// Whole rows of a text, in blocks that aren't odd.
+data Rows { count: Size, codes: [u8], cases: [u8] }
+
+// `start` is a multiple of 8.
+inline fn PackedText.rows(self, start: Size, count: Size) -> Rows {
+  Rows {
+    count,
+    codes: @codes[start >> 2..][..count * (row_size / 4)],
+    cases: @cases[start >> 3..][..count * (row_size / 8)],
+  }
+}
+
+inline fn Rows.get(self, number: Size, case: Case) -> Row {
+  var lanes = codes.row(@codes[number * (row_size / 4)..][..row_size / 4])
+  bits = @cases.load_le64(number * (row_size / 8))
   (for_lower, for_upper) = (case.apply(letters.case_bit), case.apply(0))
   for lane in 0..row_size {
     lanes[lane] |= if (bits >> lane) & 1 == 1 { for_lower } else { for_upper }
@@ -217,7 +228,12 @@ pub simd fn PackedText.read(self, start: Size, case: Case, edit out: [u8]) {
         edit out[done..end],
         each => case.apply(@base(each)),
         each => @eight_bases(each, case),
-        each => @row(each, case),
+        (each, edit part) => {
+          rows = @rows(each, part.size / row_size)
+          for number in 0..rows.count {
+            codes.store(rows.get(number, case), edit part[number * row_size..][..row_size])
+          }
+        },
       )
 
       done = end
@@ -317,13 +333,16 @@ inline fn PackedText.bases_in_common(
     difference = (wanted.load_le64(0) & repeated(mask)) ^ @eight_bases(start, case)
     if difference != 0 { return difference.trailing_zeros() / 8 }
     at = 8 - (start & 7)
-    while at + row_size <= wanted.size {
-      wanted.prefetch(at + lookahead)
-      row = @row(start + at, case)
-      differences = masks.bitmask_x64(lane => wanted[at + lane] & mask != row[lane])
-      if differences != 0 { return at + differences.trailing_zeros() }
-      at += row_size
+    rest = wanted[at..]
+    rows = @rows(start + at, rest.size / row_size)
+    for number in 0..rows.count {
+      rest.prefetch(number * row_size + lookahead)
+      (row, own) = (rows.get(number, case), rest[number * row_size..][..row_size])
+      differences = masks.bitmask_x64(lane => own[lane] & mask != row[lane])
+      if differences != 0 { return at + number * row_size + differences.trailing_zeros() }
     }
+
+    at += rows.count * row_size
   }
 
   while at < wanted.size and wanted[at] & mask == case.apply(@base(start + at)) { at += 1 }

@@ -1,6 +1,6 @@
 // Decodes any region of a coded sequence that has been surveyed.
 import cpu/simd512
-import ./checkpoints { Place }
+import ./checkpoints { Slot }
 import ./letters
 import ./packed_text { PackedText }
 import ./phrases { Change }
@@ -18,10 +18,20 @@ pub data Span { start: Size, end: Size }
 
 pub fn Span.size(self) -> Int { @end - @start }
 
-pub data Record { coded: [u8], slots: [Place], outline: read Outline }
+pub data Record { coded: [u8], slots: [Slot], outline: read Outline }
 
-// Starts fetching what a region from `start` will need first.
-pub inline fn Record.prefetch(self, start: Size) { @outline.checkpoints.prefetch(@slots, start) }
+// Starts fetching a region's phrases and letters, so that the caller can make room for it
+// meanwhile. Where they are is first guessed, so that they usually arrive along with the
+// checkpoint.
+pub inline fn Record.prefetch(self, reference: PackedText, start: Size, size: Size) {
+  guess = @outline.checkpoints.guess(@slots, start)
+  for line in -7..7 { @coded.prefetch(guess.offset + 64 * line) }
+  reference.prefetch(guess.cursor, size)
+
+  place = @outline.checkpoints.before(@slots, start)
+  for line in 0..2 { @coded.prefetch(place.offset + 64 * line) }
+  reference.prefetch(place.cursor + start - place.position, size)
+}
 
 // Fills `out` with the sequence's letters from `start` on.
 pub fn Record.decode(self, reference: PackedText, start: Size, edit out: [u8]) {
@@ -43,8 +53,6 @@ simd fn Record.decode_part(self, reference: PackedText, start: Size, edit out: [
   // These count from the start of `out`, which is in step with `origin` in the reference.
   var at = place.position - start, done = 0, origin = place.cursor - at
   var offset = place.offset, case = place.case
-  coded.prefetch(offset + 64)
-  reference.prefetch(origin, out.size)
   var positions = [0; max_substitutions], bases = [u8(0); max_substitutions]
   while done < out.size {
     var count = 0

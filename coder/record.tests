@@ -1,5 +1,6 @@
 import leb128
 import random
+import ./checkpoints { Place }
 import ./phrases { Case, Phrase, Writer }
 import ./samples
 import ./survey { Survey }

@@ -2,14 +2,14 @@
 //
 // Their bytes are in one list, and their slots in another, because only a large list gets huge
 // pages. In small ones, a random region would wait longer for page tables than for its data.
-import ./checkpoints { Place }
+import ./checkpoints { Slot }
 import ./record { Record, Span }
 import ./survey { Outline, Survey }
 
 pub type Shelf {
   pub readonly entries: List<Entry> = [],
   pub readonly coded: List<u8> = [],
-  pub readonly slots: List<Place> = [],
+  pub readonly slots: List<Slot> = [],
 }
 
 // Where a sequence is in the two lists.

@@ -1,6 +1,6 @@
 // Checks a coded sequence, and notes what it takes to decode any region of it by itself.
 import parallel
-import ./checkpoints { Checkpoints, Place, phrases_per_place }
+import ./checkpoints { Checkpoints, Place, Slot, phrases_per_place }
 import ./phrases { Phrase }
 import ./record { Record, Span }
 
@@ -20,7 +20,7 @@ pub type Outline {
 }
 
 // The checkpoints' slots are apart from the rest, as a shelf keeps all its sequences' together.
-pub data Survey { outline: Outline, slots: List<Place> }
+pub data Survey { outline: Outline, slots: List<Slot> }
 
 // Returns none unless the bytes are whole phrases whose cursor stays inside the reference. If the
 // caller knows some places at which a phrase starts with a copy, the parts between those `seams`
