@@ -12,7 +12,7 @@ import system
 import ./coder/archive
 import ./coder/parser
 import ./coder/pool { Pool }
-import ./coder/record { Record }
+import ./coder/record { Record, blank_letters }
 import ./coder/reference { Reference }
 import ./coder/shelf { Entry, Shelf }
 import ./coder/sightings
@@ -99,7 +99,7 @@ pub fn Bank.region(self, id: Int, start: Int, end: Int) -> List<u8> fails Lookup
   claim succeeds == (0 <= id < @count() and 0 <= start <= end <= @size_of(id))
 
   record = @record_with_region(id, start, end)
-  var letters = List.filled(end - start, u8(0))
+  var letters = blank_letters(end - start)
   record.decode(@reference.text, start, edit letters)
   letters
 }

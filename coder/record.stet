@@ -8,7 +8,11 @@ import ./survey { Outline, min_stretch_size }
 
 // A region of at least this size is decoded in several parts, side by side.
 const min_parallel_size = 1 << 20
-const parallel_parts = 8
+const min_parallel_parts = 4
+
+// The system clears a new list's memory a page at a time, as it's first written. That goes quickest
+// if a core has a whole page to itself.
+const huge_page_size = 1 << 21
 
 // How many substitutions are held back while their letters are copied.
 const max_substitutions = 16
@@ -33,12 +37,23 @@ pub inline fn Record.prefetch(self, reference: PackedText, start: Size, size: Si
   reference.prefetch(place.cursor + start - place.position, size)
 }
 
+// Returns a list to decode into. A long one has a page to spare, which isn't touched, or its end
+// would be in small pages that cost a tenth of a chromosome's time.
+pub inline fn blank_letters(size: Size) -> List<u8> {
+  claim result.size == size
+
+  var blank =
+    List.filled(if size < 2 * huge_page_size { size } else { size + huge_page_size }, u8(0))
+  blank.truncate(size)
+  blank
+}
+
 // Fills `out` with the sequence's letters from `start` on.
 pub fn Record.decode(self, reference: PackedText, start: Size, edit out: [u8]) {
   require reference.size >= @outline.reference_size, start + out.size <= @outline.size
 
   if out.size < min_parallel_size { return @decode_part(reference, start, edit out) }
-  out.parallel_chunks(out.size.ceil_div(parallel_parts), (at, edit part) => {
+  out.parallel_chunks(min(out.size / min_parallel_parts, huge_page_size), (at, edit part) => {
     @decode_part(reference, start + at, edit part)
   })
 }
