@@ -24,6 +24,9 @@ const min_parallel_size = 100_000
 // How many seeds ahead the filter is asked for the word that it will need.
 const lookahead = 48
 
+// The most searches that are fetched for at once, and the most samples for each.
+const max_prefetched = 16
+
 pub data Match { position: Size, size: Size }
 
 pub type Index {
@@ -99,16 +102,63 @@ fn add_seeds(text: PackedText, new: Span, edit filter: SeedFilter) {
 pub simd fn Index.likely_starts(self, query: [u8], count: Size) -> u64 {
   require count <= row_size
 
+  var likely = u64(0)
+  each_seed(query, count, (at, seed) => { likely |= u64(Int(@filter.may_have(seed))) << at })
+  likely
+}
+
+// Starts fetching what `likely_starts` will need for a whole row.
+pub simd fn Index.prefetch_row(self, query: [u8]) {
+  each_seed(query, row_size, (_, seed) => @filter.prefetch(seed))
+}
+
+// Visits the seed at each of the query's first `count` positions, though it may skip those that
+// have an unknown letter.
+inline fn each_seed(query: [u8], count: Size, visit: fn(Int, u32)) {
+  require count <= row_size
+
+  // Every seed has one of the letters that are tested here, so a gap is passed quickly.
   known = query.first_items(row_size + seed_size)
-  var packed = [u8(0); 32], likely = u64(0)
+  var has_base = false, packed = [u8(0); 32]
+  for at in seed_size - 1..known.size by seed_size { has_base |= letters.is_base(known[at]) }
+  if not has_base { return }
+
   codes.pack(known, edit packed[..(known.size + 3) / 4])
-  end = min(count, known.size - seed_size + 1)
-  for at in 0..end { @filter.prefetch(u32.wrap(codes.window(packed, at))) }
-  for at in 0..end {
-    likely |= u64(Int(@filter.may_have(u32.wrap(codes.window(packed, at))))) << at
+  for at in 0..min(count, known.size - seed_size + 1) {
+    visit(at, u32.wrap(codes.window(packed, at)))
+  }
+}
+
+// Starts fetching what `longest_match` will need at the first few of the positions. A search takes
+// three steps that each wait for memory, and this takes each step for all of them before the next.
+pub fn Index.prefetch_matches(self, text: PackedText, query: [u8], positions: [Size]) {
+  var seeds = [u32(0); max_prefetched], count = 0
+  for at in positions.first_items(max_prefetched) {
+    seeds[count] = seed_of(query[at..]) else continue
+    count += 1
+
+    // If a match starts here, then those that are a sample apart won't be looked for.
+    if positions.has(at + stride) { break }
   }
 
-  likely
+  for part in @parts {
+    for seed in seeds[..count] { part.suffixes.prefetch_slots(seed) }
+  }
+
+  for part in @parts {
+    for seed in seeds[..count] {
+      part.suffixes.samples.prefetch(part.suffixes.slots(seed).start)
+    }
+  }
+
+  for part in @parts {
+    for seed in seeds[..count] {
+      slots = part.suffixes.slots(seed)
+      for sample in part.suffixes.samples[slots.start..slots.end].first_items(max_prefetched) {
+        text.codes.prefetch(3 * (part.samples.start + sample))
+      }
+    }
+  }
 }
 
 // Returns the longest match for the start of `query` that starts at a sample, ignoring case. It's
@@ -143,7 +193,6 @@ fn Part.search(self, text: PackedText, query: [u8], seed: u32) -> Match {
   own_codes = sparse_suffixes.codes_of(text.codes, @samples)
   slots = @suffixes.slots(seed)
   var low = slots.start, high = slots.end, best = Match { position: 0, size: 0 }
-  for sample in @suffixes.samples[low..high].first_items(16) { own_codes.prefetch(3 * Int(sample)) }
   while low < high {
     decreases high - low
 

@@ -319,7 +319,7 @@ simd fn bytes_in_common(source: [u8], case: Case, wanted: [u8], mask: u8) -> Siz
 }
 
 // How far ahead the letters that will be compared are asked for.
-const lookahead = 2048
+const lookahead = 6144
 
 inline fn PackedText.bases_in_common(
   self,

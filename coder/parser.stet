@@ -29,6 +29,9 @@ const resume_stride = 8
 // Spelling out this many letters is cheaper than moving the cursor away and back.
 const max_unsearched = 24
 
+// A search of the index is put off for at most this many letters.
+const max_put_off = 1024
+
 // A match from the index has at least this many letters. A given run of 20 has about one chance in
 // 2,000 of being in the longest human chromosome by accident.
 const min_match_size = 20
@@ -99,7 +102,9 @@ fn cuts_of(sequence: [u8], reference: Reference, min_part_size: Size) -> List<Cu
 fn cut_in(sequence: [u8], start: Size, size: Size, reference: Reference) -> Cut? {
   window = sequence[start..start + size]
   for at in 0..size by row_size {
-    found = match_among(window, at, row_size, reference) else continue
+    var likely = List<Size>()
+    add_positions(reference.index.likely_starts(window[at..], row_size), at, edit likely)
+    found = match_among(window, likely, reference) else continue
     return Cut { at: start + found.skipped + found.size, cursor: found.position + found.size }
   }
 
@@ -212,13 +217,28 @@ inline fn small_change(rest: [u8], ahead: [u8]) -> Detour? {
 // Finds the next letters that are anywhere in the reference. If there are none, all the rest is
 // spelled out.
 fn search(rest: [u8], cursor: Size, reference: Reference) -> Detour {
+  var likely = List<Size>()
   for start in 0..rest.size by row_size {
     // After a gap of unknown letters, the copy usually goes on as if they had matched.
     resumed = resumed_in_row(rest, start, cursor, reference.text)
-    count = (resumed else start + row_size) - start
-    if start + count > max_unsearched
-        and match_among(rest, start, count, reference) is some(found) {
-      return Detour { spelled: found.skipped, distance: found.position - cursor }
+    end = resumed else start + row_size
+    var row = u64(0)
+    if end > max_unsearched {
+      if start > 0 and resumed is none { reference.index.prefetch_row(rest[min(end, rest.size)..]) }
+      row = reference.index.likely_starts(rest[start..], end - start)
+      add_positions(row, start, edit likely)
+    }
+
+    // Among new letters, the few starts that are likely by chance are put off and tried together,
+    // so that they wait for memory at once. Two that are a sample apart are hardly chance.
+    is_last = resumed is not none or end >= rest.size
+    if likely.first() is some(first)
+        and (is_last or start == 0 or row & (row >> stride) != 0 or start - first >= max_put_off) {
+      if match_among(rest, likely, reference) is some(found) {
+        return Detour { spelled: found.skipped, distance: found.position - cursor }
+      }
+
+      likely.clear()
     }
 
     if resumed is some(skipped) {
@@ -228,6 +248,14 @@ fn search(rest: [u8], cursor: Size, reference: Reference) -> Detour {
   }
 
   Detour { spelled: rest.size, distance: 0 }
+}
+
+inline fn add_positions(row: u64, start: Size, edit positions: List<Size>) {
+  var left = row
+  while left != 0 {
+    positions.push(start + masks.first_set_bit(left))
+    left = masks.clear_first_set_bit(left)
+  }
 }
 
 // Looks in a row of positions from `start` for one at which the copy from `cursor` resumes.
@@ -242,19 +270,17 @@ fn resumed_in_row(rest: [u8], start: Size, cursor: Size, text: PackedText) -> Si
   none
 }
 
-// Looks for a match from each of `count` positions. The first that's found may be another copy of a
+// Looks for a match from each of the positions. The first that's found may be another copy of a
 // repeat, but the right copy also has a sample within `stride` letters, so those are all tried.
-fn match_among(rest: [u8], start: Size, count: Size, reference: Reference) -> Found? {
-  var likely = reference.index.likely_starts(rest[start..], count)
-  while likely != 0 {
-    at = start + masks.first_set_bit(likely)
-    likely = masks.clear_first_set_bit(likely)
+fn match_among(rest: [u8], likely: [Size], reference: Reference) -> Found? {
+  reference.index.prefetch_matches(reference.text, rest, likely)
+  for at in likely {
     var best = match_at(rest, at, reference) else continue
-    var others = reference.index.likely_starts(rest[at + 1..], stride - 1)
-    while others != 0 {
-      other = match_at(rest, at + 1 + masks.first_set_bit(others), reference)
-      others = masks.clear_first_set_bit(others)
-      if other is some(found) and found.size > best.size { best = found }
+    var others = List<Size>()
+    add_positions(reference.index.likely_starts(rest[at + 1..], stride - 1), at + 1, edit others)
+    reference.index.prefetch_matches(reference.text, rest, others)
+    for other in others {
+      if match_at(rest, other, reference) is some(found) and found.size > best.size { best = found }
     }
 
     return best

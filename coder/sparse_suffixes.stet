@@ -51,6 +51,10 @@ pub inline fn SparseSuffixes.slots(self, seed: u32) -> Span {
   Span { start: @bounds[key], end: @bounds[key + 1] }
 }
 
+pub inline fn SparseSuffixes.prefetch_slots(self, seed: u32) {
+  @bounds.prefetch(top_bits(sort_key(seed), @key_bits))
+}
+
 // Sorts the samples of a text that `codes_of` gave.
 pub fn SparseSuffixes.of(text: [u8]) -> SparseSuffixes {
   require text.size % 3 == 1, text.size / 3 <= max_sample_count
