@@ -82,19 +82,26 @@ pub fn load(saved: [u8], max_reference_size: Size) -> Contents fails LoadError {
   if saved.load_le32(end) != crc.crc32(0, saved[..end]) { fail :damaged }
   Archive { growth, pieces, sequences } = bytes.try_decode<Archive>(body) else fail :damaged
 
-  reference = unpacked(pieces, max_reference_size)
+  (reference, shelf) =
+    parallel.both_complete(() => unpacked(pieces, max_reference_size), () => shelved(sequences))
+  if shelf.entries.any(entry => entry.outline.reference_size > reference.text.size) {
+    fail :damaged
+  }
+
+  Contents { growth, reference, shelf }
+}
+
+fn shelved(sequences: [Sequence]) -> Shelf fails LoadError {
   var shelf = Shelf.new()
   shelf.reserve(sequences.sum(each => each.coded.size))
   for batch in sequences.chunks(sequences_per_batch) {
     surveys = parallel.map(batch, each => Survey.of(each.coded, each.reference_size))
-    for number, checked in take surveys {
-      survey = take checked else fail :damaged
-      if survey.outline.reference_size > reference.text.size { fail :damaged }
-      shelf.push(batch[number].coded, survey)
+    for number, survey in take surveys {
+      shelf.push(batch[number].coded, take survey else fail :damaged)
     }
   }
 
-  Contents { growth, reference, shelf }
+  shelf
 }
 
 fn unpacked(pieces: [[u8]], max_size: Size) -> Reference fails LoadError {

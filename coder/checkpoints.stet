@@ -19,11 +19,8 @@ pub inline fn Place.pass_change(edit self, change: Change) {
   if change is :set_case(case) { @case = case }
 }
 
-// The places that checkpoints are chosen from are this many phrases apart.
-pub const phrases_per_place = 8
-
 // A slot has up to this many places on average, and at least half as many.
-const places_per_slot = 4
+const places_per_slot = 3
 
 // Where changes are so dense that a slot has many more, or it can't hold its own, one place in this
 // many is also kept.

@@ -16,6 +16,7 @@
 // A literal starts with a varint, which is 4 times its size plus the position of its Form.
 import hint
 import leb128
+import masks
 import ./codes
 import ./letters
 
@@ -101,6 +102,42 @@ pub inline fn is_substitution(first_byte: u8) -> Bool { first_byte & 7 < move_ki
 pub inline fn read_substitution(bytes: [u8], edit offset: Int) -> (Size, u8)? {
   head = try read_varint(bytes, edit offset)
   (try Size.of(head >> 3), codes.first_base(head))
+}
+
+// Some phrases in a row that all end in a substitution.
+pub data Substitutions { count: Size, byte_count: Size, letter_count: Size }
+
+pub const window_size = 32
+
+// Adds up the substitutions that a window of bytes starts with, all at once. It stops at any other
+// phrase, at one of more than three bytes, and at one that the window cuts short.
+pub inline fn leading_substitutions(window: [u8]) -> Substitutions {
+  require window.size == window_size
+
+  // Each mask has a bit for each byte.
+  goes_on = masks.bitmask_x32(lane => window[lane] >= 0x80)
+  starts = ~(goes_on <<% 1)
+  others = starts & masks.bitmask_x32(lane => not is_substitution(window[lane]))
+  stops = others | (goes_on & (goes_on >> 1) & (goes_on >> 2))
+  ends = ~goes_on & (stops -% 1) & ~stops
+  byte_count = ends.bit_width()
+
+  seconds = (starts & goes_on) <<% 1
+  var letter_count = u32(0)
+  for lane in 0..window_size {
+    bits = u32(window[lane] & 0x7f)
+    size = if (starts >> lane) & 1 == 1 {
+      (bits >> 3) + 1
+    } else if (seconds >> lane) & 1 == 1 {
+      bits << 4
+    } else {
+      bits << 11
+    }
+
+    letter_count += if lane < byte_count { size } else { 0 }
+  }
+
+  Substitutions { count: ends.count_ones(), byte_count, letter_count }
 }
 
 // A varint's size is hard to predict, so one of up to three bytes is read without a branch on it.

@@ -54,3 +54,20 @@ test "a phrase that's cut short or names no case is refused" {
   for size in 0..whole.size { expect not is_phrase(whole[..size]) }
   expect not is_phrase([0x80]) and not is_phrase([4]) and not is_phrase([7, 3])
 }
+
+type Head = u8 where it is 0 | 3 | 4 | 0x7b | 0x80 | 0x81 | 0xfb | 0xff
+
+test "leading substitutions add up as they do one at a time" (heads: List<Head>, tail: u8) {
+  var window = heads.repeat(4).map(head => u8(head))
+  window.grow_to(window_size, tail)
+  window.truncate(window_size)
+  var count = 0, byte_count = 0, letter_count = 0, offset = 0
+  while read_phrase(window, edit offset) is some(phrase)
+      and phrase.change is :substitute(_)
+      and offset - byte_count <= 3 {
+    (count, byte_count) = (count + 1, offset)
+    letter_count += phrase.copy_size + 1
+  }
+
+  expect leading_substitutions(window) == Substitutions { count, byte_count, letter_count }
+}

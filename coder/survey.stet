@@ -1,11 +1,16 @@
 // Checks a coded sequence, and notes what it takes to decode any region of it by itself.
 import parallel
-import ./checkpoints { Checkpoints, Place, Slot, phrases_per_place }
+import cpu/simd512
+import ./checkpoints { Checkpoints, Place, Slot }
 import ./phrases { Phrase }
 import ./record { Record, Span }
 
 // No shorter stretch is ever added to the reference.
 pub const min_stretch_size = 32
+
+// The places that checkpoints are chosen from are at least this many phrases apart, and are usually
+// about twice as many.
+const min_phrases_per_place = 4
 
 pub type Outline {
   pub readonly size: Size,
@@ -55,19 +60,27 @@ pub fn Survey.record(self, coded: [u8]) -> Record {
 data Part { places: List<Place>, spelled: List<Span>, end: Place }
 
 // Checks the phrases from `start` to the end of the bytes.
-fn survey_part(coded: [u8], start: Place, reference_size: Size) -> Part? {
-  var place = start, places = List<Place>(), count = 0
+simd fn survey_part(coded: [u8], start: Place, reference_size: Size) -> Part? {
+  simd512.enable()
+  var place = start, places = List<Place>(), count = min_phrases_per_place
   var spelled = List<Span>(), stretch = Span { start: 0, end: 0 }
+  places.reserve((coded.size - start.offset) / 16)
   while place.offset < coded.size {
-    if count % phrases_per_place == 0 { places.push(place) }
-    count += 1
-    if phrases.is_substitution(coded[place.offset]) {
-      (size, _) = try phrases.read_substitution(coded, edit place.offset)
-      place.pass_copy(size + 1)
-      if place.cursor > reference_size or Size.of(place.position) is none { return none }
-      continue
+    if count >= min_phrases_per_place {
+      places.push(place)
+      count = 0
     }
 
+    if coded.slice(place.offset, place.offset + phrases.window_size) is some(window) {
+      run = phrases.leading_substitutions(window)
+      count += run.count
+      place.offset += run.byte_count
+      place.pass_copy(run.letter_count)
+      if place.cursor > reference_size or Size.of(place.position) is none { return none }
+      if place.offset == coded.size { break }
+    }
+
+    count += 1
     Phrase { copy_size, change } = try phrases.read_phrase(coded, edit place.offset)
     room = reference_size - place.cursor - copy_size
     if room < 0 or not (room - reference_size <= change.shift() <= room) { return none }
