@@ -63,14 +63,11 @@ pub fn SparseSuffixes.of(text: [u8]) -> SparseSuffixes {
   count = text.size / 3
   key_bits = max(count.bit_width() - 3, 0)
   group_bits = (key_bits - 9).clamp(0, max_group_bits)
-  batches = parallel.filled_by(count.ceil_div(batch_size), number => {
-    Batch.of(text, number * batch_size, group_bits)
-  })
-
-  starts = List.filled_by((1 << group_bits) + 1, group => batches.sum(batch => batch.starts[group]))
+  batches = Batches.of(text, group_bits)
+  starts = List.filled_by((1 << group_bits) + 1, group => batches.starts.sum(each => each[group]))
   var samples = List.filled(count, u32(0))
   groups = parallel.map_parts(edit samples, starts, (group, edit slots) => {
-    sort_group(text, members(batches, group), 1 << (key_bits - group_bits), key_bits, edit slots)
+    sort_group(text, batches.members(group), 1 << (key_bits - group_bits), key_bits, edit slots)
   })
 
   var bounds = List<u32>(), ties = List<Span>()
@@ -88,31 +85,57 @@ pub fn SparseSuffixes.of(text: [u8]) -> SparseSuffixes {
   SparseSuffixes { samples, key_bits, bounds }
 }
 
-// Some samples, counted from `first`. Group g's are from `starts[g]` up to `starts[g + 1]`.
-type Batch { first: Size, samples: List<u16>, starts: List<Int> }
+// The samples and their `sort_key`s, with each batch in the order of its groups. A sample counts
+// from its batch's first, and so does `starts[b][g]`, which is where group g starts in batch b. The
+// batches share two lists, so that the system gets their memory back.
+type Batches { samples: List<u16>, keys: List<u32>, starts: List<List<Int>> }
 
-fn Batch.of(text: [u8], first: Size, group_bits: KeyBits) -> Batch {
-  groups = List.filled_by(min(text.size / 3 - first, batch_size), number => {
-    u8(top_bits(sort_key(seed_of(text, first + number)), group_bits))
+fn Batches.of(text: [u8], group_bits: KeyBits) -> Batches {
+  count = text.size / 3
+  var samples = List.filled(count, u16(0)), keys = List.filled(count, u32(0))
+  var starts = List.filled(count.ceil_div(batch_size), List<Int>())
+  parallel.each_index(starts.size, number => {
+    starts[number] = split_batch(
+      text[3 * number * batch_size..],
+      group_bits,
+      edit samples.chunk_up_to(number, batch_size),
+      edit keys.chunk_up_to(number, batch_size),
+    )
   })
 
-  var starts = List.filled((1 << group_bits) + 1, 0)
-  for group in groups { starts[Int(group) + 1] += 1 }
-  for group in 1..starts.size { starts[group] += starts[group - 1] }
-  var next = copy starts, samples = List.filled(groups.size, u16(0))
-  for number, group in groups {
-    samples[next[group]] = u16(number)
-    next[group] += 1
-  }
-
-  Batch { first, samples, starts }
+  Batches { samples, keys, starts }
 }
 
-fn members(batches: [Batch], group: Int) -> List<u64> {
+// Returns where each group starts, and where the last ends.
+fn split_batch(
+  text: [u8],
+  group_bits: KeyBits,
+  edit samples: [u16],
+  edit keys: [u32],
+) -> List<Int> {
+  unsorted = List.filled_by(keys.size, sample => sort_key(seed_of(text, sample)))
+  var starts = List.filled((1 << group_bits) + 1, 0)
+  for key in unsorted { starts[top_bits(key, group_bits) + 1] += 1 }
+  for group in 1..starts.size { starts[group] += starts[group - 1] }
+  var next = copy starts
+  for sample, key in unsorted {
+    edit slot = next[top_bits(key, group_bits)]
+    (samples[slot], keys[slot]) = (u16(sample), key)
+    slot += 1
+  }
+
+  starts
+}
+
+// Returns an entry for each sample of a group, which has the sample in its low half, and in its
+// high half the key that it's being sorted by.
+fn Batches.members(self, group: Int) -> List<u64> {
   var entries = List<u64>()
-  for batch in batches {
-    for sample in batch.samples[batch.starts[group]..batch.starts[group + 1]] {
-      entries.push(u64(batch.first + sample))
+  entries.reserve(@starts.sum(starts => starts[group + 1] - starts[group]))
+  for number, starts in @starts {
+    first = number * batch_size
+    for at in first + starts[group]..first + starts[group + 1] {
+      entries.push((u64(@keys[at]) << 32) | u64(first + @samples[at]))
     }
   }
 
@@ -122,7 +145,6 @@ fn members(batches: [Batch], group: Int) -> List<u64> {
 // Both count from the group's first slot.
 data SortedGroup { bounds: List<u32>, ties: List<Span> }
 
-// An entry has a sample in its low half, and in its high half the key that it's being sorted by.
 fn sort_group(
   text: [u8],
   take members: List<u64>,
@@ -131,7 +153,7 @@ fn sort_group(
   edit slots: [u32],
 ) -> SortedGroup {
   var entries = take members, bounds = List.filled(key_count + 1, u32(0)), ties = List<Span>()
-  sort_at_depth(text, 0, edit entries)
+  numbers.sort_u64s(edit entries)
   for entry in entries {
     bounds[(top_bits(u32(entry >> 32), key_bits) & (key_count - 1)) + 1] += 1
   }
