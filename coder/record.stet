@@ -24,17 +24,12 @@ pub fn Span.size(self) -> Int { @end - @start }
 
 pub data Record { coded: [u8], slots: [Slot], outline: read Outline }
 
-// Starts fetching a region's phrases and letters, so that the caller can make room for it
-// meanwhile. Where they are is first guessed, so that they usually arrive along with the
-// checkpoint.
+// Starts fetching a region's checkpoint, and a guess at its phrases and letters. They then usually
+// arrive together, while the caller makes room for the region.
 pub inline fn Record.prefetch(self, reference: PackedText, start: Size, size: Size) {
   guess = @outline.checkpoints.guess(@slots, start)
-  for line in -7..7 { @coded.prefetch(guess.offset + 64 * line) }
+  for line in -11..11 { @coded.prefetch(guess.offset + 64 * line) }
   reference.prefetch(guess.cursor, size)
-
-  place = @outline.checkpoints.before(@slots, start)
-  for line in 0..2 { @coded.prefetch(place.offset + 64 * line) }
-  reference.prefetch(place.cursor + start - place.position, size)
 }
 
 // Returns a list to decode into. A long one has a page to spare, which isn't touched, or its end
@@ -68,6 +63,8 @@ simd fn Record.decode_part(self, reference: PackedText, start: Size, edit out: [
   // These count from the start of `out`, which is in step with `origin` in the reference.
   var at = place.position - start, done = 0, origin = place.cursor - at
   var offset = place.offset, case = place.case
+  coded.prefetch(offset + 64)
+  reference.prefetch(origin, out.size)
   var positions = [0; max_substitutions], bases = [u8(0); max_substitutions]
   while done < out.size {
     var count = 0
