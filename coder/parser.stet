@@ -32,9 +32,9 @@ const max_unsearched = 24
 // A search of the index is put off for at most this many letters.
 const max_put_off = 1024
 
-// A match from the index has at least this many letters. A given run of 20 has about one chance in
-// 2,000 of being in the longest human chromosome by accident.
-const min_match_size = 20
+// A match from the index has at least this many letters. A given run of 21 has about one chance in
+// 9,000 of being in the longest human chromosome by accident.
+const min_match_size = 21
 
 // A long sequence is parsed in parts, side by side. The cuts don't depend on the machine, so
 // neither do the coded bytes.

@@ -149,7 +149,7 @@ fn Pool.overlap(self, strand: [u8], size: Size, position: Size, number: Size, at
   candidate = @candidates[number]
   after = codes.common_size(strand, position, @codes, at, min(size - position, candidate.end - at))
   before = if after < anchor_size {
-    0  // The anchor is on the other strand.
+    0  // It's on the other strand, or only the keys are the same.
   } else {
     codes.common_size_before(strand, position, @codes, at, min(position, at - candidate.start))
   }

@@ -14,6 +14,9 @@ const min_parallel_parts = 4
 // if a core has a whole page to itself.
 const huge_page_size = 1 << 21
 
+// A guess at where a region's phrases are is usually within this many bytes.
+const guess_error = 704
+
 // How many substitutions are held back while their letters are copied.
 const max_substitutions = 16
 
@@ -28,7 +31,10 @@ pub data Record { coded: [u8], slots: [Slot], outline: read Outline }
 // arrive together, while the caller makes room for the region.
 pub inline fn Record.prefetch(self, reference: PackedText, start: Size, size: Size) {
   guess = @outline.checkpoints.guess(@slots, start)
-  for line in -11..11 { @coded.prefetch(guess.offset + 64 * line) }
+  for at in max(guess.offset - guess_error, 0)..min(guess.offset + guess_error, @coded.size) by 64 {
+    @coded.prefetch(at)
+  }
+
   reference.prefetch(guess.cursor, size)
 }
 

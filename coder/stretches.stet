@@ -1,6 +1,6 @@
 // Gets a stretch of bases ready for the pool: packs both its strands, and chooses its anchors.
 //
-// An anchor is 16 bases by which a stretch is looked up. It's chosen by the letters around it, as
+// An anchor is 24 bases by which a stretch is looked up. It's chosen by the letters around it, as
 // the one with the least hash in some `min_size` of them (a "minimizer"). So two stretches that
 // share that many letters, on either strand, share an anchor, though few positions are anchors.
 import masks
@@ -9,9 +9,9 @@ import ./codes { row_size }
 import ./letters
 import ./sightings { StretchSize }
 
-pub const anchor_size = 16
+pub const anchor_size = 24
 
-// The key is the same on both strands.
+// The key is a hash of its bases, and is the same on both strands.
 pub data Anchor { key: u32, position: Size }
 
 // The anchors are in order.
@@ -22,7 +22,12 @@ pub fn in_text(text: [u8], min_size: StretchSize) -> List<Stretch> {
   var found = List<Stretch>(), start = 0
   while start < text.size {
     end = text.skip(start, bases)
-    if end - start >= min_size { found.push(Stretch.of(text[start..end], min_size)) }
+    if end - start >= min_size {
+      var stretch = Stretch.of(text[start..end], min_size)
+      thin_repeats(edit stretch.anchors)
+      found.push(stretch)
+    }
+
     start = end + 1
   }
 
@@ -31,17 +36,33 @@ pub fn in_text(text: [u8], min_size: StretchSize) -> List<Stretch> {
 
 const bases = ascii_set("ACGTacgt")
 
+// In a run of A, every position ties. So once a key has come this many times in a row, only one
+// more in this many is kept.
+const max_repeats = 16
+
+fn thin_repeats(edit anchors: List<Anchor>) {
+  var key = u32(0), count = 0
+  anchors.retain(anchor => {
+    (key, count) = (anchor.key, if anchor.key == key { count + 1 } else { 1 })
+    count <= max_repeats or count % max_repeats == 0
+  })
+}
+
 fn Stretch.of(text: [u8], min_size: StretchSize) -> Stretch {
   require text.size >= min_size
 
   (own, flipped) = (packed(text), packed(letters.other_strand(text)))
   anchors = least_positions(hashes_of(text), min_size - anchor_size + 1).map(position => {
     mirrored = text.size - anchor_size - position
-    key = min(u32.wrap(codes.window(own, position)), u32.wrap(codes.window(flipped, mirrored)))
-    Anchor { key, position }
+    least = min(anchor_codes(own, position), anchor_codes(flipped, mirrored))
+    Anchor { key: u32((least *% 0x9e37_79b9_7f4a_7c15) >> 32), position }
   })
 
   Stretch { size: text.size, codes: own, flipped_codes: flipped, anchors }
+}
+
+inline fn anchor_codes(all: [u8], position: Size) -> u64 {
+  codes.window(all, position) & ((1 << (2 * anchor_size)) - 1)
 }
 
 fn packed(text: [u8]) -> List<u8> {
@@ -59,7 +80,7 @@ simd fn hashes_of(text: [u8]) -> List<u16> {
   for at in 0..hashes.size {
     var own = u16(0), reversed = u16(0)
     for offset in 0..8 {
-      code = u16((text[at + 4 + offset] >> 1) & 3)
+      code = u16((text[at + anchor_size / 2 - 4 + offset] >> 1) & 3)
       own |= code << (2 * offset)
       reversed |= code << (14 - 2 * offset)
     }

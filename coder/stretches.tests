@@ -35,3 +35,8 @@ test "a part of a stretch has some of its anchors, on either strand" (seed: u32,
   mirrored = own.map(each => Anchor { ..each, position: min_size - anchor_size - each.position })
   expect Stretch.of(samples.flipped(part), min_size).anchors == mirrored.reversed()
 }
+
+test "a long run keeps its first anchors, and few of the rest" {
+  positions = in_text("A".repeat(87), 32)[0].anchors.map(anchor => Int(anchor.position))
+  expect positions == List.filled_by(16, position => position) + [31, 47, 63]
+}
