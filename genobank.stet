@@ -55,7 +55,7 @@ pub fn Bank.new(original: [u8], growth: Growth? = Growth {}) -> Bank {
 pub fn Bank.add(edit self, sequence: [u8]) -> Size {
   claim result == old @count() and @count() == result + 1
   tested claim @sequence(result) == sequence
-  tested claim @extends(old self)
+  claim @extends(old self)
 
   @reference.update_index()
   (coded, survey) = parser.encode(sequence, @reference)

@@ -1,8 +1,23 @@
-// This file is only here for its proof. The package's users can't import it.
+// This file is only here for its claims. The package's users can't import it.
 import ./genobank { Bank }
+
+// No number of later sequences changes an earlier one's coded bytes or checkpoints, or a piece of
+// the reference.
+pub fn bank_outlasts_growth(edit bank: Bank, later: [List<u8>]) {
+  claim bank.extends(old bank)
+
+  for sequence in later {
+    invariant bank.extends(old bank)
+
+    _ = bank.add(sequence)
+  }
+}
 
 // Growing the reference never changes how an earlier sequence decodes: a region that can be
 // extracted now has the same letters after any sequences are added.
+//
+// Regions are read from the packed text and not from the pieces, and appending packs its last block
+// again. So a proof needs to show that `PackedText.read` gives the pieces' letters.
 pub fn region_outlasts_growth(
   edit bank: Bank,
   id: Int,
@@ -14,7 +29,6 @@ pub fn region_outlasts_growth(
 
   before = bank.region(id, start, end) catch _ { return true }
   for sequence in later { _ = bank.add(sequence) }
-
   after = bank.region(id, start, end) catch _ { return false }
   after == before
 }

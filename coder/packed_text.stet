@@ -40,7 +40,7 @@ pub fn PackedText.append_strands(edit self, piece: [u8]) {
   @keep_blocks(kept)
 
   source = Source { start: kept * block_size, tail, piece }
-  @size += 2 * piece.size
+  @size += tail.size + 2 * piece.size
   count = @size.ceil_div(block_size) - kept
   @codes.grow_by(count * block_size / 4, 0)
   @cases.grow_by(count * block_size / 8, 0)
@@ -55,7 +55,11 @@ pub fn PackedText.append_strands(edit self, piece: [u8]) {
 }
 
 fn PackedText.keep_blocks(edit self, count: Size) {
+  require count * block_size <= @size
+  claim @size == count * block_size
+
   odd_count = @odd_before.get(count) else @odd_blocks.size
+  @size = count * block_size
   @codes.truncate(count * block_size / 4)
   @cases.truncate(count * block_size / 8)
   @odd_blocks.truncate(odd_count)

@@ -14,7 +14,6 @@
 //   7       set case    a byte follows, which is the position of a Case in its table
 //
 // A literal starts with a varint, which is 4 times its size plus the position of its Form.
-import hint
 import leb128
 import masks
 import ./codes
@@ -147,7 +146,6 @@ inline fn read_varint(bytes: [u8], edit offset: Int) -> u64? {
   word = bytes.le32(offset) else 0xffff_ffff
   ends = ~word & 0x80_8080
   if ends == 0 {
-    hint.cold_path()
     var at = offset
     number = leb128.read(bytes, edit at)
     offset = at
