@@ -1,5 +1,5 @@
 # genobank
-A Stet package that stores thousands of nearly identical DNA sequences as copies from one shared reference (relative Lempel-Ziv). Copies come from either strand and are found with a suffix array. A substitution and the copy that resumes after it take about two bytes. Stretches that the reference lacks are appended to it once enough sequences have had them, and any region can be extracted by itself.
+A Stet package that stores thousands of nearly identical DNA sequences as copies from one shared reference (relative Lempel-Ziv). Copies come from either strand and are found with a sparse suffix array. A substitution and the copy that resumes after it take about two bytes. Stretches that the reference lacks are appended to it once enough sequences have had them, and any region can be extracted by itself.
 
 Add it to a program with `stet add PATH/TO/genobank lab/genobank`, and then:
 
@@ -28,30 +28,35 @@ Add it to a program with `stet add PATH/TO/genobank lab/genobank`, and then:
 
     stet build demo/main.stet -o tmp/demo && tmp/demo
 
-The coder is in coder/. parser.stet is the place to start, and phrases.stet describes the format.
+The coder is in coder/. parser.stet is the place to start, phrases.stet describes the format, and record.stet decodes it.
 
 ## Speed
-These are from bench/main.stet on a four-core server, with sequences that differ from the reference at one place in 1,000. Only indexing uses more than one core.
+These are from a shared four-core server, where times vary by a third from run to run. Adding, loading and extracting a long region use every core, and the results don't depend on how many there are.
+
+bench/round.stet is a biobank's round of work on a chromosome of 50 million letters. It adds 500 sequences, saving and loading after 400 and at the end, and extracts them all and two million regions of 100 to 10,000 letters. That takes 3.5 s, or 6.5 s on one core, and peaks at 630 MB while it holds two banks and the saved bytes.
+
+The table is from bench/main.stet, with sequences that differ from the reference at one place in 1,000.
 
 | | 2,000 sequences of 5 million letters | 100 sequences of 250 million |
 |-|-|-|
 | Saved size, with the reference | 25 MB | 123 MB |
-| Indexing, on the first `add` after `new` or `from_bytes` | 0.4 s | 20 s |
-| Adding | 7 billion letters a second | 3.9 billion |
-| Extracting whole sequences | 10 billion letters a second | 6.7 billion |
-| A random region of 100 letters | 0.8 µs | 0.9 µs |
+| Indexing, on the first `add` after `new` or `from_bytes` | 3 ms | 0.3 s |
+| Adding | 20 billion letters a second | 32 billion |
+| Extracting whole sequences | 29 billion letters a second | 19 billion |
+| A random region of 100 letters | 0.3 µs | 0.3 µs |
 
-The larger run peaks at 5.5 GB, mostly for the index, which a bank that's only read never builds. Letters that aren't in the reference are far slower to add, at about 10 million a second. A growing bank also keeps them in memory, in case they recur.
+A bank takes 1.75 bytes for each letter of its reference, and about a quarter more than its coded bytes. The index takes another 1.1 bytes a letter, and a bank that's only read never builds it. Letters that aren't in the reference are far slower to add, at about 150 million a second. A growing bank also keeps them in memory, at a byte or two each, in case they recur.
 
 ## What's proved
-- Growing the reference never changes how an earlier sequence decodes: any region has the same letters after any number of calls of `add` (proved.stet).
+- No number of calls of `add` changes an earlier sequence's coded bytes or checkpoints, the original reference or a stretch that was added (proved.stet). Regions are read from a packed copy of the reference, and that it keeps its letters as it grows is only tested.
 - A part of a stretch is chosen for the reference only if the chosen number of different sequences were each recorded as having all of it, and it has the minimum size. That those records are true, that the chosen letters are the ones appended, and that a stretch which recurs does get added, are only tested.
 - `region` fails exactly when the id or the positions are out of range.
-- No sequence, even in a loaded bank, counts on more of the reference than there is.
+- No sequence, even in a loaded bank, is recorded as counting on more of the reference than there is. That its copies stay inside that much is checked on every `add` and every load.
 
 The proofs cover calls that return. They don't rule out a panic or an endless loop, and indexes are checked at run time.
 
 ## What's only tested
-- Sequences and regions come back exactly. That's tested against a plain list, on generated sequences with unknown letters, lowercase, inversions and arbitrary bytes, and on ten billion letters in test/biobank.sh. The same list is searched for each stretch that's added, to count the sequences that have it.
-- The suffix array and its search agree with plain versions.
+- Sequences and regions come back exactly, and are the same after the reference grows. That's tested against a plain list, on generated sequences with unknown letters, lowercase, inversions and arbitrary bytes, and on 35 billion letters in test/biobank.sh and test/round.sh. The same list is searched for each stretch that's added, to count the sequences that have it.
+- The packed reference, the decoder, the suffix array and its search agree with plain versions.
+- The parser codes small changes just as a plain one does, and a sample of all kinds in no more bytes. The stretches that recur are those that a plain version finds, unless carriers differ from each other at places closer than `min_size`, and then about as many letters are.
 - A saved bank loads with the same sequences, and goes on counting stretches where it left off. One that's cut short or has a bit flipped is refused, by a CRC-32 that's checked on every load.

@@ -58,6 +58,8 @@ fn packed(piece: [u8]) -> List<u8> {
 
 fn sealed(archive: Archive) -> List<u8> {
   var saved = copy signature.bytes
+
+  // This leaves room for the format's own bytes, so that a large bank isn't moved as it's written.
   saved.reserve(
     archive.pieces.sum(piece => piece.size + 16)
       + archive.sequences.sum(each => each.coded.size + 32)

@@ -47,13 +47,3 @@ pub inline fn common_size(a: [u8], b: [u8]) -> Size {
   while at < size and upper(a[at]) == upper(b[at]) { at += 1 }
   at
 }
-
-// Returns how many letters the two have in common at their ends, ignoring case.
-pub fn common_size_at_end(a: [u8], b: [u8]) -> Size {
-  var size: Size = 0
-  while size < min(a.size, b.size) and upper(a[a.size - 1 - size]) == upper(b[b.size - 1 - size]) {
-    size += 1
-  }
-
-  size
-}

@@ -70,7 +70,7 @@ fn search(rest: [u8], cursor: Size, text: [u8]) -> Detour {
       longest_match(text, rest[skipped..]) else continue
     }
 
-    overshoot = letters.common_size_at_end(rest[..skipped], text[..position])
+    overshoot = samples.common_size_at_end(rest[..skipped], text[..position])
     return Detour { spelled: skipped - overshoot, distance: position - overshoot - cursor }
   }
 

@@ -1,6 +1,7 @@
 // The pool as it was before it was tuned, which looks up every position of a stretch.
 import ./letters
 import ./record { Span }
+import ./samples
 import ./sightings { Growth, Sighting }
 
 // A match starts from this many bases, whose codes make a key of 48 bits.
@@ -93,7 +94,7 @@ fn PlainPool.longest_overlap(self, stretch: [u8], start: Size, newest: Size) -> 
   var longest: Overlap? = none, size_to_beat = @growth.min_size - 1, anchor = @anchors[newest]
   for _ in 0..max_anchors_tried {
     bases = @candidates[anchor.candidate].bases[..]
-    before = letters.common_size_at_end(stretch[..start], bases[..anchor.position])
+    before = samples.common_size_at_end(stretch[..start], bases[..anchor.position])
     after = letters.common_size(stretch[start..], bases[anchor.position..])
     if before + after > size_to_beat {
       longest = Overlap { anchor, before, after }

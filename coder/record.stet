@@ -25,6 +25,7 @@ pub data Span { start: Size, end: Size }
 
 pub fn Span.size(self) -> Int { @end - @start }
 
+// A view of one sequence's parts, wherever they're kept.
 pub data Record { coded: [u8], slots: [Slot], outline: read Outline }
 
 // Starts fetching a region's checkpoint, and a guess at its phrases and letters. They then usually
@@ -38,8 +39,8 @@ pub inline fn Record.prefetch(self, reference: PackedText, start: Size, size: Si
   reference.prefetch(guess.cursor, size)
 }
 
-// Returns a list to decode into. A long one has a page to spare, which isn't touched, or its end
-// would be in small pages that cost a tenth of a chromosome's time.
+// Returns a list to decode into. A long one has a page to spare, which costs little, so that its
+// end is in a huge page and not in hundreds of small ones.
 pub inline fn blank_letters(size: Size) -> List<u8> {
   claim result.size == size
 

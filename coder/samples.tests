@@ -1,5 +1,6 @@
 // Helpers that the tests share.
 import random
+import ./letters
 
 pub fn random_bases(edit rng: random.Rng, size: Size) -> List<u8> {
   List.filled_by(size, _ => "ACGT".bytes[rng.below(4)])
@@ -66,4 +67,15 @@ pub fn mutated(edit rng: random.Rng, text: [u8], change_count: Size) -> List<u8>
   }
 
   changed
+}
+
+// Returns how many letters the two have in common at their ends, ignoring case.
+pub fn common_size_at_end(a: [u8], b: [u8]) -> Size {
+  var size: Size = 0
+  while size < min(a.size, b.size)
+      and letters.upper(a[a.size - 1 - size]) == letters.upper(b[b.size - 1 - size]) {
+    size += 1
+  }
+
+  size
 }

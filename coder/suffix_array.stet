@@ -1,5 +1,5 @@
 // Sorts the endings of a text by induced sorting (SA-IS, by Nong, Zhang and Chan). It takes linear
-// time even on the long repeats and runs of N that genomes have.
+// time even on long repeats, which is what the sparse suffix array uses it for.
 //
 // A suffix is "rising" if it sorts before the one that follows it, and otherwise "falling". A
 // "valley" is a rising suffix just after a falling one. Once the valleys are in order, two scans
