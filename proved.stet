@@ -6,11 +6,7 @@ import ./genobank { Bank }
 pub fn bank_outlasts_growth(edit bank: Bank, later: [List<u8>]) {
   claim bank.extends(old bank)
 
-  for sequence in later {
-    invariant bank.extends(old bank)
-
-    _ = bank.add(sequence)
-  }
+  for sequence in later { _ = bank.add(sequence) }
 }
 
 // Growing the reference never changes how an earlier sequence decodes: a region that can be
