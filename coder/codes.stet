@@ -32,6 +32,8 @@ pub inline fn window(codes: [u8], at: Size) -> u64 {
 
 // Returns how many codes are the same from the two positions on, up to `limit`.
 pub fn common_size(a: [u8], a_start: Size, b: [u8], b_start: Size, limit: Size) -> Size {
+  require a_start + limit <= 4 * a.size, b_start + limit <= 4 * b.size
+
   for size in 0..limit by window_size {
     same = (window(a, a_start + size) ^ window(b, b_start + size)).trailing_zeros() / 2
     if same < window_size { return min(size + same, limit) }
@@ -42,6 +44,8 @@ pub fn common_size(a: [u8], a_start: Size, b: [u8], b_start: Size, limit: Size) 
 
 // Returns how many codes are the same just before the two positions, up to `limit`.
 pub fn common_size_before(a: [u8], a_end: Size, b: [u8], b_end: Size, limit: Size) -> Size {
+  require limit <= a_end <= 4 * a.size, limit <= b_end <= 4 * b.size
+
   for size in 0..limit by window_size {
     step = min(limit - size, window_size)
     difference = window(a, a_end - size - step) ^ window(b, b_end - size - step)

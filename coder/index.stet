@@ -37,16 +37,15 @@ pub type Index {
 
 type PartSize = Int where 1 <= it <= sparse_suffixes.max_sample_count
 
-// The array counts its samples from the first of the part's.
-type Part { samples: Span, suffixes: SparseSuffixes }
+// The array counts its samples from the first of the part's, and their endings stop at `end`.
+type Part { samples: Span, end: Size, suffixes: SparseSuffixes }
 
 pub fn Index.new() -> Index { Index {} }
 
 // How many samples have been indexed.
 fn Index.sample_count(self) -> Size { @parts.last()?.samples.end else 0 }
 
-// How many samples of a text have a whole seed.
-fn samples_in(text: PackedText) -> Size { max(text.size - seed_size + stride, 0) / stride }
+fn samples_in(text: PackedText) -> Size { sparse_suffixes.sample_count(text.size) }
 
 // Indexes whatever has been appended to the text since the last call.
 pub fn Index.catch_up(edit self, text: PackedText) {
@@ -83,8 +82,10 @@ fn add_parts(text: PackedText, new: Span, max_part_size: PartSize, edit parts: L
       end: start + size * (number + 1) / count,
     }
 
-    suffixes = SparseSuffixes.of(sparse_suffixes.codes_of(text.codes, samples))
-    parts.push(Part { samples, suffixes })
+    first = samples.start * stride
+    end = if number == count - 1 { text.size } else { (samples.end - 1) * stride + seed_size }
+    suffixes = SparseSuffixes.of(text.codes[first / 4..end.ceil_div(4)], end - first)
+    parts.push(Part { samples, end, suffixes })
   }
 }
 
@@ -190,28 +191,26 @@ inline fn seed_of(query: [u8]) -> u32? {
 
 // The longest match is next to where the query would be sorted, so a binary search passes it.
 fn Part.search(self, text: PackedText, query: [u8], seed: u32) -> Match {
-  own_codes = sparse_suffixes.codes_of(text.codes, @samples)
   slots = @suffixes.slots(seed)
   var low = slots.start, high = slots.end, best = Match { position: 0, size: 0 }
   while low < high {
     decreases high - low
 
     middle = (low + high) / 2
-    sample = Int(@suffixes.samples[middle])
+    sample = @samples.start + @suffixes.samples[middle]
+    position = sample * stride
 
     // Most samples are ruled out by their seeds, with no need to look at the letters.
-    difference = sparse_suffixes.seed_of(own_codes, sample) ^ seed
+    difference = sparse_suffixes.seed_of(text.codes, sample) ^ seed
     var size = difference.trailing_zeros() / 2
     if difference == 0 {
-      position = (@samples.start + sample) * stride
       size = text.common_size(position, query)
       if size > best.size { best = Match { position, size } }
       if size == query.size { break }
     }
 
-    next = sample * stride + size
-    if next >= 4 * own_codes.size
-        or Int(codes.window(own_codes, next) & 3) < letters.code(query[size]) {
+    next = position + size
+    if next >= @end or Int(codes.window(text.codes, next) & 3) < letters.code(query[size]) {
       low = middle + 1
     } else {
       high = middle

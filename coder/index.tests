@@ -90,3 +90,15 @@ test "a text that's too long for one suffix array gets several" {
   expect index.parts.map(part => part.suffixes.samples.size) == [25, 25, 25, 25]
   expect index.longest_match(text, piece[360..400]) == Match { position: 360, size: 40 }
 }
+
+test "the letters after the last seed count in the order" {
+  (seed, filler) = (samples.bases(1, 16), samples.bases(2, 8))
+  ending = concat([seed, "GGGGGG"])
+  rivals = ["GGGGGA", "GGGGGC", "GGGGGT"].flat_map(rest => concat([seed, rest, "AA"]))
+
+  // The other strand ends with `ending`, from the last sample on.
+  text = packed(concat([samples.flipped(ending), filler[..2], rivals, filler[..5]]))
+  var index = Index.new()
+  index.catch_up(text)
+  expect index.longest_match(text, ending) == Match { position: text.size - 22, size: 22 }
+}

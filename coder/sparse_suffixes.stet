@@ -31,8 +31,8 @@ pub type SparseSuffixes { pub readonly samples: List<u32>, key_bits: KeyBits, bo
 
 type KeyBits = Int where 0 <= it <= 32
 
-// The codes of a run of samples, up to the end of the last one's seed.
-pub fn codes_of(all: [u8], samples: Span) -> [u8] { all[3 * samples.start..3 * samples.end + 1] }
+// How many samples have a whole seed in a text of that size.
+pub fn sample_count(size: Size) -> Size { max(size - seed_size + stride, 0) / stride }
 
 pub inline fn seed_of(text: [u8], sample: Int) -> u32 { text.load_le32(3 * sample) }
 
@@ -55,15 +55,15 @@ pub inline fn SparseSuffixes.prefetch_slots(self, seed: u32) {
   @bounds.prefetch(top_bits(sort_key(seed), @key_bits))
 }
 
-// Sorts the samples of a text that `codes_of` gave.
-pub fn SparseSuffixes.of(text: [u8]) -> SparseSuffixes {
-  require text.size % 3 == 1, text.size / 3 <= max_sample_count
+// Sorts the samples of a text of `size` codes, which are followed by zeros if by anything.
+pub fn SparseSuffixes.of(text: [u8], size: Size) -> SparseSuffixes {
+  require text.size == size.ceil_div(4), sample_count(size) <= max_sample_count
 
   // This leaves four to eight samples for each key, and a few thousand at least for each group.
-  count = text.size / 3
+  count = sample_count(size)
   key_bits = max(count.bit_width() - 3, 0)
   group_bits = (key_bits - 9).clamp(0, max_group_bits)
-  batches = Batches.of(text, group_bits)
+  batches = Batches.of(text, count, group_bits)
   starts = List.filled_by((1 << group_bits) + 1, group => batches.starts.sum(each => each[group]))
   var samples = List.filled(count, u32(0))
   groups = parallel.map_parts(edit samples, starts, (group, edit slots) => {
@@ -90,8 +90,7 @@ pub fn SparseSuffixes.of(text: [u8]) -> SparseSuffixes {
 // batches share two lists, so that the system gets their memory back.
 type Batches { samples: List<u16>, keys: List<u32>, starts: List<List<Int>> }
 
-fn Batches.of(text: [u8], group_bits: KeyBits) -> Batches {
-  count = text.size / 3
+fn Batches.of(text: [u8], count: Size, group_bits: KeyBits) -> Batches {
   var samples = List.filled(count, u16(0)), keys = List.filled(count, u32(0))
   var starts = List.filled(count.ceil_div(batch_size), List<Int>())
   parallel.each_index(starts.size, number => {

@@ -4,13 +4,12 @@ import ./samples
 
 // Sorts the samples by comparing their endings, and checks the array and its bounds against that.
 fn check(bases: [u8]) {
-  count = (bases.size - 4) / stride
-  var all = List.filled(bases.size.ceil_div(4), u8(0))
-  codes.pack(bases, edit all)
-  text = codes_of(all, Span { start: 0, end: count })
-  sorted = SparseSuffixes.of(text)
+  count = max(bases.size - 4, 0) / stride
+  var text = List.filled(bases.size.ceil_div(4), u8(0))
+  codes.pack(bases, edit text)
+  sorted = SparseSuffixes.of(text, bases.size)
 
-  plain = bases[..count * stride + 4].map(base => u8(letters.code(base)))
+  plain = bases.map(base => u8(letters.code(base)))
   var expected = List.filled_by(count, sample => u32(sample))
   expected.sort_with((a, b) => plain[stride * Int(a)..].less(plain[stride * Int(b)..]))
   expect sorted.samples == expected
@@ -25,7 +24,7 @@ test "any bases sort as they do by comparing endings" (bytes: List<u8>) {
 }
 
 test "a run of one base is all ties, up to the text's end" {
-  check(List.filled(each(16, 28, 100, 700), each(u8('A'), u8('G'))))
+  check(List.filled(each(0, 16, 27, 28, 100, 701), each(u8('A'), u8('G'))))
 }
 
 test "a text full of long repeats" (seed: u32) {

@@ -35,7 +35,7 @@ pub fn Survey.of(coded: [u8], reference_size: Size, seams: [Place] = []) -> Surv
 
   parts = parallel.filled_by(seams.size + 1, number => {
     end = seams.get(number)?.offset else coded.size
-    survey_part(coded[..end], seams.get(number - 1) else Place {}, reference_size)
+    survey_part(try coded.slice(0, end), seams.get(number - 1) else Place {}, reference_size)
   })
 
   var places = List<[Place]>(), spelled = List<Span>(), size: Size = 0
