@@ -12,7 +12,7 @@ fn places_with(gaps: [Size], move: Int = 0) -> List<Place> {
 fn check(places: [Place], size: Size, positions: [Int]) {
   (checkpoints, slots) =
     Checkpoints.of([places[..places.size / 2], places[places.size / 2..]], size)
-  expect slots.size + checkpoints.extras.size <= places.size + 2
+  expect slots.size <= places.size + 1 and checkpoints.extras.size <= places.size / places_per_extra
   for position in positions {
     found = checkpoints.before(slots, position)
     expect checkpoints.guess(slots, position).offset < places.size
