@@ -9,15 +9,16 @@ test "an unknown letter ends a stretch, and a short one is left out" {
 test "the least positions are those that trying every window gives" (values: List<u8>, pick: u8) {
   hashes = [u16(1)].list() + values.repeat(3).map(value => u16(value % 16))
   width = 1 + Int(pick) % hashes.size
-  var expected = List<Size>()
+  var is_least = List.filled(hashes.size, false)
   for start in 0..=hashes.size - width {
     least = hashes[start..start + width].min()
     for at in start..start + width {
-      if hashes[at] == least { expected.push_unique(at) }
+      if hashes[at] == least { is_least[at] = true }
     }
   }
 
-  expect least_positions(hashes, width) == expected.sorted()
+  expected = List.filled_by(hashes.size, at => Size(at)).filter(at => is_least[at])
+  expect least_positions(hashes, width) == expected
 }
 
 test "a part of a stretch has some of its anchors, on either strand" (seed: u32, extra: u8) {
