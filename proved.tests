@@ -1,0 +1,16 @@
+import random
+import ./genobank { Growth }
+import ./coder/samples
+
+// A generated Bank seldom has a sequence, so this gives the tested claim real ones.
+test "a sequence outlasts growth that packs its end of the reference again" (seed: u32) {
+  var rng = random.new(seed)
+  original = samples.random_bases(edit rng, rng.between(1900, 2100))
+    + samples.awkward_text(edit rng, rng.below(2) * 50)
+  var bank = Bank.new(original, Growth { min_sequences: 1 })
+  id = bank.add(samples.mutated(edit rng, samples.flipped(original), 5))
+  size = bank.size_of(id)
+  later = List.filled_by(3, _ => samples.random_bases(edit rng, 100))
+  expect region_outlasts_growth(edit bank, id, 0, size, later)
+  expect bank.added_stretches().size >= 3
+}
