@@ -10,26 +10,55 @@ pub const bases: [u8; 4] = ['A', 'C', 'T', 'G']
 
 pub inline fn upper(letter: u8) -> u8 { letter & ~case_bit }
 
-pub inline fn is_base(letter: u8) -> Bool { bases[(letter >> 1) & 3] == upper(letter) }
+pub inline fn is_base(letter: u8) -> Bool {
+  claim result == (letter is 'A' | 'C' | 'G' | 'T' | 'a' | 'c' | 'g' | 't')
+
+  bases[(letter >> 1) & 3] == upper(letter)
+}
 
 // A base's two-bit code. It means nothing for an unknown letter.
 pub inline fn code(base: u8) -> Int { Int((base >> 1) & 3) }
 
 // The letter on the other strand, in the same case. An unknown letter stays as it is.
 pub inline fn complement(letter: u8) -> u8 {
+  claim result == match letter {
+    'A' => u8('T')
+    'C' => 'G'
+    'G' => 'C'
+    'T' => 'A'
+    'a' => 't'
+    'c' => 'g'
+    'g' => 'c'
+    't' => 'a'
+    else => letter
+  }
+
   flip = if letter & 2 == 0 { u8('A') ^ 'T' } else { u8('C') ^ 'G' }
   if is_base(letter) { letter ^ flip } else { letter }
 }
 
+// The letters as they read on the other strand.
+pub spec fn flipped(letters: [u8]) -> [u8] {
+  opaque
+
+  claim result.size == letters.size
+  claim every at in 0..result.size { result[at] == complement(letters[letters.size - 1 - at]) }
+
+  letters.reversed().map(letter => complement(letter))
+}
+
 // Returns the letters as they read on the other strand.
 pub fn other_strand(letters: [u8]) -> List<u8> {
-  var flipped = List.filled(letters.size, u8(0))
-  write_other_strand(letters, edit flipped)
-  flipped
+  claim result == flipped(letters)
+
+  var out = List.filled(letters.size, u8(0))
+  write_other_strand(letters, edit out)
+  out
 }
 
 pub simd fn write_other_strand(letters: [u8], edit out: [u8]) {
   require out.size == letters.size
+  claim out == flipped(letters)
 
   for at in 0..out.size { out[at] = complement(letters[letters.size - 1 - at]) }
 }

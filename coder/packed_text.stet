@@ -9,69 +9,106 @@ import parallel
 import cpu/simd512
 import ./codes { Row, repeated, row_size }
 import ./letters
+import ./odd_blocks { OddBlocks, block_size }
 import ./phrases { Case }
 
-const block_size = 4096
+part proofs/packed_text
 
 pub type PackedText {
   pub readonly size: Size = 0,
 
+  // What the text reads as. The claims of its methods are in terms of these.
+  pub readonly letters: ProofOnly<List<u8>> = proof_only([]),
+
   // An unknown letter has an arbitrary code. The codes after the last letter are 0.
   pub readonly codes: List<u8> = [],
   cases: List<u8> = [],
-
-  // The odd blocks' numbers and their bytes, and for every block, how many odd ones come before it.
-  odd_blocks: List<Size> = [],
-  odd_bytes: List<u8> = [],
-  odd_before: List<Size> = [],
+  odd: OddBlocks = OddBlocks.new(),
 }
+  claim @letters.size == @size and @odd.counts.size == @size.ceil_div(block_size)
   claim @codes.size == @size.ceil_div(block_size) * (block_size / 4)
+  claim @cases.size == @size.ceil_div(block_size) * (block_size / 8)
+  claim every at, letter in @letters {
+    letter == (@odd.letter(at) else packed_at(@codes, @cases, at))
+  }
 
-pub fn PackedText.new() -> PackedText { PackedText {} }
+pub fn PackedText.new() -> PackedText {
+  claim result.size == 0
+
+  PackedText {}
+}
 
 // Appends the piece, and then its other strand.
 pub fn PackedText.append_strands(edit self, piece: [u8]) {
   claim @size == old @size + 2 * piece.size
+  claim @letters == old @letters + piece + letters.flipped(piece)
 
   // A last block that isn't full is packed again.
   kept = @size / block_size
   var tail = List.filled(@size % block_size, u8(0))
   @read(kept * block_size, :as_reference, edit tail)
+  prove @letters == @letters[..kept * block_size] + tail
   @keep_blocks(kept)
-
-  source = Source { start: kept * block_size, tail, piece }
-  @size += tail.size + 2 * piece.size
-  count = @size.ceil_div(block_size) - kept
-  @codes.grow_by(count * block_size / 4, 0)
-  @cases.grow_by(count * block_size / 8, 0)
-  are_odd = pack_blocks(source, edit @codes[source.start / 4..], edit @cases[source.start / 8..])
-  for number, is_odd in are_odd {
-    @odd_before.push(@odd_blocks.size)
-    if is_odd {
-      @odd_blocks.push(kept + number)
-      @odd_bytes.extend(source.block(number))
-    }
-  }
+  @append_blocks(Source { start: kept * block_size, tail, piece })
 }
 
 fn PackedText.keep_blocks(edit self, count: Size) {
   require count * block_size <= @size
-  claim @size == count * block_size
+  claim @size == count * block_size and @letters == (old @letters)[..count * block_size]
 
-  odd_count = @odd_before.get(count) else @odd_blocks.size
   @size = count * block_size
+  @letters = proof_only(@letters[..count * block_size])
   @codes.truncate(count * block_size / 4)
   @cases.truncate(count * block_size / 8)
-  @odd_blocks.truncate(odd_count)
-  @odd_bytes.truncate(odd_count * block_size)
-  @odd_before.truncate(count)
+  @odd.truncate(count)
+  proof part_is_packed(old @codes, old @cases, @codes, @cases, 0)
+}
+
+fn PackedText.append_blocks(edit self, source: Source) {
+  require source.start == @size, @size % block_size == 0
+  claim @letters == old @letters + source.letters()
+
+  @size += source.tail.size + 2 * source.piece.size
+  @letters = proof_only(@letters + source.letters())
+  count = (@size - source.start).ceil_div(block_size)
+  @codes.grow_by(count * block_size / 4, 0)
+  @cases.grow_by(count * block_size / 8, 0)
+  are_odd = pack_blocks(source, edit @codes[source.start / 4..], edit @cases[source.start / 8..])
+  proof part_is_packed(@codes, @cases, old @codes, old @cases, 0)
+  proof part_is_packed(
+    @codes,
+    @cases,
+    @codes[source.start / 4..],
+    @cases[source.start / 8..],
+    source.start,
+  )
+  prove every at in source.start..@size {
+    are_odd[(at - source.start) / block_size] or packed_at(@codes, @cases, at) == @letters[at]
+  } by {
+    prove @letters[at] == source.letters()[at - source.start]
+  }
+
+  for number, is_odd in are_odd {
+    invariant @odd.counts.size * block_size == source.start + number * block_size
+    invariant every at in 0..min(@size, @odd.counts.size * block_size) {
+      @letters[at] == (@odd.letter(at) else packed_at(@codes, @cases, at))
+    }
+
+    if is_odd { @odd.push(source.block(number)) } else { @odd.skip() }
+  }
 }
 
 // The letters that are being packed, from position `start` on: `tail`, and both strands of `piece`.
 data Source { start: Size, tail: [u8], piece: [u8] }
 
+spec fn Source.letters(self) -> [u8] { @tail + @piece + letters.flipped(@piece) }
+
 // Returns one block of the letters, padded with A.
 fn Source.block(self, number: Size) -> [u8; block_size] {
+  claim every at in 0..min(block_size, @letters().size - number * block_size) {
+    result[at] == @letters()[number * block_size + at]
+  }
+
   var block = [u8('A'); block_size]
   start = number * block_size
   from_tail = overlap(@tail, start)
@@ -95,33 +132,109 @@ fn overlap(text: [u8], start: Int) -> [u8] {
 
 // Returns whether each block is odd.
 fn pack_blocks(source: Source, edit all_codes: [u8], edit all_cases: [u8]) -> List<Bool> {
+  spec count = source.letters().size.ceil_div(block_size)
+
+  proved require all_codes.size == count * (block_size / 4)
+    and all_cases.size == count * (block_size / 8)
+  claim result.size == count
+  claim every at, letter in source.letters() {
+    result[at / block_size] or packed_at(all_codes, all_cases, at) == letter
+  }
+
   var are_odd = List.filled(all_cases.size / (block_size / 8), false)
   parallel.each_index(are_odd.size, number => {
-    var block = source.block(number)
-    are_odd[number] = pack_cases(block, edit all_cases.chunk(number, block_size / 8))
-    if are_odd[number] {
-      make_up_bases(source.start + number * block_size, edit block)
+    invariant every at in 0..min(source.letters().size, number * block_size) {
+      are_odd[at / block_size]
+        or unpacked(all_codes[at / 4], all_cases[at / 8], at % 8) == source.letters()[at]
     }
 
-    codes.pack(block, edit all_codes.chunk(number, block_size / 4))
+    are_odd[number] = pack_block(
+      source,
+      number,
+      edit all_codes.chunk(number, block_size / 4),
+      edit all_cases.chunk(number, block_size / 8),
+    )
   })
 
+  proof packed_in_bytes(all_codes, all_cases)
   are_odd
+}
+
+fn pack_block(source: Source, number: Size, edit own_codes: [u8], edit cases: [u8]) -> Bool {
+  claim result
+    or every at in number * block_size..min(source.letters().size, (number + 1) * block_size) {
+      unpacked(
+        own_codes[at / 4 - number * (block_size / 4)],
+        cases[at / 8 - number * (block_size / 8)],
+        at % 8,
+      ) == source.letters()[at]
+    }
+
+  var block = source.block(number)
+  is_odd = pack_cases(block, edit cases)
+  if is_odd {
+    make_up_bases(source.start + number * block_size, edit block)
+  }
+
+  codes.pack(block, edit own_codes)
+  proof if not is_odd {
+    prove every at in number * block_size..min(source.letters().size, (number + 1) * block_size) {
+      unpacked(
+        own_codes[at / 4 - number * (block_size / 4)],
+        cases[at / 8 - number * (block_size / 8)],
+        at % 8,
+      ) == source.letters()[at]
+    } by {
+      base_comes_back(own_codes, cases, at - number * block_size, block[at - number * block_size])
+    }
+  }
+
+  is_odd
 }
 
 // Returns whether there's an unknown letter.
 simd fn pack_cases(block: [u8; block_size], edit cases: [u8]) -> Bool {
   require cases.size == block_size / 8
+  claim result or every at in 0..block_size { letters.is_base(block[at]) }
+  claim every at in 0..block_size {
+    has_bit(cases[at / 8], at % 8) == (block[at] & letters.case_bit != 0)
+  }
 
   simd512.enable()
   var unknown = u64(0)
   for number in 0..block_size / row_size {
+    invariant unknown != 0 or every at in 0..number * row_size { letters.is_base(block[at]) }
+    invariant every at in 0..number * row_size {
+      has_bit(cases[at / 8], at % 8) == (block[at] & letters.case_bit != 0)
+    }
+
     row = block[number * row_size..][..row_size]
-    cases.store_le64(8 * number, masks.bitmask_x64(lane => row[lane] & letters.case_bit != 0))
-    unknown |= masks.bitmask_x64(lane => not letters.is_base(row[lane]))
+    bits = lowercase_lanes(row)
+    codes.store_eight(bits, 8 * number, edit cases)
+    prove every at in number * row_size..(number + 1) * row_size {
+      has_bit(cases[at / 8], at % 8) == (block[at] & letters.case_bit != 0)
+    } by {
+      bit_is_in_byte(bits, at - number * row_size)
+    }
+
+    unknown |= unknown_lanes(row)
   }
 
   unknown != 0
+}
+
+inline fn lowercase_lanes(row: [u8]) -> u64 {
+  require row.size == row_size
+  claim every lane in 0..row_size { has_bit(result, lane) == (row[lane] & letters.case_bit != 0) }
+
+  masks.bitmask_x64(lane => row[lane] & letters.case_bit != 0)
+}
+
+inline fn unknown_lanes(row: [u8]) -> u64 {
+  require row.size == row_size
+  claim result != 0 or every letter in row { letters.is_base(letter) }
+
+  masks.bitmask_x64(lane => not letters.is_base(row[lane]))
 }
 
 // Gives each unknown letter a base that looks random, so that to the index, which sorts codes, a
@@ -134,33 +247,56 @@ fn make_up_bases(start: Size, edit block: [u8]) {
   }
 }
 
-// The rest of the block that `at` is in, if it's odd.
-inline fn PackedText.odd_letters(self, at: Size) -> [u8]? {
-  count = @odd_before[at / block_size]
-  if @odd_blocks.get(count) != at / block_size { return none }
-  @odd_bytes[count * block_size + at % block_size..(count + 1) * block_size]
-}
-
-// Where the next odd block starts, or else the text ends.
-inline fn PackedText.next_odd(self, at: Size) -> Int {
-  if @odd_blocks.get(@odd_before[at / block_size]) is some(odd) { odd * block_size } else { @size }
-}
-
 pub inline fn PackedText.letter(self, at: Size) -> u8 {
   require at < @size
+  claim result == @letters[at]
 
-  if @odd_letters(at) is some(odd) { odd[0] } else { @base(at) }
+  if @odd.letters_from(at) is some(odd) { odd[0] } else { @base(at) }
 }
 
 inline fn PackedText.base(self, at: Size) -> u8 {
+  claim result == packed_at(@codes, @cases, at) by {
+    packed_in_bytes(@codes, @cases)
+    cases at % 8
+  }
+
   code = u64(@codes[at >> 2]) >> (2 * (at & 3))
   codes.first_base(code) | (((@cases[at >> 3] >> (at & 7)) & 1) * letters.case_bit)
 }
 
 inline fn PackedText.eight_bases(self, at: Size, case: Case) -> u64 {
-  bits = (@cases.le16(at >> 3) else u16(@cases[at >> 3])) >> (at & 7)
-  bases = codes.first_eight(codes.window(@codes, at)) | case_bits[Int(bits & 0xff)]
-  (bases & repeated(case.keep)) | repeated(case.set)
+  claim every next in 0..8 {
+    byte_of(result, next) == case.apply(packed_at(@codes, @cases, at + next))
+  } by {
+    unfold packed_at(@codes, @cases, at + next)
+  }
+
+  in_case(codes.first_eight(codes.window(@codes, at)), eight_cases(@cases, at), case)
+}
+
+// The bits of `cases` from a position on.
+inline fn eight_cases(cases: [u8], at: Size) -> u8 {
+  claim every next in 0..8 { has_bit(result, next) == is_lower(cases, at + next) }
+
+  pair = cases.le16(at >> 3) else u16(cases[at >> 3])
+  prove u8.wrap(pair) == cases[at / 8] and u8.wrap(pair >> 8) == (cases.get(at / 8 + 1) else 0)
+  prove every next in 0..8 {
+    has_bit(u8.wrap(pair >> (at & 7)), next) == is_lower(cases, at + next)
+  } by {
+    bit_is_in_pair(pair, at % 8, next)
+  }
+
+  u8.wrap(pair >> (at & 7))
+}
+
+inline fn in_case(bases: u64, bits: u8, case: Case) -> u64 {
+  claim every at in 0..8 {
+    byte_of(result, at) == case.apply(cased(byte_of(bases, at), has_bit(bits, at)))
+  }
+
+  own = case_bits[bits]
+  prove every at in 0..8 { byte_of(own, at) == cased(0, has_bit(bits, at)) }
+  ((bases | own) & repeated(case.keep)) | repeated(case.set)
 }
 
 // For each byte of `cases`, the case bits of its eight letters.
@@ -182,18 +318,46 @@ data Rows { count: Size, codes: [u8], cases: [u8] }
 
 // `start` is a multiple of 8.
 inline fn PackedText.rows(self, start: Size, count: Size) -> Rows {
-  Rows {
+  claim result.count == count
+  claim if start % 8 == 0 {
+    every at in 0..count * row_size {
+      packed_at(result.codes, result.cases, at) == packed_at(@codes, @cases, start + at)
+    }
+  }
+
+  rows = Rows {
     count,
     codes: @codes[start >> 2..][..count * (row_size / 4)],
     cases: @cases[start >> 3..][..count * (row_size / 8)],
   }
+
+  proof if start % 8 == 0 {
+    part_is_packed(@codes, @cases, rows.codes, rows.cases, start)
+  }
+
+  rows
 }
 
 inline fn Rows.get(self, number: Size, case: Case) -> Row {
-  var lanes = codes.row(@codes[number * (row_size / 4)..][..row_size / 4])
+  claim every lane in 0..row_size {
+    result[lane] == case.apply(packed_at(@codes, @cases, number * row_size + lane))
+  }
+
+  own_codes = @codes[number * (row_size / 4)..][..row_size / 4]
+  proof codes.part_has_codes(@codes, own_codes, number * (row_size / 4))
+  var lanes = codes.row(own_codes)
   bits = @cases.load_le64(number * (row_size / 8))
   (for_lower, for_upper) = (case.apply(letters.case_bit), case.apply(0))
   for lane in 0..row_size {
+    invariant every done in 0..lane {
+      lanes[done] == case.apply(packed_at(@codes, @cases, number * row_size + done))
+    }
+
+    invariant every later in lane..row_size {
+      lanes[later] == codes.base_at(@codes, number * row_size + later)
+    }
+
+    proof lane_is_packed(@codes, @cases, number, lane, case)
     lanes[lane] |= if (bits >> lane) & 1 == 1 { for_lower } else { for_upper }
   }
 
@@ -202,7 +366,7 @@ inline fn Rows.get(self, number: Size, case: Case) -> Row {
 
 // Starts fetching some letters, or the first few thousand of them. They needn't be in the text.
 pub inline fn PackedText.prefetch(self, start: Int, size: Size) {
-  @odd_before.prefetch(start / block_size)
+  @odd.counts.prefetch(start / block_size)
   for at in start..start + min(size, max_prefetch_size) + 512 by 512 {
     @cases.prefetch(at >> 3)
     @codes.prefetch(at >> 2)
@@ -215,33 +379,62 @@ const max_prefetch_size = 16_384
 // Fills `out` with a copy of the letters from `start` on.
 pub simd fn PackedText.read(self, start: Size, case: Case, edit out: [u8]) {
   require start + out.size <= @size
+  claim every at in 0..out.size { out[at] == case.apply(@letters[start + at]) }
 
   simd512.enable()
   var done: Size = 0
   while done < out.size {
+    invariant done <= out.size
+    invariant every each in 0..done { out[each] == case.apply(@letters[start + each]) }
+
     at = start + done
-    if @odd_letters(at) is some(odd) {
+    if @odd.letters_from(at) is some(odd) {
       wanted = odd.first_items(out.size - done)
-      edit part = out[done..done + wanted.size]
-      for offset in 0..wanted.size { part[offset] = case.apply(wanted[offset]) }
+      read_bytes(wanted, case, edit out[done..done + wanted.size])
       done += wanted.size
     } else {
-      end = min(@next_odd(at) - start, out.size)
-      codes.spell_with(
-        at,
-        edit out[done..end],
-        each => case.apply(@base(each)),
-        each => @eight_bases(each, case),
-        (each, edit part) => {
-          rows = @rows(each, part.size / row_size)
-          for number in 0..rows.count {
-            codes.store(rows.get(number, case), edit part[number * row_size..][..row_size])
-          }
-        },
-      )
-
+      end = min(@odd.next(at, @size) - start, out.size)
+      @read_bases(at, case, edit out[done..end])
       done = end
     }
+  }
+}
+
+inline fn read_bytes(source: [u8], case: Case, edit out: [u8]) {
+  require out.size == source.size
+  claim every at in 0..out.size { out[at] == case.apply(source[at]) }
+
+  for at in 0..source.size { out[at] = case.apply(source[at]) }
+}
+
+inline fn PackedText.read_bases(self, start: Size, case: Case, edit out: [u8]) {
+  require start + out.size <= @size
+  claim every at in 0..out.size { out[at] == case.apply(packed_at(@codes, @cases, start + at)) }
+
+  codes.spell_with(
+    start,
+    edit out,
+    proof_only(
+      range_list(0, out.size).map(at => case.apply(packed_at(@codes, @cases, start + at)))
+    ),
+    at => case.apply(@base(at)),
+    at => @eight_bases(at, case),
+    (at, edit part) => @read_rows(at, case, edit part),
+  )
+}
+
+inline fn PackedText.read_rows(self, start: Size, case: Case, edit out: [u8]) {
+  claim if start % 8 == 0 and out.size % row_size == 0 {
+    every at in 0..out.size { out[at] == case.apply(packed_at(@codes, @cases, start + at)) }
+  }
+
+  rows = @rows(start, out.size / row_size)
+  for number in 0..rows.count {
+    invariant every at in 0..number * row_size {
+      out[at] == case.apply(packed_at(rows.codes, rows.cases, at))
+    }
+
+    codes.store(rows.get(number, case), edit out[number * row_size..][..row_size])
   }
 }
 
@@ -249,7 +442,7 @@ pub simd fn PackedText.read(self, start: Size, case: Case, edit out: [u8]) {
 pub inline fn PackedText.peek<size>(self, start: Size, edit out: [u8; size]) -> Size {
   require start <= @size, size % 8 == 0
 
-  if start + size < @size and start + size <= @next_odd(start) {
+  if start + size < @size and start + size <= @odd.next(start, @size) {
     for at in 0..size by 8 { out.store_le64(at, @eight_bases(start + at, :as_reference)) }
     return size
   }
@@ -293,11 +486,11 @@ inline fn PackedText.size_in_common(self, start: Size, case: Case, wanted: [u8],
   while done < limit {
     at = start + done
     var end = limit
-    if @odd_letters(at) is some(odd) {
+    if @odd.letters_from(at) is some(odd) {
       end = min(done + odd.size, limit)
       done += bytes_in_common(odd, case, wanted[done..end], mask)
     } else {
-      end = min(@next_odd(at) - start, limit)
+      end = min(@odd.next(at, @size) - start, limit)
       done += @bases_in_common(at, case, wanted[done..end], mask)
     }
 
