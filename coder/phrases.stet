@@ -18,6 +18,9 @@ import leb128
 import masks
 import ./codes
 import ./letters
+import ./meaning { Step }
+
+part proofs/phrases
 
 // How copies and substitutions get their case. Following the reference is free for a sequence
 // that's masked like it, and the other two are for wherever they differ.
@@ -70,16 +73,64 @@ pub inline fn Change.shift(self) -> Int {
   }
 }
 
+pub spec fn Literal.letters(self) -> [u8] { meaning.spelled_out(Int(@form), @size, @payload) }
+
+pub spec fn Literal.is_whole(self) -> Bool {
+  @payload.size == meaning.payload_size(Int(@form), @size)
+}
+
+pub spec fn Change.step(self) -> Step {
+  match self {
+    :substitute(base) => Step { base, shift: 1 }
+    :move(distance) => Step { shift: distance }
+    :insert(literal) => Step { spelled: literal.letters() }
+    :replace(literal) => Step { spelled: literal.letters(), shift: literal.size }
+    :set_case(case) => Step { case }
+  }
+}
+
+// Whether the bytes from `start` up to `end` are a phrase with that copy and that change.
+pub spec fn is_phrase_at(bytes: [u8], start: Int, end: Int, copy_size: Int, change: Step) -> Bool {
+  0 <= start < end <= bytes.size
+    and meaning.first_step(bytes[start..]) == Step { ..change, byte_count: end - start, copy_size }
+}
+
 // Reads the phrase at `offset` and moves past it, or returns none if the bytes aren't a phrase.
 pub inline fn read_phrase(bytes: [u8], edit offset: Int) -> Phrase? {
-  head = try read_varint(bytes, edit offset)
-  copy_size = try Size.of(head >> 3)
-  kind = Int(head & 7)
-  if kind < move_kind {
-    return Phrase { copy_size, change: :substitute(letters.bases[kind]) }
+  claim if result is some(phrase) {
+    is_phrase_at(bytes, old offset, offset, phrase.copy_size, phrase.change.step())
   }
 
-  change: Change = if kind == move_kind {
+  claim if result is some(phrase) and phrase.change is :insert(literal) | :replace(literal) {
+    literal.is_whole()
+  }
+
+  claim if result is none and 0 <= old offset <= bytes.size {
+    meaning.first_step(bytes[old offset..]) is none
+  }
+
+  proof if 0 <= offset <= bytes.size { unfold meaning.first_step(bytes[offset..]) }
+  head = try read_varint(bytes, edit offset)
+  prove bytes[old offset..][offset - old offset..] == bytes[offset..]
+  copy_size = try Size.of(head >> 3)
+  Phrase { copy_size, change: try read_change(Int(head & 7), bytes, edit offset) }
+}
+
+inline fn read_change(kind: Int, bytes: [u8], edit offset: Int) -> Change? {
+  require 0 <= kind < 8
+  proved require 0 <= offset <= bytes.size
+  claim (result is none) == (meaning.first_change(kind, bytes[old offset..]) is none)
+  claim if result is some(change) {
+    meaning.first_change(kind, bytes[old offset..])
+      == Step { ..change.step(), byte_count: offset - old offset }
+  }
+
+  claim if result is some(:insert(literal) | :replace(literal)) { literal.is_whole() }
+
+  proof unfold meaning.first_change(kind, bytes[offset..])
+  if kind < move_kind {
+    :substitute(letters.bases[kind])
+  } else if kind == move_kind {
     :move(leb128.from_zigzag(try read_varint(bytes, edit offset)))
   } else if kind == insert_kind {
     :insert(try read_literal(bytes, edit offset))
@@ -90,8 +141,6 @@ pub inline fn read_phrase(bytes: [u8], edit offset: Int) -> Phrase? {
     offset += 1
     :set_case(case)
   }
-
-  Phrase { copy_size, change }
 }
 
 // Whether the phrase that starts with this byte ends in a substitution, as most do.
@@ -99,7 +148,18 @@ pub inline fn is_substitution(first_byte: u8) -> Bool { first_byte & 7 < move_ki
 
 // Reads a phrase that `is_substitution`, and returns the size of its copy and its base.
 pub inline fn read_substitution(bytes: [u8], edit offset: Int) -> (Size, u8)? {
+  proved require 0 <= offset < bytes.size and is_substitution(bytes[offset])
+  claim if result is some((copy_size, base)) {
+    is_phrase_at(bytes, old offset, offset, copy_size, Step { base, shift: 1 })
+      and base == letters.upper(base)
+  }
+
+  claim if result is none { meaning.first_step(bytes[old offset..]) is none }
+
+  proof unfold meaning.first_step(bytes[offset..])
   head = try read_varint(bytes, edit offset)
+  proof kind_is_in_first_byte(bytes[old offset..], offset - old offset)
+  proof unfold meaning.first_change(Int(head) % 8, bytes[old offset..][offset - old offset..])
   (try Size.of(head >> 3), codes.first_base(head))
 }
 
@@ -141,7 +201,13 @@ pub inline fn leading_substitutions(window: [u8]) -> Substitutions {
 
 // A varint's size is hard to predict, so one of up to three bytes is read without a branch on it.
 inline fn read_varint(bytes: [u8], edit offset: Int) -> u64? {
-  tested claim same as plain_read_varint
+  claim same as plain_read_varint
+  claim if result is none { offset == old offset } else { 0 <= old offset < offset <= bytes.size }
+  claim if 0 <= old offset <= bytes.size {
+    offset == old offset + leb128.end(bytes[old offset..], 0)
+  }
+
+  claim if result is some(number) { number == leb128.first(bytes[old offset..]) }
 
   word = bytes.le32(offset) else 0xffff_ffff
   ends = ~word & 0x80_8080
@@ -152,6 +218,7 @@ inline fn read_varint(bytes: [u8], edit offset: Int) -> u64? {
     return number
   }
 
+  proof short_varint(bytes[offset..], word)
   offset += ends.trailing_zeros() / 8 + 1
   own = word & (ends ^ (ends - 1))
   u64((own & 0x7f) | ((own >> 1) & 0x3f80) | ((own >> 2) & 0x1f_c000))
@@ -160,6 +227,20 @@ inline fn read_varint(bytes: [u8], edit offset: Int) -> u64? {
 fn plain_read_varint(bytes: [u8], edit offset: Int) -> u64? { leb128.read(bytes, edit offset) }
 
 inline fn read_literal(bytes: [u8], edit offset: Int) -> Literal? {
+  proved require 0 <= offset <= bytes.size
+  spec rest = bytes[old offset..]
+  spec head_size = leb128.end(rest, 0)
+  spec number = Int(leb128.first(rest))
+  spec end = head_size + meaning.payload_size(number % 4, number / 4)
+
+  claim (result is none) == (head_size == 0 or number / 4 > Size.largest() or end > rest.size)
+  claim if result is some(literal) {
+    Int(literal.form) == number % 4
+      and literal.size == number / 4
+      and offset == old offset + end
+      and literal.payload == rest[head_size..end]
+  }
+
   head = try read_varint(bytes, edit offset)
   form = Form.all[Int(head & 3)]
   size = try Size.of(head >> 2)
@@ -177,6 +258,7 @@ inline fn read_literal(bytes: [u8], edit offset: Int) -> Literal? {
 // Fills `out` with the literal's letters from `start` on.
 pub fn Literal.spell(self, start: Size, edit out: [u8]) {
   require start + out.size <= @size
+  claim every at in 0..out.size { out[at] == @letters()[start + at] }
 
   match @form {
     :upper_bases => codes.unpack(@payload, start, 0, edit out)

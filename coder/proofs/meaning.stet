@@ -1,0 +1,90 @@
+// Phrases mean the same whatever follows them, in the coded bytes or in the reference.
+part of meaning
+
+pub spec fn agree(a: [u8], b: [u8], size: Int) -> Bool {
+  size <= a.size and size <= b.size and every at in 0..size { a[at] == b[at] }
+}
+
+proof fn same_end(a: [u8], b: [u8], at: Int) {
+  require 0 <= at, leb128.end(a, at) > 0, agree(a, b, leb128.end(a, at))
+  decreases 10 - at
+  claim leb128.end(b, at) == leb128.end(a, at) and at < leb128.end(a, at)
+
+  if a[at] >= 128 { same_end(a, b, at + 1) }
+}
+
+proof fn same_value(a: [u8], b: [u8], size: Int) {
+  require agree(a, b, size)
+  claim leb128.value(b, size) == leb128.value(a, size)
+
+  if size > 0 { same_value(a, b, size - 1) }
+}
+
+pub proof fn same_varint(a: [u8], b: [u8]) {
+  require leb128.end(a, 0) > 0, agree(a, b, leb128.end(a, 0))
+  claim leb128.end(b, 0) == leb128.end(a, 0) and leb128.first(b) == leb128.first(a)
+
+  same_end(a, b, 0)
+  same_value(a, b, leb128.end(a, 0))
+}
+
+pub proof fn same_change(kind: Int, a: [u8], b: [u8]) {
+  require 0 <= kind < 8, first_change(kind, a) is some(change) and agree(a, b, change.byte_count)
+  claim first_change(kind, b) == first_change(kind, a)
+
+  unfold first_change(kind, a)
+  unfold first_change(kind, b)
+  if 4 <= kind < 7 and first_change(kind, a) is some(own) {
+    same_varint(a, b)
+    prove a[leb128.end(a, 0)..own.byte_count] == b[leb128.end(a, 0)..own.byte_count]
+  }
+}
+
+pub proof fn same_step(a: [u8], b: [u8]) {
+  require first_step(a) is some(step) and agree(a, b, step.byte_count)
+  claim first_step(b) == first_step(a)
+
+  unfold first_step(a)
+  unfold first_step(b)
+  same_varint(a, b)
+  same_change(Int(leb128.first(a)) % 8, a[leb128.end(a, 0)..], b[leb128.end(a, 0)..])
+}
+
+// After whole phrases, a decoder goes on from the state that they leave.
+pub proof fn join(a: [u8], b: [u8], text: [u8], limit: Int, start: State, middle: State) {
+  require end_state(a, start) == middle
+  decreases a.size
+  claim end_state(a + b, start) == end_state(b, middle)
+  claim letter_count(a + b) == letter_count(a) + letter_count(b)
+  claim decoded(a + b, text, start) == decoded(a, text, start) + decoded(b, text, middle)
+  claim stays_inside(a + b, start, limit)
+    == (stays_inside(a, start, limit) and stays_inside(b, middle, limit))
+
+  if first_step(a) is some(step) {
+    same_step(a, a + b)
+    prove (a + b)[step.byte_count..] == a[step.byte_count..] + b
+    join(a[step.byte_count..], b, text, limit, step.after(start), middle)
+  } else {
+    prove a.size == 0 and a + b == b
+  }
+}
+
+pub proof fn one_step(coded: [u8], step: Step, text: [u8], limit: Int, state: State) {
+  require first_step(coded) == step, step.byte_count == coded.size
+  claim end_state(coded, state) == step.after(state) and letter_count(coded) == step.size()
+  claim decoded(coded, text, state) == step.letters(text, state)
+  claim stays_inside(coded, state, limit) == step.stays_inside(state, limit)
+}
+
+// Phrases that keep to a reference decode the same after it has grown.
+pub proof fn outlasts_growth(coded: [u8], text: [u8], grown: [u8], limit: Int, state: State) {
+  require agree(text, grown, limit), stays_inside(coded, state, limit)
+  decreases coded.size
+  claim decoded(coded, grown, state) == decoded(coded, text, state)
+
+  if first_step(coded) is some(step) {
+    prove copied(grown, state, step.copy_size) == copied(text, state, step.copy_size)
+    prove step.letters(grown, state) == step.letters(text, state)
+    outlasts_growth(coded[step.byte_count..], text, grown, limit, step.after(state))
+  }
+}
