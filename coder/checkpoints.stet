@@ -2,11 +2,16 @@
 //
 // A region's time goes mostly on waiting for memory, so this is one lookup in a table, where a
 // binary search would wait at every step.
+import ./meaning { Mark, State }
 import ./phrases { Case, Change }
 
 // All that a decoder knows between two phrases. `offset` is in the coded bytes, `position` in the
 // sequence and `cursor` in the reference.
 pub data Place { offset: Int = 0, position: Int = 0, cursor: Int = 0, case: Case = :as_reference }
+
+pub spec fn Place.mark(self) -> Mark {
+  Mark { offset: @offset, position: @position, state: State { cursor: @cursor, case: @case } }
+}
 
 pub inline fn Place.pass_copy(edit self, size: Int) {
   @position += size

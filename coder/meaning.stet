@@ -158,3 +158,50 @@ pub spec fn stays_inside(coded: [u8], state: State, limit: Int) -> Bool {
   step.stays_inside(state, limit)
     and stays_inside(coded[step.byte_count..], step.after(state), limit)
 }
+
+// Where a decoder is, after `offset` coded bytes that give `position` letters.
+pub spec data Mark { offset: Int = 0, position: Int = 0, state: State = State {} }
+
+pub spec fn Mark.after(self, step: Step) -> Mark {
+  Mark {
+    offset: @offset + step.byte_count,
+    position: @position + step.size(),
+    state: step.after(@state),
+  }
+}
+
+// Whether a decoder gets from one mark to the other, and keeps to `limit` letters of the reference.
+pub spec fn leads(coded: [u8], limit: Int, start: Mark, end: Mark) -> Bool {
+  opaque
+
+  claim if result {
+    0 <= start.offset <= end.offset <= coded.size
+      and start.position <= end.position
+      and 0 <= end.state.cursor <= limit
+  }
+
+  0 <= start.offset <= end.offset <= coded.size
+    and 0 <= end.state.cursor <= limit
+    and end_state(coded[start.offset..end.offset], start.state) == end.state
+    and letter_count(coded[start.offset..end.offset]) == end.position - start.position
+    and stays_inside(coded[start.offset..end.offset], start.state, limit)
+}
+
+// Whether the bytes are a whole sequence of `size` letters.
+pub spec fn is_sequence(coded: [u8], limit: Int, size: Int) -> Bool {
+  opaque
+
+  claim if result { letter_count(coded) == size }
+
+  end_state(coded, State {}) is not none
+    and stays_inside(coded, State {}, limit)
+    and letter_count(coded) == size
+}
+
+// Whether the bytes are whole phrases that each end in a substitution.
+pub spec fn only_substitutes(coded: [u8]) -> Bool {
+  decreases coded.size
+
+  step = first_step(coded) else return coded.size == 0
+  step.base is not none and step.case is none and only_substitutes(coded[step.byte_count..])
+}

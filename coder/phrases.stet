@@ -172,18 +172,61 @@ pub const window_size = 32
 // phrase, at one of more than three bytes, and at one that the window cuts short.
 pub inline fn leading_substitutions(window: [u8]) -> Substitutions {
   require window.size == window_size
+  claim result.count <= window_size
+    and result.byte_count <= window_size
+    and result.letter_count < 1 << 32
+  claim meaning.only_substitutes(window[..result.byte_count])
+  claim result.letter_count == meaning.letter_count(window[..result.byte_count])
 
   // Each mask has a bit for each byte.
-  goes_on = masks.bitmask_x32(lane => window[lane] >= 0x80)
-  starts = ~(goes_on <<% 1)
-  others = starts & masks.bitmask_x32(lane => not is_substitution(window[lane]))
-  stops = others | (goes_on & (goes_on >> 1) & (goes_on >> 2))
-  ends = ~goes_on & (stops -% 1) & ~stops
+  (goes_on, others) = lanes_of(window)
+  ends = ends_before_stop(goes_on, others)
   byte_count = ends.bit_width()
+  proof {
+    masks_give_run(window, goes_on, others, byte_count)
+    run_adds_up(window, 0, byte_count)
+  }
 
+  Substitutions {
+    count: ends.count_ones(),
+    byte_count,
+    letter_count: letters_in_run(window, goes_on, byte_count),
+  }
+}
+
+// Which bytes aren't the last of a varint, and which wouldn't start a substitution.
+inline fn lanes_of(window: [u8]) -> (u32, u32) {
+  require window.size == window_size
+  claim every lane in 0..window_size { has_bit(result.0, lane) == (window[lane] >= 0x80) }
+  claim every lane in 0..window_size {
+    has_bit(result.1, lane) == not is_substitution(window[lane])
+  }
+
+  (
+    masks.bitmask_x32(lane => window[lane] >= 0x80),
+    masks.bitmask_x32(lane => not is_substitution(window[lane])),
+  )
+}
+
+inline fn ends_before_stop(goes_on: u32, others: u32) -> u32 {
+  claim masks_show_run(goes_on, others, result.bit_width()) by bits
+
+  stops = (~(goes_on <<% 1) & others) | (goes_on & (goes_on >> 1) & (goes_on >> 2))
+  ~goes_on & (stops -% 1) & ~stops
+}
+
+inline fn letters_in_run(window: [u8], goes_on: u32, byte_count: Size) -> u32 {
+  require window.size == window_size, byte_count <= window_size
+  proved require every lane in 0..window_size { has_bit(goes_on, lane) == (window[lane] >= 0x80) }
+  claim result == letters_before(window, byte_count)
+
+  starts = ~(goes_on <<% 1)
   seconds = (starts & goes_on) <<% 1
   var letter_count = u32(0)
   for lane in 0..window_size {
+    invariant letter_count == letters_before(window, min(lane, byte_count))
+
+    proof lane_in_varint(goes_on, lane)
     bits = u32(window[lane] & 0x7f)
     size = if (starts >> lane) & 1 == 1 {
       (bits >> 3) + 1
@@ -193,10 +236,11 @@ pub inline fn leading_substitutions(window: [u8]) -> Substitutions {
       bits << 11
     }
 
+    prove size == letters_in_byte(window, lane)
     letter_count += if lane < byte_count { size } else { 0 }
   }
 
-  Substitutions { count: ends.count_ones(), byte_count, letter_count }
+  letter_count
 }
 
 // A varint's size is hard to predict, so one of up to three bytes is read without a branch on it.

@@ -2,6 +2,7 @@
 import parallel
 import cpu/simd512
 import ./checkpoints { Checkpoints, Place, Slot }
+import ./meaning { Mark, leads }
 import ./phrases { Phrase }
 import ./record { Record, Span }
 
@@ -32,15 +33,28 @@ pub data Survey { outline: Outline, slots: List<Slot> }
 // are read side by side, and it's also none if one of them is wrong.
 pub fn Survey.of(coded: [u8], reference_size: Size, seams: [Place] = []) -> Survey? {
   claim if result is some(survey) { survey.outline.reference_size == reference_size }
+  claim if result is some(survey) {
+    meaning.is_sequence(coded, reference_size, survey.outline.size)
+  }
 
-  parts = parallel.filled_by(seams.size + 1, number => {
-    end = seams.get(number)?.offset else coded.size
-    survey_part(try coded.slice(0, end), seams.get(number - 1) else Place {}, reference_size)
-  })
-
+  parts = parallel.filled_by(
+    seams.size + 1,
+    number => part_before_seam(coded, reference_size, seams, number),
+  )
+  spec var reached = Mark {}
   var places = List<[Place]>(), spelled = List<Span>(), size: Size = 0
   for number, each in parts {
+    invariant leads(coded, reference_size, Mark {}, reached) and size == reached.position
+    invariant if number <= seams.size {
+      reached == (seams.get(number - 1) else Place {}).mark()
+    } else {
+      reached.offset == coded.size
+    }
+
     part = try each
+    prove part.is_from(reached, coded, reference_size)
+    proof meaning.leads_on(coded, reference_size, Mark {}, reached, part.end.mark())
+    spec reached = part.end.mark()
     if seams.get(number) is some(seam) and part.end != seam { return none }
     places.push(part.places)
     spelled.extend(part.spelled)
@@ -59,13 +73,63 @@ pub fn Survey.record(self, coded: [u8]) -> Record {
 
 data Part { places: List<Place>, spelled: List<Span>, end: Place }
 
+spec fn Part.is_from(self, start: Mark, coded: [u8], reference_size: Int) -> Bool {
+  leads(coded, reference_size, start, @end.mark())
+    and (every place in @places {
+      leads(coded, reference_size, start, place.mark()) and place.position <= @end.position
+    })
+    and (every span in @spelled { span.end <= @end.position })
+    and @end.position <= Size.largest()
+}
+
+// The last part has no seam after it.
+fn part_before_seam(coded: [u8], reference_size: Size, seams: [Place], number: Size) -> Part? {
+  claim if result is some(part) {
+    part.is_from((seams.get(number - 1) else Place {}).mark(), coded, reference_size)
+      and (number < seams.size or part.end.offset == coded.size)
+  }
+
+  start = seams.get(number - 1) else Place {}
+  end = seams.get(number)?.offset else coded.size
+  if not (0 <= start.offset <= end <= coded.size and 0 <= start.cursor <= reference_size)
+      or Size.of(start.position) is none {
+    return none
+  }
+
+  part = try survey_part(coded[..end], start, reference_size)
+  proof meaning.leads_in_more_bytes(coded, end, reference_size, start.mark(), part.end.mark())
+  prove every place in part.places { leads(coded, reference_size, start.mark(), place.mark()) } by {
+    meaning.leads_in_more_bytes(coded, end, reference_size, start.mark(), place.mark())
+  }
+
+  part
+}
+
 // Checks the phrases from `start` to the end of the bytes.
 simd fn survey_part(coded: [u8], start: Place, reference_size: Size) -> Part? {
+  proved require 0 <= start.offset <= coded.size
+    and 0 <= start.cursor <= reference_size
+    and 0 <= start.position <= Size.largest()
+  claim if result is some(part) {
+    part.is_from(start.mark(), coded, reference_size) and part.end.offset == coded.size
+  }
+
   simd512.enable()
+  proof meaning.leads_to_itself(coded, reference_size, start.mark())
   var place = start, places = List<Place>(), count = min_phrases_per_place
   var spelled = List<Span>(), stretch = Span { start: 0, end: 0 }
   places.reserve((coded.size - start.offset) / 16)
   while place.offset < coded.size {
+    invariant leads(coded, reference_size, start.mark(), place.mark())
+      and place.position <= Size.largest()
+    invariant every each in places {
+      leads(coded, reference_size, start.mark(), each.mark()) and each.position <= place.position
+    }
+
+    invariant stretch.end <= place.position and every span in spelled { span.end <= place.position }
+    invariant count <= min_phrases_per_place + phrases.window_size
+    decreases coded.size - place.offset
+
     if count >= min_phrases_per_place {
       places.push(place)
       count = 0
@@ -73,14 +137,24 @@ simd fn survey_part(coded: [u8], start: Place, reference_size: Size) -> Part? {
 
     if coded.slice(place.offset, place.offset + phrases.window_size) is some(window) {
       run = phrases.leading_substitutions(window)
+      spec before_run = place.mark()
       count += run.count
       place.offset += run.byte_count
       place.pass_copy(run.letter_count)
       if place.cursor > reference_size or Size.of(place.position) is none { return none }
+      proof meaning.leads_past_substitutions(
+        coded,
+        reference_size,
+        start.mark(),
+        before_run,
+        window[..run.byte_count],
+        place.mark(),
+      )
       if place.offset == coded.size { break }
     }
 
     count += 1
+    spec before = place.mark()
     Phrase { copy_size, change } = try phrases.read_phrase(coded, edit place.offset)
     room = reference_size - place.cursor - copy_size
     if room < 0 or not (room - reference_size <= change.shift() <= room) { return none }
@@ -92,6 +166,14 @@ simd fn survey_part(coded: [u8], start: Place, reference_size: Size) -> Part? {
     }
 
     place.pass_change(change)
+    spec step = meaning.Step {
+      ..change.step(),
+      byte_count: place.offset - before.offset,
+      copy_size,
+    }
+
+    prove place.mark() == before.after(step) and place.position == end
+    proof meaning.leads_past_step(coded, reference_size, start.mark(), before, step)
   }
 
   start_stretch(0, edit stretch, edit spelled)

@@ -88,3 +88,86 @@ pub proof fn outlasts_growth(coded: [u8], text: [u8], grown: [u8], limit: Int, s
     outlasts_growth(coded[step.byte_count..], text, grown, limit, step.after(state))
   }
 }
+
+pub proof fn leads_to_itself(coded: [u8], limit: Int, mark: Mark) {
+  require 0 <= mark.offset <= coded.size, 0 <= mark.state.cursor <= limit
+  claim leads(coded, limit, mark, mark) by { unfold leads(coded, limit, mark, mark) }
+}
+
+pub proof fn leads_on(coded: [u8], limit: Int, start: Mark, middle: Mark, end: Mark) {
+  require leads(coded, limit, start, middle), leads(coded, limit, middle, end)
+  claim leads(coded, limit, start, end)
+
+  unfold leads(coded, limit, start, middle)
+  unfold leads(coded, limit, middle, end)
+  unfold leads(coded, limit, start, end)
+  (a, b) = (coded[start.offset..middle.offset], coded[middle.offset..end.offset])
+  prove coded[start.offset..end.offset] == a + b
+  join(a, b, [], limit, start.state, middle.state)
+}
+
+pub proof fn leads_past_step(coded: [u8], limit: Int, start: Mark, mark: Mark, step: Step) {
+  require leads(coded, limit, start, mark), first_step(coded[mark.offset..]) == step
+  require step.stays_inside(mark.state, limit)
+  claim leads(coded, limit, start, mark.after(step))
+
+  own = coded[mark.offset..mark.offset + step.byte_count]
+  same_step(coded[mark.offset..], own)
+  one_step(own, step, [], limit, mark.state)
+  prove leads(coded, limit, mark, mark.after(step)) by {
+    unfold leads(coded, limit, mark, mark.after(step))
+  }
+
+  leads_on(coded, limit, start, mark, mark.after(step))
+}
+
+proof fn substitutions_keep_in_step(coded: [u8], limit: Int, state: State) {
+  require only_substitutes(coded), 0 <= state.cursor, state.cursor + letter_count(coded) <= limit
+  decreases coded.size
+  claim end_state(coded, state) == state.moved(letter_count(coded))
+    and stays_inside(coded, state, limit)
+
+  if first_step(coded) is some(step) {
+    substitutions_keep_in_step(coded[step.byte_count..], limit, step.after(state))
+  }
+}
+
+pub proof fn leads_past_substitutions(
+  coded: [u8],
+  limit: Int,
+  start: Mark,
+  mark: Mark,
+  run: [u8],
+  end: Mark,
+) {
+  require leads(coded, limit, start, mark),
+    appears_at(coded, run, mark.offset),
+    only_substitutes(run)
+  require end.offset == mark.offset + run.size, end.position == mark.position + letter_count(run)
+  require end.state == mark.state.moved(letter_count(run)), end.state.cursor <= limit
+  claim leads(coded, limit, start, end)
+
+  prove coded[mark.offset..end.offset] == run
+
+  substitutions_keep_in_step(run, limit, mark.state)
+  prove leads(coded, limit, mark, end) by { unfold leads(coded, limit, mark, end) }
+  leads_on(coded, limit, start, mark, end)
+}
+
+pub proof fn leads_in_more_bytes(coded: [u8], size: Int, limit: Int, start: Mark, end: Mark) {
+  require 0 <= size <= coded.size, leads(coded[..size], limit, start, end)
+  claim leads(coded, limit, start, end)
+
+  unfold leads(coded[..size], limit, start, end)
+  unfold leads(coded, limit, start, end)
+  prove coded[..size][start.offset..end.offset] == coded[start.offset..end.offset]
+}
+
+pub proof fn leads_to_end(coded: [u8], limit: Int, end: Mark) {
+  require leads(coded, limit, Mark {}, end), end.offset == coded.size
+  claim is_sequence(coded, limit, end.position)
+
+  unfold leads(coded, limit, Mark {}, end)
+  unfold is_sequence(coded, limit, end.position)
+  prove coded[0..end.offset] == coded
+}

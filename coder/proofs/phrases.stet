@@ -35,3 +35,108 @@ pub proof fn first_byte_tells(bytes: [u8]) {
     unfold meaning.first_change(Int(leb128.first(bytes)) % 8, bytes[leb128.end(bytes, 0)..])
   }
 }
+
+spec fn goes_on_at(window: [u8], lane: Int) -> Bool { (window.get(lane) else 0) >= 0x80 }
+
+// Whether the first `size` bytes are whole substitutions, of at most three bytes each.
+spec fn is_run(window: [u8], size: Int) -> Bool {
+  0 <= size <= window.size and not goes_on_at(window, size - 1) and every lane in 0..size {
+    (goes_on_at(window, lane - 1) or is_substitution(window[lane]))
+      and not (goes_on_at(window, lane)
+        and goes_on_at(window, lane + 1)
+        and goes_on_at(window, lane + 2))
+  }
+}
+
+spec fn masks_show_run(goes_on: u32, others: u32, size: Int) -> Bool {
+  every lane in 0..32 {
+    lane >= size
+      or ((lane + 1 < size or not has_bit(goes_on, lane))
+        and (has_bit(goes_on, lane - 1) or not has_bit(others, lane))
+        and not (has_bit(goes_on, lane)
+          and has_bit(goes_on, lane + 1)
+          and has_bit(goes_on, lane + 2)))
+  }
+}
+
+proof fn masks_give_run(window: [u8], goes_on: u32, others: u32, size: Int) {
+  require 0 <= size <= window.size, window.size == 32, masks_show_run(goes_on, others, size)
+  require every lane in 0..32 { has_bit(goes_on, lane) == (window[lane] >= 0x80) }
+  require every lane in 0..32 { has_bit(others, lane) == not is_substitution(window[lane]) }
+  claim is_run(window, size)
+}
+
+proof fn lane_in_varint(goes_on: u32, lane: Int) {
+  require 0 <= lane < 32
+
+  spec starts = ~(goes_on <<% 1)
+  claim ((starts >> lane) & 1 == 1) == not has_bit(goes_on, lane - 1) by bits
+  claim ((((starts & goes_on) <<% 1) >> lane) & 1 == 1)
+    == (has_bit(goes_on, lane - 1) and not has_bit(goes_on, lane - 2)) by bits
+}
+
+// How many letters a byte of a run stands for.
+spec fn letters_in_byte(window: [u8], lane: Int) -> Int {
+  bits = Int(window.get(lane) else 0) % 128
+  if not goes_on_at(window, lane - 1) { return bits / 8 + 1 }
+  if goes_on_at(window, lane - 2) { bits * 2048 } else { bits * 16 }
+}
+
+spec fn letters_before(window: [u8], end: Int) -> Int {
+  claim 0 <= result <= max(end, 0) * 127 * 2048
+
+  if end <= 0 {
+    0
+  } else {
+    letters_before(window, end - 1) + letters_in_byte(window, end - 1)
+  }
+}
+
+proof fn short_substitution(bytes: [u8], size: Int) {
+  require 1 <= size <= min(bytes.size, 3), is_substitution(bytes[0]), bytes[size - 1] < 128
+  require size < 2 or bytes[0] >= 128, size < 3 or bytes[1] >= 128
+
+  spec number = Int(bytes[0]) % 128
+    + (if size > 1 { Int(bytes[1]) % 128 * 128 } else { 0 })
+    + (if size > 2 { Int(bytes[2]) * 16_384 } else { 0 })
+  claim meaning.first_step(bytes) is some(step)
+    and step.base is not none
+    and step.case is none
+    and step.byte_count == size
+    and step.copy_size == number / 8
+
+  prove leb128.end(bytes, 0) == size by { unfold leb128.end(bytes, 0) 4 }
+  prove leb128.value(bytes, size) == number by {
+    unfold leb128.value(bytes, size) 4
+    cases size
+  }
+
+  kind_is_in_first_byte(bytes, size)
+  unfold meaning.first_step(bytes)
+  unfold meaning.first_change(number % 8, bytes[size..])
+}
+
+proof fn run_adds_up(window: [u8], start: Int, end: Int) {
+  require is_run(window, end), 0 <= start <= end, not goes_on_at(window, start - 1)
+  decreases end - start
+  claim meaning.only_substitutes(window[start..end])
+  claim meaning.letter_count(window[start..end])
+    == letters_before(window, end) - letters_before(window, start)
+
+  if start < end {
+    size = if window[start] < 128 { 1 } else if not goes_on_at(window, start + 1) { 2 } else { 3 }
+    prove start + size <= end and window[start + size - 1] < 128 and is_substitution(window[start])
+    prove meaning.first_step(window[start..end]) is some(step)
+        and step.base is not none
+        and step.case is none
+        and step.byte_count == size
+        and step.size() == letters_before(window, start + size) - letters_before(window, start) by {
+      short_substitution(window[start..end], size)
+      unfold letters_before(window, start + size) 3
+      cases size
+    }
+
+    prove window[start..end][size..] == window[start + size..end]
+    run_adds_up(window, start + size, end)
+  }
+}
