@@ -10,6 +10,7 @@ pub module
 
 import system
 import ./coder/archive
+import ./coder/meaning
 import ./coder/parser
 import ./coder/pool { Pool }
 import ./coder/record { Record, blank_letters }
@@ -56,17 +57,39 @@ pub fn Bank.add(edit self, sequence: [u8]) -> Size {
   claim result == old @count() and @count() == result + 1
   tested claim @sequence(result) == sequence
   claim @extends(old self)
+  claim every id in 0..old @count() { @letters(id) == (old self).letters(id) }
 
   @reference.update_index()
   (coded, survey) = parser.encode(sequence, @reference)
   if edit @pool is some(pool) {
     pool.catch_up(@shelf, @reference.text)
     recurred = pool.observe_record(survey.record(coded), @reference.text)
-    for stretch in take recurred { @reference.append(stretch) }
+    for stretch in take recurred {
+      invariant @reference.text.letters.starts_with(old @reference.text.letters)
+      invariant @reference.pieces.starts_with(old @reference.pieces)
+
+      @reference.append(stretch)
+    }
   }
 
   @shelf.push(coded, survey)
+  prove every id in 0..old @count() { @letters(id) == (old self).letters(id) } by {
+    meaning.outlasts_growth(
+      (old @shelf).coded_of(id),
+      old @reference.text.letters,
+      @reference.text.letters,
+      (old @shelf).entries[id].outline.reference_size,
+      meaning.State {},
+    )
+  }
+
   @count() - 1
+}
+
+// A whole sequence, as its coded bytes and the reference give it. `add` claims that these are the
+// letters that were stored, and the calls that extract claim to return them.
+pub spec fn Bank.letters(self, id: Int) -> [u8] {
+  meaning.decoded(@shelf.coded_of(id), @reference.text.letters, meaning.State {})
 }
 
 // Whether this bank has all that an earlier one had, in the same places.
@@ -86,17 +109,28 @@ pub fn Bank.added_stretches(self) -> List<[u8]> {
 pub fn Bank.count(self) -> Size { @shelf.entries.size }
 
 // How many letters a sequence has.
-pub fn Bank.size_of(self, id: Int) -> Size fails LookupError { @entry(id).outline.size }
+pub fn Bank.size_of(self, id: Int) -> Size fails LookupError {
+  claim succeeds == (0 <= id < @count())
+  claim if succeeds { result == @letters(id).size }
+
+  @entry(id).outline.size
+}
 
 // How many bytes a sequence is coded in.
 pub fn Bank.coded_size_of(self, id: Int) -> Size fails LookupError { @entry(id).coded.size() }
 
-pub fn Bank.sequence(self, id: Int) -> List<u8> fails LookupError { @region(id, 0, @size_of(id)) }
+pub fn Bank.sequence(self, id: Int) -> List<u8> fails LookupError {
+  claim succeeds == (0 <= id < @count())
+  claim if succeeds { result == @letters(id) }
+
+  @region(id, 0, @size_of(id))
+}
 
 // Returns a sequence's letters from `start` up to, but not including, `end`, counting from 0. The
 // time depends on the region's size, and hardly on the sequence's.
 pub fn Bank.region(self, id: Int, start: Int, end: Int) -> List<u8> fails LookupError {
   claim succeeds == (0 <= id < @count() and 0 <= start <= end <= @size_of(id))
+  claim if succeeds { result == @letters(id)[start..end] }
 
   record = @record_with_region(id, start, end)
   var letters = blank_letters(end - start)
@@ -107,6 +141,9 @@ pub fn Bank.region(self, id: Int, start: Int, end: Int) -> List<u8> fails Lookup
 // The same as `region`, for a caller that reuses one buffer. A failure leaves `out` as it was.
 pub fn Bank.append_region(self, id: Int, start: Int, end: Int, edit out: List<u8>)
     fails LookupError {
+  claim succeeds == (0 <= id < @count() and 0 <= start <= end <= @size_of(id))
+  claim out == if succeeds { old out + @letters(id)[start..end] } else { old out }
+
   record = @record_with_region(id, start, end)
   kept = out.size
   out.grow_by(end - start, 0)

@@ -11,9 +11,6 @@ pub fn bank_outlasts_growth(edit bank: Bank, later: [List<u8>]) {
 
 // Growing the reference never changes how an earlier sequence decodes: a region that can be
 // extracted now has the same letters after any sequences are added.
-//
-// Regions are read from the packed text and not from the pieces, and appending packs its last block
-// again. So a proof needs to show that `PackedText.read` gives the pieces' letters.
 pub fn region_outlasts_growth(
   edit bank: Bank,
   id: Int,
@@ -21,10 +18,15 @@ pub fn region_outlasts_growth(
   end: Int,
   later: [List<u8>],
 ) -> Bool {
-  tested claim result
+  claim result
 
   before = bank.region(id, start, end) catch _ { return true }
-  for sequence in later { _ = bank.add(sequence) }
+  for sequence in later {
+    invariant bank.count() >= old bank.count() and bank.letters(id) == (old bank).letters(id)
+
+    _ = bank.add(sequence)
+  }
+
   after = bank.region(id, start, end) catch _ { return false }
   after == before
 }

@@ -2,7 +2,6 @@ import random
 import ./genobank { Growth }
 import ./coder/samples
 
-// A generated Bank seldom has a sequence, so this gives the tested claim real ones.
 test "a sequence outlasts growth that packs its end of the reference again" (seed: u32) {
   var rng = random.new(seed)
   original = samples.random_bases(edit rng, rng.between(1900, 2100))

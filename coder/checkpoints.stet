@@ -5,6 +5,8 @@
 import ./meaning { Mark, State }
 import ./phrases { Case, Change }
 
+part proofs/checkpoints
+
 // All that a decoder knows between two phrases. `offset` is in the coded bytes, `position` in the
 // sequence and `cursor` in the reference.
 pub data Place { offset: Int = 0, position: Int = 0, cursor: Int = 0, case: Case = :as_reference }
@@ -46,6 +48,9 @@ type Bits = Int where 0 <= it <= 58
 pub data Slot { offset: u32, position: u32, cursor: i32 }
 
 inline fn Slot.of(place: Place, guide: Place) -> Slot? {
+  claim if result is some(slot) { slot.is_case() and slot.mark(guide) == place.mark() }
+  claim if place == guide { result is not none }
+
   Slot {
     offset: try u32.of(place.offset - guide.offset),
     position: try u32.of(place.position - guide.position),
@@ -54,6 +59,8 @@ inline fn Slot.of(place: Place, guide: Place) -> Slot? {
 }
 
 inline fn Slot.place(self, guide: Place) -> Place {
+  claim result.mark() == @mark(guide)
+
   Place {
     offset: guide.offset + @offset,
     position: guide.position + @position,
@@ -65,6 +72,8 @@ inline fn Slot.place(self, guide: Place) -> Place {
 // Takes the places of a sequence with `size` letters, in order from its start, in any batches. Also
 // returns the slots, which the caller keeps.
 pub fn Checkpoints.of(batches: [[Place]], size: Size) -> (Checkpoints, List<Slot>) {
+  claim result.0.cover(result.1, size) and result.0.all(result.1, mark => is_among(batches, mark))
+
   place_count = max(batches.sum(places => places.size), 1)
   slot_bits = max((size / place_count * places_per_slot).bit_width() - 1, 0)
   slot_count = (size >> slot_bits) + 1
@@ -75,18 +84,40 @@ pub fn Checkpoints.of(batches: [[Place]], size: Size) -> (Checkpoints, List<Slot
 
   var last = Place {}, skipped = 0
   for places in batches {
+    invariant are_slots(slots, guides, slot_bits, guide_bits, batches)
+      and is_among(batches, last.mark())
+      and last.position <= slots.size << slot_bits
+      and every extra in extras { is_among(batches, extra.mark()) }
+
     for place in places {
+      invariant are_slots(slots, guides, slot_bits, guide_bits, batches)
+        and is_among(batches, last.mark())
+        and last.position <= slots.size << slot_bits
+        and every extra in extras { is_among(batches, extra.mark()) }
+
       while slots.size << slot_bits < place.position {
+        invariant are_slots(slots, guides, slot_bits, guide_bits, batches)
+          and is_among(batches, last.mark())
+          and last.position <= slots.size << slot_bits
+          and every extra in extras { is_among(batches, extra.mark()) }
+
         if add_slot(last, guide_bits, edit guides, edit slots) { skipped = 0 }
       }
 
+      prove is_among(batches, place.mark())
       last = place
       skipped += 1
       if skipped % places_per_extra == 0 { extras.push(place) }
     }
   }
 
-  while slots.size < slot_count { _ = add_slot(last, guide_bits, edit guides, edit slots) }
+  while slots.size < slot_count {
+    invariant are_slots(slots, guides, slot_bits, guide_bits, batches)
+      and last.position <= slots.size << slot_bits
+
+    _ = add_slot(last, guide_bits, edit guides, edit slots)
+  }
+
   guides.push(last)
   extras.shrink_to_fit()
   (Checkpoints { slot_bits, guide_bits, guides, extras }, slots)
@@ -99,6 +130,23 @@ inline fn add_slot(
   edit guides: List<Place>,
   edit slots: List<Slot>,
 ) -> Bool {
+  proved require have_guides(slots, guides, guide_bits)
+  claim have_guides(slots, guides, guide_bits) and slots.size == old slots.size + 1
+  claim guides == old guides or guides == old guides + [place]
+  claim every number in 0..old slots.size {
+    slot_mark(slots, guides, guide_bits, number)
+      == slot_mark(old slots, old guides, guide_bits, number)
+  }
+
+  claim if result {
+    slot_mark(slots, guides, guide_bits, old slots.size) == place.mark()
+  } else {
+    old slots.size > 0
+      and slot_mark(slots, guides, guide_bits, old slots.size)
+        == slot_mark(old slots, old guides, guide_bits, old slots.size - 1)
+  }
+
+  proof next_guide(slots.size, guide_bits)
   if slots.size & ((1 << guide_bits) - 1) == 0 { guides.push(place) }
   slot = Slot.of(place, guides[guides.size - 1])
   slots.push(slot else slots[slots.size - 1])
@@ -107,7 +155,13 @@ inline fn add_slot(
 
 // Returns a place that isn't after the position, which is in the sequence or at its end.
 pub inline fn Checkpoints.before(self, slots: [Slot], position: Size) -> Place {
+  proved require @cover(slots, position)
+  claim result.position <= position
+  claim @extras.has(result)
+    or result.mark() == slot_mark(slots, @guides, @guide_bits, position >> @slot_bits)
+
   number = position >> @slot_bits
+  prove number << @slot_bits <= position
   place = slots[number].place(@guides[number >> @guide_bits])
   extra = @extras.get(@extras.partition_point(each => each.position <= position) - 1)
   if extra is some(later) and later.offset > place.offset { later } else { place }

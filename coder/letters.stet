@@ -63,6 +63,10 @@ pub simd fn write_other_strand(letters: [u8], edit out: [u8]) {
   for at in 0..out.size { out[at] = complement(letters[letters.size - 1 - at]) }
 }
 
+pub spec fn has_part(whole: [u8], part: [u8]) -> Bool {
+  any start in 0..whole.size + 1 { appears_at(whole, part, start) }
+}
+
 // Returns how many letters the two have in common at their starts, ignoring case.
 pub inline fn common_size(a: [u8], b: [u8]) -> Size {
   size = min(a.size, b.size)

@@ -191,7 +191,9 @@ pub spec fn leads(coded: [u8], limit: Int, start: Mark, end: Mark) -> Bool {
 pub spec fn is_sequence(coded: [u8], limit: Int, size: Int) -> Bool {
   opaque
 
-  claim if result { letter_count(coded) == size }
+  claim if result {
+    letter_count(coded) == size and stays_inside(coded, State {}, limit)
+  }
 
   end_state(coded, State {}) is not none
     and stays_inside(coded, State {}, limit)

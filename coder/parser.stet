@@ -58,6 +58,7 @@ pub fn encode(
 ) -> (List<u8>, Survey) {
   require min_part_size > 0
   claim result.1.outline.reference_size == reference.text.size
+  claim result.1.outline.describes(result.0, result.1.slots)
 
   cuts = cuts_of(sequence, reference, min_part_size)
   parts = parallel.filled_by(cuts.size, number => {

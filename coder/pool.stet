@@ -51,10 +51,14 @@ pub fn Pool.catch_up(edit self, shelf: Shelf, reference: PackedText) {
 
 // Takes the next sequence, and returns the stretches that the reference should gain.
 pub fn Pool.observe_record(edit self, record: Record, reference: PackedText) -> List<List<u8>> {
+  proved require record.is_valid()
+
   @observe(uncopied_in(record, reference, @growth.min_size))
 }
 
 fn uncopied_in(record: Record, reference: PackedText, min_size: StretchSize) -> List<Stretch> {
+  proved require record.is_valid()
+
   var all = List<Stretch>()
   parts = record.uncopied(reference, min_size)
   for found in take parallel.map(parts, part => stretches.in_text(part, min_size)) {

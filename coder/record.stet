@@ -1,10 +1,13 @@
 // Decodes any region of a coded sequence that has been surveyed.
 import cpu/simd512
-import ./checkpoints { Slot }
+import ./checkpoints { Place, Slot }
 import ./letters
+import ./meaning { Mark, State, Step }
 import ./packed_text { PackedText }
-import ./phrases { Change }
+import ./phrases { Case, Change }
 import ./survey { Outline, min_stretch_size }
+
+part proofs/record
 
 // A region of at least this size is decoded in several parts, side by side.
 const min_parallel_size = 1 << 20
@@ -27,6 +30,13 @@ pub fn Span.size(self) -> Int { @end - @start }
 
 // A view of one sequence's parts, wherever they're kept.
 pub data Record { coded: [u8], slots: [Slot], outline: read Outline }
+
+pub spec fn Record.is_valid(self) -> Bool { @outline.describes(@coded, @slots) }
+
+// The whole sequence.
+pub spec fn Record.letters(self, reference: PackedText) -> [u8] {
+  meaning.decoded(@coded, reference.letters, State {})
+}
 
 // Starts fetching a region's checkpoint, and a guess at its phrases and letters. They then usually
 // arrive together, while the caller makes room for the region.
@@ -53,9 +63,13 @@ pub inline fn blank_letters(size: Size) -> List<u8> {
 // Fills `out` with the sequence's letters from `start` on.
 pub fn Record.decode(self, reference: PackedText, start: Size, edit out: [u8]) {
   require reference.size >= @outline.reference_size, start + out.size <= @outline.size
+  proved require @is_valid()
+  claim out == @letters(reference)[start..start + out.size]
 
   if out.size < min_parallel_size { return @decode_part(reference, start, edit out) }
   out.parallel_chunks(min(out.size / min_parallel_parts, huge_page_size), (at, edit part) => {
+    invariant every done in 0..min(at, out.size) { out[done] == @letters(reference)[start + done] }
+
     @decode_part(reference, start + at, edit part)
   })
 }
@@ -63,9 +77,16 @@ pub fn Record.decode(self, reference: PackedText, start: Size, edit out: [u8]) {
 // A substitution doesn't move the cursor out of step with the sequence. So the letters up to the
 // next change of another kind are copied all at once, and the substitutions are made afterward.
 simd fn Record.decode_part(self, reference: PackedText, start: Size, edit out: [u8]) {
+  spec whole = @letters(reference)
+
+  proved require @is_valid()
+    and reference.size >= @outline.reference_size
+    and start + out.size <= @outline.size
+  claim every each in 0..out.size { out[each] == whole[start + each] }
+
   simd512.enable()
   coded = @coded[..]
-  place = @outline.checkpoints.before(@slots, start)
+  place = @place_before(start)
 
   // These count from the start of `out`, which is in step with `origin` in the reference.
   var at = place.position - start, done = 0, origin = place.cursor - at
@@ -74,31 +95,82 @@ simd fn Record.decode_part(self, reference: PackedText, start: Size, edit out: [
   reference.prefetch(origin, out.size)
   var positions = [0; max_substitutions], bases = [u8(0); max_substitutions]
   while done < out.size {
+    invariant @is_at(offset, start + at, State { cursor: origin + at, case })
+    invariant done == min(max(at, 0), out.size) and start + at <= @outline.size
+    invariant every each in 0..done { out[each] == whole[start + each] }
+    decreases coded.size - offset
+
+    spec (first_offset, first_done) = (offset, done)
+    spec copies = meaning.copied(reference.letters, State { cursor: origin, case }, out.size)
     var count = 0
     while count < max_substitutions and at < out.size and phrases.is_substitution(coded[offset]) {
+      invariant @is_at(offset, start + at, State { cursor: origin + at, case })
+      invariant done <= max(at, 0)
+        and start + at <= @outline.size
+        and offset >= first_offset + count
+      invariant are_held(positions, bases, count, copies, whole, start, done, min(at, out.size))
+      decreases coded.size - offset
+
+      spec (was_offset, was_at, was_count, were_positions, were_bases) =
+        (offset, at, count, positions, bases)
+      proof next_phrase(self, reference, offset, start, at, origin, case, out.size)
       (copy_size, base) = phrases.read_substitution(coded, edit offset) else unreadable()
       at += copy_size
       (positions[count], bases[count]) = (at, base)
       count += Int((0 <= at) & (at < out.size))
       at += 1
+      proof hold_one_more(
+        were_positions,
+        were_bases,
+        was_count,
+        positions,
+        bases,
+        count,
+        copies,
+        whole,
+        start,
+        done,
+        was_at,
+        at - 1,
+        base,
+      )
     }
 
+    spec held_end = min(at, out.size)
     var change = Change.move(0)
     if count < max_substitutions and at < out.size {
+      proof {
+        next_phrase(self, reference, offset, start, at, origin, case, out.size)
+        phrases.first_byte_tells(coded[offset..])
+      }
+
       phrase = phrases.read_phrase(coded, edit offset) else unreadable()
       at += phrase.copy_size
       change = phrase.change
     }
 
     copy_end = min(at, out.size)
+    prove change is not :substitute(_)
+      and start + at + change.size() <= @outline.size
+      and held_end <= copy_end
+    prove every each in max(held_end, 0)..copy_end { whole[start + each] == copies[each] }
+    prove appears_at(whole, change.step().spelled, start + at)
+    prove @is_at(offset, start + at + change.size(), State {
+      cursor: origin + at + change.shift(),
+      case: change.step().case else case,
+    })
+
     if copy_end > done {
       reference.read(origin + done, case, edit out[done..copy_end])
       done = copy_end
     }
 
-    for number in 0..count {
-      edit letter = out[positions[number]]
-      letter = bases[number] | (letter & letters.case_bit)
+    spec copied = out
+    substitute(positions, bases, count, edit out)
+    prove every each in 0..done { out[each] == whole[start + each] } by {
+      held_are_made(
+        positions, bases, count, copies, whole, start, first_done, held_end, copied, out,
+      )
     }
 
     match change {
@@ -118,16 +190,58 @@ simd fn Record.decode_part(self, reference: PackedText, start: Size, edit out: [
   }
 }
 
+inline fn Record.place_before(self, position: Size) -> Place {
+  proved require @is_valid() and position <= @outline.size
+  claim result.position <= position and @is_at(result.offset, result.position, result.mark().state)
+
+  proof {
+    unfold @outline.describes(@coded, @slots)
+    checkpoints.covers_less(@outline.checkpoints, @slots, @outline.size, position)
+  }
+
+  @outline.checkpoints.before(@slots, position)
+}
+
+inline fn substitute(
+  positions: [Int; max_substitutions],
+  bases: [u8; max_substitutions],
+  count: Int,
+  edit out: [u8],
+) {
+  proved require are_in_order(positions, count, 0, out.size)
+  claim are_made(positions, bases, count, old out, out)
+
+  for number in 0..count {
+    invariant are_made(positions, bases, number, old out, out)
+
+    edit letter = out[positions[number]]
+    letter = bases[number] | (letter & letters.case_bit)
+  }
+}
+
 fn unreadable() -> never { panic("the survey has read every phrase") }
 
 // Returns each unbroken part of the sequence that's spelled out and has at least `min_size`
 // letters.
 pub fn Record.uncopied(self, reference: PackedText, min_size: Size) -> List<List<u8>> {
   require min_size >= min_stretch_size
+  proved require @is_valid()
+  claim every part in result {
+    part.size >= min_size and letters.has_part(@letters(reference), part)
+  }
 
-  @outline.spelled.filter(span => span.size() >= min_size).map(span => {
+  var parts = List<List<u8>>()
+  for span in @outline.spelled {
+    invariant every part in parts {
+      part.size >= min_size and letters.has_part(@letters(reference), part)
+    }
+
+    if span.size() < min_size { continue }
     var part = List.filled(span.size(), u8(0))
     @decode(reference, span.start, edit part)
-    part
-  })
+    prove appears_at(@letters(reference), part, span.start)
+    parts.push(part)
+  }
+
+  parts
 }

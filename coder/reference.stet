@@ -18,6 +18,7 @@ pub fn Reference.new() -> Reference { Reference {} }
 
 pub fn Reference.append(edit self, take piece: List<u8>) {
   claim @text.size >= old @text.size and @pieces == old @pieces + [old piece]
+  claim @text.letters.starts_with(old @text.letters)
 
   @text.append_strands(piece)
   @pieces.push(piece)

@@ -11,9 +11,22 @@ pub type Shelf {
   pub readonly coded: List<u8> = [],
   pub readonly slots: List<Slot> = [],
 }
+  claim every entry in @entries { entry.is_in(@coded, @slots) }
 
 // Where a sequence is in the two lists.
 pub data Entry { coded: Span, slots: Span, outline: Outline }
+
+spec fn Entry.is_in(self, coded: [u8], slots: [Slot]) -> Bool {
+  @coded.start <= @coded.end <= coded.size
+    and @slots.start <= @slots.end <= slots.size
+    and @outline.describes(coded[@coded.start..@coded.end], slots[@slots.start..@slots.end])
+}
+
+// A sequence's coded bytes.
+pub spec fn Shelf.coded_of(self, id: Int) -> [u8] {
+  entry = @entries.get(id) else return []
+  @coded[entry.coded.start..entry.coded.end]
+}
 
 pub fn Shelf.new() -> Shelf { Shelf {} }
 
@@ -24,6 +37,9 @@ pub fn Shelf.reserve(edit self, byte_count: Size) {
 }
 
 pub fn Shelf.push(edit self, coded: [u8], take survey: Survey) {
+  proved require survey.outline.describes(coded, survey.slots)
+  claim @coded_of(old @entries.size) == coded
+  claim every id in 0..old @entries.size { @coded_of(id) == (old self).coded_of(id) }
   claim @extends(old self) and @entries.size == old @entries.size + 1
   claim @entries[old @entries.size].outline.reference_size == old survey.outline.reference_size
 
@@ -36,6 +52,14 @@ pub fn Shelf.push(edit self, coded: [u8], take survey: Survey) {
 
   @coded.extend(coded)
   @slots.extend(slots)
+  prove every entry in old @entries {
+    @coded[entry.coded.start..entry.coded.end] == (old @coded)[entry.coded.start..entry.coded.end]
+      and @slots[entry.slots.start..entry.slots.end]
+        == (old @slots)[entry.slots.start..entry.slots.end]
+  }
+
+  prove @coded[old @coded.size..@coded.size] == coded
+    and @slots[old @slots.size..@slots.size] == slots
 }
 
 // Whether this shelf has all that an earlier one had, in the same places.
@@ -47,6 +71,9 @@ pub spec fn Shelf.extends(self, earlier: Shelf) -> Bool {
 }
 
 pub inline fn Shelf.record(self, id: Size) -> Record {
+  claim result.is_valid() and result.coded == @coded_of(id)
+  claim identical(result.outline, @entries[id].outline)
+
   entry = @entries[id]
   Record {
     coded: @coded[entry.coded.start..entry.coded.end],

@@ -25,6 +25,18 @@ pub type Outline {
   pub readonly spelled: List<Span>,
 }
 
+// Whether this and the slots are true of the coded bytes.
+pub spec fn Outline.describes(self, coded: [u8], slots: [Slot]) -> Bool {
+  opaque
+
+  claim if result { meaning.is_sequence(coded, @reference_size, @size) }
+
+  meaning.is_sequence(coded, @reference_size, @size)
+    and @checkpoints.cover(slots, @size)
+    and @checkpoints.all(slots, mark => leads(coded, @reference_size, Mark {}, mark))
+    and every span in @spelled { span.end <= @size }
+}
+
 // The checkpoints' slots are apart from the rest, as a shelf keeps all its sequences' together.
 pub data Survey { outline: Outline, slots: List<Slot> }
 
@@ -33,9 +45,7 @@ pub data Survey { outline: Outline, slots: List<Slot> }
 // are read side by side, and it's also none if one of them is wrong.
 pub fn Survey.of(coded: [u8], reference_size: Size, seams: [Place] = []) -> Survey? {
   claim if result is some(survey) { survey.outline.reference_size == reference_size }
-  claim if result is some(survey) {
-    meaning.is_sequence(coded, reference_size, survey.outline.size)
-  }
+  claim if result is some(survey) { survey.outline.describes(coded, survey.slots) }
 
   parts = parallel.filled_by(
     seams.size + 1,
@@ -51,9 +61,21 @@ pub fn Survey.of(coded: [u8], reference_size: Size, seams: [Place] = []) -> Surv
       reached.offset == coded.size
     }
 
+    invariant every batch in places {
+      every place in batch {
+        leads(coded, reference_size, Mark {}, place.mark()) and place.position <= size
+      }
+    }
+
+    invariant every span in spelled { span.end <= size }
+
     part = try each
     prove part.is_from(reached, coded, reference_size)
     proof meaning.leads_on(coded, reference_size, Mark {}, reached, part.end.mark())
+    prove every place in part.places { leads(coded, reference_size, Mark {}, place.mark()) } by {
+      meaning.leads_on(coded, reference_size, Mark {}, reached, place.mark())
+    }
+
     spec reached = part.end.mark()
     if seams.get(number) is some(seam) and part.end != seam { return none }
     places.push(part.places)
@@ -63,7 +85,14 @@ pub fn Survey.of(coded: [u8], reference_size: Size, seams: [Place] = []) -> Surv
 
   spelled.shrink_to_fit()
   (checkpoints, slots) = Checkpoints.of(places, size)
-  Survey { outline: Outline { size, reference_size, checkpoints, spelled }, slots }
+  outline = Outline { size, reference_size, checkpoints, spelled }
+  prove outline.describes(coded, slots) by {
+    meaning.leads_to_itself(coded, reference_size, Mark {})
+    meaning.leads_to_end(coded, reference_size, reached)
+    unfold outline.describes(coded, slots)
+  }
+
+  Survey { outline, slots }
 }
 
 // Takes the bytes that were surveyed.

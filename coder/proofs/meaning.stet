@@ -171,3 +171,25 @@ pub proof fn leads_to_end(coded: [u8], limit: Int, end: Mark) {
   unfold is_sequence(coded, limit, end.position)
   prove coded[0..end.offset] == coded
 }
+
+// A decoder that hasn't reached a sequence's end has a phrase ahead, which gives the next letters.
+pub proof fn next_step(coded: [u8], text: [u8], limit: Int, size: Int, mark: Mark) {
+  require is_sequence(coded, limit, size), leads(coded, limit, Mark {}, mark), mark.position < size
+  claim first_step(coded[mark.offset..]) is some(step)
+    and step.stays_inside(mark.state, limit)
+    and leads(coded, limit, Mark {}, mark.after(step))
+    and appears_at(decoded(coded, text, State {}), step.letters(text, mark.state), mark.position)
+
+  unfold is_sequence(coded, limit, size)
+  unfold leads(coded, limit, Mark {}, mark)
+  (done, rest) = (coded[0..mark.offset], coded[mark.offset..])
+  prove coded == done + rest
+  join(done, rest, text, limit, State {}, mark.state)
+  if first_step(rest) is some(own) {
+    prove decoded(coded, text, State {})
+      == decoded(done, text, State {})
+        + own.letters(text, mark.state)
+        + decoded(rest[own.byte_count..], text, own.after(mark.state))
+    leads_past_step(coded, limit, Mark {}, mark, own)
+  }
+}
