@@ -55,12 +55,14 @@ pub fn Bank.new(original: [u8], growth: Growth? = Growth {}) -> Bank {
 // often enough is then added to the reference, for later sequences to copy.
 pub fn Bank.add(edit self, sequence: [u8]) -> Size {
   claim result == old @count() and @count() == result + 1
-  tested claim @sequence(result) == sequence
+  claim @letters(result) == sequence
+  claim @sequence(result) == sequence
   claim @extends(old self)
   claim every id in 0..old @count() { @letters(id) == (old self).letters(id) }
 
   @reference.update_index()
   (coded, survey) = parser.encode(sequence, @reference)
+  spec reference_size = survey.outline.reference_size
   if edit @pool is some(pool) {
     pool.catch_up(@shelf, @reference.text)
     recurred = pool.observe_record(survey.record(coded), @reference.text)
@@ -73,6 +75,13 @@ pub fn Bank.add(edit self, sequence: [u8]) -> Size {
   }
 
   @shelf.push(coded, survey)
+  proof meaning.outlasts_growth(
+    coded,
+    old @reference.text.letters,
+    @reference.text.letters,
+    reference_size,
+    meaning.State {},
+  )
   prove every id in 0..old @count() { @letters(id) == (old self).letters(id) } by {
     meaning.outlasts_growth(
       (old @shelf).coded_of(id),

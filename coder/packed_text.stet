@@ -441,9 +441,16 @@ inline fn PackedText.read_rows(self, start: Size, case: Case, edit out: [u8]) {
 // Copies the letters from `start` on, as many as there are and will fit, and says how many.
 pub inline fn PackedText.peek<size>(self, start: Size, edit out: [u8; size]) -> Size {
   require start <= @size, size % 8 == 0
+  claim result == min(size, @size - start)
+  claim every at in 0..result { out[at] == @letters[start + at] }
 
   if start + size < @size and start + size <= @odd.next(start, @size) {
-    for at in 0..size by 8 { out.store_le64(at, @eight_bases(start + at, :as_reference)) }
+    for at in 0..size by 8 {
+      invariant every done in 0..at { out[done] == packed_at(@codes, @cases, start + done) }
+
+      codes.store_eight(@eight_bases(start + at, :as_reference), at, edit out)
+    }
+
     return size
   }
 
@@ -454,6 +461,9 @@ pub inline fn PackedText.peek<size>(self, start: Size, edit out: [u8; size]) -> 
 
 // Returns how many letters of `wanted` a copy from `start` would get right.
 pub inline fn PackedText.exact_size(self, start: Size, case: Case, wanted: [u8]) -> Size {
+  claim result <= wanted.size and start + result <= @size
+  claim every at in 0..result { wanted[at] == case.apply(@letters[start + at]) }
+
   @size_in_common(start, case, wanted, 0xff)
 }
 
@@ -480,10 +490,15 @@ pub fn PackedText.common_size_before(self, end: Size, wanted: [u8]) -> Size {
 // Only the bits of `wanted` that are in `mask` count.
 inline fn PackedText.size_in_common(self, start: Size, case: Case, wanted: [u8], mask: u8) -> Size {
   require start <= @size
+  claim result <= wanted.size and start + result <= @size
+  claim every at in 0..result { wanted[at] & mask == case.apply(@letters[start + at]) }
 
   limit = min(wanted.size, @size - start)
   var done: Size = 0
   while done < limit {
+    invariant done <= limit
+    invariant every each in 0..done { wanted[each] & mask == case.apply(@letters[start + each]) }
+
     at = start + done
     var end = limit
     if @odd.letters_from(at) is some(odd) {
@@ -502,11 +517,17 @@ inline fn PackedText.size_in_common(self, start: Size, case: Case, wanted: [u8],
 
 simd fn bytes_in_common(source: [u8], case: Case, wanted: [u8], mask: u8) -> Size {
   require source.size >= wanted.size
+  claim result <= wanted.size
+    and every at in 0..result { wanted[at] & mask == case.apply(source[at]) }
 
   var at: Size = 0
   while at + row_size <= wanted.size {
+    invariant at <= wanted.size
+      and every done in 0..at { wanted[done] & mask == case.apply(source[done]) }
+
     differences =
       masks.bitmask_x64(lane => wanted[at + lane] & mask != case.apply(source[at + lane]))
+    proof low_bits_are_clear(differences)
     if differences != 0 { return at + differences.trailing_zeros() }
     at += row_size
   }
@@ -525,23 +546,40 @@ inline fn PackedText.bases_in_common(
   wanted: [u8],
   mask: u8,
 ) -> Size {
+  claim result <= wanted.size and @has_bases(start, case, wanted, mask, result)
+
   var at: Size = 0
   if wanted.size >= 8 {
-    difference = (wanted.load_le64(0) & repeated(mask)) ^ @eight_bases(start, case)
+    eight = @eight_bases(start, case)
+    difference = (wanted.load_le64(0) & repeated(mask)) ^ eight
+    prove @has_bases(start, case, wanted, mask, difference.trailing_zeros() / 8) by {
+      loaded_word_has_bytes(wanted, 0)
+      low_bytes_agree(wanted.load_le64(0), mask, eight)
+    }
+
     if difference != 0 { return difference.trailing_zeros() / 8 }
     at = 8 - (start & 7)
     rest = wanted[at..]
     rows = @rows(start + at, rest.size / row_size)
     for number in 0..rows.count {
+      invariant @has_bases(start, case, wanted, mask, at + number * row_size)
+
       rest.prefetch(number * row_size + lookahead)
       (row, own) = (rows.get(number, case), rest[number * row_size..][..row_size])
       differences = masks.bitmask_x64(lane => own[lane] & mask != row[lane])
+      proof low_bits_are_clear(differences)
+      prove every lane in 0..differences.trailing_zeros() { own[lane] & mask == row[lane] }
       if differences != 0 { return at + number * row_size + differences.trailing_zeros() }
     }
 
     at += rows.count * row_size
   }
 
-  while at < wanted.size and wanted[at] & mask == case.apply(@base(start + at)) { at += 1 }
+  while at < wanted.size and wanted[at] & mask == case.apply(@base(start + at)) {
+    invariant @has_bases(start, case, wanted, mask, at)
+
+    at += 1
+  }
+
   at
 }

@@ -11,8 +11,9 @@ import ./checkpoints { Place }
 import ./codes { row_size }
 import ./index { Match }
 import ./letters
+import ./meaning { State }
 import ./packed_text { PackedText }
-import ./phrases { Case, Writer }
+import ./phrases { Case, Trace, Writer }
 import ./reference { Reference }
 import ./sparse_suffixes { stride }
 import ./survey { Survey }
@@ -59,17 +60,21 @@ pub fn encode(
   require min_part_size > 0
   claim result.1.outline.reference_size == reference.text.size
   claim result.1.outline.describes(result.0, result.1.slots)
+  claim meaning.decoded(result.0, reference.text.letters, State {}) == sequence
 
   cuts = cuts_of(sequence, reference, min_part_size)
-  parts = parallel.filled_by(cuts.size, number => {
-    next = cuts.get(number + 1)
-    part = sequence[cuts[number].at..next?.at else sequence.size]
-    encode_part(part, cuts[number].cursor, next?.cursor, reference)
-  })
-
-  var writer = Writer.new(), seams = List<Place>()
+  parts =
+    parallel.filled_by(cuts.size, number => encode_from_cut(sequence, cuts, number, reference))
+  var writer = Writer.at(reference.text.letters, proof_only(0)), seams = List<Place>()
   writer.reserve(parts.sum(part => part.bytes.size + 8))
   for number, part in parts {
+    invariant writer.trace.text == reference.text.letters and writer.trace.start == State {}
+    invariant (cuts.get(number)?.at else 0) <= sequence.size
+    invariant writer.trace.letters == sequence[..cuts.get(number)?.at else sequence.size]
+    invariant number == cuts.size or writer.trace.end == State { cursor: cuts[number].cursor }
+
+    prove is_part(part.trace, sequence, cuts, number, reference)
+
     // A copy goes on across the cut, so the phrase that's there starts before it.
     Cut { at, cursor } = cuts[number]
     held = writer.copy_size
@@ -85,9 +90,36 @@ pub fn encode(
   (coded, survey)
 }
 
+// Whether the trace is that of the sequence from one cut up to the next.
+spec fn is_part(
+  trace: Trace,
+  sequence: [u8],
+  cuts: [Cut],
+  number: Int,
+  reference: Reference,
+) -> Bool {
+  cut = cuts.get(number) else return false
+  end = cuts.get(number + 1)?.at else sequence.size
+  cut.at <= end <= sequence.size
+    and trace.letters == sequence[cut.at..end]
+    and trace.text == reference.text.letters
+    and trace.start == State { cursor: cut.cursor }
+    and (number + 1 == cuts.size or trace.end == State { cursor: cuts[number + 1].cursor })
+}
+
+fn encode_from_cut(sequence: [u8], cuts: [Cut], number: Size, reference: Reference) -> Writer {
+  claim is_part(result.trace, sequence, cuts, number, reference)
+
+  next = cuts.get(number + 1)
+  part = sequence[cuts[number].at..next?.at else sequence.size]
+  encode_part(part, cuts[number].cursor, next?.cursor, reference)
+}
+
 // Cuts the sequence at the ends of some matches, so that no new stretch is cut in two. There's no
 // cut where no match is near.
 fn cuts_of(sequence: [u8], reference: Reference, min_part_size: Size) -> List<Cut> {
+  claim result.first() == Cut { at: 0, cursor: 0 }
+
   count = (sequence.size / min_part_size).clamp(1, max_parts)
   part_size = sequence.size / count
   var cuts = [Cut { at: 0, cursor: 0 }].list()
@@ -119,11 +151,28 @@ simd fn encode_part(
   next_cursor: Size?,
   reference: Reference,
 ) -> Writer {
+  claim result.trace.text == reference.text.letters and result.trace.letters == part
+  claim result.trace.start == State { cursor: first_cursor }
+  claim if next_cursor is some(next) { result.trace.end == State { cursor: next } }
+
   simd512.enable()
   text = reference.text
-  var writer = Writer.new(), at = 0, cursor: Int = first_cursor, case = Case.as_reference
+  var writer = Writer.at(text.letters, proof_only(first_cursor))
+  var at = 0, cursor: Int = first_cursor, case = Case.as_reference
   var size = text.exact_size(cursor, case, part)
   loop {
+    invariant 0 <= at and at + size <= part.size and 0 <= cursor and cursor + size <= text.size
+    invariant writer.trace == Trace {
+      text: text.letters,
+      start: State { cursor: first_cursor },
+      letters: part[..at],
+      end: State { cursor, case },
+    }
+
+    invariant every next in 0..size { part[at + next] == case.apply(text.letters[cursor + next]) }
+
+    prove part[..at + size]
+      == part[..at] + meaning.copied(text.letters, State { cursor, case }, size)
     writer.copy_letters(size)
     at += size
     cursor += size
@@ -135,6 +184,7 @@ simd fn encode_part(
       size = text.exact_size(cursor + 1, case, rest[1..])
       if size >= resume_size {
         writer.substitute(rest[0])
+        prove part[..at + 1] == part[..at] + [rest[0]]
         at += 1
         cursor += 1
         continue
@@ -142,6 +192,7 @@ simd fn encode_part(
     }
 
     detour = pass_difference(rest, cursor, edit case, reference, edit writer)
+    prove part[..at + detour.spelled] == part[..at] + rest[..detour.spelled]
     at += detour.spelled
     cursor += detour.distance
     size = text.exact_size(cursor, case, part[at..])
@@ -157,6 +208,10 @@ simd fn encode_part(
 
 // Whether the wanted letter is a base, in the case that a copy of the source would have.
 inline fn is_substitute(wanted: u8, source: u8, case: Case) -> Bool {
+  claim if result {
+    case.of_substitute(letters.bases[letters.code(wanted)], source) == wanted
+  }
+
   letters.is_base(wanted) & (case.of_substitute(wanted, source) == wanted)
 }
 
@@ -168,6 +223,15 @@ simd fn pass_difference(
   reference: Reference,
   edit writer: Writer,
 ) -> Detour {
+  proved require writer.trace.text == reference.text.letters
+    and writer.trace.end == State { cursor, case }
+  claim result.spelled <= rest.size
+  claim writer.trace == Trace {
+    ..old writer.trace,
+    letters: old writer.trace.letters + rest[..result.spelled],
+    end: State { cursor: cursor + result.distance, case },
+  }
+
   var nearby = [u8(0); 32]
   nearby_size = reference.text.peek(cursor, edit nearby)
   ahead = nearby[..nearby_size]
@@ -299,6 +363,10 @@ fn match_at(rest: [u8], at: Size, reference: Reference) -> Found? {
 }
 
 inline fn write_detour(spelled: [u8], distance: Int, ahead: [u8], case: Case, edit writer: Writer) {
+  proved require writer.trace.end.case == case
+  proved require ahead.is_empty() or writer.trace.text.get(writer.trace.end.cursor) == ahead[0]
+  claim writer.trace == old writer.trace.plus(spelled, distance)
+
   if spelled.size != distance {
     writer.insert(spelled)
     if distance != 0 { writer.move(distance) }

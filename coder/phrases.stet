@@ -18,9 +18,9 @@ import leb128
 import masks
 import ./codes
 import ./letters
-import ./meaning { Step }
+import ./meaning { State, Step }
 
-part proofs/phrases
+part proofs/phrases, proofs/writer
 
 // How copies and substitutions get their case. Following the reference is free for a sequence
 // that's masked like it, and the other two are for wherever they differ.
@@ -312,77 +312,202 @@ pub fn Literal.spell(self, start: Size, edit out: [u8]) {
   }
 }
 
-// A copy is held back until the change that ends its phrase is known.
-pub type Writer { pub readonly bytes: List<u8> = [], pub readonly copy_size: Size = 0 }
-
-pub fn Writer.new() -> Writer { Writer {} }
-
-pub fn Writer.copy_letters(edit self, size: Size) { @copy_size += size }
-
-pub fn Writer.substitute(edit self, base: u8) { @put_head(letters.code(base)) }
-
-pub fn Writer.move(edit self, distance: Int) {
-  @put_head(move_kind)
-  leb128.put_zigzag(edit @bytes, distance)
+// What a writer's phrases make a decoder do, if `text` is its reference: it goes from one state to
+// the other, and gives those letters.
+pub spec data Trace {
+  text: List<u8> = [],
+  start: State = State {},
+  letters: List<u8> = [],
+  end: State = State {},
 }
 
-pub fn Writer.insert(edit self, text: [u8]) { @put_literals(insert_kind, text) }
+// The trace after more letters, and a move of the cursor.
+pub spec fn Trace.plus(self, more: [u8], distance: Int) -> Trace {
+  Trace { ..self, letters: @letters + more, end: @end.moved(distance) }
+}
 
-pub fn Writer.replace(edit self, text: [u8]) { @put_literals(replace_kind, text) }
+// A copy is held back until the change that ends its phrase is known.
+pub type Writer {
+  pub readonly bytes: List<u8> = [],
+  pub readonly copy_size: Size = 0,
+  pub readonly trace: ProofOnly<Trace>,
+}
+  claim is_written(@bytes, @copy_size, @trace)
+
+pub fn Writer.new() -> Writer {
+  claim result.trace == Trace {}
+
+  Writer.at(proof_only([]), proof_only(0))
+}
+
+// Only a proof needs the reference's letters, and the cursor that a decoder will start with.
+pub fn Writer.at(text: ProofOnly<List<u8>>, cursor: ProofOnly<Int>) -> Writer {
+  claim result.trace == Trace { text, start: State { cursor }, end: State { cursor } }
+
+  spec empty = Trace { text, start: State { cursor }, end: State { cursor } }
+  proof wrote_nothing(empty)
+  Writer { trace: proof_only(empty) }
+}
+
+pub fn Writer.copy_letters(edit self, size: Size) {
+  claim @trace == old @trace.plus(meaning.copied(@trace.text, @trace.end, size), size)
+
+  proof held_more(@bytes, @copy_size, @trace, size)
+  @copy_size += size
+  @trace = proof_only(@trace.plus(meaning.copied(@trace.text, @trace.end, size), size))
+}
+
+pub fn Writer.substitute(edit self, base: u8) {
+  spec change = Step { base: letters.bases[letters.code(base)], shift: 1 }
+
+  claim @trace == old @trace.plus(change.changed(@trace.text, @trace.end), 1)
+
+  put_head(letters.code(base), edit @copy_size, edit @bytes)
+  @trace = proof_only(@trace.after(change))
+  proof {
+    unfold meaning.first_change(letters.code(base), [])
+    wrote_phrase(old self, letters.code(base), [], change, @bytes)
+  }
+}
+
+pub fn Writer.move(edit self, distance: Int) {
+  claim @trace == old @trace.plus([], distance)
+
+  put_head(move_kind, edit @copy_size, edit @bytes)
+  leb128.put_zigzag(edit @bytes, distance)
+  spec tail = leb128.encoding(Int(leb128.zigzag(distance)))
+  spec change = Step { byte_count: tail.size, shift: distance }
+  @trace = proof_only(@trace.after(change))
+  proof {
+    leb128.reads_back(tail, leb128.zigzag(distance))
+    unfold meaning.first_change(move_kind, tail)
+    wrote_phrase(old self, move_kind, tail, change, @bytes)
+  }
+}
+
+pub fn Writer.insert(edit self, text: [u8]) {
+  claim @trace == old @trace.plus(text, 0)
+
+  @put_literals(insert_kind, text)
+}
+
+pub fn Writer.replace(edit self, text: [u8]) {
+  claim @trace == old @trace.plus(text, text.size)
+
+  @put_literals(replace_kind, text)
+}
 
 pub fn Writer.set_case(edit self, case: Case) {
-  @put_head(set_case_kind)
+  claim @trace == Trace { ..old @trace, end: State { ..old @trace.end, case } }
+
+  put_head(set_case_kind, edit @copy_size, edit @bytes)
   @bytes.push(u8(Int(case)))
+  spec change = Step { byte_count: 1, case }
+  @trace = proof_only(@trace.after(change))
+  proof {
+    unfold meaning.first_change(set_case_kind, [u8(Int(case))])
+    wrote_phrase(old self, set_case_kind, [u8(Int(case))], change, @bytes)
+  }
 }
 
 pub fn Writer.reserve(edit self, byte_count: Size) { @bytes.reserve_exact(byte_count) }
 
 // Writes all that the other writer has. A copy that's held back here joins its first one.
 pub fn Writer.append(edit self, other: Writer) {
+  proved require other.trace.text == @trace.text and other.trace.start == @trace.end
+  claim @trace == Trace {
+    ..old @trace,
+    letters: old @trace.letters + other.trace.letters,
+    end: other.trace.end,
+  }
+
   var offset = 0
   if leb128.read(other.bytes, edit offset) is some(head) {
     @copy_size += Int(head >> 3)
-    @put_head(Int(head & 7))
+    put_head(Int(head & 7), edit @copy_size, edit @bytes)
     @bytes.extend(other.bytes[offset..])
+    prove other.bytes[0..] == other.bytes
+    proof joined_phrases(old self, other, @bytes)
+  } else {
+    prove other.bytes[0..] == other.bytes
+    proof joined_copies(old self, other)
   }
 
   @copy_size += other.copy_size
+  @trace = proof_only(@trace.then(other.trace))
 }
 
 pub fn Writer.finish(take self) -> List<u8> {
+  claim meaning.decoded(result, @trace.text, @trace.start) == @trace.letters
+
   var writer = take self
   if writer.copy_size > 0 { writer.move(0) }
+  proof unfold is_written(writer.bytes, writer.copy_size, writer.trace)
   writer.bytes
 }
 
-inline fn Writer.put_head(edit self, kind: Int) {
-  leb128.put(edit @bytes, u64(@copy_size * 8 + kind))
-  @copy_size = 0
+inline fn put_head(kind: Int, edit copy_size: Size, edit bytes: List<u8>) {
+  require 0 <= kind < 8
+  claim bytes == old bytes + leb128.encoding(old copy_size * 8 + kind) and copy_size == 0
+
+  leb128.put(edit bytes, u64(copy_size * 8 + kind))
+  copy_size = 0
 }
 
 fn Writer.put_literals(edit self, kind: Int, text: [u8]) {
+  require kind == insert_kind or kind == replace_kind
+  claim @trace == old @trace.plus(text, if kind == replace_kind { text.size } else { 0 })
+
   var at = 0
   while at < text.size {
-    (form, size) = next_literal(text[at..])
-    piece = text[at..at + size]
-    @put_head(kind)
-    leb128.put(edit @bytes, u64(size * 4 + Int(form)))
-    match form {
-      :upper_bases | :lower_bases => {
-        start = @bytes.size
-        @bytes.grow_by(size.ceil_div(4), 0)
-        codes.pack(piece, edit @bytes[start..])
-      }
-      :run => @bytes.push(piece[0])
-      :raw => @bytes.extend(piece)
-    }
+    invariant 0 <= at <= text.size
+    invariant @trace == (old @trace).plus(text[..at], if kind == replace_kind { at } else { 0 })
 
+    (form, size) = next_literal(text[at..])
+    prove text[..at + size] == text[..at] + text[at..at + size]
+    @put_literal(kind, form, text[at..at + size])
     at += size
+  }
+}
+
+inline fn Writer.put_literal(edit self, kind: Int, form: Form, text: [u8]) {
+  proved require (kind == insert_kind or kind == replace_kind) and form.suits(text, text.size)
+  claim @trace == old @trace.plus(text, if kind == replace_kind { text.size } else { 0 })
+
+  put_head(kind, edit @copy_size, edit @bytes)
+  leb128.put(edit @bytes, u64(text.size * 4 + Int(form)))
+  spec start = @bytes.size
+  put_payload(form, text, edit @bytes)
+  spec tail = leb128.encoding(text.size * 4 + Int(form)) + @bytes[start..]
+  spec change = literal_step(kind, text, tail.size)
+  @trace = proof_only(@trace.after(change))
+  proof {
+    literal_reads_back(kind, Int(form), text, @bytes[start..])
+    wrote_phrase(old self, kind, tail, change, @bytes)
+  }
+}
+
+inline fn put_payload(form: Form, text: [u8], edit bytes: List<u8>) {
+  proved require form.suits(text, text.size)
+  claim bytes.size == old bytes.size + meaning.payload_size(Int(form), text.size)
+  claim bytes == old bytes + bytes[old bytes.size..]
+  claim meaning.spelled_out(Int(form), text.size, bytes[old bytes.size..]) == text
+
+  match form {
+    :upper_bases | :lower_bases => {
+      start = bytes.size
+      bytes.grow_by(text.size.ceil_div(4), 0)
+      codes.pack(text, edit bytes[start..])
+    }
+    :run => bytes.push(text[0])
+    :raw => bytes.extend(text)
   }
 }
 
 // Chooses a form for the start of the text, and says how many letters it takes.
 fn next_literal(text: [u8]) -> (Form, Size) {
+  claim result.0.suits(text, result.1)
+
   (form, size) = uniform_start(text)
   if size >= min_form_size or size == text.size { return (form, size) }
 
@@ -393,6 +518,8 @@ fn next_literal(text: [u8]) -> (Form, Size) {
 
 // Measures the bases of one case, or else the repeats of one letter, that the text starts with.
 fn uniform_start(text: [u8]) -> (Form, Size) {
+  claim result.0.suits(text, result.1)
+
   first = text[0]
   if not letters.is_base(first) {
     return (:run, text.find_where(letter => letter != first) else text.size)

@@ -96,3 +96,28 @@ proof fn lane_is_packed(all_codes: [u8], cases: [u8], number: Size, lane: Int, c
   prove has_bit(cases.load_le64(8 * number), lane) == is_lower(cases, at)
   unfold packed_at(all_codes, cases, at)
 }
+
+// Whether the packed letters from `start` on give the first `size` of `wanted`, in the mask's bits.
+spec fn PackedText.has_bases(
+  self,
+  start: Int,
+  case: Case,
+  wanted: [u8],
+  mask: u8,
+  size: Int,
+) -> Bool {
+  size <= wanted.size and every at in 0..size {
+    wanted[at] & mask == case.apply(packed_at(@codes, @cases, start + at))
+  }
+}
+
+proof fn low_bits_are_clear(word: u64) {
+  claim every bit in 0..64 { bit >= word.trailing_zeros() or (word >> bit) & 1 == 0 }
+  claim (word == 0) == (word.trailing_zeros() == 64)
+}
+
+proof fn low_bytes_agree(a: u64, mask: u8, b: u64) {
+  claim every at in 0..8 {
+    at >= ((a & repeated(mask)) ^ b).trailing_zeros() / 8 or byte_of(a, at) & mask == byte_of(b, at)
+  }
+}
