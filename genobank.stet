@@ -10,7 +10,6 @@ pub module
 
 import system
 import ./coder/archive
-import ./coder/meaning
 import ./coder/parser
 import ./coder/pool { Pool }
 import ./coder/record { Record, blank_letters }
@@ -28,6 +27,11 @@ pub type StretchSize = sightings.StretchSize
 // There's no pool if the reference is fixed.
 pub type Bank { reference: Reference, shelf: Shelf = Shelf.new(), pool: Pool? }
   claim every entry in @shelf.entries { entry.outline.reference_size <= @reference.text.size }
+  claim @reference.pieces.size > 0
+  // The pool numbers the sequences by their ids. After a load, it has yet to see them.
+  claim if @pool is some(pool) {
+    pool.sequences.is_prefix_of(@shelf.sequences(@reference.text.letters))
+  }
 
 // `from_bytes` fails with `not_a_bank`, `damaged` or `reference_too_large(limit)`.
 pub type LoadError = archive.LoadError
@@ -46,6 +50,8 @@ LookupError is Shown {
 // Makes an empty bank, whose reference never grows if `growth` is none. The reference isn't indexed
 // until the first sequence is added.
 pub fn Bank.new(original: [u8], growth: Growth? = Growth {}) -> Bank {
+  claim result.sequences() == [] and result.pieces() == [original] and result.growth() == growth
+
   var reference = Reference.new()
   reference.append(original)
   Bank { reference, pool: growth.map(rule => Pool.new(rule)) }
@@ -55,51 +61,66 @@ pub fn Bank.new(original: [u8], growth: Growth? = Growth {}) -> Bank {
 // often enough is then added to the reference, for later sequences to copy.
 pub fn Bank.add(edit self, sequence: [u8]) -> Size {
   claim result == old @count() and @count() == result + 1
-  claim @letters(result) == sequence
+  claim @sequences() == (old self).sequences() + [sequence]
   claim @sequence(result) == sequence
-  claim @extends(old self)
-  claim every id in 0..old @count() { @letters(id) == (old self).letters(id) }
+  claim @extends(old self) and @growth() == (old self).growth()
 
-  @reference.update_index()
-  (coded, survey) = parser.encode(sequence, @reference)
-  spec reference_size = survey.outline.reference_size
-  if edit @pool is some(pool) {
-    pool.catch_up(@shelf, @reference.text)
-    recurred = pool.observe_record(survey.record(coded), @reference.text)
-    for stretch in take recurred {
-      invariant @reference.text.letters.starts_with(old @reference.text.letters)
-      invariant @reference.pieces.starts_with(old @reference.pieces)
-
-      @reference.append(stretch)
-    }
+  // The reference gains only stretches that enough sequences have had, and none if it's fixed.
+  claim every number in (old self).pieces().size..@pieces().size {
+    @growth() is some(growth) and growth.allows(@pieces()[number], @sequences())
   }
 
-  @shelf.push(coded, survey)
-  proof meaning.outlasts_growth(
-    coded,
-    old @reference.text.letters,
-    @reference.text.letters,
-    reference_size,
-    meaning.State {},
-  )
-  prove every id in 0..old @count() { @letters(id) == (old self).letters(id) } by {
-    meaning.outlasts_growth(
-      (old @shelf).coded_of(id),
-      old @reference.text.letters,
-      @reference.text.letters,
-      (old @shelf).entries[id].outline.reference_size,
-      meaning.State {},
-    )
-  }
-
+  recurred = @store(sequence)
+  @grow(recurred)
   @count() - 1
 }
 
-// A whole sequence, as its coded bytes and the reference give it. `add` claims that these are the
-// letters that were stored, and the calls that extract claim to return them.
-pub spec fn Bank.letters(self, id: Int) -> [u8] {
-  meaning.decoded(@shelf.coded_of(id), @reference.text.letters, meaning.State {})
+// Returns the stretches that have now recurred.
+fn Bank.store(edit self, sequence: [u8]) -> List<List<u8>> {
+  claim @sequences() == (old self).sequences() + [sequence]
+  claim @shelf.extends(old @shelf)
+    and @pieces() == (old self).pieces()
+    and @growth() == (old self).growth()
+  claim every stretch in result {
+    @growth() is some(growth) and growth.allows(stretch, @sequences())
+  }
+
+  @reference.update_index()
+  (coded, survey) = parser.encode(sequence, @reference)
+  var recurred = List<List<u8>>()
+  if edit @pool is some(pool) {
+    pool.catch_up(@shelf, @reference.text)
+    recurred = pool.observe_record(survey.record(coded), @reference.text)
+  }
+
+  @shelf.push(coded, survey)
+  prove @shelf.sequences(@reference.text.letters) == (old self).sequences() + [sequence]
+  recurred
 }
+
+fn Bank.grow(edit self, take stretches: List<List<u8>>) {
+  claim @pieces() == (old self).pieces() + stretches
+  claim @sequences() == (old self).sequences()
+  claim identical(@shelf, old @shelf) and @growth() == (old self).growth()
+
+  for number, stretch in take stretches {
+    invariant (old @reference.text.letters).is_prefix_of(@reference.text.letters)
+    invariant @reference.pieces == old @reference.pieces + (old stretches)[..number]
+
+    @reference.append(stretch)
+  }
+
+  proof shelf.outlasts_growth(@shelf, old @reference.text.letters, @reference.text.letters)
+}
+
+// The letters of every sequence, by its id. `add` claims that they're the ones that were stored,
+// and the calls that extract claim to return them.
+pub spec fn Bank.sequences(self) -> [List<u8>] { @shelf.sequences(@reference.text.letters) }
+
+// The original reference, and then each stretch that was added.
+pub spec fn Bank.pieces(self) -> [List<u8>] { @reference.pieces }
+
+pub spec fn Bank.growth(self) -> Growth? { @pool?.growth }
 
 // Whether this bank has all that an earlier one had, in the same places.
 pub spec fn Bank.extends(self, earlier: Bank) -> Bool {
@@ -107,10 +128,16 @@ pub spec fn Bank.extends(self, earlier: Bank) -> Bool {
 }
 
 // The reference that the bank began with.
-pub fn Bank.original(self) -> [u8] { @reference.pieces[0] }
+pub fn Bank.original(self) -> [u8] {
+  claim result == @pieces()[0]
+
+  @reference.pieces[0]
+}
 
 // The stretches that have been added to the reference, oldest first.
 pub fn Bank.added_stretches(self) -> List<[u8]> {
+  claim result == @pieces()[1..]
+
   List.filled_by(@reference.pieces.size - 1, number => @reference.pieces[number + 1][..])
 }
 
@@ -120,7 +147,7 @@ pub fn Bank.count(self) -> Size { @shelf.entries.size }
 // How many letters a sequence has.
 pub fn Bank.size_of(self, id: Int) -> Size fails LookupError {
   claim succeeds == (0 <= id < @count())
-  claim if succeeds { result == @letters(id).size }
+  claim if succeeds { result == @sequences()[id].size }
 
   @entry(id).outline.size
 }
@@ -130,7 +157,7 @@ pub fn Bank.coded_size_of(self, id: Int) -> Size fails LookupError { @entry(id).
 
 pub fn Bank.sequence(self, id: Int) -> List<u8> fails LookupError {
   claim succeeds == (0 <= id < @count())
-  claim if succeeds { result == @letters(id) }
+  claim if succeeds { result == @sequences()[id] }
 
   @region(id, 0, @size_of(id))
 }
@@ -139,7 +166,7 @@ pub fn Bank.sequence(self, id: Int) -> List<u8> fails LookupError {
 // time depends on the region's size, and hardly on the sequence's.
 pub fn Bank.region(self, id: Int, start: Int, end: Int) -> List<u8> fails LookupError {
   claim succeeds == (0 <= id < @count() and 0 <= start <= end <= @size_of(id))
-  claim if succeeds { result == @letters(id)[start..end] }
+  claim if succeeds { result == @sequences()[id][start..end] }
 
   record = @record_with_region(id, start, end)
   var letters = blank_letters(end - start)
@@ -151,7 +178,7 @@ pub fn Bank.region(self, id: Int, start: Int, end: Int) -> List<u8> fails Lookup
 pub fn Bank.append_region(self, id: Int, start: Int, end: Int, edit out: List<u8>)
     fails LookupError {
   claim succeeds == (0 <= id < @count() and 0 <= start <= end <= @size_of(id))
-  claim out == if succeeds { old out + @letters(id)[start..end] } else { old out }
+  claim out == if succeeds { old out + @sequences()[id][start..end] } else { old out }
 
   record = @record_with_region(id, start, end)
   kept = out.size

@@ -22,7 +22,8 @@ pub fn region_outlasts_growth(
 
   before = bank.region(id, start, end) catch _ { return true }
   for sequence in later {
-    invariant bank.count() >= old bank.count() and bank.letters(id) == (old bank).letters(id)
+    invariant bank.count() >= old bank.count()
+      and bank.sequences()[id] == (old bank).sequences()[id]
 
     _ = bank.add(sequence)
   }

@@ -72,6 +72,7 @@ fn sealed(archive: Archive) -> List<u8> {
 }
 
 pub fn load(saved: [u8], max_reference_size: Size) -> Contents fails LoadError {
+  claim if succeeds { result.reference.pieces.size > 0 }
   claim if succeeds {
     every entry in result.shelf.entries {
       entry.outline.reference_size <= result.reference.text.size
@@ -107,9 +108,13 @@ fn shelved(sequences: [Sequence]) -> Shelf fails LoadError {
 }
 
 fn unpacked(pieces: [[u8]], max_size: Size) -> Reference fails LoadError {
+  claim if succeeds { result.pieces.size == pieces.size and pieces.size > 0 }
+
   if pieces.is_empty() { fail :damaged }
   var reference = Reference.new(), room = max_size
-  for coded in pieces {
+  for number, coded in pieces {
+    invariant reference.pieces.size == number
+
     // A few bytes can stand for a huge run of N, so the size is tested before it's allocated.
     survey = Survey.of(coded, 0) else fail :damaged
     size = survey.outline.size

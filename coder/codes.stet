@@ -81,12 +81,26 @@ pub inline fn window(codes: [u8], at: Size) -> u64 {
   word >> (2 * (at & 3))
 }
 
+pub spec fn are_same(a: [u8], a_start: Int, b: [u8], b_start: Int, size: Int) -> Bool {
+  every at in b_start..b_start + size { code_at(b, at) == code_at(a, at - b_start + a_start) }
+}
+
 // Returns how many codes are the same from the two positions on, up to `limit`.
 pub fn common_size(a: [u8], a_start: Size, b: [u8], b_start: Size, limit: Size) -> Size {
   require a_start + limit <= 4 * a.size, b_start + limit <= 4 * b.size
+  claim result <= limit and are_same(a, a_start, b, b_start, result)
 
   for size in 0..limit by window_size {
-    same = (window(a, a_start + size) ^ window(b, b_start + size)).trailing_zeros() / 2
+    invariant are_same(a, a_start, b, b_start, size)
+
+    (own, other) = (window(a, a_start + size), window(b, b_start + size))
+    same = (own ^ other).trailing_zeros() / 2
+    prove every at in b_start + size..b_start + size + min(same, window_size) {
+      code_at(b, at) == code_at(a, at - b_start + a_start)
+    } by {
+      low_code_is_same(own, other, at - b_start - size)
+    }
+
     if same < window_size { return min(size + same, limit) }
   }
 
@@ -96,11 +110,20 @@ pub fn common_size(a: [u8], a_start: Size, b: [u8], b_start: Size, limit: Size) 
 // Returns how many codes are the same just before the two positions, up to `limit`.
 pub fn common_size_before(a: [u8], a_end: Size, b: [u8], b_end: Size, limit: Size) -> Size {
   require limit <= a_end <= 4 * a.size, limit <= b_end <= 4 * b.size
+  claim result <= limit and are_same(a, a_end - result, b, b_end - result, result)
 
   for size in 0..limit by window_size {
+    invariant are_same(a, a_end - min(size, limit), b, b_end - min(size, limit), min(size, limit))
+
     step = min(limit - size, window_size)
-    difference = window(a, a_end - size - step) ^ window(b, b_end - size - step)
-    same = (difference <<% (64 - 2 * step)).leading_zeros() / 2
+    (own, other) = (window(a, a_end - size - step), window(b, b_end - size - step))
+    same = ((own ^ other) <<% (64 - 2 * step)).leading_zeros() / 2
+    prove every at in b_end - size - min(same, step)..b_end - size {
+      code_at(b, at) == code_at(a, at - b_end + a_end)
+    } by {
+      high_code_is_same(own, other, step, at - (b_end - size - step))
+    }
+
     if same < step { return size + same }
   }
 

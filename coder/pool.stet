@@ -6,12 +6,15 @@
 // against the first one of their kind, its "candidate", and not compared whole.
 import parallel
 import ./anchor_table { AnchorTable }
+import ./carriers { carries_codes }
 import ./codes
 import ./packed_text { PackedText }
 import ./record { Record, Span }
 import ./shelf { Shelf }
 import ./sightings { Growth, Sighting, StretchSize }
 import ./stretches { Anchor, Stretch, anchor_size }
+
+part proofs/pool
 
 // Catching up gets this many sequences ready at a time, side by side.
 const records_per_batch = 16
@@ -27,41 +30,83 @@ data Overlap { own: Span, candidate: Size, start: Size }
 pub type Pool {
   pub readonly growth: Growth,
 
-  // How many sequences have been observed, which is also the number of the next.
+  // The sequences that have been observed. A sighting has the number of one of them.
   sequence_count: Size = 0,
+  pub readonly sequences: ProofOnly<List<List<u8>>> = proof_only([]),
   codes: List<u8> = [],
   candidates: List<Candidate> = [],
   anchors: AnchorTable = AnchorTable.new(),
 }
+  claim @sequences.size == @sequence_count
+  // Every sighting is true.
+  claim every candidate in @candidates { candidate.is_true(@codes, @sequences) }
+  claim every method { @growth == old @growth }
 
 pub fn Pool.new(growth: Growth) -> Pool { Pool { growth } }
 
 // A bank that was loaded has an empty pool, which first has to see the earlier sequences again.
 // What recurred among those is in the reference already.
 pub fn Pool.catch_up(edit self, shelf: Shelf, reference: PackedText) {
+  spec all = shelf.sequences(reference.letters)
+
+  proved require @sequences.is_prefix_of(all)
+  claim @sequences == all
+
   min_size = @growth.min_size
-  for first in @sequence_count..shelf.entries.size by records_per_batch {
+  while @sequence_count < shelf.entries.size {
+    invariant @sequence_count <= all.size and @sequences == all[..@sequence_count]
+    invariant @growth == old @growth
+    decreases shelf.entries.size - @sequence_count
+
+    first = @sequence_count
     batch = parallel.filled_by(min(records_per_batch, shelf.entries.size - first), number => {
-      uncopied_in(shelf.record(first + number), reference, min_size)
+      uncopied_on(shelf, first + number, reference, min_size)
     })
 
-    for uncopied in batch { _ = @observe(uncopied) }
+    for number, uncopied in batch {
+      invariant @sequence_count == first + number and @sequences == all[..first + number]
+      invariant @growth == old @growth
+
+      prove all[..first + number + 1] == all[..first + number] + [all[first + number]]
+      _ = @observe(uncopied, proof_only(all[first + number]))
+    }
   }
 }
 
 // Takes the next sequence, and returns the stretches that the reference should gain.
 pub fn Pool.observe_record(edit self, record: Record, reference: PackedText) -> List<List<u8>> {
   proved require record.is_valid()
+  claim @sequences == old @sequences + [record.letters(reference)]
+  claim every stretch in result { @growth.allows(stretch, @sequences) }
 
-  @observe(uncopied_in(record, reference, @growth.min_size))
+  @observe(uncopied_in(record, reference, @growth.min_size), proof_only(record.letters(reference)))
+}
+
+fn uncopied_on(
+  shelf: Shelf,
+  id: Size,
+  reference: PackedText,
+  min_size: StretchSize,
+) -> List<Stretch> {
+  claim id < shelf.entries.size
+    and every stretch in result { stretch.is_in(shelf.sequences(reference.letters)[id]) }
+
+  uncopied_in(shelf.record(id), reference, min_size)
 }
 
 fn uncopied_in(record: Record, reference: PackedText, min_size: StretchSize) -> List<Stretch> {
   proved require record.is_valid()
+  claim every stretch in result { stretch.is_in(record.letters(reference)) }
 
   var all = List<Stretch>()
   parts = record.uncopied(reference, min_size)
-  for found in take parallel.map(parts, part => stretches.in_text(part, min_size)) {
+  for number, found in take parallel.map(parts, part => stretches.in_text(part, min_size)) {
+    invariant every stretch in all { stretch.is_in(record.letters(reference)) }
+
+    prove every stretch in found { stretch.is_in(record.letters(reference)) } by {
+      stretches.is_in_whole(stretch, parts[number], record.letters(reference))
+    }
+
     all.append(found)
   }
 
@@ -70,47 +115,103 @@ fn uncopied_in(record: Record, reference: PackedText, min_size: StretchSize) -> 
 
 // Takes all the stretches of one sequence that couldn't be copied. Returns those that have now
 // recurred often enough, in uppercase, and forgets their sightings.
-fn Pool.observe(edit self, uncopied: [Stretch]) -> List<List<u8>> {
+fn Pool.observe(edit self, uncopied: [Stretch], sequence: ProofOnly<List<u8>>) -> List<List<u8>> {
+  proved require every stretch in uncopied { stretch.is_in(sequence) }
+  claim @sequences == old @sequences + [sequence]
+  claim every stretch in result { @growth.allows(stretch, @sequences) }
+
+  @start_sequence(sequence)
+  spec sequences = @sequences
   var touched = Set<Size>()
   for stretch in uncopied {
+    invariant @sequences == sequences and @growth == old @growth
+
     for anchor in stretch.anchors { @anchors.prefetch(anchor.key) }
     for new in @record_sightings(stretch, edit touched) {
+      invariant @sequences == sequences and @growth == old @growth
+
       _ = touched.add(@candidates.size)
       @add_candidate(stretch, new)
     }
   }
 
-  @sequence_count += 1
   var recurred = List<List<u8>>()
   for number in touched {
-    edit candidate = @candidates[number]
-    spans = sightings.recurring(candidate.sightings, @growth)
-    for span in spans {
-      var bases = List.filled(span.end - span.start, u8(0))
-      codes.unpack(@codes, candidate.start + span.start, 0, edit bases)
-      recurred.push(bases)
-    }
+    invariant @sequences == sequences and @growth == old @growth
+    invariant every stretch in recurred { @growth.allows(stretch, sequences) }
 
-    if not spans.is_empty() {
-      candidate.sightings = sightings.outside(candidate.sightings, spans, @growth)
-    }
+    recurred.append(@take_recurred(number))
   }
 
+  recurred
+}
+
+fn Pool.start_sequence(edit self, sequence: ProofOnly<List<u8>>) {
+  claim @sequences == old @sequences + [sequence]
+
+  @sequence_count += 1
+  @sequences = proof_only(@sequences + [sequence])
+  prove every candidate in @candidates { candidate.is_true(@codes, @sequences) } by {
+    stays_true(candidate, @codes, @codes, old @sequences, @sequences)
+  }
+}
+
+// The sequence that's being observed.
+spec fn Pool.latest(self) -> [u8] { @sequences.last() else [] }
+
+fn Pool.take_recurred(edit self, number: Size) -> List<List<u8>> {
+  claim @sequences == old @sequences
+  claim every stretch in result { @growth.allows(stretch, @sequences) }
+
+  candidate = @candidates[number]
+  spans = sightings.recurring(candidate.sightings, @growth)
+  if spans.is_empty() { return [] }
+
+  var recurred = List<List<u8>>()
+  for span in spans {
+    invariant every stretch in recurred { @growth.allows(stretch, @sequences) }
+
+    var bases = List.filled(span.end - span.start, u8(0))
+    codes.unpack(@codes, candidate.start + span.start, 0, edit bases)
+    prove bases
+      == carriers.bases_in(@codes, candidate.start + span.start, candidate.start + span.end)
+    proof recurred_has_carriers(candidate, @codes, @sequences, span, @growth.min_sequences)
+    prove @growth.allows(bases, @sequences)
+    recurred.push(bases)
+  }
+
+  left = Candidate {
+    start: candidate.start,
+    end: candidate.end,
+    sightings: sightings.outside(candidate.sightings, spans, @growth),
+  }
+
+  prove every part in left.sightings {
+    is_true(part, left.start, left.end, @codes, @sequences)
+  } by {
+    had_is_carried(candidate, @codes, @sequences, part)
+  }
+
+  prove left.is_true(@codes, @sequences) by { unfold left.is_true(@codes, @sequences) }
+  @candidates[number] = left
   recurred
 }
 
 // Records a sighting for each part of the stretch that a candidate has. Returns the spans between
 // those parts that are long enough to matter.
 fn Pool.record_sightings(edit self, stretch: Stretch, edit touched: Set<Size>) -> List<Span> {
+  proved require @sequence_count > 0 and stretch.is_in(@latest())
+  claim @sequences == old @sequences
+  claim every span in result { span.start <= span.end <= stretch.size }
+
   var unmatched = List<Span>(), matched_end: Size = 0
   for anchor in stretch.anchors {
+    invariant @sequences == old @sequences and @growth == old @growth
+    invariant every span in unmatched { span.end <= stretch.size }
+
     if anchor.position < matched_end { continue }
     overlap = @longest_overlap(stretch, anchor) else continue
-    edit candidate = @candidates[overlap.candidate]
-    start = overlap.start - candidate.start
-    end = start + overlap.own.size()
-    candidate.sightings.push(Sighting { sequence: @sequence_count, start, end })
-
+    @add_sighting(overlap)
     _ = touched.add(overlap.candidate)
     unmatched.push(Span { start: matched_end, end: overlap.own.start })
     matched_end = overlap.own.end
@@ -120,12 +221,35 @@ fn Pool.record_sightings(edit self, stretch: Stretch, edit touched: Set<Size>) -
   unmatched.filter(span => span.size() >= @growth.min_size)
 }
 
+inline fn Pool.add_sighting(edit self, overlap: Overlap) {
+  proved require @sequence_count > 0 and @is_real(overlap, @latest())
+  claim @sequences == old @sequences
+
+  proof unfold @candidates[overlap.candidate].is_true(@codes, @sequences)
+  edit candidate = @candidates[overlap.candidate]
+  start = overlap.start - candidate.start
+  end = start + overlap.own.size()
+  candidate.sightings.push(Sighting { sequence: @sequence_count - 1, start, end })
+  prove candidate.is_true(@codes, @sequences) by { unfold candidate.is_true(@codes, @sequences) }
+}
+
 // Tries the anchor's places on both strands, and returns none if no overlap is long enough to
 // matter. Of equal ones it takes the first in the pool, so that all carriers count in one place.
 inline fn Pool.longest_overlap(self, stretch: Stretch, anchor: Anchor) -> Overlap? {
+  proved require stretch.is_in(@latest())
+  claim if result is some(found) { @is_real(found, @latest()) and found.own.end <= stretch.size }
+
   var longest: Overlap? = none
   @anchors.each_end(anchor.key, end => {
+    invariant if longest is some(found) {
+      @is_real(found, @latest()) and found.own.end <= stretch.size
+    }
+
     for overlap in @overlaps(stretch, anchor.position, end - anchor_size) {
+      invariant if longest is some(found) {
+        @is_real(found, @latest()) and found.own.end <= stretch.size
+      }
+
       if overlap.own.size() >= @growth.min_size and overlap.beats(longest) { longest = overlap }
     }
   })
@@ -141,6 +265,12 @@ fn Overlap.beats(self, rival: Overlap?) -> Bool {
 // Lines the anchor at `position` in the stretch up with the one at `at` in the pool, each way
 // round.
 fn Pool.overlaps(self, stretch: Stretch, position: Size, at: Size) -> [Overlap; 2] {
+  claim if stretch.is_in(@latest()) {
+    every overlap in result {
+      @is_real(overlap, @latest()) and overlap.own.end <= stretch.size
+    }
+  }
+
   number = @candidates.partition_point(each => each.start <= at) - 1
   own = @overlap(stretch.codes, stretch.size, position, number, at)
   mirrored = stretch.size - anchor_size - position
@@ -150,6 +280,10 @@ fn Pool.overlaps(self, stretch: Stretch, position: Size, at: Size) -> [Overlap; 
 }
 
 fn Pool.overlap(self, strand: [u8], size: Size, position: Size, number: Size, at: Size) -> Overlap {
+  require @candidates[number].start <= at
+  claim result.own.start <= result.own.end <= size
+  claim if carries_codes(@latest(), strand, 0, size) { @is_real(result, @latest()) }
+
   candidate = @candidates[number]
   after = codes.common_size(strand, position, @codes, at, min(size - position, candidate.end - at))
   before = if after < anchor_size {
@@ -159,12 +293,39 @@ fn Pool.overlap(self, strand: [u8], size: Size, position: Size, number: Size, at
   }
 
   own = Span { start: position - before, end: position + after }
+  proof if carries_codes(@latest(), strand, 0, size) {
+    carriers.carries_same_codes(
+      @latest(),
+      strand,
+      0,
+      size,
+      own.start,
+      @codes,
+      at - before,
+      at + after,
+    )
+  }
+
   Overlap { own, candidate: number, start: at - before }
 }
 
 fn Pool.add_candidate(edit self, stretch: Stretch, span: Span) {
-  start = 4 * @codes.size + span.start % 4
-  @codes.extend(stretch.codes[span.start / 4..span.end.ceil_div(4)])
+  proved require @sequence_count > 0
+    and stretch.is_in(@latest())
+    and span.start <= span.end <= stretch.size
+  claim @sequences == old @sequences
+
+  start = @add_codes(stretch.codes, span)
+  proof carriers.carries_same_codes(
+    @latest(),
+    stretch.codes,
+    0,
+    stretch.size,
+    span.start,
+    @codes,
+    start,
+    start + span.size(),
+  )
   first_anchor = stretch.anchors.partition_point(anchor => anchor.position < span.start)
   for anchor in stretch.anchors[first_anchor..] {
     end = anchor.position + anchor_size
@@ -172,6 +333,32 @@ fn Pool.add_candidate(edit self, stretch: Stretch, span: Span) {
     @anchors.add(anchor.key, start + end - span.start, start)
   }
 
-  first = Sighting { sequence: @sequence_count, start: 0, end: span.size() }
-  @candidates.push(Candidate { start, end: start + span.size(), sightings: [first] })
+  first = Sighting { sequence: @sequence_count - 1, start: 0, end: span.size() }
+  candidate = Candidate { start, end: start + span.size(), sightings: [first] }
+  prove candidate.is_true(@codes, @sequences) by { unfold candidate.is_true(@codes, @sequences) }
+  @candidates.push(candidate)
+}
+
+// Copies a span of the codes by whole bytes, and returns where it starts in the pool's.
+fn Pool.add_codes(edit self, own: [u8], span: Span) -> Size {
+  claim @sequences == old @sequences and result + span.size() <= 4 * @codes.size
+  claim codes.are_same(own, span.start, @codes, result, span.size())
+
+  start = 4 * @codes.size + span.start % 4
+  bytes = own[span.start / 4..span.end.ceil_div(4)]
+  @codes.extend(bytes)
+  proof {
+    codes.part_has_codes(own, bytes, span.start / 4)
+    codes.part_has_codes(@codes, bytes, old @codes.size)
+  }
+
+  prove every at in start..start + span.size() {
+    codes.code_at(@codes, at) == codes.code_at(bytes, at - 4 * old @codes.size)
+  }
+
+  prove every candidate in @candidates { candidate.is_true(@codes, @sequences) } by {
+    stays_true(candidate, old @codes, @codes, @sequences, @sequences)
+  }
+
+  start
 }

@@ -8,7 +8,7 @@ const stretch = samples.bases(1, 300)
 fn pool_of(min_sequences: sightings.SequenceCount) -> Pool { Pool.new(Growth { min_sequences }) }
 
 fn Pool.see(edit self, parts: [List<u8>]) -> List<List<u8>> {
-  @observe(parts.flat_map(part => stretches.in_text(part, @growth.min_size)))
+  @observe(parts.flat_map(part => stretches.in_text(part, @growth.min_size)), proof_only([]))
 }
 
 test "a stretch recurs with the chosen sequence, and not before" {

@@ -4,6 +4,7 @@
 // text, each piece is followed by its other strand. So a copy from either strand just reads on from
 // its cursor, and a position keeps its meaning however much is appended.
 import ./index { Index }
+import ./letters
 import ./packed_text { PackedText }
 
 pub type Reference {
@@ -13,6 +14,7 @@ pub type Reference {
   // Decoding doesn't need the index, so it lags behind the text until `update_index` is called.
   pub readonly index: Index = Index.new(),
 }
+  claim @text.letters == @pieces.flat_map(piece => piece + letters.flipped(piece))
 
 pub fn Reference.new() -> Reference { Reference {} }
 

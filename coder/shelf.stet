@@ -3,6 +3,7 @@
 // Their bytes are in one list, and their slots in another, because only a large list gets huge
 // pages. In small ones, a random region would wait longer for page tables than for its data.
 import ./checkpoints { Slot }
+import ./meaning
 import ./record { Record, Span }
 import ./survey { Outline, Survey }
 
@@ -26,6 +27,36 @@ spec fn Entry.is_in(self, coded: [u8], slots: [Slot]) -> Bool {
 pub spec fn Shelf.coded_of(self, id: Int) -> [u8] {
   entry = @entries.get(id) else return []
   @coded[entry.coded.start..entry.coded.end]
+}
+
+// Every sequence's letters, if the reference has those.
+pub spec fn Shelf.sequences(self, text: [u8]) -> [List<u8>] {
+  opaque
+
+  claim result.size == @entries.size
+  claim every id in 0..@entries.size {
+    result[id] == meaning.decoded(@coded_of(id), text, meaning.State {})
+  }
+
+  range_list(0, @entries.size).map(id => meaning.decoded(@coded_of(id), text, meaning.State {}))
+}
+
+pub proof fn outlasts_growth(shelf: Shelf, text: [u8], grown: [u8]) {
+  require text.is_prefix_of(grown)
+  require every entry in shelf.entries { entry.outline.reference_size <= text.size }
+  claim shelf.sequences(grown) == shelf.sequences(text)
+
+  prove every id in 0..shelf.entries.size {
+    shelf.sequences(grown)[id] == shelf.sequences(text)[id]
+  } by {
+    meaning.outlasts_growth(
+      shelf.coded_of(id),
+      text,
+      grown,
+      shelf.entries[id].outline.reference_size,
+      meaning.State {},
+    )
+  }
 }
 
 pub fn Shelf.new() -> Shelf { Shelf {} }

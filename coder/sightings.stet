@@ -1,9 +1,17 @@
 // Decides which parts of a stretch have been seen often enough to join the reference.
+import ./carriers
 import ./record { Span }
 
 // A part of a stretch is added once `min_sequences` different sequences have had all of it, if it
 // has at least `min_size` letters.
 pub data Growth { min_sequences: SequenceCount = 3, min_size: StretchSize = 64 }
+
+// Whether the stretch may be added to the reference of a bank with those sequences.
+pub spec fn Growth.allows(self, stretch: [u8], sequences: [List<u8>]) -> Bool {
+  carriers.count(sequences, stretch) >= @min_sequences
+    and stretch.size >= @min_size
+    and every letter in stretch { letter is 'A' | 'C' | 'G' | 'T' }
+}
 
 pub type SequenceCount = Size where it >= 1
 
@@ -14,19 +22,19 @@ pub type StretchSize = Size where it >= 32
 pub data Sighting { sequence: Size, start: Size, end: Size }
 
 // Whether one sighting of the sequence covers all from `start` up to `end`.
-spec fn has_had(sightings: [Sighting], sequence: Int, start: Int, end: Int) -> Bool {
+pub spec fn has_had(sightings: [Sighting], sequence: Int, start: Int, end: Int) -> Bool {
   any each in sightings {
     each.sequence == sequence and each.start <= start and end <= each.end
   }
 }
 
-spec fn are_carriers(sequences: [Size], sightings: [Sighting], span: Span) -> Bool {
+pub spec fn are_carriers(sequences: [Size], sightings: [Sighting], span: Span) -> Bool {
   sequences.all_distinct(sequence => sequence)
     and every sequence in sequences { has_had(sightings, sequence, span.start, span.end) }
 }
 
 // Whether at least `count` different sequences have each had the whole span.
-spec fn has_recurred(sightings: [Sighting], span: Span, count: Int) -> Bool {
+pub spec fn has_recurred(sightings: [Sighting], span: Span, count: Int) -> Bool {
   any sequences: List<Size> {
     sequences.size >= count and are_carriers(sequences, sightings, span)
   }
@@ -66,13 +74,22 @@ pub fn recurring(sightings: [Sighting], growth: Growth) -> List<Span> {
 // Returns what's left of the sightings outside the spans, which are in order, apart from scraps
 // that are too short ever to be added.
 pub fn outside(sightings: [Sighting], spans: [Span], growth: Growth) -> List<Sighting> {
+  claim every part in result {
+    part.start <= part.end and has_had(sightings, part.sequence, part.start, part.end)
+  }
+
   var parts = List<Sighting>()
   for sighting in sightings {
+    invariant every part in parts { has_had(sightings, part.sequence, part.start, part.end) }
+
     var start = sighting.start
     for span in spans[spans.partition_point(each => each.end <= start)..] {
+      invariant start >= sighting.start
+      invariant every part in parts { has_had(sightings, part.sequence, part.start, part.end) }
+
       if span.start >= sighting.end { break }
       parts.push(Sighting { ..sighting, start, end: span.start })
-      start = span.end
+      start = max(start, span.end)
     }
 
     parts.push(Sighting { ..sighting, start })

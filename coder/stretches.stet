@@ -5,6 +5,7 @@
 // share that many letters, on either strand, share an anchor, though few positions are anchors.
 import masks
 import cpu/simd512
+import ./carriers { carries_codes }
 import ./codes { row_size }
 import ./letters
 import ./sightings { StretchSize }
@@ -17,13 +18,32 @@ pub data Anchor { key: u32, position: Size }
 // The anchors are in order.
 pub data Stretch { size: Size, codes: List<u8>, flipped_codes: List<u8>, anchors: List<Anchor> }
 
+// Whether the sequence has had these bases.
+pub spec fn Stretch.is_in(self, sequence: [u8]) -> Bool {
+  carries_codes(sequence, @codes, 0, @size) and carries_codes(sequence, @flipped_codes, 0, @size)
+}
+
+pub proof fn is_in_whole(stretch: Stretch, part: [u8], sequence: [u8]) {
+  require stretch.is_in(part), letters.has_part(sequence, part)
+  claim stretch.is_in(sequence)
+
+  carriers.whole_carries(sequence, part, carriers.bases_in(stretch.codes, 0, stretch.size))
+  carriers.whole_carries(sequence, part, carriers.bases_in(stretch.flipped_codes, 0, stretch.size))
+}
+
 // Returns each run of at least `min_size` bases in the text.
 pub fn in_text(text: [u8], min_size: StretchSize) -> List<Stretch> {
+  claim every stretch in result { stretch.is_in(text) }
+
   var found = List<Stretch>(), start = 0
   while start < text.size {
+    invariant every each in found { each.is_in(text) }
+
     end = text.skip(start, bases)
     if end - start >= min_size {
       var stretch = Stretch.of(text[start..end], min_size)
+      prove appears_at(text, text[start..end], start)
+      proof is_in_whole(stretch, text[start..end], text)
       thin_repeats(edit stretch.anchors)
       found.push(stretch)
     }
@@ -50,8 +70,11 @@ fn thin_repeats(edit anchors: List<Anchor>) {
 
 fn Stretch.of(text: [u8], min_size: StretchSize) -> Stretch {
   require text.size >= min_size
+  proved require every letter in text { letters.is_base(letter) }
+  claim result.is_in(text)
 
   (own, flipped) = (packed(text), packed(letters.other_strand(text)))
+  proof carriers.carries_own_codes(text, own, flipped)
   anchors = least_positions(hashes_of(text), min_size - anchor_size + 1).map(position => {
     mirrored = text.size - anchor_size - position
     least = min(anchor_codes(own, position), anchor_codes(flipped, mirrored))
@@ -66,6 +89,8 @@ inline fn anchor_codes(all: [u8], position: Size) -> u64 {
 }
 
 fn packed(text: [u8]) -> List<u8> {
+  claim every at in 0..text.size { codes.code_at(result, at) == letters.code(text[at]) }
+
   var all = List.filled(text.size.ceil_div(4), u8(0))
   codes.pack(text, edit all)
   all

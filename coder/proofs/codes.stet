@@ -49,3 +49,15 @@ pub proof fn part_has_codes(codes: [u8], part: [u8], first_byte: Int) {
     unfold code_at(codes, 4 * first_byte + at)
   }
 }
+
+proof fn low_code_is_same(a: u64, b: u64, at: Int) {
+  require 0 <= at < window_size, at < (a ^ b).trailing_zeros() / 2
+  claim code_in(a, at) == code_in(b, at) by bits
+}
+
+// Only the first `count` codes are compared.
+proof fn high_code_is_same(a: u64, b: u64, count: Int, at: Int) {
+  require 0 <= at < count <= window_size,
+    count - at <= ((a ^ b) <<% (64 - 2 * count)).leading_zeros() / 2
+  claim code_in(a, at) == code_in(b, at) by bits
+}
