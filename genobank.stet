@@ -158,6 +158,8 @@ pub fn Bank.coded_size_of(self, id: Int) -> Size fails LookupError { @entry(id).
 pub fn Bank.sequence(self, id: Int) -> List<u8> fails LookupError {
   claim succeeds == (0 <= id < @count())
   claim if succeeds { result == @sequences()[id] }
+  claim never panics
+  claim terminates
 
   @region(id, 0, @size_of(id))
 }
@@ -167,6 +169,8 @@ pub fn Bank.sequence(self, id: Int) -> List<u8> fails LookupError {
 pub fn Bank.region(self, id: Int, start: Int, end: Int) -> List<u8> fails LookupError {
   claim succeeds == (0 <= id < @count() and 0 <= start <= end <= @size_of(id))
   claim if succeeds { result == @sequences()[id][start..end] }
+  claim never panics
+  claim terminates
 
   record = @record_with_region(id, start, end)
   var letters = blank_letters(end - start)
@@ -179,6 +183,8 @@ pub fn Bank.append_region(self, id: Int, start: Int, end: Int, edit out: List<u8
     fails LookupError {
   claim succeeds == (0 <= id < @count() and 0 <= start <= end <= @size_of(id))
   claim out == if succeeds { old out + @sequences()[id][start..end] } else { old out }
+  claim never panics
+  claim terminates
 
   record = @record_with_region(id, start, end)
   kept = out.size
@@ -205,6 +211,9 @@ pub fn Bank.to_bytes(self) -> List<u8> { archive.save(@pool?.growth, @reference,
 // huge reference, so pass a limit on its letters if they come from someone that you don't trust.
 pub fn Bank.from_bytes(saved: [u8], max_reference_size: Size = system.default_decode_limit) -> Bank
     fails LoadError {
+  claim never panics
+  claim terminates
+
   archive.Contents { growth, reference, shelf } = archive.load(saved, max_reference_size)
   Bank { reference, shelf, pool: growth.map(rule => Pool.new(rule)) }
 }

@@ -85,8 +85,10 @@ pub fn load(saved: [u8], max_reference_size: Size) -> Contents fails LoadError {
   if saved.load_le32(end) != crc.crc32(0, saved[..end]) { fail :damaged }
   Archive { growth, pieces, sequences } = bytes.try_decode<Archive>(body) else fail :damaged
 
-  (reference, shelf) =
-    parallel.both_complete(() => unpacked(pieces, max_reference_size), () => shelved(sequences))
+  (reference, shelf) = parallel.both_complete(
+    () => unpacked(pieces, max_reference_size),
+    () => shelved(sequences, body.size),
+  )
   if shelf.entries.any(entry => entry.outline.reference_size > reference.text.size) {
     fail :damaged
   }
@@ -94,9 +96,9 @@ pub fn load(saved: [u8], max_reference_size: Size) -> Contents fails LoadError {
   Contents { growth, reference, shelf }
 }
 
-fn shelved(sequences: [Sequence]) -> Shelf fails LoadError {
+fn shelved(sequences: [Sequence], max_byte_count: Size) -> Shelf fails LoadError {
   var shelf = Shelf.new()
-  shelf.reserve(sequences.sum(each => each.coded.size))
+  shelf.reserve(max_byte_count)
   for batch in sequences.chunks(sequences_per_batch) {
     surveys = parallel.map(batch, each => Survey.of(each.coded, each.reference_size))
     for number, survey in take surveys {

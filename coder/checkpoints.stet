@@ -72,11 +72,19 @@ inline fn Slot.place(self, guide: Place) -> Place {
 // Takes the places of a sequence with `size` letters, in order from its start, in any batches. Also
 // returns the slots, which the caller keeps.
 pub fn Checkpoints.of(batches: [[Place]], size: Size) -> (Checkpoints, List<Slot>) {
+  proved require batches.sum(places => places.size) <= Size.largest()
+  proved require every places in batches {
+    every place in places { place.mark().is_in_range() and place.position <= size }
+  }
+
+  claim never panics
+  claim terminates
   claim result.0.cover(result.1, size) and result.0.all(result.1, mark => is_among(batches, mark))
 
   place_count = max(batches.sum(places => places.size), 1)
   slot_bits = max((size / place_count * places_per_slot).bit_width() - 1, 0)
   slot_count = (size >> slot_bits) + 1
+  prove size < slot_count << slot_bits <= 1 << 60
   guide_bits = max(slot_count.bit_width() - guide_count_bits, min_guide_bits)
   var guides = List<Place>(), slots = List<Slot>(), extras = List<Place>()
   guides.reserve_exact((slot_count >> guide_bits) + 2)
@@ -84,36 +92,42 @@ pub fn Checkpoints.of(batches: [[Place]], size: Size) -> (Checkpoints, List<Slot
 
   var last = Place {}, skipped = 0
   for places in batches {
+    invariant slots.size <= slot_count
     invariant are_slots(slots, guides, slot_bits, guide_bits, batches)
       and is_among(batches, last.mark())
       and last.position <= slots.size << slot_bits
       and every extra in extras { is_among(batches, extra.mark()) }
 
     for place in places {
+      invariant slots.size <= slot_count
       invariant are_slots(slots, guides, slot_bits, guide_bits, batches)
         and is_among(batches, last.mark())
         and last.position <= slots.size << slot_bits
         and every extra in extras { is_among(batches, extra.mark()) }
 
       while slots.size << slot_bits < place.position {
+        invariant slots.size <= slot_count
         invariant are_slots(slots, guides, slot_bits, guide_bits, batches)
           and is_among(batches, last.mark())
           and last.position <= slots.size << slot_bits
           and every extra in extras { is_among(batches, extra.mark()) }
+        decreases slot_count - slots.size
 
         if add_slot(last, guide_bits, edit guides, edit slots) { skipped = 0 }
       }
 
       prove is_among(batches, place.mark())
       last = place
-      skipped += 1
-      if skipped % places_per_extra == 0 { extras.push(place) }
+      skipped = (skipped + 1) % places_per_extra
+      if skipped == 0 { extras.push(place) }
     }
   }
 
   while slots.size < slot_count {
+    invariant slots.size <= slot_count
     invariant are_slots(slots, guides, slot_bits, guide_bits, batches)
       and last.position <= slots.size << slot_bits
+    decreases slot_count - slots.size
 
     _ = add_slot(last, guide_bits, edit guides, edit slots)
   }
@@ -131,6 +145,7 @@ inline fn add_slot(
   edit slots: List<Slot>,
 ) -> Bool {
   proved require have_guides(slots, guides, guide_bits)
+  proved require place.mark().is_in_range() and every guide in guides { guide.mark().is_in_range() }
   claim have_guides(slots, guides, guide_bits) and slots.size == old slots.size + 1
   claim guides == old guides or guides == old guides + [place]
   claim every number in 0..old slots.size {
@@ -170,6 +185,9 @@ pub inline fn Checkpoints.before(self, slots: [Slot], position: Size) -> Place {
 // Starts fetching a position's slot, and meanwhile guesses its place from the guides on either
 // side. The guess may be outside the bytes or the reference.
 pub inline fn Checkpoints.guess(self, slots: [Slot], position: Size) -> Place {
+  proved require @cover(slots, position) and @all(slots, mark => mark.is_in_range())
+  claim -(1 << 58) <= result.cursor <= 1 << 58 and 0 <= result.offset <= 1 << 58
+
   number = position >> @slot_bits
   slots.prefetch(number)
   (guide, next) = (@guides[number >> @guide_bits], @guides[(number >> @guide_bits) + 1])

@@ -162,6 +162,13 @@ pub spec fn stays_inside(coded: [u8], state: State, limit: Int) -> Bool {
 // Where a decoder is, after `offset` coded bytes that give `position` letters.
 pub spec data Mark { offset: Int = 0, position: Int = 0, state: State = State {} }
 
+// Whether its numbers are all sizes, so that sums of a few of them don't overflow.
+pub spec fn Mark.is_in_range(self) -> Bool {
+  0 <= @offset <= Size.largest()
+    and 0 <= @position <= Size.largest()
+    and 0 <= @state.cursor <= Size.largest()
+}
+
 pub spec fn Mark.after(self, step: Step) -> Mark {
   Mark {
     offset: @offset + step.byte_count,

@@ -134,6 +134,7 @@ fn overlap(text: [u8], start: Int) -> [u8] {
 fn pack_blocks(source: Source, edit all_codes: [u8], edit all_cases: [u8]) -> List<Bool> {
   spec count = source.letters().size.ceil_div(block_size)
 
+  proved require source.start + source.letters().size <= Size.largest()
   proved require all_codes.size == count * (block_size / 4)
     and all_cases.size == count * (block_size / 8)
   claim result.size == count
@@ -161,6 +162,9 @@ fn pack_blocks(source: Source, edit all_codes: [u8], edit all_cases: [u8]) -> Li
 }
 
 fn pack_block(source: Source, number: Size, edit own_codes: [u8], edit cases: [u8]) -> Bool {
+  proved require own_codes.size == block_size / 4 and cases.size == block_size / 8
+  proved require source.start + number * block_size <= Size.largest()
+  claim never panics
   claim result
     or every at in number * block_size..min(source.letters().size, (number + 1) * block_size) {
       unpacked(

@@ -41,6 +41,13 @@ pub spec fn Record.letters(self, reference: PackedText) -> [u8] {
 // Starts fetching a region's checkpoint, and a guess at its phrases and letters. They then usually
 // arrive together, while the caller makes room for the region.
 pub inline fn Record.prefetch(self, reference: PackedText, start: Size, size: Size) {
+  proved require @is_valid() and start <= @outline.size
+
+  proof {
+    unfold @outline.describes(@coded, @slots)
+    checkpoints.covers_less(@outline.checkpoints, @slots, @outline.size, start)
+  }
+
   guess = @outline.checkpoints.guess(@slots, start)
   for at in max(guess.offset - guess_error, 0)..min(guess.offset + guess_error, @coded.size) by 64 {
     @coded.prefetch(at)

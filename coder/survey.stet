@@ -33,7 +33,10 @@ pub spec fn Outline.describes(self, coded: [u8], slots: [Slot]) -> Bool {
 
   meaning.is_sequence(coded, @reference_size, @size)
     and @checkpoints.cover(slots, @size)
-    and @checkpoints.all(slots, mark => leads(coded, @reference_size, Mark {}, mark))
+    and @checkpoints.all(
+      slots,
+      mark => mark.position <= @size and leads(coded, @reference_size, Mark {}, mark),
+    )
     and every span in @spelled { span.end <= @size }
 }
 
@@ -45,6 +48,8 @@ pub data Survey { outline: Outline, slots: List<Slot> }
 // are read side by side, and it's also none if one of them is wrong.
 pub fn Survey.of(coded: [u8], reference_size: Size, seams: [Place] = []) -> Survey? {
   claim if result is some(survey) { survey.outline.reference_size == reference_size }
+  claim never panics
+  claim terminates
   claim if result is some(survey) { survey.outline.describes(coded, survey.slots) }
 
   parts = parallel.filled_by(
@@ -68,6 +73,7 @@ pub fn Survey.of(coded: [u8], reference_size: Size, seams: [Place] = []) -> Surv
     }
 
     invariant every span in spelled { span.end <= size }
+    invariant places.sum(batch => batch.size) <= reached.offset
 
     part = try each
     prove part.is_from(reached, coded, reference_size)
@@ -109,6 +115,7 @@ spec fn Part.is_from(self, start: Mark, coded: [u8], reference_size: Int) -> Boo
     })
     and (every span in @spelled { span.end <= @end.position })
     and @end.position <= Size.largest()
+    and @places.size <= @end.offset - start.offset
 }
 
 // The last part has no seam after it.
@@ -156,6 +163,7 @@ simd fn survey_part(coded: [u8], start: Place, reference_size: Size) -> Part? {
     }
 
     invariant stretch.end <= place.position and every span in spelled { span.end <= place.position }
+    invariant places.size <= place.offset - start.offset
     invariant count <= min_phrases_per_place + phrases.window_size
     decreases coded.size - place.offset
 
