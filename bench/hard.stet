@@ -1,9 +1,11 @@
 // Times inputs that are nothing like a biobank's, and checks that they come back. At two million
 // letters, any of them would take hours if the time grew with the square of the size.
-import genobank { Bank }
+import genobank { Bank, Growth }
 import random { Rng }
 
 const size = 2_000_000
+
+const carrier_count = 15_000
 
 data Mismatch { id: Int }
 
@@ -27,6 +29,7 @@ fn main() {
   run("tandem repeat", satellite, changed(edit rng, satellite, 50))
   run("new tandem repeat", genome, changed(edit rng, satellite, 50))
   run("many short new stretches", genome, interleaved(edit rng, genome))
+  run_carriers(bases(edit rng, 64))
 }
 
 fn bases(edit rng: Rng, count: Size) -> List<u8> {
@@ -57,4 +60,21 @@ fn run(name: Str, reference: [u8], sequence: [u8]) {
 
   sizes = List.filled_by(4, id => loaded.coded_size_of(id))
   Console.print("{name.pad_end(26)}{"{time.ms()}".pad_start(6)} ms  coded in {sizes} bytes")
+}
+
+// A small bank in which one stretch is always a carrier short, as a forger might send. The first
+// add after a load counts them all again. The first sequence has the stretch many times, so there
+// are enough sightings from the start.
+fn run_carriers(stretch: [u8]) {
+  var bank = Bank.new("", Growth { min_sequences: carrier_count })
+  _ = bank.add(concat([stretch, "N"]).repeat(carrier_count))
+  while bank.count() < carrier_count - 1 { _ = bank.add(stretch) }
+  if not bank.added_stretches().is_empty() { fail Mismatch { id: bank.count() - 1 } }
+
+  start = Clock.monotonic()
+  bank = Bank.from_bytes(bank.to_bytes())
+  id = bank.add(stretch)
+  time = Clock.monotonic() - start
+  if bank.added_stretches() != [stretch] { fail Mismatch { id } }
+  Console.print("{"many carriers".pad_end(26)}{"{time.ms()}".pad_start(6)} ms")
 }

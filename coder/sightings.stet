@@ -45,7 +45,9 @@ pub fn recurring(sightings: [Sighting], growth: Growth) -> List<Span> {
   claim every span in result { has_recurred(sightings, span, growth.min_sequences) }
   claim every span in result { span.end - span.start >= growth.min_size }
 
-  var spans = List<Span>(), start: Size = 0
+  if sightings.size < growth.min_sequences { return [] }
+  by_end = sightings.sorted_by(each => each.end)
+  var spans = List<Span>(), start: Size = 0, ended_count = 0
 
   // For each sequence that has enough letters from `start` on, where those letters end.
   var ends = Map<Size, Size>()
@@ -54,10 +56,19 @@ pub fn recurring(sightings: [Sighting], growth: Growth) -> List<Span> {
     invariant every sequence, end in ends { has_had(sightings, sequence, start, end) }
 
     start = max(start, sighting.start)
+    while by_end.get(ended_count) is some(ended) and ended.end - start < growth.min_size {
+      invariant every sequence, end in ends { has_had(sightings, sequence, start, end) }
+
+      if ends.get(ended.sequence) == ended.end { _ = ends.swap_remove(ended.sequence) }
+      ended_count += 1
+    }
+
+    if sighting.end - start < growth.min_size { continue }
     prove has_had(sightings, sighting.sequence, start, sighting.end)
     ends[sighting.sequence] = max(sighting.end, ends.get(sighting.sequence) else 0)
-    ends.retain((_, end) => end - start >= growth.min_size)
-    if ends.size >= growth.min_sequences and ends.values().min() is some(end) {
+    if ends.size >= growth.min_sequences
+        and ends.values().min() is some(end)
+        and end - start >= growth.min_size {
       prove every sequence, each in ends {
         end <= each and has_had(sightings, sequence, start, end)
       }
