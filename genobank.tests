@@ -167,8 +167,26 @@ test "a growing bank agrees with a plain list of sequences" (seed: u32, min_sequ
       start = rng.between(0, sequence.size)
       end = rng.between(start, sequence.size)
       expect bank.sequence(id) == sequence and bank.region(id, start, end) == sequence[start..end]
+
+      var out = copy ">".bytes
+      bank.append_region(id, start, end, edit out)
+      expect out == concat([">", sequence[start..end]])
     }
   }
+}
+
+test "a sequence that's parsed in parts has regions that are decoded in parts" {
+  set_time_limit(120s)
+  var rng = random.new(1)
+  original = samples.bases(3, 50_000)
+  sequence = concat([samples.mutated(edit rng, original, 20), novel]).repeat(22)
+  var bank = Bank.new(original, Growth { min_sequences: 1 }), out = copy ">".bytes
+  id = bank.add(sequence)
+  expect sequence.size > (1 << 20) + 10 and not bank.added_stretches().is_empty()
+  expect bank.sequence(id) == sequence
+
+  Bank.from_bytes(bank.to_bytes()).append_region(id, 7, sequence.size - 3, edit out)
+  expect out == concat([">", sequence[7..sequence.size - 3]])
 }
 
 test "a failure's message says what was wrong" {
