@@ -205,12 +205,28 @@ fn Bank.entry(self, id: Int) -> read Entry fails LookupError {
 }
 
 // Saves the whole bank, with its reference.
-pub fn Bank.to_bytes(self) -> List<u8> { archive.save(@pool?.growth, @reference, @shelf) }
+pub fn Bank.to_bytes(self) -> List<u8> {
+  claim @is_saved_in(result)
+
+  archive.save(@pool?.growth, @reference, @shelf)
+}
+
+pub spec fn Bank.is_saved_in(self, saved: [u8]) -> Bool {
+  archive.holds(saved, archive.Contents { growth: @growth(), reference: @reference, shelf: @shelf })
+}
+
+pub spec fn Bank.is_same_as(self, other: Bank) -> Bool {
+  @sequences() == other.sequences() and @pieces() == other.pieces() and @growth() == other.growth()
+}
 
 // Loads a bank, which remembers the stretches that have yet to recur. A few bytes can stand for a
 // huge reference, so pass a limit on its letters if they come from someone that you don't trust.
 pub fn Bank.from_bytes(saved: [u8], max_reference_size: Size = system.default_decode_limit) -> Bank
     fails LoadError {
+  claim every bank: Bank {
+    if succeeds and bank.is_saved_in(saved) { result.is_same_as(bank) }
+  }
+
   claim never panics
   claim terminates
 

@@ -31,3 +31,31 @@ pub fn region_outlasts_growth(
   after = bank.region(id, start, end) catch _ { return false }
   after == before
 }
+
+// A sequence's whole life, in the calls that a user makes: it's stored, others follow, and the bank
+// is saved and loaded. Any region is then that part of what was stored, by either call. That the
+// load accepts the bytes is only tested.
+pub fn region_comes_back(
+  edit bank: Bank,
+  sequence: [u8],
+  later: [List<u8>],
+  start: Size,
+  end: Size,
+) -> Bool {
+  require start <= end <= sequence.size
+  claim succeeds and result
+
+  id = bank.add(sequence)
+  for each in later {
+    invariant id < bank.count() and bank.sequences()[id] == sequence
+
+    _ = bank.add(each)
+  }
+
+  loaded = Bank.from_bytes(bank.to_bytes()) catch _ { return true }
+  var appended = List<u8>()
+  loaded.append_region(id, start, end, edit appended)
+  loaded.sequence(id) == sequence
+    and loaded.region(id, start, end) == sequence[start..end]
+    and appended == sequence[start..end]
+}

@@ -13,3 +13,9 @@ test "a sequence outlasts growth that packs its end of the reference again" (see
   expect region_outlasts_growth(edit bank, id, 0, size, later)
   expect bank.added_stretches().size >= 3
 }
+
+test "a region comes back after growth, a save and a load" {
+  var bank = Bank.new("GATTACA", Growth { min_sequences: 1 })
+  expect region_comes_back(edit bank, "GATTNNaca", [samples.bases(1, 100)], 2, 8)
+  expect bank.added_stretches().size == 1
+}

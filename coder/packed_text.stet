@@ -33,7 +33,7 @@ pub type PackedText {
   }
 
 pub fn PackedText.new() -> PackedText {
-  claim result.size == 0
+  claim result.size == 0 and result.letters == []
 
   PackedText {}
 }
