@@ -40,6 +40,12 @@ pub type Pool {
   claim @sequences.size == @sequence_count
   // Every sighting is true.
   claim every candidate in @candidates { candidate.is_true(@codes, @sequences) }
+  claim every number, candidate in @candidates {
+    every earlier in 0..number { @candidates[earlier].end <= candidate.start }
+  }
+  claim every end: Size {
+    if @anchors.has_end(end) { hold_anchor(@candidates, end) }
+  }
   claim every method { @growth == old @growth }
 
 pub fn Pool.new(growth: Growth) -> Pool { Pool { growth } }
@@ -50,7 +56,10 @@ pub fn Pool.catch_up(edit self, shelf: Shelf, reference: PackedText) {
   spec all = shelf.sequences(reference.letters)
 
   proved require @sequences.is_prefix_of(all)
+  proved require every entry in shelf.entries { entry.outline.reference_size <= reference.size }
   claim @sequences == all
+  claim never panics
+  claim terminates
 
   min_size = @growth.min_size
   while @sequence_count < shelf.entries.size {
@@ -76,6 +85,10 @@ pub fn Pool.catch_up(edit self, shelf: Shelf, reference: PackedText) {
 // Takes the next sequence, and returns the stretches that the reference should gain.
 pub fn Pool.observe_record(edit self, record: Record, reference: PackedText) -> List<List<u8>> {
   proved require record.is_valid()
+  proved require record.outline.reference_size <= reference.size
+    and @sequences.size < Size.largest()
+  claim never panics
+  claim terminates
   claim @sequences == old @sequences + [record.letters(reference)]
   claim every stretch in result { @growth.allows(stretch, @sequences) }
 
@@ -88,6 +101,9 @@ fn uncopied_on(
   reference: PackedText,
   min_size: StretchSize,
 ) -> List<Stretch> {
+  proved require id < shelf.entries.size
+    and shelf.entries[id].outline.reference_size <= reference.size
+  claim never panics
   claim id < shelf.entries.size
     and every stretch in result { stretch.is_in(shelf.sequences(reference.letters)[id]) }
 
@@ -95,7 +111,7 @@ fn uncopied_on(
 }
 
 fn uncopied_in(record: Record, reference: PackedText, min_size: StretchSize) -> List<Stretch> {
-  proved require record.is_valid()
+  proved require record.is_valid() and record.outline.reference_size <= reference.size
   claim every stretch in result { stretch.is_in(record.letters(reference)) }
 
   var all = List<Stretch>()
@@ -126,9 +142,13 @@ fn Pool.observe(edit self, uncopied: [Stretch], sequence: ProofOnly<List<u8>>) -
   for stretch in uncopied {
     invariant @sequences == sequences and @growth == old @growth
 
+    invariant every number in touched { number < @candidates.size }
+
     for anchor in stretch.anchors { @anchors.prefetch(anchor.key) }
     for new in @record_sightings(stretch, edit touched) {
       invariant @sequences == sequences and @growth == old @growth
+
+      invariant every number in touched { number < @candidates.size }
 
       _ = touched.add(@candidates.size)
       @add_candidate(stretch, new)
@@ -136,7 +156,9 @@ fn Pool.observe(edit self, uncopied: [Stretch], sequence: ProofOnly<List<u8>>) -
   }
 
   var recurred = List<List<u8>>()
+  spec candidate_count = @candidates.size
   for number in touched {
+    invariant @candidates.size == candidate_count
     invariant @sequences == sequences and @growth == old @growth
     invariant every stretch in recurred { @growth.allows(stretch, sequences) }
 
@@ -160,6 +182,9 @@ fn Pool.start_sequence(edit self, sequence: ProofOnly<List<u8>>) {
 spec fn Pool.latest(self) -> [u8] { @sequences.last() else [] }
 
 fn Pool.take_recurred(edit self, number: Size) -> List<List<u8>> {
+  require number < @candidates.size
+  claim never panics
+  claim @candidates.size == old @candidates.size
   claim @sequences == old @sequences
   claim every stretch in result { @growth.allows(stretch, @sequences) }
 
@@ -200,13 +225,19 @@ fn Pool.take_recurred(edit self, number: Size) -> List<List<u8>> {
 // Records a sighting for each part of the stretch that a candidate has. Returns the spans between
 // those parts that are long enough to matter.
 fn Pool.record_sightings(edit self, stretch: Stretch, edit touched: Set<Size>) -> List<Span> {
+  proved require every number in touched { number < @candidates.size }
   proved require @sequence_count > 0 and stretch.is_in(@latest())
   claim @sequences == old @sequences
   claim every span in result { span.start <= span.end <= stretch.size }
+  claim @candidates.size == old @candidates.size
+  claim every number in touched { number < @candidates.size }
+  claim never panics
 
   var unmatched = List<Span>(), matched_end: Size = 0
   for anchor in stretch.anchors {
     invariant @sequences == old @sequences and @growth == old @growth
+    invariant @candidates.size == old @candidates.size
+    invariant every number in touched { number < @candidates.size }
     invariant every span in unmatched { span.end <= stretch.size }
 
     if anchor.position < matched_end { continue }
@@ -236,7 +267,7 @@ inline fn Pool.add_sighting(edit self, overlap: Overlap) {
 // Tries the anchor's places on both strands, and returns none if no overlap is long enough to
 // matter. Of equal ones it takes the first in the pool, so that all carriers count in one place.
 inline fn Pool.longest_overlap(self, stretch: Stretch, anchor: Anchor) -> Overlap? {
-  proved require stretch.is_in(@latest())
+  proved require stretch.is_in(@latest()) and anchor.position + anchor_size <= stretch.size
   claim if result is some(found) { @is_real(found, @latest()) and found.own.end <= stretch.size }
 
   var longest: Overlap? = none
@@ -314,6 +345,8 @@ fn Pool.add_candidate(edit self, stretch: Stretch, span: Span) {
     and stretch.is_in(@latest())
     and span.start <= span.end <= stretch.size
   claim @sequences == old @sequences
+  claim @candidates.size == old @candidates.size + 1
+  claim never panics
 
   start = @add_codes(stretch.codes, span)
   proof carriers.carries_same_codes(
@@ -328,6 +361,12 @@ fn Pool.add_candidate(edit self, stretch: Stretch, span: Span) {
   )
   first_anchor = stretch.anchors.partition_point(anchor => anchor.position < span.start)
   for anchor in stretch.anchors[first_anchor..] {
+    invariant every each: Size {
+      if @anchors.has_end(each) {
+        (old @anchors).has_end(each) or start + anchor_size <= each <= start + span.size()
+      }
+    }
+
     end = anchor.position + anchor_size
     if end > span.end { break }
     @anchors.add(anchor.key, start + end - span.start, start)
@@ -337,11 +376,17 @@ fn Pool.add_candidate(edit self, stretch: Stretch, span: Span) {
   candidate = Candidate { start, end: start + span.size(), sightings: [first] }
   prove candidate.is_true(@codes, @sequences) by { unfold candidate.is_true(@codes, @sequences) }
   @candidates.push(candidate)
+  prove every end: Size {
+    if hold_anchor(old @candidates, end) { hold_anchor(@candidates, end) }
+  }
+
+  prove @candidates[old @candidates.size].start == start
 }
 
 // Copies a span of the codes by whole bytes, and returns where it starts in the pool's.
 fn Pool.add_codes(edit self, own: [u8], span: Span) -> Size {
   claim @sequences == old @sequences and result + span.size() <= 4 * @codes.size
+  claim result >= 4 * old @codes.size
   claim codes.are_same(own, span.start, @codes, result, span.size())
 
   start = 4 * @codes.size + span.start % 4

@@ -237,6 +237,7 @@ pub fn Record.uncopied(self, reference: PackedText, min_size: Size) -> List<List
     part.size >= min_size and letters.has_part(@letters(reference), part)
   }
 
+  proof unfold @outline.describes(@coded, @slots)
   var parts = List<List<u8>>()
   for span in @outline.spelled {
     invariant every part in parts {

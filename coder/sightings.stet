@@ -44,6 +44,8 @@ pub spec fn has_recurred(sightings: [Sighting], span: Span, count: Int) -> Bool 
 pub fn recurring(sightings: [Sighting], growth: Growth) -> List<Span> {
   claim every span in result { has_recurred(sightings, span, growth.min_sequences) }
   claim every span in result { span.end - span.start >= growth.min_size }
+  claim never panics
+  claim terminates
 
   if sightings.size < growth.min_sequences { return [] }
   by_end = sightings.sorted_by(each => each.end)

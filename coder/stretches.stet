@@ -18,9 +18,23 @@ pub data Anchor { key: u32, position: Size }
 // The anchors are in order.
 pub data Stretch { size: Size, codes: List<u8>, flipped_codes: List<u8>, anchors: List<Anchor> }
 
+// Whether it has all its codes, and its anchors are inside it and in order.
+pub spec fn Stretch.is_whole(self) -> Bool {
+  @size <= 4 * min(@codes.size, @flipped_codes.size) and are_inside(@anchors, @size)
+}
+
+spec fn are_inside(anchors: [Anchor], size: Int) -> Bool {
+  every number, anchor in anchors {
+    anchor.position + anchor_size <= size
+      and every earlier in 0..number { anchors[earlier].position <= anchor.position }
+  }
+}
+
 // Whether the sequence has had these bases.
 pub spec fn Stretch.is_in(self, sequence: [u8]) -> Bool {
-  carries_codes(sequence, @codes, 0, @size) and carries_codes(sequence, @flipped_codes, 0, @size)
+  @is_whole()
+    and carries_codes(sequence, @codes, 0, @size)
+    and carries_codes(sequence, @flipped_codes, 0, @size)
 }
 
 pub proof fn is_in_whole(stretch: Stretch, part: [u8], sequence: [u8]) {
@@ -34,6 +48,9 @@ pub proof fn is_in_whole(stretch: Stretch, part: [u8], sequence: [u8]) {
 // Returns each run of at least `min_size` bases in the text.
 pub fn in_text(text: [u8], min_size: StretchSize) -> List<Stretch> {
   claim every stretch in result { stretch.is_in(text) }
+
+  claim never panics
+  claim terminates
 
   var found = List<Stretch>(), start = 0
   while start < text.size {
@@ -61,6 +78,10 @@ const bases = ascii_set("ACGTacgt")
 const max_repeats = 16
 
 fn thin_repeats(edit anchors: List<Anchor>) {
+  claim every size: Size {
+    if are_inside(old anchors, size) { are_inside(anchors, size) }
+  }
+
   var key = u32(0), count = 0
   anchors.retain(anchor => {
     (key, count) = (anchor.key, if anchor.key == key { count + 1 } else { 1 })
@@ -99,6 +120,7 @@ fn packed(text: [u8]) -> List<u8> {
 // Hashes the middle eight bases of each possible anchor, to the same number on either strand.
 simd fn hashes_of(text: [u8]) -> List<u16> {
   require text.size >= anchor_size
+  claim result.size == text.size - anchor_size + 1
 
   simd512.enable()
   var hashes = List.filled(text.size - anchor_size + 1, u16(0))
@@ -117,10 +139,17 @@ simd fn hashes_of(text: [u8]) -> List<u16> {
   hashes
 }
 
+spec fn are_rising(positions: [Size], limit: Int) -> Bool {
+  every number, position in positions {
+    position < limit and every earlier in 0..number { positions[earlier] < position }
+  }
+}
+
 // Returns each position whose hash is the least of some `width` in a row, or ties for that. It's
 // one whose hash is the greatest of the least hashes of the windows that it's in.
 simd fn least_positions(hashes: [u16], width: Size) -> List<Size> {
   require 1 <= width <= hashes.size
+  claim are_rising(result, hashes.size)
 
   simd512.enable()
 
@@ -133,9 +162,14 @@ simd fn least_positions(hashes: [u16], width: Size) -> List<Size> {
   var positions = List<Size>(), at = 0
   positions.reserve(3 * hashes.size / width)
   while at + row_size <= hashes.size {
+    invariant 0 <= at <= hashes.size and are_rising(positions, at)
+
     (own, greatest) = (hashes[at..at + row_size], values[at..at + row_size])
     var least = masks.bitmask_x64(lane => own[lane] == greatest[lane])
     while least != 0 {
+      invariant are_rising(positions, at + masks.first_set_bit(least))
+
+      prove masks.first_set_bit(least) < masks.first_set_bit(masks.clear_first_set_bit(least))
       positions.push(at + masks.first_set_bit(least))
       least = masks.clear_first_set_bit(least)
     }
@@ -144,6 +178,8 @@ simd fn least_positions(hashes: [u16], width: Size) -> List<Size> {
   }
 
   for position in at..hashes.size {
+    invariant are_rising(positions, position)
+
     if hashes[position] == values[position] { positions.push(position) }
   }
 
@@ -152,8 +188,14 @@ simd fn least_positions(hashes: [u16], width: Size) -> List<Size> {
 
 // Replaces the values with one for each window of `width`, by doubling the windows' size.
 inline fn combine_windows(edit values: List<u16>, width: Size, combine: fn(u16, u16) -> u16) {
+  require 1 <= width <= values.size
+  claim values.size == old values.size - width + 1
+
   var combined = List.filled(values.size, u16(0)), covered = 1
   while covered < width {
+    invariant 1 <= covered <= width and values.size == old values.size - covered + 1
+    invariant combined.size >= values.size
+
     step = min(covered, width - covered)
     combined.truncate(values.size - step)
     later = values[step..]

@@ -36,6 +36,13 @@ spec fn Pool.is_real(self, overlap: Overlap, sequence: [u8]) -> Bool {
     and carries_codes(sequence, @codes, overlap.start, end)
 }
 
+// Whether a candidate has all of the anchor that ends there.
+spec fn hold_anchor(candidates: [Candidate], end: Int) -> Bool {
+  any number in 0..candidates.size {
+    candidates[number].start + anchor_size <= end <= candidates[number].end
+  }
+}
+
 proof fn stays_true(
   candidate: Candidate,
   all: [u8],
@@ -94,12 +101,21 @@ proof fn carriers_are_counted(
   require sightings.are_carriers(numbers, candidate.sightings, span)
 
   claim carriers.count(sequences, stretch) >= numbers.size
+  claim numbers.is_empty() or candidate.start + span.end <= candidate.end
 
   prove every sequence in numbers {
     sequence < sequences.size and carriers.carries(sequences[sequence], stretch)
   } by {
     had_is_carried(candidate, all, sequences, Sighting {
       sequence,
+      start: span.start,
+      end: span.end,
+    })
+  }
+
+  if numbers.first() is some(first) {
+    had_is_carried(candidate, all, sequences, Sighting {
+      sequence: first,
       start: span.start,
       end: span.end,
     })
@@ -121,10 +137,12 @@ proof fn recurred_has_carriers(
   require sightings.has_recurred(candidate.sightings, span, count)
 
   claim carriers.count(sequences, stretch) >= count
+  claim count <= 0 or candidate.start + span.end <= candidate.end
 
   prove every numbers: List<Size> {
     if sightings.are_carriers(numbers, candidate.sightings, span) {
       carriers.count(sequences, stretch) >= numbers.size
+        and (numbers.is_empty() or candidate.start + span.end <= candidate.end)
     }
   } by {
     carriers_are_counted(candidate, all, sequences, span, numbers)
