@@ -102,6 +102,8 @@ fn Bank.grow(edit self, take stretches: List<List<u8>>) {
   claim @pieces() == (old self).pieces() + stretches
   claim @sequences() == (old self).sequences()
   claim identical(@shelf, old @shelf) and @growth() == (old self).growth()
+  claim never panics
+  claim terminates
 
   for number, stretch in take stretches {
     invariant (old @reference.text.letters).is_prefix_of(@reference.text.letters)
@@ -148,6 +150,7 @@ pub fn Bank.count(self) -> Size { @shelf.entries.size }
 pub fn Bank.size_of(self, id: Int) -> Size fails LookupError {
   claim succeeds == (0 <= id < @count())
   claim if succeeds { result == @sequences()[id].size }
+  claim never panics
 
   @entry(id).outline.size
 }

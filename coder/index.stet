@@ -167,10 +167,13 @@ pub fn Index.prefetch_matches(self, text: PackedText, query: [u8], positions: [S
 // hidden by a copy of it that runs into an unknown letter whose made-up code happens to fit.
 pub fn Index.longest_match(self, text: PackedText, query: [u8]) -> Match? {
   require samples_in(text) >= @sample_count()
+  claim if result is some(found) { query.size > 0 and text.is_alike(found.position, query[0]) }
 
   seed = try seed_of(query)
   var best = Match { position: 0, size: 0 }
   for part in @parts {
+    invariant best.size == 0 or (query.size > 0 and text.is_alike(best.position, query[0]))
+
     found = part.search(text, query, seed)
     if found.size > best.size { best = found }
   }
@@ -191,9 +194,12 @@ inline fn seed_of(query: [u8]) -> u32? {
 
 // The longest match is next to where the query would be sorted, so a binary search passes it.
 fn Part.search(self, text: PackedText, query: [u8], seed: u32) -> Match {
+  claim result.size == 0 or (query.size > 0 and text.is_alike(result.position, query[0]))
+
   slots = @suffixes.slots(seed)
   var low = slots.start, high = slots.end, best = Match { position: 0, size: 0 }
   while low < high {
+    invariant best.size == 0 or (query.size > 0 and text.is_alike(best.position, query[0]))
     decreases high - low
 
     middle = (low + high) / 2

@@ -467,12 +467,21 @@ pub inline fn PackedText.peek<size>(self, start: Size, edit out: [u8; size]) -> 
 pub inline fn PackedText.exact_size(self, start: Size, case: Case, wanted: [u8]) -> Size {
   claim result <= wanted.size and start + result <= @size
   claim every at in 0..result { wanted[at] == case.apply(@letters[start + at]) }
+  claim if start < @size and wanted.first() == case.apply(@letters[start]) { result > 0 }
 
   @size_in_common(start, case, wanted, 0xff)
 }
 
-// The same, ignoring case.
+// Whether the text has that letter at the position, ignoring case.
+pub spec fn PackedText.is_alike(self, at: Int, letter: u8) -> Bool {
+  0 <= at < @size and letters.upper(@letters[at]) == letters.upper(letter)
+}
+
+// The same as `exact_size`, ignoring case.
 pub simd fn PackedText.common_size(self, start: Size, wanted: [u8]) -> Size {
+  claim result <= wanted.size and start + result <= @size
+  claim result == 0 or @is_alike(start, wanted[0])
+
   simd512.enable()
   @size_in_common(start, :upper, wanted, ~letters.case_bit)
 }
@@ -480,9 +489,13 @@ pub simd fn PackedText.common_size(self, start: Size, wanted: [u8]) -> Size {
 // Returns how many of the letters before `end` are the last ones of `wanted`, ignoring case.
 pub fn PackedText.common_size_before(self, end: Size, wanted: [u8]) -> Size {
   require end <= @size
+  claim result <= min(end, wanted.size)
+  claim result == 0 or @is_alike(end - result, wanted[wanted.size - result])
 
   limit = min(end, wanted.size)
   for size in 0..limit {
+    invariant size == 0 or @is_alike(end - size, wanted[wanted.size - size])
+
     if letters.upper(@letter(end - 1 - size)) != letters.upper(wanted[wanted.size - 1 - size]) {
       return size
     }
@@ -496,6 +509,9 @@ inline fn PackedText.size_in_common(self, start: Size, case: Case, wanted: [u8],
   require start <= @size
   claim result <= wanted.size and start + result <= @size
   claim every at in 0..result { wanted[at] & mask == case.apply(@letters[start + at]) }
+  claim if start < @size and wanted.size > 0 and wanted[0] & mask == case.apply(@letters[start]) {
+    result > 0
+  }
 
   limit = min(wanted.size, @size - start)
   var done: Size = 0
@@ -521,6 +537,7 @@ inline fn PackedText.size_in_common(self, start: Size, case: Case, wanted: [u8],
 
 simd fn bytes_in_common(source: [u8], case: Case, wanted: [u8], mask: u8) -> Size {
   require source.size >= wanted.size
+  claim if wanted.size > 0 and wanted[0] & mask == case.apply(source[0]) { result > 0 }
   claim result <= wanted.size
     and every at in 0..result { wanted[at] & mask == case.apply(source[at]) }
 
@@ -551,12 +568,18 @@ inline fn PackedText.bases_in_common(
   mask: u8,
 ) -> Size {
   claim result <= wanted.size and @has_bases(start, case, wanted, mask, result)
+  claim if @has_bases(start, case, wanted, mask, 1) { result > 0 }
 
   var at: Size = 0
   if wanted.size >= 8 {
     eight = @eight_bases(start, case)
     difference = (wanted.load_le64(0) & repeated(mask)) ^ eight
     prove @has_bases(start, case, wanted, mask, difference.trailing_zeros() / 8) by {
+      loaded_word_has_bytes(wanted, 0)
+      low_bytes_agree(wanted.load_le64(0), mask, eight)
+    }
+
+    prove if @has_bases(start, case, wanted, mask, 1) { difference.trailing_zeros() >= 8 } by {
       loaded_word_has_bytes(wanted, 0)
       low_bytes_agree(wanted.load_le64(0), mask, eight)
     }

@@ -45,8 +45,18 @@ const max_cut_search = 16_384
 // How to get past a difference: spell out some of the sequence's letters, and move the cursor.
 data Detour { spelled: Size, distance: Int }
 
+// Whether the detour spells a letter, or else finds the next one in some case. So the parser can't
+// take detours for ever.
+spec fn Detour.makes_progress(self, rest: [u8], cursor: Int, text: PackedText) -> Bool {
+  @spelled > 0 or rest.is_empty() or text.is_alike(cursor + @distance, rest[0])
+}
+
 // A match that follows `skipped` letters of the sequence.
 data Found { skipped: Size, position: Size, size: Size }
+
+spec fn Found.starts_alike(self, rest: [u8], text: PackedText) -> Bool {
+  @skipped < rest.size and text.is_alike(@position, rest[@skipped])
+}
 
 // Where two parts of the sequence meet, and the cursor that the second starts with.
 data Cut { at: Size, cursor: Size }
@@ -133,6 +143,8 @@ fn cuts_of(sequence: [u8], reference: Reference, min_part_size: Size) -> List<Cu
 }
 
 fn cut_in(sequence: [u8], start: Size, size: Size, reference: Reference) -> Cut? {
+  claim terminates
+
   window = sequence[start..start + size]
   for at in 0..size by row_size {
     var likely = List<Size>()
@@ -154,6 +166,7 @@ simd fn encode_part(
   claim result.trace.text == reference.text.letters and result.trace.letters == part
   claim result.trace.start == State { cursor: first_cursor }
   claim if next_cursor is some(next) { result.trace.end == State { cursor: next } }
+  claim terminates
 
   simd512.enable()
   text = reference.text
@@ -170,6 +183,10 @@ simd fn encode_part(
     }
 
     invariant every next in 0..size { part[at + next] == case.apply(text.letters[cursor + next]) }
+    decreases (
+      part.size - at,
+      if size > 0 or at == part.size { 0 } else if text.is_alike(cursor, part[at]) { 1 } else { 2 },
+    )
 
     prove part[..at + size]
       == part[..at] + meaning.copied(text.letters, State { cursor, case }, size)
@@ -226,6 +243,12 @@ simd fn pass_difference(
   proved require writer.trace.text == reference.text.letters
     and writer.trace.end == State { cursor, case }
   claim result.spelled <= rest.size
+  claim result.makes_progress(rest, cursor, reference.text)
+  claim if rest.first() is some(first) and reference.text.is_alike(cursor, first) {
+    result == Detour { spelled: 0, distance: 0 }
+      and case.apply(reference.text.letters[cursor]) == first
+  }
+
   claim writer.trace == Trace {
     ..old writer.trace,
     letters: old writer.trace.letters + rest[..result.spelled],
@@ -247,6 +270,8 @@ simd fn pass_difference(
 }
 
 fn case_that_gives(wanted: u8, source: u8) -> Case {
+  claim if letters.upper(wanted) == letters.upper(source) { result.apply(source) == wanted }
+
   if wanted == source {
     :as_reference
   } else if wanted == letters.upper(source) {
@@ -258,6 +283,10 @@ fn case_that_gives(wanted: u8, source: u8) -> Case {
 
 // Whether a copy gets `resume_size` letters right, or all that are left, ignoring case.
 inline fn resumes(rest: [u8], spelled: Size, ahead: [u8], distance: Size) -> Bool {
+  claim if result and spelled < rest.size {
+    distance < ahead.size and letters.upper(rest[spelled]) == letters.upper(ahead[distance])
+  }
+
   if spelled > rest.size or distance > ahead.size { return false }
   wanted = rest[spelled..].first_items(resume_size)
   letters.common_size(wanted, ahead[distance..]) == wanted.size
@@ -265,6 +294,10 @@ inline fn resumes(rest: [u8], spelled: Size, ahead: [u8], distance: Size) -> Boo
 
 // Finds the smallest replacement, insertion or deletion after which the copy resumes.
 inline fn small_change(rest: [u8], ahead: [u8]) -> Detour? {
+  claim if result is some(detour) and detour.spelled == 0 and rest.size > 0 {
+    ahead.get(detour.distance) is some(next) and letters.upper(next) == letters.upper(rest[0])
+  }
+
   for size in 1..=max_small_change {
     if resumes(rest, size, ahead, size) {
       // Bases are cheaper to substitute one by one, with the letters between them copied.
@@ -282,6 +315,8 @@ inline fn small_change(rest: [u8], ahead: [u8]) -> Detour? {
 // Finds the next letters that are anywhere in the reference. If there are none, all the rest is
 // spelled out.
 fn search(rest: [u8], cursor: Size, reference: Reference) -> Detour {
+  claim result.makes_progress(rest, cursor, reference.text)
+
   var likely = List<Size>()
   for start in 0..rest.size by row_size {
     // After a gap of unknown letters, the copy usually goes on as if they had matched.
@@ -325,6 +360,8 @@ inline fn add_positions(row: u64, start: Size, edit positions: List<Size>) {
 
 // Looks in a row of positions from `start` for one at which the copy from `cursor` resumes.
 fn resumed_in_row(rest: [u8], start: Size, cursor: Size, text: PackedText) -> Size? {
+  claim if result is some(at) { at < rest.size and text.is_alike(cursor + at, rest[at]) }
+
   if cursor + start > text.size { return none }
   var nearby = [u8(0); row_size + 16]
   size = text.peek(cursor + start, edit nearby)
@@ -338,6 +375,8 @@ fn resumed_in_row(rest: [u8], start: Size, cursor: Size, text: PackedText) -> Si
 // Looks for a match from each of the positions. The first that's found may be another copy of a
 // repeat, but the right copy also has a sample within `stride` letters, so those are all tried.
 fn match_among(rest: [u8], likely: [Size], reference: Reference) -> Found? {
+  claim if result is some(found) { found.starts_alike(rest, reference.text) }
+
   reference.index.prefetch_matches(reference.text, rest, likely)
   for at in likely {
     var best = match_at(rest, at, reference) else continue
@@ -345,6 +384,8 @@ fn match_among(rest: [u8], likely: [Size], reference: Reference) -> Found? {
     add_positions(reference.index.likely_starts(rest[at + 1..], stride - 1), at + 1, edit others)
     reference.index.prefetch_matches(reference.text, rest, others)
     for other in others {
+      invariant best.starts_alike(rest, reference.text)
+
       if match_at(rest, other, reference) is some(found) and found.size > best.size { best = found }
     }
 
@@ -356,6 +397,8 @@ fn match_among(rest: [u8], likely: [Size], reference: Reference) -> Found? {
 
 // Returns the longest match from a position, extended backward.
 fn match_at(rest: [u8], at: Size, reference: Reference) -> Found? {
+  claim if result is some(found) { found.starts_alike(rest, reference.text) }
+
   Match { position, size } = try reference.index.longest_match(reference.text, rest[at..])
   before = reference.text.common_size_before(position, rest[..at])
   if before + size < min_match_size { return none }

@@ -113,10 +113,15 @@ spec fn PackedText.has_bases(
 
 proof fn low_bits_are_clear(word: u64) {
   claim every bit in 0..64 { bit >= word.trailing_zeros() or (word >> bit) & 1 == 0 }
+  claim (word & 1 == 1) == (word.trailing_zeros() == 0)
   claim (word == 0) == (word.trailing_zeros() == 64)
 }
 
 proof fn low_bytes_agree(a: u64, mask: u8, b: u64) {
+  claim if byte_of(a, 0) & mask == byte_of(b, 0) {
+    ((a & repeated(mask)) ^ b).trailing_zeros() >= 8
+  }
+
   claim every at in 0..8 {
     at >= ((a & repeated(mask)) ^ b).trailing_zeros() / 8 or byte_of(a, at) & mask == byte_of(b, at)
   }
