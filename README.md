@@ -28,7 +28,7 @@ Add it to a program with `stet add PATH/TO/genobank lab/genobank`, and then:
 
     stet build demo/main.stet -o tmp/demo && tmp/demo
 
-The coder is in coder/. parser.stet is the place to start, phrases.stet describes the format, and record.stet decodes it.
+The coder is in coder/. parser.stet is the place to start, phrases.stet describes the format, and record.stet decodes it. meaning.stet and carriers.stet define what the claims are about, and the lemmas are in coder/proofs/. `stet doc FILE --code` prints a file without its proofs.
 
 ## Speed
 These are from a shared four-core server, where times vary by a third from run to run. Adding, loading and extracting a long region use every core, and the results don't depend on how many there are.
@@ -48,15 +48,25 @@ The table is from bench/main.stet, with sequences that differ from the reference
 A bank takes 1.75 bytes for each letter of its reference, and about a quarter more than its coded bytes. The index takes another 1.1 bytes a letter, and a bank that's only read never builds it. Letters that aren't in the reference are far slower to add, at about 150 million a second. A growing bank also keeps them in memory, at a byte or two each, in case they recur.
 
 ## What's proved
-- No number of calls of `add` changes an earlier sequence's coded bytes or checkpoints, the original reference or a stretch that was added (proved.stet). Regions are read from a packed copy of the reference, and that it keeps its letters as it grows is only tested.
-- A part of a stretch is chosen for the reference only if the chosen number of different sequences were each recorded as having all of it, and it has the minimum size. That those records are true, that the chosen letters are the ones appended, and that a stretch which recurs does get added, are only tested.
-- `region` fails exactly when the id or the positions are out of range.
-- No sequence, even in a loaded bank, is recorded as counting on more of the reference than there is. That its copies stay inside that much is checked on every `add` and every load.
+The claims are on the calls in genobank.stet, and proved.stet puts several calls together. They hold for a loaded bank as for a new one.
 
-The proofs cover calls that return. They don't rule out a panic or an endless loop, and indexes are checked at run time.
+- **A sequence comes back exactly,** whatever its bytes, and however it's cut into parts to be parsed.
+- **A region is exactly that part of the whole,** from `region` or `append_region`, in one part or several. Both fail exactly when the id or the positions are out of range. `append_region` keeps what the buffer had, and a failure leaves it as it was.
+- **Growing the reference never changes an earlier sequence or region.** Nor does any number of calls of `add` change the original reference or a stretch that was added.
+- **A stretch is appended only if the chosen number of the bank's sequences each have all of it,** on either strand and in any case. It has the minimum size, and only A, C, G and T. A fixed reference never grows.
+- **If the bytes that `to_bytes` gave are loaded, the bank has the same sequences, reference and growth settings.** That `from_bytes` accepts them is only tested.
+- **No bytes, even with the right checksum, make `from_bytes` panic or loop forever,** and nor does extracting from what it loaded.
+
+Where those proofs stop:
+- The claims about `new`, `add` and `to_bytes` cover calls that return. Inside `add`, counting carriers and growing the reference are proved to end without a panic. No other step reads the earlier sequences, forged or not. Looking for a cut and parsing a part are proved to end. That the parser doesn't panic, and that building the index ends without a panic, are only tested. Their indexes are checked at run time, and every `add` checks that its copies stay inside the reference.
+- They say nothing about memory or time. A few forged bytes can stand for more letters than memory holds, so pass `max_reference_size` and look at `size_of`. Counting a stretch's carriers takes time that grows with the square of their number, until there are enough: with a `min_sequences` of 15,000, the first `add` after a load takes two seconds for each such stretch.
+- They take Stet's own libraries as given, including its binary format, and that a parallel loop gives a plain loop's results.
 
 ## What's only tested
-- Sequences and regions come back exactly, and are the same after the reference grows. That's tested against a plain list, on generated sequences with unknown letters, lowercase, inversions and arbitrary bytes, and on 35 billion letters in test/biobank.sh and test/round.sh. The same list is searched for each stretch that's added, to count the sequences that have it.
-- The packed reference, the decoder, the suffix array and its search agree with plain versions.
-- The parser codes small changes just as a plain one does, and a sample of all kinds in no more bytes. The stretches that recur are those that a plain version finds, unless carriers differ from each other at places closer than `min_size`, and then about as many letters are.
-- A saved bank loads with the same sequences, and goes on counting stretches where it left off. One that's cut short or has a bit flipped is refused, by a CRC-32 that's checked on every load.
+- A stretch that recurs does get added, also when the bank was loaded in between. The stretches that recur are those that a plain version finds, unless carriers differ from each other at places closer than `min_size`, and then about as many letters are.
+- Sequences compress well. The suffix array and its search agree with plain versions. The parser codes small changes just as a plain one does, and a sample of all kinds in no more bytes.
+- The coded sizes, the added stretches and the saved bytes are the same on one, two, three and up to eight cores, as far as the machine has them (test/cores.sh).
+- A saved bank is accepted, and so is one from the first version. One that's cut short or has a bit flipped is refused, by a CRC-32 that's checked on every load.
+- `add` returns, on hard inputs (test/hard_inputs.sh) and on generated forgeries with odd phrases and extreme sizes and settings (coder/archive.tests).
+
+The proved rules are tested too, against a plain list: on generated sequences with unknown letters, lowercase, inversions and arbitrary bytes, on ones that are long enough to be parsed and decoded in parts, and on 35 billion letters in test/biobank.sh and test/round.sh.
