@@ -105,12 +105,10 @@ fn AnchorTable.grow(edit self) {
   var slots = List.filled(2 * @slots.size, Slot {})
   for number, each in @slots {
     invariant used_count(slots) == used_count(@slots[..number])
-    invariant every moved in slots { moved.end == 0 or @has_end(moved.end) }
 
     if each.end == 0 { continue }
     var slot = home(slots, each.key)
     while slots[slot].end != 0 {
-      invariant 0 <= slot < slots.size
       decreases steps_left(slots, slot)
 
       slot = after(slots, slot)

@@ -73,14 +73,6 @@ pub spec fn Contents.agree_with(self, bank: Contents) -> Bool {
       == bank.shelf.sequences(bank.reference.text.letters)
 }
 
-proof fn archive_tells_all(archive: Archive, loaded: Contents, bank: Contents) {
-  require archive.has(bank), archive.has(loaded)
-  claim loaded.agree_with(bank)
-
-  prove loaded.reference.pieces == bank.reference.pieces
-  prove loaded.reference.text.letters == bank.reference.text.letters
-}
-
 proof fn saved_tells_all(saved: [u8], loaded: Contents, bank: Contents) {
   require holds(saved, bank)
   require every archive: Archive {
@@ -88,12 +80,6 @@ proof fn saved_tells_all(saved: [u8], loaded: Contents, bank: Contents) {
   }
 
   claim loaded.agree_with(bank)
-
-  prove every archive: Archive {
-    if archive.is_in(saved) and archive.has(bank) { loaded.agree_with(bank) }
-  } by {
-    archive_tells_all(archive, loaded, bank)
-  }
 }
 
 pub fn save(growth: Growth?, reference: Reference, shelf: Shelf) -> List<u8> {
@@ -109,7 +95,6 @@ pub fn save(growth: Growth?, reference: Reference, shelf: Shelf) -> List<u8> {
     }),
   }
 
-  prove archive.has(Contents { growth, reference, shelf })
   sealed(archive)
 }
 
@@ -134,10 +119,7 @@ fn sealed(archive: Archive) -> List<u8> {
   )
 
   bytes.encode_to(archive, edit saved)
-  spec body = saved[signature.size..]
-  prove bytes.spells(body, archive)
   saved.put_le32(crc.crc32(0, saved))
-  prove saved[signature.size..saved.size - 4] == body
   saved
 }
 
@@ -159,9 +141,6 @@ pub fn load(saved: [u8], max_reference_size: Size) -> Contents fails LoadError {
   if saved.load_le32(end) != crc.crc32(0, saved[..end]) { fail :damaged }
   decoded = bytes.try_decode<Archive>(body) else fail :damaged
   contents = decoded.contents(max_reference_size, body.size)
-  prove every archive: Archive {
-    if archive.is_in(saved) { archive.has(contents) }
-  }
 
   prove every bank: Contents {
     if holds(saved, bank) { contents.agree_with(bank) }
@@ -198,8 +177,6 @@ fn shelved(sequences: [Sequence], max_byte_count: Size) -> Shelf fails LoadError
   var shelf = Shelf.new()
   shelf.reserve(max_byte_count)
   while shelf.entries.size < sequences.size {
-    invariant shelf.entries.size <= sequences.size
-      and are_shelved(sequences[..shelf.entries.size], shelf)
     decreases sequences.size - shelf.entries.size
 
     first = shelf.entries.size
@@ -220,9 +197,7 @@ fn unpacked(pieces: [[u8]], max_size: Size) -> Reference fails LoadError {
 
   if pieces.is_empty() { fail :damaged }
   var reference = Reference.new(), room = max_size
-  for number, coded in pieces {
-    invariant are_pieces(pieces[..number], reference)
-
+  for coded in pieces {
     // A few bytes can stand for a huge run of N, so the size is tested before it's allocated.
     survey = Survey.of(coded, 0) else fail :damaged
     size = survey.outline.size
@@ -230,7 +205,6 @@ fn unpacked(pieces: [[u8]], max_size: Size) -> Reference fails LoadError {
     room -= size
     var piece = List.filled(size, u8(0))
     survey.record(coded).decode(PackedText.new(), 0, edit piece)
-    prove piece == meaning.decoded(coded, [], State {})
     reference.append(piece)
   }
 

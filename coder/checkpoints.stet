@@ -84,7 +84,6 @@ pub fn Checkpoints.of(batches: [[Place]], size: Size) -> (Checkpoints, List<Slot
   place_count = max(batches.sum(places => places.size), 1)
   slot_bits = max((size / place_count * places_per_slot).bit_width() - 1, 0)
   slot_count = (size >> slot_bits) + 1
-  prove size < slot_count << slot_bits <= 1 << 60
   guide_bits = max(slot_count.bit_width() - guide_count_bits, min_guide_bits)
   var guides = List<Place>(), slots = List<Slot>(), extras = List<Place>()
   guides.reserve_exact((slot_count >> guide_bits) + 2)
@@ -99,24 +98,17 @@ pub fn Checkpoints.of(batches: [[Place]], size: Size) -> (Checkpoints, List<Slot
       and every extra in extras { is_among(batches, extra.mark()) }
 
     for place in places {
-      invariant slots.size <= slot_count
       invariant are_slots(slots, guides, slot_bits, guide_bits, batches)
         and is_among(batches, last.mark())
         and last.position <= slots.size << slot_bits
         and every extra in extras { is_among(batches, extra.mark()) }
 
       while slots.size << slot_bits < place.position {
-        invariant slots.size <= slot_count
-        invariant are_slots(slots, guides, slot_bits, guide_bits, batches)
-          and is_among(batches, last.mark())
-          and last.position <= slots.size << slot_bits
-          and every extra in extras { is_among(batches, extra.mark()) }
         decreases slot_count - slots.size
 
         if add_slot(last, guide_bits, edit guides, edit slots) { skipped = 0 }
       }
 
-      prove is_among(batches, place.mark())
       last = place
       skipped = (skipped + 1) % places_per_extra
       if skipped == 0 { extras.push(place) }
@@ -124,7 +116,6 @@ pub fn Checkpoints.of(batches: [[Place]], size: Size) -> (Checkpoints, List<Slot
   }
 
   while slots.size < slot_count {
-    invariant slots.size <= slot_count
     invariant are_slots(slots, guides, slot_bits, guide_bits, batches)
       and last.position <= slots.size << slot_bits
     decreases slot_count - slots.size
@@ -161,7 +152,6 @@ inline fn add_slot(
         == slot_mark(old slots, old guides, guide_bits, old slots.size - 1)
   }
 
-  proof next_guide(slots.size, guide_bits)
   if slots.size & ((1 << guide_bits) - 1) == 0 { guides.push(place) }
   slot = Slot.of(place, guides[guides.size - 1])
   slots.push(slot else slots[slots.size - 1])
@@ -176,7 +166,6 @@ pub inline fn Checkpoints.before(self, slots: [Slot], position: Size) -> Place {
     or result.mark() == slot_mark(slots, @guides, @guide_bits, position >> @slot_bits)
 
   number = position >> @slot_bits
-  prove number << @slot_bits <= position
   place = slots[number].place(@guides[number >> @guide_bits])
   extra = @extras.get(@extras.partition_point(each => each.position <= position) - 1)
   if extra is some(later) and later.offset > place.offset { later } else { place }

@@ -68,9 +68,6 @@ pub inline fn window(codes: [u8], at: Size) -> u64 {
   claim every next in 0..window_size { code_in(result, next) == code_at(codes, at + next) }
 
   word = codes.le64(at >> 2) else codes[at >> 2..].load_le64_padded()
-  prove every byte in 0..8 { byte_of(word, byte) == (codes.get(at / 4 + byte) else 0) } by {
-    if at / 4 + 8 <= codes.size { loaded_word_has_bytes(codes, at / 4) }
-  }
 
   prove every next in 0..window_size {
     code_in(word >> (2 * (at & 3)), next) == code_at(codes, at + next)
@@ -91,8 +88,6 @@ pub fn common_size(a: [u8], a_start: Size, b: [u8], b_start: Size, limit: Size) 
   claim result <= limit and are_same(a, a_start, b, b_start, result)
 
   for size in 0..limit by window_size {
-    invariant are_same(a, a_start, b, b_start, size)
-
     (own, other) = (window(a, a_start + size), window(b, b_start + size))
     same = (own ^ other).trailing_zeros() / 2
     prove every at in b_start + size..b_start + size + min(same, window_size) {
@@ -113,8 +108,6 @@ pub fn common_size_before(a: [u8], a_end: Size, b: [u8], b_end: Size, limit: Siz
   claim result <= limit and are_same(a, a_end - result, b, b_end - result, result)
 
   for size in 0..limit by window_size {
-    invariant are_same(a, a_end - min(size, limit), b, b_end - min(size, limit), min(size, limit))
-
     step = min(limit - size, window_size)
     (own, other) = (window(a, a_end - size - step), window(b, b_end - size - step))
     same = ((own ^ other) <<% (64 - 2 * step)).leading_zeros() / 2
@@ -268,19 +261,10 @@ inline fn unpack_rows(codes: [u8], start: Size, case_bit: u8, edit rows: [u8]) {
   }
 
   for number in 0..rows.size / row_size {
-    invariant if start % 8 == 0 {
-      every at in 0..number * row_size { rows[at] == base_at(codes, start + at) | case_bit }
-    }
-
     own = codes[start >> 2..].chunk(number, row_size / 4)
     proof part_has_codes(codes, own, start / 4 + number * (row_size / 4))
     var lanes = row(own)
     for lane in 0..row_size { lanes[lane] |= case_bit }
-    prove if start % 8 == 0 {
-      every lane in 0..row_size {
-        lanes[lane] == base_at(codes, start + number * row_size + lane) | case_bit
-      }
-    }
 
     store(lanes, edit rows.chunk(number, row_size))
   }

@@ -172,8 +172,6 @@ pub fn Index.longest_match(self, text: PackedText, query: [u8]) -> Match? {
   seed = try seed_of(query)
   var best = Match { position: 0, size: 0 }
   for part in @parts {
-    invariant best.size == 0 or (query.size > 0 and text.is_alike(best.position, query[0]))
-
     found = part.search(text, query, seed)
     if found.size > best.size { best = found }
   }
@@ -199,7 +197,6 @@ fn Part.search(self, text: PackedText, query: [u8], seed: u32) -> Match {
   slots = @suffixes.slots(seed)
   var low = slots.start, high = slots.end, best = Match { position: 0, size: 0 }
   while low < high {
-    invariant best.size == 0 or (query.size > 0 and text.is_alike(best.position, query[0]))
     decreases high - low
 
     middle = (low + high) / 2

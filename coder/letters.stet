@@ -74,8 +74,6 @@ pub inline fn common_size(a: [u8], b: [u8]) -> Size {
   size = min(a.size, b.size)
   var at: Size = 0
   while at + 8 <= size {
-    invariant at <= size and (at == 0 or upper(a[0]) == upper(b[0]))
-
     difference = (a.load_le64(at) ^ b.load_le64(at)) & 0xdfdf_dfdf_dfdf_dfdf
     if difference != 0 { return at + difference.trailing_zeros() / 8 }
     at += 8

@@ -40,9 +40,6 @@ pub fn OddBlocks.skip(edit self) {
   claim @counts.size == old @counts.size + 1
   claim every at in 0..@counts.size * block_size {
     @letter(at) == if at < old @counts.size * block_size { (old self).letter(at) } else { none }
-  } by {
-    unfold @letter(at)
-    unfold (old self).letter(at)
   }
 
   @counts.push(@numbers.size)
@@ -50,15 +47,10 @@ pub fn OddBlocks.skip(edit self) {
 
 pub fn OddBlocks.push(edit self, block: [u8; block_size]) {
   claim @counts.size == old @counts.size + 1
-  claim every at in 0..old @counts.size * block_size { @letter(at) == (old self).letter(at) } by {
-    unfold @letter(at)
-    unfold (old self).letter(at)
-  }
+  claim every at in 0..old @counts.size * block_size { @letter(at) == (old self).letter(at) }
 
   claim every at in old @counts.size * block_size..@counts.size * block_size {
     @letter(at) == block[at % block_size]
-  } by {
-    unfold @letter(at)
   }
 
   @counts.push(@numbers.size)
@@ -70,10 +62,7 @@ pub fn OddBlocks.push(edit self, block: [u8; block_size]) {
 pub fn OddBlocks.truncate(edit self, count: Size) {
   require count <= @counts.size
   claim @counts.size == count
-  claim every at in 0..count * block_size { @letter(at) == (old self).letter(at) } by {
-    unfold @letter(at)
-    unfold (old self).letter(at)
-  }
+  claim every at in 0..count * block_size { @letter(at) == (old self).letter(at) }
 
   odd_count = @counts.get(count) else @numbers.size
   @numbers.truncate(odd_count)
@@ -83,7 +72,7 @@ pub fn OddBlocks.truncate(edit self, count: Size) {
 
 // The rest of the block that `start` is in, if it's odd.
 pub inline fn OddBlocks.letters_from(self, start: Size) -> [u8]? {
-  claim (result is none) == (@letter(start) is none) by { unfold @letter(start) }
+  claim (result is none) == (@letter(start) is none)
   claim if result is some(odd) { odd.size == block_size - start % block_size }
   claim if result is some(odd) {
     every at in 0..odd.size { @letter(start + at) == odd[at] }
@@ -92,14 +81,13 @@ pub inline fn OddBlocks.letters_from(self, start: Size) -> [u8]? {
   count = @counts[start / block_size]
   if @numbers.get(count) != start / block_size { return none }
   odd = @bytes[count * block_size + start % block_size..(count + 1) * block_size]
-  prove every at in 0..odd.size { @letter(start + at) == odd[at] } by { unfold @letter(start + at) }
   odd
 }
 
 // Where the next odd block starts, from the one that `start` is in, or else `end`.
 pub inline fn OddBlocks.next(self, start: Size, end: Size) -> Int {
-  claim every at in start..result { @letter(at) is none } by { unfold @letter(at) }
-  claim if @letter(start) is none and start < end { start < result } by { unfold @letter(start) }
+  claim every at in start..result { @letter(at) is none }
+  claim if @letter(start) is none and start < end { start < result }
 
   if @numbers.get(@counts[start / block_size]) is some(number) { number * block_size } else { end }
 }

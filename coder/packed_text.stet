@@ -47,6 +47,8 @@ pub fn PackedText.append_strands(edit self, piece: [u8]) {
   kept = @size / block_size
   var tail = List.filled(@size % block_size, u8(0))
   @read(kept * block_size, :as_reference, edit tail)
+
+  // So no letter is lost when that block is dropped.
   prove @letters == @letters[..kept * block_size] + tail
   @keep_blocks(kept)
   @append_blocks(Source { start: kept * block_size, tail, piece })
@@ -61,7 +63,6 @@ fn PackedText.keep_blocks(edit self, count: Size) {
   @codes.truncate(count * block_size / 4)
   @cases.truncate(count * block_size / 8)
   @odd.truncate(count)
-  proof part_is_packed(old @codes, old @cases, @codes, @cases, 0)
 }
 
 fn PackedText.append_blocks(edit self, source: Source) {
@@ -84,8 +85,6 @@ fn PackedText.append_blocks(edit self, source: Source) {
   )
   prove every at in source.start..@size {
     are_odd[(at - source.start) / block_size] or packed_at(@codes, @cases, at) == @letters[at]
-  } by {
-    prove @letters[at] == source.letters()[at - source.start]
   }
 
   for number, is_odd in are_odd {
@@ -207,19 +206,9 @@ simd fn pack_cases(block: [u8; block_size], edit cases: [u8]) -> Bool {
   simd512.enable()
   var unknown = u64(0)
   for number in 0..block_size / row_size {
-    invariant unknown != 0 or every at in 0..number * row_size { letters.is_base(block[at]) }
-    invariant every at in 0..number * row_size {
-      has_bit(cases[at / 8], at % 8) == (block[at] & letters.case_bit != 0)
-    }
-
     row = block[number * row_size..][..row_size]
     bits = lowercase_lanes(row)
     codes.store_eight(bits, 8 * number, edit cases)
-    prove every at in number * row_size..(number + 1) * row_size {
-      has_bit(cases[at / 8], at % 8) == (block[at] & letters.case_bit != 0)
-    } by {
-      bit_is_in_byte(bits, at - number * row_size)
-    }
 
     unknown |= unknown_lanes(row)
   }
@@ -259,10 +248,7 @@ pub inline fn PackedText.letter(self, at: Size) -> u8 {
 }
 
 inline fn PackedText.base(self, at: Size) -> u8 {
-  claim result == packed_at(@codes, @cases, at) by {
-    packed_in_bytes(@codes, @cases)
-    cases at % 8
-  }
+  claim result == packed_at(@codes, @cases, at) by { packed_in_bytes(@codes, @cases) }
 
   code = u64(@codes[at >> 2]) >> (2 * (at & 3))
   codes.first_base(code) | (((@cases[at >> 3] >> (at & 7)) & 1) * letters.case_bit)
@@ -283,12 +269,6 @@ inline fn eight_cases(cases: [u8], at: Size) -> u8 {
   claim every next in 0..8 { has_bit(result, next) == is_lower(cases, at + next) }
 
   pair = cases.le16(at >> 3) else u16(cases[at >> 3])
-  prove u8.wrap(pair) == cases[at / 8] and u8.wrap(pair >> 8) == (cases.get(at / 8 + 1) else 0)
-  prove every next in 0..8 {
-    has_bit(u8.wrap(pair >> (at & 7)), next) == is_lower(cases, at + next)
-  } by {
-    bit_is_in_pair(pair, at % 8, next)
-  }
 
   u8.wrap(pair >> (at & 7))
 }
@@ -299,7 +279,6 @@ inline fn in_case(bases: u64, bits: u8, case: Case) -> u64 {
   }
 
   own = case_bits[bits]
-  prove every at in 0..8 { byte_of(own, at) == cased(0, has_bit(bits, at)) }
   ((bases | own) & repeated(case.keep)) | repeated(case.set)
 }
 
@@ -335,10 +314,6 @@ inline fn PackedText.rows(self, start: Size, count: Size) -> Rows {
     cases: @cases[start >> 3..][..count * (row_size / 8)],
   }
 
-  proof if start % 8 == 0 {
-    part_is_packed(@codes, @cases, rows.codes, rows.cases, start)
-  }
-
   rows
 }
 
@@ -348,19 +323,10 @@ inline fn Rows.get(self, number: Size, case: Case) -> Row {
   }
 
   own_codes = @codes[number * (row_size / 4)..][..row_size / 4]
-  proof codes.part_has_codes(@codes, own_codes, number * (row_size / 4))
   var lanes = codes.row(own_codes)
   bits = @cases.load_le64(number * (row_size / 8))
   (for_lower, for_upper) = (case.apply(letters.case_bit), case.apply(0))
   for lane in 0..row_size {
-    invariant every done in 0..lane {
-      lanes[done] == case.apply(packed_at(@codes, @cases, number * row_size + done))
-    }
-
-    invariant every later in lane..row_size {
-      lanes[later] == codes.base_at(@codes, number * row_size + later)
-    }
-
     proof lane_is_packed(@codes, @cases, number, lane, case)
     lanes[lane] |= if (bits >> lane) & 1 == 1 { for_lower } else { for_upper }
   }
@@ -388,9 +354,6 @@ pub simd fn PackedText.read(self, start: Size, case: Case, edit out: [u8]) {
   simd512.enable()
   var done: Size = 0
   while done < out.size {
-    invariant done <= out.size
-    invariant every each in 0..done { out[each] == case.apply(@letters[start + each]) }
-
     at = start + done
     if @odd.letters_from(at) is some(odd) {
       wanted = odd.first_items(out.size - done)
@@ -434,10 +397,6 @@ inline fn PackedText.read_rows(self, start: Size, case: Case, edit out: [u8]) {
 
   rows = @rows(start, out.size / row_size)
   for number in 0..rows.count {
-    invariant every at in 0..number * row_size {
-      out[at] == case.apply(packed_at(rows.codes, rows.cases, at))
-    }
-
     codes.store(rows.get(number, case), edit out[number * row_size..][..row_size])
   }
 }
@@ -450,8 +409,6 @@ pub inline fn PackedText.peek<size>(self, start: Size, edit out: [u8; size]) -> 
 
   if start + size < @size and start + size <= @odd.next(start, @size) {
     for at in 0..size by 8 {
-      invariant every done in 0..at { out[done] == packed_at(@codes, @cases, start + done) }
-
       codes.store_eight(@eight_bases(start + at, :as_reference), at, edit out)
     }
 
@@ -494,8 +451,6 @@ pub fn PackedText.common_size_before(self, end: Size, wanted: [u8]) -> Size {
 
   limit = min(end, wanted.size)
   for size in 0..limit {
-    invariant size == 0 or @is_alike(end - size, wanted[wanted.size - size])
-
     if letters.upper(@letter(end - 1 - size)) != letters.upper(wanted[wanted.size - 1 - size]) {
       return size
     }
@@ -517,7 +472,6 @@ inline fn PackedText.size_in_common(self, start: Size, case: Case, wanted: [u8],
   var done: Size = 0
   while done < limit {
     invariant done <= limit
-    invariant every each in 0..done { wanted[each] & mask == case.apply(@letters[start + each]) }
 
     at = start + done
     var end = limit
@@ -543,12 +497,8 @@ simd fn bytes_in_common(source: [u8], case: Case, wanted: [u8], mask: u8) -> Siz
 
   var at: Size = 0
   while at + row_size <= wanted.size {
-    invariant at <= wanted.size
-      and every done in 0..at { wanted[done] & mask == case.apply(source[done]) }
-
     differences =
       masks.bitmask_x64(lane => wanted[at + lane] & mask != case.apply(source[at + lane]))
-    proof low_bits_are_clear(differences)
     if differences != 0 { return at + differences.trailing_zeros() }
     at += row_size
   }
@@ -579,11 +529,6 @@ inline fn PackedText.bases_in_common(
       low_bytes_agree(wanted.load_le64(0), mask, eight)
     }
 
-    prove if @has_bases(start, case, wanted, mask, 1) { difference.trailing_zeros() >= 8 } by {
-      loaded_word_has_bytes(wanted, 0)
-      low_bytes_agree(wanted.load_le64(0), mask, eight)
-    }
-
     if difference != 0 { return difference.trailing_zeros() / 8 }
     at = 8 - (start & 7)
     rest = wanted[at..]
@@ -602,11 +547,7 @@ inline fn PackedText.bases_in_common(
     at += rows.count * row_size
   }
 
-  while at < wanted.size and wanted[at] & mask == case.apply(@base(start + at)) {
-    invariant @has_bases(start, case, wanted, mask, at)
-
-    at += 1
-  }
+  while at < wanted.size and wanted[at] & mask == case.apply(@base(start + at)) { at += 1 }
 
   at
 }

@@ -79,7 +79,6 @@ pub fn encode(
   writer.reserve(parts.sum(part => part.bytes.size + 8))
   for number, part in parts {
     invariant writer.trace.text == reference.text.letters and writer.trace.start == State {}
-    invariant (cuts.get(number)?.at else 0) <= sequence.size
     invariant writer.trace.letters == sequence[..cuts.get(number)?.at else sequence.size]
     invariant number == cuts.size or writer.trace.end == State { cursor: cuts[number].cursor }
 
@@ -384,8 +383,6 @@ fn match_among(rest: [u8], likely: [Size], reference: Reference) -> Found? {
     add_positions(reference.index.likely_starts(rest[at + 1..], stride - 1), at + 1, edit others)
     reference.index.prefetch_matches(reference.text, rest, others)
     for other in others {
-      invariant best.starts_alike(rest, reference.text)
-
       if match_at(rest, other, reference) is some(found) and found.size > best.size { best = found }
     }
 

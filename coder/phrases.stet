@@ -109,9 +109,7 @@ pub inline fn read_phrase(bytes: [u8], edit offset: Int) -> Phrase? {
     meaning.first_step(bytes[old offset..]) is none
   }
 
-  proof if 0 <= offset <= bytes.size { unfold meaning.first_step(bytes[offset..]) }
   head = try read_varint(bytes, edit offset)
-  prove bytes[old offset..][offset - old offset..] == bytes[offset..]
   copy_size = try Size.of(head >> 3)
   Phrase { copy_size, change: try read_change(Int(head & 7), bytes, edit offset) }
 }
@@ -127,7 +125,6 @@ inline fn read_change(kind: Int, bytes: [u8], edit offset: Int) -> Change? {
 
   claim if result is some(:insert(literal) | :replace(literal)) { literal.is_whole() }
 
-  proof unfold meaning.first_change(kind, bytes[offset..])
   if kind < move_kind {
     :substitute(letters.bases[kind])
   } else if kind == move_kind {
@@ -156,10 +153,8 @@ pub inline fn read_substitution(bytes: [u8], edit offset: Int) -> (Size, u8)? {
 
   claim if result is none { meaning.first_step(bytes[old offset..]) is none }
 
-  proof unfold meaning.first_step(bytes[offset..])
   head = try read_varint(bytes, edit offset)
   proof kind_is_in_first_byte(bytes[old offset..], offset - old offset)
-  proof unfold meaning.first_change(Int(head) % 8, bytes[old offset..][offset - old offset..])
   (try Size.of(head >> 3), codes.first_base(head))
 }
 
@@ -182,10 +177,7 @@ pub inline fn leading_substitutions(window: [u8]) -> Substitutions {
   (goes_on, others) = lanes_of(window)
   ends = ends_before_stop(goes_on, others)
   byte_count = ends.bit_width()
-  proof {
-    masks_give_run(window, goes_on, others, byte_count)
-    run_adds_up(window, 0, byte_count)
-  }
+  proof { run_adds_up(window, 0, byte_count) }
 
   Substitutions {
     count: ends.count_ones(),
@@ -226,7 +218,6 @@ inline fn letters_in_run(window: [u8], goes_on: u32, byte_count: Size) -> u32 {
   for lane in 0..window_size {
     invariant letter_count == letters_before(window, min(lane, byte_count))
 
-    proof lane_in_varint(goes_on, lane)
     bits = u32(window[lane] & 0x7f)
     size = if (starts >> lane) & 1 == 1 {
       (bits >> 3) + 1
@@ -236,7 +227,6 @@ inline fn letters_in_run(window: [u8], goes_on: u32, byte_count: Size) -> u32 {
       bits << 11
     }
 
-    prove size == letters_in_byte(window, lane)
     letter_count += if lane < byte_count { size } else { 0 }
   }
 
@@ -345,14 +335,12 @@ pub fn Writer.at(text: ProofOnly<List<u8>>, cursor: ProofOnly<Int>) -> Writer {
   claim result.trace == Trace { text, start: State { cursor }, end: State { cursor } }
 
   spec empty = Trace { text, start: State { cursor }, end: State { cursor } }
-  proof wrote_nothing(empty)
   Writer { trace: proof_only(empty) }
 }
 
 pub fn Writer.copy_letters(edit self, size: Size) {
   claim @trace == old @trace.plus(meaning.copied(@trace.text, @trace.end, size), size)
 
-  proof held_more(@bytes, @copy_size, @trace, size)
   @copy_size += size
   @trace = proof_only(@trace.plus(meaning.copied(@trace.text, @trace.end, size), size))
 }
@@ -365,7 +353,6 @@ pub fn Writer.substitute(edit self, base: u8) {
   put_head(letters.code(base), edit @copy_size, edit @bytes)
   @trace = proof_only(@trace.after(change))
   proof {
-    unfold meaning.first_change(letters.code(base), [])
     wrote_phrase(old self, letters.code(base), [], change, @bytes)
   }
 }
@@ -378,11 +365,7 @@ pub fn Writer.move(edit self, distance: Int) {
   spec tail = leb128.encoding(Int(leb128.zigzag(distance)))
   spec change = Step { byte_count: tail.size, shift: distance }
   @trace = proof_only(@trace.after(change))
-  proof {
-    leb128.reads_back(tail, leb128.zigzag(distance))
-    unfold meaning.first_change(move_kind, tail)
-    wrote_phrase(old self, move_kind, tail, change, @bytes)
-  }
+  proof { wrote_phrase(old self, move_kind, tail, change, @bytes) }
 }
 
 pub fn Writer.insert(edit self, text: [u8]) {
@@ -405,7 +388,6 @@ pub fn Writer.set_case(edit self, case: Case) {
   spec change = Step { byte_count: 1, case }
   @trace = proof_only(@trace.after(change))
   proof {
-    unfold meaning.first_change(set_case_kind, [u8(Int(case))])
     wrote_phrase(old self, set_case_kind, [u8(Int(case))], change, @bytes)
   }
 }
@@ -426,12 +408,8 @@ pub fn Writer.append(edit self, other: Writer) {
     @copy_size += Int(head >> 3)
     put_head(Int(head & 7), edit @copy_size, edit @bytes)
     @bytes.extend(other.bytes[offset..])
-    prove other.bytes[0..] == other.bytes
     proof joined_phrases(old self, other, @bytes)
-  } else {
-    prove other.bytes[0..] == other.bytes
-    proof joined_copies(old self, other)
-  }
+  } else {}
 
   @copy_size += other.copy_size
   @trace = proof_only(@trace.then(other.trace))
@@ -442,7 +420,6 @@ pub fn Writer.finish(take self) -> List<u8> {
 
   var writer = take self
   if writer.copy_size > 0 { writer.move(0) }
-  proof unfold is_written(writer.bytes, writer.copy_size, writer.trace)
   writer.bytes
 }
 
@@ -460,11 +437,7 @@ fn Writer.put_literals(edit self, kind: Int, text: [u8]) {
 
   var at = 0
   while at < text.size {
-    invariant 0 <= at <= text.size
-    invariant @trace == (old @trace).plus(text[..at], if kind == replace_kind { at } else { 0 })
-
     (form, size) = next_literal(text[at..])
-    prove text[..at + size] == text[..at] + text[at..at + size]
     @put_literal(kind, form, text[at..at + size])
     at += size
   }
@@ -481,10 +454,7 @@ inline fn Writer.put_literal(edit self, kind: Int, form: Form, text: [u8]) {
   spec tail = leb128.encoding(text.size * 4 + Int(form)) + @bytes[start..]
   spec change = literal_step(kind, text, tail.size)
   @trace = proof_only(@trace.after(change))
-  proof {
-    literal_reads_back(kind, Int(form), text, @bytes[start..])
-    wrote_phrase(old self, kind, tail, change, @bytes)
-  }
+  proof { wrote_phrase(old self, kind, tail, change, @bytes) }
 }
 
 inline fn put_payload(form: Form, text: [u8], edit bytes: List<u8>) {

@@ -117,8 +117,6 @@ fn uncopied_in(record: Record, reference: PackedText, min_size: StretchSize) -> 
   var all = List<Stretch>()
   parts = record.uncopied(reference, min_size)
   for number, found in take parallel.map(parts, part => stretches.in_text(part, min_size)) {
-    invariant every stretch in all { stretch.is_in(record.letters(reference)) }
-
     prove every stretch in found { stretch.is_in(record.letters(reference)) } by {
       stretches.is_in_whole(stretch, parts[number], record.letters(reference))
     }
@@ -194,14 +192,13 @@ fn Pool.take_recurred(edit self, number: Size) -> List<List<u8>> {
 
   var recurred = List<List<u8>>()
   for span in spans {
-    invariant every stretch in recurred { @growth.allows(stretch, @sequences) }
-
     var bases = List.filled(span.end - span.start, u8(0))
     codes.unpack(@codes, candidate.start + span.start, 0, edit bases)
+
+    // The letters that are handed on are the ones that the carriers were counted for.
     prove bases
       == carriers.bases_in(@codes, candidate.start + span.start, candidate.start + span.end)
     proof recurred_has_carriers(candidate, @codes, @sequences, span, @growth.min_sequences)
-    prove @growth.allows(bases, @sequences)
     recurred.push(bases)
   }
 
@@ -217,7 +214,6 @@ fn Pool.take_recurred(edit self, number: Size) -> List<List<u8>> {
     had_is_carried(candidate, @codes, @sequences, part)
   }
 
-  prove left.is_true(@codes, @sequences) by { unfold left.is_true(@codes, @sequences) }
   @candidates[number] = left
   recurred
 }
@@ -235,9 +231,6 @@ fn Pool.record_sightings(edit self, stretch: Stretch, edit touched: Set<Size>) -
 
   var unmatched = List<Span>(), matched_end: Size = 0
   for anchor in stretch.anchors {
-    invariant @sequences == old @sequences and @growth == old @growth
-    invariant @candidates.size == old @candidates.size
-    invariant every number in touched { number < @candidates.size }
     invariant every span in unmatched { span.end <= stretch.size }
 
     if anchor.position < matched_end { continue }
@@ -256,12 +249,10 @@ inline fn Pool.add_sighting(edit self, overlap: Overlap) {
   proved require @sequence_count > 0 and @is_real(overlap, @latest())
   claim @sequences == old @sequences
 
-  proof unfold @candidates[overlap.candidate].is_true(@codes, @sequences)
   edit candidate = @candidates[overlap.candidate]
   start = overlap.start - candidate.start
   end = start + overlap.own.size()
   candidate.sightings.push(Sighting { sequence: @sequence_count - 1, start, end })
-  prove candidate.is_true(@codes, @sequences) by { unfold candidate.is_true(@codes, @sequences) }
 }
 
 // Tries the anchor's places on both strands, and returns none if no overlap is long enough to
@@ -361,12 +352,6 @@ fn Pool.add_candidate(edit self, stretch: Stretch, span: Span) {
   )
   first_anchor = stretch.anchors.partition_point(anchor => anchor.position < span.start)
   for anchor in stretch.anchors[first_anchor..] {
-    invariant every each: Size {
-      if @anchors.has_end(each) {
-        (old @anchors).has_end(each) or start + anchor_size <= each <= start + span.size()
-      }
-    }
-
     end = anchor.position + anchor_size
     if end > span.end { break }
     @anchors.add(anchor.key, start + end - span.start, start)
@@ -374,13 +359,7 @@ fn Pool.add_candidate(edit self, stretch: Stretch, span: Span) {
 
   first = Sighting { sequence: @sequence_count - 1, start: 0, end: span.size() }
   candidate = Candidate { start, end: start + span.size(), sightings: [first] }
-  prove candidate.is_true(@codes, @sequences) by { unfold candidate.is_true(@codes, @sequences) }
   @candidates.push(candidate)
-  prove every end: Size {
-    if hold_anchor(old @candidates, end) { hold_anchor(@candidates, end) }
-  }
-
-  prove @candidates[old @candidates.size].start == start
 }
 
 // Copies a span of the codes by whole bytes, and returns where it starts in the pool's.
@@ -392,14 +371,6 @@ fn Pool.add_codes(edit self, own: [u8], span: Span) -> Size {
   start = 4 * @codes.size + span.start % 4
   bytes = own[span.start / 4..span.end.ceil_div(4)]
   @codes.extend(bytes)
-  proof {
-    codes.part_has_codes(own, bytes, span.start / 4)
-    codes.part_has_codes(@codes, bytes, old @codes.size)
-  }
-
-  prove every at in start..start + span.size() {
-    codes.code_at(@codes, at) == codes.code_at(bytes, at - 4 * old @codes.size)
-  }
 
   prove every candidate in @candidates { candidate.is_true(@codes, @sequences) } by {
     stays_true(candidate, old @codes, @codes, @sequences, @sequences)

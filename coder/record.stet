@@ -43,10 +43,7 @@ pub spec fn Record.letters(self, reference: PackedText) -> [u8] {
 pub inline fn Record.prefetch(self, reference: PackedText, start: Size, size: Size) {
   proved require @is_valid() and start <= @outline.size
 
-  proof {
-    unfold @outline.describes(@coded, @slots)
-    checkpoints.covers_less(@outline.checkpoints, @slots, @outline.size, start)
-  }
+  proof { unfold @outline.describes(@coded, @slots) }
 
   guess = @outline.checkpoints.guess(@slots, start)
   for at in max(guess.offset - guess_error, 0)..min(guess.offset + guess_error, @coded.size) by 64 {
@@ -72,6 +69,8 @@ pub fn Record.decode(self, reference: PackedText, start: Size, edit out: [u8]) {
   require reference.size >= @outline.reference_size, start + out.size <= @outline.size
   proved require @is_valid()
   claim out == @letters(reference)[start..start + out.size]
+  claim never panics
+  claim terminates
 
   if out.size < min_parallel_size { return @decode_part(reference, start, edit out) }
   out.parallel_chunks(min(out.size / min_parallel_parts, huge_page_size), (at, edit part) => {
@@ -118,29 +117,12 @@ simd fn Record.decode_part(self, reference: PackedText, start: Size, edit out: [
       invariant are_held(positions, bases, count, copies, whole, start, done, min(at, out.size))
       decreases coded.size - offset
 
-      spec (was_offset, was_at, was_count, were_positions, were_bases) =
-        (offset, at, count, positions, bases)
       proof next_phrase(self, reference, offset, start, at, origin, case, out.size)
       (copy_size, base) = phrases.read_substitution(coded, edit offset) else unreadable()
       at += copy_size
       (positions[count], bases[count]) = (at, base)
       count += Int((0 <= at) & (at < out.size))
       at += 1
-      proof hold_one_more(
-        were_positions,
-        were_bases,
-        was_count,
-        positions,
-        bases,
-        count,
-        copies,
-        whole,
-        start,
-        done,
-        was_at,
-        at - 1,
-        base,
-      )
     }
 
     spec held_end = min(at, out.size)
@@ -160,8 +142,10 @@ simd fn Record.decode_part(self, reference: PackedText, start: Size, edit out: [
     prove change is not :substitute(_)
       and start + at + change.size() <= @outline.size
       and held_end <= copy_end
-    prove every each in max(held_end, 0)..copy_end { whole[start + each] == copies[each] }
-    prove appears_at(whole, change.step().spelled, start + at)
+
+    // The held substitutions are followed by plain copies, and then by what the change spells out.
+    prove (every each in max(held_end, 0)..copy_end { whole[start + each] == copies[each] })
+      and appears_at(whole, change.step().spelled, start + at)
     prove @is_at(offset, start + at + change.size(), State {
       cursor: origin + at + change.shift(),
       case: change.step().case else case,
@@ -201,11 +185,6 @@ inline fn Record.place_before(self, position: Size) -> Place {
   proved require @is_valid() and position <= @outline.size
   claim result.position <= position and @is_at(result.offset, result.position, result.mark().state)
 
-  proof {
-    unfold @outline.describes(@coded, @slots)
-    checkpoints.covers_less(@outline.checkpoints, @slots, @outline.size, position)
-  }
-
   @outline.checkpoints.before(@slots, position)
 }
 
@@ -219,8 +198,6 @@ inline fn substitute(
   claim are_made(positions, bases, count, old out, out)
 
   for number in 0..count {
-    invariant are_made(positions, bases, number, old out, out)
-
     edit letter = out[positions[number]]
     letter = bases[number] | (letter & letters.case_bit)
   }
@@ -237,13 +214,8 @@ pub fn Record.uncopied(self, reference: PackedText, min_size: Size) -> List<List
     part.size >= min_size and letters.has_part(@letters(reference), part)
   }
 
-  proof unfold @outline.describes(@coded, @slots)
   var parts = List<List<u8>>()
   for span in @outline.spelled {
-    invariant every part in parts {
-      part.size >= min_size and letters.has_part(@letters(reference), part)
-    }
-
     if span.size() < min_size { continue }
     var part = List.filled(span.size(), u8(0))
     @decode(reference, span.start, edit part)

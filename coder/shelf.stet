@@ -83,14 +83,6 @@ pub fn Shelf.push(edit self, coded: [u8], take survey: Survey) {
 
   @coded.extend(coded)
   @slots.extend(slots)
-  prove every entry in old @entries {
-    @coded[entry.coded.start..entry.coded.end] == (old @coded)[entry.coded.start..entry.coded.end]
-      and @slots[entry.slots.start..entry.slots.end]
-        == (old @slots)[entry.slots.start..entry.slots.end]
-  }
-
-  prove @coded[old @coded.size..@coded.size] == coded
-    and @slots[old @slots.size..@slots.size] == slots
 }
 
 // Whether this shelf has all that an earlier one had, in the same places.

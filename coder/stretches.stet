@@ -42,7 +42,6 @@ pub proof fn is_in_whole(stretch: Stretch, part: [u8], sequence: [u8]) {
   claim stretch.is_in(sequence)
 
   carriers.whole_carries(sequence, part, carriers.bases_in(stretch.codes, 0, stretch.size))
-  carriers.whole_carries(sequence, part, carriers.bases_in(stretch.flipped_codes, 0, stretch.size))
 }
 
 // Returns each run of at least `min_size` bases in the text.
@@ -54,8 +53,6 @@ pub fn in_text(text: [u8], min_size: StretchSize) -> List<Stretch> {
 
   var found = List<Stretch>(), start = 0
   while start < text.size {
-    invariant every each in found { each.is_in(text) }
-
     end = text.skip(start, bases)
     if end - start >= min_size {
       var stretch = Stretch.of(text[start..end], min_size)
@@ -169,7 +166,6 @@ simd fn least_positions(hashes: [u16], width: Size) -> List<Size> {
     while least != 0 {
       invariant are_rising(positions, at + masks.first_set_bit(least))
 
-      prove masks.first_set_bit(least) < masks.first_set_bit(masks.clear_first_set_bit(least))
       positions.push(at + masks.first_set_bit(least))
       least = masks.clear_first_set_bit(least)
     }
@@ -178,8 +174,6 @@ simd fn least_positions(hashes: [u16], width: Size) -> List<Size> {
   }
 
   for position in at..hashes.size {
-    invariant are_rising(positions, position)
-
     if hashes[position] == values[position] { positions.push(position) }
   }
 

@@ -72,15 +72,10 @@ pub fn Survey.of(coded: [u8], reference_size: Size, seams: [Place] = []) -> Surv
       }
     }
 
-    invariant every span in spelled { span.end <= size }
     invariant places.sum(batch => batch.size) <= reached.offset
 
     part = try each
-    prove part.is_from(reached, coded, reference_size)
     proof meaning.leads_on(coded, reference_size, Mark {}, reached, part.end.mark())
-    prove every place in part.places { leads(coded, reference_size, Mark {}, place.mark()) } by {
-      meaning.leads_on(coded, reference_size, Mark {}, reached, place.mark())
-    }
 
     spec reached = part.end.mark()
     if seams.get(number) is some(seam) and part.end != seam { return none }
@@ -94,8 +89,6 @@ pub fn Survey.of(coded: [u8], reference_size: Size, seams: [Place] = []) -> Surv
   outline = Outline { size, reference_size, checkpoints, spelled }
   prove outline.describes(coded, slots) by {
     meaning.leads_to_itself(coded, reference_size, Mark {})
-    meaning.leads_to_end(coded, reference_size, reached)
-    unfold outline.describes(coded, slots)
   }
 
   Survey { outline, slots }
@@ -133,10 +126,6 @@ fn part_before_seam(coded: [u8], reference_size: Size, seams: [Place], number: S
   }
 
   part = try survey_part(coded[..end], start, reference_size)
-  proof meaning.leads_in_more_bytes(coded, end, reference_size, start.mark(), part.end.mark())
-  prove every place in part.places { leads(coded, reference_size, start.mark(), place.mark()) } by {
-    meaning.leads_in_more_bytes(coded, end, reference_size, start.mark(), place.mark())
-  }
 
   part
 }
@@ -151,20 +140,11 @@ simd fn survey_part(coded: [u8], start: Place, reference_size: Size) -> Part? {
   }
 
   simd512.enable()
-  proof meaning.leads_to_itself(coded, reference_size, start.mark())
   var place = start, places = List<Place>(), count = min_phrases_per_place
   var spelled = List<Span>(), stretch = Span { start: 0, end: 0 }
   places.reserve((coded.size - start.offset) / 16)
   while place.offset < coded.size {
-    invariant leads(coded, reference_size, start.mark(), place.mark())
-      and place.position <= Size.largest()
-    invariant every each in places {
-      leads(coded, reference_size, start.mark(), each.mark()) and each.position <= place.position
-    }
-
     invariant stretch.end <= place.position and every span in spelled { span.end <= place.position }
-    invariant places.size <= place.offset - start.offset
-    invariant count <= min_phrases_per_place + phrases.window_size
     decreases coded.size - place.offset
 
     if count >= min_phrases_per_place {
@@ -209,7 +189,6 @@ simd fn survey_part(coded: [u8], start: Place, reference_size: Size) -> Part? {
       copy_size,
     }
 
-    prove place.mark() == before.after(step) and place.position == end
     proof meaning.leads_past_step(coded, reference_size, start.mark(), before, step)
   }
 

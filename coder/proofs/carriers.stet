@@ -32,28 +32,15 @@ pub proof fn whole_carries(sequence: [u8], part: [u8], stretch: [u8]) {
   require has_part(sequence, part), carries(part, stretch)
   claim carries(sequence, stretch)
 
-  prove every start in 0..sequence.size + 1 {
-    if appears_at(sequence, part, start) { has_part(uppercase(sequence), uppercase(part)) }
-  } by {
-    part_is_at(uppercase(sequence), uppercase(part), start)
-  }
-
   part_of_part(uppercase(sequence), uppercase(part), stretch)
-  part_of_part(uppercase(sequence), uppercase(part), flipped(stretch))
-  unfold carries(part, stretch)
-  unfold carries(sequence, stretch)
 }
 
 proof fn carries_part(sequence: [u8], stretch: [u8], part: [u8], start: Int) {
   require carries(sequence, stretch), appears_at(stretch, part, start)
   claim carries(sequence, part)
 
-  part_is_at(stretch, part, start)
   part_is_at(flipped(stretch), flipped(part), stretch.size - start - part.size)
   part_of_part(uppercase(sequence), stretch, part)
-  part_of_part(uppercase(sequence), flipped(stretch), flipped(part))
-  unfold carries(sequence, stretch)
-  unfold carries(sequence, part)
 }
 
 // The codes of `b` from `b_start` up to `b_end` are some of those of `a`, from `at` on.
@@ -82,28 +69,11 @@ pub proof fn carries_own_codes(text: [u8], own: [u8], other: [u8]) {
   require every at in 0..text.size { codes.code_at(other, at) == letters.code(flipped(text)[at]) }
   claim carries_codes(text, own, 0, text.size) and carries_codes(text, other, 0, text.size)
 
-  prove every at in 0..text.size { bases_in(own, 0, text.size)[at] == uppercase(text)[at] } by {
-    code_tells_base(text[at])
-  }
-
   prove every at in 0..text.size {
     flipped(bases_in(other, 0, text.size))[at] == uppercase(text)[at]
-  } by {
-    code_tells_base(text[at])
-    prove flipped(text)[text.size - 1 - at] == letters.complement(text[at])
   }
 
   part_is_at(uppercase(text), bases_in(own, 0, text.size), 0)
-  part_is_at(uppercase(text), flipped(bases_in(other, 0, text.size)), 0)
-  unfold carries(text, bases_in(own, 0, text.size))
-  unfold carries(text, bases_in(other, 0, text.size))
-}
-
-proof fn code_tells_base(base: u8) {
-  require letters.is_base(base)
-  claim letters.bases[letters.code(base)] == letters.upper(base)
-  claim letters.complement(letters.bases[letters.code(letters.complement(base))])
-    == letters.upper(base)
 }
 
 // Carriers with different numbers are each counted.
@@ -117,11 +87,8 @@ pub proof fn each_is_counted(sequences: [List<u8>], stretch: [u8], numbers: [Siz
   claim count(sequences, stretch) >= numbers.size
 
   if numbers.size > 0 {
-    prove numbers[0] < sequences.size
     last = sequences.size - 1
-    prove sequences == sequences[..last] + [sequences[last]]
     if numbers.find_where(number => number == last) is some(at) {
-      distinct_without(numbers, at, number => number)
       each_is_counted(sequences[..last], stretch, numbers.without(at))
     } else {
       each_is_counted(sequences[..last], stretch, numbers)

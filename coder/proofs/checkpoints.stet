@@ -65,17 +65,7 @@ spec fn are_slots(
     }
 }
 
-proof fn next_guide(number: Size, bits: Bits) {
-  claim if number > 0 {
-    number >> bits == ((number - 1) >> bits) + if number & ((1 << bits) - 1) == 0 { 1 } else { 0 }
-  } by bits
-
-  claim if number == 0 { number >> bits == 0 and number & ((1 << bits) - 1) == 0 }
-}
-
 pub proof fn covers_less(checkpoints: Checkpoints, slots: [Slot], size: Size, position: Size) {
   require checkpoints.cover(slots, size), position <= size
   claim checkpoints.cover(slots, position)
-
-  prove position >> checkpoints.slot_bits <= size >> checkpoints.slot_bits
 }

@@ -18,10 +18,7 @@ spec fn byte_for(text: [u8], number: Int) -> u8 {
 
 proof fn byte_has_code(text: [u8], codes: [u8], at: Int) {
   require 0 <= at < text.size, at / 4 < codes.size, codes[at / 4] == byte_for(text, at / 4)
-  claim code_at(codes, at) == letters.code(text[at]) by {
-    unfold code_at(codes, at)
-    cases at % 4
-  }
+  claim code_at(codes, at) == letters.code(text[at])
 }
 
 proof fn word_has_code(codes: [u8], word: u64, at: Size, next: Int) {
@@ -30,8 +27,6 @@ proof fn word_has_code(codes: [u8], word: u64, at: Size, next: Int) {
   claim code_in(word >> (2 * (at & 3)), next) == code_at(codes, at + next)
 
   shifted_code(word, at % 4, next)
-  prove (at + next) / 4 == at / 4 + (at % 4 + next) / 4 and (at + next) % 4 == (at % 4 + next) % 4
-  unfold code_at(codes, at + next)
 }
 
 proof fn shifted_code(word: u64, skipped: Int, next: Int) {
@@ -42,12 +37,7 @@ proof fn shifted_code(word: u64, skipped: Int, next: Int) {
 
 pub proof fn part_has_codes(codes: [u8], part: [u8], first_byte: Int) {
   require appears_at(codes, part, first_byte)
-  claim every at in 0..4 * part.size {
-    code_at(part, at) == code_at(codes, 4 * first_byte + at)
-  } by {
-    unfold code_at(part, at)
-    unfold code_at(codes, 4 * first_byte + at)
-  }
+  claim every at in 0..4 * part.size { code_at(part, at) == code_at(codes, 4 * first_byte + at) }
 }
 
 proof fn low_code_is_same(a: u64, b: u64, at: Int) {

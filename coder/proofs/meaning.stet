@@ -32,20 +32,13 @@ pub proof fn same_change(kind: Int, a: [u8], b: [u8]) {
   require 0 <= kind < 8, first_change(kind, a) is some(change) and agree(a, b, change.byte_count)
   claim first_change(kind, b) == first_change(kind, a)
 
-  unfold first_change(kind, a)
-  unfold first_change(kind, b)
-  if 4 <= kind < 7 and first_change(kind, a) is some(own) {
-    same_varint(a, b)
-    prove a[leb128.end(a, 0)..own.byte_count] == b[leb128.end(a, 0)..own.byte_count]
-  }
+  if 4 <= kind < 7 and first_change(kind, a) is some(own) { same_varint(a, b) }
 }
 
 pub proof fn same_step(a: [u8], b: [u8]) {
   require first_step(a) is some(step) and agree(a, b, step.byte_count)
   claim first_step(b) == first_step(a)
 
-  unfold first_step(a)
-  unfold first_step(b)
   same_varint(a, b)
   same_change(Int(leb128.first(a)) % 8, a[leb128.end(a, 0)..], b[leb128.end(a, 0)..])
 }
@@ -62,10 +55,7 @@ pub proof fn join(a: [u8], b: [u8], text: [u8], limit: Int, start: State, middle
 
   if first_step(a) is some(step) {
     same_step(a, a + b)
-    prove (a + b)[step.byte_count..] == a[step.byte_count..] + b
     join(a[step.byte_count..], b, text, limit, step.after(start), middle)
-  } else {
-    prove a.size == 0 and a + b == b
   }
 }
 
@@ -83,26 +73,20 @@ pub proof fn outlasts_growth(coded: [u8], text: [u8], grown: [u8], limit: Int, s
   claim decoded(coded, grown, state) == decoded(coded, text, state)
 
   if first_step(coded) is some(step) {
-    prove copied(grown, state, step.copy_size) == copied(text, state, step.copy_size)
-    prove step.letters(grown, state) == step.letters(text, state)
     outlasts_growth(coded[step.byte_count..], text, grown, limit, step.after(state))
   }
 }
 
 pub proof fn leads_to_itself(coded: [u8], limit: Int, mark: Mark) {
   require 0 <= mark.offset <= coded.size, 0 <= mark.state.cursor <= limit
-  claim leads(coded, limit, mark, mark) by { unfold leads(coded, limit, mark, mark) }
+  claim leads(coded, limit, mark, mark)
 }
 
 pub proof fn leads_on(coded: [u8], limit: Int, start: Mark, middle: Mark, end: Mark) {
   require leads(coded, limit, start, middle), leads(coded, limit, middle, end)
   claim leads(coded, limit, start, end)
 
-  unfold leads(coded, limit, start, middle)
-  unfold leads(coded, limit, middle, end)
-  unfold leads(coded, limit, start, end)
   (a, b) = (coded[start.offset..middle.offset], coded[middle.offset..end.offset])
-  prove coded[start.offset..end.offset] == a + b
   join(a, b, [], limit, start.state, middle.state)
 }
 
@@ -113,10 +97,6 @@ pub proof fn leads_past_step(coded: [u8], limit: Int, start: Mark, mark: Mark, s
 
   own = coded[mark.offset..mark.offset + step.byte_count]
   same_step(coded[mark.offset..], own)
-  one_step(own, step, [], limit, mark.state)
-  prove leads(coded, limit, mark, mark.after(step)) by {
-    unfold leads(coded, limit, mark, mark.after(step))
-  }
 
   leads_on(coded, limit, start, mark, mark.after(step))
 }
@@ -147,29 +127,18 @@ pub proof fn leads_past_substitutions(
   require end.state == mark.state.moved(letter_count(run)), end.state.cursor <= limit
   claim leads(coded, limit, start, end)
 
-  prove coded[mark.offset..end.offset] == run
-
   substitutions_keep_in_step(run, limit, mark.state)
-  prove leads(coded, limit, mark, end) by { unfold leads(coded, limit, mark, end) }
   leads_on(coded, limit, start, mark, end)
 }
 
 pub proof fn leads_in_more_bytes(coded: [u8], size: Int, limit: Int, start: Mark, end: Mark) {
   require 0 <= size <= coded.size, leads(coded[..size], limit, start, end)
   claim leads(coded, limit, start, end)
-
-  unfold leads(coded[..size], limit, start, end)
-  unfold leads(coded, limit, start, end)
-  prove coded[..size][start.offset..end.offset] == coded[start.offset..end.offset]
 }
 
 pub proof fn leads_to_end(coded: [u8], limit: Int, end: Mark) {
   require leads(coded, limit, Mark {}, end), end.offset == coded.size
   claim is_sequence(coded, limit, end.position)
-
-  unfold leads(coded, limit, Mark {}, end)
-  unfold is_sequence(coded, limit, end.position)
-  prove coded[0..end.offset] == coded
 }
 
 // A decoder that hasn't reached a sequence's end has a phrase ahead, which gives the next letters.
@@ -180,16 +149,7 @@ pub proof fn next_step(coded: [u8], text: [u8], limit: Int, size: Int, mark: Mar
     and leads(coded, limit, Mark {}, mark.after(step))
     and appears_at(decoded(coded, text, State {}), step.letters(text, mark.state), mark.position)
 
-  unfold is_sequence(coded, limit, size)
-  unfold leads(coded, limit, Mark {}, mark)
   (done, rest) = (coded[0..mark.offset], coded[mark.offset..])
-  prove coded == done + rest
   join(done, rest, text, limit, State {}, mark.state)
-  if first_step(rest) is some(own) {
-    prove decoded(coded, text, State {})
-      == decoded(done, text, State {})
-        + own.letters(text, mark.state)
-        + decoded(rest[own.byte_count..], text, own.after(mark.state))
-    leads_past_step(coded, limit, Mark {}, mark, own)
-  }
+  if first_step(rest) is some(own) { leads_past_step(coded, limit, Mark {}, mark, own) }
 }

@@ -27,11 +27,6 @@ proof fn packed_in_bytes(all_codes: [u8], cases: [u8]) {
   require all_codes.size == 2 * cases.size
   claim every at in 0..8 * cases.size {
     packed_at(all_codes, cases, at) == unpacked(all_codes[at / 4], cases[at / 8], at % 8)
-  } by {
-    unfold packed_at(all_codes, cases, at)
-    unfold codes.code_at(all_codes, at)
-    unfold unpacked(all_codes[at / 4], cases[at / 8], at % 8)
-    prove at % 8 % 4 == at % 4
   }
 }
 
@@ -46,10 +41,6 @@ proof fn part_is_packed(
   require appears_at(all_codes, own_codes, start / 4), appears_at(cases, own_cases, start / 8)
   claim every at in 0..8 * own_cases.size {
     packed_at(own_codes, own_cases, at) == packed_at(all_codes, cases, start + at)
-  } by {
-    codes.part_has_codes(all_codes, own_codes, start / 4)
-    unfold packed_at(own_codes, own_cases, at)
-    unfold packed_at(all_codes, cases, start + at)
   }
 }
 
@@ -58,25 +49,11 @@ proof fn base_comes_back(all_codes: [u8], cases: [u8], at: Int, base: u8) {
   require codes.code_at(all_codes, at) == letters.code(base)
   require has_bit(cases[at / 8], at % 8) == (base & letters.case_bit != 0)
   claim unpacked(all_codes[at / 4], cases[at / 8], at % 8) == base
-
-  packed_in_bytes(all_codes, cases)
-  prove cased(letters.bases[letters.code(base)], base & letters.case_bit != 0) == base
-  prove packed_at(all_codes, cases, at) == base by { unfold packed_at(all_codes, cases, at) }
 }
 
 proof fn bit_is_in_byte(word: u64, bit: Int) {
   require 0 <= bit < 64
   claim has_bit(word, bit) == has_bit(byte_of(word, bit / 8), bit % 8)
-}
-
-proof fn bit_is_in_pair(pair: u16, skipped: Int, bit: Int) {
-  require 0 <= skipped < 8, 0 <= bit < 8
-  claim has_bit(u8.wrap(pair >> skipped), bit)
-    == if skipped + bit < 8 {
-      has_bit(u8.wrap(pair), skipped + bit)
-    } else {
-      has_bit(u8.wrap(pair >> 8), skipped + bit - 8)
-    }
 }
 
 proof fn lane_is_packed(all_codes: [u8], cases: [u8], number: Size, lane: Int, case: Case) {
@@ -91,10 +68,8 @@ proof fn lane_is_packed(all_codes: [u8], cases: [u8], number: Size, lane: Int, c
         case.apply(0)
       })
 
-  loaded_word_has_bytes(cases, 8 * number)
   bit_is_in_byte(cases.load_le64(8 * number), lane)
   prove has_bit(cases.load_le64(8 * number), lane) == is_lower(cases, at)
-  unfold packed_at(all_codes, cases, at)
 }
 
 // Whether the packed letters from `start` on give the first `size` of `wanted`, in the mask's bits.

@@ -29,11 +29,7 @@ pub proof fn first_byte_tells(bytes: [u8]) {
     is_substitution(bytes[0]) == (step.base is not none)
   }
 
-  unfold meaning.first_step(bytes)
-  if leb128.end(bytes, 0) > 0 {
-    kind_is_in_first_byte(bytes, leb128.end(bytes, 0))
-    unfold meaning.first_change(Int(leb128.first(bytes)) % 8, bytes[leb128.end(bytes, 0)..])
-  }
+  if leb128.end(bytes, 0) > 0 { kind_is_in_first_byte(bytes, leb128.end(bytes, 0)) }
 }
 
 spec fn goes_on_at(window: [u8], lane: Int) -> Bool { (window.get(lane) else 0) >= 0x80 }
@@ -57,22 +53,6 @@ spec fn masks_show_run(goes_on: u32, others: u32, size: Int) -> Bool {
           and has_bit(goes_on, lane + 1)
           and has_bit(goes_on, lane + 2)))
   }
-}
-
-proof fn masks_give_run(window: [u8], goes_on: u32, others: u32, size: Int) {
-  require 0 <= size <= window.size, window.size == 32, masks_show_run(goes_on, others, size)
-  require every lane in 0..32 { has_bit(goes_on, lane) == (window[lane] >= 0x80) }
-  require every lane in 0..32 { has_bit(others, lane) == not is_substitution(window[lane]) }
-  claim is_run(window, size)
-}
-
-proof fn lane_in_varint(goes_on: u32, lane: Int) {
-  require 0 <= lane < 32
-
-  spec starts = ~(goes_on <<% 1)
-  claim ((starts >> lane) & 1 == 1) == not has_bit(goes_on, lane - 1) by bits
-  claim ((((starts & goes_on) <<% 1) >> lane) & 1 == 1)
-    == (has_bit(goes_on, lane - 1) and not has_bit(goes_on, lane - 2)) by bits
 }
 
 // How many letters a byte of a run stands for.
@@ -106,14 +86,9 @@ proof fn short_substitution(bytes: [u8], size: Int) {
     and step.copy_size == number / 8
 
   prove leb128.end(bytes, 0) == size by { unfold leb128.end(bytes, 0) 4 }
-  prove leb128.value(bytes, size) == number by {
-    unfold leb128.value(bytes, size) 4
-    cases size
-  }
+  prove leb128.value(bytes, size) == number
 
   kind_is_in_first_byte(bytes, size)
-  unfold meaning.first_step(bytes)
-  unfold meaning.first_change(number % 8, bytes[size..])
 }
 
 proof fn run_adds_up(window: [u8], start: Int, end: Int) {
@@ -125,18 +100,14 @@ proof fn run_adds_up(window: [u8], start: Int, end: Int) {
 
   if start < end {
     size = if window[start] < 128 { 1 } else if not goes_on_at(window, start + 1) { 2 } else { 3 }
-    prove start + size <= end and window[start + size - 1] < 128 and is_substitution(window[start])
     prove meaning.first_step(window[start..end]) is some(step)
         and step.base is not none
         and step.case is none
         and step.byte_count == size
         and step.size() == letters_before(window, start + size) - letters_before(window, start) by {
       short_substitution(window[start..end], size)
-      unfold letters_before(window, start + size) 3
-      cases size
     }
 
-    prove window[start..end][size..] == window[start + size..end]
     run_adds_up(window, start + size, end)
   }
 }

@@ -55,14 +55,6 @@ proof fn stays_true(
   claim candidate.is_true(more, later)
 
   unfold candidate.is_true(all, sequences)
-  unfold candidate.is_true(more, later)
-  codes.part_has_codes(more, all, 0)
-  prove every sighting in candidate.sightings {
-    is_true(sighting, candidate.start, candidate.end, more, later)
-  } by {
-    (start, end) = (candidate.start + sighting.start, candidate.start + sighting.end)
-    prove carriers.bases_in(more, start, end) == carriers.bases_in(all, start, end)
-  }
 }
 
 proof fn had_is_carried(candidate: Candidate, all: [u8], sequences: [List<u8>], part: Sighting) {
@@ -70,7 +62,6 @@ proof fn had_is_carried(candidate: Candidate, all: [u8], sequences: [List<u8>], 
   require sightings.has_had(candidate.sightings, part.sequence, part.start, part.end)
   claim is_true(part, candidate.start, candidate.end, all, sequences)
 
-  unfold candidate.is_true(all, sequences)
   first = candidate.start
   if candidate.sightings.first_where(
     each => each.sequence == part.sequence and each.start <= part.start and part.end <= each.end
@@ -108,14 +99,6 @@ proof fn carriers_are_counted(
   } by {
     had_is_carried(candidate, all, sequences, Sighting {
       sequence,
-      start: span.start,
-      end: span.end,
-    })
-  }
-
-  if numbers.first() is some(first) {
-    had_is_carried(candidate, all, sequences, Sighting {
-      sequence: first,
       start: span.start,
       end: span.end,
     })

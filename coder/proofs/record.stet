@@ -51,20 +51,6 @@ proof fn next_phrase(
     record.outline.size,
     Mark { offset, position: start + at, state },
   )
-  if meaning.first_step(record.coded[offset..]) is some(own) {
-    both_appear(
-      whole,
-      meaning.copied(reference.letters, state, own.copy_size),
-      own.changed(reference.letters, state.moved(own.copy_size)),
-      start + at,
-    )
-  }
-}
-
-proof fn both_appear(whole: [u8], a: [u8], b: [u8], start: Int) {
-  require appears_at(whole, a + b, start)
-  claim every at in start..start + a.size { whole[at] == a[at - start] }
-  claim appears_at(whole, b, start + a.size)
 }
 
 spec fn with_base(copied: u8, base: u8) -> u8 { base | (copied & letters.case_bit) }
@@ -112,50 +98,6 @@ spec fn are_made(positions: [Int], bases: [u8], count: Int, before: [u8], after:
     and every at in 0..after.size {
       after[at] == before[at] or any number in 0..count { positions[number] == at }
     }
-}
-
-// The letters from `high` up to `at` are copies, and the next is a substitution.
-proof fn hold_one_more(
-  positions: [Int],
-  bases: [u8],
-  count: Int,
-  new_positions: [Int],
-  new_bases: [u8],
-  new_count: Int,
-  copies: [u8],
-  whole: [u8],
-  start: Int,
-  low: Int,
-  high: Int,
-  at: Int,
-  base: u8,
-) {
-  require are_held(positions, bases, count, copies, whole, start, low, high),
-    low <= max(high, 0),
-    high <= at
-  require count < min(positions.size, bases.size)
-  require new_positions == positions.with_item_at(count, at),
-    new_bases == bases.with_item_at(count, base)
-  require every each in max(high, 0)..min(at, copies.size) { whole[start + each] == copies[each] }
-  require if 0 <= at < copies.size {
-    new_count == count + 1 and whole[start + at] == with_base(copies[at], base)
-  } else {
-    new_count == count
-  }
-
-  claim are_held(
-    new_positions,
-    new_bases,
-    new_count,
-    copies,
-    whole,
-    start,
-    low,
-    min(at + 1, copies.size),
-  )
-
-  prove every number in 0..count { new_positions[number] == positions[number] }
-  prove new_positions[count] == at
 }
 
 proof fn held_are_made(

@@ -35,28 +35,6 @@ spec fn literal_step(kind: Int, text: [u8], byte_count: Int) -> Step {
   Step { byte_count, spelled: text, shift: if kind == replace_kind { text.size } else { 0 } }
 }
 
-proof fn wrote_nothing(trace: Trace) {
-  require trace.letters == [], trace.start == trace.end
-  claim is_written([], 0, trace) by { unfold is_written([], 0, trace) }
-}
-
-proof fn copies_join(text: [u8], state: State, first: Size, second: Size) {
-  claim meaning.copied(text, state, first + second)
-    == meaning.copied(text, state, first) + meaning.copied(text, state.moved(first), second)
-}
-
-proof fn held_more(bytes: [u8], held: Size, trace: Trace, size: Size) {
-  spec next = trace.plus(meaning.copied(trace.text, trace.end, size), size)
-
-  require is_written(bytes, held, trace)
-
-  claim is_written(bytes, held + size, next)
-
-  unfold is_written(bytes, held, trace)
-  unfold is_written(bytes, held + size, next)
-  copies_join(trace.text, trace.end.moved(-held), held, size)
-}
-
 proof fn head_reads_back(copy_size: Size, kind: Int, tail: [u8], change: Step) {
   require 0 <= kind < 8, meaning.first_change(kind, tail) == change
 
@@ -65,22 +43,6 @@ proof fn head_reads_back(copy_size: Size, kind: Int, tail: [u8], change: Step) {
     == Step { ..change, byte_count: head.size + change.byte_count, copy_size }
 
   leb128.reads_back(head + tail, u64(copy_size * 8 + kind))
-  prove (head + tail)[head.size..] == tail
-  unfold meaning.first_step(head + tail)
-}
-
-proof fn literal_reads_back(kind: Int, form: Int, text: [u8], payload: [u8]) {
-  require kind == insert_kind or kind == replace_kind, 0 <= form < 4, text.size <= Size.largest()
-  require payload.size == meaning.payload_size(form, text.size),
-    meaning.spelled_out(form, text.size, payload) == text
-
-  spec head = leb128.encoding(text.size * 4 + form)
-  claim meaning.first_change(kind, head + payload)
-    == literal_step(kind, text, head.size + payload.size)
-
-  leb128.reads_back(head + payload, u64(text.size * 4 + form))
-  prove (head + payload)[head.size..head.size + payload.size] == payload
-  unfold meaning.first_change(kind, head + payload)
 }
 
 proof fn wrote_phrase(before: Writer, kind: Int, tail: [u8], change: Step, bytes: [u8]) {
@@ -90,31 +52,9 @@ proof fn wrote_phrase(before: Writer, kind: Int, tail: [u8], change: Step, bytes
 
   (held, trace) = (before.copy_size, before.trace)
   phrase = leb128.encoding(held * 8 + kind) + tail
-  unfold is_written(before.bytes, held, trace)
   unfold is_written(bytes, 0, trace.after(change))
   head_reads_back(held, kind, tail, change)
-  meaning.one_step(
-    phrase,
-    Step { ..change, byte_count: phrase.size, copy_size: held },
-    trace.text,
-    0,
-    trace.end.moved(-held),
-  )
-  prove bytes == before.bytes + phrase
   meaning.join(before.bytes, phrase, trace.text, 0, trace.start, trace.end.moved(-held))
-}
-
-// The second writer has no phrase.
-proof fn joined_copies(first: Writer, second: Writer) {
-  require second.trace.text == first.trace.text, second.trace.start == first.trace.end
-  require leb128.end(second.bytes, 0) == 0
-  claim is_written(first.bytes, first.copy_size + second.copy_size, first.trace.then(second.trace))
-
-  unfold meaning.first_step(second.bytes)
-  unfold is_written(second.bytes, second.copy_size, second.trace)
-  prove second.trace.end == first.trace.end.moved(second.copy_size)
-  prove second.trace.letters == meaning.copied(first.trace.text, first.trace.end, second.copy_size)
-  held_more(first.bytes, first.copy_size, first.trace, second.copy_size)
 }
 
 // The phrases, with a first copy that starts `held` letters sooner.
@@ -146,7 +86,6 @@ proof fn longer_copy(coded: [u8], held: Size, text: [u8], state: State) {
     prove meaning.first_step(longer) == own
     prove longer[own.byte_count..] == coded[step.byte_count..]
       and own.after(state) == step.after(state.moved(held))
-    copies_join(text, state, held, step.copy_size)
     prove own.letters(text, state)
       == meaning.copied(text, state, held) + step.letters(text, state.moved(held))
   }
@@ -160,9 +99,6 @@ proof fn joined_phrases(first: Writer, second: Writer, bytes: [u8]) {
   claim is_written(bytes, second.copy_size, first.trace.then(second.trace))
 
   (text, middle) = (first.trace.text, first.trace.end.moved(-first.copy_size))
-  unfold is_written(first.bytes, first.copy_size, first.trace)
-  unfold is_written(second.bytes, second.copy_size, second.trace)
-  unfold is_written(bytes, second.copy_size, first.trace.then(second.trace))
   longer_copy(second.bytes, first.copy_size, text, middle)
   meaning.join(
     first.bytes,
