@@ -53,13 +53,13 @@ The claims are on the calls in genobank.stet, and proved.stet puts several calls
 - **A sequence comes back exactly,** whatever its bytes, and however it's cut into parts to be parsed.
 - **A region is exactly that part of the whole,** from `region` or `append_region`, in one part or several. Both fail exactly when the id or the positions are out of range. `append_region` keeps what the buffer had, and a failure leaves it as it was.
 - **Growing the reference never changes an earlier sequence or region.** Nor does any number of calls of `add` change the original reference or a stretch that was added.
-- **A stretch is appended only if the chosen number of the bank's sequences each have all of it,** on either strand and in any case. It has the minimum size, and only A, C, G and T. A fixed reference never grows.
+- **A stretch is appended only if the chosen number of the bank's sequences each have all of it,** on either strand, in uppercase or lowercase. It has the minimum size, and only A, C, G and T. A fixed reference never grows.
 - **If the bytes that `to_bytes` gave are loaded, the bank has the same sequences, reference and growth settings.** That `from_bytes` accepts them is only tested.
 - **No bytes, even with the right checksum, make `from_bytes` panic or loop forever,** and nor does extracting from what it loaded.
 
 Where those proofs stop:
-- The claims about `new`, `add` and `to_bytes` cover calls that return. Inside `add`, counting carriers and growing the reference are proved to end without a panic. No other step reads the earlier sequences, forged or not. Looking for a cut and parsing a part are proved to end. That the parser doesn't panic, and that building the index ends without a panic, are only tested. Their indexes are checked at run time, and every `add` checks that its copies stay inside the reference.
-- They say nothing about memory or time. A few forged bytes can stand for more letters than memory holds, so pass `max_reference_size` and look at `size_of`. Counting a stretch's carriers takes time that grows with the square of their number, until there are enough: with a `min_sequences` of 15,000, the first `add` after a load takes two seconds for each such stretch.
+- The claims about `new`, `add` and `to_bytes` cover calls that return. Inside `add`, counting carriers and growing the reference are proved to end without a panic. No other step reads the earlier sequences, forged or not. Looking for a cut and parsing a part are proved to end. That the rest of `add` doesn't panic, which is mostly the parser and building the suffix array, and that the building ends, are only tested. Their indexes and sums are checked at run time, and every `add` checks that its copies stay inside the reference.
+- They say nothing about memory or time. A few forged bytes can stand for more letters than memory holds, so pass `max_reference_size` and look at `size_of`. Counting a stretch's carriers takes time that grows with the square of their number, until there are enough: with a `min_sequences` of 15,000, the first `add` after a load can take two seconds for each such stretch.
 - They take Stet's own libraries as given, including its binary format, and that a parallel loop gives a plain loop's results.
 
 ## What's only tested
