@@ -48,6 +48,16 @@ test "a stretch is added with its third carrier, and later ones copy it" {
   expect bank.sequence(0) == carrier and bank.sequence(third) == carrier.lower_ascii()
 }
 
+test "a tandem repeat is added once and whole, though its last carrier is on the other strand" {
+  telomere = "TTAGGG".repeat(500)
+  var bank = Bank.new(genome)
+  for sequence in [copy telomere.bytes, copy telomere.bytes, samples.flipped(telomere)] {
+    _ = bank.add(sequence)
+  }
+
+  expect bank.added_stretches().size == 1 and bank.added_stretches()[0] == telomere.bytes
+}
+
 test "many copies in one sequence don't grow the reference" {
   var bank = Bank.new(genome, Growth { min_sequences: 2 })
   _ = bank.add(carrier.repeat(5))

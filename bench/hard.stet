@@ -2,12 +2,17 @@
 // letters, any of them would take hours if the time grew with the square of the size.
 import genobank { Bank, Growth }
 import random { Rng }
+import ../coder/letters { other_strand }
 
 const size = 2_000_000
 
 const carrier_count = 15_000
 
+// Each run takes a small fraction of a second.
+const time_limit = 10s
+
 data Mismatch { id: Int }
+data TooSlow { name: Text }
 
 fn main() {
   var rng = random.new(1)
@@ -29,6 +34,7 @@ fn main() {
   run("tandem repeat", satellite, changed(edit rng, satellite, 50))
   run("new tandem repeat", genome, changed(edit rng, satellite, 50))
   run("many short new stretches", genome, interleaved(edit rng, genome))
+  run_strands("new exact run of one base", genome, poly_a)
   run_carriers(bases(edit rng, 64))
 }
 
@@ -60,6 +66,17 @@ fn run(name: Str, reference: [u8], sequence: [u8]) {
 
   sizes = List.filled_by(4, id => loaded.coded_size_of(id))
   Console.print("{name.pad_end(26)}{"{time.ms()}".pad_start(6)} ms  coded in {sizes} bytes")
+}
+
+// Adds the sequence unchanged, on each strand in turn.
+fn run_strands(name: Str, reference: [u8], sequence: [u8]) {
+  var bank = Bank.new(reference)
+  flipped = other_strand(sequence)
+  start = Clock.monotonic()
+  for strand in [sequence, flipped, flipped, sequence] { _ = bank.add(strand) }
+  time = Clock.monotonic() - start
+  Console.print("{name.pad_end(26)}{"{time.ms()}".pad_start(6)} ms")
+  if time > time_limit { fail TooSlow { name } }
 }
 
 // A small bank in which one stretch is always a carrier short, as a forger might send. The first
