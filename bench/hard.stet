@@ -12,7 +12,7 @@ const carrier_count = 15_000
 const time_limit = 10s
 
 data Mismatch { id: Int }
-data TooSlow { name: Text }
+data TooSlow { time: Duration }
 
 fn main() {
   var rng = random.new(1)
@@ -34,7 +34,9 @@ fn main() {
   run("tandem repeat", satellite, changed(edit rng, satellite, 50))
   run("new tandem repeat", genome, changed(edit rng, satellite, 50))
   run("many short new stretches", genome, interleaved(edit rng, genome))
-  run_strands("new exact run of one base", genome, poly_a)
+  run("new exact run of one base", genome, poly_a)
+  run("new exact short repeat", genome, "ATTCC".repeat(size / 5))
+  run("new exact tandem repeat", genome, satellite)
   run_carriers(bases(edit rng, 64))
 }
 
@@ -53,30 +55,27 @@ fn interleaved(edit rng: Rng, genome: [u8]) -> List<u8> {
 }
 
 // Adds four variations of the sequence, which is enough for the reference to grow and be used.
+// Another bank gets the sequence unchanged, on both strands.
 fn run(name: Str, reference: [u8], sequence: [u8]) {
-  var rng = random.new(2), bank = Bank.new(reference)
-  variations = List.filled_by(4, _ => changed(edit rng, sequence, 5000))
-  start = Clock.monotonic()
-  for variation in variations { _ = bank.add(variation) }
-  time = Clock.monotonic() - start
-  loaded = Bank.from_bytes(bank.to_bytes())
-  for id, variation in variations {
-    if loaded.sequence(id) != variation { fail Mismatch { id } }
-  }
-
-  sizes = List.filled_by(4, id => loaded.coded_size_of(id))
-  Console.print("{name.pad_end(26)}{"{time.ms()}".pad_start(6)} ms  coded in {sizes} bytes")
+  var rng = random.new(2)
+  add_all(name, reference, List.filled_by(4, _ => changed(edit rng, sequence, 5000)))
+  flipped = other_strand(sequence)
+  add_all("  on both strands", reference, [copy sequence, flipped, flipped, copy sequence])
 }
 
-// Adds the sequence unchanged, on each strand in turn.
-fn run_strands(name: Str, reference: [u8], sequence: [u8]) {
+fn add_all(name: Str, reference: [u8], sequences: [List<u8>]) {
   var bank = Bank.new(reference)
-  flipped = other_strand(sequence)
   start = Clock.monotonic()
-  for strand in [sequence, flipped, flipped, sequence] { _ = bank.add(strand) }
+  for sequence in sequences { _ = bank.add(sequence) }
   time = Clock.monotonic() - start
-  Console.print("{name.pad_end(26)}{"{time.ms()}".pad_start(6)} ms")
-  if time > time_limit { fail TooSlow { name } }
+  loaded = Bank.from_bytes(bank.to_bytes())
+  for id, sequence in sequences {
+    if loaded.sequence(id) != sequence { fail Mismatch { id } }
+  }
+
+  sizes = List.filled_by(sequences.size, id => loaded.coded_size_of(id))
+  Console.print("{name.pad_end(26)}{"{time.ms()}".pad_start(6)} ms  coded in {sizes} bytes")
+  if time > time_limit { fail TooSlow { time } }
 }
 
 // A small bank in which one stretch is always a carrier short, as a forger might send. The first

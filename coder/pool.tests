@@ -62,6 +62,45 @@ test "a tandem repeat recurs whole" {
 
 type Few = Int where 1 <= it <= 4
 
+// Bases with tandem repeats, and with copies of earlier parts on either strand.
+fn repetitive(edit rng: random.Rng) -> List<u8> {
+  var text = List<u8>()
+  while text.size < 200 or rng.chance(0.6) {
+    text.append(match rng.below(5) {
+      0 => samples.random_bases(edit rng, rng.below(200))
+      1 => samples.random_part(edit rng, text, 300)
+      2 => samples.flipped(samples.random_part(edit rng, text, 300))
+      else => samples.random_bases(edit rng, rng.between(1, 12)).repeat(rng.below(150))
+    })
+  }
+
+  text
+}
+
+fn on_either_strand(edit rng: random.Rng, text: [u8]) -> List<u8> {
+  if rng.chance(0.5) { samples.flipped(text) } else { copy text }
+}
+
+test "a stretch that all its carriers have whole is added whole" (seed: u32, needed: Few) {
+  var rng = random.new(seed), pool = pool_of(needed + 1)
+  whole = repetitive(edit rng)
+  expect pool.see([whole]) == []
+  for count in 1..=needed {
+    recurred = pool.see([on_either_strand(edit rng, whole)])
+    expect recurred == if count < needed { [] } else { [whole] }
+  }
+}
+
+test "a carrier of any part counts the same on either strand" (seed: u32) {
+  var rng = random.new(seed), pool = pool_of(2)
+  whole = repetitive(edit rng)
+  expect pool.see([whole]) == []
+
+  var twin = copy pool
+  part = samples.random_part(edit rng, whole, whole.size)
+  expect pool.see([part]) == twin.see([samples.flipped(part)])
+}
+
 // Returns one of the stretches, with a change at some of the positions that are multiples of `gap`.
 fn carried(edit rng: random.Rng, catalog: [List<u8>], gap: Size) -> List<u8> {
   var part = copy catalog[rng.below(catalog.size)]
