@@ -229,12 +229,13 @@ fn Pool.record_sightings(edit self, stretch: Stretch, edit touched: Set<Size>) -
   claim every number in touched { number < @candidates.size }
   claim never panics
 
+  // A part that lies inside another is left out, and of equal ones the first in the pool is taken.
+  overlaps = @overlaps(stretch).sorted_by(each => (each.own.start, -each.own.end, each.start))
   var unmatched = List<Span>(), matched_end: Size = 0
-  for anchor in stretch.anchors {
+  for overlap in overlaps {
     invariant every span in unmatched { span.end <= stretch.size }
 
-    if anchor.position < matched_end { continue }
-    overlap = @longest_overlap(stretch, anchor) else continue
+    if overlap.own.end <= matched_end { continue }
     @add_sighting(overlap)
     _ = touched.add(overlap.candidate)
     unmatched.push(Span { start: matched_end, end: overlap.own.start })
@@ -255,25 +256,58 @@ inline fn Pool.add_sighting(edit self, overlap: Overlap) {
   candidate.sightings.push(Sighting { sequence: @sequence_count - 1, start, end })
 }
 
-// Tries the anchor's places on both strands, and returns none if no overlap is long enough to
-// matter. Of equal ones it takes the first in the pool, so that all carriers count in one place.
-inline fn Pool.longest_overlap(self, stretch: Stretch, anchor: Anchor) -> Overlap? {
-  proved require stretch.is_in(@latest()) and anchor.position + anchor_size <= stretch.size
-  claim if result is some(found) { @is_real(found, @latest()) and found.own.end <= stretch.size }
+// Each strand is matched from its own start, as the candidates were read. The table has only the
+// first anchors of a tandem repeat, so a match from the far end would gain a few letters at a time.
+fn Pool.overlaps(self, stretch: Stretch) -> List<Overlap> {
+  proved require stretch.is_in(@latest())
+  claim every found in result { @is_real(found, @latest()) and found.own.end <= stretch.size }
+
+  size = stretch.size
+  var all = @overlaps_on(stretch.codes, size, stretch.anchors)
+  for found in @overlaps_on(stretch.flipped_codes, size, stretch.flipped_anchors) {
+    all.push(Overlap {
+      ..found,
+      own: Span { start: size - found.own.end, end: size - found.own.start },
+    })
+  }
+
+  all
+}
+
+fn Pool.overlaps_on(self, strand: [u8], size: Size, anchors: [Anchor]) -> List<Overlap> {
+  proved require carries_codes(@latest(), strand, 0, size) and size <= 4 * strand.size
+  proved require every anchor in anchors { anchor.position + anchor_size <= size }
+  claim every found in result {
+    @is_real(found, @latest()) and found.own.start <= found.own.end <= size
+  }
+
+  var all = List<Overlap>(), matched_end: Size = 0
+  for anchor in anchors {
+    if anchor.position < matched_end { continue }
+    found = @longest_overlap(strand, size, anchor) else continue
+    all.push(found)
+    matched_end = found.own.end
+  }
+
+  all
+}
+
+// Tries the anchor's places, and returns none if no overlap is long enough to matter. Of equal ones
+// it takes the first in the pool, so that all carriers count in one place.
+inline fn Pool.longest_overlap(self, strand: [u8], size: Size, anchor: Anchor) -> Overlap? {
+  proved require carries_codes(@latest(), strand, 0, size) and anchor.position + anchor_size <= size
+  claim if result is some(found) {
+    @is_real(found, @latest()) and found.own.start <= found.own.end <= size
+  }
 
   var longest: Overlap? = none
   @anchors.each_end(anchor.key, end => {
     invariant if longest is some(found) {
-      @is_real(found, @latest()) and found.own.end <= stretch.size
+      @is_real(found, @latest()) and found.own.start <= found.own.end <= size
     }
 
-    for overlap in @overlaps(stretch, anchor.position, end - anchor_size) {
-      invariant if longest is some(found) {
-        @is_real(found, @latest()) and found.own.end <= stretch.size
-      }
-
-      if overlap.own.size() >= @growth.min_size and overlap.beats(longest) { longest = overlap }
-    }
+    overlap = @overlap(strand, size, anchor.position, end - anchor_size)
+    if overlap.own.size() >= @growth.min_size and overlap.beats(longest) { longest = overlap }
   })
 
   longest
@@ -284,28 +318,12 @@ fn Overlap.beats(self, rival: Overlap?) -> Bool {
   (@own.size(), other.start) > (other.own.size(), @start)
 }
 
-// Lines the anchor at `position` in the stretch up with the one at `at` in the pool, each way
-// round.
-fn Pool.overlaps(self, stretch: Stretch, position: Size, at: Size) -> [Overlap; 2] {
-  claim if stretch.is_in(@latest()) {
-    every overlap in result {
-      @is_real(overlap, @latest()) and overlap.own.end <= stretch.size
-    }
-  }
-
-  number = @candidates.partition_point(each => each.start <= at) - 1
-  own = @overlap(stretch.codes, stretch.size, position, number, at)
-  mirrored = stretch.size - anchor_size - position
-  other = @overlap(stretch.flipped_codes, stretch.size, mirrored, number, at)
-  span = Span { start: stretch.size - other.own.end, end: stretch.size - other.own.start }
-  [own, Overlap { ..other, own: span }]
-}
-
-fn Pool.overlap(self, strand: [u8], size: Size, position: Size, number: Size, at: Size) -> Overlap {
-  require @candidates[number].start <= at
+// Lines the anchor at `position` in the strand up with the one at `at` in the pool.
+fn Pool.overlap(self, strand: [u8], size: Size, position: Size, at: Size) -> Overlap {
   claim result.own.start <= result.own.end <= size
   claim if carries_codes(@latest(), strand, 0, size) { @is_real(result, @latest()) }
 
+  number = @candidates.partition_point(each => each.start <= at) - 1
   candidate = @candidates[number]
   after = codes.common_size(strand, position, @codes, at, min(size - position, candidate.end - at))
   before = if after < anchor_size {

@@ -15,12 +15,20 @@ pub const anchor_size = 24
 // The key is a hash of its bases, and is the same on both strands.
 pub data Anchor { key: u32, position: Size }
 
-// The anchors are in order.
-pub data Stretch { size: Size, codes: List<u8>, flipped_codes: List<u8>, anchors: List<Anchor> }
+// Each strand's anchors count from its own start, and are in order.
+pub data Stretch {
+  size: Size,
+  codes: List<u8>,
+  anchors: List<Anchor>,
+  flipped_codes: List<u8>,
+  flipped_anchors: List<Anchor>,
+}
 
 // Whether it has all its codes, and its anchors are inside it and in order.
 pub spec fn Stretch.is_whole(self) -> Bool {
-  @size <= 4 * min(@codes.size, @flipped_codes.size) and are_inside(@anchors, @size)
+  @size <= 4 * min(@codes.size, @flipped_codes.size)
+    and are_inside(@anchors, @size)
+    and are_inside(@flipped_anchors, @size)
 }
 
 spec fn are_inside(anchors: [Anchor], size: Int) -> Bool {
@@ -59,6 +67,7 @@ pub fn in_text(text: [u8], min_size: StretchSize) -> List<Stretch> {
       prove appears_at(text, text[start..end], start)
       proof is_in_whole(stretch, text[start..end], text)
       thin_repeats(edit stretch.anchors)
+      thin_repeats(edit stretch.flipped_anchors)
       found.push(stretch)
     }
 
@@ -99,7 +108,11 @@ fn Stretch.of(text: [u8], min_size: StretchSize) -> Stretch {
     Anchor { key: u32((least *% 0x9e37_79b9_7f4a_7c15) >> 32), position }
   })
 
-  Stretch { size: text.size, codes: own, flipped_codes: flipped, anchors }
+  flipped_anchors = anchors.reversed().map(anchor => {
+    Anchor { ..anchor, position: text.size - anchor_size - anchor.position }
+  })
+
+  Stretch { size: text.size, codes: own, anchors, flipped_codes: flipped, flipped_anchors }
 }
 
 inline fn anchor_codes(all: [u8], position: Size) -> u64 {
