@@ -58,6 +58,15 @@ test "a tandem repeat is added once and whole, though its last carrier is on the
   expect bank.added_stretches().size == 1 and bank.added_stretches()[0] == telomere.bytes
 }
 
+test "a stretch is added whole, though its last carrier has a truncated copy first" {
+  var bank = Bank.new(genome)
+  for sequence in [novel, novel, concat([novel[..350], "NNNNNNNN", novel])] {
+    _ = bank.add(sequence)
+  }
+
+  expect bank.added_stretches() == [novel[..]]
+}
+
 test "many copies in one sequence don't grow the reference" {
   var bank = Bank.new(genome, Growth { min_sequences: 2 })
   _ = bank.add(carrier.repeat(5))
