@@ -86,7 +86,10 @@ test "a stretch that all its carriers have whole is added whole" (seed: u32, nee
   whole = repetitive(edit rng)
   expect pool.see([whole]) == []
   for count in 1..=needed {
-    recurred = pool.see([on_either_strand(edit rng, whole)])
+    // A later carrier may have truncated copies too.
+    var parts = List.filled_by(rng.below(3), _ => copy whole[..rng.below(whole.size)])
+    parts.insert(rng.between(0, parts.size), whole)
+    recurred = pool.see(parts.map(part => on_either_strand(edit rng, part)))
     expect recurred == if count < needed { [] } else { [whole] }
   }
 }

@@ -56,3 +56,19 @@ test "all that's added has recurred, and nothing that's left has" (
     expect count == if is_clear { plain_count(sightings, start, start + 32) } else { 0 }
   }
 }
+
+// The positions are multiples of 20, so that many are tied. No more sequences are seen than are
+// needed, as in a pool, which adds a span as soon as it has that many.
+test "a span goes on as far as its carriers have had it" (
+  picks: List<(u8, u8, u8)>,
+  others_needed: Few,
+) {
+  needed = others_needed + 1
+  sightings = picks.map(((sequence, a, b)) => {
+    seen(Int(sequence) % needed, 20 * min(a % 8, b % 8), 20 * max(a % 8, b % 8))
+  })
+
+  for span in recurring(sightings, Growth { min_sequences: needed, min_size: 32 }) {
+    expect plain_count(sightings, span.start, span.end + 1) < needed
+  }
+}
