@@ -48,16 +48,17 @@ pub fn recurring(sightings: [Sighting], growth: Growth) -> List<Span> {
   claim terminates
 
   if sightings.size < growth.min_sequences { return [] }
+  by_start = sightings.sorted_by(each => each.start)
   by_end = sightings.sorted_by(each => each.end)
-  var spans = List<Span>(), start: Size = 0, ended_count = 0
+  var spans = List<Span>(), start: Size = 0, begun_count = 0, ended_count = 0
 
   // For each sequence that has enough letters from `start` on, where those letters end.
   var ends = Map<Size, Size>()
-  for sighting in sightings.sorted_by(each => each.start) {
+  loop {
     invariant every span in spans { has_recurred(sightings, span, growth.min_sequences) }
     invariant every sequence, end in ends { has_had(sightings, sequence, start, end) }
+    decreases Size.largest() - start
 
-    start = max(start, sighting.start)
     while by_end.get(ended_count) is some(ended) and ended.end - start < growth.min_size {
       invariant every sequence, end in ends { has_had(sightings, sequence, start, end) }
 
@@ -65,9 +66,18 @@ pub fn recurring(sightings: [Sighting], growth: Growth) -> List<Span> {
       ended_count += 1
     }
 
-    if sighting.end - start < growth.min_size { continue }
-    prove has_had(sightings, sighting.sequence, start, sighting.end)
-    ends[sighting.sequence] = max(sighting.end, ends.get(sighting.sequence) else 0)
+    // All that have begun are counted before a span is chosen, or it could end too soon.
+    while by_start.get(begun_count) is some(begun) and begun.start <= start {
+      invariant every sequence, end in ends { has_had(sightings, sequence, start, end) }
+
+      prove has_had(sightings, begun.sequence, start, begun.end)
+      if begun.end - start >= growth.min_size {
+        ends[begun.sequence] = max(begun.end, ends.get(begun.sequence) else 0)
+      }
+
+      begun_count += 1
+    }
+
     if ends.size >= growth.min_sequences
         and ends.values().min() is some(end)
         and end - start >= growth.min_size {
@@ -78,6 +88,8 @@ pub fn recurring(sightings: [Sighting], growth: Growth) -> List<Span> {
       prove are_carriers(ends.keys(), sightings, Span { start, end })
       spans.push(Span { start, end })
       start = end
+    } else {
+      start = by_start.get(begun_count)?.start else break
     }
   }
 
