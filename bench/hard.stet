@@ -38,6 +38,12 @@ fn main() {
   run("new exact short repeat", genome, "ATTCC".repeat(size / 5))
   run("new exact tandem repeat", genome, satellite)
   run_carriers(bases(edit rng, 64))
+
+  insertion = bases(edit rng, 5000)
+  count_carriers(
+    "carriers that differ",
+    List.filled_by(2 * carrier_count, _ => changed(edit rng, insertion, 1000)),
+  )
 }
 
 fn bases(edit rng: Rng, count: Size) -> List<u8> {
@@ -93,4 +99,18 @@ fn run_carriers(stretch: [u8]) {
   time = Clock.monotonic() - start
   if bank.added_stretches() != [stretch] { fail Mismatch { id } }
   Console.print("{"many carriers".pad_end(26)}{"{time.ms()}".pad_start(6)} ms")
+}
+
+// Adds sequences to a bank that wants many carriers. The first add after a load counts them all
+// again.
+fn count_carriers(name: Str, sequences: [List<u8>]) {
+  var bank = Bank.new("", Growth { min_sequences: carrier_count })
+  start = Clock.monotonic()
+  for sequence in sequences { _ = bank.add(sequence) }
+  bank = Bank.from_bytes(bank.to_bytes())
+  id = bank.add(sequences[0])
+  time = Clock.monotonic() - start
+  if bank.added_stretches().is_empty() { fail Mismatch { id } }
+  Console.print("{name.pad_end(26)}{"{time.ms()}".pad_start(6)} ms")
+  if time > time_limit { fail TooSlow { time } }
 }
