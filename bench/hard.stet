@@ -40,10 +40,11 @@ fn main() {
   run_carriers(bases(edit rng, 64))
 
   insertion = bases(edit rng, 5000)
-  count_carriers(
-    "carriers that differ",
-    List.filled_by(2 * carrier_count, _ => changed(edit rng, insertion, 1000)),
-  )
+  count_carriers("carriers that differ", insertion, () => changed(edit rng, insertion, 1000))
+  count_carriers("carriers of any part", insertion, () => any_part(edit rng, insertion))
+  count_carriers("carriers of many parts", insertion, () => {
+    List.filled_by(3, _ => any_part(edit rng, insertion).first_items(2000) + "N".bytes).flatten()
+  })
 }
 
 fn bases(edit rng: Rng, count: Size) -> List<u8> {
@@ -52,6 +53,13 @@ fn bases(edit rng: Rng, count: Size) -> List<u8> {
 
 fn changed(edit rng: Rng, text: [u8], one_in: Int) -> List<u8> {
   text.map(base => if rng.below(one_in) > 0 { base } else if base == 'C' { u8('G') } else { 'C' })
+}
+
+// Returns at least a quarter of the text, from anywhere in it and on either strand.
+fn any_part(edit rng: Rng, text: [u8]) -> List<u8> {
+  part_size = rng.between(text.size / 4, text.size)
+  part = text[rng.between(0, text.size - part_size)..][..part_size]
+  if rng.chance(0.5) { other_strand(part) } else { copy part }
 }
 
 fn interleaved(edit rng: Rng, genome: [u8]) -> List<u8> {
@@ -101,14 +109,16 @@ fn run_carriers(stretch: [u8]) {
   Console.print("{"many carriers".pad_end(26)}{"{time.ms()}".pad_start(6)} ms")
 }
 
-// Adds sequences to a bank that wants many carriers. The first add after a load counts them all
-// again.
-fn count_carriers(name: Str, sequences: [List<u8>]) {
+// Adds the stretch, and then twice as many carriers as are needed. The first add after a load
+// counts them all again.
+fn count_carriers(name: Str, stretch: [u8], next_carrier: fn() -> List<u8>) {
   var bank = Bank.new("", Growth { min_sequences: carrier_count })
+  sequences = List.filled_by(2 * carrier_count, _ => next_carrier())
   start = Clock.monotonic()
+  _ = bank.add(stretch)
   for sequence in sequences { _ = bank.add(sequence) }
   bank = Bank.from_bytes(bank.to_bytes())
-  id = bank.add(sequences[0])
+  id = bank.add(stretch)
   time = Clock.monotonic() - start
   if bank.added_stretches().is_empty() { fail Mismatch { id } }
   Console.print("{name.pad_end(26)}{"{time.ms()}".pad_start(6)} ms")

@@ -124,6 +124,21 @@ test "the same stretches recur as in the plain pool" (seed: u32, min_sequences: 
   }
 }
 
+// The plain pool counts a stretch's carriers every time that it's seen.
+test "with many carriers of any parts, each part recurs as soon as in the plain pool" (seed: u32) {
+  var rng = random.new(seed)
+  growth = Growth { min_sequences: rng.between(2, 12) }
+  var pool = Pool.new(growth), plain = PlainPool.new(growth)
+  expect pool.see([stretch]) == plain.observe([stretch])
+  for _ in 0..30 {
+    parts = List.filled_by(
+      2,
+      _ => on_either_strand(edit rng, samples.random_part(edit rng, stretch, 300)),
+    )
+    expect pool.see(parts) == plain.observe(parts)
+  }
+}
+
 // Changes that are closer than `min_size` can make two candidates that overlap. A carrier of both
 // is then counted in whichever its anchors lead to first, which isn't always the plain pool's
 // choice.
