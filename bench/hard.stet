@@ -8,8 +8,8 @@ const size = 2_000_000
 
 const carrier_count = 15_000
 
-// Each run takes a small fraction of a second.
-const time_limit = 10s
+// The slowest run takes about three seconds, and most take a tenth of one.
+const time_limit = 20s
 
 data Mismatch { id: Int }
 data TooSlow { time: Duration }

@@ -46,7 +46,7 @@ pub fn PlainPool.observe(edit self, uncopied: [List<u8>]) -> List<List<u8>> {
   var recurred = List<List<u8>>()
   for number in touched {
     edit candidate = @candidates[number]
-    spans = sightings.recurring(candidate.sightings, @growth)
+    spans = sightings.tally(candidate.sightings, @growth).spans
     for span in spans { recurred.push(copy candidate.bases[span.start..span.end]) }
     candidate.sightings = sightings.outside(candidate.sightings, spans, @growth)
   }

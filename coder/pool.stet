@@ -11,7 +11,7 @@ import ./codes
 import ./packed_text { PackedText }
 import ./record { Record, Span }
 import ./shelf { Shelf }
-import ./sightings { Growth, Sighting, StretchSize }
+import ./sightings { Growth, SequenceCount, Sighting, StretchSize, Tally }
 import ./stretches { Anchor, Stretch, anchor_size }
 
 part proofs/pool
@@ -20,8 +20,9 @@ part proofs/pool
 const records_per_batch = 16
 
 // Where its bases are in the pool's codes, and the sightings of those parts that haven't been added
-// yet, which count from its start.
-type Candidate { start: Size, end: Size, sightings: List<Sighting> }
+// yet, which count from its start. Every part needs at least `shortfall` more carriers, so its
+// sightings aren't counted again until that many more sequences have had some of it.
+type Candidate { start: Size, end: Size, sightings: List<Sighting>, shortfall: SequenceCount }
 
 // Letters that a stretch shares with a candidate: their span in the stretch, and their start in the
 // pool's codes.
@@ -187,8 +188,16 @@ fn Pool.take_recurred(edit self, number: Size) -> List<List<u8>> {
   claim every stretch in result { @growth.allows(stretch, @sequences) }
 
   candidate = @candidates[number]
-  spans = sightings.recurring(candidate.sightings, @growth)
-  if spans.is_empty() { return [] }
+  if candidate.shortfall > 1 {
+    @set_shortfall(number, candidate.shortfall - 1)
+    return []
+  }
+
+  Tally { spans, most_carriers } = sightings.tally(candidate.sightings, @growth)
+  if spans.is_empty() {
+    @set_shortfall(number, max(@growth.min_sequences - most_carriers, 1))
+    return []
+  }
 
   var recurred = List<List<u8>>()
   for span in spans {
@@ -206,6 +215,7 @@ fn Pool.take_recurred(edit self, number: Size) -> List<List<u8>> {
     start: candidate.start,
     end: candidate.end,
     sightings: sightings.outside(candidate.sightings, spans, @growth),
+    shortfall: 1,
   }
 
   prove every part in left.sightings {
@@ -216,6 +226,13 @@ fn Pool.take_recurred(edit self, number: Size) -> List<List<u8>> {
 
   @candidates[number] = left
   recurred
+}
+
+inline fn Pool.set_shortfall(edit self, number: Size, shortfall: SequenceCount) {
+  require number < @candidates.size
+  claim @candidates.size == old @candidates.size and @sequences == old @sequences
+
+  @candidates[number].shortfall = shortfall
 }
 
 // Records a sighting for each part of the stretch that a candidate has. Returns the spans between
@@ -376,7 +393,13 @@ fn Pool.add_candidate(edit self, stretch: Stretch, span: Span) {
   }
 
   first = Sighting { sequence: @sequence_count - 1, start: 0, end: span.size() }
-  candidate = Candidate { start, end: start + span.size(), sightings: [first] }
+  candidate = Candidate {
+    start,
+    end: start + span.size(),
+    sightings: [first],
+    shortfall: @growth.min_sequences,
+  }
+
   @candidates.push(candidate)
 }
 

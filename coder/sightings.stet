@@ -40,17 +40,21 @@ pub spec fn has_recurred(sightings: [Sighting], span: Span, count: Int) -> Bool 
   }
 }
 
-// Returns the spans that have recurred, in order and with no overlaps.
-pub fn recurring(sightings: [Sighting], growth: Growth) -> List<Span> {
-  claim every span in result { has_recurred(sightings, span, growth.min_sequences) }
-  claim every span in result { span.end - span.start >= growth.min_size }
+// The spans that have recurred, in order and with no overlaps, and the most sequences that have had
+// any `min_size` letters.
+pub data Tally { spans: List<Span>, most_carriers: Size }
+
+pub fn tally(sightings: [Sighting], growth: Growth) -> Tally {
+  claim every span in result.spans { has_recurred(sightings, span, growth.min_sequences) }
+  claim every span in result.spans { span.end - span.start >= growth.min_size }
   claim never panics
   claim terminates
 
-  if sightings.size < growth.min_sequences { return [] }
-  by_start = sightings.sorted_by(each => each.start)
-  by_end = sightings.sorted_by(each => each.end)
-  var spans = List<Span>(), start: Size = 0, begun_count = 0, ended_count = 0
+  var by_start = copy sightings, by_end = copy sightings
+  by_start.sort_by_int(each => each.start)
+  by_end.sort_by_int(each => each.end)
+  var spans = List<Span>(), most_carriers: Size = 0
+  var start: Size = 0, begun_count = 0, ended_count = 0
 
   // For each sequence that has enough letters from `start` on, where those letters end.
   var ends = Map<Size, Size>()
@@ -78,6 +82,7 @@ pub fn recurring(sightings: [Sighting], growth: Growth) -> List<Span> {
       begun_count += 1
     }
 
+    most_carriers = max(most_carriers, ends.size)
     if ends.size >= growth.min_sequences
         and ends.values().min() is some(end)
         and end - start >= growth.min_size {
@@ -93,7 +98,7 @@ pub fn recurring(sightings: [Sighting], growth: Growth) -> List<Span> {
     }
   }
 
-  spans
+  Tally { spans, most_carriers }
 }
 
 // Returns what's left of the sightings outside the spans, which are in order, apart from scraps

@@ -1,5 +1,7 @@
 fn seen(sequence: Size, start: Size, end: Size) -> Sighting { Sighting { sequence, start, end } }
 
+fn recurring(sightings: [Sighting], growth: Growth) -> List<Span> { tally(sightings, growth).spans }
+
 const three = Growth { min_sequences: 3, min_size: 32 }
 
 test "only the part that all three have had recurs" {
@@ -49,9 +51,10 @@ test "all that's added has recurred, and nothing that's left has" (
   }
 
   left = outside(sightings, spans, growth)
-  for start in 0..256 - 32 {
+  counts = List.filled_by(256 - 32, start => plain_count(left, start, start + 32))
+  expect tally(left, growth).most_carriers == counts.max()
+  for start, count in counts {
     is_clear = spans.all(span => span.end <= start or start + 32 <= span.start)
-    count = plain_count(left, start, start + 32)
     expect count <= others_needed
     expect count == if is_clear { plain_count(sightings, start, start + 32) } else { 0 }
   }
