@@ -47,6 +47,8 @@ The table is from bench/main.stet, with sequences that differ from the reference
 
 A bank takes 1.75 bytes for each letter of its reference, and about a quarter more than its coded bytes. The index takes another 1.1 bytes a letter, and a bank that's only read never builds it. Letters that aren't in the reference are far slower to add, at about 150 million a second. A growing bank also keeps them in memory, at a byte or two each, in case they recur.
 
+The first `add` after a load goes through all those letters again, so a high `min_sequences` makes it slow. With 1,000, and a new stretch of a million letters that all the sequences have, it takes 24 s. At worst, counting carriers grows with the square of their number, when one part of a stretch stays a carrier short while many sequences have another part. That takes 7 s with a `min_sequences` of 15,000.
+
 ## What's proved
 The claims are on the calls in genobank.stet, and proved.stet puts several calls together. They hold for a loaded bank as for a new one.
 
@@ -59,14 +61,15 @@ The claims are on the calls in genobank.stet, and proved.stet puts several calls
 
 Where those proofs stop:
 - The claims about `new`, `add` and `to_bytes` cover calls that return. Inside `add`, counting carriers and growing the reference are proved to end without a panic. No other step reads the earlier sequences, forged or not. Looking for a cut and parsing a part are proved to end. That the rest of `add` doesn't panic, which is mostly the parser and building the suffix array, and that the building ends, are only tested. Their indexes and sums are checked at run time, and every `add` checks that its copies stay inside the reference.
-- They say nothing about memory or time. A few forged bytes can stand for more letters than memory holds, so pass `max_reference_size` and look at `size_of`. Counting a stretch's carriers takes time that grows with the square of their number, until there are enough: with a `min_sequences` of 15,000, the first `add` after a load can take two seconds for each such stretch.
+- They say when a stretch may be appended, and not that it has to be, or that the reference lacked it.
+- They say nothing about memory or time. A few forged bytes can stand for more letters than memory holds, so pass `max_reference_size` and look at `size_of`.
 - They take Stet's own libraries as given, including its binary format, and that a parallel loop gives a plain loop's results.
 
 ## What's only tested
-- A stretch that recurs does get added, also when the bank was loaded in between. The stretches that recur are those that a plain version finds, unless carriers differ from each other at places closer than `min_size`, and then about as many letters are.
+- A stretch that recurs does get added, also when the bank was loaded in between, apart from the cases in NOTES.md. A part counts the same on either strand, and a tandem repeat that its carriers all have is added whole. The stretches that recur are those that a plain version finds, unless carriers differ from each other at places closer than `min_size`, and then about as many letters are.
 - Sequences compress well. The suffix array and its search agree with plain versions. The parser codes small changes just as a plain one does, and a sample of all kinds in no more bytes.
 - The coded sizes, the added stretches and the saved bytes are the same on one, two, three and up to eight cores, as far as the machine has them (test/cores.sh).
 - A saved bank is accepted, and so is one from the first version. One that's cut short or has a bit flipped is refused, by a CRC-32 that's checked on every load.
-- `add` returns, on hard inputs (test/hard_inputs.sh) and on generated forgeries with odd phrases and extreme sizes and settings (coder/archive.tests).
+- `add` returns in seconds on hard inputs, on both strands and with many carriers (test/hard_inputs.sh). It also returns on generated forgeries with odd phrases and extreme sizes and settings (coder/archive.tests).
 
 The proved rules are tested too, against a plain list: on generated sequences with unknown letters, lowercase, inversions and arbitrary bytes, on ones that are long enough to be parsed and decoded in parts, and on 35 billion letters in test/biobank.sh and test/round.sh.

@@ -2,7 +2,7 @@
 // key can have several places.
 
 // Only this many anchors with a key are kept, which bounds the work for a key such as a run of A. A
-// candidate that's hidden that way is still found by any of its other anchors.
+// candidate that's hidden that way is only found if it has an anchor with a rarer key.
 const max_anchors_per_key = 16
 
 // `end` is the position after an anchor, so it's 0 only in an empty slot.
