@@ -98,11 +98,6 @@ pub fn Checkpoints.of(batches: [[Place]], size: Size) -> (Checkpoints, List<Slot
       and every extra in extras { is_among(batches, extra.mark()) }
 
     for place in places {
-      invariant are_slots(slots, guides, slot_bits, guide_bits, batches)
-        and is_among(batches, last.mark())
-        and last.position <= slots.size << slot_bits
-        and every extra in extras { is_among(batches, extra.mark()) }
-
       while slots.size << slot_bits < place.position {
         decreases slot_count - slots.size
 

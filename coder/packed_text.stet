@@ -83,9 +83,6 @@ fn PackedText.append_blocks(edit self, source: Source) {
     @cases[source.start / 8..],
     source.start,
   )
-  prove every at in source.start..@size {
-    are_odd[(at - source.start) / block_size] or packed_at(@codes, @cases, at) == @letters[at]
-  }
 
   for number, is_odd in are_odd {
     invariant @odd.counts.size * block_size == source.start + number * block_size

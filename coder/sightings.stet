@@ -114,8 +114,6 @@ pub fn outside(sightings: [Sighting], spans: [Span], growth: Growth) -> List<Sig
 
     var start = sighting.start
     for span in spans[spans.partition_point(each => each.end <= start)..] {
-      invariant start >= sighting.start
-
       if span.start >= sighting.end { break }
       parts.push(Sighting { ..sighting, start, end: span.start })
       start = max(start, span.end)

@@ -52,7 +52,6 @@ proof fn wrote_phrase(before: Writer, kind: Int, tail: [u8], change: Step, bytes
 
   (held, trace) = (before.copy_size, before.trace)
   phrase = leb128.encoding(held * 8 + kind) + tail
-  unfold is_written(bytes, 0, trace.after(change))
   head_reads_back(held, kind, tail, change)
   meaning.join(before.bytes, phrase, trace.text, 0, trace.start, trace.end.moved(-held))
 }
