@@ -45,7 +45,7 @@ The table is from bench/main.stet, with sequences that differ from the reference
 | Extracting whole sequences | 29 billion letters a second | 19 billion |
 | A random region of 100 letters | 0.3 µs | 0.3 µs |
 
-A bank takes 1.75 bytes for each letter of its reference, and about a quarter more than its coded bytes. The index takes another 1.1 bytes a letter, and a bank that's only read never builds it. Letters that aren't in the reference are far slower to add, at about 150 million a second. A growing bank also keeps them in memory, at a byte or two each, in case they recur.
+A bank takes 1.75 bytes for each letter of its reference, and about a quarter more than its coded bytes. The index takes another 1.1 bytes a letter, and a bank that's only read never builds it. Letters that aren't in the reference are far slower to add, at 70 to 100 million a second. A growing bank also keeps them in memory, at a byte or two each, in case they recur.
 
 The first `add` after a load goes through all those letters again, so a high `min_sequences` makes it slow. With 1,000, and a new stretch of a million letters that all the sequences have, it takes 24 s. At worst, counting carriers grows with the square of their number, when one part of a stretch stays a carrier short while many sequences have another part. That takes 7 s with a `min_sequences` of 15,000.
 
