@@ -1,12 +1,9 @@
 # Notes
 
 ## Open questions about the spec
-- Are two sequences with the same letters "different sequences"? Here they are: each call of `add` is one sequence, as twins are two people. A caller who adds one sample twice makes it count twice.
-- Has a stretch "appeared" in a sequence that has it on the other strand, or in lowercase? Here it has, since a copy can bridge both.
-- Does the suffix array have to list every ending? Here it's sparse, and lists every twelfth, on both strands. That still finds any 27 bases of the reference, and is built 50 times sooner in a ninth of the memory.
-- Should the gap between two added stretches be added too? Here it isn't if it's under `min_size`, however many sequences have it. So when carriers have changes of their own, a high `min_sequences` adds less: 99% of a long stretch at 3, and about 75% at 100 or more, with one change in 1,000 letters.
-- Must every recurring stretch be found? Here a short one can be missed for good, if 16 or more new stretches that are nearly the same come between its carriers, as barcodes with common flanks do. In a trial with 400 between them, 13 in 100 were missed. Trying them all would make `add` slower with each one.
-- Should `from_bytes` limit the reference by default? Here it doesn't, like Stet's own decoders, so 30 forged bytes can use up the machine's memory unless the caller passes `max_reference_size`.
+- Is a second copy of more than 100 letters that's right beside the first also an insertion? Here it isn't: one place ends with the first copy, and the next starts with the second. So a gene that's whole is reported whole, though its end is doubled.
+- Is a deletion that only reaches an end of the region "across" it? Here it is, so it shortens the part that's covered, and isn't a difference.
+- Does a second copy of up to 100 letters have a place if it isn't beside the first? Here it doesn't, or every short repeat that grew would show up at others like it.
 
 ## Rules that must always hold
 1. A sequence comes back exactly as I stored it, including unknown letters and lowercase stretches.
@@ -14,8 +11,17 @@
 3. Growing the reference never changes how an earlier sequence decodes.
 4. A stretch is added to the reference only after all of it has appeared in the number of different sequences that I chose. Repeats inside one sequence count once.
 5. A bank that I save and load gives the same sequences, and a damaged one is refused.
+6. A place's letters are exactly that region of the sequence, turned if it's on the other strand. Making its differences in the part of the reference that it covers gives those letters, apart from case.
+7. A sequence's places for a region never change when sequences are added, the reference grows, or the bank is saved and loaded.
 
 ## Other rules
+### Storing and growing
+- Each call of `add` is a different sequence, even if it has the same letters as another, as twins are two people. A sample that's added twice counts twice.
+- A stretch has "appeared" in a sequence that has it on the other strand, or in lowercase.
+- The suffix array is sparse, and lists every twelfth ending, on both strands. That finds any 27 bases of the reference.
+- A gap between two added stretches isn't added if it's under `min_size`, however many sequences have it. So when carriers have changes of their own, a high `min_sequences` adds less: 99% of a long stretch at 3, and about 75% at 100 or more, with one change in 1,000 letters.
+- A short recurring stretch can be missed for good, if 16 or more new stretches that are nearly the same come between its carriers, as barcodes with common flanks do.
+- `from_bytes` doesn't limit the reference by default, so 30 forged bytes can use up the machine's memory unless the caller passes `max_reference_size`.
 - Only A, C, G and T are added to the reference, in uppercase. An unknown letter ends a stretch.
 - A stretch is "missing" only where it couldn't be copied. One that differs from the reference by scattered small changes is coded as those changes, and is never added.
 - If carriers differ inside a stretch, the parts that enough of them share are added as separate stretches.
@@ -23,6 +29,20 @@
 - The sequence that completes the count still spells the stretch out. Only later ones copy it, and earlier ones are never coded again.
 - `min_size` can't be under 32, since the parser might not find a much shorter stretch.
 - A match of under 27 bases may be spelled out and not copied, and so may a longer one whose letters also run into a gap elsewhere in the reference. Which copies are chosen isn't promised, so coded sizes and the ends of added stretches can differ a little between versions, or if the bank was loaded in between. They don't differ between machines.
-- On the other strand, an ambiguous letter such as R isn't complemented. It's stored exactly, as a small change.
+- A copy from the other strand doesn't complement an ambiguous letter such as R. That's stored exactly, as a small change.
 - A sequence can't be changed or removed, and has no name but its id.
 - A saved bank keeps its growth settings, and later versions have to load it.
+
+### Places
+- On the other strand, a place's letters are reversed and complemented (A-T, C-G, R-Y, K-M, B-V, D-H), in their own case. Other bytes are only reversed.
+- A place runs on through substitutions, unknown letters, deletions of any size, and insertions of up to 10,000 letters, whether those are new, from an added stretch or from elsewhere in the reference.
+- It ends at a longer insertion, and where the region changes strand.
+- A second copy of more than 100 letters of the reference makes a place of its own. A shorter one beside the first is an insertion.
+- Other letters that replace as many of the reference's are paired with them one for one. So a region may begin or end among them, or be a single substituted letter.
+- Among paired letters, each run of unequal ones is one difference. Case makes no difference.
+- An insertion or deletion that could be at several positions is at the lowest in the reference, whatever the sequence's strand and whatever region is asked for.
+- An insertion exactly at either end of the region is outside it. A deletion across an end shortens the part that's covered.
+- An empty or wholly deleted region has no places. A few letters that match by chance make none.
+- Outside the limits that README.md gives, the answer is exactly the changes that were made.
+- Banks that were saved by earlier versions answer too, and finding places adds nothing to a saved bank.
+- Asking 2,000 sequences of 5 million letters for one gene each takes under a second.
