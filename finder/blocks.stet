@@ -1,0 +1,90 @@
+// Finds the parts of a coded sequence that are in step with the original reference.
+import ../coder/phrases
+import ./strands { Strand }
+
+// The parser passes a change of up to this many letters without a search.
+pub const max_small_change = 16
+
+// Pairs `size` letters of the sequence, from `position` on, with as many of the reference's, which
+// needn't be equal to them. `cursor` counts along the strand, so the other strand's 0 is at the
+// reference's end.
+pub data Block { position: Int, strand: Strand, cursor: Int, size: Int }
+
+pub fn Block.end(self) -> Int { @position + @size }
+
+pub fn Block.cursor_end(self) -> Int { @cursor + @size }
+
+// The pairs from `start` up to `end`, counting from the block's first. They may be outside it.
+pub fn Block.part(self, start: Int, end: Int) -> Block {
+  Block { position: @position + start, strand: @strand, cursor: @cursor + start, size: end - start }
+}
+
+// How many letters of the sequence and of the reference are between two blocks on one strand. The
+// second is negative if the later block goes back in the reference.
+pub data Gap { inserted: Int, deleted: Int }
+
+pub fn Block.gap_to(self, next: Block) -> Gap? {
+  if next.strand != @strand { return none }
+  Gap { inserted: next.position - @end(), deleted: next.cursor - @cursor_end() }
+}
+
+pub fn Gap.size(self) -> Int { max(@inserted, @deleted.abs()) }
+
+// Whether the letters between the blocks can be paired too.
+pub fn Block.is_in_step(self, next: Block) -> Bool {
+  @gap_to(next) is some(gap) and gap.inserted == gap.deleted
+}
+
+pub fn Block.is_near(self, next: Block) -> Bool {
+  @gap_to(next) is some(gap) and gap.size() <= max_small_change
+}
+
+// Returns the copies from the original reference, in the sequence's order. Copies from added
+// stretches are left out, and so count as new letters.
+pub fn copied_blocks(coded: [u8], original_size: Size) -> List<Block> {
+  var blocks = List<Block>(), offset = 0, position = 0, cursor = 0
+  while offset < coded.size {
+    var size = pass_substitutions(coded, edit offset), change = phrases.Change.move(0)
+    if offset < coded.size {
+      phrase = phrases.read_phrase(coded, edit offset) else panic("the survey read every phrase")
+      (size, change) = (size + phrase.copy_size, phrase.change)
+    }
+
+    if change is :substitute(_) { (size, change) = (size + 1, :move(0)) }
+
+    // A copy can run on from one strand into the next.
+    for number, strand in Strand.all {
+      whole = Block { position, strand, cursor: cursor - number * original_size, size }
+      block = whole.part(max(-whole.cursor, 0), min(original_size - whole.cursor, size))
+      if block.size > 0 { add_block(block, edit blocks) }
+    }
+
+    position += size + change.size()
+    cursor += size + change.shift()
+  }
+
+  blocks
+}
+
+// Passes most of the substitutions that come next, many at a time, and counts their letters.
+simd fn pass_substitutions(coded: [u8], edit offset: Int) -> Int {
+  var size = 0
+  while coded.slice(offset, offset + phrases.window_size) is some(window) {
+    run = phrases.leading_substitutions(window)
+    offset += run.byte_count
+    size += run.letter_count
+
+    // Unless the window cut a phrase short, the next one isn't a substitution.
+    if run.byte_count < phrases.window_size - 2 { break }
+  }
+
+  size
+}
+
+fn add_block(block: Block, edit blocks: List<Block>) {
+  if edit blocks.last() is some(last) and last.is_near(block) and last.is_in_step(block) {
+    last.size = block.end() - last.position
+  } else {
+    blocks.push(block)
+  }
+}
