@@ -2,7 +2,8 @@
 //
 //     var bank = Bank.new(reference)
 //     id = bank.add(sequence)
-//     gene = bank.region(id, 12_000, 13_500)
+//     letters = bank.region(id, 12_000, 13_500)  // by the sequence's own positions
+//     gene = bank.places(id, 12_000, 13_500)     // by the reference's
 //
 // A sequence is any bytes, and comes back exactly. A, C, G and T compress best, in either case.
 
@@ -16,6 +17,10 @@ import ./coder/record { Record, blank_letters }
 import ./coder/reference { Reference }
 import ./coder/shelf { Entry, Shelf }
 import ./coder/sightings
+import ./finder/differences
+import ./finder/places
+import ./finder/reading { Reading }
+import ./finder/strands
 
 // When the reference grows. A stretch of bases that it lacks is added once `min_sequences`
 // different sequences have had all of it, if it has at least `min_size` letters. The defaults are 3
@@ -33,16 +38,27 @@ pub type Bank { reference: Reference, shelf: Shelf = Shelf.new(), pool: Pool? }
     pool.sequences.is_prefix_of(@shelf.sequences(@reference.text.letters))
   }
 
+// Where a sequence has a region of the reference, whether that's on the `same` strand or the
+// `other`, and how it differs there.
+pub type Place = places.Place
+pub type Strand = strands.Strand
+pub type Difference = differences.Difference
+
 // `from_bytes` fails with `not_a_bank`, `damaged` or `reference_too_large(limit)`.
 pub type LoadError = archive.LoadError
 
-pub type LookupError = no_sequence(Int) | outside_sequence(Int, Int, Size)
+pub type LookupError =
+  | no_sequence(Int)
+  | outside_sequence(Int, Int, Size)
+  | outside_reference(Int, Int, Size)
 
 LookupError is Shown {
   fn text(self) -> Text {
     match self {
       :no_sequence(id) => "the bank has no sequence {id}"
       :outside_sequence(start, end, size) => "{start}..{end} isn't a region of {size} letters"
+      :outside_reference(start, end, size) =>
+        "{start}..{end} isn't a region of the original reference's {size} letters"
     }
   }
 }
@@ -192,6 +208,16 @@ pub fn Bank.append_region(self, id: Int, start: Int, end: Int, edit out: List<u8
   kept = out.size
   out.grow_by(end - start, 0)
   record.decode(@reference.text, start, edit out[kept..])
+}
+
+// Finds where a sequence has the original reference's letters from `start` up to, but not
+// including, `end`. The places are in the sequence's order. README.md gives the limits of what
+// letters can show.
+pub fn Bank.places(self, id: Int, start: Int, end: Int) -> List<Place> fails LookupError {
+  _ = @entry(id)
+  original = @original()
+  if not (0 <= start <= end <= original.size) { fail :outside_reference(start, end, original.size) }
+  places.find(Reading.new(@shelf.record(id), @reference.text, original), start, end)
 }
 
 inline fn Bank.record_with_region(self, id: Int, start: Int, end: Int) -> Record fails LookupError {

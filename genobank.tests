@@ -211,6 +211,8 @@ test "a sequence that's parsed in parts has regions that are decoded in parts" {
 test "a failure's message says what was wrong" {
   expect "{LookupError.no_sequence(7)}" == "the bank has no sequence 7"
   expect "{LookupError.outside_sequence(2, 9, 4)}" == "2..9 isn't a region of 4 letters"
+  expect "{LookupError.outside_reference(2, 9, 4)}"
+    == "2..9 isn't a region of the original reference's 4 letters"
   expect "{LoadError.not_a_bank}" == "the bytes aren't a saved bank"
   expect "{LoadError.damaged}" == "the saved bank is damaged"
   expect "{LoadError.reference_too_large(5)}"

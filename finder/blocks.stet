@@ -19,6 +19,12 @@ pub fn Block.part(self, start: Int, end: Int) -> Block {
   Block { position: @position + start, strand: @strand, cursor: @cursor + start, size: end - start }
 }
 
+// The pairs whose cursors are from `start` up to `end`, if there are any.
+pub fn Block.within(self, start: Int, end: Int) -> Block? {
+  part = @part(max(start - @cursor, 0), min(end - @cursor, @size))
+  if part.size > 0 { part } else { none }
+}
+
 // How many letters of the sequence and of the reference are between two blocks on one strand. The
 // second is negative if the later block goes back in the reference.
 pub data Gap { inserted: Int, deleted: Int }
@@ -39,6 +45,18 @@ pub fn Block.is_near(self, next: Block) -> Bool {
   @gap_to(next) is some(gap) and gap.size() <= max_small_change
 }
 
+// Divides the blocks into segments, each of which has only small changes.
+pub fn segments(blocks: [Block]) -> List<[Block]> {
+  var segments = List<[Block]>(), start = 0
+  for end in 1..=blocks.size {
+    if blocks.get(end) is some(next) and blocks[end - 1].is_near(next) { continue }
+    segments.push(blocks[start..end])
+    start = end
+  }
+
+  segments
+}
+
 // Returns the copies from the original reference, in the sequence's order. Copies from added
 // stretches are left out, and so count as new letters.
 pub fn copied_blocks(coded: [u8], original_size: Size) -> List<Block> {
@@ -55,8 +73,7 @@ pub fn copied_blocks(coded: [u8], original_size: Size) -> List<Block> {
     // A copy can run on from one strand into the next.
     for number, strand in Strand.all {
       whole = Block { position, strand, cursor: cursor - number * original_size, size }
-      block = whole.part(max(-whole.cursor, 0), min(original_size - whole.cursor, size))
-      if block.size > 0 { add_block(block, edit blocks) }
+      if whole.within(0, original_size) is some(block) { add_block(block, edit blocks) }
     }
 
     position += size + change.size()

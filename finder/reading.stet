@@ -1,0 +1,43 @@
+// One sequence beside the original reference, read from either end.
+//
+// A turned reading sees the sequence's other strand. So each step of the search is written for one
+// direction, and is taken again on the turned reading for the other.
+import ../coder/packed_text { PackedText }
+import ../coder/record { Record }
+import ./blocks { Block }
+import ./strands { Strand, turned }
+
+// The text is only used to decode the sequence, so nothing here depends on how it has grown.
+pub type Reading {
+  pub readonly record: Record,
+  text: read PackedText,
+  pub readonly original: [u8],
+  pub readonly strand: Strand = :same,
+}
+
+pub fn Reading.new(record: Record, text: PackedText, original: [u8]) -> Reading {
+  Reading { record, text, original }
+}
+
+pub fn Reading.turned(self) -> Reading { Reading { ..self, strand: @strand.opposite() } }
+
+pub fn Reading.size(self) -> Size { @record.outline.size }
+
+// The sequence's letters from `start` up to `end`.
+pub fn Reading.letters(self, start: Int, end: Int) -> List<u8> {
+  require 0 <= start <= end <= @size()
+
+  var letters = List.filled(end - start, u8(0))
+  @record.decode(@text, if @strand == :same { start } else { @size() - end }, edit letters)
+  if @strand == :same { letters } else { turned(letters) }
+}
+
+// The same blocks, as the turned reading sees them.
+pub fn Reading.turn(self, blocks: [Block]) -> List<Block> {
+  blocks.reversed().map(block => Block {
+    position: @size() - block.end(),
+    strand: block.strand.opposite(),
+    cursor: @original.size - block.cursor_end(),
+    size: block.size,
+  })
+}
