@@ -19,10 +19,25 @@ pub fn Block.part(self, start: Int, end: Int) -> Block {
   Block { position: @position + start, strand: @strand, cursor: @cursor + start, size: end - start }
 }
 
+pub fn Block.halves(self) -> (Block, Block) { (@part(0, @size / 2), @part(@size / 2, @size)) }
+
 // The pairs whose cursors are from `start` up to `end`, if there are any.
 pub fn Block.within(self, start: Int, end: Int) -> Block? {
   part = @part(max(start - @cursor, 0), min(end - @cursor, @size))
   if part.size > 0 { part } else { none }
+}
+
+// The pairs that come after the other block's in both the sequence and the reference, if any do.
+pub fn Block.after(self, earlier: Block) -> Block? {
+  @within(max(earlier.cursor_end(), @cursor + earlier.end() - @position), @cursor_end())
+}
+
+// Adds what's new in the block to the end of a chain. If it's in step with the last one, that's
+// extended instead.
+pub fn Block.join(self, edit chain: List<Block>) {
+  edit last = chain.last() else return chain.push(self)
+  rest = @after(last) else return
+  if last.is_in_step(rest) { last.size = rest.end() - last.position } else { chain.push(rest) }
 }
 
 // How many letters of the sequence and of the reference are between two blocks on one strand. The
@@ -73,7 +88,12 @@ pub fn copied_blocks(coded: [u8], original_size: Size) -> List<Block> {
     // A copy can run on from one strand into the next.
     for number, strand in Strand.all {
       whole = Block { position, strand, cursor: cursor - number * original_size, size }
-      if whole.within(0, original_size) is some(block) { add_block(block, edit blocks) }
+      block = whole.within(0, original_size) else continue
+      if blocks.last() is some(last) and last.is_near(block) and last.is_in_step(block) {
+        block.join(edit blocks)
+      } else {
+        blocks.push(block)
+      }
     }
 
     position += size + change.size()
@@ -96,12 +116,4 @@ simd fn pass_substitutions(coded: [u8], edit offset: Int) -> Int {
   }
 
   size
-}
-
-fn add_block(block: Block, edit blocks: List<Block>) {
-  if edit blocks.last() is some(last) and last.is_near(block) and last.is_in_step(block) {
-    last.size = block.end() - last.position
-  } else {
-    blocks.push(block)
-  }
 }

@@ -1,6 +1,7 @@
 // Finds where a sequence has a region of the original reference.
 import ./blocks { Block }
 import ./differences { Difference }
+import ./junctions
 import ./reading { Reading }
 import ./strands { Strand }
 
@@ -23,10 +24,12 @@ pub fn find(reading: Reading, start: Size, end: Size) -> List<Place> {
   for segment in blocks.segments(copied) {
     if not is_evidence(reading.original, segment) { continue }
     is_same = segment[0].strand == :same
-    chain = if is_same { copy segment } else { reading.turn(segment) }
-    inside = chain.filter_map(block => block.within(start, end))
-    if inside.is_empty() { continue }
-    places.push(place_of(if is_same { reading } else { reading.turned() }, inside))
+    var chain = List<Block>()
+    for block in segment { block.join(edit chain) }
+    if not is_same { chain = reading.turn(chain) }
+    own = if is_same { reading } else { reading.turned() }
+    inside = junctions.settled(own, chain, start, end)
+    if not inside.is_empty() { places.push(place_of(own, inside)) }
   }
 
   places

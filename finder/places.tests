@@ -83,3 +83,57 @@ test "unknown letters don't show where a sequence is from" {
   original = concat(["N".repeat(500), genome[..3000]])
   expect bank_of("N".repeat(500), original).places(0, 0, 3500) == []
 }
+
+const first_case = concat([
+  genome[..500],
+  samples.bases(3, 5),
+  genome[500..1102],
+  genome[1103..1500],
+  "T",
+  genome[1501..],
+])
+
+test "small changes shift a gene, and a deletion is at its lowest position" {
+  bank = bank_of(first_case)
+  expect shown(bank.places(0, 1000, 2000))
+    == ["1005..2004 for 1000..2000, 1100..1101 deleted, 1500..1501 is T"]
+  expect bank.places(0, 1000, 2000)[0].letters == first_case[1005..2004]
+  expect shown(bank.places(0, 1500, 1501)) == ["1504..1505 for 1500..1501, 1500..1501 is T"]
+  expect shown(bank.places(0, 1101, 1110)) == ["1105..1114 for 1101..1110"]
+  expect shown(bank.places(0, 1100, 1110)) == ["1105..1114 for 1101..1110"]
+  expect bank.places(0, 1100, 1101) == []
+}
+
+test "the other strand has the same letters and differences" {
+  bank = bank_of(turned(first_case))
+  expect shown(bank.places(0, 1000, 2000))
+    == ["48000..48999 other for 1000..2000, 1100..1101 deleted, 1500..1501 is T"]
+  expect bank.places(0, 1000, 2000)[0].letters == first_case[1005..2004]
+  expect bank.places(0, 1100, 1101) == []
+}
+
+fn on_strand(is_turned: Bool, sequence: [u8]) -> List<u8> {
+  if is_turned { turned(sequence) } else { copy sequence }
+}
+
+// Each place's part of the region and its differences, which don't depend on the strand.
+fn changes_in(bank: Bank, start: Int, end: Int) -> List<Text> {
+  places =
+    bank.places(0, start, end).sorted_by(place => (place.reference_start, place.reference_end))
+  shown(places).map(text => text.cut_text(" for ").1 else panic("no place"))
+}
+
+fn with_repeat(count: Size) -> List<u8> {
+  concat([genome[..1000], "G", "CA".repeat(count), "T", genome[1000..3000]])
+}
+
+test "a change in a long tandem repeat is at its start, whatever region is asked for" {
+  is_turned = each(false, true)
+  longer = bank_of(on_strand(is_turned, with_repeat(3002)), with_repeat(3000))
+  expect changes_in(longer, 900, 1010) == ["900..1010, 1001..1001 is CACA"]
+  expect changes_in(longer, 1001, 8000) == ["1001..8000"]
+
+  shorter = bank_of(on_strand(is_turned, with_repeat(2997)), with_repeat(3000))
+  expect changes_in(shorter, 900, 1010) == ["900..1010, 1001..1007 deleted"]
+  expect changes_in(shorter, 1002, 1004) == [] and changes_in(shorter, 6990, 7010) == ["6990..7010"]
+}

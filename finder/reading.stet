@@ -32,6 +32,12 @@ pub fn Reading.letters(self, start: Int, end: Int) -> List<u8> {
   if @strand == :same { letters } else { turned(letters) }
 }
 
+// The reference's letters from `start` up to `end`, counting along a strand.
+pub fn Reading.reference(self, strand: Strand, start: Int, end: Int) -> List<u8> {
+  if strand == :same { return @original[start..end] }
+  turned(@original[@original.size - end..@original.size - start])
+}
+
 // The same blocks, as the turned reading sees them.
 pub fn Reading.turn(self, blocks: [Block]) -> List<Block> {
   blocks.reversed().map(block => Block {

@@ -1,0 +1,82 @@
+// Decides exactly where each insertion and deletion of a chain is.
+//
+// The parser copies for as long as it can, so it puts a change as late in the sequence as possible,
+// and in a repeat it may even take a few wrong turns first. So each block grows over its neighbors
+// for as long as it explains their letters as well: first upward in the reference, which clears
+// away the wrong turns, and then downward, which leaves each change at its lowest position.
+import ./blocks { Block }
+import ./reading { Reading }
+import ./scores
+
+// Being rid of a block saves an insertion or a deletion, which is worth two substitutions.
+const junction_cost = 8
+
+// A shorter block may be one of the parser's wrong turns.
+const min_firm_size = 64
+
+// Returns the chain's pairs from `start` up to `end` in the reference. The chain is on the
+// reference's strand, and in order in both the sequence and the reference.
+//
+// It's divided at the middles of its firm blocks, and each group between two of those is settled by
+// itself. So only the groups near the region take any time, and they're the same for any region.
+pub fn settled(reading: Reading, chain: [Block], start: Size, end: Size) -> List<Block> {
+  var first = max(chain.partition_point(block => block.halves().1.cursor <= start) - 1, 0)
+  while first > 0 and not is_firm(reading, chain, first) { first -= 1 }
+
+  var blocks = List<Block>()
+  var group = [if first == 0 { chain[0] } else { chain[first].halves().1 }].list()
+  for number in first + 1..chain.size {
+    if is_firm(reading, chain, number) {
+      (lower, upper) = chain[number].halves()
+      settle(reading, group + [lower], edit blocks)
+      group = [upper]
+      if upper.cursor >= end { break }
+    } else {
+      group.push(chain[number])
+    }
+  }
+
+  settle(reading, group, edit blocks)
+  blocks.filter_map(block => block.within(start, end))
+}
+
+// Whether the block is between two others, and neither would grow as far as its middle.
+fn is_firm(reading: Reading, chain: [Block], number: Int) -> Bool {
+  three = chain.slice(number - 1, number + 2) else return false
+  three[1].size >= min_firm_size
+    and keeps_half(reading, three)
+    and keeps_half(reading.turned(), reading.turn(three))
+}
+
+fn keeps_half(reading: Reading, blocks: [Block]) -> Bool {
+  half = blocks[1].halves().0
+  half.after(grown(reading, blocks[0], half)) is not none
+}
+
+fn settle(reading: Reading, group: [Block], edit blocks: List<Block>) {
+  upward = all_grown(reading, group)
+  downward = all_grown(reading.turned(), reading.turn(upward))
+  for block in reading.turn(downward) { block.join(edit blocks) }
+}
+
+// Grows each block in turn over the ones after it.
+fn all_grown(reading: Reading, group: [Block]) -> List<Block> {
+  var blocks = List<Block>()
+  for next in group {
+    if edit blocks.last() is some(last) and not last.is_in_step(next) {
+      last = grown(reading, last, next)
+    }
+
+    next.join(edit blocks)
+  }
+
+  blocks
+}
+
+// Grows the block into the gap before the next one, and on over that one's letters.
+fn grown(reading: Reading, block: Block, next: Block) -> Block {
+  room = min(next.end() - block.end(), next.cursor_end() - block.cursor_end())
+  comparison = scores.compare(reading, block.part(block.size, block.size + room), next)
+  takes_all = comparison.whole_gain is some(gain) and gain + junction_cost >= comparison.best_gain
+  block.part(0, block.size + if takes_all { room } else { comparison.best_size })
+}
