@@ -14,6 +14,9 @@ pub fn Block.end(self) -> Int { @position + @size }
 
 pub fn Block.cursor_end(self) -> Int { @cursor + @size }
 
+// How far the sequence is ahead of the reference. An insertion adds its size to that.
+pub fn Block.lead(self) -> Int { @position - @cursor }
+
 // The pairs from `start` up to `end`, counting from the block's first. They may be outside it.
 pub fn Block.part(self, start: Int, end: Int) -> Block {
   Block { position: @position + start, strand: @strand, cursor: @cursor + start, size: end - start }
@@ -53,24 +56,27 @@ pub fn Gap.size(self) -> Int { max(@inserted, @deleted.abs()) }
 
 // Whether the letters between the blocks can be paired too.
 pub fn Block.is_in_step(self, next: Block) -> Bool {
-  @gap_to(next) is some(gap) and gap.inserted == gap.deleted
+  next.strand == @strand and next.lead() == @lead()
 }
 
 pub fn Block.is_near(self, next: Block) -> Bool {
   @gap_to(next) is some(gap) and gap.size() <= max_small_change
 }
 
-// Divides the blocks into segments, each of which has only small changes.
-pub fn segments(blocks: [Block]) -> List<[Block]> {
-  var segments = List<[Block]>(), start = 0
+// Divides the blocks wherever two in a row don't belong together.
+pub fn divided(blocks: [Block], are_together: fn(Block, Block) -> Bool) -> List<[Block]> {
+  var groups = List<[Block]>(), start = 0
   for end in 1..=blocks.size {
-    if blocks.get(end) is some(next) and blocks[end - 1].is_near(next) { continue }
-    segments.push(blocks[start..end])
+    if blocks.get(end) is some(next) and are_together(blocks[end - 1], next) { continue }
+    groups.push(blocks[start..end])
     start = end
   }
 
-  segments
+  groups
 }
+
+// A segment is some blocks in a row that have only small changes between them.
+pub fn segments(blocks: [Block]) -> List<[Block]> { divided(blocks, (a, b) => a.is_near(b)) }
 
 // Returns the copies from the original reference, in the sequence's order. Copies from added
 // stretches are left out, and so count as new letters.

@@ -1,5 +1,6 @@
 // Finds where a sequence has a region of the original reference.
 import ./blocks { Block }
+import ./chains
 import ./differences { Difference }
 import ./junctions
 import ./reading { Reading }
@@ -17,48 +18,46 @@ pub data Place {
   differences: List<Difference>,
 }
 
+// A place ends at an insertion of more letters than this.
+const max_insertion = 10_000
+
 // Returns the places in the sequence's order.
 pub fn find(reading: Reading, start: Size, end: Size) -> List<Place> {
   var places = List<Place>()
-  copied = blocks.copied_blocks(reading.record.coded, reading.original.size)
-  for segment in blocks.segments(copied) {
-    if not is_evidence(reading.original, segment) { continue }
-    is_same = segment[0].strand == :same
-    var chain = List<Block>()
-    for block in segment { block.join(edit chain) }
-    if not is_same { chain = reading.turn(chain) }
-    own = if is_same { reading } else { reading.turned() }
-    inside = junctions.settled(own, chain, start, end)
-    if not inside.is_empty() { places.push(place_of(own, inside)) }
+  for chain in chains.of(reading, sure_blocks(reading)) {
+    if chain[0].strand == :same {
+      add_places(reading, chain, start, end, edit places)
+    } else {
+      add_places(reading.turned(), reading.turn(chain), start, end, edit places)
+    }
   }
 
+  places.sort_by(place => place.start)
   places
 }
 
-// The parser finds any match of this many bases. By chance, a run of so many is in the longest
-// human chromosome once in 36 million.
-const min_evidence = 27
-
-// Whether the segment has too many bases to be chance. Unknown letters match any other gap's.
-fn is_evidence(original: [u8], segment: [Block]) -> Bool {
-  (first, last) = (segment[0], segment[segment.size - 1])
-  covered = if first.strand == :same {
-    original[first.cursor..last.cursor_end()]
-  } else {
-    original[original.size - last.cursor_end()..original.size - first.cursor]
+// The copies from the original reference, without the segments that could be chance.
+fn sure_blocks(reading: Reading) -> List<Block> {
+  copied = blocks.copied_blocks(reading.record.coded, reading.original.size)
+  var sure = List<Block>()
+  for segment in blocks.segments(copied) {
+    (first, last) = (segment[0], segment[segment.size - 1])
+    span = first.part(0, max(last.cursor_end() - first.cursor, first.size))
+    if reading.is_evidence(span) { sure.extend(segment) }
   }
 
-  var at = 0
-  for _ in 0..min(min_evidence, original.size) {
-    at += 1 + (covered[at..].find_in(bases) else return false)
-  }
-
-  true
+  sure
 }
 
-const bases = ascii_set("ACGTacgt")
+// The chain is on the reference's strand, as the reading sees it.
+fn add_places(reading: Reading, chain: [Block], start: Size, end: Size, edit places: List<Place>) {
+  if chain[0].cursor >= end or chain[chain.size - 1].cursor_end() <= start { return }
+  inside = junctions.settled(reading, chain, start, end)
+  for part in blocks.divided(inside, (a, b) => b.lead() - a.lead() <= max_insertion) {
+    places.push(place_of(reading, part))
+  }
+}
 
-// The blocks are on the reference's strand, as the reading sees them.
 fn place_of(reading: Reading, blocks: [Block]) -> Place {
   (first, last) = (blocks[0], blocks[blocks.size - 1])
   letters = reading.letters(first.position, last.end())

@@ -8,7 +8,12 @@ import ./strands { turned }
 fn make_genome() -> List<u8> {
   var letters = samples.bases(7, 50_000)
   letters[1099..1105].copy_from("GAAAAC")
-  for (at, base) in [(1500, u8('A')), (1600, 'C')] { letters[at] = base }
+  letters[1599..1602].copy_from("GCT")
+  for at in [800, 900, 1300, 1500] { letters[at - 1..at + 1].copy_from("AA") }
+  for at in [1200, 1540, 1700, 2100, 2200, 30_000, 30_300] {
+    letters[at - 1..at + 1].copy_from("CC")
+  }
+
   letters
 }
 
@@ -136,4 +141,126 @@ test "a change in a long tandem repeat is at its start, whatever region is asked
   shorter = bank_of(on_strand(is_turned, with_repeat(2997)), with_repeat(3000))
   expect changes_in(shorter, 900, 1010) == ["900..1010, 1001..1007 deleted"]
   expect changes_in(shorter, 1002, 1004) == [] and changes_in(shorter, 6990, 7010) == ["6990..7010"]
+}
+
+// New bases that don't start or end like the genome's letters at 1,500.
+fn new_bases(size: Size) -> List<u8> { concat(["G", samples.bases(4, size - 2), "G"]) }
+
+fn replaced(start: Size, end: Size, letters: [u8]) -> List<u8> {
+  concat([genome[..start], letters, genome[end..]])
+}
+
+test "unknown letters are paired, so a region can be among them" {
+  gene = concat([
+    genome[1000..1200],
+    genome[1200..1300].lower_ascii(),
+    genome[1300..1400],
+    "N".repeat(50),
+    genome[1450..1600],
+    "Y",
+    genome[1601..2000],
+  ])
+
+  bank = bank_of(turned(replaced(1000, 2000, gene)))
+  places = bank.places(0, 1000, 2000)
+  expect shown(places)
+    == ["48000..49000 other for 1000..2000, 1400..1450 is 50 letters, 1600..1601 is Y"]
+  expect places[0].letters == gene and places[0].differences[0].letters == "N".repeat(50).bytes
+  expect shown(bank.places(0, 1420, 1430))
+    == ["48570..48580 other for 1420..1430, 1420..1430 is NNNNNNNNNN"]
+}
+
+test "a replacement of any size is paired, whatever its letters are" {
+  letters =
+    each(List.filled(12_000, u8('N')), samples.bases(5, 12_000), copy genome[30_000..42_000])
+  bank = bank_of(on_strand(each(false, true), replaced(1500, 13_500, letters)))
+  [place] = bank.places(0, 1000, 14_000) else panic("not one place")
+  expect place.letters.size == 13_000
+  expect place.differences.all(each => each.letters.size == each.end - each.start)
+  expect bank.places(0, 7000, 7100).map(each => each.letters) == [copy letters[5500..5600]]
+}
+
+test "an insertion is the same before and after the reference grows, and after a load" {
+  inserted = each(new_bases(300), copy genome[30_000..30_300])
+  var bank = Bank.new(genome)
+  for _ in 0..5 { _ = bank.add(replaced(1500, 1500, inserted)) }
+  expect bank.added_stretches().size == Int(inserted == new_bases(300))
+  if each(false, true) { bank = Bank.from_bytes(bank.to_bytes()) }
+  for id in 0..5 {
+    places = bank.places(id, 1000, 2000)
+    expect shown(places) == ["1000..2300 for 1000..2000, 1500..1500 is 300 letters"]
+    expect places[0].differences[0].letters == inserted
+    expect shown(bank.places(id, 1000, 1500)) == ["1000..1500 for 1000..1500"]
+    expect shown(bank.places(id, 1500, 2000)) == ["1800..2300 for 1500..2000"]
+  }
+
+  expect bank.places(5, 1000, 2000) fails :no_sequence(5)
+  expect bank.places(4, 49_999, 50_001) fails :outside_reference(49_999, 50_001, 50_000)
+}
+
+test "an inserted copy also has a place of its own" {
+  expect shown(bank_of(replaced(1500, 1500, genome[30_000..30_300])).places(0, 30_100, 30_200))
+    == ["1600..1700 for 30100..30200", "30400..30500 for 30100..30200"]
+}
+
+test "a place runs on through an insertion of 10,000 letters, and no more" {
+  expect shown(bank_of(replaced(1500, 1500, new_bases(10_000))).places(0, 1000, 2000))
+    == ["1000..12000 for 1000..2000, 1500..1500 is 10000 letters"]
+  expect shown(bank_of(replaced(1500, 1500, new_bases(10_001))).places(0, 1000, 2000))
+    == ["1000..1500 for 1000..1500", "11501..12001 for 1500..2000"]
+  expect changes_in(bank_of(replaced(1500, 1500, genome[30_000..45_000])), 0, 50_000)
+    == ["0..1500", "1500..50000", "30000..45000"]
+}
+
+test "a deletion is a difference inside a region, and shortens it at an end" {
+  expect shown(bank_of(replaced(1300, 1700, "")).places(0, 1000, 2000))
+    == ["1000..1600 for 1000..2000, 1300..1700 deleted"]
+  expect shown(bank_of(replaced(900, 1200, "")).places(0, 1000, 2000))
+    == ["900..1700 for 1200..2000"]
+  expect bank_of(replaced(900, 2100, "")).places(0, 1000, 2000) == []
+  expect changes_in(bank_of(replaced(1500, 30_000, "")), 0, 50_000)
+    == ["0..50000, 1500..30000 deleted"]
+}
+
+test "letters that replace a different number are one difference, and aren't paired" {
+  bank = bank_of(on_strand(each(false, true), replaced(1300, 1700, new_bases(90))))
+  expect changes_in(bank, 1000, 2000) == ["1000..2000, 1300..1700 is 90 letters"]
+  expect changes_in(bank, 1350, 2000) == ["1700..2000"] and changes_in(bank, 1300, 1700) == []
+}
+
+test "a place ends where the region changes strand" {
+  bank = bank_of(replaced(1300, 1700, turned(genome[1300..1700])))
+  expect shown(bank.places(0, 1000, 2000))
+    == ["1000..1300 for 1000..1300", "1300..1700 other for 1300..1700", "1700..2000 for 1700..2000"]
+  expect shown(bank.places(0, 1400, 1450)) == ["1550..1600 other for 1400..1450"]
+}
+
+test "a long second copy has its own place, and a short one beside the first is an insertion" {
+  expect shown(bank_of(replaced(800, 800, genome[800..2200])).places(0, 1000, 2000))
+    == ["1000..2000 for 1000..2000", "2400..3400 for 1000..2000"]
+
+  places = bank_of(replaced(1500, 1500, genome[1500..1540])).places(0, 1000, 2000)
+  expect shown(places) == ["1000..2040 for 1000..2000, 1500..1500 is 40 letters"]
+  expect places[0].differences[0].letters == genome[1500..1540]
+
+  is_turned = each(false, true)
+  expect changes_in(
+    bank_of(on_strand(is_turned, replaced(1500, 1500, genome[1500..1600]))),
+    0,
+    2000,
+  ) == ["0..2000, 1500..1500 is 100 letters"]
+  expect changes_in(
+    bank_of(on_strand(is_turned, replaced(1500, 1500, genome[1500..1601]))),
+    0,
+    2000,
+  ) == ["0..1601", "1500..2000"]
+}
+
+fn with_gap(size: Size) -> List<u8> {
+  concat([genome[..1000], "N".repeat(size), genome[1000..3000]])
+}
+
+test "a gap of the reference that has grown has an insertion" {
+  bank = bank_of(on_strand(each(false, true), with_gap(900)), with_gap(500))
+  expect changes_in(bank, 0, 3500) == ["0..3500, 1000..1000 is 400 letters"]
 }

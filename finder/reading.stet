@@ -38,12 +38,35 @@ pub fn Reading.reference(self, strand: Strand, start: Int, end: Int) -> List<u8>
   turned(@original[@original.size - end..@original.size - start])
 }
 
-// The same blocks, as the turned reading sees them.
-pub fn Reading.turn(self, blocks: [Block]) -> List<Block> {
-  blocks.reversed().map(block => Block {
+// Whether the block covers too many of the reference's bases to match by chance, or all of a tiny
+// reference. Unknown letters don't count, since any gap matches another.
+pub fn Reading.is_evidence(self, block: Block) -> Bool {
+  start = if block.strand == :same { block.cursor } else { @original.size - block.cursor_end() }
+  covered = @original[start..start + block.size]
+  var at = 0
+  for _ in 0..min(min_evidence, @original.size) {
+    at += 1 + (covered[at..].find_in(bases) else return false)
+  }
+
+  true
+}
+
+// The parser finds any match of this many bases. By chance, a run of so many is in the longest
+// human chromosome once in 36 million.
+const min_evidence = 27
+
+const bases = ascii_set("ACGTacgt")
+
+// The same pairs, as the turned reading sees them.
+pub fn Reading.turn_block(self, block: Block) -> Block {
+  Block {
     position: @size() - block.end(),
     strand: block.strand.opposite(),
     cursor: @original.size - block.cursor_end(),
     size: block.size,
-  })
+  }
+}
+
+pub fn Reading.turn(self, blocks: [Block]) -> List<Block> {
+  List.filled_by(blocks.size, number => @turn_block(blocks[blocks.size - 1 - number]))
 }
