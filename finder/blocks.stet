@@ -22,6 +22,8 @@ pub fn Block.part(self, start: Int, end: Int) -> Block {
   Block { position: @position + start, strand: @strand, cursor: @cursor + start, size: end - start }
 }
 
+pub fn Block.following(self, size: Int) -> Block { @part(@size, @size + size) }
+
 pub fn Block.halves(self) -> (Block, Block) { (@part(0, @size / 2), @part(@size / 2, @size)) }
 
 // The pairs whose cursors are from `start` up to `end`, if there are any.

@@ -4,6 +4,7 @@ import ./blocks { Block }
 import ./coverage { Coverage }
 import ./links { Link }
 import ./reading { Reading }
+import ./scores
 
 // A second copy of more letters than this makes a place of its own.
 const max_inserted_copy = 100
@@ -12,21 +13,66 @@ pub fn of(reading: Reading, copied: [Block]) -> List<List<Block>> {
   segments = blocks.segments(copied)
   firsts = segments.map(segment => segment[0])
   coverage = Coverage.of(copied)
-  var chains = List<List<Block>>(), chain_of = List<Size>()
+  var chains = List<Chain>(), chain_of = List<Size>()
   for number, link in links.choose(segments) {
-    if link is some(it)
-        and not goes_back(reading, it, firsts[number])
-        and not spans_inversion(reading, it, firsts, coverage) {
-      chain_of.push(chain_of[it.from])
-    } else {
-      chain_of.push(chains.size)
-      chains.push([])
+    var own = chains.size, first = copy firsts[number]
+    if link is some(it) {
+      is_copy = goes_back(reading, it, first)
+      if spans_inversion(reading, it, firsts, coverage) {
+        for nested in chain_of[it.from + 1..] { chains[nested].is_in_inversion = true }
+      } else if not is_copy {
+        own = chain_of[it.from]
+      }
+
+      // The parser gave the letters that could be on either side of a break to the earlier one.
+      // That would let a nested copy cover them by chance, and put a break elsewhere on the other
+      // strand.
+      if it.from + 1 < number or (is_copy and first.strand == :same) {
+        take_back(reading, edit first, edit chains[chain_of[number - 1]].blocks)
+      }
     }
 
-    for block in segments[number] { block.join(edit chains[chain_of[number]]) }
+    if own == chains.size { chains.push(Chain {}) }
+    chain_of.push(own)
+    first.join(edit chains[own].blocks)
+    for block in segments[number][1..] { block.join(edit chains[own].blocks) }
   }
 
-  chains
+  without_short_copies(reading, chains)
+}
+
+data Chain { blocks: List<Block> = [], is_in_inversion: Bool = false }
+
+// Grows the block backward while its letters match, and takes them from the end of the other chain.
+fn take_back(reading: Reading, edit block: Block, edit other: [Block]) {
+  edit last = other[other.size - 1]
+  size = scores.matching_before(reading, block, block.position - last.position - 1)
+  block = block.part(-size, block.size)
+  last.size = min(last.size, block.position - last.position)
+}
+
+// Leaves out each short chain whose letters of the reference a long one has too.
+fn without_short_copies(reading: Reading, chains: [Chain]) -> List<List<Block>> {
+  var kept = List<List<Block>>(), short = List<List<Block>>()
+  for chain in chains {
+    edit list = if chain.is_in_inversion or is_long(reading, chain.blocks) { kept } else { short }
+    list.push(chain.blocks)
+  }
+
+  coverage = Coverage.of(kept.flatten())
+  kept + short.filter(chain => {
+    middle = chain[chain.size / 2].halves().1.part(0, 1)
+    not coverage.overlaps(middle) and not coverage.overlaps(reading.turn_block(middle))
+  })
+}
+
+// This also counts the letters at either end that match, but that a neighbor has.
+fn is_long(reading: Reading, chain: [Block]) -> Bool {
+  size = chain.sum(block => block.size)
+  if size > max_inserted_copy { return true }
+  before = scores.matching_before(reading, chain[0], max_inserted_copy)
+  after = scores.matching_after(reading, chain[chain.size - 1], max_inserted_copy)
+  before + size + after > max_inserted_copy
 }
 
 // Whether the link leads to a second copy that's too long to be an insertion. A gap of unknown

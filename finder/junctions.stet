@@ -76,7 +76,7 @@ fn all_grown(reading: Reading, group: [Block]) -> List<Block> {
 // Grows the block into the gap before the next one, and on over that one's letters.
 fn grown(reading: Reading, block: Block, next: Block) -> Block {
   room = min(next.end() - block.end(), next.cursor_end() - block.cursor_end())
-  comparison = scores.compare(reading, block.part(block.size, block.size + room), next)
+  comparison = scores.compare(reading, block.following(room), next)
   takes_all = comparison.whole_gain is some(gain) and gain + junction_cost >= comparison.best_gain
   block.part(0, block.size + if takes_all { room } else { comparison.best_size })
 }

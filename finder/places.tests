@@ -9,7 +9,8 @@ fn make_genome() -> List<u8> {
   var letters = samples.bases(7, 50_000)
   letters[1099..1105].copy_from("GAAAAC")
   letters[1599..1602].copy_from("GCT")
-  for at in [800, 900, 1300, 1500] { letters[at - 1..at + 1].copy_from("AA") }
+  for at in [900, 1300, 1500] { letters[at - 1..at + 1].copy_from("AA") }
+  letters[798..802].copy_from("TAAA")
   for at in [1200, 1540, 1700, 2100, 2200, 30_000, 30_300] {
     letters[at - 1..at + 1].copy_from("CC")
   }
@@ -263,4 +264,38 @@ fn with_gap(size: Size) -> List<u8> {
 test "a gap of the reference that has grown has an insertion" {
   bank = bank_of(on_strand(each(false, true), with_gap(900)), with_gap(500))
   expect changes_in(bank, 0, 3500) == ["0..3500, 1000..1000 is 400 letters"]
+}
+
+test "a copy from elsewhere has its own place only if it's long, or is the only one" {
+  is_turned = each(false, true)
+  long = bank_of(on_strand(is_turned, replaced(1500, 1500, genome[30_000..30_101])))
+  short = bank_of(on_strand(is_turned, replaced(1500, 1500, genome[30_000..30_100])))
+  moved = bank_of(on_strand(is_turned, replaced(1500, 1500, genome[30_000..30_100])[..9000]))
+  expect changes_in(long, 30_020, 30_080) == ["30020..30080", "30020..30080"]
+  expect changes_in(short, 30_020, 30_080) == ["30020..30080"]
+  expect changes_in(moved, 30_020, 30_080) == ["30020..30080"]
+}
+
+test "a short inversion has its place, even if another copy isn't inverted" {
+  bank = bank_of(replaced(1500, 1540, turned(genome[1500..1540])) + genome[..3000])
+  expect changes_in(bank, 1510, 1530) == ["1510..1530", "1510..1530"]
+}
+
+test "a copy doesn't cover the letters after it that match by chance" {
+  original = replaced(30_300, 30_303, genome[1500..1503])
+  sequence = concat([original[..1500], original[30_000..30_300], original[1500..]])
+  bank = bank_of(on_strand(each(false, true), sequence), original)
+  expect changes_in(bank, 30_300, 30_400) == ["30300..30400"]
+}
+
+test "a break that could be at several positions is at the same one on either strand" {
+  is_turned = each(false, true)
+  doubled = bank_of(on_strand(is_turned, replaced(1102, 1102, genome[801..1102])))
+  expect changes_in(doubled, 0, 2000) == ["0..1100", "799..2000"]
+
+  inverted = replaced(1300, 1700, turned(genome[1300..1700]))
+  original = concat([genome[..1298], "AC", genome[1300..1700], "GT", genome[1702..]])
+  sequence = concat([original[..1300], inverted[1300..1700], original[1700..]])
+  expect changes_in(bank_of(on_strand(is_turned, sequence), original), 1000, 2000)
+    == ["1000..1300", "1300..1700", "1700..2000"]
 }

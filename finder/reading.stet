@@ -38,6 +38,11 @@ pub fn Reading.reference(self, strand: Strand, start: Int, end: Int) -> List<u8>
   turned(@original[@original.size - end..@original.size - start])
 }
 
+// How far the block could grow before the sequence or the reference ends.
+pub fn Reading.room_after(self, block: Block) -> Int {
+  min(@size() - block.end(), @original.size - block.cursor_end())
+}
+
 // Whether the block covers too many of the reference's bases to match by chance, or all of a tiny
 // reference. Unknown letters don't count, since any gap matches another.
 pub fn Reading.is_evidence(self, block: Block) -> Bool {

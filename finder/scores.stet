@@ -41,6 +41,21 @@ pub fn compare(reading: Reading, new: Block, replaced: Block) -> Comparison {
   Comparison { best_size, best_gain, whole_gain: gain }
 }
 
+// How many of the letters right after the block match too, up to a limit.
+pub fn matching_after(reading: Reading, block: Block, limit: Int) -> Int {
+  more = block.following(min(limit, reading.room_after(block)))
+  for start in 0..more.size by batch_size {
+    scores = scores_of(reading, more.part(start, min(start + batch_size, more.size)))
+    if scores.find_where(score => score != match_score) is some(at) { return start + at }
+  }
+
+  more.size
+}
+
+pub fn matching_before(reading: Reading, block: Block, limit: Int) -> Int {
+  matching_after(reading.turned(), reading.turn_block(block), limit)
+}
+
 fn scores_of(reading: Reading, block: Block) -> List<Int> {
   own = reading.letters(block.position, block.end())
   theirs = reading.reference(block.strand, block.cursor, block.cursor_end())
