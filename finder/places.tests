@@ -299,3 +299,58 @@ test "a break that could be at several positions is at the same one on either st
   expect changes_in(bank_of(on_strand(is_turned, sequence), original), 1000, 2000)
     == ["1000..1300", "1300..1700", "1700..2000"]
 }
+
+// The genome's 1,000..4,000 are also at 20,000, and on the other strand at 40,000.
+const with_copies = concat([
+  genome[..20_000],
+  genome[1000..4000],
+  genome[23_000..40_000],
+  turned(genome[1000..4000]),
+  genome[43_000..],
+])
+
+test "changes inside an exact repeat belong to the copy that's around them" {
+  at = each(1000, 20_000, 40_000)
+  sequence = concat([
+    with_copies[..at + 300],
+    "N".repeat(60),
+    with_copies[at + 360..at + 600],
+    "R",
+    with_copies[at + 601..at + 900],
+    with_copies[at + 1200..at + 1500],
+    "R",
+    with_copies[at + 1501..at + 1800],
+    "Y".repeat(40),
+    with_copies[at + 1800..at + 2100],
+    "R",
+    with_copies[at + 2101..],
+  ])
+
+  bank = bank_of(on_strand(each(false, true), sequence), with_copies)
+  [place] = bank.places(0, 0, 50_000) else panic("not one place")
+  expect place.differences.map(each => (each.end - each.start, Int(each.letters.size)))
+    == [(60, 60), (1, 1), (300, 0), (1, 1), (0, 40), (1, 1)]
+}
+
+test "a sequence that starts or ends inside a repeat has the copy that it goes on from" {
+  at = each(1000, 20_000, 40_000)
+  sequence = concat([with_copies[at + 500..at + 900], "R", with_copies[at + 901..at + 5000]])
+  bank = bank_of(on_strand(each(false, true), sequence), with_copies)
+  expect changes_in(bank, 0, 50_000) == ["{at + 500}..{at + 5000}, {at + 900}..{at + 901} is R"]
+}
+
+test "a sequence's ends are paired if they mostly match, are unknown or end with the reference" {
+  is_turned = each(false, true)
+  fragment = concat(["NNNNN", genome[1005..1490], genome[1490..1500], "T", genome[1501..1506]])
+  expect changes_in(bank_of(on_strand(is_turned, fragment)), 0, 2000)
+    == ["1000..1506, 1000..1005 is NNNNN, 1500..1501 is T"]
+
+  whole = concat([samples.bases(8, 200), genome[200..49_800], samples.bases(9, 200)])
+  expect bank_of(on_strand(is_turned, whole)).places(0, 0, 50_000).map(each => each.letters)
+    == [whole]
+}
+
+test "a tiny reference is found if a sequence spans it" {
+  bank = bank_of("GATTACAGATTNNNcattagGATCCA", "GATTACAGATTACACATTAGGATCCA")
+  expect shown(bank.places(0, 10, 16)) == ["10..16 for 10..16, 11..14 is NNN"]
+}
