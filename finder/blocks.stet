@@ -32,6 +32,11 @@ pub fn Block.within(self, start: Int, end: Int) -> Block? {
   if part.size > 0 { part } else { none }
 }
 
+// Whether the blocks have any of the same letters of the reference, on the same strand.
+pub fn Block.overlaps(self, other: Block) -> Bool {
+  other.strand == @strand and @cursor < other.cursor_end() and other.cursor < @cursor_end()
+}
+
 // The pairs that come after the other block's in both the sequence and the reference, if any do.
 pub fn Block.after(self, earlier: Block) -> Block? {
   @within(max(earlier.cursor_end(), @cursor + earlier.end() - @position), @cursor_end())

@@ -18,8 +18,10 @@ pub fn of(reading: Reading, copied: [Block]) -> List<List<Block>> {
     var own = chains.size, first = copy firsts[number]
     if link is some(it) {
       is_copy = goes_back(reading, it, first)
-      if spans_inversion(reading, it, firsts, coverage) {
-        for nested in chain_of[it.from + 1..] { chains[nested].is_in_inversion = true }
+      if inverted_by(reading, it, firsts, coverage) is some(inverted) {
+        for nested in it.from + 1..number {
+          if firsts[nested].overlaps(inverted) { chains[chain_of[nested]].is_inversion = true }
+        }
       } else if not is_copy {
         own = chain_of[it.from]
       }
@@ -41,7 +43,7 @@ pub fn of(reading: Reading, copied: [Block]) -> List<List<Block>> {
   without_short_copies(reading, chains)
 }
 
-data Chain { blocks: List<Block> = [], is_in_inversion: Bool = false }
+data Chain { blocks: List<Block> = [], is_inversion: Bool = false }
 
 // Grows the block backward while its letters match, and takes them from the end of the other chain.
 fn take_back(reading: Reading, edit block: Block, edit other: [Block]) {
@@ -55,7 +57,7 @@ fn take_back(reading: Reading, edit block: Block, edit other: [Block]) {
 fn without_short_copies(reading: Reading, chains: [Chain]) -> List<List<Block>> {
   var kept = List<List<Block>>(), short = List<List<Block>>()
   for chain in chains {
-    edit list = if chain.is_in_inversion or is_long(reading, chain.blocks) { kept } else { short }
+    edit list = if chain.is_inversion or is_long(reading, chain.blocks) { kept } else { short }
     list.push(chain.blocks)
   }
 
@@ -82,11 +84,11 @@ fn goes_back(reading: Reading, link: Link, next: Block) -> Bool {
   overlap > max_inserted_copy and reading.is_evidence(next.part(0, overlap))
 }
 
-// Whether the link has a segment of the other strand in it, and skips letters that are on that
-// strand.
-fn spans_inversion(reading: Reading, link: Link, firsts: [Block], coverage: Coverage) -> Bool {
-  next = firsts[link.to]
-  link.gap.deleted > blocks.max_small_change
-    and firsts[link.from + 1..link.to].any(nested => nested.strand != next.strand)
-    and coverage.overlaps(reading.turn_block(next.part(-link.gap.deleted, 0)))
+// Returns the part of the reference that the link skips, on the other strand, if the sequence has
+// some of it there and changes strand inside the link.
+fn inverted_by(reading: Reading, link: Link, firsts: [Block], coverage: Coverage) -> Block? {
+  if link.is_insertion() or link.gap.deleted < 0 { return none }
+  skipped = reading.turn_block(firsts[link.to].part(-link.gap.deleted, 0))
+  changes_strand = firsts[link.from + 1..link.to].any(nested => nested.strand == skipped.strand)
+  if changes_strand and coverage.overlaps(skipped) { skipped } else { none }
 }

@@ -17,11 +17,10 @@ pub fn Coverage.of(all: [Block]) -> Coverage {
   Coverage { blocks }
 }
 
-// Whether a block on the same strand as this one has any of its letters of the reference.
 pub fn Coverage.overlaps(self, block: Block) -> Bool {
   end = key(block.strand, block.cursor_end())
   before = @blocks[..@blocks.partition_point(each => key(each.strand, each.cursor) < end)]
-  before.last() is some(last) and last.strand == block.strand and last.cursor_end() > block.cursor
+  before.last() is some(last) and last.overlaps(block)
 }
 
 fn key(strand: Strand, cursor: Int) -> (Int, Int) { (Int(strand), cursor) }

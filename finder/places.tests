@@ -1,6 +1,8 @@
 // The cases of the ticket that asked for places, and others like them.
-import ../genobank { Bank }
+import random { Rng }
+import ../genobank { Bank, Growth }
 import ../coder/samples
+import ./plain_places { Descendant, plainly_made, plainly_turned }
 import ./strands { turned }
 
 // Random bases, with the letters that the cases name. No change in them matches its neighbors by
@@ -353,4 +355,35 @@ test "a sequence's ends are paired if they mostly match, are unknown or end with
 test "a tiny reference is found if a sequence spans it" {
   bank = bank_of("GATTACAGATTNNNcattagGATCCA", "GATTACAGATTACACATTAGGATCCA")
   expect shown(bank.places(0, 10, 16)) == ["10..16 for 10..16, 11..14 is NNN"]
+}
+
+// A region that often starts or ends at the edge of one of the places or their differences.
+fn any_region(edit rng: Rng, places: [Place], size: Size) -> (Int, Int) {
+  edges = places.flat_map(place => {
+    place.differences.flat_map(each => [each.start, each.end])
+      + [place.reference_start, place.reference_end]
+  })
+
+  edge = ((rng.choice(edges) else 0) + rng.between(-1, 1)).clamp(0, size)
+  other = (edge + rng.between(-1, 1) * rng.between(0, [3, 200, 5000][rng.below(3)])).clamp(0, size)
+  (min(edge, other), max(edge, other))
+}
+
+test "changes that are apart are found exactly, whether or not the reference has grown" (
+  seed: u32,
+) {
+  var rng = random.new(seed)
+  original = samples.random_bases(edit rng, 12_000)
+  descendant = Descendant.new(edit rng, original, [10, 300, 2000][rng.below(3)])
+  var bank = Bank.new(original, Growth { min_sequences: 1, min_size: 32 })
+  for _ in 0..2 { _ = bank.add(descendant.letters) }
+  all = descendant.places(original, 0, original.size)
+  for id in 0..2 {
+    expect shown(bank.places(id, 0, original.size)) == shown(all)
+  }
+
+  for _ in 0..10 {
+    (start, end) = any_region(edit rng, all, original.size)
+    expect bank.places(rng.below(2), start, end) == descendant.places(original, start, end)
+  }
 }
