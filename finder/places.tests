@@ -334,6 +334,23 @@ test "changes inside an exact repeat belong to the copy that's around them" {
     == [(60, 60), (1, 1), (300, 0), (1, 1), (0, 40), (1, 1)]
 }
 
+test "an inversion inside an exact repeat is of the copy that it's in" {
+  at = each(1300, 20_300)
+  inverted = turned(with_copies[at..at + 400])
+  sequence = concat([with_copies[..at], inverted, with_copies[at + 400..]])
+  bank = bank_of(on_strand(each(false, true), sequence), with_copies)
+  expect changes_in(bank, 0, 50_000) == ["0..{at}", "{at}..{at + 400}", "{at + 400}..50000"]
+}
+
+test "a deletion from one copy of a repeat to a slightly different one is a single change" {
+  unlike = concat([genome[1000..1200], "GG", genome[1200..1400], "T", genome[1401..1540]])
+    + concat([genome[1543..1700], "G", genome[1701..1800], "TTT", genome[1800..2000]])
+  original = concat([genome[..8000], unlike, genome[8000..12_000]])
+  sequence = concat([genome[..1500], original[8502..]])
+  bank = bank_of(on_strand(each(false, true), sequence), original)
+  expect changes_in(bank, 0, 12_000) == ["0..12000, 1401..8403 deleted"]
+}
+
 test "a sequence that starts or ends inside a repeat has the copy that it goes on from" {
   at = each(1000, 20_000, 40_000)
   sequence = concat([with_copies[at + 500..at + 900], "R", with_copies[at + 901..at + 5000]])

@@ -38,6 +38,11 @@ pub fn Reading.reference(self, strand: Strand, start: Int, end: Int) -> List<u8>
   turned(@original[@original.size - end..@original.size - start])
 }
 
+// Converts a cursor on the strand to a position in the reference, or back.
+pub fn Reading.in_reference(self, strand: Strand, cursor: Int) -> Int {
+  if strand == :same { cursor } else { @original.size - cursor }
+}
+
 // How far the block could grow before the sequence or the reference ends.
 pub fn Reading.room_after(self, block: Block) -> Int {
   min(@size() - block.end(), @original.size - block.cursor_end())
