@@ -18,6 +18,7 @@ fn main() {
   var rng = random.new(1)
   genome = bases(edit rng, size)
   satellite = bases(edit rng, 171).repeat(size / 171)
+  short_repeat = copy "ATTCC".repeat(size / 5).bytes
   poly_a = List.filled(size, u8('A'))
   gap = List.filled(size, u8('N'))
   flickering = genome.map(base => if rng.chance(0.5) { base.lower_ascii() } else { base })
@@ -34,8 +35,15 @@ fn main() {
   run("tandem repeat", satellite, changed(edit rng, satellite, 50))
   run("new tandem repeat", genome, changed(edit rng, satellite, 50))
   run("many short new stretches", genome, interleaved(edit rng, genome))
+  run("shuffled short pieces", genome, shuffled(edit rng, genome, 40))
+  run("shuffled tandem repeat", satellite, shuffled(edit rng, satellite, 200))
+  run(
+    "shuffled short repeat",
+    short_repeat,
+    changed(edit rng, shuffled(edit rng, short_repeat, 200), 50),
+  )
   run("new exact run of one base", genome, poly_a)
-  run("new exact short repeat", genome, "ATTCC".repeat(size / 5))
+  run("new exact short repeat", genome, short_repeat)
   run("new exact tandem repeat", genome, satellite)
   run_carriers(bases(edit rng, 64))
 
@@ -68,6 +76,13 @@ fn interleaved(edit rng: Rng, genome: [u8]) -> List<u8> {
   sequence
 }
 
+// Puts the text's pieces in any order, and on either strand.
+fn shuffled(edit rng: Rng, text: [u8], piece_size: Size) -> List<u8> {
+  var pieces = text.chunks(piece_size).list()
+  rng.shuffle(edit pieces)
+  pieces.flat_map(piece => if rng.chance(0.5) { other_strand(piece) } else { copy piece })
+}
+
 // Adds four variations of the sequence, which is enough for the reference to grow and be used.
 // Another bank gets the sequence unchanged, on both strands.
 fn run(name: Str, reference: [u8], sequence: [u8]) {
@@ -89,6 +104,16 @@ fn add_all(name: Str, reference: [u8], sequences: [List<u8>]) {
 
   sizes = List.filled_by(sequences.size, id => loaded.coded_size_of(id))
   Console.print("{name.pad_end(26)}{"{time.ms()}".pad_start(6)} ms  coded in {sizes} bytes")
+  if time > time_limit { fail TooSlow { time } }
+  find_places(loaded, sequences.size - 1)
+}
+
+// Asks for the whole reference, which is the most work.
+fn find_places(bank: Bank, id: Int) {
+  start = Clock.monotonic()
+  places = bank.places(id, 0, bank.original().size)
+  time = Clock.monotonic() - start
+  Console.print("{"    {places.size} places".pad_end(26)}{"{time.ms()}".pad_start(6)} ms")
   if time > time_limit { fail TooSlow { time } }
 }
 

@@ -7,6 +7,7 @@ import ../synthetic { Population }
 
 const region_count = 1_000_000
 const region_size = 100
+const gene_size = 2000
 
 data Mismatch { id: Int }
 
@@ -26,6 +27,7 @@ fn main() -> u8 {
   Console.print("load      {time.ms()} ms")
   check_all(loaded, population)
   time_regions(loaded)
+  time_places(loaded, bank)
   0
 }
 
@@ -96,4 +98,21 @@ fn time_regions(bank: Bank) {
   })
 
   Console.print("region    {time.micros() * 1000 / region_count} ns for {region_size} letters")
+}
+
+// Asks every sequence for the same gene, which the bank that was saved has to answer alike.
+fn time_places(loaded: Bank, bank: Bank) {
+  start = bank.original().size / 5 * 3
+  var time = 0s, whole_count = 0
+  for id in 0..bank.count() {
+    places = timed(edit time, () => loaded.places(id, start, start + gene_size))
+    if places != bank.places(id, start, start + gene_size) { fail Mismatch { id } }
+    if places is [place] and place.reference_end - place.reference_start == gene_size {
+      whole_count += 1
+    }
+  }
+
+  Console.print(
+    "places    {time.ms()} ms for a gene, which {whole_count} sequences have in one place"
+  )
 }

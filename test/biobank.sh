@@ -11,3 +11,7 @@ grep -q 'all exact' "$folder/report"
 # Ten billion letters have to fit in 27 MB, and the reference has to have grown.
 test "$(awk '$1 == "save" { gsub(",", ""); print $2 }' "$folder/report")" -lt 27000000
 test "$(awk '$1 == "growth" { print $2 }' "$folder/report")" -gt 0
+
+# Finding a gene in all of them has to take under a second, and nearly all have it whole.
+test "$(awk '$1 == "places" { print $2 }' "$folder/report")" -lt 1000
+test "$(awk '$1 == "places" { print $8 }' "$folder/report")" -gt 1900
