@@ -53,27 +53,35 @@ fn take_back(reading: Reading, edit block: Block, edit other: [Block]) {
   last.size = min(last.size, block.position - last.position)
 }
 
-// Leaves out each short chain whose letters of the reference a long one has too.
+// Leaves out each short piece whose letters of the reference a long one has too. The pieces of a
+// chain are between its large deletions.
 fn without_short_copies(reading: Reading, chains: [Chain]) -> List<List<Block>> {
-  var kept = List<List<Block>>(), short = List<List<Block>>()
-  for chain in chains {
-    edit list = if chain.is_inversion or is_long(reading, chain.blocks) { kept } else { short }
-    list.push(chain.blocks)
+  long = chains.flat_map(chain => chain.pieces_where(piece => is_long(reading, piece)))
+  coverage = Coverage.of(long)
+  kept = chains.map(chain => chain.pieces_where(piece => {
+    middle = piece[piece.size / 2].halves().1.part(0, 1)
+    is_copy = coverage.overlaps(middle) or coverage.overlaps(reading.turn_block(middle))
+    chain.is_inversion or not is_copy or is_long(reading, piece)
+  }))
+
+  kept.filter(chain => not chain.is_empty())
+}
+
+fn Chain.pieces_where(self, is_kept: fn([Block]) -> Bool) -> List<Block> {
+  var kept = List<Block>()
+  for piece in blocks.divided(@blocks, (a, b) => a.lead() - b.lead() <= max_inserted_copy) {
+    if is_kept(piece) { kept.extend(piece) }
   }
 
-  coverage = Coverage.of(kept.flatten())
-  kept + short.filter(chain => {
-    middle = chain[chain.size / 2].halves().1.part(0, 1)
-    not coverage.overlaps(middle) and not coverage.overlaps(reading.turn_block(middle))
-  })
+  kept
 }
 
 // This also counts the letters at either end that match, but that a neighbor has.
-fn is_long(reading: Reading, chain: [Block]) -> Bool {
-  size = chain.sum(block => block.size)
+fn is_long(reading: Reading, piece: [Block]) -> Bool {
+  size = piece.sum(block => block.size)
   if size > max_inserted_copy { return true }
-  before = scores.matching_before(reading, chain[0], max_inserted_copy)
-  after = scores.matching_after(reading, chain[chain.size - 1], max_inserted_copy)
+  before = scores.matching_before(reading, piece[0], max_inserted_copy)
+  after = scores.matching_after(reading, piece[piece.size - 1], max_inserted_copy)
   before + size + after > max_inserted_copy
 }
 

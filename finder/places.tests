@@ -278,6 +278,13 @@ test "a copy from elsewhere has its own place only if it's long, or is the only 
   expect changes_in(moved, 30_020, 30_080) == ["30020..30080"]
 }
 
+test "short copies from several places don't add up to a long one" {
+  pieces = concat([genome[20_000..20_040], genome[30_000..30_150], genome[40_000..40_040]])
+  bank = bank_of(on_strand(each(false, true), replaced(1500, 1500, pieces)))
+  expect bank.places(0, 20_000, 20_040).size == 1 and bank.places(0, 40_000, 40_040).size == 1
+  expect bank.places(0, 30_000, 30_150).size == 2
+}
+
 test "a short inversion has its place, even if another copy isn't inverted" {
   bank = bank_of(replaced(1500, 1540, turned(genome[1500..1540])) + genome[..3000])
   expect changes_in(bank, 1510, 1530) == ["1510..1530", "1510..1530"]
