@@ -3,9 +3,8 @@ import ./blocks { Block }
 import ./chains
 import ./differences { Difference }
 import ./junctions
+import ./pairing
 import ./reading { Reading }
-import ./repeats
-import ./scores
 import ./strands { Strand }
 
 // The sequence's letters from `start` up to `end` stand for the reference's from `reference_start`
@@ -26,7 +25,7 @@ const max_insertion = 10_000
 // Returns the places in the sequence's order.
 pub fn find(reading: Reading, start: Size, end: Size) -> List<Place> {
   var places = List<Place>()
-  for chain in chains.of(reading, paired_blocks(reading)) {
+  for chain in chains.of(reading, pairing.blocks_of(reading)) {
     if chain[0].strand == :same {
       add_places(reading, chain, start, end, edit places)
     } else {
@@ -36,42 +35,6 @@ pub fn find(reading: Reading, start: Size, end: Size) -> List<Place> {
 
   places.sort_by(place => place.start)
   places
-}
-
-// What the parser's copies show, once they've been corrected in both directions.
-fn paired_blocks(reading: Reading) -> List<Block> {
-  forward = repeats.moved_on(reading, sure_blocks(reading))
-  var backward = repeats.moved_on(reading.turned(), reading.turn(forward))
-  grow_last(reading.turned(), edit backward)
-  var paired = reading.turn(backward)
-  grow_last(reading, edit paired)
-  paired
-}
-
-// Pairs the sequence's last letters if they're as many as the reference's, or else as far as they
-// mostly match or are unknown.
-fn grow_last(reading: Reading, edit paired: [Block]) {
-  edit last = paired.last() else return
-  rest = last.following(reading.room_after(last))
-  ends_both = rest.end() == reading.size() and rest.cursor_end() == reading.original.size
-  last.size += if ends_both {
-    rest.size
-  } else {
-    scores.compare(reading, rest, rest.following(0)).best_size
-  }
-}
-
-// The copies from the original reference, without the segments that could be chance.
-fn sure_blocks(reading: Reading) -> List<Block> {
-  copied = blocks.copied_blocks(reading.record.coded, reading.original.size)
-  var sure = List<Block>()
-  for segment in blocks.segments(copied) {
-    (first, last) = (segment[0], segment[segment.size - 1])
-    span = first.part(0, max(last.cursor_end() - first.cursor, first.size))
-    if reading.is_evidence(span) { sure.extend(segment) }
-  }
-
-  sure
 }
 
 // The chain is on the reference's strand, as the reading sees it.

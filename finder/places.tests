@@ -13,7 +13,7 @@ fn make_genome() -> List<u8> {
   letters[1599..1602].copy_from("GCT")
   for at in [900, 1300, 1500] { letters[at - 1..at + 1].copy_from("AA") }
   letters[798..802].copy_from("TAAA")
-  for at in [1200, 1540, 1700, 2100, 2200, 30_000, 30_300] {
+  for at in [1200, 1523, 1540, 1700, 2100, 2200, 30_000, 30_300] {
     letters[at - 1..at + 1].copy_from("CC")
   }
 
@@ -236,6 +236,14 @@ test "a place ends where the region changes strand" {
   expect shown(bank.places(0, 1000, 2000))
     == ["1000..1300 for 1000..1300", "1300..1700 other for 1300..1700", "1700..2000 for 1700..2000"]
   expect shown(bank.places(0, 1400, 1450)) == ["1550..1600 other for 1400..1450"]
+}
+
+test "an inversion of more than 16 letters has a place, and a shorter one is paired" {
+  is_turned = each(false, true)
+  long = bank_of(on_strand(is_turned, replaced(1523, 1540, turned(genome[1523..1540]))))
+  expect changes_in(long, 1000, 2000) == ["1000..1523", "1523..1540", "1540..2000"]
+  short = bank_of(on_strand(is_turned, replaced(1524, 1540, turned(genome[1524..1540]))))
+  expect short.places(0, 1000, 2000).map(place => place.letters.size) == [1000]
 }
 
 test "a long second copy has its own place, and a short one beside the first is an insertion" {

@@ -91,14 +91,14 @@ fn Descendant.descend(
         long = samples.random_bases(edit rng, rng.between(9999, 10_002))
         @insert_or_delete(original, at, 0, long)
       }
-      9 => if size >= 27 {
+      9 => if size > 16 {
         @invert(original, at, piece_of(edit rng, original, at, size, max_spacing))
       }
       10 => if size > 100 {
         @double(original, at, piece_of(edit rng, original, at, size, max_spacing))
       }
-      else => if size > 100 {
-        piece = piece_of(edit rng, original, rng.below(original.size - size), size, max_spacing)
+      else => if 100 < size < at {
+        piece = piece_of(edit rng, original, rng.below(at - size), size, max_spacing)
         @insert_copy(original, at, piece, is_turned: rng.chance(0.5))
       }
     }
@@ -148,6 +148,13 @@ fn Descendant.insert_or_delete(edit self, original: [u8], at: Int, deleted: Int,
 
 fn Descendant.invert(edit self, original: [u8], at: Int, piece: Descendant) {
   if not is_sharp(original, at, piece.done, piece.sides(original, true)) { return }
+
+  // A short one that has 12 letters which read the same on both strands could be two changes.
+  for start in at..piece.done - 11 {
+    twelve = original[start..start + 12]
+    if piece.done - at <= 100 and plainly_turned(twelve).equals_no_case_ascii(twelve) { return }
+  }
+
   @pair(original[@done..at])
   @nest(piece.turned())
   @threads.push(Thread {})
@@ -166,7 +173,8 @@ fn Descendant.double(edit self, original: [u8], at: Int, piece: Descendant) {
 }
 
 fn Descendant.insert_copy(edit self, original: [u8], at: Int, piece: Descendant, is_turned: Bool) {
-  is_apart = piece.start() > at + 100 or piece.done < at - 100
+  others = @edges() + [at]
+  is_apart = piece.edges().all(edge => others.all(other => (edge - other).abs() >= min_spacing))
   if not is_apart or not is_sharp(original, at, at, piece.sides(original, is_turned)) { return }
   @pair(original[@done..at])
   @nest(if is_turned { piece.turned() } else { piece })
@@ -178,6 +186,21 @@ fn Descendant.nest(edit self, piece: Descendant) {
   pairs = thread.pairs.map(pair => Pair { ..pair, position: @letters.size + pair.position })
   @threads.insert(0, Thread { strand: thread.strand, pairs })
   @letters.extend(piece.letters)
+}
+
+// Where the breaks and the larger insertions and deletions are in the reference.
+fn Descendant.edges(self) -> List<Int> {
+  var edges = List<Int>()
+  for thread in @threads {
+    for number, pair in thread.pairs {
+      around = thread.pairs.slice(number - 1, number + 2)
+      is_plain = around is some([before, _, after])
+        and max(after.source - before.source, (after.position - before.position).abs()) <= 16
+      if not is_plain { edges.push(pair.source) }
+    }
+  }
+
+  edges
 }
 
 fn Descendant.start(self) -> Int { @threads[0].pairs[0].source }
