@@ -2,6 +2,7 @@ import codec
 import crc
 import random
 import ./coder/samples
+import ./finder/plain_places { are_sound }
 
 test "sequences and regions come back" {
   var bank = Bank.new("GATTACAGATTACACATTAGGATCCA")
@@ -134,7 +135,12 @@ test "a forged bank with the right checksum is refused, or else works" {
     forged.put_le32(crc.crc32(0, forged))
     var bank = Bank.from_bytes(forged, max_reference_size: 1000) catch _ { continue }
     loaded_count += 1
-    for id in 0..bank.count() { expect bank.sequence(id).size == bank.size_of(id) }
+    for id in 0..bank.count() {
+      size = bank.original().size
+      expect bank.sequence(id).size == bank.size_of(id)
+      expect are_sound(bank.places(id, 0, size), bank, id, 0, size)
+    }
+
     id = bank.add(novel[..80])
     expect bank.sequence(id) == novel[..80]
   }
@@ -150,6 +156,10 @@ test "a bank that was saved earlier still loads" {
   bank = Bank.from_bytes(codec.from_hex(hex) else panic("not hex"))
   expect bank.count() == 2 and bank.added_stretches() == [novel[..64]]
   for id in 0..2 { expect bank.sequence(id) == small_bank().sequence(id) }
+
+  [place] = bank.places(0, 10, 30) else panic("not one place")
+  expect (place.start, place.end) == (10, 30) and place.letters == bank.region(0, 10, 30)
+  expect bank.places(1, 0, 76) == []
 }
 
 test "a caller can limit the reference that's loaded" {

@@ -1,6 +1,7 @@
 import leb128
 import random { Rng }
 import ../genobank { Bank }
+import ../finder/plain_places { are_sound }
 import ./plain_phrases { plainly_decoded, random_phrases }
 import ./samples
 
@@ -142,4 +143,21 @@ test "a stretch at the end of the longest possible sequence is read, and counted
   expect bank.region(0, gap_size - 2, Size.largest()) == concat(["NN", stretch])
   _ = bank.add(stretch)
   expect bank.added_stretches() == [stretch[..]]
+}
+
+test "a forged sequence of any phrases and any size has sound places" (seed: u32) {
+  var rng = random.new(seed)
+  pieces = List.filled_by(2, _ => samples.awkward_text(edit rng, rng.between(1, 1000)))
+  text = pieces.flat_map(piece => piece + samples.flipped(piece))
+  var coded = random_phrases(edit rng, text.size)
+  for _ in 0..rng.below(3) { tamper(edit rng, edit coded) }
+  forgery = Forgery {
+    growth: Growth {},
+    pieces: pieces.map(piece => packed(piece)),
+    coded: [coded],
+    text,
+  }
+
+  bank = forgery.load() catch _ { return }
+  expect are_sound(bank.places(0, 0, pieces[0].size), bank, 0, 0, pieces[0].size)
 }

@@ -2,7 +2,7 @@
 import random { Rng }
 import ../genobank { Bank, Growth }
 import ../coder/samples
-import ./plain_places { Descendant, plainly_made, plainly_turned }
+import ./plain_places { Descendant, are_sound }
 import ./strands { turned }
 
 // Random bases, with the letters that the cases name. No change in them matches its neighbors by
@@ -418,4 +418,82 @@ test "changes that are apart are found exactly, whether or not the reference has
     (start, end) = any_region(edit rng, all, original.size)
     expect bank.places(rng.below(2), start, end) == descendant.places(original, start, end)
   }
+}
+
+test "any sequence's places are sound, and outlast growth, a save and a load" (seed: u32) {
+  var rng = random.new(seed)
+  original = samples.awkward_text(edit rng, rng.below(3000))
+  var bank = Bank.new(original, Growth { min_sequences: rng.between(1, 2), min_size: 32 })
+  var parent = copy original, answers = List<(Int, Int, List<Place>)>()
+  for id in 0..5 {
+    parent = on_strand(rng.chance(0.3), samples.mutated(edit rng, parent, rng.below(30)))
+    _ = bank.add(parent)
+    (start, end) = if rng.chance(0.5) {
+      (0, original.size)
+    } else {
+      any_region(edit rng, bank.places(id, 0, original.size), original.size)
+    }
+
+    answers.push((start, end, bank.places(id, start, end)))
+    expect are_sound(answers[id].2, bank, id, start, end)
+    if rng.chance(0.3) { bank = Bank.from_bytes(bank.to_bytes()) }
+    for earlier, (from, to, places) in answers { expect bank.places(earlier, from, to) == places }
+  }
+}
+
+// Each letter of the region that a place has, and where that is in the sequence.
+fn pairs_in(places: [Place], start: Int, end: Int) -> List<(Int, Int)> {
+  var pairs = List<(Int, Int)>()
+  for place in places {
+    var at = 0, cursor: Int = place.reference_start
+    unpaired = place.differences.filter(each => each.letters.size != each.end - each.start)
+    last = Difference { start: place.reference_end, end: place.reference_end, letters: [] }
+    for each in unpaired + [last] {
+      for source in max(cursor, start)..min(each.start, end) {
+        offset = at + source - cursor
+        pairs.push(
+          (
+            source,
+            if place.strand == :same { place.start + offset } else { place.end - 1 - offset },
+          )
+        )
+      }
+
+      (at, cursor) = (at + each.start - cursor + each.letters.size, each.end)
+    }
+  }
+
+  pairs.sorted()
+}
+
+test "a letter is paired with the same one, whatever region is asked for" (seed: u32) {
+  var rng = random.new(seed), original = List<u8>()
+  for _ in 0..20 {
+    original.append(samples.awkward_text(edit rng, rng.below(200)))
+    original.append(samples.random_bases(edit rng, rng.between(1, 6)).repeat(rng.below(50)))
+  }
+
+  sequence = on_strand(rng.chance(0.5), samples.mutated(edit rng, original, rng.below(60)))
+  bank = bank_of(sequence, original)
+  all = bank.places(0, 0, original.size)
+  for _ in 0..10 {
+    (start, end) = any_region(edit rng, all, original.size)
+    expect pairs_in(bank.places(0, start, end), start, end) == pairs_in(all, start, end)
+  }
+}
+
+test "a sequence that's parsed in parts has no breaks where they start in a repeat" {
+  set_time_limit(120s)
+  var rng = random.new(1), original = List<u8>()
+  while original.size < 800_000 {
+    original.append(concat([samples.random_bases(edit rng, 100), genome[..8000]]))
+  }
+
+  var sequence = copy original
+  for at in 500..sequence.size by 1000 { sequence[at] = 'R' }
+  bank = bank_of(on_strand(each(false, true), sequence), original)
+  places = bank.places(0, 0, original.size)
+  expect places.map(place => place.letters) == [sequence]
+  expect places[0].differences.size == (sequence.size + 499) / 1000
+  expect Bank.from_bytes(bank.to_bytes()).places(0, 0, original.size) == places
 }

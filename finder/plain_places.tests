@@ -1,6 +1,7 @@
 // Makes changes of every kind to a reference, over 100 letters apart, and remembers where each
 // letter came from. The places that are expected follow from that, with no search.
 import random { Rng }
+import ../genobank { Bank }
 import ../coder/samples
 import ./differences { Difference }
 import ./places { Place }
@@ -11,8 +12,18 @@ pub fn plainly_turned(text: [u8]) -> List<u8> {
   text.reversed().map(letter => if from.find(letter) is some(at) { to[at] } else { letter })
 }
 
+// Whether the places keep the rules that hold for any sequence, however it was changed.
+pub fn are_sound(places: [Place], bank: Bank, id: Int, start: Int, end: Int) -> Bool {
+  places.is_sorted_by(place => place.start) and places.all(place => {
+    region = bank.region(id, place.start, place.end)
+    start <= place.reference_start < place.reference_end <= end
+      and place.letters == (if place.strand == :same { region } else { plainly_turned(region) })
+      and plainly_made(bank.original(), place).equals_no_case_ascii(place.letters)
+  })
+}
+
 // Makes a place's differences in the part of the reference that it covers.
-pub fn plainly_made(original: [u8], place: Place) -> List<u8> {
+fn plainly_made(original: [u8], place: Place) -> List<u8> {
   var made = List<u8>(), done = place.reference_start
   for each in place.differences {
     made.append(concat([original[done..each.start], each.letters]))
