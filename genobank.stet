@@ -18,6 +18,7 @@ import ./coder/reference { Reference }
 import ./coder/shelf { Entry, Shelf }
 import ./coder/sightings
 import ./finder/differences
+import ./finder/meaning
 import ./finder/places
 import ./finder/reading { Reading }
 import ./finder/strands
@@ -214,6 +215,17 @@ pub fn Bank.append_region(self, id: Int, start: Int, end: Int, edit out: List<u8
 // including, `end`. The places are in the sequence's order. README.md gives the limits of what
 // letters can show.
 pub fn Bank.places(self, id: Int, start: Int, end: Int) -> List<Place> fails LookupError {
+  claim succeeds == (0 <= id < @count() and 0 <= start <= end <= @original().size)
+  claim if succeeds {
+    every place in result {
+      meaning.is_true_of(place, @sequences()[id], @original())
+        and start <= place.reference_start
+        and place.reference_end <= end
+    }
+  }
+
+  claim if succeeds { result.is_sorted_by(place => place.start) }
+
   _ = @entry(id)
   original = @original()
   if not (0 <= start <= end <= original.size) { fail :outside_reference(start, end, original.size) }

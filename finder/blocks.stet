@@ -32,6 +32,10 @@ pub fn Block.within(self, start: Int, end: Int) -> Block? {
   if part.size > 0 { part } else { none }
 }
 
+pub spec fn Block.is_inside(self, start: Int, end: Int) -> Bool {
+  start <= @cursor and @cursor + @size <= end
+}
+
 // Whether the blocks have any of the same letters of the reference, on the same strand.
 pub fn Block.overlaps(self, other: Block) -> Bool {
   other.strand == @strand and @cursor < other.cursor_end() and other.cursor < @cursor_end()
@@ -72,6 +76,10 @@ pub fn Block.is_near(self, next: Block) -> Bool {
 
 // Divides the blocks wherever two in a row don't belong together.
 pub fn divided(blocks: [Block], are_together: fn(Block, Block) -> Bool) -> List<[Block]> {
+  claim every group in result {
+    every block in group { blocks.has(block) }
+  }
+
   var groups = List<[Block]>(), start = 0
   for end in 1..=blocks.size {
     if blocks.get(end) is some(next) and are_together(blocks[end - 1], next) { continue }

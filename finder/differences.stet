@@ -1,53 +1,106 @@
 // Lists how some letters differ from the part of the reference that they're aligned with.
 import ./blocks { Block }
+import ./meaning { gives }
 
 // The letters stand in place of the reference's from `start` up to `end`. An insertion starts where
 // it ends, and a deletion has no letters.
-pub data Difference { start: Size, end: Size, letters: List<u8> }
+pub data Difference { start: Size, end: Size, letters: List<u8> } where start <= end
 
-// The blocks pair some of the letters with the reference, in order, and `first_position` is where
-// the letters start in the blocks' sequence. What's between two blocks is one difference.
-pub fn between(
-  original: [u8],
-  letters: [u8],
-  first_position: Int,
-  blocks: [Block],
-) -> List<Difference> {
-  var differences = List<Difference>(), at = 0, cursor = blocks[0].cursor
-  for block in blocks {
-    start = block.position - first_position
-    if start > at or block.cursor > cursor {
-      differences.push(Difference { start: cursor, end: block.cursor, letters: letters[at..start] })
+// The blocks pair some of the letters with the reference, in order, from the first letter to the
+// last. What's between two blocks is one difference.
+pub fn between(original: [u8], letters: [u8], blocks: [Block]) -> List<Difference> {
+  require not blocks.is_empty()
+  require blocks[blocks.size - 1].end() - blocks[0].position == letters.size
+  require blocks.all(block => 0 <= block.cursor <= block.cursor_end() <= original.size)
+  claim gives(original, blocks[0].cursor, blocks[blocks.size - 1].cursor_end(), result, letters)
+
+  first = blocks[0]
+  var differences = List<Difference>(), at = 0, cursor = first.cursor
+  for number, block in blocks {
+    invariant 0 <= at <= letters.size
+      and gives(original, first.cursor, cursor, differences, letters[..at])
+    invariant number == 0
+      or (at == blocks[number - 1].end() - first.position
+        and cursor == blocks[number - 1].cursor_end())
+
+    start = block.position - first.position
+    if start != at or block.cursor != cursor {
+      gap = Difference { start: cursor, end: block.cursor, letters: letters[at..start] }
+      proof one_more_difference(original, first.cursor, differences, gap, letters, at)
+      differences.push(gap)
     }
 
     (at, cursor) = (start + block.size, block.cursor_end())
-    add_unequal_runs(original, block.cursor, letters[start..at], edit differences)
+    add_unequal_runs(
+      original,
+      proof_only(first.cursor),
+      block.cursor,
+      letters[..at],
+      start,
+      edit differences,
+    )
   }
 
   differences
 }
 
-// Pairs the letters with the reference's from `cursor` on.
+// Pairs the letters from `start` on with the reference's from `cursor` on.
 fn add_unequal_runs(
   original: [u8],
+  first_cursor: ProofOnly<Int>,
   cursor: Size,
-  paired: [u8],
+  letters: [u8],
+  start: Size,
   edit differences: List<Difference>,
 ) {
-  var at = 0
-  while at < paired.size {
-    start = at
-    while at < paired.size and not is_alike(paired[at], original[cursor + at]) { at += 1 }
-    if at == start {
+  require start <= letters.size, cursor + letters.size - start <= original.size
+  proved require gives(original, first_cursor, cursor, differences, letters[..start])
+  claim gives(original, first_cursor, cursor + letters.size - start, differences, letters)
+
+  origin = cursor - start
+  var at: Int = start
+  while at < letters.size {
+    invariant start <= at <= letters.size
+      and gives(original, first_cursor, origin + at, differences, letters[..at])
+
+    var end = at
+    while end < letters.size and not is_alike(letters[end], original[origin + end]) { end += 1 }
+    if end == at {
+      proof one_more_match(original, first_cursor, origin + at, differences, letters, at)
       at += 1
     } else {
-      differences.push(Difference {
-        start: cursor + start,
-        end: cursor + at,
-        letters: paired[start..at],
-      })
+      run = Difference { start: origin + at, end: origin + end, letters: letters[at..end] }
+      proof one_more_difference(original, first_cursor, differences, run, letters, at)
+      differences.push(run)
+      at = end
     }
   }
 }
 
 pub inline fn is_alike(a: u8, b: u8) -> Bool { a.upper_ascii() == b.upper_ascii() }
+
+proof fn one_more_match(
+  original: [u8],
+  start: Int,
+  end: Int,
+  differences: [Difference],
+  letters: [u8],
+  at: Int,
+) {
+  require 0 <= at < letters.size, 0 <= end < original.size, is_alike(letters[at], original[end])
+  require gives(original, start, end, differences, letters[..at])
+  claim gives(original, start, end + 1, differences, letters[..at + 1])
+}
+
+proof fn one_more_difference(
+  original: [u8],
+  start: Int,
+  differences: [Difference],
+  next: Difference,
+  letters: [u8],
+  at: Int,
+) {
+  require next.end <= original.size, letters.slice(at, at + next.letters.size) == next.letters
+  require gives(original, start, next.start, differences, letters[..at])
+  claim gives(original, start, next.end, differences + [next], letters[..at + next.letters.size])
+}

@@ -20,6 +20,8 @@ const min_firm_size = 64
 // It's divided at the middles of its firm blocks, and each group between two of those is settled by
 // itself. So only the groups near the region take any time, and they're the same for any region.
 pub fn settled(reading: Reading, chain: [Block], start: Size, end: Size) -> List<Block> {
+  claim every block in result { block.is_inside(start, end) }
+
   var first = max(chain.partition_point(block => block.halves().1.cursor <= start) - 1, 0)
   while first > 0 and not is_firm(reading, chain, first) { first -= 1 }
 

@@ -3,6 +3,7 @@ import ./blocks { Block }
 import ./chains
 import ./differences { Difference }
 import ./junctions
+import ./meaning
 import ./pairing
 import ./reading { Reading }
 import ./strands { Strand }
@@ -24,6 +25,8 @@ const max_insertion = 10_000
 
 // Returns the places in the sequence's order.
 pub fn find(reading: Reading, start: Size, end: Size) -> List<Place> {
+  claim are_true(result, reading, start, end) and result.is_sorted_by(place => place.start)
+
   var places = List<Place>()
   for chain in chains.of(reading, pairing.blocks_of(reading)) {
     if chain[0].strand == :same {
@@ -37,8 +40,18 @@ pub fn find(reading: Reading, start: Size, end: Size) -> List<Place> {
   places
 }
 
+spec fn are_true(places: [Place], reading: Reading, start: Int, end: Int) -> Bool {
+  every place in places {
+    meaning.is_true_of(place, reading.sequence(), reading.original)
+      and start <= place.reference_start
+      and place.reference_end <= end
+  }
+}
+
 // The chain is on the reference's strand, as the reading sees it.
 fn add_places(reading: Reading, chain: [Block], start: Size, end: Size, edit places: List<Place>) {
+  claim if are_true(old places, reading, start, end) { are_true(places, reading, start, end) }
+
   if chain[0].cursor >= end or chain[chain.size - 1].cursor_end() <= start { return }
   inside = junctions.settled(reading, chain, start, end)
   for part in blocks.divided(inside, (a, b) => b.lead() - a.lead() <= max_insertion) {
@@ -47,6 +60,8 @@ fn add_places(reading: Reading, chain: [Block], start: Size, end: Size, edit pla
 }
 
 fn place_of(reading: Reading, blocks: [Block]) -> Place {
+  claim meaning.is_true_of(result, reading.sequence(), reading.original)
+
   (first, last) = (blocks[0], blocks[blocks.size - 1])
   letters = reading.letters(first.position, last.end())
   start = if reading.strand == :same { first.position } else { reading.size() - last.end() }
@@ -56,7 +71,7 @@ fn place_of(reading: Reading, blocks: [Block]) -> Place {
     strand: reading.strand,
     reference_start: first.cursor,
     reference_end: last.cursor_end(),
-    differences: differences.between(reading.original, letters, first.position, blocks),
+    differences: differences.between(reading.original, letters, blocks),
     letters,
   }
 }

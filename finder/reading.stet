@@ -5,6 +5,7 @@
 import ../coder/packed_text { PackedText }
 import ../coder/record { Record }
 import ./blocks { Block }
+import ./meaning
 import ./strands { Strand, turned }
 
 // The text is only used to decode the sequence, so nothing here depends on how it has grown.
@@ -14,8 +15,14 @@ pub type Reading {
   pub readonly original: [u8],
   pub readonly strand: Strand = :same,
 }
+  claim @record.is_valid()
+
+// The whole sequence, as it was stored.
+pub spec fn Reading.sequence(self) -> [u8] { @record.letters(@text) }
 
 pub fn Reading.new(record: Record, text: PackedText, original: [u8]) -> Reading {
+  proved require record.is_valid()
+
   Reading { record, text, original }
 }
 
@@ -26,6 +33,12 @@ pub fn Reading.size(self) -> Size { @record.outline.size }
 // The sequence's letters from `start` up to `end`.
 pub fn Reading.letters(self, start: Int, end: Int) -> List<u8> {
   require 0 <= start <= end <= @size()
+  claim result
+    == if @strand == :same {
+      @sequence()[start..end]
+    } else {
+      meaning.turned(@sequence()[@size() - end..@size() - start])
+    }
 
   var letters = List.filled(end - start, u8(0))
   @record.decode(@text, if @strand == :same { start } else { @size() - end }, edit letters)

@@ -1,5 +1,6 @@
 // The two strands, as a place's letters are read. The coder's own `letters.complement` leaves an
 // ambiguous letter as it is, and saved banks depend on that.
+import ./meaning
 
 // Whether some letters are on the reference's strand.
 pub type Strand = same | other
@@ -10,6 +11,8 @@ pub fn Strand.opposite(self) -> Strand {
 
 // Returns the letters as they read on the other strand, in their own case.
 pub fn turned(letters: [u8]) -> List<u8> {
+  claim result == meaning.turned(letters)
+
   List.filled_by(letters.size, at => complements[letters[letters.size - 1 - at]])
 }
 
