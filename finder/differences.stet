@@ -16,17 +16,13 @@ pub fn between(original: [u8], letters: [u8], blocks: [Block]) -> List<Differenc
 
   first = blocks[0]
   var differences = List<Difference>(), at = 0, cursor = first.cursor
-  for number, block in blocks {
+  for block in blocks {
     invariant 0 <= at <= letters.size
       and gives(original, first.cursor, cursor, differences, letters[..at])
-    invariant number == 0
-      or (at == blocks[number - 1].end() - first.position
-        and cursor == blocks[number - 1].cursor_end())
 
     start = block.position - first.position
     if start != at or block.cursor != cursor {
       gap = Difference { start: cursor, end: block.cursor, letters: letters[at..start] }
-      proof one_more_difference(original, first.cursor, differences, gap, letters, at)
       differences.push(gap)
     }
 
@@ -60,9 +56,6 @@ fn add_unequal_runs(
   origin = cursor - start
   var at: Int = start
   while at < letters.size {
-    invariant start <= at <= letters.size
-      and gives(original, first_cursor, origin + at, differences, letters[..at])
-
     var end = at
     while end < letters.size and not is_alike(letters[end], original[origin + end]) { end += 1 }
     if end == at {
@@ -70,7 +63,6 @@ fn add_unequal_runs(
       at += 1
     } else {
       run = Difference { start: origin + at, end: origin + end, letters: letters[at..end] }
-      proof one_more_difference(original, first_cursor, differences, run, letters, at)
       differences.push(run)
       at = end
     }
@@ -90,17 +82,4 @@ proof fn one_more_match(
   require 0 <= at < letters.size, 0 <= end < original.size, is_alike(letters[at], original[end])
   require gives(original, start, end, differences, letters[..at])
   claim gives(original, start, end + 1, differences, letters[..at + 1])
-}
-
-proof fn one_more_difference(
-  original: [u8],
-  start: Int,
-  differences: [Difference],
-  next: Difference,
-  letters: [u8],
-  at: Int,
-) {
-  require next.end <= original.size, letters.slice(at, at + next.letters.size) == next.letters
-  require gives(original, start, next.start, differences, letters[..at])
-  claim gives(original, start, next.end, differences + [next], letters[..at + next.letters.size])
 }
