@@ -4,7 +4,7 @@
 // and in a repeat it may even take a few wrong turns first. So each block grows over its neighbors
 // for as long as it explains their letters as well: first upward in the reference, which clears
 // away the wrong turns, and then downward, which leaves each change at its lowest position.
-import ./blocks { Block }
+import ./blocks { Block, max_small_change }
 import ./reading { Reading }
 import ./scores
 
@@ -13,6 +13,11 @@ const junction_cost = 8
 
 // A shorter block may be one of the parser's wrong turns.
 const min_firm_size = 64
+
+// Letters have resumed after a small change if the first few of them score this much. Unrelated
+// ones do that about once in a million tries.
+const resume_gain = 10
+const resume_size = 64
 
 // Returns the chain's pairs from `start` up to `end` in the reference. The chain is on the
 // reference's strand, and in order in both the sequence and the reference.
@@ -65,8 +70,9 @@ fn settle(reading: Reading, group: [Block], edit blocks: List<Block>) {
 fn all_grown(reading: Reading, group: [Block]) -> List<Block> {
   var blocks = List<Block>()
   for next in group {
-    if edit blocks.last() is some(last) and not last.is_in_step(next) {
+    while edit blocks.last() is some(last) and not last.is_in_step(next) {
       last = grown(reading, last, next)
+      blocks.push(resumed(reading, last, next) else break)
     }
 
     next.join(edit blocks)
@@ -81,4 +87,22 @@ fn grown(reading: Reading, block: Block, next: Block) -> Block {
   comparison = scores.compare(reading, block.following(room), next)
   takes_all = comparison.whole_gain is some(gain) and gain + junction_cost >= comparison.best_gain
   block.part(0, block.size + if takes_all { room } else { comparison.best_size })
+}
+
+// Looks for a small insertion or deletion after which the letters before the next block mostly
+// match. Where changes are dense, the parser spells those out.
+fn resumed(reading: Reading, block: Block, next: Block) -> Block? {
+  var best: Block? = none, best_gain = resume_gain - 1
+  for shift in -max_small_change..=max_small_change {
+    (position, cursor) = (block.end() + max(shift, 0), block.cursor_end() + max(-shift, 0))
+    size = min(min(next.position - position, next.cursor - cursor), resume_size)
+    if shift == 0 or size < resume_gain { continue }
+    tried = Block { position, strand: block.strand, cursor, size }
+    comparison = scores.compare(reading, tried, tried.following(0))
+    if comparison.best_gain > best_gain {
+      (best, best_gain) = (tried.part(0, comparison.best_size), comparison.best_gain)
+    }
+  }
+
+  best
 }

@@ -231,6 +231,16 @@ test "letters that replace a different number are one difference, and aren't pai
   expect changes_in(bank, 1350, 2000) == ["1700..2000"] and changes_in(bank, 1300, 1700) == []
 }
 
+test "insertions and deletions are found among dense substitutions" {
+  var gene = copy genome[1000..2000]
+  for at in 5..1000 by 10 { gene[at] = 'R' }
+  for at in 5..1000 by 20 { gene[at] = turned(genome[1000 + at..][..1])[0] }
+  dense = concat([gene[..300], gene[303..600], "YY", gene[600..800], gene[801..]])
+  bank = bank_of(on_strand(each(false, true), replaced(1000, 2000, dense)))
+  expect bank.places(0, 1400, 1500).map(place => place.letters) == [copy gene[400..500]]
+  expect bank.places(0, 1000, 2000).map(place => place.differences.size) == [103]
+}
+
 test "a place ends where the region changes strand" {
   bank = bank_of(replaced(1300, 1700, turned(genome[1300..1700])))
   expect shown(bank.places(0, 1000, 2000))
