@@ -11,9 +11,6 @@ import ./strands { Strand, turned }
 // How far from a neighbor a copy is looked for, and the most letters that are moved there at once.
 const max_distance = 10_000
 
-// A block may have a few letters at either end that only match by chance.
-const max_margin = 8
-
 // A copy is found by a block's first letters. There are several tries, as one may have a
 // substitution.
 const probe_size = 16
@@ -66,16 +63,15 @@ fn adjoining_copy(reading: Reading, last: Block, block: Block) -> Block? {
 // Returns some likely copies of the block that start within `radius` of the last one's end, nearest
 // first.
 fn copies_near(reading: Reading, last: Block, block: Block, radius: Int) -> List<Block> {
-  core = core_of(block)
-  letters = reading.letters(core.position, core.position + min(core.size, probe_count * probe_size))
+  letters =
+    reading.letters(block.position, block.position + min(block.size, probe_count * probe_size))
   middle = reading.in_reference(last.strand, last.cursor_end())
-  reach = radius + max_margin + letters.size
+  reach = radius + letters.size
   start = max(middle - reach, 0)
   window = reading.original[start..min(middle + reach, reading.original.size)].upper_ascii()
   var copies = List<Block>()
   for at in 0..letters.size by probe_size {
     probe = letters[at..].first_items(probe_size).upper_ascii()
-    skipped = core.position - block.position + at
     for strand in Strand.all {
       starts = if strand == :same {
         all_positions(window, probe)
@@ -84,7 +80,7 @@ fn copies_near(reading: Reading, last: Block, block: Block, radius: Int) -> List
       }
 
       found = starts.map(position => {
-        Block { ..block, strand, cursor: reading.in_reference(strand, start + position) - skipped }
+        Block { ..block, strand, cursor: reading.in_reference(strand, start + position) - at }
       })
 
       nearest = found.min_by(other => distance(reading, last, other)) else continue
@@ -114,11 +110,6 @@ fn distance(reading: Reading, last: Block, next: Block) -> Int {
 fn fits_as_well(reading: Reading, other: Block, block: Block) -> Bool {
   0 <= other.cursor
     and other.cursor_end() <= reading.original.size
-    and scores.compare(reading, core_of(other), core_of(block)).whole_gain is some(gain)
+    and scores.compare(reading, other, block).whole_gain is some(gain)
     and gain >= 0
-}
-
-fn core_of(block: Block) -> Block {
-  margin = min(block.size / 8, max_margin)
-  block.part(margin, block.size - margin)
 }
