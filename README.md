@@ -1,5 +1,5 @@
 # genobank
-A Stet package that stores thousands of nearly identical DNA sequences as copies from one shared reference (relative Lempel-Ziv). Copies come from either strand and are found with a sparse suffix array. A substitution and the copy that resumes after it take about two bytes. Stretches that the reference lacks are appended to it once enough sequences have had them, and any region can be extracted by itself.
+A Stet package that stores thousands of nearly identical DNA sequences as copies from one shared reference (relative Lempel-Ziv). Copies come from either strand and are found with a sparse suffix array. A substitution and the copy that resumes after it take about two bytes. Stretches that the reference lacks are appended to it once enough sequences have had them, and any region can be extracted by itself, by the sequence's positions or by the reference's.
 
 Add it to a program with `stet add PATH/TO/genobank lab/genobank`, and then:
 
@@ -20,6 +20,7 @@ Add it to a program with `stet add PATH/TO/genobank lab/genobank`, and then:
 | `add(sequence)` | Stores any bytes, and returns an id. Ids count up from 0. Strip a FASTA file's headers and line breaks first, or it will compress badly. |
 | `sequence(id)`, `region(id, start, end)` | Returns the letters. Positions count from 0, and `end` isn't included. A bad id or region fails. |
 | `append_region(id, start, end, edit out)` | The same, into a buffer that you reuse. |
+| `places(id, start, end)` | Finds where the sequence has that region of the original reference, and how it differs there. A bad id fails, and so does a region that isn't inside the original reference. |
 | `count()`, `size_of(id)`, `coded_size_of(id)` | Counts sequences, letters and coded bytes. |
 | `original()`, `added_stretches()` | Shows the reference, and what it has gained. |
 | `to_bytes()`, `Bank.from_bytes(saved)` | Saves and loads the whole bank. For bytes that you don't trust, pass `max_reference_size`, and look at `size_of` before you extract a whole sequence. |
@@ -28,7 +29,43 @@ Add it to a program with `stet add PATH/TO/genobank lab/genobank`, and then:
 
     stet build demo/main.stet -o tmp/demo && tmp/demo
 
-The coder is in coder/. parser.stet is the place to start, phrases.stet describes the format, and record.stet decodes it. meaning.stet and carriers.stet define what the claims are about, and the lemmas are in coder/proofs/. `stet doc FILE --code` prints a file without its proofs.
+The coder is in coder/. parser.stet is the place to start, phrases.stet describes the format, and record.stet decodes it. meaning.stet and carriers.stet define what the claims are about, and the lemmas are in coder/proofs/. Places are found in finder/, starting from places.stet. `stet doc FILE --code` prints a file without its proofs.
+
+## Finding a gene
+Every insertion, deletion and change of strand shifts a sequence's own positions. `places` takes the reference's instead:
+
+    import lab/genobank { Bank }
+
+    fn main() {
+      var bank = Bank.new("GATTACAGGCTTACGATCCGTAGAAAACTGCATGGTCAGTTCGAGGATCCATTGCAACGTCTAGCA")
+
+      // This is the other strand, with one of the four A deleted and a C in place of the G at 38.
+      id = bank.add("TGCTAGACGTTGCAATGGATCCTCGAAGTGACCATGCAGTTTCTACGGATCGTAAGCCTGTAATC")
+      for place in bank.places(id, 20, 44) {
+        Console.print("{place.start}..{place.end} {place.strand}")  // 22..45 other
+        Console.print(place.letters.utf8_lossy())                   // TAGAAACTGCATGGTCACTTCGA
+        for each in place.differences {
+          // 23..24 [], and then 38..39 [C]
+          Console.print("{each.start}..{each.end} [{each.letters.utf8_lossy()}]")
+        }
+      }
+    }
+
+| A `Place` has | Which is |
+|-|-|
+| `start`, `end`, `strand` | Where it is in the sequence, and whether it's on the `same` strand as the reference or the `other`. |
+| `reference_start`, `reference_end` | The part of the region that it covers. |
+| `letters` | Its letters, read in the reference's direction. |
+| `differences` | In the reference's order, each `start` and `end` in the reference, and the `letters` that stand there instead. An insertion starts where it ends, and a deletion has no letters. |
+
+The places come in the sequence's order. There's usually one, which runs on through substitutions, unknown letters, deletions and insertions of up to 10,000 letters. A longer insertion or an inversion divides it, a second copy of more than 100 letters adds one, and a deleted region has none. NOTES.md has all the rules.
+
+The answer is exactly the changes that were made, except where the letters can't settle that. There it follows these rules, and its letters and differences are still true:
+- **Short matches.** It takes 27 bases of the reference to make a place, or all of a shorter reference. They may have small changes between them, but have to include a long enough match for the coder to find. So a part that's changed at more than about one letter in 15 may have no place, unless it's paired.
+- **Changes within 100 letters of each other,** in the sequence or in the reference. Letters are paired for as long as about three in four match or are unknown. If what's left has another size than what it replaces, it's one difference, which a region can't begin or end in: like a deletion, it shortens the part that's covered. It ends the place if it adds more than 10,000 letters.
+- **The sequence's ends.** Its first and last letters are paired in the same way, or all of them if it ends just where the reference does.
+- **Breaks.** Letters that match on both sides of a break go to just one place, and a change right beside a break can leave some letters in none. An inversion of up to 16 letters is reported as substitutions, and so, rarely, is a somewhat longer one that partly reads the same on both strands.
+- **Repeats.** Letters belong to the copy that their neighbors lead into. If they have a large change on both sides, they belong to the nearest copy within 10,000 letters that fits as well, or else to the one that they were coded from. A second copy gets a place at just one of its possible sources. Two changes that have only a tandem repeat or a gap of the reference between them may be divided differently.
 
 ## Speed
 These are from a shared four-core server, where times vary by a third from run to run. Adding, loading and extracting a long region use every core, and the results don't depend on how many there are.
@@ -44,8 +81,11 @@ The table is from bench/main.stet, with sequences that differ from the reference
 | Adding | 20 billion letters a second | 32 billion |
 | Extracting whole sequences | 29 billion letters a second | 19 billion |
 | A random region of 100 letters | 0.3 µs | 0.3 µs |
+| The places of a gene of 2,000 letters | 0.1 ms | 9 ms |
 
 A bank takes 1.75 bytes for each letter of its reference, and about a quarter more than its coded bytes. The index takes another 1.1 bytes a letter, and a bank that's only read never builds it. Letters that aren't in the reference are far slower to add, at 70 to 100 million a second. A growing bank also keeps them in memory, at a byte or two each, in case they recur.
+
+`places` keeps nothing between calls and needs no index. It reads all of one sequence's coded bytes, so its time grows with the number of changes, and it takes seconds for two million letters in shuffled short pieces.
 
 The first `add` after a load goes through all those letters again, so a high `min_sequences` makes it slow. With 1,000, and a new stretch of a million letters that all the sequences have, it takes 24 s. At worst, counting carriers grows with the square of their number, when one part of a stretch stays a carrier short while many sequences have another part. That takes 7 s with a `min_sequences` of 15,000.
 
@@ -57,19 +97,23 @@ The claims are on the calls in genobank.stet, and proved.stet puts several calls
 - **Growing the reference never changes an earlier sequence or region.** Nor does any number of calls of `add` change the original reference or a stretch that was added.
 - **A stretch is appended only if the chosen number of the bank's sequences each have all of it,** on either strand, in uppercase or lowercase. It has the minimum size, and only A, C, G and T. A fixed reference never grows.
 - **If the bytes that `to_bytes` gave are loaded, the bank has the same sequences, reference and growth settings.** That `from_bytes` accepts them is only tested.
-- **No bytes, even with the right checksum, make `from_bytes` panic or loop forever,** and nor does extracting from what it loaded.
+- **A place's letters are exactly that region of the sequence,** turned if it's on the other strand. **Making its differences in the part of the reference that it covers gives those letters,** apart from case. That part is inside the region that was asked for, and the differences and the places are in order. `places` fails exactly when the id or the region is out of range.
+- **No bytes, even with the right checksum, make `from_bytes` panic or loop forever,** and nor does extracting a sequence or a region from what it loaded.
 
 Where those proofs stop:
 - The claims about `new`, `add` and `to_bytes` cover calls that return. Inside `add`, counting carriers and growing the reference are proved to end without a panic. No other step reads the earlier sequences, forged or not. Looking for a cut and parsing a part are proved to end. That the rest of `add` doesn't panic, which is mostly the parser and building the suffix array, and that the building ends, are only tested. Their indexes and sums are checked at run time, and every `add` checks that its copies stay inside the reference.
 - They say when a stretch may be appended, and not that it has to be, or that the reference lacked it.
+- The claims about `places` cover calls that return, and say that each place is true, not that it's the right one or that none is missing. That it doesn't panic and that it ends are only tested.
 - They say nothing about memory or time. A few forged bytes can stand for more letters than memory holds, so pass `max_reference_size` and look at `size_of`.
 - They take Stet's own libraries as given, including its binary format, and that a parallel loop gives a plain loop's results.
 
 ## What's only tested
 - A stretch that recurs does get added, also when the bank was loaded in between, apart from the cases in NOTES.md. A part counts the same on either strand, and a tandem repeat that its carriers all have is added whole. The stretches that recur are those that a plain version finds, unless carriers differ from each other at places closer than `min_size`, and then about as many letters are.
+- `places` gives exactly the changes that were made, when changes of every kind are more than 100 letters apart in a random reference (finder/plain_places.tests), and in examples with repeats. It pairs a letter the same way whatever region is asked for.
+- A sequence's places never change when sequences are added, the reference grows, or the bank is saved and loaded. They're worked out from its coded bytes, its letters and the original reference alone.
 - Sequences compress well. The suffix array and its search agree with plain versions. The parser codes small changes just as a plain one does, and a sample of all kinds in no more bytes.
 - The coded sizes, the added stretches and the saved bytes are the same on one, two, three and up to eight cores, as far as the machine has them (test/cores.sh).
 - A saved bank is accepted, and so is one from the first version. One that's cut short or has a bit flipped is refused, by a CRC-32 that's checked on every load.
-- `add` returns in seconds on hard inputs, on both strands and with many carriers (test/hard_inputs.sh). It also returns on generated forgeries with odd phrases and extreme sizes and settings (coder/archive.tests).
+- `add` and `places` return in seconds on hard inputs, on both strands and with many carriers (test/hard_inputs.sh). They also return on generated forgeries with odd phrases and extreme sizes and settings (coder/archive.tests).
 
 The proved rules are tested too, against a plain list: on generated sequences with unknown letters, lowercase, inversions and arbitrary bytes, on ones that are long enough to be parsed and decoded in parts, and on 35 billion letters in test/biobank.sh and test/round.sh.

@@ -12,6 +12,25 @@ test "sequences and regions come back" {
   expect bank.region(0, 10, 16) == "TNNNca".bytes and bank.region(0, 26, 26) == []
 }
 
+test "a gene is found by the reference's positions, as in README.md" {
+  var bank = Bank.new("GATTACAGGCTTACGATCCGTAGAAAACTGCATGGTCAGTTCGAGGATCCATTGCAACGTCTAGCA")
+  id = bank.add("TGCTAGACGTTGCAATGGATCCTCGAAGTGACCATGCAGTTTCTACGGATCGTAAGCCTGTAATC")
+  expect bank.places(id, 20, 44) == [
+    Place {
+      start: 22,
+      end: 45,
+      strand: :other,
+      reference_start: 20,
+      reference_end: 44,
+      letters: "TAGAAACTGCATGGTCACTTCGA".bytes,
+      differences: [
+        Difference { start: 23, end: 24, letters: [] },
+        Difference { start: 38, end: 39, letters: "C".bytes },
+      ],
+    },
+  ]
+}
+
 test "a bad id or region is refused, and nothing is appended" {
   var bank = Bank.new(""), out = copy ">".bytes
   id = bank.add("ACGT")

@@ -277,6 +277,14 @@ test "a long second copy has its own place, and a short one beside the first is 
   ) == ["0..1601", "1500..2000"]
 }
 
+test "any number of short copies in a row are one insertion, and each long one has a place" {
+  is_turned = each(false, true)
+  short = bank_of(on_strand(is_turned, replaced(1500, 1500, genome[1500..1540].repeat(250))))
+  expect changes_in(short, 0, 2000) == ["0..2000, 1500..1500 is 10000 letters"]
+  long = bank_of(on_strand(is_turned, replaced(1500, 1500, genome[1500..1700].repeat(2))))
+  expect changes_in(long, 0, 2000) == ["0..1700", "1500..1700", "1500..2000"]
+}
+
 fn with_gap(size: Size) -> List<u8> {
   concat([genome[..1000], "N".repeat(size), genome[1000..3000]])
 }
