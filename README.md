@@ -64,7 +64,7 @@ The answer is exactly the changes that were made, except where the letters can't
 - **Short matches.** It takes 27 bases of the reference to make a place, or all of a shorter reference. They may have small changes between them, but have to include a long enough match for the coder to find. So a part that's changed at more than about one letter in 15 may have no place, unless it's paired.
 - **Changes within 100 letters of each other,** in the sequence or in the reference. Letters are paired for as long as about three in four match or are unknown. If what's left has another size than what it replaces, it's one difference, which a region can't begin or end in: like a deletion, it shortens the part that's covered. It ends the place if it adds more than 10,000 letters.
 - **The sequence's ends.** Its first and last letters are paired in the same way, or all of them if it ends just where the reference does.
-- **Breaks.** Letters that match on both sides of a break go to just one place, and a change right beside a break can leave some letters in none. An inversion of up to 16 letters is reported as substitutions, and so, rarely, is a somewhat longer one that partly reads the same on both strands.
+- **Breaks.** Letters that match on both sides of a break go to just one place, and a change right beside a break can leave some letters in none. An inversion of up to 16 letters is reported as substitutions, and so, rarely, is a somewhat longer one that partly reads the same on both strands. A place ends at a replacement that's made of more than 1,000 pieces from elsewhere.
 - **Repeats.** Letters belong to the copy that their neighbors lead into. If they have a large change on both sides, they belong to the nearest copy within 10,000 letters that fits as well, or else to the one that they were coded from. A second copy gets a place at just one of its possible sources. Two changes that have only a tandem repeat or a gap of the reference between them may be divided differently.
 
 ## Speed

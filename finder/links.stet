@@ -5,7 +5,8 @@
 // likeliest first, and never cross.
 import ./blocks { Block, Gap, max_small_change }
 
-// Looking further back would make a sequence of many pieces slow. No 10,000 letters have so many.
+// Looking back past more segments would make a sequence of many pieces slow. An insertion of 10,000
+// letters can't hold so many.
 const max_nested = 1000
 
 // `from` and `to` are the numbers of two segments on one strand.
