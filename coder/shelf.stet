@@ -85,6 +85,33 @@ pub fn Shelf.push(edit self, coded: [u8], take survey: Survey) {
   @slots.extend(slots)
 }
 
+// Puts other bytes in place of a sequence's. The later sequences move, so no room is left unused.
+pub fn Shelf.replace(edit self, id: Size, take coded: List<u8>, take survey: Survey) {
+  require id < @entries.size
+  proved require survey.outline.describes(coded, survey.slots)
+
+  Survey { outline, slots } = take survey
+  (old_coded, old_slots) = (@entries[id].coded, @entries[id].slots)
+  (coded_gain, slot_gain) = (coded.size - old_coded.size(), slots.size - old_slots.size())
+  @coded.replace_range(old_coded.start, old_coded.end, coded)
+  @slots.replace_range(old_slots.start, old_slots.end, slots)
+  @entries[id] = Entry {
+    coded: Span { ..old_coded, end: old_coded.end + coded_gain },
+    slots: Span { ..old_slots, end: old_slots.end + slot_gain },
+    outline,
+  }
+
+  for later in id + 1..@entries.size {
+    edit entry = @entries[later]
+    entry.coded = moved(entry.coded, coded_gain)
+    entry.slots = moved(entry.slots, slot_gain)
+  }
+}
+
+fn moved(span: Span, distance: Int) -> Span {
+  Span { start: span.start + distance, end: span.end + distance }
+}
+
 // Whether this shelf has all that an earlier one had, in the same places.
 pub spec fn Shelf.extends(self, earlier: Shelf) -> Bool {
   @coded.starts_with(earlier.coded)
