@@ -4,6 +4,7 @@
 //     id = bank.add(sequence)
 //     letters = bank.region(id, 12_000, 13_500)  // by the sequence's own positions
 //     gene = bank.places(id, 12_000, 13_500)     // by the reference's
+//     bank.correct(id, better_sequence)
 //
 // A sequence is any bytes, and comes back exactly. A, C, G and T compress best, in either case.
 
@@ -112,6 +113,23 @@ fn Bank.store(edit self, sequence: [u8]) -> List<List<u8>> {
 
   @shelf.push(coded, survey)
   recurred
+}
+
+// Puts other letters in place of a sequence's, under the same id. They're coded against the
+// reference as it is now, and count toward its growth in place of the old ones.
+pub fn Bank.correct(edit self, id: Int, sequence: [u8]) fails LookupError {
+  _ = @entry(id)
+  recurred = @replace(id, sequence)
+  @grow(recurred)
+}
+
+// Returns the stretches that have now recurred.
+fn Bank.replace(edit self, id: Size, sequence: [u8]) -> List<List<u8>> {
+  @reference.update_index()
+  (coded, survey) = parser.encode(sequence, @reference)
+  @shelf.replace(id, coded, survey)
+  edit pool = @pool else return []
+  pool.observe_correction(@shelf, id, @reference.text)
 }
 
 fn Bank.grow(edit self, take stretches: List<List<u8>>) {

@@ -168,17 +168,28 @@ test "a forged bank with the right checksum is refused, or else works" {
 }
 
 // These bytes are `small_bank` as the first version saved it. Later versions have to read them.
-test "a bank that was saved earlier still loads" {
+fn first_version_bank() -> Bank {
   hex = "47454e4f42414e4b83df300541709e62581905f0017f43aebe0475918a3558d0f5c62ab305224e0521b4"
     + "b45305800230cffcad7c113f74197178fb2113f4e482aa0e45e6011840a2027d3ea96a581ba20107029d"
     + "01075205800230cffcad7c113f74197178fb2113f4e418984604b0038404001918016df00ceb"
-  bank = Bank.from_bytes(codec.from_hex(hex) else panic("not hex"))
+  Bank.from_bytes(codec.from_hex(hex) else panic("not hex"))
+}
+
+test "a bank that was saved earlier still loads" {
+  bank = first_version_bank()
   expect bank.count() == 2 and bank.added_stretches() == [novel[..64]]
   for id in 0..2 { expect bank.sequence(id) == small_bank().sequence(id) }
 
   [place] = bank.places(0, 10, 30) else panic("not one place")
   expect (place.start, place.end) == (10, 30) and place.letters == bank.region(0, 10, 30)
   expect bank.places(1, 0, 76) == []
+}
+
+test "a bank that was saved earlier can be corrected" {
+  var bank = first_version_bank()
+  bank.correct(0, "GATTACA")
+  loaded = Bank.from_bytes(bank.to_bytes())
+  expect loaded.sequence(0) == "GATTACA".bytes and loaded.sequence(1) == small_bank().sequence(1)
 }
 
 test "a caller can limit the reference that's loaded" {

@@ -31,8 +31,10 @@ data Overlap { own: Span, candidate: Size, start: Size }
 pub type Pool {
   pub readonly growth: Growth,
 
-  // The sequences that have been observed. A sighting has the number of one of them.
+  // The sequences that have been observed. A sighting has the id of one of them, and new ones get
+  // `current_id`.
   sequence_count: Size = 0,
+  current_id: Size = 0,
   pub readonly sequences: ProofOnly<List<List<u8>>> = proof_only([]),
   codes: List<u8> = [],
   candidates: List<Candidate> = [],
@@ -52,8 +54,9 @@ pub type Pool {
 pub fn Pool.new(growth: Growth) -> Pool { Pool { growth } }
 
 // A bank that was loaded has an empty pool, which first has to see the earlier sequences again.
-// What recurred among those is in the reference already.
-pub fn Pool.catch_up(edit self, shelf: Shelf, reference: PackedText) {
+// What recurred among those is in the reference already. The stretches of the `skipped` one are
+// left for the caller to observe.
+pub fn Pool.catch_up(edit self, shelf: Shelf, reference: PackedText, skipped: Size? = none) {
   spec all = shelf.sequences(reference.letters)
 
   proved require @sequences.is_prefix_of(all)
@@ -70,7 +73,8 @@ pub fn Pool.catch_up(edit self, shelf: Shelf, reference: PackedText) {
 
     first = @sequence_count
     batch = parallel.filled_by(min(records_per_batch, shelf.entries.size - first), number => {
-      uncopied_on(shelf, first + number, reference, min_size)
+      id = first + number
+      if id == skipped { List<Stretch>() } else { uncopied_on(shelf, id, reference, min_size) }
     })
 
     for number, uncopied in batch {
@@ -94,6 +98,21 @@ pub fn Pool.observe_record(edit self, record: Record, reference: PackedText) -> 
   claim every stretch in result { @growth.allows(stretch, @sequences) }
 
   @observe(uncopied_in(record, reference, @growth.min_size), proof_only(record.letters(reference)))
+}
+
+// Takes the shelf once a sequence has been replaced, and returns the stretches that the reference
+// should gain. The old version no longer counts.
+pub fn Pool.observe_correction(
+  edit self,
+  shelf: Shelf,
+  id: Size,
+  reference: PackedText,
+) -> List<List<u8>> {
+  self = Pool.new(@growth)
+
+  // The new version comes last, since what recurs while catching up is dropped.
+  @catch_up(shelf, reference, skipped: id)
+  @observe_as(id, uncopied_on(shelf, id, reference, @growth.min_size))
 }
 
 fn uncopied_on(
@@ -128,14 +147,24 @@ fn uncopied_in(record: Record, reference: PackedText, min_size: StretchSize) -> 
   all
 }
 
-// Takes all the stretches of one sequence that couldn't be copied. Returns those that have now
-// recurred often enough, in uppercase, and forgets their sightings.
 fn Pool.observe(edit self, uncopied: [Stretch], sequence: ProofOnly<List<u8>>) -> List<List<u8>> {
   proved require every stretch in uncopied { stretch.is_in(sequence) }
   claim @sequences == old @sequences + [sequence]
   claim every stretch in result { @growth.allows(stretch, @sequences) }
 
   @start_sequence(sequence)
+  @observe_as(@sequence_count - 1, uncopied)
+}
+
+// Takes all the stretches of one sequence that couldn't be copied. Returns those that have now
+// recurred often enough, in uppercase, and forgets their sightings.
+fn Pool.observe_as(edit self, id: Size, uncopied: [Stretch]) -> List<List<u8>> {
+  proved require id < @sequence_count
+    and every stretch in uncopied { stretch.is_in(@sequences[id]) }
+  claim @sequences == old @sequences
+  claim every stretch in result { @growth.allows(stretch, @sequences) }
+
+  @current_id = id
   spec sequences = @sequences
   var touched = Set<Size>()
   for stretch in uncopied {
@@ -178,7 +207,7 @@ fn Pool.start_sequence(edit self, sequence: ProofOnly<List<u8>>) {
 }
 
 // The sequence that's being observed.
-spec fn Pool.latest(self) -> [u8] { @sequences.last() else [] }
+spec fn Pool.current(self) -> [u8] { @sequences.get(@current_id) else [] }
 
 fn Pool.take_recurred(edit self, number: Size) -> List<List<u8>> {
   require number < @candidates.size
@@ -239,7 +268,7 @@ inline fn Pool.set_shortfall(edit self, number: Size, shortfall: SequenceCount) 
 // those parts that are long enough to matter.
 fn Pool.record_sightings(edit self, stretch: Stretch, edit touched: Set<Size>) -> List<Span> {
   proved require every number in touched { number < @candidates.size }
-  proved require @sequence_count > 0 and stretch.is_in(@latest())
+  proved require @current_id < @sequence_count and stretch.is_in(@current())
   claim @sequences == old @sequences
   claim every span in result { span.start <= span.end <= stretch.size }
   claim @candidates.size == old @candidates.size
@@ -264,20 +293,22 @@ fn Pool.record_sightings(edit self, stretch: Stretch, edit touched: Set<Size>) -
 }
 
 inline fn Pool.add_sighting(edit self, overlap: Overlap) {
-  proved require @sequence_count > 0 and @is_real(overlap, @latest())
+  proved require @current_id < @sequence_count and @is_real(overlap, @current())
   claim @sequences == old @sequences
 
   edit candidate = @candidates[overlap.candidate]
   start = overlap.start - candidate.start
   end = start + overlap.own.size()
-  candidate.sightings.push(Sighting { sequence: @sequence_count - 1, start, end })
+  candidate.sightings.push(Sighting { sequence: @current_id, start, end })
 }
 
 // Each strand is matched from its own start, as the candidates were read. The table has only the
 // first anchors of a tandem repeat, so a match from the far end would gain a few letters at a time.
 fn Pool.overlaps(self, stretch: Stretch) -> List<Overlap> {
-  proved require stretch.is_in(@latest())
-  claim every found in result { @is_real(found, @latest()) and found.own.end <= stretch.size }
+  proved require stretch.is_in(@current())
+  claim every found in result {
+    @is_real(found, @current()) and found.own.end <= stretch.size
+  }
 
   size = stretch.size
   var all = @overlaps_on(stretch.codes, size, stretch.anchors)
@@ -292,10 +323,10 @@ fn Pool.overlaps(self, stretch: Stretch) -> List<Overlap> {
 }
 
 fn Pool.overlaps_on(self, strand: [u8], size: Size, anchors: [Anchor]) -> List<Overlap> {
-  proved require carries_codes(@latest(), strand, 0, size) and size <= 4 * strand.size
+  proved require carries_codes(@current(), strand, 0, size) and size <= 4 * strand.size
   proved require every anchor in anchors { anchor.position + anchor_size <= size }
   claim every found in result {
-    @is_real(found, @latest()) and found.own.start <= found.own.end <= size
+    @is_real(found, @current()) and found.own.start <= found.own.end <= size
   }
 
   var all = List<Overlap>(), matched_end: Size = 0
@@ -312,15 +343,16 @@ fn Pool.overlaps_on(self, strand: [u8], size: Size, anchors: [Anchor]) -> List<O
 // Tries the anchor's places, and returns none if no overlap is long enough to matter. Of equal ones
 // it takes the first in the pool, so that all carriers count in one place.
 inline fn Pool.longest_overlap(self, strand: [u8], size: Size, anchor: Anchor) -> Overlap? {
-  proved require carries_codes(@latest(), strand, 0, size) and anchor.position + anchor_size <= size
+  proved require carries_codes(@current(), strand, 0, size)
+    and anchor.position + anchor_size <= size
   claim if result is some(found) {
-    @is_real(found, @latest()) and found.own.start <= found.own.end <= size
+    @is_real(found, @current()) and found.own.start <= found.own.end <= size
   }
 
   var longest: Overlap? = none
   @anchors.each_end(anchor.key, end => {
     invariant if longest is some(found) {
-      @is_real(found, @latest()) and found.own.start <= found.own.end <= size
+      @is_real(found, @current()) and found.own.start <= found.own.end <= size
     }
 
     overlap = @overlap(strand, size, anchor.position, end - anchor_size)
@@ -338,7 +370,7 @@ fn Overlap.beats(self, rival: Overlap?) -> Bool {
 // Lines the anchor at `position` in the strand up with the one at `at` in the pool.
 fn Pool.overlap(self, strand: [u8], size: Size, position: Size, at: Size) -> Overlap {
   claim result.own.start <= result.own.end <= size
-  claim if carries_codes(@latest(), strand, 0, size) { @is_real(result, @latest()) }
+  claim if carries_codes(@current(), strand, 0, size) { @is_real(result, @current()) }
 
   number = @candidates.partition_point(each => each.start <= at) - 1
   candidate = @candidates[number]
@@ -350,9 +382,9 @@ fn Pool.overlap(self, strand: [u8], size: Size, position: Size, at: Size) -> Ove
   }
 
   own = Span { start: position - before, end: position + after }
-  proof if carries_codes(@latest(), strand, 0, size) {
+  proof if carries_codes(@current(), strand, 0, size) {
     carriers.carries_same_codes(
-      @latest(),
+      @current(),
       strand,
       0,
       size,
@@ -367,8 +399,8 @@ fn Pool.overlap(self, strand: [u8], size: Size, position: Size, at: Size) -> Ove
 }
 
 fn Pool.add_candidate(edit self, stretch: Stretch, span: Span) {
-  proved require @sequence_count > 0
-    and stretch.is_in(@latest())
+  proved require @current_id < @sequence_count
+    and stretch.is_in(@current())
     and span.start <= span.end <= stretch.size
   claim @sequences == old @sequences
   claim @candidates.size == old @candidates.size + 1
@@ -376,7 +408,7 @@ fn Pool.add_candidate(edit self, stretch: Stretch, span: Span) {
 
   start = @add_codes(stretch.codes, span)
   proof carriers.carries_same_codes(
-    @latest(),
+    @current(),
     stretch.codes,
     0,
     stretch.size,
@@ -392,7 +424,7 @@ fn Pool.add_candidate(edit self, stretch: Stretch, span: Span) {
     @anchors.add(anchor.key, start + end - span.start, start)
   }
 
-  first = Sighting { sequence: @sequence_count - 1, start: 0, end: span.size() }
+  first = Sighting { sequence: @current_id, start: 0, end: span.size() }
   candidate = Candidate {
     start,
     end: start + span.size(),

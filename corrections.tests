@@ -1,0 +1,160 @@
+// The cases of the ticket that asked for corrections, and others like them.
+import random { Rng }
+import ./genobank { Bank, Difference, Growth, Place }
+import ./coder/letters { complement }
+import ./coder/samples
+
+// Random bases, with the letters that the cases name.
+fn make_genome() -> List<u8> {
+  var letters = samples.bases(7, 50_000)
+  letters[1499..1501].copy_from("AA")
+  letters[1600] = 'C'
+  letters
+}
+
+const genome = make_genome()
+const novel = concat(["C", samples.bases(8, 4998), "C"])
+const carrier = concat([genome[..1500], novel, genome[1500..]])
+
+fn bank_of(sequences: [List<u8>], growth: Growth? = Growth {}) -> Bank {
+  var bank = Bank.new(genome, growth)
+  for sequence in sequences { _ = bank.add(sequence) }
+  bank
+}
+
+fn reloaded(bank: Bank) -> Bank { Bank.from_bytes(bank.to_bytes()) }
+
+fn gene_of(bank: Bank, id: Int) -> List<Place> { bank.places(id, 1000, 2000) }
+
+fn with_letter(at: Int, letter: u8) -> List<u8> {
+  var letters = copy genome
+  letters[at] = letter
+  letters
+}
+
+test "a correction changes one sequence, and no id" {
+  var bank = bank_of([genome, with_letter(1500, 'T'), concat([genome[..1300], genome[1700..]])])
+  before = copy bank
+  bank.correct(1, with_letter(1600, 'G'))
+  expect bank.region(1, 1500, 1501) == "A".bytes and bank.region(1, 1600, 1601) == "G".bytes
+
+  [place] = gene_of(bank, 1) else panic("not one place")
+  expect (place.start, place.end) == (1000, 2000)
+  expect place.differences == [Difference { start: 1600, end: 1601, letters: "G".bytes }]
+  for id in [0, 2] {
+    expect bank.sequence(id) == before.sequence(id) and gene_of(bank, id) == gene_of(before, id)
+  }
+
+  expect bank.count() == 3 and bank.add(genome) == 3
+}
+
+test "a sequence can be corrected to no letters, to any bytes and to the other strand" {
+  var bank = bank_of([genome, genome])
+  bank.correct(0, "")
+  expect bank.size_of(0) == 0 and gene_of(bank, 0) == [] and bank.sequence(1) == genome
+  expect bank.region(0, 0, 1) fails :outside_sequence(0, 1, 0)
+
+  bank.correct(0, "acgtNNRY-")
+  expect bank.size_of(0) == 9 and bank.region(0, 3, 7) == "tNNR".bytes
+  expect bank.sequence(1) == genome
+
+  bank.correct(0, samples.flipped(genome))
+  [place] = gene_of(bank, 0) else panic("not one place")
+  expect (place.start, place.end) == (48_000, 49_000) and place.strand == :other
+  expect place.differences == [] and bank.sequence(1) == genome
+}
+
+test "correcting a bad id fails, and changes nothing" {
+  var bank = bank_of([genome, carrier, carrier]), empty = bank_of([])
+  saved = bank.to_bytes()
+  expect bank.correct(-1, carrier) fails :no_sequence(-1)
+  expect bank.correct(3, carrier) fails :no_sequence(3)
+  expect bank.to_bytes() == saved
+  expect empty.correct(0, genome) fails :no_sequence(0)
+}
+
+test "a correction can complete a stretch's count, also just after a load" {
+  var bank = bank_of([genome, carrier, carrier])
+  if each(false, true) { bank = reloaded(bank) }
+  expect bank.added_stretches() == []
+  bank.correct(0, carrier)
+  expect bank.added_stretches() == [novel[..]]
+}
+
+test "a correction doesn't grow a fixed reference" {
+  var bank = bank_of([genome, carrier, carrier], growth: none)
+  bank.correct(0, carrier)
+  expect bank.added_stretches() == [] and bank.sequence(0) == carrier
+}
+
+test "a correction copies from a stretch that was added after the sequence" {
+  var bank = bank_of([genome, carrier, carrier, carrier])
+  expect bank.added_stretches() == [novel[..]]
+  bank.correct(0, bank.sequence(1))
+  if each(false, true) { bank = reloaded(bank) }
+  expect bank.coded_size_of(0) < 100
+  for id in 0..4 {
+    [place] = gene_of(bank, id) else panic("not one place")
+    expect bank.sequence(id) == carrier and (place.start, place.end) == (1000, 7000)
+    expect place.differences == [Difference { start: 1500, end: 1500, letters: novel }]
+  }
+}
+
+fn with_50_substitutions(edit rng: Rng) -> List<u8> {
+  var letters = copy genome
+  for start in 0..genome.size by 1000 {
+    at = start + rng.below(1000)
+    letters[at] = complement(letters[at])
+  }
+
+  letters
+}
+
+test "a saved bank doesn't keep old versions" {
+  set_time_limit(120s)
+  var rng = random.new(1)
+  sequences = List.filled_by(3, _ => with_50_substitutions(edit rng))
+  var bank = bank_of(sequences)
+  saved = bank.to_bytes()
+  for _ in 0..1000 { bank.correct(1, with_50_substitutions(edit rng)) }
+  bank.correct(1, sequences[1])
+  expect bank.to_bytes() == saved
+}
+
+test "a sequence counts once, however often it's corrected" {
+  var bank = bank_of([carrier, carrier, genome])
+  id = each(0, 1)
+  for _ in 0..5 { bank.correct(id, carrier) }
+  expect bank.added_stretches() == []
+  _ = bank.add(carrier)
+  expect bank.added_stretches() == [novel[..]]
+}
+
+test "an old version no longer counts" {
+  var bank = bank_of([carrier, carrier])
+  if each(false, true) { bank = reloaded(bank) }
+  bank.correct(each(0, 1), genome)
+  if each(false, true) { bank = reloaded(bank) }
+  _ = bank.add(carrier)
+  expect bank.added_stretches() == []
+  _ = bank.add(carrier)
+  expect bank.added_stretches() == [novel[..]]
+}
+
+test "a mistake that was corrected doesn't divide a stretch" {
+  var mistaken = copy carrier
+  mistaken[4000] = complement(mistaken[4000])
+  id = each(0, 1)
+  var bank = bank_of(if id == 0 { [mistaken, carrier] } else { [carrier, mistaken] })
+  bank.correct(id, carrier)
+  _ = bank.add(carrier)
+  expect bank.added_stretches() == [novel[..]]
+}
+
+test "a stretch stays in the reference when no sequence has it any more" {
+  var bank = bank_of([carrier, carrier, carrier])
+  for id in 0..3 { bank.correct(id, genome) }
+  if each(false, true) { bank = reloaded(bank) }
+  for _ in 0..3 { expect bank.coded_size_of(bank.add(carrier)) < 100 }
+  expect bank.added_stretches() == [novel[..]]
+}
