@@ -158,3 +158,74 @@ test "a stretch stays in the reference when no sequence has it any more" {
   for _ in 0..3 { expect bank.coded_size_of(bank.add(carrier)) < 100 }
   expect bank.added_stretches() == [novel[..]]
 }
+
+type Few = Int where 1 <= it <= 4
+
+// Stores the letters in the bank and in a plain list, as a new sequence or as a correction.
+fn add_or_correct(
+  edit rng: Rng,
+  edit bank: Bank,
+  edit model: List<List<u8>>,
+  letters: [u8],
+) -> Int {
+  if rng.chance(0.15) { bank = reloaded(bank) }
+  if model.is_empty() or rng.chance(0.35) {
+    model.push(copy letters)
+    return bank.add(letters)
+  }
+
+  id = rng.below(model.size)
+  model[id] = copy letters
+  bank.correct(id, letters)
+  id
+}
+
+test "a corrected bank agrees with a plain list, and the others' places never change" (
+  seed: u32,
+  min_sequences: Few,
+) {
+  var rng = random.new(seed)
+  original = samples.awkward_text(edit rng, rng.below(1000))
+  var bank = Bank.new(original, Growth { min_sequences, min_size: 32 }), model = List<List<u8>>()
+  var places = Map<Int, List<Place>>()
+  for _ in 0..12 {
+    // Most sequences descend from an earlier one, so that their changes recur.
+    parent = if rng.chance(0.8) { rng.choice(model) else original } else { original }
+    letters = samples.mutated(edit rng, parent, rng.below(30))
+    before = copy bank
+    changed = add_or_correct(edit rng, edit bank, edit model, letters)
+    expect bank.count() == model.size and bank.original() == original
+    expect bank.added_stretches().starts_with(before.added_stretches())
+    for stretch in bank.added_stretches()[before.added_stretches().size..] {
+      expect stretch.size >= 32 and samples.carrier_count(model, stretch) >= min_sequences
+    }
+
+    // The new letters have the places that they'd have under a new id.
+    var twin = copy before
+    places[changed] = twin.places(twin.add(letters), 0, original.size)
+    for id, sequence in model {
+      start = rng.between(0, sequence.size)
+      end = rng.between(start, sequence.size)
+      expect bank.sequence(id) == sequence and bank.region(id, start, end) == sequence[start..end]
+      expect bank.places(id, 0, original.size) == places[id]
+    }
+  }
+}
+
+test "a stretch is added just when enough sequences have it at once" (
+  seed: u32,
+  min_sequences: Few,
+) {
+  var rng = random.new(seed), model = List<List<u8>>(), expected = Set<List<u8>>()
+  var bank = Bank.new("N", Growth { min_sequences })
+  catalog = List.filled_by(4, _ => samples.random_bases(edit rng, rng.between(64, 200)))
+  for _ in 0..20 {
+    letters = List.filled_by(rng.below(4), _ => catalog[rng.below(4)] + "N".bytes).flatten()
+    _ = add_or_correct(edit rng, edit bank, edit model, letters)
+    for stretch in catalog {
+      if samples.carrier_count(model, stretch) >= min_sequences { _ = expected.add(stretch) }
+    }
+
+    expect bank.added_stretches().map(stretch => copy stretch).sorted() == expected.keys().sorted()
+  }
+}

@@ -199,12 +199,6 @@ test "a caller can limit the reference that's loaded" {
   expect Bank.from_bytes(saved, max_reference_size: 1999) fails :reference_too_large(1999)
 }
 
-fn plain_carrier_count(sequences: [List<u8>], stretch: [u8]) -> Int {
-  sequences.map(sequence => sequence.upper_ascii()).count(sequence => {
-    sequence.contains(stretch) or sequence.contains(samples.flipped(stretch))
-  })
-}
-
 type Few = Int where 1 <= it <= 4
 
 test "a growing bank agrees with a plain list of sequences" (seed: u32, min_sequences: Few) {
@@ -219,7 +213,7 @@ test "a growing bank agrees with a plain list of sequences" (seed: u32, min_sequ
     known = bank.added_stretches().size
     expect bank.add(model[model.size - 1]) == model.size - 1
     for stretch in bank.added_stretches()[known..] {
-      expect stretch.size >= 32 and plain_carrier_count(model, stretch) >= min_sequences
+      expect stretch.size >= 32 and samples.carrier_count(model, stretch) >= min_sequences
     }
 
     for id, sequence in model {
@@ -246,6 +240,20 @@ test "a sequence that's parsed in parts has regions that are decoded in parts" {
 
   Bank.from_bytes(bank.to_bytes()).append_region(id, 7, sequence.size - 3, edit out)
   expect out == concat([">", sequence[7..sequence.size - 3]])
+}
+
+test "a correction that's parsed in parts moves the sequences after it, and back again" {
+  set_time_limit(120s)
+  var rng = random.new(1)
+  original = samples.bases(3, 50_000)
+  short = samples.mutated(edit rng, original, 20)
+  long = short.repeat(22)
+  var bank = Bank.new(original)
+  for _ in 0..3 { _ = bank.add(original + carrier) }
+  for sequence in [long, short] {
+    bank.correct(1, sequence)
+    expect bank.sequence(1) == sequence and bank.sequence(2) == original + carrier
+  }
 }
 
 test "a failure's message says what was wrong" {

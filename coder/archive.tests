@@ -97,6 +97,20 @@ test "a forged bank of any phrases reads as they say, and can be added to" (seed
   }
 }
 
+// Corrects one sequence to a part of itself, while the others are still as they were forged.
+fn expect_to_be_corrected(edit rng: Rng, take bank: Bank) {
+  regions = List.filled_by(bank.count(), id => some_region(edit rng, bank, id))
+  expected = List.filled_by(bank.count(), id => bank.region(id, regions[id].0, regions[id].1))
+  corrected = rng.below(bank.count())
+  bank.correct(corrected, expected[corrected])
+  expect bank.sequence(corrected) == expected[corrected]
+  for id, (start, end) in regions {
+    expect id == corrected or bank.region(id, start, end) == expected[id]
+  }
+
+  expect Bank.from_bytes(bank.to_bytes()).to_bytes() == bank.to_bytes()
+}
+
 // A phrase that spells out `size` unknown letters.
 fn run_of(size: Size) -> List<u8> {
   var phrase: List<u8> = [5]
@@ -122,7 +136,7 @@ fn tamper(edit rng: Rng, edit coded: List<u8>) {
   coded = if rng.chance(0.5) { extra + coded } else { coded + extra }
 }
 
-test "a forged bank with odd phrases is refused, or else can be read and added to" (seed: u32) {
+test "a forged bank with odd phrases is refused, or else can be read and changed" (seed: u32) {
   var rng = random.new(seed), forgery = Forgery.new(edit rng)
   for _ in 0..rng.between(1, 3) {
     edit list = if rng.chance(0.2) { forgery.pieces } else { forgery.coded }
@@ -132,6 +146,7 @@ test "a forged bank with odd phrases is refused, or else can be read and added t
 
   var bank = forgery.load() catch _ { return }
   expect_to_work(edit rng, edit bank)
+  expect_to_be_corrected(edit rng, forgery.load())
 }
 
 test "a stretch at the end of the longest possible sequence is read, and counted" {

@@ -19,6 +19,13 @@ pub fn flipped(text: [u8]) -> List<u8> {
   })
 }
 
+// How many of the sequences have the stretch, on either strand and in any case.
+pub fn carrier_count(sequences: [List<u8>], stretch: [u8]) -> Int {
+  sequences.map(sequence => sequence.upper_ascii()).count(sequence => {
+    sequence.contains(stretch) or sequence.contains(flipped(stretch))
+  })
+}
+
 // Returns some part of the text, which may be empty.
 pub fn random_part(edit rng: random.Rng, text: [u8], max_size: Size) -> List<u8> {
   start = rng.between(0, text.size)
