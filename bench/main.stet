@@ -8,6 +8,7 @@ import ../synthetic { Population }
 const region_count = 1_000_000
 const region_size = 100
 const gene_size = 2000
+const correction_count = 20
 
 data Mismatch { id: Int }
 
@@ -28,6 +29,7 @@ fn main() -> u8 {
   check_all(loaded, population)
   time_regions(loaded)
   time_places(loaded, bank)
+  time_corrections(loaded, bank, population)
   0
 }
 
@@ -115,4 +117,34 @@ fn time_places(loaded: Bank, bank: Bank) {
   Console.print(
     "places    {time.ms()} ms for a gene, which {whole_count} sequences have in one place"
   )
+}
+
+// Corrects some sequences from the first on to new members' letters, and compares all of them with
+// the bank that was saved. The first correction after a load also builds the index.
+fn time_corrections(take loaded: Bank, bank: Bank, population: Population) {
+  var times = List<Duration>(), members = Map<Int, Int>()
+  for id in 0..bank.count() by bank.count().ceil_div(correction_count) {
+    members[id] = bank.count() + id
+    sequence = population.sequence(members[id])
+    var time = 0s
+    timed(edit time, () => loaded.correct(id, sequence))
+    times.push(time)
+  }
+
+  corrected = Bank.from_bytes(loaded.to_bytes())
+  for id in 0..bank.count() {
+    expected = if members.get(id) is some(member) {
+      population.sequence(member)
+    } else {
+      bank.sequence(id)
+    }
+
+    if loaded.sequence(id) != expected or corrected.sequence(id) != expected {
+      fail Mismatch { id }
+    }
+  }
+
+  times.sort()
+  (slowest, median) = (times[times.size - 1], times[times.size / 2])
+  Console.print("correct   {slowest.ms()} ms at most, and usually {median.micros()} µs")
 }

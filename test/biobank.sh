@@ -15,3 +15,6 @@ test "$(awk '$1 == "growth" { print $2 }' "$folder/report")" -gt 0
 # Finding a gene in all of them has to take under a second, and nearly all have it whole.
 test "$(awk '$1 == "places" { print $2 }' "$folder/report")" -lt 1000
 test "$(awk '$1 == "places" { print $8 }' "$folder/report")" -gt 1900
+
+# So does each correction, even the first after a load.
+test "$(awk '$1 == "correct" { print $2 }' "$folder/report")" -lt 1000
