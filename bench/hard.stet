@@ -7,6 +7,7 @@ import ../coder/letters { other_strand }
 const size = 2_000_000
 
 const carrier_count = 15_000
+const corrected_count = 2000
 
 // The slowest run takes about three seconds, and most take a tenth of one.
 const time_limit = 20s
@@ -48,6 +49,7 @@ fn main() {
   run_carriers(bases(edit rng, 64))
 
   insertion = bases(edit rng, 5000)
+  correct_carriers(insertion)
   count_carriers("carriers that differ", insertion, () => changed(edit rng, insertion, 1000))
   count_carriers("carriers of any part", insertion, () => any_part(edit rng, insertion))
   count_carriers("carriers of many parts", insertion, () => {
@@ -106,6 +108,17 @@ fn add_all(name: Str, reference: [u8], sequences: [List<u8>]) {
   Console.print("{name.pad_end(26)}{"{time.ms()}".pad_start(6)} ms  coded in {sizes} bytes")
   if time > time_limit { fail TooSlow { time } }
   find_places(loaded, sequences.size - 1)
+  correct_first(loaded, sequences[1])
+}
+
+// The bank was just loaded, so this also builds the index and counts the others' stretches.
+fn correct_first(take bank: Bank, sequence: [u8]) {
+  start = Clock.monotonic()
+  bank.correct(0, sequence)
+  time = Clock.monotonic() - start
+  if bank.sequence(0) != sequence or bank.sequence(1) != sequence { fail Mismatch { id: 0 } }
+  Console.print("{"    a correction".pad_end(26)}{"{time.ms()}".pad_start(6)} ms")
+  if time > time_limit { fail TooSlow { time } }
 }
 
 // Asks for the whole reference, which is the most work.
@@ -132,6 +145,21 @@ fn run_carriers(stretch: [u8]) {
   time = Clock.monotonic() - start
   if bank.added_stretches() != [stretch] { fail Mismatch { id } }
   Console.print("{"many carriers".pad_end(26)}{"{time.ms()}".pad_start(6)} ms")
+}
+
+// Corrects each carrier of a stretch that's always one short. The pool's copy of it comes from
+// one of the first two, so the others mustn't make it count them all again.
+fn correct_carriers(stretch: [u8]) {
+  var bank = Bank.new("", Growth { min_sequences: corrected_count + 1 })
+  for _ in 0..corrected_count { _ = bank.add(stretch) }
+  start = Clock.monotonic()
+  for id in 0..corrected_count { bank.correct(id, other_strand(stretch)) }
+  time = Clock.monotonic() - start
+  if not bank.added_stretches().is_empty() { fail Mismatch { id: corrected_count - 1 } }
+  id = bank.add(stretch)
+  if bank.added_stretches() != [other_strand(stretch)[..]] { fail Mismatch { id } }
+  Console.print("{"corrected carriers".pad_end(26)}{"{time.ms()}".pad_start(6)} ms")
+  if time > time_limit { fail TooSlow { time } }
 }
 
 // Adds the stretch, and then twice as many carriers as are needed. The first add after a load

@@ -21,8 +21,15 @@ const records_per_batch = 16
 
 // Where its bases are in the pool's codes, and the sightings of those parts that haven't been added
 // yet, which count from its start. Every part needs at least `shortfall` more carriers, so its
-// sightings aren't counted again until that many more sequences have had some of it.
-type Candidate { start: Size, end: Size, sightings: List<Sighting>, shortfall: SequenceCount }
+// sightings aren't counted again until that many more sequences have had some of it. Its
+// bases were taken from the sequence whose id is `source`.
+type Candidate {
+  source: Size,
+  start: Size,
+  end: Size,
+  sightings: List<Sighting>,
+  shortfall: SequenceCount,
+}
 
 // Letters that a stretch shares with a candidate: their span in the stretch, and their start in the
 // pool's codes.
@@ -108,11 +115,20 @@ pub fn Pool.observe_correction(
   id: Size,
   reference: PackedText,
 ) -> List<List<u8>> {
-  self = Pool.new(@growth)
+  // A candidate with the old version's letters would take up memory for good, and its mistakes
+  // would divide the stretches that are matched against it. So then the pool starts again, as after
+  // a load.
+  if @candidates.any(candidate => candidate.source == id) { self = Pool.new(@growth) }
+  @forget(id)
 
   // The new version comes last, since what recurs while catching up is dropped.
   @catch_up(shelf, reference, skipped: id)
   @observe_as(id, uncopied_on(shelf, id, reference, @growth.min_size))
+}
+
+// Drops a sequence's sightings. Each `shortfall` is still the least that its candidate needs.
+fn Pool.forget(edit self, id: Size) {
+  for edit candidate in @candidates { candidate.sightings.retain(each => each.sequence != id) }
 }
 
 fn uncopied_on(
@@ -241,6 +257,7 @@ fn Pool.take_recurred(edit self, number: Size) -> List<List<u8>> {
   }
 
   left = Candidate {
+    source: candidate.source,
     start: candidate.start,
     end: candidate.end,
     sightings: sightings.outside(candidate.sightings, spans, @growth),
@@ -426,6 +443,7 @@ fn Pool.add_candidate(edit self, stretch: Stretch, span: Span) {
 
   first = Sighting { sequence: @current_id, start: 0, end: span.size() }
   candidate = Candidate {
+    source: @current_id,
     start,
     end: start + span.size(),
     sightings: [first],
