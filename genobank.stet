@@ -118,6 +118,21 @@ fn Bank.store(edit self, sequence: [u8]) -> List<List<u8>> {
 // Puts other letters in place of a sequence's, under the same id. They're coded against the
 // reference as it is now, and count toward its growth in place of the old ones.
 pub fn Bank.correct(edit self, id: Int, sequence: [u8]) fails LookupError {
+  claim succeeds == (0 <= id < old @count())
+  claim if fails { identical(self, old self) }
+  claim if succeeds {
+    @sequences() == (old self).sequences().with_item_at(id, sequence)
+  }
+
+  claim @count() == old @count() and @growth() == (old self).growth()
+  claim @shelf.keeps_others(old @shelf, id)
+
+  // The reference loses nothing, and the old letters don't count toward what it gains.
+  claim @pieces().starts_with((old self).pieces())
+  claim every number in (old self).pieces().size..@pieces().size {
+    @growth() is some(growth) and growth.allows(@pieces()[number], @sequences())
+  }
+
   _ = @entry(id)
   recurred = @replace(id, sequence)
   @grow(recurred)
@@ -125,6 +140,15 @@ pub fn Bank.correct(edit self, id: Int, sequence: [u8]) fails LookupError {
 
 // Returns the stretches that have now recurred.
 fn Bank.replace(edit self, id: Size, sequence: [u8]) -> List<List<u8>> {
+  proved require id < @count()
+  claim @sequences() == (old self).sequences().with_item_at(id, sequence)
+  claim @shelf.keeps_others(old @shelf, id)
+    and @pieces() == (old self).pieces()
+    and @growth() == (old self).growth()
+  claim every stretch in result {
+    @growth() is some(growth) and growth.allows(stretch, @sequences())
+  }
+
   @reference.update_index()
   (coded, survey) = parser.encode(sequence, @reference)
   @shelf.replace(id, coded, survey)
@@ -149,8 +173,8 @@ fn Bank.grow(edit self, take stretches: List<List<u8>>) {
   proof shelf.outlasts_growth(@shelf, old @reference.text.letters, @reference.text.letters)
 }
 
-// The letters of every sequence, by its id. `add` claims that they're the ones that were stored,
-// and the calls that extract claim to return them.
+// The letters of every sequence, by its id. `add` and `correct` claim that they're the ones that
+// were stored, and the calls that extract claim to return them.
 pub spec fn Bank.sequences(self) -> [List<u8>] { @shelf.sequences(@reference.text.letters) }
 
 // The original reference, and then each stretch that was added.

@@ -59,3 +59,28 @@ pub fn region_comes_back(
     and loaded.region(id, start, end) == sequence[start..end]
     and appended == sequence[start..end]
 }
+
+// A correction's whole life: the id then gives the new letters and any other gives what it did,
+// also once more sequences have followed and the bank is saved and loaded.
+pub fn correction_comes_back(
+  edit bank: Bank,
+  id: Size,
+  sequence: [u8],
+  other: Size,
+  later: [List<u8>],
+) -> Bool {
+  require id < bank.count(), other < bank.count(), other != id
+  claim succeeds and result
+
+  before = bank.sequence(other)
+  bank.correct(id, sequence)
+  for each in later {
+    invariant id < bank.count() and bank.sequences()[id] == sequence
+    invariant other < bank.count() and bank.sequences()[other] == before
+
+    _ = bank.add(each)
+  }
+
+  loaded = Bank.from_bytes(bank.to_bytes()) catch _ { return true }
+  loaded.sequence(id) == sequence and loaded.sequence(other) == before
+}

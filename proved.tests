@@ -19,3 +19,10 @@ test "a region comes back after growth, a save and a load" {
   expect region_comes_back(edit bank, "GATTNNaca", [samples.bases(1, 100)], 2, 8)
   expect bank.added_stretches().size == 1
 }
+
+test "a correction comes back after growth, a save and a load" {
+  var bank = Bank.new("GATTACA", Growth { min_sequences: 1 })
+  for sequence in ["GATTNNaca", "TACA"] { _ = bank.add(sequence) }
+  expect correction_comes_back(edit bank, 0, samples.bases(1, 100), 1, [samples.bases(2, 100)])
+  expect bank.added_stretches().size == 2
+}

@@ -115,11 +115,21 @@ pub fn Pool.observe_correction(
   id: Size,
   reference: PackedText,
 ) -> List<List<u8>> {
+  spec all = shelf.sequences(reference.letters)
+
+  proved require id < shelf.entries.size and @sequences.size <= all.size
+  proved require every other, sequence in @sequences { other == id or sequence == all[other] }
+  proved require every entry in shelf.entries { entry.outline.reference_size <= reference.size }
+  claim @sequences == all
+  claim every stretch in result { @growth.allows(stretch, all) }
+  claim never panics
+  claim terminates
+
   // A candidate with the old version's letters would take up memory for good, and its mistakes
   // would divide the stretches that are matched against it. So then the pool starts again, as after
   // a load.
   if @candidates.any(candidate => candidate.source == id) { self = Pool.new(@growth) }
-  @forget(id)
+  @forget(id, proof_only(all[id]))
 
   // The new version comes last, since what recurs while catching up is dropped.
   @catch_up(shelf, reference, skipped: id)
@@ -127,7 +137,14 @@ pub fn Pool.observe_correction(
 }
 
 // Drops a sequence's sightings. Each `shortfall` is still the least that its candidate needs.
-fn Pool.forget(edit self, id: Size) {
+fn Pool.forget(edit self, id: Size, corrected: ProofOnly<List<u8>>) {
+  claim @sequences.size == old @sequences.size
+  claim every other, sequence in @sequences {
+    sequence == if other == id { corrected } else { old @sequences[other] }
+  }
+
+  if id >= @sequence_count { return }
+  @sequences = proof_only(@sequences.with_item_at(id, corrected))
   for edit candidate in @candidates { candidate.sightings.retain(each => each.sequence != id) }
 }
 

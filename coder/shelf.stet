@@ -13,6 +13,9 @@ pub type Shelf {
   pub readonly slots: List<Slot> = [],
 }
   claim every entry in @entries { entry.is_in(@coded, @slots) }
+  claim every id, entry in @entries {
+    every earlier in 0..id { @entries[earlier].is_before(entry) }
+  }
 
 // Where a sequence is in the two lists.
 pub data Entry { coded: Span, slots: Span, outline: Outline }
@@ -21,6 +24,18 @@ spec fn Entry.is_in(self, coded: [u8], slots: [Slot]) -> Bool {
   @coded.start <= @coded.end <= coded.size
     and @slots.start <= @slots.end <= slots.size
     and @outline.describes(coded[@coded.start..@coded.end], slots[@slots.start..@slots.end])
+}
+
+spec fn Entry.is_before(self, other: Entry) -> Bool {
+  @coded.end <= other.coded.start and @slots.end <= other.slots.start
+}
+
+spec fn Entry.is_moved(self, earlier: Entry, coded_gain: Int, slot_gain: Int) -> Bool {
+  @coded.start == earlier.coded.start + coded_gain
+    and @coded.end == earlier.coded.end + coded_gain
+    and @slots.start == earlier.slots.start + slot_gain
+    and @slots.end == earlier.slots.end + slot_gain
+    and identical(@outline, earlier.outline)
 }
 
 // A sequence's coded bytes.
@@ -87,8 +102,9 @@ pub fn Shelf.push(edit self, coded: [u8], take survey: Survey) {
 
 // Puts other bytes in place of a sequence's. The later sequences move, so no room is left unused.
 pub fn Shelf.replace(edit self, id: Size, take coded: List<u8>, take survey: Survey) {
-  require id < @entries.size
-  proved require survey.outline.describes(coded, survey.slots)
+  proved require id < @entries.size and survey.outline.describes(coded, survey.slots)
+  claim @coded_of(id) == old coded and @keeps_others(old self, id)
+  claim @entries[id].outline.reference_size == old survey.outline.reference_size
 
   Survey { outline, slots } = take survey
   (old_coded, old_slots) = (@entries[id].coded, @entries[id].slots)
@@ -101,10 +117,29 @@ pub fn Shelf.replace(edit self, id: Size, take coded: List<u8>, take survey: Sur
     outline,
   }
 
+  spec unmoved = @entries
   for later in id + 1..@entries.size {
+    invariant @entries.size == unmoved.size
+    invariant every number, entry in unmoved {
+      if id < number < later {
+        @entries[number].is_moved(entry, coded_gain, slot_gain)
+      } else {
+        identical(@entries[number], entry)
+      }
+    }
+
     edit entry = @entries[later]
     entry.coded = moved(entry.coded, coded_gain)
     entry.slots = moved(entry.slots, slot_gain)
+  }
+}
+
+// Whether every sequence but that one is coded just as it was on an earlier shelf.
+pub spec fn Shelf.keeps_others(self, earlier: Shelf, id: Int) -> Bool {
+  @entries.size == earlier.entries.size and every other, entry in earlier.entries {
+    other == id
+      or (@coded_of(other) == earlier.coded_of(other)
+        and identical(@entries[other].outline, entry.outline))
   }
 }
 
