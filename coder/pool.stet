@@ -75,7 +75,6 @@ pub fn Pool.catch_up(edit self, shelf: Shelf, reference: PackedText, skipped: Si
   min_size = @growth.min_size
   while @sequence_count < shelf.entries.size {
     invariant @sequence_count <= all.size and @sequences == all[..@sequence_count]
-    invariant @growth == old @growth
     decreases shelf.entries.size - @sequence_count
 
     first = @sequence_count
@@ -86,7 +85,6 @@ pub fn Pool.catch_up(edit self, shelf: Shelf, reference: PackedText, skipped: Si
 
     for number, uncopied in batch {
       invariant @sequence_count == first + number and @sequences == all[..first + number]
-      invariant @growth == old @growth
 
       prove all[..first + number + 1] == all[..first + number] + [all[first + number]]
       _ = @observe(uncopied, proof_only(all[first + number]))
@@ -198,33 +196,19 @@ fn Pool.observe_as(edit self, id: Size, uncopied: [Stretch]) -> List<List<u8>> {
   claim every stretch in result { @growth.allows(stretch, @sequences) }
 
   @current_id = id
-  spec sequences = @sequences
   var touched = Set<Size>()
   for stretch in uncopied {
-    invariant @sequences == sequences and @growth == old @growth
-
     invariant every number in touched { number < @candidates.size }
 
     for anchor in stretch.anchors { @anchors.prefetch(anchor.key) }
     for new in @record_sightings(stretch, edit touched) {
-      invariant @sequences == sequences and @growth == old @growth
-
-      invariant every number in touched { number < @candidates.size }
-
       _ = touched.add(@candidates.size)
       @add_candidate(stretch, new)
     }
   }
 
   var recurred = List<List<u8>>()
-  spec candidate_count = @candidates.size
-  for number in touched {
-    invariant @candidates.size == candidate_count
-    invariant @sequences == sequences and @growth == old @growth
-    invariant every stretch in recurred { @growth.allows(stretch, sequences) }
-
-    recurred.append(@take_recurred(number))
-  }
+  for number in touched { recurred.append(@take_recurred(number)) }
 
   recurred
 }
@@ -234,9 +218,7 @@ fn Pool.start_sequence(edit self, sequence: ProofOnly<List<u8>>) {
 
   @sequence_count += 1
   @sequences = proof_only(@sequences + [sequence])
-  prove every candidate in @candidates { candidate.is_true(@codes, @sequences) } by {
-    stays_true(candidate, @codes, @codes, old @sequences, @sequences)
-  }
+  prove every candidate in @candidates { candidate.is_true(@codes, @sequences) }
 }
 
 // The sequence that's being observed.
