@@ -18,6 +18,7 @@ Add it to a program with `stet add PATH/TO/genobank lab/genobank`, and then:
 |-|-|
 | `Bank.new(reference, growth)` | Makes an empty bank. By default a stretch is added once 3 sequences have had it, if it has 64 bases or more. `growth: none` keeps the reference fixed. |
 | `add(sequence)` | Stores any bytes, and returns an id. Ids count up from 0. Strip a FASTA file's headers and line breaks first, or it will compress badly. |
+| `correct(id, sequence)` | Puts any bytes in place of that sequence's letters, under the same id. A bad id fails, and changes nothing. |
 | `sequence(id)`, `region(id, start, end)` | Returns the letters. Positions count from 0, and `end` isn't included. A bad id or region fails. |
 | `append_region(id, start, end, edit out)` | The same, into a buffer that you reuse. |
 | `places(id, start, end)` | Finds where the sequence has that region of the original reference, and how it differs there. A bad id fails, and so does a region that isn't inside the original reference. |
@@ -30,6 +31,21 @@ Add it to a program with `stet add PATH/TO/genobank lab/genobank`, and then:
     stet build demo/main.stet -o tmp/demo && tmp/demo
 
 The coder is in coder/. parser.stet is the place to start, phrases.stet describes the format, and record.stet decodes it. meaning.stet and carriers.stet define what the claims are about, and the lemmas are in coder/proofs/. Places are found in finder/, starting from places.stet. `stet doc FILE --code` prints a file without its proofs.
+
+## Correcting a sequence
+When a sample is assembled again, `correct` stores the better version under the id that your records already name:
+
+    import lab/genobank { Bank }
+
+    fn main() {
+      var bank = Bank.new("GATTACAGATTACACATTAGGATCCA")
+      id = bank.add("GATTACAGATTNNNcattagGATCCA")
+      bank.correct(id, "GATTACAGATTACGcattagGATCCA")
+      Console.print(bank.region(id, 10, 16).utf8_lossy())  // TACGca
+      Console.print("{bank.count()}")                      // 1
+    }
+
+The new letters are coded against the reference as it is now, and count toward its growth in place of the old ones. The old version can't be had back, and a saved bank doesn't keep it, though any of its stretches that the reference has gained stay there. A sequence can't be removed.
 
 ## Finding a gene
 Every insertion, deletion and change of strand shifts a sequence's own positions. `places` takes the reference's instead:
@@ -77,43 +93,48 @@ The table is from bench/main.stet, with sequences that differ from the reference
 | | 2,000 sequences of 5 million letters | 100 sequences of 250 million |
 |-|-|-|
 | Saved size, with the reference | 25 MB | 123 MB |
-| Indexing, on the first `add` after `new` or `from_bytes` | 3 ms | 0.3 s |
+| Indexing, on the first `add` or `correct` after `new` or `from_bytes` | 3 ms | 0.3 s |
 | Adding | 20 billion letters a second | 32 billion |
 | Extracting whole sequences | 29 billion letters a second | 19 billion |
 | A random region of 100 letters | 0.3 µs | 0.3 µs |
 | The places of a gene of 2,000 letters | 0.1 ms | 9 ms |
+| Correcting a sequence, once the reference is indexed | 1 ms | 14 ms |
 
 A bank takes 1.75 bytes for each letter of its reference, and about a quarter more than its coded bytes. The index takes another 1.1 bytes a letter, and a bank that's only read never builds it. Letters that aren't in the reference are far slower to add, at 70 to 100 million a second. A growing bank also keeps them in memory, at a byte or two each, in case they recur.
 
 `places` keeps nothing between calls and needs no index. It reads all of one sequence's coded bytes, so its time grows with the number of changes, and it takes seconds for two million letters in shuffled short pieces.
 
-The first `add` after a load goes through all those letters again, so a high `min_sequences` makes it slow. With 1,000, and a new stretch of a million letters that all the sequences have, it takes 24 s. At worst, counting carriers grows with the square of their number, when one part of a stretch stays a carrier short while many sequences have another part. That takes 7 s with a `min_sequences` of 15,000.
+`correct` moves the coded bytes of all the later sequences, so its time grows with the bank.
+
+The first `add` or `correct` after a load goes through all the letters that aren't in the reference again, and so does correcting a sequence that was the first to be counted for some of them. A high `min_sequences` makes that slow. With 1,000, and a new stretch of a million letters that all the sequences have, it takes 24 s. At worst, counting carriers grows with the square of their number, when one part of a stretch stays a carrier short while many sequences have another part. That takes 7 s with a `min_sequences` of 15,000.
 
 ## What's proved
 The claims are on the calls in genobank.stet, and proved.stet puts several calls together. They hold for a loaded bank as for a new one.
 
 - **A sequence comes back exactly,** whatever its bytes, and however it's cut into parts to be parsed.
 - **A region is exactly that part of the whole,** from `region` or `append_region`, in one part or several. Both fail exactly when the id or the positions are out of range. `append_region` keeps what the buffer had, and a failure leaves it as it was.
+- **After a correction, the id gives exactly the new letters, and every other id gives what it did,** also once the bank is saved and loaded. The others' coded bytes stay the same too, as do the count, the original reference and the stretches that were added. `correct` fails exactly when the id is out of range, and then changes nothing.
 - **Growing the reference never changes an earlier sequence or region.** Nor does any number of calls of `add` change the original reference or a stretch that was added.
-- **A stretch is appended only if the chosen number of the bank's sequences each have all of it,** on either strand, in uppercase or lowercase. It has the minimum size, and only A, C, G and T. A fixed reference never grows.
+- **A stretch is appended only if the chosen number of the bank's sequences each have all of it,** on either strand, in uppercase or lowercase. A corrected sequence counts once, and only by its new letters. The stretch has the minimum size, and only A, C, G and T. A fixed reference never grows.
 - **If the bytes that `to_bytes` gave are loaded, the bank has the same sequences, reference and growth settings.** That `from_bytes` accepts them is only tested.
 - **A place's letters are exactly that region of the sequence,** turned if it's on the other strand. **Making its differences in the part of the reference that it covers gives those letters,** apart from case. That part is inside the region that was asked for, and the differences and the places are in order. `places` fails exactly when the id or the region is out of range.
 - **No bytes, even with the right checksum, make `from_bytes` panic or loop forever,** and nor does extracting a sequence or a region from what it loaded.
 
 Where those proofs stop:
-- The claims about `new`, `add` and `to_bytes` cover calls that return. Inside `add`, counting carriers and growing the reference are proved to end without a panic. No other step reads the earlier sequences, forged or not. Looking for a cut and parsing a part are proved to end. That the rest of `add` doesn't panic, which is mostly the parser and building the suffix array, and that the building ends, are only tested. Their indexes and sums are checked at run time, and every `add` checks that its copies stay inside the reference.
+- The claims about `new`, `add`, `correct` and `to_bytes` cover calls that return. Inside `add`, counting carriers and growing the reference are proved to end without a panic. No other step reads the earlier sequences, forged or not. Looking for a cut and parsing a part are proved to end. That the rest of `add` doesn't panic, which is mostly the parser and building the suffix array, and that the building ends, are only tested. Their indexes and sums are checked at run time, and every `add` checks that its copies stay inside the reference. All that goes for `correct` too, except that it also moves the later sequences' bytes, and that this doesn't panic is only tested.
 - They say when a stretch may be appended, and not that it has to be, or that the reference lacked it.
 - The claims about `places` cover calls that return, and say that each place is true, not that it's the right one or that none is missing. That it doesn't panic and that it ends are only tested.
 - They say nothing about memory or time. A few forged bytes can stand for more letters than memory holds, so pass `max_reference_size` and look at `size_of`.
 - They take Stet's own libraries as given, including its binary format, and that a parallel loop gives a plain loop's results.
 
 ## What's only tested
-- A stretch that recurs does get added, also when the bank was loaded in between, apart from the cases in NOTES.md. A part counts the same on either strand, and a tandem repeat that its carriers all have is added whole. The stretches that recur are those that a plain version finds, unless carriers differ from each other at places closer than `min_size`, and then about as many letters are.
+- A stretch that recurs does get added, also when a correction completes its count or the bank was loaded in between, apart from the cases in NOTES.md. A part counts the same on either strand, and a tandem repeat that its carriers all have is added whole. The stretches that recur are those that a plain version finds, unless carriers differ from each other at places closer than `min_size`, and then about as many letters are.
 - `places` gives exactly the changes that were made, when changes of every kind are more than 100 letters apart in a random reference (finder/plain_places.tests), and in examples with repeats. It pairs a letter the same way whatever region is asked for.
-- A sequence's places never change when sequences are added, the reference grows, or the bank is saved and loaded. They're worked out from its coded bytes, its letters and the original reference alone.
+- A sequence's places never change when sequences are added, another is corrected, the reference grows, or the bank is saved and loaded. They're worked out from its coded bytes, its letters and the original reference alone.
+- A corrected sequence has the places that its letters would have had under a new id. A saved bank keeps nothing of a version that was replaced, apart from stretches that the reference gained (corrections.tests).
 - Sequences compress well. The suffix array and its search agree with plain versions. The parser codes small changes just as a plain one does, and a sample of all kinds in no more bytes.
 - The coded sizes, the added stretches and the saved bytes are the same on one, two, three and up to eight cores, as far as the machine has them (test/cores.sh).
-- A saved bank is accepted, and so is one from the first version. One that's cut short or has a bit flipped is refused, by a CRC-32 that's checked on every load.
-- `add` and `places` return in seconds on hard inputs, on both strands and with many carriers (test/hard_inputs.sh). They also return on generated forgeries with odd phrases and extreme sizes and settings (coder/archive.tests).
+- A saved bank is accepted, and so is one from the first version, which can then be corrected. One that's cut short or has a bit flipped is refused, by a CRC-32 that's checked on every load.
+- `add`, `correct` and `places` return in seconds on hard inputs, on both strands and with many carriers (test/hard_inputs.sh). They also return on generated forgeries with odd phrases and extreme sizes and settings (coder/archive.tests).
 
 The proved rules are tested too, against a plain list: on generated sequences with unknown letters, lowercase, inversions and arbitrary bytes, on ones that are long enough to be parsed and decoded in parts, and on 35 billion letters in test/biobank.sh and test/round.sh.

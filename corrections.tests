@@ -32,6 +32,13 @@ fn with_letter(at: Int, letter: u8) -> List<u8> {
   letters
 }
 
+test "a sequence is corrected as in README.md" {
+  var bank = Bank.new("GATTACAGATTACACATTAGGATCCA")
+  id = bank.add("GATTACAGATTNNNcattagGATCCA")
+  bank.correct(id, "GATTACAGATTACGcattagGATCCA")
+  expect bank.region(id, 10, 16) == "TACGca".bytes and bank.count() == 1
+}
+
 test "a correction changes one sequence, and no id" {
   var bank = bank_of([genome, with_letter(1500, 'T'), concat([genome[..1300], genome[1700..]])])
   before = copy bank
