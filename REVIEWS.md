@@ -1,0 +1,56 @@
+# Reviews
+
+## 2027-01-09, of 8badb8d
+I found four bugs: three wrong answers from `places`, and one slow use of `correct`. No sequence or region came back wrong.
+
+I tried these through a caller that isn't committed:
+- Known changes of every kind, on both strands, in references with gaps, scattered repeats, long duplications and tandem repeats. Substitutions, insertions, deletions and runs of N were found exactly, except in or beside imperfect tandem repeats.
+- Rotated, doubled, swapped and nested sequences, and empty and tiny references.
+- 200,000 small, repetitive banks, each with a random mix of `add`, `correct`, `places`, saves and loads. Nothing panicked or was slow.
+- A reference of 2.3 billion letters, a saved bank stored inside another, two saved banks joined together, and forged bytes.
+
+### Bugs
+Below, `+` joins letters. Each bank is new, with the default growth.
+
+**1. A large deletion in one copy of a doubled region isn't reported.**
+- Input: R is 50,000 random bases. Add `R[..12000] + R[10000..10500] + R[11500..]`, which doubles 10,000..12,000 and deletes 10,500..11,500 from the second copy. Call `places(0, 9000, 13000)`.
+- Right answer: two places. The second is at 12,000..14,000, covers 10,000..13,000, and has that deletion. NOTES.md says that a place runs on through deletions of any size. The changes are 500 letters apart and R has no repeats, so none of README.md's limits applies.
+- It gave three places, none with a difference: 9,000..12,000, 12,000..12,500 and 12,500..14,000. (Letters that match by chance can move those ends a little.) The same happens if the deletion is in the first copy. Deleting only 10,800..11,200 or 10,600..11,300 gives the right answer.
+
+**2. A short doubling in an imperfect tandem repeat gets a false place of one letter.**
+- Input: add `R[..158] + R[124..]`, which doubles 34 letters of this R. Call `places(0, 0, 328)` and `places(0, 125, 126)`.
+
+      ATAAGGGATTGAGGGGTGAGTGTGCGGGTATTCACTTCAGATGTTGTATAGCCTCGATGTAGCAAGTACACTGGGCTTTG
+      ACTTCGCGGATGTACGGGCATGACACCCCGACTCGACCAGTAGGCTGTCATGCCGGAAGGATCCAGACTCGCCCAGTACG
+      CTGTCATGCCGGATGCATCCAGACTCGACCAGTAGGCTGTCATGCCGGATGGATCCAGTCTTGTCCGCAACCAGCCCCAA
+      TAAATACATCGTATGTATTGTTGCCTAGCGGAATGGAGCGTCAAGCGGCGGTCTTATCTACTTAACATATCGCCTGTCCG
+      ACTTCGTT
+
+- Right answer: one place each time. The whole reference is at 0..362, with the 34 letters inserted at 124. NOTES.md says that a second copy of up to 100 letters has no place of its own, and README.md that it takes 27 bases to make one.
+- The first call gave that place and another, 159..160, which covers 125..126. The second gave **the same place twice**, 159..160, so a caller who counts copies gets two. About 1 in 300 doublings of 20 to 100 letters went wrong, in repeats of 3 to 7 units that each have one letter in 25 changed.
+
+**3. One insertion of new letters at an imperfect tandem repeat is reported as a loss and a second copy.**
+- Input: add `R[..110] + "ATAACTTTTGCTAGTCTTGCAGTCAAAGATCAACATGCGC" + R[110..]`, with this R. Call `places(0, 0, 475)`.
+
+      GGTCACCACATGAACACCCTGTATCCTGACGTTTCTTAAAGCACATCGGTAAAGCACGACGAAGGATCGTGATTCCCTAA
+      TTCGTTAAAGTATCCGACGCCGTATAAGATTAATTAAGTTGCGCTGTTCTACTACAGTTGCCTGGTGCATGGCCCGCTTC
+      CTAATTAAGTTGCGCTGTTCTACTACAATTGCCTGGTCCATGGCCCGCTTCCTAATTAAGTTGCGCTGTTCTACTACAGT
+      TGCCTGGTGCATGGCCCGCTTCCTAATTAAGTTGCGCTGTTATACTACAGTTCCCTGGTGCATGGCCCGCTTGCTAATTA
+      AGTTGCGCTGTTCTACTACAGTTGCCTGGTGCATGGCCCGCTTCCAGAGGGATCCATAGTCGTGGCGGGCTTGTCCACTT
+      AGAACGTTCGGTTAACGTTCAAAATGGTAGCTGGTGCGCTTGGGTTATTGGTATTGCGGGAGCCAAAGGTCGCCG
+
+- Right answer: one place, 0..515, with those 40 letters inserted at 110. It's the only change, and a place runs on through insertions of up to 10,000 letters.
+- It gave two places. 0..150 covers 0..212 and says that 110..211 was replaced by 39 letters, and 150..515 covers 110..475. This is rare: 1 insertion in 200,000 in repeats like that one, and 2 in 6,000 in repeats of fifty 171-letter units.
+
+**4. Correcting a whole bank takes minutes, where adding it takes seconds.**
+- Input: add members 0 to 1,999 of `Population.new(5_000_000)`, each followed by 20,000 random bases of its own, as a sample with a plasmid has. Then correct each id in turn to the same letters with N at 1,000.
+- Right answer: about as long as adding them, which took 2.3 s. Without the extra bases, the 2,000 corrections take 2 s.
+- They took 465 s. With 100,000 bases of its own in each sequence, every correction took 2 s, though adding all 2,000 took 6.5 s. README.md says that such a correction goes through the bank's new letters again, but only warns of a high `min_sequences`, and this is the default.
+
+### For the owner to decide
+These are within what README.md or NOTES.md allows, but could hurt a user.
+- **Should `from_bytes` have a limit by default?** Without `max_reference_size`, these 41 bytes end the caller's program with "ran out of memory". With it, they're refused. In hex: `47454e4f42414e4b83df300541709e614b058280808080808080024e82aa0e45e6031840601afce7f6`.
+- **Should "no places" always mean that the region is gone?** If 1,000..2,000 is replaced by 1,001 other letters, 1,200..1,800 has none, just as if it were deleted. Nor did 7 of 100 sequences that were a 300-letter gene alone, with one letter in 10 changed.
+- **Should the same letters always have the same differences?** I added one sequence four times, with a part changed at one letter in 7. In about 1 trial in 9, the last, which came after the reference grew, had other differences than the first: in one, 178 and not 260. So a comparison of samples can find variants that aren't there.
+- **Should an unsure answer say so?** Deletions and insertions hundreds of letters apart in a tandem repeat can come back as dozens of substitutions that were never made. And `R[..10020] + R[11500..15000] + R[10000..]`, a copy that's inserted with 20 letters doubled beside it as a transposon's is, comes back as a doubling with 10,020..11,500 deleted. With 10 letters doubled, it's an insertion.
+- **Does a donor's data have to be erasable?** After all three carriers of a new stretch were corrected to be without it, the saved bank still had its 5,000 letters.
