@@ -109,22 +109,23 @@ A bank takes 1.75 bytes for each letter of its reference, and about a quarter mo
 The first `add` or `correct` after a load goes through all the letters that aren't in the reference again, and so does correcting a sequence that was the first to be counted for some of them. A high `min_sequences` makes that slow. With 1,000, and a new stretch of a million letters that all the sequences have, it takes 24 s. At worst, counting carriers grows with the square of their number, when one part of a stretch stays a carrier short while many sequences have another part. That takes 7 s with a `min_sequences` of 15,000.
 
 ## What's proved
-The claims are on the calls in genobank.stet, and proved.stet puts several calls together. They hold for a loaded bank as for a new one.
+These hold for a loaded bank as for a new one. The claims are on the calls in genobank.stet, and proved.stet puts several calls together.
 
-- **A sequence comes back exactly,** whatever its bytes, and however it's cut into parts to be parsed.
-- **A region is exactly that part of the whole,** from `region` or `append_region`, in one part or several. Both fail exactly when the id or the positions are out of range. `append_region` keeps what the buffer had, and a failure leaves it as it was.
-- **After a correction, the id gives exactly the new letters, and every other id gives what it did,** also once the bank is saved and loaded. The others' coded bytes stay the same too, as do the count, the original reference and the stretches that were added. `correct` fails exactly when the id is out of range, and then changes nothing.
-- **Growing the reference never changes an earlier sequence or region.** Nor does any number of calls of `add` change the original reference or a stretch that was added.
-- **A stretch is appended only if the chosen number of the bank's sequences each have all of it,** on either strand, in uppercase or lowercase. A corrected sequence counts once, and only by its new letters. The stretch has the minimum size, and only A, C, G and T. A fixed reference never grows.
-- **If the bytes that `to_bytes` gave are loaded, the bank has the same sequences, reference and growth settings.** That `from_bytes` accepts them is only tested.
+- **A sequence comes back exactly,** whatever its bytes and its size.
+- **A region is exactly that part of the whole,** from `region` or `append_region`. Both fail exactly when the id or the positions are out of range. `append_region` keeps what the buffer had, and a failure leaves it as it was.
+- **After a correction, the id gives exactly the new letters, and every other id gives what it did.** The count and the others' coded bytes stay the same. `correct` fails exactly when the id is out of range, and then changes nothing.
+- **Growing the reference never changes an earlier sequence or region.** `add` and `correct` may append stretches, but never change the original reference or a stretch that's already there.
+- **A stretch is appended only if the chosen number of the bank's sequences each have all of it,** on either strand, in uppercase or lowercase. A corrected sequence counts once, and only by its new letters. The stretch has at least `min_size` letters, and only A, C, G and T. A fixed reference never grows.
+- **A saved bank that loads has the same sequences, reference and growth settings,** with any corrections that were made.
 - **A place's letters are exactly that region of the sequence,** turned if it's on the other strand. **Making its differences in the part of the reference that it covers gives those letters,** apart from case. That part is inside the region that was asked for, and the differences and the places are in order. `places` fails exactly when the id or the region is out of range.
-- **No bytes, even with the right checksum, make `from_bytes` panic or loop forever,** and nor does extracting a sequence or a region from what it loaded.
+- **Forged bytes can't make `from_bytes` panic or loop forever, but they can use up the memory.** The same goes for extracting a sequence or a region from what it loaded. Running out of memory ends the program, so pass `max_reference_size` and look at `size_of`.
 
 Where those proofs stop:
-- The claims about `new`, `add`, `correct` and `to_bytes` cover calls that return. Inside `add`, counting carriers and growing the reference are proved to end without a panic. No other step reads the earlier sequences, forged or not. Looking for a cut and parsing a part are proved to end. That the rest of `add` doesn't panic, which is mostly the parser and building the suffix array, and that the building ends, are only tested. Their indexes and sums are checked at run time, and every `add` checks that its copies stay inside the reference. All that goes for `correct` too, except that it also moves the later sequences' bytes, and that this doesn't panic is only tested.
-- They say when a stretch may be appended, and not that it has to be, or that the reference lacked it.
-- The claims about `places` cover calls that return, and say that each place is true, not that it's the right one or that none is missing. That it doesn't panic and that it ends are only tested.
-- They say nothing about memory or time. A few forged bytes can stand for more letters than memory holds, so pass `max_reference_size` and look at `size_of`.
+- **That `places` finds the right places is only tested.** The proof would allow a place that's missing, extra, repeated or in the wrong part of the sequence, and differences that aren't the changes that were made. REVIEWS.md has some wrong answers of these kinds.
+- **That `new`, `add`, `correct`, `places` and `to_bytes` don't panic or loop forever is only tested.** The rules above cover the calls that return. Counting a stretch's carriers and growing the reference are proved to do neither, even in a forged bank, and the parser's main loops are proved to end. Elsewhere, indexes and sums are checked at run time, as is that a sequence's copies stay inside the reference.
+- That `from_bytes` accepts every saved bank, refuses a damaged one and keeps to `max_reference_size` is only tested.
+- The proofs say when a stretch may be appended, and not that it has to be, or that the reference lacked it.
+- They say nothing about memory or time.
 - They take Stet's own libraries as given, including its binary format, and that a parallel loop gives a plain loop's results.
 
 ## What's only tested
