@@ -12,6 +12,10 @@ pub fn bases(seed: Int, size: Size) -> List<u8> {
   random_bases(edit rng, size)
 }
 
+pub fn other_base(edit rng: random.Rng, base: u8) -> u8 {
+  "ACGT".bytes.filter(each => each != base)[rng.below(3)]
+}
+
 // A plain version of reading the other strand.
 pub fn flipped(text: [u8]) -> List<u8> {
   text.reversed().map(letter => {

@@ -407,6 +407,111 @@ test "a tiny reference is found if a sequence spans it" {
   expect shown(bank.places(0, 10, 16)) == ["10..16 for 10..16, 11..14 is NNN"]
 }
 
+// The genome, with the letters that the cases of a gene and its donor name.
+fn make_gene_and_donor() -> List<u8> {
+  var letters = copy genome
+  for at in [9999, 10_000, 10_499, 10_500] { letters[at] = 'A' }
+  for at in [40_000, 40_999, 41_000, 41_999] { letters[at] = 'C' }
+  letters
+}
+
+const gene_and_donor = make_gene_and_donor()
+
+fn converted(original: [u8]) -> List<u8> {
+  concat([
+    original[..10_000],
+    original[40_000..41_000],
+    original[11_000..11_500],
+    original[41_500..42_500],
+    original[12_500..],
+  ])
+}
+
+// Adds the sequence on one strand or the other, and returns the places that it would have as it is.
+fn places_in(sequence: [u8], original: [u8], is_turned: Bool, start: Int, end: Int) -> List<Place> {
+  places = bank_of(on_strand(is_turned, sequence), original).places(0, start, end)
+  if not is_turned { return places }
+  mirrored = places.map(place => Place {
+    ..place,
+    start: sequence.size - place.end,
+    end: sequence.size - place.start,
+    strand: place.strand.opposite(),
+  })
+
+  mirrored.sorted_by(place => place.start)
+}
+
+// The place of a region whose letters are all paired with those at the same positions.
+fn paired_place(sequence: [u8], original: [u8], start: Size, end: Size) -> Place {
+  var differences = List<Difference>()
+  for at in start..end {
+    if sequence[at] == original[at] { continue }
+    if edit differences.last() is some(run) and run.end == at {
+      run.end += 1
+      run.letters.push(sequence[at])
+    } else {
+      differences.push(Difference { start: at, end: at + 1, letters: [sequence[at]] })
+    }
+  }
+
+  Place {
+    start,
+    end,
+    strand: :same,
+    reference_start: start,
+    reference_end: end,
+    letters: sequence[start..end],
+    differences,
+  }
+}
+
+fn has_deletion(places: [Place]) -> Bool {
+  places.any(place => place.differences.any(each => each.letters.size < each.end - each.start))
+}
+
+test "two parts that are replaced from one other copy are each paired" {
+  (original, is_turned) = (gene_and_donor, each(false, true))
+  sequence = converted(original)
+  for (start, end) in [(9000, 13_000), (10_200, 10_800)] {
+    expect places_in(sequence, original, is_turned, start, end)
+      == [paired_place(sequence, original, start, end)]
+  }
+
+  expect shown(places_in(sequence, original, is_turned, 40_200, 40_800))
+    == ["10200..10800 for 40200..40800", "40200..40800 for 40200..40800"]
+  expect not has_deletion(places_in(sequence, original, is_turned, 0, 50_000))
+}
+
+test "so are two parts that a gene takes from its pseudogene" {
+  var rng = random.new(each(0..5)), original = copy gene_and_donor
+  for at in 0..5000 {
+    letter = original[9000 + at]
+    original[39_000 + at] = if rng.chance(0.1) {
+      samples.other_base(edit rng, letter)
+    } else {
+      letter
+    }
+  }
+
+  (sequence, is_turned) = (converted(original), each(false, true))
+  for (start, end) in [(9000, 13_000), (10_200, 10_800)] {
+    expect places_in(sequence, original, is_turned, start, end)
+      == [paired_place(sequence, original, start, end)]
+  }
+}
+
+test "two nearby insertions from one source are both insertions" {
+  (original, is_turned) = (gene_and_donor, each(false, true))
+  (first, second) = (original[40_000..41_000], original[41_000..42_000])
+  sequence =
+    concat([original[..10_000], first, original[10_000..10_500], second, original[10_500..]])
+  places = places_in(sequence, original, is_turned, 9000, 13_000)
+  expect shown(places)
+    == ["9000..15000 for 9000..13000, 10000..10000 is 1000 letters, 10500..10500 is 1000 letters"]
+  expect places[0].differences.map(each => each.letters[..]) == [first, second]
+  expect not has_deletion(places_in(sequence, original, is_turned, 0, 50_000))
+}
+
 // A region that often starts or ends at the edge of one of the places or their differences.
 fn any_region(edit rng: Rng, places: [Place], size: Size) -> (Int, Int) {
   edges = places.flat_map(place => {
