@@ -543,6 +543,16 @@ test "changes that are apart are found exactly, whether or not the reference has
   }
 }
 
+test "any number of nearby parts from one source are found exactly" (seed: u32) {
+  var rng = random.new(seed)
+  original = samples.random_bases(edit rng, 12_000)
+  descendant = Descendant.with_borrowed_parts(edit rng, original)
+  places = bank_of(descendant.letters, original).places(0, 0, original.size)
+  expected = descendant.places(original, 0, original.size)
+  expect shown(places) == shown(expected)
+  expect places == expected
+}
+
 test "any sequence's places are sound, and outlast growth, a save and a load" (seed: u32) {
   var rng = random.new(seed)
   original = samples.awkward_text(edit rng, rng.below(3000))

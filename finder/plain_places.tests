@@ -59,6 +59,36 @@ pub fn Descendant.new(edit rng: Rng, original: [u8], max_spacing: Size) -> Desce
   if rng.chance(0.5) { made.turned() } else { made }
 }
 
+// Takes several nearby parts from one source, as a gene does from its pseudogene. Each is inserted,
+// or replaces as many letters. The gene is in the reference's middle third, and the source is in
+// another, on either strand.
+pub fn Descendant.with_borrowed_parts(edit rng: Rng, original: [u8]) -> Descendant {
+  third = original.size / 3
+  (source, is_turned) = (2 * third * rng.below(2), rng.chance(0.5))
+  var made = Descendant { done: 0, clear: third }, offset = min_spacing
+  for _ in 0..rng.between(2, 12) {
+    (at, size) = (made.clear + rng.below(300), rng.between(101, 600))
+
+    // In the source, the part is right after the last one, in step with it, or anywhere near.
+    offset += [0, min(at - made.done, 400), rng.below(300)][rng.below(3)]
+    if max(at - third, offset) + size + min_spacing > third { break }
+    start = source + if is_turned { third - offset - size } else { offset }
+    var piece = Descendant { done: start, clear: start }
+    piece.pair(original[start..start + size])
+    replaced = size * rng.below(2)
+    if not is_sharp(original, at, at + replaced, piece.sides(original, is_turned)) { continue }
+
+    made.pair(original[made.done..at])
+    made.nest(if is_turned { piece.turned() } else { piece })
+    paired = made.letters.split_off(made.letters.size - replaced)
+    made.pair(paired)
+    (made.clear, offset) = (made.done + min_spacing, offset + size)
+  }
+
+  made.pair(original[made.done..])
+  if rng.chance(0.5) { made.turned() } else { made }
+}
+
 fn Descendant.turned(self) -> Descendant {
   Descendant {
     ..self,
