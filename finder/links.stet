@@ -1,8 +1,11 @@
 // Decides which segment carries on from which, across the large changes of a sequence.
 //
 // That needn't be the next one. If a copy from elsewhere is inserted, the segment after the copy
-// carries on from the one before it, and the copy is "nested" in their link. Links are chosen
-// likeliest first, and never cross.
+// carries on from the one before it, and the copy is "nested" in their link. Links never cross.
+//
+// A link is a "favorite" if neither of its segments has a likelier one at that end. As many of
+// those as possible are chosen, and then the others, likeliest first. Going by each link alone
+// would join two copies that are from one source, at the cost of both links that nest them.
 import ./blocks { Block, Gap, max_small_change }
 
 // Looking back past more segments would make a sequence of many pieces slow. An insertion of 10,000
@@ -20,8 +23,9 @@ pub fn Link.is_insertion(self) -> Bool { @gap.deleted.abs() <= max_small_change 
 
 // Returns each segment's link from an earlier one, if it has one.
 pub fn choose(segments: [[Block]]) -> List<Link?> {
+  links = candidates(segments).sorted_by(each => each.cost())
   var to_each = List<Link?>.filled(segments.size, none), from_each = copy to_each
-  for link in candidates(segments).sorted_by(each => each.cost()) {
+  for link in most_uncrossed(favorites(links, segments.size)) + links {
     if to_each[link.to] is not none or from_each[link.from] is not none { continue }
     comes_in =
       to_each[link.from + 1..link.to].any(other => other is some(it) and it.from < link.from)
@@ -48,4 +52,76 @@ fn candidates(segments: [[Block]]) -> List<Link> {
   }
 
   links
+}
+
+// Takes the links likeliest first, and returns the favorite that leads to each segment.
+fn favorites(links: [Link], segment_count: Size) -> List<Link?> {
+  var to_each = List<Link?>.filled(segment_count, none)
+  var has_to = List.filled(segment_count, false), has_from = copy has_to
+  for link in links {
+    if not (has_to[link.to] or has_from[link.from]) { to_each[link.to] = link }
+    (has_to[link.to], has_from[link.from]) = (true, true)
+  }
+
+  to_each
+}
+
+// Some links are worth more if there are more of them, or else if they're likelier.
+data Worth { count: Int = 0, insertion_count: Int = 0, negated_size: Int = 0 }
+
+Worth is Ordered
+
+fn Link.worth(self) -> Worth {
+  Worth { count: 1, insertion_count: Int(@is_insertion()), negated_size: -@gap.size() }
+}
+
+fn Worth.plus(self, other: Worth) -> Worth {
+  Worth {
+    count: @count + other.count,
+    insertion_count: @insertion_count + other.insertion_count,
+    negated_size: @negated_size + other.negated_size,
+  }
+}
+
+// Takes the link to each segment, and returns those that are worth the most without crossing.
+fn most_uncrossed(to_each: [Link?]) -> List<Link> {
+  // Each link's worth, with the best that can be nested in it.
+  var worths = List.filled(to_each.size, Worth {})
+  for each in to_each {
+    link = each else continue
+    nested = best_worths(to_each, worths, link.from + 1, link.to).last() else Worth {}
+    worths[link.to] = link.worth().plus(nested)
+  }
+
+  var chosen = List<Link>(), spans = [(0, Int(to_each.size))].list()
+  while spans.pop() is some((start, end)) {
+    best = best_worths(to_each, worths, start, end)
+    var to = end - 1
+    while to > start {
+      if best[to - start] > best[to - start - 1] and to_each[to] is some(link) {
+        chosen.push(link)
+        spans.push((link.from + 1, link.to))
+        to = link.from
+      } else {
+        to -= 1
+      }
+    }
+  }
+
+  chosen
+}
+
+// For each segment from `start` up to `end`, the most that the links from `start` to it are worth.
+fn best_worths(to_each: [Link?], worths: [Worth], start: Int, end: Int) -> List<Worth> {
+  var best = List<Worth>()
+  for to in start..end {
+    var most = best.last() else Worth {}
+    if to_each[to] is some(link) and link.from >= start {
+      most = max(most, best[link.from - start].plus(worths[to]))
+    }
+
+    best.push(most)
+  }
+
+  best
 }
