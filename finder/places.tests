@@ -512,6 +512,35 @@ test "two nearby insertions from one source are both insertions" {
   expect not has_deletion(places_in(sequence, original, is_turned, 0, 50_000))
 }
 
+test "a tail of A isn't paired with the letters after a fragment" {
+  original = "GATTACAGGCTTACGATCCGTAGAAAACTGCATGGTCAGTTCGAGGATCCATTGCAACGTCTAGCA".bytes
+  (sequence, is_turned) = (concat([original[..40], "A".repeat(12)]), each(false, true))
+  expect shown(places_in(sequence, original, is_turned, 0, 66)) == ["0..40 for 0..40"]
+  expect places_in(sequence, original, is_turned, 42, 48) == []
+}
+
+// Other bases than each of the letters.
+fn unlike(edit rng: Rng, letters: [u8]) -> List<u8> {
+  letters.map(letter => samples.other_base(edit rng, letter))
+}
+
+test "unrelated letters at both ends are in no place" {
+  size = each(1, 3, 8, 12, 16)
+  var rng = random.new(size)
+  head = unlike(edit rng, genome[1000 - size..1000])
+  sequence = concat([head, genome[1000..2000], unlike(edit rng, genome[2000..2000 + size])])
+  expect shown(places_in(sequence, genome, each(false, true), 0, 50_000))
+    == ["{size}..{size + 1000} for 1000..2000"]
+}
+
+test "substitutions near an end are found" {
+  var rng = random.new(1), changed = copy genome
+  (start, end, first, last) = each((1000, 2000, 1009, 1990), (0, 50_000, 0, 49_999))
+  for at in [first, last] { changed[at] = samples.other_base(edit rng, genome[at]) }
+  expect places_in(changed[start..end], genome, each(false, true), 0, 50_000)
+    == [Place { ..paired_place(changed, genome, start, end), start: 0, end: end - start }]
+}
+
 // A region that often starts or ends at the edge of one of the places or their differences.
 fn any_region(edit rng: Rng, places: [Place], size: Size) -> (Int, Int) {
   edges = places.flat_map(place => {
