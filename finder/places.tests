@@ -582,6 +582,57 @@ test "any number of nearby parts from one source are found exactly" (seed: u32) 
   expect places == expected
 }
 
+// Changes some of the letters, which go outward from a fragment. Also returns how many README.md's
+// rule pairs: they end where matches are furthest ahead of three for each mismatch.
+fn frayed(edit rng: Rng, outward: [u8]) -> (List<u8>, Int) {
+  chance = [0.1, 0.3, 0.75, 1.0][rng.below(4)]
+  var letters = copy outward, paired_count = 0, lead = 0, best_lead = 0
+  for at, edit letter in letters {
+    if rng.chance(0.1) {
+      letter = 'N'
+    } else if rng.chance(chance) {
+      (letter, lead) = (samples.other_base(edit rng, letter), lead - 3)
+    } else {
+      lead += 1
+    }
+
+    if lead >= best_lead { (paired_count, best_lead) = (at + 1, lead) }
+  }
+
+  (letters, paired_count)
+}
+
+test "both ends of a fragment are paired while three in four match, on either strand" (seed: u32) {
+  var rng = random.new(seed)
+  original = samples.random_bases(edit rng, 300)
+  (start, end) = (rng.between(1, 100), rng.between(200, 299))
+  (head, head_count) = frayed(edit rng, original[1..start].reversed().first_items(rng.below(25)))
+  (tail, tail_count) = frayed(edit rng, original[end..299].first_items(rng.below(25)))
+  sequence = concat([head.reversed(), original[start..end], tail])
+  in_step = concat([original[..start - head.size], sequence])
+  expected = Place {
+    ..paired_place(in_step, original, start - head_count, end + tail_count),
+    start: head.size - head_count,
+    end: sequence.size - tail.size + tail_count,
+  }
+
+  expect places_in(sequence, original, each(false, true), 0, original.size) == [expected]
+}
+
+test "an insertion or a deletion is found 20 letters from either end, on either strand" (
+  seed: u32,
+) {
+  var rng = random.new(seed)
+  (start, size) = (rng.below(40_000), rng.between(1, 16))
+  (inserted, deleted) = if rng.chance(0.5) { (size, 0) } else { (0, size) }
+  (at, end) = (start + each(20, 180), start + 200 + deleted)
+  sequence = concat([genome[start..at], "R".repeat(inserted), genome[at + deleted..end]])
+  [place] = places_in(sequence, genome, each(false, true), 0, 50_000) else panic("not one place")
+  expect place.letters == sequence and (place.reference_start, place.reference_end) == (start, end)
+  expect place.differences.map(each => (each.letters.size, each.end - each.start))
+    == [(inserted, deleted)]
+}
+
 test "any sequence's places are sound, and outlast growth, a save and a load" (seed: u32) {
   var rng = random.new(seed)
   original = samples.awkward_text(edit rng, rng.below(3000))
