@@ -93,6 +93,12 @@ pub fn divided(blocks: [Block], are_together: fn(Block, Block) -> Bool) -> List<
 // A segment is some blocks in a row that have only small changes between them.
 pub fn segments(blocks: [Block]) -> List<[Block]> { divided(blocks, (a, b) => a.is_near(b)) }
 
+// The part of the reference that a segment covers, as a block from its first letter.
+pub fn span(segment: [Block]) -> Block {
+  (first, last) = (segment[0], segment[segment.size - 1])
+  first.part(0, max(last.cursor_end() - first.cursor, first.size))
+}
+
 // Returns the copies from the original reference, in the sequence's order. Copies from added
 // stretches are left out, and so count as new letters.
 pub fn copied_blocks(coded: [u8], original_size: Size) -> List<Block> {

@@ -16,7 +16,7 @@ const min_firm_size = 64
 
 // Letters have resumed after a small change if the first few of them score this much. Unrelated
 // ones do that about once in a million tries.
-const resume_gain = 10
+pub const resume_gain = 10
 const resume_size = 64
 
 // Returns the chain's pairs from `start` up to `end` in the reference. The chain is on the
@@ -91,7 +91,7 @@ fn grown(reading: Reading, block: Block, next: Block) -> Block {
 
 // Looks for a small insertion or deletion after which the letters before the next block mostly
 // match. Where changes are dense, the parser spells those out.
-fn resumed(reading: Reading, block: Block, next: Block) -> Block? {
+pub fn resumed(reading: Reading, block: Block, next: Block) -> Block? {
   var best: Block? = none, best_gain = resume_gain - 1
   for shift in -max_small_change..=max_small_change {
     (position, cursor) = (block.end() + max(shift, 0), block.cursor_end() + max(-shift, 0))

@@ -3,6 +3,7 @@
 // The coded copies show nearly all of that already. But the parser only had to be brief, and not
 // right about where each letter came from, so they're corrected by comparing some letters.
 import ./blocks { Block }
+import ./ends
 import ./reading { Reading }
 import ./repeats
 import ./scores
@@ -10,11 +11,9 @@ import ./scores
 // Returns the blocks in the sequence's order.
 pub fn blocks_of(reading: Reading) -> List<Block> {
   forward = repeats.moved_on(reading, sure_blocks(reading))
-  var backward = repeats.moved_on(reading.turned(), reading.turn(forward))
-  grow_last(reading.turned(), edit backward)
-  var paired = reading.turn(backward)
-  grow_last(reading, edit paired)
-  with_inversions(reading, paired)
+  backward = repeats.moved_on(reading.turned(), reading.turn(forward))
+  with_start = reading.turn(ends.with_last_paired(reading.turned(), backward))
+  with_inversions(reading, ends.with_last_paired(reading, with_start))
 }
 
 // The copies from the original reference, without the segments that could be chance.
@@ -22,25 +21,10 @@ fn sure_blocks(reading: Reading) -> List<Block> {
   copied = blocks.copied_blocks(reading.record.coded, reading.original.size)
   var sure = List<Block>()
   for segment in blocks.segments(copied) {
-    (first, last) = (segment[0], segment[segment.size - 1])
-    span = first.part(0, max(last.cursor_end() - first.cursor, first.size))
-    if reading.is_evidence(span) { sure.extend(segment) }
+    if reading.is_evidence(blocks.span(segment)) { sure.extend(segment) }
   }
 
   sure
-}
-
-// Pairs the sequence's last letters if they're as many as the reference's, or else as far as they
-// mostly match or are unknown.
-fn grow_last(reading: Reading, edit paired: [Block]) {
-  edit last = paired.last() else return
-  rest = last.following(reading.room_after(last))
-  ends_both = rest.end() == reading.size() and rest.cursor_end() == reading.original.size
-  last.size += if ends_both {
-    rest.size
-  } else {
-    scores.compare(reading, rest, rest.following(0)).best_size
-  }
 }
 
 // Adds the inversions that are too short for the parser to find. Each can only be in one position,

@@ -76,7 +76,7 @@ pub fn Reading.is_evidence(self, block: Block) -> Bool {
 
 // The parser finds any match of this many bases. By chance, a run of so many is in the longest
 // human chromosome once in 36 million.
-const min_evidence = 27
+pub const min_evidence = 27
 
 const bases = ascii_set("ACGTacgt")
 

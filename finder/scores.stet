@@ -56,7 +56,7 @@ pub fn matching_before(reading: Reading, block: Block, limit: Int) -> Int {
   matching_after(reading.turned(), reading.turn_block(block), limit)
 }
 
-fn scores_of(reading: Reading, block: Block) -> List<Int> {
+pub fn scores_of(reading: Reading, block: Block) -> List<Int> {
   own = reading.letters(block.position, block.end())
   theirs = reading.reference(block.strand, block.cursor, block.cursor_end())
   List.filled_by(block.size, at => score_of(own[at], theirs[at]))
