@@ -541,6 +541,53 @@ test "substitutions near an end are found" {
     == [Place { ..paired_place(changed, genome, start, end), start: 0, end: end - start }]
 }
 
+const imperfect_repeat = concat([
+  "ATAAGGGATTGAGGGGTGAGTGTGCGGGTATTCACTTCAGATGTTGTATAGCCTCGATGTAGCAAGTACACTGGGCTTTG",
+  "ACTTCGCGGATGTACGGGCATGACACCCCGACTCGACCAGTAGGCTGTCATGCCGGAAGGATCCAGACTCGCCCAGTACG",
+  "CTGTCATGCCGGATGCATCCAGACTCGACCAGTAGGCTGTCATGCCGGATGGATCCAGTCTTGTCCGCAACCAGCCCCAA",
+  "TAAATACATCGTATGTATTGTTGCCTAGCGGAATGGAGCGTCAAGCGGCGGTCTTATCTACTTAACATATCGCCTGTCCG",
+  "ACTTCGTT",
+])
+
+test "a short doubling in an imperfect tandem repeat has no place of its own" {
+  (original, is_turned) = (imperfect_repeat, each(false, true))
+  sequence = concat([original[..158], original[124..]])
+  places = places_in(sequence, original, is_turned, 0, 328)
+  expect shown(places) == ["0..362 for 0..328, 124..124 is 34 letters"]
+  expect places[0].differences[0].letters == original[124..158]
+  expect shown(places_in(sequence, original, is_turned, 125, 126)) == ["159..160 for 125..126"]
+}
+
+const repeat_of_nine = concat([
+  "TGGTTGTTTCCTAGTTGAACAGCTACCCAAATACCATAATAAGACAACACGCCCAGTTAGTCTAACCTGAGGTCGCGTAA",
+  "AAGCTCACCACAAGGAGTGGACCTGTGTACGAAGTAGCGGAAGTAGCGGAAATAGCGGAAGTAGCGGAGGTAGCGGAAGT",
+  "AGGGGAAGTAGCGGAAGTAGCGGAAGTAGCGGAAGTAGCGGAAGTAGCGGAAGTAGCGGAAGTCGCGGAAGTAGCGGAAG",
+  "TAGCGGAAGTAGCGGAAGCGGCGTAAGTAGCGGAAGTAGCGGAAGTAGCGGAGGGTGTGTGCTAGATCACCCTCAAACGG",
+  "GAGAATAGCCGGGGTCTCGGCGAAGACAACGCGGAGGCTTCAGAACACCTTATACTGACTGATCCCGCACTTGGGGTCCT",
+])
+
+test "a short doubling is one insertion, though the parser took it in two steps" {
+  sequence = concat([repeat_of_nine[..185], repeat_of_nine[153..]])
+  expect shown(places_in(sequence, repeat_of_nine, each(false, true), 0, 400))
+    == ["0..432 for 0..400, 153..153 is 32 letters"]
+}
+
+const repeat_of_71 = concat([
+  "GGTCACCACATGAACACCCTGTATCCTGACGTTTCTTAAAGCACATCGGTAAAGCACGACGAAGGATCGTGATTCCCTAA",
+  "TTCGTTAAAGTATCCGACGCCGTATAAGATTAATTAAGTTGCGCTGTTCTACTACAGTTGCCTGGTGCATGGCCCGCTTC",
+  "CTAATTAAGTTGCGCTGTTCTACTACAATTGCCTGGTCCATGGCCCGCTTCCTAATTAAGTTGCGCTGTTCTACTACAGT",
+  "TGCCTGGTGCATGGCCCGCTTCCTAATTAAGTTGCGCTGTTATACTACAGTTCCCTGGTGCATGGCCCGCTTGCTAATTA",
+  "AGTTGCGCTGTTCTACTACAGTTGCCTGGTGCATGGCCCGCTTCCAGAGGGATCCATAGTCGTGGCGGGCTTGTCCACTT",
+  "AGAACGTTCGGTTAACGTTCAAAATGGTAGCTGGTGCGCTTGGGTTATTGGTATTGCGGGAGCCAAAGGTCGCCG",
+])
+
+test "new letters at an imperfect tandem repeat are one insertion" {
+  inserted = "ATAACTTTTGCTAGTCTTGCAGTCAAAGATCAACATGCGC"
+  sequence = concat([repeat_of_71[..110], inserted, repeat_of_71[110..]])
+  expect shown(places_in(sequence, repeat_of_71, each(false, true), 0, 475))
+    == ["0..515 for 0..475, 110..110 is 40 letters"]
+}
+
 // A region that often starts or ends at the edge of one of the places or their differences.
 fn any_region(edit rng: Rng, places: [Place], size: Size) -> (Int, Int) {
   edges = places.flat_map(place => {
