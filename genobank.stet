@@ -268,6 +268,13 @@ pub fn Bank.places(self, id: Int, start: Int, end: Int) -> List<Place> fails Loo
 
   claim if succeeds { result.is_sorted_by(place => place.start) }
 
+  // No place is listed twice.
+  claim if succeeds {
+    result.all_distinct(place => {
+      (place.start, place.end, place.strand, place.reference_start, place.reference_end)
+    })
+  }
+
   _ = @entry(id)
   original = @original()
   if not (0 <= start <= end <= original.size) { fail :outside_reference(start, end, original.size) }

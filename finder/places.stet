@@ -20,12 +20,18 @@ pub data Place {
   differences: List<Difference>,
 }
 
+// Two places are the same if they have the same letters of the sequence for those of the reference.
+pub fn key_of(place: Place) -> (Size, Size, Strand, Size, Size) {
+  (place.start, place.end, place.strand, place.reference_start, place.reference_end)
+}
+
 // A place ends at an insertion of more letters than this.
 const max_insertion = 10_000
 
 // Returns the places in the sequence's order.
 pub fn find(reading: Reading, start: Size, end: Size) -> List<Place> {
   claim are_true(result, reading, start, end) and result.is_sorted_by(place => place.start)
+  claim result.all_distinct(place => key_of(place))
 
   var places = List<Place>()
   for chain in chains.of(reading, pairing.blocks_of(reading)) {

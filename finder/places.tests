@@ -680,6 +680,36 @@ test "an insertion or a deletion is found 20 letters from either end, on either 
     == [(inserted, deleted)]
 }
 
+// Returns 150 random bases on each side of some units that have one letter in 25 changed.
+fn with_imperfect_repeat(edit rng: Rng) -> List<u8> {
+  unit = samples.random_bases(edit rng, rng.between(5, 100))
+  repeat = unit.repeat(rng.between(3, 12)).map(letter => {
+    if rng.below(25) == 0 { samples.other_base(edit rng, letter) } else { letter }
+  })
+
+  concat([samples.random_bases(edit rng, 150), repeat, samples.random_bases(edit rng, 150)])
+}
+
+test "one short change in an imperfect tandem repeat is one difference of one place" (seed: u32) {
+  var rng = random.new(seed)
+  for _ in 0..30 {
+    original = with_imperfect_repeat(edit rng)
+    (at, size) = (rng.between(150, original.size - 150), rng.between(1, 100))
+    (inserted, deleted) = match rng.below(4) {
+      0 => (samples.random_bases(edit rng, size), 0)
+      1 => (List<u8>(), size)
+      else => (copy original[at - size..at], 0)
+    }
+
+    sequence = concat([original[..at - deleted], inserted, original[at..]])
+    lowest = min(original.size, sequence.size) - samples.common_size_at_end(original, sequence)
+    letters = copy sequence[lowest..][..inserted.size]
+    places = places_in(sequence, original, rng.chance(0.5), 0, original.size)
+    expect places.map(place => (place.letters, place.differences))
+      == [(sequence, [Difference { start: lowest, end: lowest + deleted, letters }].list())]
+  }
+}
+
 test "any sequence's places are sound, and outlast growth, a save and a load" (seed: u32) {
   var rng = random.new(seed)
   original = samples.awkward_text(edit rng, rng.below(3000))
