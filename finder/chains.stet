@@ -3,7 +3,7 @@
 import ./blocks { Block }
 import ./coverage { Coverage }
 import ./links { Link }
-import ./reading { Reading }
+import ./reading { Reading, min_evidence }
 import ./scores
 
 // A second copy of more letters than this makes a place of its own.
@@ -26,6 +26,10 @@ pub fn of(reading: Reading, copied: [Block]) -> List<List<Block>> {
         own = chain_of[it.from]
       }
 
+      if it.is_insertion() and it.gap.inserted - it.gap.deleted <= max_inserted_copy {
+        for nested in it.from + 1..number { chains[chain_of[nested]].is_short = true }
+      }
+
       // The parser gave the letters that could be on either side of a break to the earlier one.
       // That would let a nested copy cover them by chance, and put a break elsewhere on the other
       // strand.
@@ -43,7 +47,9 @@ pub fn of(reading: Reading, copied: [Block]) -> List<List<Block>> {
   without_short_copies(reading, chains)
 }
 
-data Chain { blocks: List<Block> = [], is_inversion: Bool = false }
+// A chain is short if it's inside a short insertion. In a tandem repeat, its letters may still go
+// on matching far beyond that.
+data Chain { blocks: List<Block> = [], is_inversion: Bool = false, is_short: Bool = false }
 
 // Grows the block backward while its letters match, and takes them from the end of the other chain.
 fn take_back(reading: Reading, edit block: Block, edit other: [Block]) {
@@ -56,12 +62,12 @@ fn take_back(reading: Reading, edit block: Block, edit other: [Block]) {
 // Leaves out each short piece whose letters of the reference a long one has too. The pieces of a
 // chain are between its large deletions.
 fn without_short_copies(reading: Reading, chains: [Chain]) -> List<List<Block>> {
-  long = chains.flat_map(chain => chain.pieces_where(piece => is_long(reading, piece)))
+  long = chains.flat_map(chain => chain.pieces_where(piece => chain.is_long(reading, piece)))
   coverage = Coverage.of(long)
   kept = chains.map(chain => chain.pieces_where(piece => {
     middle = piece[piece.size / 2].halves().1.part(0, 1)
     is_copy = coverage.overlaps(middle) or coverage.overlaps(reading.turn_block(middle))
-    chain.is_inversion or not is_copy or is_long(reading, piece)
+    chain.is_inversion or not is_copy or chain.is_long(reading, piece)
   }))
 
   kept.filter(chain => not chain.is_empty())
@@ -77,8 +83,9 @@ fn Chain.pieces_where(self, is_kept: fn([Block]) -> Bool) -> List<Block> {
 }
 
 // This also counts the letters at either end that match, but that a neighbor has.
-fn is_long(reading: Reading, piece: [Block]) -> Bool {
+fn Chain.is_long(self, reading: Reading, piece: [Block]) -> Bool {
   size = piece.sum(block => block.size)
+  if @is_short or size < min_evidence { return false }
   if size > max_inserted_copy { return true }
   before = scores.matching_before(reading, piece[0], max_inserted_copy)
   after = scores.matching_after(reading, piece[piece.size - 1], max_inserted_copy)

@@ -21,7 +21,7 @@ pub data Place {
 }
 
 // Two places are the same if they have the same letters of the sequence for those of the reference.
-pub fn key_of(place: Place) -> (Size, Size, Strand, Size, Size) {
+fn key_of(place: Place) -> (Size, Size, Strand, Size, Size) {
   (place.start, place.end, place.strand, place.reference_start, place.reference_end)
 }
 
@@ -43,7 +43,26 @@ pub fn find(reading: Reading, start: Size, end: Size) -> List<Place> {
   }
 
   places.sort_by(place => place.start)
-  places
+  once_each(places)
+}
+
+// A chain can pair some letters just as one that's nested in it does.
+fn once_each(take sorted: List<Place>) -> List<Place> {
+  claim every place in result { (old sorted).has(place) }
+  claim if (old sorted).is_sorted_by(place => place.start) {
+    result.is_sorted_by(place => place.start)
+  }
+
+  claim result.all_distinct(place => key_of(place))
+
+  var seen = Set<(Size, Size, Strand, Size, Size)>(), kept = List<Place>()
+  for place in take sorted {
+    invariant every each in kept { seen.has(key_of(each)) }
+
+    if seen.add(key_of(place)) { kept.push(place) }
+  }
+
+  kept
 }
 
 spec fn are_true(places: [Place], reading: Reading, start: Int, end: Int) -> Bool {
