@@ -47,17 +47,23 @@ pub fn settled(reading: Reading, chain: [Block], start: Size, end: Size) -> List
   blocks.filter_map(block => block.within(start, end))
 }
 
-// Whether the block is between two others, and neither would grow as far as its middle.
+// Whether the block is between others, and none would grow as far as its middle. A short neighbor
+// may be a wrong turn, so the block beyond that is tried too.
 fn is_firm(reading: Reading, chain: [Block], number: Int) -> Bool {
-  three = chain.slice(number - 1, number + 2) else return false
-  three[1].size >= min_firm_size
-    and keeps_half(reading, three)
-    and keeps_half(reading.turned(), reading.turn(three))
+  if not (0 < number < chain.size - 1) or chain[number].size < min_firm_size { return false }
+  keeps_half(reading, chain[..number + 1].last_items(3))
+    and keeps_half(reading.turned(), reading.turn(chain[number..].first_items(3)))
 }
 
+// Whether the last block keeps some of its first half.
 fn keeps_half(reading: Reading, blocks: [Block]) -> Bool {
-  half = blocks[1].halves().0
-  half.after(grown(reading, blocks[0], half)) is not none
+  half = blocks[blocks.size - 1].halves().0
+  for earlier in reverse blocks[..blocks.size - 1] {
+    if half.after(grown(reading, earlier, half)) is none { return false }
+    if earlier.size >= min_firm_size { break }
+  }
+
+  true
 }
 
 fn settle(reading: Reading, group: [Block], edit blocks: List<Block>) {
