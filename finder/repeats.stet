@@ -4,7 +4,7 @@
 // change, and at the start of each part. The right one is the copy that carries on from a neighbor,
 // or else the nearest.
 import ./blocks { Block, max_small_change }
-import ./reading { Reading }
+import ./reading { Reading, min_evidence }
 import ./scores
 import ./strands { Strand, turned }
 
@@ -15,6 +15,9 @@ const max_distance = 10_000
 // substitution.
 const probe_size = 16
 const probe_count = 3
+
+// More letters than this match by chance only once in 250,000 tries.
+const max_chance_size = 8
 
 // Moves blocks toward the ones before them, wherever their letters fit as well.
 pub fn moved_on(reading: Reading, copied: [Block]) -> List<Block> {
@@ -51,7 +54,7 @@ fn moved_like(block: Block, from: Block, to: Block) -> Block {
 fn adjoining_copy(reading: Reading, last: Block, block: Block) -> Block? {
   if last.is_near(block) or last.is_in_step(block) { return none }
   in_step = Block { ..block, strand: last.strand, cursor: block.position - last.lead() }
-  if fits_as_well(reading, in_step, block) { return in_step }
+  if fitting_part(reading, in_step, block) is some(part) { return part }
 
   radius = min(block.position - last.end(), max_distance) + max_small_change
   if distance(reading, last, block) <= radius and block.strand == last.strand { return none }
@@ -108,8 +111,15 @@ fn distance(reading: Reading, last: Block, next: Block) -> Int {
 }
 
 fn fits_as_well(reading: Reading, other: Block, block: Block) -> Bool {
-  0 <= other.cursor
-    and other.cursor_end() <= reading.original.size
-    and scores.compare(reading, other, block).whole_gain is some(gain)
-    and gain >= 0
+  fitting_part(reading, other, block) == other
+}
+
+// All of the other block if it fits as well, or else all but a few last letters, which may match
+// the wrong copy by chance.
+fn fitting_part(reading: Reading, other: Block, block: Block) -> Block? {
+  if other.cursor < 0 or other.cursor_end() > reading.original.size { return none }
+  comparison = scores.compare(reading, other, block)
+  if comparison.whole_gain is some(gain) and gain >= 0 { return other }
+  size = comparison.best_size
+  if size >= max(block.size - max_chance_size, min_evidence) { other.part(0, size) } else { none }
 }
