@@ -588,6 +588,22 @@ test "new letters at an imperfect tandem repeat are one insertion" {
     == ["0..515 for 0..475, 110..110 is 40 letters"]
 }
 
+test "a large deletion in either copy of a doubled region is a difference" {
+  is_turned = each(false, true)
+  in_second = concat([genome[..12_000], genome[10_000..10_500], genome[11_500..]])
+  expect shown(places_in(in_second, genome, is_turned, 10_200, 11_800))
+    == ["10200..11800 for 10200..11800", "12200..12800 for 10200..11800, 10500..11500 deleted"]
+
+  in_first = concat([genome[..10_500], genome[11_500..12_000], genome[10_000..]])
+  expect shown(places_in(in_first, genome, is_turned, 10_200, 11_800))
+    == ["10200..10800 for 10200..11800, 10500..11500 deleted", "11200..12800 for 10200..11800"]
+}
+
+test "a copy from far away is no deletion, though some letters are doubled beside it" {
+  sequence = concat([genome[..10_200], genome[40_000..41_000], genome[10_000..]])
+  expect not has_deletion(places_in(sequence, genome, each(false, true), 0, 50_000))
+}
+
 // A region that often starts or ends at the edge of one of the places or their differences.
 fn any_region(edit rng: Rng, places: [Place], size: Size) -> (Int, Int) {
   edges = places.flat_map(place => {
