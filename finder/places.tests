@@ -726,6 +726,19 @@ test "one short change in an imperfect tandem repeat is one difference of one pl
   }
 }
 
+test "a deletion of any part of one copy is that copy's one difference" (seed: u32) {
+  var rng = random.new(seed)
+  size = rng.between(1, 3000)
+  (start, end) = (10_000 - rng.between(120, 1000), 10_000 + size + rng.between(120, 1000))
+  (whole, shortened) =
+    (copy genome[start..end], concat([genome[start..10_000], genome[10_000 + size..end]]))
+  copies = if each(false, true) { [whole, shortened] } else { [shortened, whole] }
+  sequence = concat([genome[..start], copies[0], copies[1], genome[end..]])
+  places = places_in(sequence, genome, rng.chance(0.5), 0, 50_000)
+  expect places.map(place => place.differences.map(each => (each.end - each.start, each.letters)))
+    == copies.map(each => List.filled(Int(each != whole), (size, List<u8>())))
+}
+
 test "any sequence's places are sound, and outlast growth, a save and a load" (seed: u32) {
   var rng = random.new(seed)
   original = samples.awkward_text(edit rng, rng.below(3000))
