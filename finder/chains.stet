@@ -2,12 +2,9 @@
 // sequence and the reference. Each of its places is a part of it.
 import ./blocks { Block }
 import ./coverage { Coverage }
-import ./links { Link }
+import ./links { Link, max_inserted_copy }
 import ./reading { Reading, min_evidence }
 import ./scores
-
-// A second copy of more letters than this makes a place of its own.
-const max_inserted_copy = 100
 
 pub fn of(reading: Reading, copied: [Block]) -> List<List<Block>> {
   segments = blocks.segments(copied)

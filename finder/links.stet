@@ -12,12 +12,25 @@ import ./blocks { Block, Gap, max_small_change }
 // letters can't hold so many.
 const max_nested = 1000
 
+// A second copy of more letters than this makes a place of its own.
+pub const max_inserted_copy = 100
+
+// Beyond this, letters between two copies are taken to have come from elsewhere, as a transposon's.
+const max_deletion_in_copy = 10_000
+
 // `from` and `to` are the numbers of two segments on one strand.
 pub data Link { from: Size, to: Size, gap: Gap }
 
 // An insertion is one change, however long it is, and any other reading of it takes two. Apart from
 // that, the smaller change is the likelier.
-fn Link.cost(self) -> (Bool, Int) { (not @is_insertion(), @gap.size()) }
+fn Link.cost(self) -> (Bool, Int) { (not @is_insertion(), @size()) }
+
+// A link that leads to a second copy and also nests others takes two changes at one position. It's
+// likelier that what it nests is a part of either copy, which has a deletion.
+fn Link.size(self) -> Int {
+  is_two_changes = -@gap.deleted > max_inserted_copy and @from + 1 < @to
+  if is_two_changes { max(@gap.size(), max_deletion_in_copy) } else { @gap.size() }
+}
 
 pub fn Link.is_insertion(self) -> Bool { @gap.deleted.abs() <= max_small_change }
 
@@ -72,7 +85,7 @@ data Worth { count: Int = 0, insertion_count: Int = 0, negated_size: Int = 0 }
 Worth is Ordered
 
 fn Link.worth(self) -> Worth {
-  Worth { count: 1, insertion_count: Int(@is_insertion()), negated_size: -@gap.size() }
+  Worth { count: 1, insertion_count: Int(@is_insertion()), negated_size: -@size() }
 }
 
 fn Worth.plus(self, other: Worth) -> Worth {
