@@ -407,6 +407,12 @@ test "a tiny reference is found if a sequence spans it" {
   expect shown(bank.places(0, 10, 16)) == ["10..16 for 10..16, 11..14 is NNN"]
 }
 
+test "a tiny reference is found whichever of its letters are unknown" {
+  var original = copy genome[..each(1, 12, 26)]
+  original[each(0..original.size)] = each(u8('N'), 'R')
+  expect changes_in(bank_of(original, original), 0, original.size) == ["0..{original.size}"]
+}
+
 // The genome, with the letters that the cases of a gene and its donor name.
 fn make_gene_and_donor() -> List<u8> {
   var letters = copy genome
