@@ -64,12 +64,11 @@ pub fn Reading.room_after(self, block: Block) -> Int {
 // Whether the block covers too many of the reference's bases to match by chance, or all of a tiny
 // reference. Unknown letters don't count, since any gap matches another.
 pub fn Reading.is_evidence(self, block: Block) -> Bool {
+  if @original.size < min_evidence { return block.size == @original.size }
   start = if block.strand == :same { block.cursor } else { @original.size - block.cursor_end() }
   covered = @original[start..start + block.size]
   var at = 0
-  for _ in 0..min(min_evidence, @original.size) {
-    at += 1 + (covered[at..].find_in(bases) else return false)
-  }
+  for _ in 0..min_evidence { at += 1 + (covered[at..].find_in(bases) else return false) }
 
   true
 }
