@@ -610,6 +610,19 @@ test "a copy from far away is no deletion, though some letters are doubled besid
   expect not has_deletion(places_in(sequence, genome, each(false, true), 0, 50_000))
 }
 
+test "a long gap at a sequence's end is paired, and one that has grown shifts a gene" {
+  is_turned = each(false, true)
+  partly_read = concat([genome[..20_000], "N".repeat(29_990)])
+  expect shown(places_in(partly_read, genome, is_turned, 10_000, 12_000))
+    == ["10000..12000 for 10000..12000"]
+  expect shown(places_in(partly_read, genome, is_turned, 30_000, 30_010))
+    == ["30000..30010 for 30000..30010, 30000..30010 is NNNNNNNNNN"]
+
+  original = concat(["N".repeat(30_000), genome[..20_000]])
+  expect shown(places_in(concat(["NNNNN", original]), original, is_turned, 40_000, 42_000))
+    == ["40005..42005 for 40000..42000"]
+}
+
 // A region that often starts or ends at the edge of one of the places or their differences.
 fn any_region(edit rng: Rng, places: [Place], size: Size) -> (Int, Int) {
   edges = places.flat_map(place => {

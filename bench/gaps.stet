@@ -1,0 +1,61 @@
+// Times the search for a gene in sequences that have a long gap of N somewhere else.
+import genobank { Bank }
+import random
+import ../coder/letters { other_strand }
+import ../synthetic { Population }
+
+const call_count = 2000
+const gene_size = 2000
+const time_limit = 1s
+
+data Mismatch { start: Int }
+data TooSlow { time: Duration }
+
+fn main() {
+  var rng = random.new(1)
+  genome = rng.bytes(5_000_000).map(byte => "ACGT".bytes[byte & 3])
+  bases = genome[..2_000_000]
+  ask("partly read", genome, bases + gap(2_999_000), 1_000_000, 1_000_000)
+  ask("a longer first gap", gap(3_000_000) + bases, gap(3_000_005) + bases, 4_000_000, 4_000_005)
+  ask_partly_read_members()
+}
+
+fn gap(size: Size) -> List<u8> { List.filled(size, u8('N')) }
+
+// The sequence has the gene from `start` unchanged, at `position`. It's asked on both strands.
+fn ask(name: Str, reference: [u8], sequence: [u8], start: Int, position: Int) {
+  var bank = Bank.new(reference)
+  for (letters, expected) in [
+    (copy sequence, position),
+    (other_strand(sequence), sequence.size - position - gene_size),
+  ] {
+    id = bank.add(letters)
+    [place] = bank.places(id, start, start + gene_size) else fail Mismatch { start }
+    if place.start != expected or place.letters != reference[start..][..gene_size] or not place.differences.is_empty() {
+      fail Mismatch { start }
+    }
+
+    time_calls(name, bank, start, _ => id)
+  }
+}
+
+// Each member has N from 2,000,000 on.
+fn ask_partly_read_members() {
+  population = Population.new(5_000_000)
+  var bank = Bank.new(population.reference)
+  for member in 0..call_count {
+    var sequence = population.sequence(member)
+    sequence[2_000_000..].fill('N')
+    _ = bank.add(sequence)
+  }
+
+  time_calls("partly read members", bank, 1_000_000, call => call)
+}
+
+fn time_calls(name: Str, bank: Bank, start: Int, id_of: fn(Int) -> Int) {
+  began = Clock.monotonic()
+  for call in 0..call_count { _ = bank.places(id_of(call), start, start + gene_size) }
+  time = Clock.monotonic() - began
+  Console.print("{name.pad_end(40)}{"{time.ms()}".pad_start(6)} ms")
+  if time > time_limit { fail TooSlow { time } }
+}
