@@ -19,6 +19,7 @@ import ./coder/reference { Reference }
 import ./coder/shelf { Entry, Shelf }
 import ./coder/sightings
 import ./finder/differences
+import ./finder/gaps { Gaps }
 import ./finder/meaning
 import ./finder/places
 import ./finder/reading { Reading }
@@ -32,7 +33,7 @@ pub type SequenceCount = sightings.SequenceCount
 pub type StretchSize = sightings.StretchSize
 
 // There's no pool if the reference is fixed.
-pub type Bank { reference: Reference, shelf: Shelf = Shelf.new(), pool: Pool? }
+pub type Bank { reference: Reference, gaps: Gaps, shelf: Shelf = Shelf.new(), pool: Pool? }
   claim every entry in @shelf.entries { entry.outline.reference_size <= @reference.text.size }
   claim @reference.pieces.size > 0
   // The pool numbers the sequences by their ids. After a load, it has yet to see them.
@@ -72,7 +73,7 @@ pub fn Bank.new(original: [u8], growth: Growth? = Growth {}) -> Bank {
 
   var reference = Reference.new()
   reference.append(original)
-  Bank { reference, pool: growth.map(rule => Pool.new(rule)) }
+  Bank { reference, gaps: Gaps.of(original), pool: growth.map(rule => Pool.new(rule)) }
 }
 
 // Stores a sequence and returns its id. Ids count up from 0. Any stretch that has now recurred
@@ -278,7 +279,7 @@ pub fn Bank.places(self, id: Int, start: Int, end: Int) -> List<Place> fails Loo
   _ = @entry(id)
   original = @original()
   if not (0 <= start <= end <= original.size) { fail :outside_reference(start, end, original.size) }
-  places.find(Reading.new(@shelf.record(id), @reference.text, original), start, end)
+  places.find(Reading.new(@shelf.record(id), @reference.text, original, @gaps), start, end)
 }
 
 inline fn Bank.record_with_region(self, id: Int, start: Int, end: Int) -> Record fails LookupError {
@@ -320,5 +321,6 @@ pub fn Bank.from_bytes(saved: [u8], max_reference_size: Size = system.default_de
   claim terminates
 
   archive.Contents { growth, reference, shelf } = archive.load(saved, max_reference_size)
-  Bank { reference, shelf, pool: growth.map(rule => Pool.new(rule)) }
+  gaps = Gaps.of(reference.pieces[0])
+  Bank { reference, gaps, shelf, pool: growth.map(rule => Pool.new(rule)) }
 }

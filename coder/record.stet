@@ -181,7 +181,7 @@ simd fn Record.decode_part(self, reference: PackedText, start: Size, edit out: [
   }
 }
 
-inline fn Record.place_before(self, position: Size) -> Place {
+pub inline fn Record.place_before(self, position: Size) -> Place {
   proved require @is_valid() and position <= @outline.size
   claim result.position <= position and @is_at(result.offset, result.position, result.mark().state)
 

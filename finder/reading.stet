@@ -5,6 +5,7 @@
 import ../coder/packed_text { PackedText }
 import ../coder/record { Record }
 import ./blocks { Block }
+import ./gaps { Gaps, gap_letters }
 import ./meaning
 import ./strands { Strand, turned }
 
@@ -13,6 +14,7 @@ pub type Reading {
   pub readonly record: Record,
   text: read PackedText,
   pub readonly original: [u8],
+  pub readonly gaps: read Gaps,
   pub readonly strand: Strand = :same,
 }
   claim @record.is_valid()
@@ -20,10 +22,10 @@ pub type Reading {
 // The whole sequence, as it was stored.
 pub spec fn Reading.sequence(self) -> [u8] { @record.letters(@text) }
 
-pub fn Reading.new(record: Record, text: PackedText, original: [u8]) -> Reading {
+pub fn Reading.new(record: Record, text: PackedText, original: [u8], gaps: Gaps) -> Reading {
   proved require record.is_valid()
 
-  Reading { record, text, original }
+  Reading { record, text, original, gaps }
 }
 
 pub fn Reading.turned(self) -> Reading { Reading { ..self, strand: @strand.opposite() } }
@@ -43,6 +45,13 @@ pub fn Reading.letters(self, start: Int, end: Int) -> List<u8> {
   var letters = List.filled(end - start, u8(0))
   @record.decode(@text, if @strand == :same { start } else { @size() - end }, edit letters)
   if @strand == :same { letters } else { turned(letters) }
+}
+
+// How many of the sequence's letters from `position` on are known to be N, without decoding them.
+pub fn Reading.gap_size(self, position: Int) -> Int {
+  stored = if @strand == :same { position } else { @size() - 1 - position }
+  gap = @gaps.in_sequence(@record, stored) else return 0
+  (if @strand == :same { gap } else { gap.turned(@size()) }).end - position
 }
 
 // The reference's letters from `start` up to `end`, counting along a strand.
@@ -68,7 +77,13 @@ pub fn Reading.is_evidence(self, block: Block) -> Bool {
   start = if block.strand == :same { block.cursor } else { @original.size - block.cursor_end() }
   covered = @original[start..start + block.size]
   var at = 0
-  for _ in 0..min_evidence { at += 1 + (covered[at..].find_in(bases) else return false) }
+  for _ in 0..min_evidence {
+    if covered.get(at) is some(letter) and gap_letters.has(letter) {
+      at = min(@gaps.run_at(:same, start + at).end - start, covered.size)
+    }
+
+    at += 1 + (covered[at..].find_in(bases) else return false)
+  }
 
   true
 }

@@ -23,8 +23,8 @@ pub data Comparison { best_size: Int, best_gain: Int, whole_gain: Int? }
 // mismatch.
 pub fn compare(reading: Reading, new: Block, replaced: Block) -> Comparison {
   free = new.size - replaced.size
-  var gain = 0, best_size = 0, best_gain = 0
-  for start in 0..new.size by batch_size {
+  var gain = 0, best_size = 0, best_gain = 0, start = 0
+  while start < new.size {
     end = min(start + batch_size, new.size)
     won = scores_of(reading, new.part(start, end))
     lost = scores_of(reading, replaced.part(max(start - free, 0), max(end - free, 0)))
@@ -36,17 +36,48 @@ pub fn compare(reading: Reading, new: Block, replaced: Block) -> Comparison {
 
       if gain >= best_gain and score >= 0 { (best_size, best_gain) = (start + at + 1, gain) }
     }
+
+    // In a gap, each pair gains the same, so only the last can be the best or too far below it.
+    in_new = gap_pairs(reading, new.part(end, new.size))
+    in_old = if end < free {
+      GapPairs { size: free - end, score: 0 }
+    } else {
+      gap_pairs(reading, replaced.part(end - free, replaced.size))
+    }
+
+    size = min(in_new.size, in_old.size)
+    (start, gain) = (end + size, gain + size * (in_new.score - in_old.score))
+    if gain < best_gain - max_drop { return Comparison { best_size, best_gain, whole_gain: none } }
+    if gain >= best_gain and size > 0 { (best_size, best_gain) = (start, gain) }
   }
 
   Comparison { best_size, best_gain, whole_gain: gain }
 }
 
+// Some pairs in a row whose letters of the sequence are all N, and that each have that score.
+data GapPairs { size: Int, score: Int }
+
+// Those that the block starts with.
+fn gap_pairs(reading: Reading, block: Block) -> GapPairs {
+  size = if block.size > 0 { min(reading.gap_size(block.position), block.size) } else { 0 }
+  if size == 0 { return GapPairs { size, score: 0 } }
+  run = reading.gaps.run_at(block.strand, block.cursor)
+  GapPairs {
+    size: min(size, run.end - block.cursor),
+    score: if run.is_gap { match_score } else { 0 },
+  }
+}
+
 // How many of the letters right after the block match too, up to a limit.
 pub fn matching_after(reading: Reading, block: Block, limit: Int) -> Int {
   more = block.following(min(limit, reading.room_after(block)))
-  for start in 0..more.size by batch_size {
-    scores = scores_of(reading, more.part(start, min(start + batch_size, more.size)))
+  var start = 0
+  while start < more.size {
+    end = min(start + batch_size, more.size)
+    scores = scores_of(reading, more.part(start, end))
     if scores.find_where(score => score != match_score) is some(at) { return start + at }
+    in_gap = gap_pairs(reading, more.part(end, more.size))
+    start = if in_gap.score == match_score { end + in_gap.size } else { end }
   }
 
   more.size
