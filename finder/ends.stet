@@ -32,17 +32,16 @@ pub fn with_last_paired(reading: Reading, paired: [Block]) -> List<Block> {
 // Pairs the last letters for as long as they mostly match or are unknown, also after a small
 // insertion or deletion.
 fn regrown(reading: Reading, segment: [Block]) -> List<Block> {
-  end = Block { ..segment[0], position: reading.size(), cursor: reading.original.size, size: 0 }
   var grown = cut_back(reading, segment)
   while edit grown.last() is some(last) {
     rest = last.following(reading.room_after(last))
     last.size += scores.compare(reading, rest, rest.following(0)).best_size
-    next = junctions.resumed(reading, last, end) else resumed_sooner(reading, last, end) else break
+    next = resumed(reading, last) else resumed_sooner(reading, last) else break
     last.size = min(last.size, min(next.position - last.position, next.cursor - last.cursor))
     grown.push(next)
   }
 
-  if closing(reading, grown[grown.size - 1], end) is some(rest) { rest.join(edit grown) }
+  if closing(reading, grown[grown.size - 1]) is some(rest) { rest.join(edit grown) }
   grown
 }
 
@@ -64,13 +63,19 @@ fn cut_back(reading: Reading, segment: [Block]) -> List<Block> {
   segment[..count - 1].list() + [segment[count - 1].part(0, size)]
 }
 
+// Looks no further than the reference's next gap, since any gap matches another.
+fn resumed(reading: Reading, last: Block) -> Block? {
+  cursor = last.cursor_end() + reading.distance_to_gap(last.following(0))
+  junctions.resumed(reading, last, Block { ..last, position: reading.size(), cursor })
+}
+
 // The block may have grown past an insertion or a deletion, over letters that are unknown or match
 // by chance. So this looks from the first of its last few pairs that doesn't match.
-fn resumed_sooner(reading: Reading, last: Block, end: Block) -> Block? {
+fn resumed_sooner(reading: Reading, last: Block) -> Block? {
   kept = last.part(0, max(last.size - 2 * max_small_change, 0))
   size = kept.size + scores.matching_after(reading, kept, last.size - kept.size)
   if size == last.size { return none }
-  next = try junctions.resumed(reading, last.part(0, size), end)
+  next = try resumed(reading, last.part(0, size))
   (won, lost) =
     (scores.scores_of(reading, next), scores.scores_of(reading, last.part(size, last.size)))
   if won.sum() - lost.sum() >= junctions.resume_gain { next } else { none }
@@ -78,11 +83,13 @@ fn resumed_sooner(reading: Reading, last: Block, end: Block) -> Block? {
 
 // The pairs that lead from the block to the end of both the sequence and the reference. If they're
 // in step with it, their letters needn't match.
-fn closing(reading: Reading, last: Block, end: Block) -> Block? {
+fn closing(reading: Reading, last: Block) -> Block? {
+  end = Block { ..last, position: reading.size(), cursor: reading.original.size, size: 0 }
   rest = end.part(-reading.room_after(last), 0)
   if last.is_in_step(rest) { return rest }
   is_shown = last.is_near(rest)
     and rest.size >= min_closing_size
+    and reading.distance_to_gap(rest) == rest.size
     and scores.matching_before(reading, end, rest.size) == rest.size
   if is_shown { rest } else { none }
 }

@@ -623,6 +623,13 @@ test "a long gap at a sequence's end is paired, and one that has grown shifts a 
     == ["40005..42005 for 40000..42000"]
 }
 
+test "unknown letters at an end don't show a deletion by matching the reference's last gap" {
+  read_size = each(600, 780)
+  original = concat([genome[..800], "N".repeat(each(24, 36, 58))])
+  sequence = concat([genome[..read_size], "N".repeat(810 - read_size)])
+  expect not has_deletion(places_in(sequence, original, each(false, true), 0, original.size))
+}
+
 // A region that often starts or ends at the edge of one of the places or their differences.
 fn any_region(edit rng: Rng, places: [Place], size: Size) -> (Int, Int) {
   edges = places.flat_map(place => {

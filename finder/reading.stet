@@ -65,6 +65,12 @@ pub fn Reading.in_reference(self, strand: Strand, cursor: Int) -> Int {
   if strand == :same { cursor } else { @original.size - cursor }
 }
 
+// How far the block's start is from the reference's next gap, or else from its end.
+pub fn Reading.distance_to_gap(self, block: Block) -> Int {
+  run = @gaps.run_at(block.strand, block.cursor)
+  if run.is_gap { 0 } else { run.end - block.cursor }
+}
+
 // How far the block could grow before the sequence or the reference ends.
 pub fn Reading.room_after(self, block: Block) -> Int {
   min(@size() - block.end(), @original.size - block.cursor_end())
