@@ -30,18 +30,23 @@ pub fn with_last_paired(reading: Reading, paired: [Block]) -> List<Block> {
 }
 
 // Pairs the last letters for as long as they mostly match or are unknown, also after a small
-// insertion or deletion.
+// insertion or deletion. It pairs all of them if they're as many as the reference's.
 fn regrown(reading: Reading, segment: [Block]) -> List<Block> {
   var grown = cut_back(reading, segment)
   while edit grown.last() is some(last) {
     rest = last.following(reading.room_after(last))
+    if rest.end() == reading.size() and rest.cursor_end() == reading.original.size {
+      last.size += rest.size
+      return grown
+    }
+
     last.size += scores.compare(reading, rest, rest.following(0)).best_size
     next = resumed(reading, last) else resumed_sooner(reading, last) else break
     last.size = min(last.size, min(next.position - last.position, next.cursor - last.cursor))
     grown.push(next)
   }
 
-  if closing(reading, grown[grown.size - 1]) is some(rest) { rest.join(edit grown) }
+  if closing(reading, grown[grown.size - 1]) is some(rest) { grown.push(rest) }
   grown
 }
 
@@ -81,12 +86,11 @@ fn resumed_sooner(reading: Reading, last: Block) -> Block? {
   if won.sum() - lost.sum() >= junctions.resume_gain { next } else { none }
 }
 
-// The pairs that lead from the block to the end of both the sequence and the reference. If they're
-// in step with it, their letters needn't match.
+// The last letters of both the sequence and the reference, if they match after a small insertion or
+// deletion.
 fn closing(reading: Reading, last: Block) -> Block? {
   end = Block { ..last, position: reading.size(), cursor: reading.original.size, size: 0 }
   rest = end.part(-reading.room_after(last), 0)
-  if last.is_in_step(rest) { return rest }
   is_shown = last.is_near(rest)
     and rest.size >= min_closing_size
     and reading.distance_to_gap(rest) == rest.size

@@ -630,6 +630,13 @@ test "unknown letters at an end don't show a deletion by matching the reference'
   expect not has_deletion(places_in(sequence, original, each(false, true), 0, original.size))
 }
 
+test "a sequence that ends with the reference has substitutions there, also in a tandem repeat" {
+  original = concat([genome[..800], "TTAGGG".repeat(10)])
+  sequence = concat([original[..842], "CCCCC", original[847..]])
+  expect shown(places_in(sequence, original, each(false, true), 0, 860))
+    == ["0..860 for 0..860, 842..847 is CCCCC"]
+}
+
 // A region that often starts or ends at the edge of one of the places or their differences.
 fn any_region(edit rng: Rng, places: [Place], size: Size) -> (Int, Int) {
   edges = places.flat_map(place => {
