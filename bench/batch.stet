@@ -1,0 +1,89 @@
+// Times correcting every sample of a bank, each of which has letters of its own, against adding
+// them.
+import genobank { Bank }
+import random { Rng }
+
+const reference_size = 1_000_000
+const middle = 500_000
+const own_size = 50_000
+
+// Correcting all the samples may take this many times as long as adding them.
+const max_ratio = 10
+
+data Mismatch { id: Int }
+data TooSlow { adding: Duration, correcting: Duration }
+
+fn main() {
+  var rng = random.new(1)
+  var reference = bases(edit rng, reference_size)
+  reference[middle - 1..middle + 1].fill('A')
+  owns = List.filled_by(400, _ => concat(["C", bases(edit rng, own_size - 2), "C"]))
+  var bank = corrected(
+    "400 samples",
+    reference,
+    owns.size,
+    id => inserted(reference, owns[id]),
+    id => { with_unknown(inserted(reference, owns[id])) },
+  )
+
+  pass_on(edit bank, owns[0])
+}
+
+fn bases(edit rng: Rng, count: Size) -> List<u8> {
+  rng.bytes(count).map(byte => "ACGT".bytes[byte & 3])
+}
+
+fn inserted(reference: [u8], letters: [u8]) -> List<u8> {
+  concat([reference[..middle], letters, reference[middle..]])
+}
+
+fn with_unknown(take sequence: List<u8>) -> List<u8> {
+  sequence[1000] = 'N'
+  sequence
+}
+
+// Adds each sample's first version, and then corrects each to its second. No stretch has enough
+// carriers to be added.
+fn corrected(
+  name: Str,
+  reference: [u8],
+  count: Size,
+  first: fn(Int) -> List<u8>,
+  second: fn(Int) -> List<u8>,
+) -> Bank {
+  var bank = Bank.new(reference), adding = 0s, correcting = 0s
+  for id in 0..count {
+    sequence = first(id)
+    start = Clock.monotonic()
+    _ = bank.add(sequence)
+    adding += Clock.monotonic() - start
+  }
+
+  for id in 0..count {
+    sequence = second(id)
+    start = Clock.monotonic()
+    bank.correct(id, sequence)
+    correcting += Clock.monotonic() - start
+  }
+
+  Console.print("{name.pad_end(40)}added in {adding.ms()} ms, corrected in {correcting.ms()} ms")
+  if correcting > adding * max_ratio { fail TooSlow { adding, correcting } }
+  for id in 0..count {
+    if bank.sequence(id) != second(id) or not bank.added_stretches().is_empty() {
+      fail Mismatch { id }
+    }
+  }
+
+  bank
+}
+
+// The first sample's own letters go to others, and are added once three have them at a time.
+fn pass_on(edit bank: Bank, own: [u8]) {
+  (carrier, reference) = (bank.sequence(0), copy bank.original())
+  bank.correct(1, carrier)
+  bank.correct(0, reference)
+  bank.correct(2, carrier)
+  if not bank.added_stretches().is_empty() { fail Mismatch { id: 2 } }
+  bank.correct(3, carrier)
+  if bank.added_stretches() != [own] { fail Mismatch { id: 3 } }
+}

@@ -1,0 +1,7 @@
+#!/bin/sh
+# Correcting samples that have letters of their own takes at most ten times as long as adding them.
+set -e
+folder=$(mktemp -d)
+trap 'rm -r "$folder"' EXIT
+stet build bench/batch.stet -o "$folder/batch"
+timeout 120 "$folder/batch"
