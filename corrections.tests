@@ -166,6 +166,47 @@ test "a stretch stays in the reference when no sequence has it any more" {
   expect bank.added_stretches() == [novel[..]]
 }
 
+// Replaces a few parts of the new stretch, with N or with other bases.
+fn mistaken_carrier(edit rng: Rng) -> List<u8> {
+  var letters = copy carrier
+  for _ in 0..rng.below(4) {
+    (start, size) = (rng.between(1600, 6000), [1, 30, 300][rng.below(3)])
+    wrong = if rng.chance(0.5) {
+      List.filled(size, u8('N'))
+    } else {
+      samples.random_bases(edit rng, size)
+    }
+
+    letters[start..start + size].copy_from(wrong)
+  }
+
+  letters
+}
+
+test "no mistakes divide a stretch once they've all been corrected, in any order" (seed: u32) {
+  var rng = random.stream(seed, 1)  // It mustn't draw the genome's bases again.
+  count = rng.between(1, 4)
+
+  // The first sequence has so many letters of its own that the old versions are few beside them.
+  var bank = bank_of([samples.bases(9, 50_000)], Growth { min_sequences: count + 1 })
+  var ids = List.filled_by(count, _ => bank.add(mistaken_carrier(edit rng)))
+  rng.shuffle(edit ids)
+  for id in ids { bank.correct(id, carrier) }
+  expect bank.added_stretches() == []
+  _ = bank.add(carrier)
+  expect bank.added_stretches() == [novel[..]]
+}
+
+test "a stretch's other carriers still count when its first is corrected" {
+  var bank = bank_of([carrier, genome, genome, genome, samples.bases(9, 50_000)])
+  bank.correct(1, carrier)
+  bank.correct(0, genome)
+  bank.correct(2, carrier)
+  expect bank.added_stretches() == []
+  bank.correct(3, carrier)
+  expect bank.added_stretches() == [novel[..]]
+}
+
 type Few = Int where 1 <= it <= 4
 
 // Stores the letters in the bank and in a plain list, as a new sequence or as a correction.

@@ -6,6 +6,8 @@ import random { Rng }
 const reference_size = 1_000_000
 const middle = 500_000
 const own_size = 50_000
+const sample_count = 2000
+const piece_count = 500
 
 // Correcting all the samples may take this many times as long as adding them.
 const max_ratio = 10
@@ -27,6 +29,53 @@ fn main() {
   )
 
   pass_on(edit bank, owns[0])
+  stock = bases(edit rng, 2 * sample_count * own_size)
+  correct_all(reference, stock, :one_piece, :elsewhere)
+  correct_all(reference, stock, :one_piece, :all_letters)
+  for layout in Layout.all { correct_all(reference, stock, layout, :one_letter) }
+}
+
+// A sample's own letters are in one piece or in many. A twin has them too, or each of the samples
+// on either side has a third of them.
+type Layout = one_piece | many_pieces | twins | neighbors
+
+// A correction leaves the sample's own letters alone, changes one, or replaces them all.
+type Correction = elsewhere | one_letter | all_letters
+
+fn correct_all(reference: [u8], stock: [u8], layout: Layout, correction: Correction) {
+  _ = corrected(
+    "{layout.name}, {correction.name}",
+    reference,
+    sample_count,
+    id => sample(reference, layout, own_letters(stock, layout, id)),
+    id => {
+      number = if correction == :all_letters { sample_count + id } else { id }
+      var own = copy own_letters(stock, layout, number)
+      if correction == :one_letter { own[own_size / 2] = 'N' }
+      with_unknown(sample(reference, layout, own))
+    },
+  )
+}
+
+fn own_letters(stock: [u8], layout: Layout, number: Int) -> [u8] {
+  start = match layout {
+    :one_piece | :many_pieces => number * own_size
+    :twins => number / 2 * own_size
+    :neighbors => number * (own_size / 3 * 2)
+  }
+
+  stock[start..][..own_size]
+}
+
+fn sample(reference: [u8], layout: Layout, own: [u8]) -> List<u8> {
+  if layout != :many_pieces { return inserted(reference, own) }
+  var sequence = List<u8>()
+  for number, part in reference.chunks(reference_size / piece_count).list() {
+    sequence.extend(part)
+    sequence.extend(own[number * (own_size / piece_count)..][..own_size / piece_count])
+  }
+
+  sequence
 }
 
 fn bases(edit rng: Rng, count: Size) -> List<u8> {
@@ -51,15 +100,17 @@ fn corrected(
   first: fn(Int) -> List<u8>,
   second: fn(Int) -> List<u8>,
 ) -> Bank {
-  var bank = Bank.new(reference), adding = 0s, correcting = 0s
-  for id in 0..count {
-    sequence = first(id)
-    start = Clock.monotonic()
-    _ = bank.add(sequence)
-    adding += Clock.monotonic() - start
-  }
+  var bank = Bank.new(reference)
+  for id in 0..count { _ = bank.add(first(id)) }
 
+  // The adds are timed in a second bank between the corrections, so both share the machine's load.
+  var timed = Bank.new(reference), adding = 0s, correcting = 0s
   for id in 0..count {
+    added = first(id)
+    var start = Clock.monotonic()
+    _ = timed.add(added)
+    adding += Clock.monotonic() - start
+
     sequence = second(id)
     start = Clock.monotonic()
     bank.correct(id, sequence)

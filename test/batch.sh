@@ -4,4 +4,4 @@ set -e
 folder=$(mktemp -d)
 trap 'rm -r "$folder"' EXIT
 stet build bench/batch.stet -o "$folder/batch"
-timeout 120 "$folder/batch"
+timeout 300 "$folder/batch"
