@@ -152,9 +152,12 @@ fn Bank.replace(edit self, id: Size, sequence: [u8]) -> List<List<u8>> {
 
   @reference.update_index()
   (coded, survey) = parser.encode(sequence, @reference)
+  spells_same = @pool?.growth.min_size is some(min_size)
+    and survey.record(coded).uncopied(@reference.text, min_size)
+      == @shelf.record(id).uncopied(@reference.text, min_size)
   @shelf.replace(id, coded, survey)
   edit pool = @pool else return []
-  pool.observe_correction(@shelf, id, @reference.text)
+  pool.observe_correction(@shelf, id, spells_same, @reference.text)
 }
 
 fn Bank.grow(edit self, take stretches: List<List<u8>>) {

@@ -22,9 +22,9 @@ const records_per_batch = 16
 // Where its bases are in the pool's codes, and the sightings of those parts that haven't been added
 // yet, which count from its start. Every part needs at least `shortfall` more carriers, so its
 // sightings aren't counted again until that many more sequences have had some of it. Its
-// bases were taken from the sequence whose id is `source`.
+// bases were taken from the sequence whose id is `source`, which is none once it has been dropped.
 type Candidate {
-  source: Size,
+  source: Size?,
   start: Size,
   end: Size,
   sightings: List<Sighting>,
@@ -46,8 +46,19 @@ pub type Pool {
   codes: List<u8> = [],
   candidates: List<Candidate> = [],
   anchors: AnchorTable = AnchorTable.new(),
+
+  // For each sequence, the numbers of the candidates that it has had a sighting in.
+  sighted: List<List<Size>> = [],
 }
-  claim @sequences.size == @sequence_count
+  claim @sequences.size == @sequence_count and @sighted.size == @sequence_count
+  claim every numbers in @sighted {
+    every number in numbers { number < @candidates.size }
+  }
+  claim every number, candidate in @candidates {
+    every each in candidate.sightings {
+      @sighted.get(each.sequence) is some(numbers) and numbers.has(number)
+    }
+  }
   // Every sighting is true.
   claim every candidate in @candidates { candidate.is_true(@codes, @sequences) }
   claim every number, candidate in @candidates {
@@ -106,11 +117,13 @@ pub fn Pool.observe_record(edit self, record: Record, reference: PackedText) -> 
 }
 
 // Takes the shelf once a sequence has been replaced, and returns the stretches that the reference
-// should gain. The old version no longer counts.
+// should gain. The old version no longer counts, but its candidates stay if the new one spells out
+// the same parts.
 pub fn Pool.observe_correction(
   edit self,
   shelf: Shelf,
   id: Size,
+  spells_same: Bool,
   reference: PackedText,
 ) -> List<List<u8>> {
   spec all = shelf.sequences(reference.letters)
@@ -123,27 +136,78 @@ pub fn Pool.observe_correction(
   claim never panics
   claim terminates
 
-  // A candidate with the old version's letters would take up memory for good, and its mistakes
-  // would divide the stretches that are matched against it. So then the pool starts again, as after
-  // a load.
-  if @candidates.any(candidate => candidate.source == id) { self = Pool.new(@growth) }
-  @forget(id, proof_only(all[id]))
+  // Dropped candidates take up memory until the pool starts again, as after a load. That's put off
+  // until half its letters, at four a byte, are more than the bank spells out. So on average it
+  // costs a correction about what an `add` does.
+  if not shelf.spells_out(2 * @codes.size, @growth.min_size) { self = Pool.new(@growth) }
 
-  // The new version comes last, since what recurs while catching up is dropped.
+  var displaced = List<Size>()
+  if id < @sequence_count {
+    if not spells_same { displaced = @drop_old_version(id) }
+
+    @forget(id, proof_only(all[id]))
+  }
+
+  // The new version comes last, since what recurs among the others is dropped.
   @catch_up(shelf, reference, skipped: id)
+  for other in displaced {
+    invariant @sequences == all
+
+    @forget(other, proof_only(all[other]))
+    _ = @observe_as(other, uncopied_on(shelf, other, reference, @growth.min_size))
+  }
+
   @observe_as(id, uncopied_on(shelf, id, reference, @growth.min_size))
 }
 
-// Drops a sequence's sightings. Each `shortfall` is still the least that its candidate needs.
-fn Pool.forget(edit self, id: Size, corrected: ProofOnly<List<u8>>) {
-  claim @sequences.size == old @sequences.size
-  claim every other, sequence in @sequences {
-    sequence == if other == id { corrected } else { old @sequences[other] }
+// The mistakes in an old version's candidates would divide the stretches that are matched against
+// them, and may have divided their carriers' own candidates. So this drops both, and returns the
+// other sequences that had any of them, in order.
+fn Pool.drop_old_version(edit self, id: Size) -> List<Size> {
+  proved require id < @sequence_count
+  claim @sequences == old @sequences
+  claim every other in result { other < @sequence_count }
+
+  var carriers = Set<Size>()
+  @drop_candidates(id, edit carriers)
+  for carrier in carriers.keys() { @drop_candidates(carrier, edit carriers) }
+  carriers.keys().filter(other => other != id).sorted()
+}
+
+// Drops the candidates that were taken from the sequence, and notes their carriers.
+fn Pool.drop_candidates(edit self, id: Size, edit carriers: Set<Size>) {
+  proved require id < @sequence_count and every each in carriers { each < @sequence_count }
+  claim @sequences == old @sequences
+  claim every each in carriers { each < @sequence_count }
+
+  for number in @sighted[id] {
+    edit candidate = @candidates[number]
+    if candidate.source != id { continue }
+    for each in candidate.sightings { _ = carriers.add(each.sequence) }
+    (candidate.source, candidate.sightings) = (none, [])
+  }
+}
+
+// Drops a sequence's sightings, so that it can be observed with those letters. Each `shortfall` is
+// still the least that its candidate needs.
+fn Pool.forget(edit self, id: Size, letters: ProofOnly<List<u8>>) {
+  proved require id < @sequence_count
+  claim @sequences == old @sequences.with_item_at(id, letters)
+
+  for done, number in @sighted[id] {
+    invariant @candidates.size == old @candidates.size
+    invariant every other, candidate in @candidates {
+      every each in candidate.sightings {
+        old @candidates[other].sightings.has(each)
+          and (each.sequence != id or @sighted[id][done..].has(other))
+      }
+    }
+
+    @candidates[number].sightings.retain(each => each.sequence != id)
   }
 
-  if id >= @sequence_count { return }
-  @sequences = proof_only(@sequences.with_item_at(id, corrected))
-  for edit candidate in @candidates { candidate.sightings.retain(each => each.sequence != id) }
+  @sighted[id].clear()
+  @sequences = proof_only(@sequences.with_item_at(id, letters))
 }
 
 fn uncopied_on(
@@ -217,6 +281,7 @@ fn Pool.start_sequence(edit self, sequence: ProofOnly<List<u8>>) {
   claim @sequences == old @sequences + [sequence]
 
   @sequence_count += 1
+  @sighted.push([])
   @sequences = proof_only(@sequences + [sequence])
   prove every candidate in @candidates { candidate.is_true(@codes, @sequences) }
 }
@@ -316,6 +381,7 @@ inline fn Pool.add_sighting(edit self, overlap: Overlap) {
   start = overlap.start - candidate.start
   end = start + overlap.own.size()
   candidate.sightings.push(Sighting { sequence: @current_id, start, end })
+  @sighted[@current_id].push(overlap.candidate)
 }
 
 // Each strand is matched from its own start, as the candidates were read. The table has only the
@@ -371,7 +437,7 @@ inline fn Pool.longest_overlap(self, strand: [u8], size: Size, anchor: Anchor) -
       @is_real(found, @current()) and found.own.start <= found.own.end <= size
     }
 
-    overlap = @overlap(strand, size, anchor.position, end - anchor_size)
+    overlap = @overlap(strand, size, anchor.position, end - anchor_size) else return
     if overlap.own.size() >= @growth.min_size and overlap.beats(longest) { longest = overlap }
   })
 
@@ -383,13 +449,17 @@ fn Overlap.beats(self, rival: Overlap?) -> Bool {
   (@own.size(), other.start) > (other.own.size(), @start)
 }
 
-// Lines the anchor at `position` in the strand up with the one at `at` in the pool.
-fn Pool.overlap(self, strand: [u8], size: Size, position: Size, at: Size) -> Overlap {
-  claim result.own.start <= result.own.end <= size
-  claim if carries_codes(@current(), strand, 0, size) { @is_real(result, @current()) }
+// Lines the anchor at `position` in the strand up with the one at `at` in the pool, unless that was
+// dropped.
+fn Pool.overlap(self, strand: [u8], size: Size, position: Size, at: Size) -> Overlap? {
+  claim if result is some(found) { found.own.start <= found.own.end <= size }
+  claim if result is some(found) and carries_codes(@current(), strand, 0, size) {
+    @is_real(found, @current())
+  }
 
   number = @candidates.partition_point(each => each.start <= at) - 1
   candidate = @candidates[number]
+  if candidate.source is none { return none }
   after = codes.common_size(strand, position, @codes, at, min(size - position, candidate.end - at))
   before = if after < anchor_size {
     0  // It's on the other strand, or only the keys are the same.
@@ -449,6 +519,7 @@ fn Pool.add_candidate(edit self, stretch: Stretch, span: Span) {
     shortfall: @growth.min_sequences,
   }
 
+  @sighted[@current_id].push(@candidates.size)
   @candidates.push(candidate)
 }
 

@@ -1,6 +1,8 @@
 import random
 import ./letters
+import ./parser
 import ./plain_pool { PlainPool }
+import ./reference { Reference }
 import ./samples
 
 const stretch = samples.bases(1, 300)
@@ -160,4 +162,25 @@ test "with changes anywhere, what recurs has its carriers, and is as much as in 
   }
 
   expect letter_count >= plain_count * 99 / 100
+}
+
+test "old versions don't pile up in the pool" {
+  var reference = Reference.new(), shelf = Shelf.new(), pool = pool_of(3)
+  reference.append("N".bytes)
+  reference.update_index()
+  for version in 0..200 {
+    (coded, survey) = parser.encode(samples.bases(version, 1000), reference)
+    if version < 5 {
+      shelf.push(coded, survey)
+    } else {
+      shelf.replace(version % 5, coded, survey)
+      expect pool.observe_correction(
+        shelf,
+        version % 5,
+        spells_same: false,
+        reference: reference.text,
+      ) == []
+      expect 4 * pool.codes.size <= 11_000 and pool.candidates.size <= 11
+    }
+  }
 }

@@ -134,6 +134,21 @@ pub fn Shelf.replace(edit self, id: Size, take coded: List<u8>, take survey: Sur
   }
 }
 
+// Whether the sequences spell out that many letters, in parts of at least `min_size`.
+pub fn Shelf.spells_out(self, count: Int, min_size: Size) -> Bool {
+  claim never panics
+
+  var left = count
+  for entry in @entries {
+    for span in entry.outline.spelled {
+      if left <= 0 { return true }
+      if span.size() >= min_size { left -= span.size() }
+    }
+  }
+
+  left <= 0
+}
+
 // Whether every sequence but that one is coded just as it was on an earlier shelf.
 pub spec fn Shelf.keeps_others(self, earlier: Shelf, id: Int) -> Bool {
   @entries.size == earlier.entries.size and every other, entry in earlier.entries {
