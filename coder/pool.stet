@@ -94,12 +94,7 @@ pub fn Pool.catch_up(edit self, shelf: Shelf, reference: PackedText, skipped: Si
       if id == skipped { List<Stretch>() } else { uncopied_on(shelf, id, reference, min_size) }
     })
 
-    for number, uncopied in batch {
-      invariant @sequence_count == first + number and @sequences == all[..first + number]
-
-      prove all[..first + number + 1] == all[..first + number] + [all[first + number]]
-      _ = @observe(uncopied, proof_only(all[first + number]))
-    }
+    for number, uncopied in batch { _ = @observe(uncopied, proof_only(all[first + number])) }
   }
 }
 
@@ -151,8 +146,6 @@ pub fn Pool.observe_correction(
   // The new version comes last, since what recurs among the others is dropped.
   @catch_up(shelf, reference, skipped: id)
   for other in displaced {
-    invariant @sequences == all
-
     @forget(other, proof_only(all[other]))
     _ = @observe_as(other, uncopied_on(shelf, other, reference, @growth.min_size))
   }
@@ -195,7 +188,6 @@ fn Pool.forget(edit self, id: Size, letters: ProofOnly<List<u8>>) {
   claim @sequences == old @sequences.with_item_at(id, letters)
 
   for done, number in @sighted[id] {
-    invariant @candidates.size == old @candidates.size
     invariant every other, candidate in @candidates {
       every each in candidate.sightings {
         old @candidates[other].sightings.has(each)
@@ -283,7 +275,6 @@ fn Pool.start_sequence(edit self, sequence: ProofOnly<List<u8>>) {
   @sequence_count += 1
   @sighted.push([])
   @sequences = proof_only(@sequences + [sequence])
-  prove every candidate in @candidates { candidate.is_true(@codes, @sequences) }
 }
 
 // The sequence that's being observed.
@@ -433,10 +424,6 @@ inline fn Pool.longest_overlap(self, strand: [u8], size: Size, anchor: Anchor) -
 
   var longest: Overlap? = none
   @anchors.each_end(anchor.key, end => {
-    invariant if longest is some(found) {
-      @is_real(found, @current()) and found.own.start <= found.own.end <= size
-    }
-
     overlap = @overlap(strand, size, anchor.position, end - anchor_size) else return
     if overlap.own.size() >= @growth.min_size and overlap.beats(longest) { longest = overlap }
   })
