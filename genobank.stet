@@ -73,7 +73,8 @@ pub fn Bank.new(original: [u8], growth: Growth? = Growth {}) -> Bank {
 
   var reference = Reference.new()
   reference.append(original)
-  Bank { reference, gaps: Gaps.of(original), pool: growth.map(rule => Pool.new(rule)) }
+  gaps = Gaps.of(original, reference.text)
+  Bank { reference, gaps, pool: growth.map(rule => Pool.new(rule)) }
 }
 
 // Stores a sequence and returns its id. Ids count up from 0. Any stretch that has now recurred
@@ -324,6 +325,6 @@ pub fn Bank.from_bytes(saved: [u8], max_reference_size: Size = system.default_de
   claim terminates
 
   archive.Contents { growth, reference, shelf } = archive.load(saved, max_reference_size)
-  gaps = Gaps.of(reference.pieces[0])
+  gaps = Gaps.of(reference.pieces[0], reference.text)
   Bank { reference, gaps, shelf, pool: growth.map(rule => Pool.new(rule)) }
 }

@@ -237,6 +237,13 @@ fn make_up_bases(start: Size, edit block: [u8]) {
   }
 }
 
+// How many letters from `start` on are sure to be bases, as they come before any odd block.
+pub fn PackedText.sure_bases(self, start: Size) -> Size {
+  claim never panics
+
+  if start >= @size { 0 } else { max(min(@odd.next(start, @size), @size) - start, 0) }
+}
+
 pub inline fn PackedText.letter(self, at: Size) -> u8 {
   require at < @size
   claim result == @letters[at]

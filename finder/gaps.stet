@@ -1,5 +1,7 @@
 // Says where the gaps of N are, so that a comparison can pass millions of them in one step.
 import ../coder/checkpoints { Place }
+import ../coder/odd_blocks { block_size }
+import ../coder/packed_text { PackedText }
 import ../coder/phrases
 import ../coder/record { Record, Span }
 import ./strands { Strand }
@@ -12,15 +14,21 @@ pub type Gaps { spans: List<Span>, reference_size: Size }
 // The letters from `start` up to `end` are all N, or else none of them is.
 pub data Run { start: Int, end: Int, is_gap: Bool }
 
-pub fn Gaps.of(original: [u8]) -> Gaps {
+// The text starts with the original's letters, and knows which parts of it needn't be searched.
+pub fn Gaps.of(original: [u8], text: PackedText) -> Gaps {
   claim never panics
   claim terminates
 
   var spans = List<Span>(), end: Size = 0
-  while original[end..].find_in(gap_letters) is some(distance) {
-    start = end + distance
-    end = original.skip(start + 1, gap_letters)
-    spans.push(Span { start, end })
+  while end < original.size {
+    from = min(end + text.sure_bases(end), original.size)
+    searched = original[from..].first_items(block_size)
+    if searched.find_in(gap_letters) is some(distance) {
+      end = original.skip(from + distance + 1, gap_letters)
+      spans.push(Span { start: from + distance, end })
+    } else {
+      end = from + searched.size
+    }
   }
 
   Gaps { spans, reference_size: original.size }

@@ -36,7 +36,7 @@ test "passing gaps in one step gives what comparing each letter does" (seed: u32
   changed = with_gaps(edit rng, samples.mutated(edit rng, original, rng.below(5)))
   (coded, survey) =
     parser.encode(if rng.chance(0.5) { samples.flipped(changed) } else { changed }, reference)
-  (record, gaps) = (survey.record(coded), Gaps.of(original))
+  (record, gaps) = (survey.record(coded), Gaps.of(original, reference.text))
   stored = Reading.new(record, reference.text, original, gaps)
   for _ in 0..30 {
     reading = if rng.chance(0.5) { stored.turned() } else { stored }
