@@ -1,18 +1,20 @@
 # Notes
 
 ## Open questions about the spec
-- Does a sequence still count as having had a stretch that only its old version had? Here it doesn't, since that may have been the mistake, and a saved bank couldn't remember it.
+None.
 
 ## Rules that must always hold
 1. A sequence comes back exactly as I stored it or last corrected it, including unknown letters and lowercase stretches.
 2. A region is exactly that part of the whole sequence.
 3. Growing the reference never changes how an earlier sequence decodes.
-4. A stretch is added to the reference only after all of it has appeared in the number of different sequences that I chose. Repeats inside one sequence count once, and so does a sequence that's corrected.
+4. A stretch is added to the reference only after all of it has appeared in the number of different sequences that I chose. Repeats inside one sequence count once. A corrected sequence counts once, and only by its new letters.
 5. A bank that I save and load gives the same sequences, and a damaged one is refused.
 6. A place's letters are exactly that region of the sequence, turned if it's on the other strand. Making its differences in the part of the reference that it covers gives those letters, apart from case.
 7. A sequence's places for a region never change when sequences are added, the reference grows, or the bank is saved and loaded.
 8. After a correction, the id gives exactly the new letters, also once the bank is saved and loaded.
 9. A correction never changes another sequence's letters or places.
+10. Outside the limits that README.md gives, the differences are exactly the changes that were made, on either strand.
+11. No answer lists the same place twice.
 
 ## Other rules
 ### Storing and growing
@@ -41,6 +43,7 @@
 - A bad id fails as in the other calls, and leaves the bank as it was.
 - Banks that were saved by earlier versions can be corrected too.
 - One correction among 2,000 generated sequences of 5 million letters takes under a second.
+- Correcting all of up to 2,000 samples that each have letters of their own takes at most ten times as long as adding them.
 
 ### Places
 - On the other strand, a place's letters are reversed and complemented (A-T, C-G, R-Y, K-M, B-V, D-H), in their own case. Other bytes are only reversed.
@@ -48,11 +51,11 @@
 - It ends at a longer insertion, and where the region changes strand.
 - A second copy of more than 100 letters of the reference makes a place of its own. If it's right beside the first, one place ends with the first copy and the next starts with the second, and it isn't also an insertion.
 - A second copy of up to 100 letters has no place of its own. Beside the first, it's an insertion.
-- Other letters that replace as many of the reference's are paired with them one for one. So a region may begin or end among them, or be a single substituted letter.
+- Other letters that replace as many of the reference's are paired with them one for one. So a region may begin or end among them, or be a single substituted letter. That holds however many nearby parts came from one other copy.
 - Among paired letters, each run of unequal ones is one difference. Case makes no difference.
 - An insertion or deletion that could be at several positions is at the lowest in the reference, whatever the sequence's strand and whatever region is asked for.
 - An insertion exactly at either end of the region is outside it. A deletion that crosses an end, or only reaches it, shortens the part that's covered, and isn't a difference.
 - An empty or wholly deleted region has no places. A few letters that match by chance make none.
-- Outside the limits that README.md gives, the answer is exactly the changes that were made.
+- An answer doesn't say when it's inside one of README.md's limits, and so may not be the changes that were made.
 - Banks that were saved by earlier versions answer too, and finding places adds nothing to a saved bank.
-- Asking 2,000 sequences of 5 million letters for one gene each takes under a second.
+- Asking 2,000 sequences of 5 million letters for one gene each takes under a second, also if they have millions of N.

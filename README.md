@@ -76,12 +76,14 @@ Every insertion, deletion and change of strand shifts a sequence's own positions
 
 The places come in the sequence's order. There's usually one, which runs on through substitutions, unknown letters, deletions and insertions of up to 10,000 letters. A longer insertion or an inversion divides it, a second copy of more than 100 letters adds one, and a deleted region has none. NOTES.md has all the rules.
 
-The answer is exactly the changes that were made, except where the letters can't settle that. There it follows these rules, and its letters and differences are still true:
+**A deletion or a missing place may only mean that letters were moved, replaced or not read.** Letters that moved are reported as deleted from where they were. A region has no place if it's among letters that were replaced by a different number of others. And if 100 N stand for 5,000 letters, as in an assembly's gap of unknown size, 4,900 are reported as deleted.
+
+The answer is exactly the changes that were made, on either strand, except where the letters can't settle that. There it follows these rules, and its letters and differences are still true:
 - **Short matches.** It takes 27 bases of the reference to make a place, or all of a shorter reference. They may have small changes between them, but have to include a long enough match for the coder to find. So a part that's changed at more than about one letter in 15 may have no place, unless it's paired.
-- **Changes within 100 letters of each other,** in the sequence or in the reference. Letters are paired for as long as about three in four match or are unknown. If what's left has another size than what it replaces, it's one difference, which a region can't begin or end in: like a deletion, it shortens the part that's covered. It ends the place if it adds more than 10,000 letters.
-- **The sequence's ends.** Its first and last letters are paired in the same way, or all of them if it ends just where the reference does.
-- **Breaks.** Letters that match on both sides of a break go to just one place, and a change right beside a break can leave some letters in none. An inversion of up to 16 letters is reported as substitutions, and so, rarely, is a somewhat longer one that partly reads the same on both strands. A place ends at a replacement that's made of more than 1,000 pieces from elsewhere.
-- **Repeats.** Letters belong to the copy that their neighbors lead into. If they have a large change on both sides, they belong to the nearest copy within 10,000 letters that fits as well, or else to the one that they were coded from. A second copy gets a place at just one of its possible sources. Two changes that have only a tandem repeat or a gap of the reference between them may be divided differently.
+- **Changes within 100 letters of each other,** in the sequence or in the reference. Letters are paired for as long as about three in four match or are unknown. If what's left has another size than what it replaces, it's one difference, which a region can't begin or end in: like a deletion, it shortens the part that's covered. It ends the place if it adds more than 10,000 letters. **Among dense changes, equal sequences can get other differences if the reference grew between them,** so a comparison of samples can show variants there that aren't real.
+- **The sequence's ends.** Its first and last letters are paired in the same way, or all of them if it ends just where the reference does. That holds at both ends and on both strands, so a tail or an adapter is in no place, unless it starts with letters that pass that test by chance. An insertion or a deletion of up to 16 letters is found if about a dozen matching ones lie beyond it, or six that end the reference.
+- **Breaks.** Letters that match on both sides of a break go to just one place, and a change right beside a break can leave some letters in none. An inversion of up to 16 letters is reported as substitutions, and so, rarely, is a somewhat longer one that partly reads the same on both strands, or one of under 27 in a sequence of over half a million letters. A place ends at a replacement that's made of more than 1,000 pieces from elsewhere. A deletion of more than 10,000 letters from one copy of a doubled region may divide that copy into two places.
+- **Repeats.** Letters belong to the copy that their neighbors lead into. If they have a large change on both sides, they belong to the nearest copy within 10,000 letters that fits as well, or else to the one that they were coded from. A second copy gets a place at just one of its possible sources. Two changes that have only a tandem repeat or a gap of the reference between them may be divided differently. In an imperfect tandem repeat, a doubling of over 100 letters is sometimes an insertion, and very rarely one short change is reported as two, with substitutions between them. Letters that were taken from a similar copy have no sharp ends. So their own place there can run on, with the copies' differences as its own, and a sequence that ends soon after them may be reported as a deletion from one copy to the other.
 
 ## Speed
 These are from a shared four-core server, where times vary by a third from run to run. Adding, loading and extracting a long region use every core, and the results don't depend on how many there are.
@@ -102,11 +104,11 @@ The table is from bench/main.stet, with sequences that differ from the reference
 
 A bank takes 1.75 bytes for each letter of its reference, and about a quarter more than its coded bytes. The index takes another 1.1 bytes a letter, and a bank that's only read never builds it. Letters that aren't in the reference are far slower to add, at 70 to 100 million a second. A growing bank also keeps them in memory, at a byte or two each, in case they recur.
 
-`places` keeps nothing between calls and needs no index. It reads all of one sequence's coded bytes, so its time grows with the number of changes, and it takes seconds for two million letters in shuffled short pieces.
+`places` keeps nothing between calls and needs no index. It reads all of one sequence's coded bytes, so its time grows with the number of changes, and not with the length of a run of N. It takes seconds for two million letters in shuffled short pieces.
 
-`correct` moves the coded bytes of all the later sequences, so its time grows with the bank.
+`correct` moves the coded bytes of all the later sequences, so its time grows with the bank. Correcting all of 2,000 samples that each have 50,000 bases of their own takes about twice as long as adding them, and up to six times if those are in hundreds of pieces or partly shared (bench/batch.stet).
 
-The first `add` or `correct` after a load goes through all the letters that aren't in the reference again, and so does correcting a sequence that was the first to be counted for some of them. A high `min_sequences` makes that slow. With 1,000, and a new stretch of a million letters that all the sequences have, it takes 24 s. At worst, counting carriers grows with the square of their number, when one part of a stretch stays a carrier short while many sequences have another part. That takes 7 s with a `min_sequences` of 15,000.
+The first `add` or `correct` after a load goes through all the letters that aren't in the reference again. So does a correction, once old versions have left about as many of those in memory as the bank has. One that changes such letters also goes through the sequences that share them. A high `min_sequences` makes that slow. With 1,000, and a new stretch of a million letters that all the sequences have, it takes 24 s. At worst, counting carriers grows with the square of their number, when one part of a stretch stays a carrier short while many sequences have another part. That takes 7 s with a `min_sequences` of 15,000.
 
 ## What's proved
 These hold for a loaded bank as for a new one. The claims are on the calls in genobank.stet, and proved.stet puts several calls together.
@@ -117,11 +119,11 @@ These hold for a loaded bank as for a new one. The claims are on the calls in ge
 - **Growing the reference never changes an earlier sequence or region.** `add` and `correct` may append stretches, but never change the original reference or a stretch that's already there.
 - **A stretch is appended only if the chosen number of the bank's sequences each have all of it,** on either strand, in uppercase or lowercase. A corrected sequence counts once, and only by its new letters. The stretch has at least `min_size` letters, and only A, C, G and T. A fixed reference never grows.
 - **A saved bank that loads has the same sequences, reference and growth settings,** with any corrections that were made.
-- **A place's letters are exactly that region of the sequence,** turned if it's on the other strand. **Making its differences in the part of the reference that it covers gives those letters,** apart from case. That part is inside the region that was asked for, and the differences and the places are in order. `places` fails exactly when the id or the region is out of range.
+- **A place's letters are exactly that region of the sequence,** turned if it's on the other strand. **Making its differences in the part of the reference that it covers gives those letters,** apart from case. That part is inside the region that was asked for, the differences and the places are in order, and **no place is listed twice.** `places` fails exactly when the id or the region is out of range.
 - **Forged bytes can't make `from_bytes` panic or loop forever, but they can use up the memory.** The same goes for extracting a sequence or a region from what it loaded. Running out of memory ends the program, so pass `max_reference_size` and look at `size_of`.
 
 Where those proofs stop:
-- **That `places` finds the right places is only tested.** The proof would allow a place that's missing, extra, repeated or in the wrong part of the sequence, and differences that aren't the changes that were made. REVIEWS.md has some wrong answers of these kinds.
+- **That `places` finds the right places is only tested.** The proof would allow a place that's missing, extra, overlaps another or is in the wrong part of the sequence, and differences that aren't the changes that were made.
 - **That `new`, `add`, `correct`, `places` and `to_bytes` don't panic or loop forever is only tested.** The rules above cover the calls that return. Counting a stretch's carriers and growing the reference are proved to do neither, even in a forged bank, and the parser's main loops are proved to end. Elsewhere, indexes and sums are checked at run time, as is that a sequence's copies stay inside the reference.
 - That `from_bytes` accepts every saved bank, refuses a damaged one and keeps to `max_reference_size` is only tested.
 - The proofs say when a stretch may be appended, and not that it has to be, or that the reference lacked it.
@@ -130,12 +132,13 @@ Where those proofs stop:
 
 ## What's only tested
 - A stretch that recurs does get added, also when a correction completes its count or the bank was loaded in between, apart from the cases in NOTES.md. A part counts the same on either strand, and a tandem repeat that its carriers all have is added whole. The stretches that recur are those that a plain version finds, unless carriers differ from each other at places closer than `min_size`, and then about as many letters are.
-- `places` gives exactly the changes that were made, when changes of every kind are more than 100 letters apart in a random reference (finder/plain_places.tests), and in examples with repeats. It pairs a letter the same way whatever region is asked for.
+- `places` gives exactly the changes that were made, when changes of every kind are more than 100 letters apart in a random reference (finder/plain_places.tests), when several come from one source, at a fragment's ends, for one short change in an imperfect tandem repeat, and in examples with other repeats. It pairs a letter the same way whatever region is asked for.
 - A sequence's places never change when sequences are added, another is corrected, the reference grows, or the bank is saved and loaded. They're worked out from its coded bytes, its letters and the original reference alone.
 - A corrected sequence has the places that its letters would have had under a new id. A saved bank keeps nothing of a version that was replaced, apart from stretches that the reference gained (corrections.tests).
 - Sequences compress well. The suffix array and its search agree with plain versions. The parser codes small changes just as a plain one does, and a sample of all kinds in no more bytes.
 - The coded sizes, the added stretches and the saved bytes are the same on one, two, three and up to eight cores, as far as the machine has them (test/cores.sh).
 - A saved bank is accepted, and so is one from the first version, which can then be corrected. One that's cut short or has a bit flipped is refused, by a CRC-32 that's checked on every load.
+- Finding a gene stays quick beside a long gap of N (test/gaps.sh), and so does correcting a batch of samples with letters of their own (test/batch.sh).
 - `add`, `correct` and `places` return in seconds on hard inputs, on both strands and with many carriers (test/hard_inputs.sh). They also return on generated forgeries with odd phrases and extreme sizes and settings (coder/archive.tests).
 
 The proved rules are tested too, against a plain list: on generated sequences with unknown letters, lowercase, inversions and arbitrary bytes, on ones that are long enough to be parsed and decoded in parts, and on 35 billion letters in test/biobank.sh and test/round.sh.

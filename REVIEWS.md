@@ -1,5 +1,7 @@
 # Reviews
 
+The bugs below have been fixed, apart from the second review's fifth, which README.md now gives as a limit. The owner has settled the seven questions as built.
+
 ## 2027-01-09, of 8badb8d
 I found four bugs: three wrong answers from `places`, and one slow use of `correct`. No sequence or region came back wrong.
 
