@@ -1,28 +1,9 @@
-// The cases of the ticket that asked for corrections, and others like them.
+// The tests of `Bank.correct`.
 import random { Rng }
 import ./genobank { Bank, Difference, Growth, Place }
 import ./coder/letters { complement }
-import ./coder/samples
-
-// Random bases, with the letters that the cases name.
-fn make_genome() -> List<u8> {
-  var letters = samples.bases(7, 50_000)
-  letters[1499..1501].copy_from("AA")
-  letters[1600] = 'C'
-  letters
-}
-
-const genome = make_genome()
-const novel = concat(["C", samples.bases(8, 4998), "C"])
-const carrier = concat([genome[..1500], novel, genome[1500..]])
-
-fn bank_of(sequences: [List<u8>], growth: Growth? = Growth {}) -> Bank {
-  var bank = Bank.new(genome, growth)
-  for sequence in sequences { _ = bank.add(sequence) }
-  bank
-}
-
-fn reloaded(bank: Bank) -> Bank { Bank.from_bytes(bank.to_bytes()) }
+import ./coder/samples { Few }
+import ./fixtures { bank_of, carrier, first_version_bank, genome, novel, reloaded, small_bank }
 
 fn gene_of(bank: Bank, id: Int) -> List<Place> { bank.places(id, 1000, 2000) }
 
@@ -78,6 +59,27 @@ test "correcting a bad id fails, and changes nothing" {
   expect bank.correct(3, carrier) fails :no_sequence(3)
   expect bank.to_bytes() == saved
   expect empty.correct(0, genome) fails :no_sequence(0)
+}
+
+test "a bank that was saved earlier can be corrected" {
+  var bank = first_version_bank()
+  bank.correct(0, "GATTACA")
+  loaded = Bank.from_bytes(bank.to_bytes())
+  expect loaded.sequence(0) == "GATTACA".bytes and loaded.sequence(1) == small_bank().sequence(1)
+}
+
+test "a correction that's parsed in parts moves the sequences after it, and back again" {
+  set_time_limit(120s)
+  var rng = random.new(1)
+  original = samples.bases(3, 50_000)
+  short = samples.mutated(edit rng, original, 20)
+  long = short.repeat(22)
+  var bank = Bank.new(original)
+  for _ in 0..3 { _ = bank.add(original + carrier) }
+  for sequence in [long, short] {
+    bank.correct(1, sequence)
+    expect bank.sequence(1) == sequence and bank.sequence(2) == original + carrier
+  }
 }
 
 test "a correction can complete a stretch's count, also just after a load" {
@@ -206,8 +208,6 @@ test "a stretch's other carriers still count when its first is corrected" {
   bank.correct(3, carrier)
   expect bank.added_stretches() == [novel[..]]
 }
-
-type Few = Int where 1 <= it <= 4
 
 // Stores the letters in the bank and in a plain list, as a new sequence or as a correction.
 fn add_or_correct(

@@ -1,8 +1,8 @@
-import codec
 import crc
 import random
-import ./coder/samples
+import ./coder/samples { Few }
 import ./finder/plain_places { are_sound }
+import ./fixtures { carrier, first_version_bank, genome, novel, small_bank, small_stretch }
 
 test "sequences and regions come back" {
   var bank = Bank.new("GATTACAGATTACACATTAGGATCCA")
@@ -43,17 +43,6 @@ test "a bad id or region is refused, and nothing is appended" {
   expect out == ">CG".bytes
 }
 
-const genome = samples.bases(1, 2000)
-
-// No copy can run on into it, since it starts and ends with other letters than those beside it.
-const novel = concat([
-  samples.flipped(genome[900..901]),
-  samples.bases(2, 398),
-  samples.flipped(genome[899..900]),
-])
-
-const carrier = concat([genome[..900], novel, genome[900..]])
-
 test "a stretch is added with its third carrier, and later ones copy it" {
   var bank = Bank.new(genome)
   for sequence in [carrier, genome, samples.flipped(carrier)] { _ = bank.add(sequence) }
@@ -62,7 +51,7 @@ test "a stretch is added with its third carrier, and later ones copy it" {
   expect bank.added_stretches() == [novel[..]] and bank.original() == genome
 
   later = bank.add(each(carrier, samples.flipped(carrier)))
-  expect bank.coded_size_of(third) > 100 and bank.coded_size_of(later) < 20
+  expect bank.coded_size_of(third) > novel.size / 4 and bank.coded_size_of(later) < 20
   for _ in 0..3 { _ = bank.add(carrier) }
   expect bank.added_stretches().size == 1
   expect bank.sequence(0) == carrier and bank.sequence(third) == carrier.lower_ascii()
@@ -101,8 +90,9 @@ test "a fixed reference never grows" {
 
 test "a bank can start with no reference, and learn one" {
   var bank = Bank.new("", Growth { min_sequences: 1 })
-  _ = bank.add(genome)
-  expect bank.added_stretches() == [genome[..]] and bank.coded_size_of(bank.add(genome)) == 3
+  first = genome[..2000]
+  _ = bank.add(first)
+  expect bank.added_stretches() == [first] and bank.coded_size_of(bank.add(first)) == 3
 }
 
 test "a loaded bank remembers who has had a stretch, and what it has added" {
@@ -120,16 +110,9 @@ test "a fixed reference stays fixed once it's loaded" {
   expect bank.added_stretches() == []
 }
 
-fn small_bank() -> Bank {
-  var bank = Bank.new(concat([genome[..60], "NNNNNNNNacgtacgt"]), Growth { min_sequences: 1 })
-  _ = bank.add(concat([genome[..20], "T", genome[21..40].lower_ascii(), "R", novel[..64]]))
-  _ = bank.add(samples.flipped(novel[..64]))
-  bank
-}
-
 test "a saved bank that's cut short, extended or has any bit flipped is refused" {
   saved = small_bank().to_bytes()
-  expect Bank.from_bytes(saved).sequence(1) == samples.flipped(novel[..64])
+  expect Bank.from_bytes(saved).sequence(1) == samples.flipped(small_stretch)
   expect Bank.from_bytes(">chr1\nACGT\n") fails :not_a_bank
   expect Bank.from_bytes(saved + [0]) fails :damaged
   for size in 8..saved.size { expect Bank.from_bytes(saved[..size]) fails :damaged }
@@ -147,6 +130,7 @@ test "a saved bank that's cut short, extended or has any bit flipped is refused"
 test "a forged bank with the right checksum is refused, or else works" {
   saved = small_bank().to_bytes()
   end = saved.size - 4
+  longer = concat([small_stretch, "CGGTATACACCCCGGT"])
   var loaded_count = 0
   for bit in 64..8 * end {
     var forged = copy saved[..end]
@@ -160,24 +144,16 @@ test "a forged bank with the right checksum is refused, or else works" {
       expect are_sound(bank.places(id, 0, size), bank, id, 0, size)
     }
 
-    id = bank.add(novel[..80])
-    expect bank.sequence(id) == novel[..80]
+    id = bank.add(longer)
+    expect bank.sequence(id) == longer
   }
 
   expect loaded_count > 100
 }
 
-// These bytes are `small_bank` as the first version saved it. Later versions have to read them.
-fn first_version_bank() -> Bank {
-  hex = "47454e4f42414e4b83df300541709e62581905f0017f43aebe0475918a3558d0f5c62ab305224e0521b4"
-    + "b45305800230cffcad7c113f74197178fb2113f4e482aa0e45e6011840a2027d3ea96a581ba20107029d"
-    + "01075205800230cffcad7c113f74197178fb2113f4e418984604b0038404001918016df00ceb"
-  Bank.from_bytes(codec.from_hex(hex) else panic("not hex"))
-}
-
 test "a bank that was saved earlier still loads" {
   bank = first_version_bank()
-  expect bank.count() == 2 and bank.added_stretches() == [novel[..64]]
+  expect bank.count() == 2 and bank.added_stretches() == [small_stretch[..]]
   for id in 0..2 { expect bank.sequence(id) == small_bank().sequence(id) }
 
   [place] = bank.places(0, 10, 30) else panic("not one place")
@@ -185,21 +161,13 @@ test "a bank that was saved earlier still loads" {
   expect bank.places(1, 0, 76) == []
 }
 
-test "a bank that was saved earlier can be corrected" {
-  var bank = first_version_bank()
-  bank.correct(0, "GATTACA")
-  loaded = Bank.from_bytes(bank.to_bytes())
-  expect loaded.sequence(0) == "GATTACA".bytes and loaded.sequence(1) == small_bank().sequence(1)
-}
-
 test "a caller can limit the reference that's loaded" {
-  saved = Bank.new(genome).to_bytes()
-  expect saved.size < genome.size / 4 + 100
-  expect Bank.from_bytes(saved, max_reference_size: 2000).original() == genome
+  original = genome[..2000]
+  saved = Bank.new(original).to_bytes()
+  expect saved.size < original.size / 4 + 100
+  expect Bank.from_bytes(saved, max_reference_size: 2000).original() == original
   expect Bank.from_bytes(saved, max_reference_size: 1999) fails :reference_too_large(1999)
 }
-
-type Few = Int where 1 <= it <= 4
 
 test "a growing bank agrees with a plain list of sequences" (seed: u32, min_sequences: Few) {
   var rng = random.new(seed)
@@ -240,20 +208,6 @@ test "a sequence that's parsed in parts has regions that are decoded in parts" {
 
   Bank.from_bytes(bank.to_bytes()).append_region(id, 7, sequence.size - 3, edit out)
   expect out == concat([">", sequence[7..sequence.size - 3]])
-}
-
-test "a correction that's parsed in parts moves the sequences after it, and back again" {
-  set_time_limit(120s)
-  var rng = random.new(1)
-  original = samples.bases(3, 50_000)
-  short = samples.mutated(edit rng, original, 20)
-  long = short.repeat(22)
-  var bank = Bank.new(original)
-  for _ in 0..3 { _ = bank.add(original + carrier) }
-  for sequence in [long, short] {
-    bank.correct(1, sequence)
-    expect bank.sequence(1) == sequence and bank.sequence(2) == original + carrier
-  }
 }
 
 test "a failure's message says what was wrong" {

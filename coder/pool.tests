@@ -3,7 +3,7 @@ import ./letters
 import ./parser
 import ./plain_pool { PlainPool }
 import ./reference { Reference }
-import ./samples
+import ./samples { Few }
 
 const stretch = samples.bases(1, 300)
 
@@ -61,8 +61,6 @@ test "a tandem repeat recurs whole" {
   expect pool.see([satellite]) == []
   expect pool.see([satellite]) == [satellite]
 }
-
-type Few = Int where 1 <= it <= 4
 
 // Bases with tandem repeats, and with copies of earlier parts on either strand.
 fn repetitive(edit rng: random.Rng) -> List<u8> {

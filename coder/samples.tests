@@ -2,6 +2,9 @@
 import random
 import ./letters
 
+// A small number of carriers, for a test to draw.
+pub type Few = Int where 1 <= it <= 4
+
 pub fn random_bases(edit rng: random.Rng, size: Size) -> List<u8> {
   List.filled_by(size, _ => "ACGT".bytes[rng.below(4)])
 }
