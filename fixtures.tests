@@ -10,9 +10,9 @@ pub const genome = make_genome()
 fn make_genome() -> List<u8> {
   var letters = samples.bases(7, 50_000)
 
-  // A change has sharp edges if they bring two different ones of these cuts' letters together.
+  // A change has sharp edges if it's from one of these cuts to one that's between other letters.
   for cut in [800, 900, 1300, 1500, 3000, 10_000, 10_500] { letters[cut - 1..cut + 1].fill('A') }
-  for cut in [1200, 1523, 1540, 1700, 2100, 2200, 14_900, 20_000, 30_000, 30_300] {
+  for cut in [1200, 1523, 1540, 1700, 2100, 2200, 11_500, 14_900, 20_000, 30_000, 30_300] {
     letters[cut - 1..cut + 1].fill('C')
   }
 
@@ -31,10 +31,10 @@ fn make_genome() -> List<u8> {
   letters
 }
 
-// Bases that the genome lacks. They start and end with C, so no copy runs on into them at a cut
-// between two A.
-pub fn new_bases(seed: Int, size: Size) -> List<u8> {
-  concat(["C", samples.bases(seed, size - 2), "C"])
+// Bases that the genome lacks. They start and end with the `edge`, so no copy runs on into them at
+// a cut between other letters.
+pub fn new_bases(seed: Int, size: Size, edge: Str = "C") -> List<u8> {
+  concat([edge, samples.bases(seed, size - 2), edge])
 }
 
 // The genome, with the letters in place of its own from `start` up to `end`.
