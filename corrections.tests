@@ -64,7 +64,7 @@ test "correcting a bad id fails, and changes nothing" {
 test "a bank that was saved earlier can be corrected" {
   var bank = first_version_bank()
   bank.correct(0, "GATTACA")
-  loaded = Bank.from_bytes(bank.to_bytes())
+  loaded = reloaded(bank)
   expect loaded.sequence(0) == "GATTACA".bytes and loaded.sequence(1) == small_bank().sequence(1)
 }
 

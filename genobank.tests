@@ -2,7 +2,9 @@ import crc
 import random
 import ./coder/samples { Few }
 import ./finder/plain_places { are_sound }
-import ./fixtures { carrier, first_version_bank, genome, novel, small_bank, small_stretch }
+import ./fixtures {
+  carrier, first_version_bank, genome, novel, reloaded, small_bank, small_stretch,
+}
 
 test "sequences and regions come back" {
   var bank = Bank.new("GATTACAGATTACACATTAGGATCCA")
@@ -98,7 +100,7 @@ test "a bank can start with no reference, and learn one" {
 test "a loaded bank remembers who has had a stretch, and what it has added" {
   var bank = Bank.new(genome)
   for count in 1..=7 {
-    bank = Bank.from_bytes(bank.to_bytes())
+    bank = reloaded(bank)
     _ = bank.add(carrier)
     expect bank.added_stretches().size == if count < 3 { 0 } else { 1 }
   }
@@ -177,7 +179,7 @@ test "a growing bank agrees with a plain list of sequences" (seed: u32, min_sequ
     // Most sequences descend from an earlier one, so that their changes recur.
     parent = if rng.chance(0.9) { rng.choice(model) else original } else { original }
     model.push(samples.mutated(edit rng, parent, rng.below(30)))
-    if rng.chance(0.3) { bank = Bank.from_bytes(bank.to_bytes()) }
+    if rng.chance(0.3) { bank = reloaded(bank) }
     known = bank.added_stretches().size
     expect bank.add(model[model.size - 1]) == model.size - 1
     for stretch in bank.added_stretches()[known..] {
@@ -206,7 +208,7 @@ test "a sequence that's parsed in parts has regions that are decoded in parts" {
   expect sequence.size > (1 << 20) + 10 and not bank.added_stretches().is_empty()
   expect bank.sequence(id) == sequence
 
-  Bank.from_bytes(bank.to_bytes()).append_region(id, 7, sequence.size - 3, edit out)
+  reloaded(bank).append_region(id, 7, sequence.size - 3, edit out)
   expect out == concat([">", sequence[7..sequence.size - 3]])
 }
 
