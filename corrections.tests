@@ -3,7 +3,10 @@ import random { Rng }
 import ./genobank { Bank, Difference, Growth, Place }
 import ./coder/letters { complement }
 import ./coder/samples { Few }
-import ./fixtures { bank_of, carrier, first_version_bank, genome, novel, reloaded, small_bank }
+import ./fixtures {
+  bank_of, carrier, first_part, first_version_bank, genome, novel, reloaded, second_part,
+  small_bank, with_parts_around,
+}
 
 fn gene_of(bank: Bank, id: Int) -> List<Place> { bank.places(id, 1000, 2000) }
 
@@ -107,6 +110,16 @@ test "a correction copies from a stretch that was added after the sequence" {
     expect bank.sequence(id) == carrier and (place.start, place.end) == (1000, 7000)
     expect place.differences == [Difference { start: 1500, end: 1500, letters: novel }]
   }
+}
+
+test "a correction to the same letters codes just that sequence again" {
+  sequence = with_parts_around("N")
+  var bank = bank_of([sequence, sequence, sequence])
+  spelled_size = bank.coded_size_of(1)
+  bank.correct(0, sequence)
+  expect bank.sequence(0) == sequence and bank.coded_size_of(0) < 40
+  expect bank.coded_size_of(1) == spelled_size
+  expect bank.added_stretches() == [first_part[..], second_part[..]]
 }
 
 fn with_50_substitutions(edit rng: Rng) -> List<u8> {

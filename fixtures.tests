@@ -46,6 +46,14 @@ pub fn replaced(start: Size, end: Size, letters: [u8]) -> List<u8> {
 pub const novel = new_bases(8, 5000)
 pub const carrier = replaced(1500, 1500, novel)
 
+// Two parts of a new stretch, and a sequence that has one letter between them.
+pub const first_part = new_bases(3, 150)
+pub const second_part = new_bases(4, 150)
+
+pub fn with_parts_around(letter: Str) -> List<u8> {
+  replaced(1500, 1500, concat([first_part, letter, second_part]))
+}
+
 pub fn bank_of(sequences: [List<u8>], growth: Growth? = Growth {}) -> Bank {
   var bank = Bank.new(genome, growth)
   for sequence in sequences { _ = bank.add(sequence) }

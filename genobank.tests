@@ -3,7 +3,8 @@ import random
 import ./coder/samples { Few }
 import ./finder/plain_places { are_sound }
 import ./fixtures {
-  carrier, first_version_bank, genome, novel, reloaded, small_bank, small_stretch,
+  bank_of, carrier, first_part, first_version_bank, genome, new_bases, novel, reloaded, second_part,
+  small_bank, small_stretch, with_parts_around,
 }
 
 test "sequences and regions come back" {
@@ -82,6 +83,49 @@ test "many copies in one sequence don't grow the reference" {
   var bank = Bank.new(genome, Growth { min_sequences: 2 })
   _ = bank.add(carrier.repeat(5))
   expect bank.added_stretches() == []
+}
+
+// These two stretches are in one sequence, and the second is a letter short of `min_size`.
+const long_enough = new_bases(1, 100)
+const too_short = new_bases(2, 99)
+const choosy = Growth { min_sequences: 2, min_size: 100 }
+
+const with_both =
+  concat([genome[..1500], long_enough, genome[1500..3000], too_short, genome[3000..]])
+
+test "a loaded bank keeps to its growth settings, and adds no stretch under min_size" {
+  var bank = reloaded(bank_of([with_both], choosy))
+  expect bank.added_stretches() == []
+  for _ in 0..4 {
+    _ = bank.add(with_both)
+    expect bank.added_stretches() == [long_enough[..]]
+  }
+}
+
+test "the parts that carriers share are added, and never the letter between them" {
+  var bank = bank_of([with_parts_around("A"), with_parts_around("G")])
+  expect bank.added_stretches() == []
+  for _ in 0..11 {
+    _ = bank.add(with_parts_around("A"))
+    expect bank.added_stretches() == [first_part[..], second_part[..]]
+  }
+}
+
+test "an unknown letter ends a stretch, and the carriers that were counted still spell it out" {
+  sequence = with_parts_around("N")
+  var bank = bank_of([sequence])
+  spelled_size = bank.coded_size_of(0)
+  for _ in 0..2 { _ = bank.add(sequence) }
+  expect bank.added_stretches() == [first_part[..], second_part[..]] and spelled_size > 75
+  for id in 0..3 { expect bank.coded_size_of(id) == spelled_size }
+}
+
+test "scattered substitutions are coded as changes, however many sequences have them" {
+  var sequence = copy genome
+  for at in 30_000..35_000 by 50 { sequence[at] = samples.flipped([genome[at]])[0] }
+  bank = bank_of(List.filled(5, sequence))
+  expect bank.added_stretches() == [] and bank.coded_size_of(0) < 220
+  for id in 0..5 { expect bank.coded_size_of(id) == bank.coded_size_of(0) }
 }
 
 test "a fixed reference never grows" {
@@ -169,6 +213,14 @@ test "a caller can limit the reference that's loaded" {
   expect saved.size < original.size / 4 + 100
   expect Bank.from_bytes(saved, max_reference_size: 2000).original() == original
   expect Bank.from_bytes(saved, max_reference_size: 1999) fails :reference_too_large(1999)
+}
+
+test "the limit counts the added stretches too" {
+  var bank = reloaded(bank_of([with_both], choosy))
+  for _ in 0..4 { _ = bank.add(with_both) }
+  saved = bank.to_bytes()
+  expect Bank.from_bytes(saved, max_reference_size: 50_100).count() == 5
+  expect Bank.from_bytes(saved, max_reference_size: 50_099) fails :reference_too_large(50_099)
 }
 
 test "a growing bank agrees with a plain list of sequences" (seed: u32, min_sequences: Few) {

@@ -119,6 +119,19 @@ test "a copy from far away is no deletion, though some letters are doubled besid
   expect not has_deletion(places_in(sequence, 0, 50_000))
 }
 
+test "letters that moved have a place, and are deleted from where they were" {
+  sequence =
+    concat([genome[..10_000], genome[20_000..22_000], genome[10_000..20_000], genome[22_000..]])
+  expect shown(places_in(sequence, 20_500, 21_500)) == ["10500..11500 for 20500..21500"]
+  expect shown(places_in(sequence, 19_000, 23_000))
+    == ["10000..12000 for 20000..22000", "21000..23000 for 19000..23000, 20000..22000 deleted"]
+}
+
+test "a circular genome that was cut inside a region has it at both ends" {
+  expect shown(places_in(genome[20_000..] + genome[..20_000], 19_000, 21_000))
+    == ["0..1000 for 20000..21000", "49000..50000 for 19000..20000"]
+}
+
 // Two nearby parts of a gene have the letters of another copy, which is 30,000 letters further on.
 fn converted(original: [u8]) -> List<u8> {
   concat([

@@ -54,6 +54,15 @@ test "unknown letters are paired, so a region can be among them" {
     == ["48570..48580 other for 1420..1430, 1420..1430 is NNNNNNNNNN"]
 }
 
+test "a gap that stands for more letters than it has is also a deletion" {
+  sequence = replaced(10_000, 15_000, "N".repeat(100))
+  places = places_in(sequence, 9000, 16_000)
+  expect shown(places)
+    == ["9000..11100 for 9000..16000, 10000..14900 deleted, 14900..15000 is 100 letters"]
+  expect places[0].differences[1].letters == "N".repeat(100).bytes
+  expect places_in(sequence, 11_000, 12_000) == []
+}
+
 fn with_gap(size: Size) -> List<u8> {
   concat([genome[..1000], "N".repeat(size), genome[1000..3000]])
 }
