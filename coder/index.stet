@@ -11,8 +11,8 @@ import parallel
 import ./codes { row_size }
 import ./letters
 import ./packed_text { PackedText }
-import ./record { Span }
 import ./seed_filter { SeedFilter }
+import ./spans { Span }
 import ./sparse_suffixes { SparseSuffixes, seed_size, stride }
 
 // A part is left alone if it's at least this many times the size of the text after it.

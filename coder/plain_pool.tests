@@ -1,8 +1,8 @@
 // The pool as it was before it was tuned, which looks up every position of a stretch.
 import ./letters
-import ./record { Span }
 import ./samples
 import ./sightings { Growth, Sighting }
+import ./spans { Span }
 
 // A match starts from this many bases, whose codes make a key of 48 bits.
 const anchor_size = 24

@@ -9,9 +9,10 @@ import ./anchor_table { AnchorTable }
 import ./carriers { carries_codes }
 import ./codes
 import ./packed_text { PackedText }
-import ./record { Record, Span }
+import ./record { Record }
 import ./shelf { Shelf }
 import ./sightings { Growth, SequenceCount, Sighting, StretchSize, Tally }
+import ./spans { Span }
 import ./stretches { Anchor, Stretch, anchor_size }
 
 part proofs/pool

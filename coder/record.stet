@@ -23,11 +23,6 @@ const guess_error = 704
 // How many substitutions are held back while their letters are copied.
 const max_substitutions = 16
 
-// The positions from `start` up to, but not including, `end`.
-pub data Span { start: Size, end: Size }
-
-pub fn Span.size(self) -> Int { @end - @start }
-
 // A view of one sequence's parts, wherever they're kept.
 pub data Record { coded: [u8], slots: [Slot], outline: read Outline }
 

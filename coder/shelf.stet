@@ -4,7 +4,8 @@
 // pages. In small ones, a random region would wait longer for page tables than for its data.
 import ./checkpoints { Slot }
 import ./meaning
-import ./record { Record, Span }
+import ./record { Record }
+import ./spans { Span }
 import ./survey { Outline, Survey }
 
 pub type Shelf {

@@ -1,6 +1,6 @@
 // Decides which parts of a stretch have been seen often enough to join the reference.
 import ./carriers
-import ./record { Span }
+import ./spans { Span }
 
 // A part of a stretch is added once `min_sequences` different sequences have had all of it, if it
 // has at least `min_size` letters.

@@ -6,7 +6,7 @@
 import parallel
 import sorted/numbers
 import ./codes
-import ./record { Span }
+import ./spans { Span }
 import ./suffix_array
 
 // A sample starts every three bytes of codes, and its first four bytes are its "seed".

@@ -4,7 +4,8 @@ import cpu/simd512
 import ./checkpoints { Checkpoints, Place, Slot }
 import ./meaning { Mark, leads }
 import ./phrases { Phrase }
-import ./record { Record, Span }
+import ./record { Record }
+import ./spans { Span }
 
 // No shorter stretch is ever added to the reference.
 pub const min_stretch_size = 32

@@ -3,7 +3,8 @@ import ../coder/checkpoints { Place }
 import ../coder/odd_blocks { block_size }
 import ../coder/packed_text { PackedText }
 import ../coder/phrases
-import ../coder/record { Record, Span }
+import ../coder/record { Record }
+import ../coder/spans { Span }
 import ./strands { Strand }
 
 pub const gap_letters = ascii_set("Nn")
