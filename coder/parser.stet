@@ -7,7 +7,7 @@
 import masks
 import parallel
 import cpu/simd512
-import ./checkpoints { Place }
+import ./checkpoints { Point }
 import ./codes { row_size }
 import ./index { Match }
 import ./letters
@@ -18,7 +18,7 @@ import ./reference { Reference }
 import ./sparse_suffixes { stride }
 import ./survey { Survey }
 
-// A copy has resumed if this many letters agree. That's seldom chance, as few places are tried.
+// A copy has resumed if this many letters agree. That's seldom chance, as few positions are tried.
 const resume_size = 12
 
 // The most letters that a small change inserts, deletes or replaces.
@@ -75,7 +75,7 @@ pub fn encode(
   cuts = cuts_of(sequence, reference, min_part_size)
   parts =
     parallel.filled_by(cuts.size, number => encode_from_cut(sequence, cuts, number, reference))
-  var writer = Writer.at(reference.text.letters, proof_only(0)), seams = List<Place>()
+  var writer = Writer.at(reference.text.letters, proof_only(0)), seams = List<Point>()
   writer.reserve(parts.sum(part => part.bytes.size + 8))
   for number, part in parts {
     invariant writer.trace.text == reference.text.letters and writer.trace.start == State {}
@@ -88,7 +88,7 @@ pub fn encode(
     Cut { at, cursor } = cuts[number]
     held = writer.copy_size
     if held > 0 and not part.bytes.is_empty() {
-      seams.push(Place { offset: writer.bytes.size, position: at - held, cursor: cursor - held })
+      seams.push(Point { offset: writer.bytes.size, position: at - held, cursor: cursor - held })
     }
 
     writer.append(part)

@@ -104,11 +104,12 @@ test "a carrier of any part counts the same on either strand" (seed: u32) {
   expect pool.see([part]) == twin.see([samples.flipped(part)])
 }
 
-// Returns one of the stretches, with a change at some of the positions that are multiples of `gap`.
-fn carried(edit rng: random.Rng, catalog: [List<u8>], gap: Size) -> List<u8> {
+// Returns one of the stretches, with a change at some of the positions that are multiples of
+// `step`.
+fn carried(edit rng: random.Rng, catalog: [List<u8>], step: Size) -> List<u8> {
   var part = copy catalog[rng.below(catalog.size)]
   for _ in 0..rng.below(3) {
-    part[gap * rng.between(1, part.size / gap - 1)] = "ACGTNa".bytes[rng.below(6)]
+    part[step * rng.between(1, part.size / step - 1)] = "ACGTNa".bytes[rng.below(6)]
   }
 
   if rng.chance(0.3) { samples.flipped(part) } else { part }

@@ -1,6 +1,6 @@
 // Decodes any region of a coded sequence that has been surveyed.
 import cpu/simd512
-import ./checkpoints { Place, Slot }
+import ./checkpoints { Point, Slot }
 import ./letters
 import ./meaning { Mark, State, Step }
 import ./packed_text { PackedText }
@@ -87,11 +87,11 @@ simd fn Record.decode_part(self, reference: PackedText, start: Size, edit out: [
 
   simd512.enable()
   coded = @coded[..]
-  place = @place_before(start)
+  point = @point_before(start)
 
   // These count from the start of `out`, which is in step with `origin` in the reference.
-  var at = place.position - start, done = 0, origin = place.cursor - at
-  var offset = place.offset, case = place.case
+  var at = point.position - start, done = 0, origin = point.cursor - at
+  var offset = point.offset, case = point.case
   coded.prefetch(offset + 64)
   reference.prefetch(origin, out.size)
   var positions = [0; max_substitutions], bases = [u8(0); max_substitutions]
@@ -176,7 +176,7 @@ simd fn Record.decode_part(self, reference: PackedText, start: Size, edit out: [
   }
 }
 
-pub inline fn Record.place_before(self, position: Size) -> Place {
+pub inline fn Record.point_before(self, position: Size) -> Point {
   proved require @is_valid() and position <= @outline.size
   claim result.position <= position and @is_at(result.offset, result.position, result.mark().state)
 

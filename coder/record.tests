@@ -1,6 +1,6 @@
 import leb128
 import random
-import ./checkpoints { Place }
+import ./checkpoints { Point }
 import ./phrases { Writer }
 import ./plain_phrases { plainly_decoded, random_phrases }
 import ./samples
@@ -11,7 +11,7 @@ const reference = "ACGTacgtNNACGT"
 // A record that owns its parts.
 data Stored { coded: List<u8>, survey: Survey, size: Size }
 
-fn Stored.of(coded: [u8], reference_size: Size, seams: [Place] = []) -> Stored? {
+fn Stored.of(coded: [u8], reference_size: Size, seams: [Point] = []) -> Stored? {
   survey = try Survey.of(coded, reference_size, seams)
   Stored { coded, survey, size: survey.outline.size }
 }
@@ -115,10 +115,10 @@ test "a record is the same from any seams, and a wrong one is refused" {
   for _ in 0..3 { write_sample(edit writer) }
   coded = writer.finish()
   seams =
-    [1, 2].map(count => Place { offset: count * coded.size / 3, position: count * sample.size })
+    [1, 2].map(count => Point { offset: count * coded.size / 3, position: count * sample.size })
   record = Stored.of(coded, reference.size, seams) else panic("refused")
   expect record.region(0, record.size) == sample.repeat(3).bytes
-  expect Stored.of(coded, reference.size, [Place { ..seams[0], cursor: 1 }]) is none
+  expect Stored.of(coded, reference.size, [Point { ..seams[0], cursor: 1 }]) is none
 }
 
 fn is_accepted(copy_size: Size, change: fn(edit Writer)) -> Bool {

@@ -1,7 +1,7 @@
 // Checks a coded sequence, and notes what it takes to decode any region of it by itself.
 import parallel
 import cpu/simd512
-import ./checkpoints { Checkpoints, Place, Slot }
+import ./checkpoints { Checkpoints, Point, Slot }
 import ./meaning { Mark, leads }
 import ./phrases { Phrase }
 import ./record { Record }
@@ -10,9 +10,9 @@ import ./spans { Span }
 // No shorter stretch is ever added to the reference.
 pub const min_stretch_size = 32
 
-// The places that checkpoints are chosen from are at least this many phrases apart, and are usually
+// The points that checkpoints are chosen from are at least this many phrases apart, and are usually
 // about twice as many.
-const min_phrases_per_place = 4
+const min_phrases_per_point = 4
 
 pub type Outline {
   pub readonly size: Size,
@@ -45,9 +45,9 @@ pub spec fn Outline.describes(self, coded: [u8], slots: [Slot]) -> Bool {
 pub data Survey { outline: Outline, slots: List<Slot> }
 
 // Returns none unless the bytes are whole phrases whose cursor stays inside the reference. If the
-// caller knows some places at which a phrase starts with a copy, the parts between those `seams`
+// caller knows some points at which a phrase starts with a copy, the parts between those `seams`
 // are read side by side, and it's also none if one of them is wrong.
-pub fn Survey.of(coded: [u8], reference_size: Size, seams: [Place] = []) -> Survey? {
+pub fn Survey.of(coded: [u8], reference_size: Size, seams: [Point] = []) -> Survey? {
   claim if result is some(survey) { survey.outline.reference_size == reference_size }
   claim never panics
   claim terminates
@@ -58,35 +58,35 @@ pub fn Survey.of(coded: [u8], reference_size: Size, seams: [Place] = []) -> Surv
     number => part_before_seam(coded, reference_size, seams, number),
   )
   spec var reached = Mark {}
-  var places = List<[Place]>(), spelled = List<Span>(), size: Size = 0
+  var points = List<[Point]>(), spelled = List<Span>(), size: Size = 0
   for number, each in parts {
     invariant leads(coded, reference_size, Mark {}, reached) and size == reached.position
     invariant if number <= seams.size {
-      reached == (seams.get(number - 1) else Place {}).mark()
+      reached == (seams.get(number - 1) else Point {}).mark()
     } else {
       reached.offset == coded.size
     }
 
-    invariant every batch in places {
-      every place in batch {
-        leads(coded, reference_size, Mark {}, place.mark()) and place.position <= size
+    invariant every batch in points {
+      every point in batch {
+        leads(coded, reference_size, Mark {}, point.mark()) and point.position <= size
       }
     }
 
-    invariant places.sum(batch => batch.size) <= reached.offset
+    invariant points.sum(batch => batch.size) <= reached.offset
 
     part = try each
     proof meaning.leads_on(coded, reference_size, Mark {}, reached, part.end.mark())
 
     spec reached = part.end.mark()
     if seams.get(number) is some(seam) and part.end != seam { return none }
-    places.push(part.places)
+    points.push(part.points)
     spelled.extend(part.spelled)
     size = part.end.position
   }
 
   spelled.shrink_to_fit()
-  (checkpoints, slots) = Checkpoints.of(places, size)
+  (checkpoints, slots) = Checkpoints.of(points, size)
   outline = Outline { size, reference_size, checkpoints, spelled }
   prove outline.describes(coded, slots) by {
     meaning.leads_to_itself(coded, reference_size, Mark {})
@@ -100,26 +100,26 @@ pub fn Survey.record(self, coded: [u8]) -> Record {
   Record { coded, slots: @slots, outline: @outline }
 }
 
-data Part { places: List<Place>, spelled: List<Span>, end: Place }
+data Part { points: List<Point>, spelled: List<Span>, end: Point }
 
 spec fn Part.is_from(self, start: Mark, coded: [u8], reference_size: Int) -> Bool {
   leads(coded, reference_size, start, @end.mark())
-    and (every place in @places {
-      leads(coded, reference_size, start, place.mark()) and place.position <= @end.position
+    and (every point in @points {
+      leads(coded, reference_size, start, point.mark()) and point.position <= @end.position
     })
     and (every span in @spelled { span.end <= @end.position })
     and @end.position <= Size.largest()
-    and @places.size <= @end.offset - start.offset
+    and @points.size <= @end.offset - start.offset
 }
 
 // The last part has no seam after it.
-fn part_before_seam(coded: [u8], reference_size: Size, seams: [Place], number: Size) -> Part? {
+fn part_before_seam(coded: [u8], reference_size: Size, seams: [Point], number: Size) -> Part? {
   claim if result is some(part) {
-    part.is_from((seams.get(number - 1) else Place {}).mark(), coded, reference_size)
+    part.is_from((seams.get(number - 1) else Point {}).mark(), coded, reference_size)
       and (number < seams.size or part.end.offset == coded.size)
   }
 
-  start = seams.get(number - 1) else Place {}
+  start = seams.get(number - 1) else Point {}
   end = seams.get(number)?.offset else coded.size
   if not (0 <= start.offset <= end <= coded.size and 0 <= start.cursor <= reference_size)
       or Size.of(start.position) is none {
@@ -132,7 +132,7 @@ fn part_before_seam(coded: [u8], reference_size: Size, seams: [Place], number: S
 }
 
 // Checks the phrases from `start` to the end of the bytes.
-simd fn survey_part(coded: [u8], start: Place, reference_size: Size) -> Part? {
+simd fn survey_part(coded: [u8], start: Point, reference_size: Size) -> Part? {
   proved require 0 <= start.offset <= coded.size
     and 0 <= start.cursor <= reference_size
     and 0 <= start.position <= Size.largest()
@@ -141,52 +141,52 @@ simd fn survey_part(coded: [u8], start: Place, reference_size: Size) -> Part? {
   }
 
   simd512.enable()
-  var place = start, places = List<Place>(), count = min_phrases_per_place
+  var point = start, points = List<Point>(), count = min_phrases_per_point
   var spelled = List<Span>(), stretch = Span { start: 0, end: 0 }
-  places.reserve((coded.size - start.offset) / 16)
-  while place.offset < coded.size {
-    invariant stretch.end <= place.position and every span in spelled { span.end <= place.position }
-    decreases coded.size - place.offset
+  points.reserve((coded.size - start.offset) / 16)
+  while point.offset < coded.size {
+    invariant stretch.end <= point.position and every span in spelled { span.end <= point.position }
+    decreases coded.size - point.offset
 
-    if count >= min_phrases_per_place {
-      places.push(place)
+    if count >= min_phrases_per_point {
+      points.push(point)
       count = 0
     }
 
-    if coded.slice(place.offset, place.offset + phrases.window_size) is some(window) {
+    if coded.slice(point.offset, point.offset + phrases.window_size) is some(window) {
       run = phrases.leading_substitutions(window)
-      spec before_run = place.mark()
+      spec before_run = point.mark()
       count += run.count
-      place.offset += run.byte_count
-      place.pass_copy(run.letter_count)
-      if place.cursor > reference_size or Size.of(place.position) is none { return none }
+      point.offset += run.byte_count
+      point.pass_copy(run.letter_count)
+      if point.cursor > reference_size or Size.of(point.position) is none { return none }
       proof meaning.leads_past_substitutions(
         coded,
         reference_size,
         start.mark(),
         before_run,
         window[..run.byte_count],
-        place.mark(),
+        point.mark(),
       )
-      if place.offset == coded.size { break }
+      if point.offset == coded.size { break }
     }
 
     count += 1
-    spec before = place.mark()
-    Phrase { copy_size, change } = try phrases.read_phrase(coded, edit place.offset)
-    room = reference_size - place.cursor - copy_size
+    spec before = point.mark()
+    Phrase { copy_size, change } = try phrases.read_phrase(coded, edit point.offset)
+    room = reference_size - point.cursor - copy_size
     if room < 0 or not (room - reference_size <= change.shift() <= room) { return none }
-    end = try Size.of(place.position + copy_size + change.size())
-    place.pass_copy(copy_size)
+    end = try Size.of(point.position + copy_size + change.size())
+    point.pass_copy(copy_size)
     if change is :insert(literal) | :replace(literal) and literal.form != :run {
-      if stretch.end != place.position { start_stretch(place.position, edit stretch, edit spelled) }
+      if stretch.end != point.position { start_stretch(point.position, edit stretch, edit spelled) }
       stretch.end = end
     }
 
-    place.pass_change(change)
+    point.pass_change(change)
     spec step = meaning.Step {
       ..change.step(),
-      byte_count: place.offset - before.offset,
+      byte_count: point.offset - before.offset,
       copy_size,
     }
 
@@ -194,7 +194,7 @@ simd fn survey_part(coded: [u8], start: Place, reference_size: Size) -> Part? {
   }
 
   start_stretch(0, edit stretch, edit spelled)
-  Part { places, spelled, end: place }
+  Part { points, spelled, end: point }
 }
 
 inline fn start_stretch(start: Size, edit stretch: Span, edit stretches: List<Span>) {

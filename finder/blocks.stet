@@ -56,14 +56,14 @@ pub fn Block.join(self, edit chain: List<Block>) {
 
 // How many letters of the sequence and of the reference are between two blocks on one strand. The
 // second is negative if the later block goes back in the reference.
-pub data Gap { inserted: Int, deleted: Int }
+pub data Jump { inserted: Int, deleted: Int }
 
-pub fn Block.gap_to(self, next: Block) -> Gap? {
+pub fn Block.jump_to(self, next: Block) -> Jump? {
   if next.strand != @strand { return none }
-  Gap { inserted: next.position - @end(), deleted: next.cursor - @cursor_end() }
+  Jump { inserted: next.position - @end(), deleted: next.cursor - @cursor_end() }
 }
 
-pub fn Gap.size(self) -> Int { max(@inserted, @deleted.abs()) }
+pub fn Jump.size(self) -> Int { max(@inserted, @deleted.abs()) }
 
 // Whether the letters between the blocks can be paired too.
 pub fn Block.is_in_step(self, next: Block) -> Bool {
@@ -71,7 +71,7 @@ pub fn Block.is_in_step(self, next: Block) -> Bool {
 }
 
 pub fn Block.is_near(self, next: Block) -> Bool {
-  @gap_to(next) is some(gap) and gap.size() <= max_small_change
+  @jump_to(next) is some(jump) and jump.size() <= max_small_change
 }
 
 // Divides the blocks wherever two in a row don't belong together.

@@ -23,7 +23,7 @@ pub fn of(reading: Reading, copied: [Block]) -> List<List<Block>> {
         own = chain_of[it.from]
       }
 
-      if it.is_insertion() and it.gap.inserted - it.gap.deleted <= max_inserted_copy {
+      if it.is_insertion() and it.jump.inserted - it.jump.deleted <= max_inserted_copy {
         for nested in it.from + 1..number { chains[chain_of[nested]].is_short = true }
       }
 
@@ -92,15 +92,15 @@ fn Chain.is_long(self, reading: Reading, piece: [Block]) -> Bool {
 // Whether the link leads to a second copy that's too long to be an insertion. A gap of unknown
 // letters that has grown is no copy.
 fn goes_back(reading: Reading, link: Link, next: Block) -> Bool {
-  overlap = -link.gap.deleted
+  overlap = -link.jump.deleted
   overlap > max_inserted_copy and reading.is_evidence(next.part(0, overlap))
 }
 
 // Returns the part of the reference that the link skips, on the other strand, if the sequence has
 // some of it there and changes strand inside the link.
 fn inverted_by(reading: Reading, link: Link, firsts: [Block], coverage: Coverage) -> Block? {
-  if link.is_insertion() or link.gap.deleted < 0 { return none }
-  skipped = reading.turn_block(firsts[link.to].part(-link.gap.deleted, 0))
+  if link.is_insertion() or link.jump.deleted < 0 { return none }
+  skipped = reading.turn_block(firsts[link.to].part(-link.jump.deleted, 0))
   changes_strand = firsts[link.from + 1..link.to].any(nested => nested.strand == skipped.strand)
   if changes_strand and coverage.overlaps(skipped) { skipped } else { none }
 }

@@ -22,8 +22,8 @@ pub fn between(original: [u8], letters: [u8], blocks: [Block]) -> List<Differenc
 
     start = block.position - first.position
     if start != at or block.cursor != cursor {
-      gap = Difference { start: cursor, end: block.cursor, letters: letters[at..start] }
-      differences.push(gap)
+      unpaired = Difference { start: cursor, end: block.cursor, letters: letters[at..start] }
+      differences.push(unpaired)
     }
 
     (at, cursor) = (start + block.size, block.cursor_end())

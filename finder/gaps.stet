@@ -1,5 +1,5 @@
 // Says where the gaps of N are, so that a comparison can pass millions of them in one step.
-import ../coder/checkpoints { Place }
+import ../coder/checkpoints { Point }
 import ../coder/odd_blocks { block_size }
 import ../coder/packed_text { PackedText }
 import ../coder/phrases
@@ -61,37 +61,37 @@ pub fn Gaps.in_sequence(self, record: Record, position: Size) -> Run? {
   proved require record.is_valid()
   require position < record.outline.size
 
-  var place = record.place_before(position)
+  var point = record.point_before(position)
   loop {
-    phrase = phrases.read_phrase(record.coded, edit place.offset)
+    phrase = phrases.read_phrase(record.coded, edit point.offset)
       else panic("the survey read every phrase")
-    if position < place.position + phrase.copy_size {
-      return @in_copy(place, phrase.copy_size, position)
+    if position < point.position + phrase.copy_size {
+      return @in_copy(point, phrase.copy_size, position)
     }
 
-    place.pass_copy(phrase.copy_size)
-    start = place.position
-    place.pass_change(phrase.change)
-    if position < place.position {
+    point.pass_copy(phrase.copy_size)
+    start = point.position
+    point.pass_change(phrase.change)
+    if position < point.position {
       is_gap = phrase.change is :insert(literal) | :replace(literal)
         and literal.form == :run
         and gap_letters.has(literal.payload[0])
-      return if is_gap { Run { start, end: place.position, is_gap } } else { none }
+      return if is_gap { Run { start, end: point.position, is_gap } } else { none }
     }
   }
 }
 
 // The same, in a copy of `size` letters. After the reference's two strands come the added
 // stretches, which have no gaps.
-fn Gaps.in_copy(self, place: Place, size: Size, position: Size) -> Run? {
-  source = place.cursor + position - place.position
+fn Gaps.in_copy(self, point: Point, size: Size, position: Size) -> Run? {
+  source = point.cursor + position - point.position
   if source >= 2 * @reference_size { return none }
   cursor = source % @reference_size
   run = @run_at(Strand.all[source / @reference_size], cursor)
   if not run.is_gap { return none }
   Run {
-    start: max(position + run.start - cursor, place.position),
-    end: min(position + run.end - cursor, place.position + size),
+    start: max(position + run.start - cursor, point.position),
+    end: min(position + run.end - cursor, point.position + size),
     is_gap: true,
   }
 }

@@ -87,7 +87,7 @@ fn all_grown(reading: Reading, group: [Block]) -> List<Block> {
   blocks
 }
 
-// Grows the block into the gap before the next one, and on over that one's letters.
+// Grows the block over the letters before the next one, and on over that one's.
 fn grown(reading: Reading, block: Block, next: Block) -> Block {
   room = min(next.end() - block.end(), next.cursor_end() - block.cursor_end())
   comparison = scores.compare(reading, block.following(room), next)

@@ -6,7 +6,7 @@
 // A link is a "favorite" if neither of its segments has a likelier one at that end. As many of
 // those as possible are chosen, and then the others, likeliest first. Going by each link alone
 // would join two copies that are from one source, at the cost of both links that nest them.
-import ./blocks { Block, Gap, max_small_change }
+import ./blocks { Block, Jump, max_small_change }
 
 // Looking back past more segments would make a sequence of many pieces slow. An insertion of 10,000
 // letters can't hold so many.
@@ -19,7 +19,7 @@ pub const max_inserted_copy = 100
 const max_deletion_in_copy = 10_000
 
 // `from` and `to` are the numbers of two segments on one strand.
-pub data Link { from: Size, to: Size, gap: Gap }
+pub data Link { from: Size, to: Size, jump: Jump }
 
 // An insertion is one change, however long it is, and any other reading of it takes two. Apart from
 // that, the smaller change is the likelier.
@@ -28,11 +28,11 @@ fn Link.cost(self) -> (Bool, Int) { (not @is_insertion(), @size()) }
 // A link that leads to a second copy and also nests others takes two changes at one position. It's
 // likelier that what it nests is a part of either copy, which has a deletion.
 fn Link.size(self) -> Int {
-  is_two_changes = -@gap.deleted > max_inserted_copy and @from + 1 < @to
-  if is_two_changes { max(@gap.size(), max_deletion_in_copy) } else { @gap.size() }
+  is_two_changes = -@jump.deleted > max_inserted_copy and @from + 1 < @to
+  if is_two_changes { max(@jump.size(), max_deletion_in_copy) } else { @jump.size() }
 }
 
-pub fn Link.is_insertion(self) -> Bool { @gap.deleted.abs() <= max_small_change }
+pub fn Link.is_insertion(self) -> Bool { @jump.deleted.abs() <= max_small_change }
 
 // Returns each segment's link from an earlier one, if it has one.
 pub fn choose(segments: [[Block]]) -> List<Link?> {
@@ -56,7 +56,7 @@ fn candidates(segments: [[Block]]) -> List<Link> {
   for to, segment in segments {
     var best: Link? = none
     for from in reverse max(to - max_nested - 1, 0)..to {
-      link = Link { from, to, gap: ends[from].gap_to(segment[0]) else continue }
+      link = Link { from, to, jump: ends[from].jump_to(segment[0]) else continue }
       if best is some(nearer) and nearer.cost() <= link.cost() { continue }
       links.push(link)
       best = link

@@ -65,8 +65,8 @@ test "no links that don't cross are worth more than the ones that are chosen" (s
   var rng = random.new(seed), to_each = List<Link?>.filled(10, none), free = List<Size>()
   for to in 0..to_each.size {
     if not free.is_empty() and rng.chance(0.6) {
-      gap = Gap { inserted: rng.below(40), deleted: rng.below(40) }
-      to_each[to] = Link { from: free.remove(rng.below(free.size)), to, gap }
+      jump = Jump { inserted: rng.below(40), deleted: rng.below(40) }
+      to_each[to] = Link { from: free.remove(rng.below(free.size)), to, jump }
     }
 
     free.push(to)

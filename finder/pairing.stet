@@ -33,10 +33,10 @@ fn with_inversions(reading: Reading, paired: [Block]) -> List<Block> {
   var all = List<Block>()
   for block in paired {
     if all.last() is some(last) and last.is_in_step(block) and not last.is_near(block) {
-      gap = last.following(block.position - last.end())
-      inverted = Block { ..reading.turn_block(gap), position: gap.position }
-      if scores.matching_after(reading, inverted.part(0, 0), gap.size) == gap.size
-          and scores.matching_after(reading, last, gap.size) < gap.size {
+      between = last.following(block.position - last.end())
+      inverted = Block { ..reading.turn_block(between), position: between.position }
+      if scores.matching_after(reading, inverted.part(0, 0), between.size) == between.size
+          and scores.matching_after(reading, last, between.size) < between.size {
         all.push(inverted)
       }
     }

@@ -3,7 +3,7 @@ part of checkpoints
 
 spec fn Slot.is_case(self) -> Bool { @cursor & 3 < 3 }
 
-spec fn Slot.mark(self, guide: Place) -> Mark {
+spec fn Slot.mark(self, guide: Point) -> Mark {
   Mark {
     offset: guide.offset + @offset,
     position: guide.position + @position,
@@ -14,12 +14,12 @@ spec fn Slot.mark(self, guide: Place) -> Mark {
   }
 }
 
-spec fn slot_mark(slots: [Slot], guides: [Place], guide_bits: Bits, number: Int) -> Mark? {
+spec fn slot_mark(slots: [Slot], guides: [Point], guide_bits: Bits, number: Int) -> Mark? {
   slot = try slots.get(number)
   if slot.is_case() { slot.mark(try guides.get(number >> guide_bits)) } else { none }
 }
 
-// Whether each position up to `size` has a slot, whose place isn't after it.
+// Whether each position up to `size` has a slot, whose point isn't after it.
 pub spec fn Checkpoints.cover(self, slots: [Slot], size: Int) -> Bool {
   size >> @slot_bits < slots.size and every number in 0..slots.size {
     (number >> @guide_bits) + 1 < @guides.size
@@ -37,24 +37,24 @@ pub spec fn Checkpoints.all(self, slots: [Slot], test: fn(Mark) -> Bool) -> Bool
     }
 }
 
-// Whether the mark is one of the places, or the sequence's start.
-pub spec fn is_among(batches: [[Place]], mark: Mark) -> Bool {
-  mark == Mark {} or any places in batches {
-    any place in places { place.mark() == mark }
+// Whether the mark is one of the points, or the sequence's start.
+pub spec fn is_among(batches: [[Point]], mark: Mark) -> Bool {
+  mark == Mark {} or any points in batches {
+    any point in points { point.mark() == mark }
   }
 }
 
-spec fn have_guides(slots: [Slot], guides: [Place], guide_bits: Bits) -> Bool {
+spec fn have_guides(slots: [Slot], guides: [Point], guide_bits: Bits) -> Bool {
   guides.size == (if slots.size == 0 { 0 } else { ((slots.size - 1) >> guide_bits) + 1 })
     and every number in 0..slots.size { number >> guide_bits < guides.size }
 }
 
 spec fn are_slots(
   slots: [Slot],
-  guides: [Place],
+  guides: [Point],
   slot_bits: Bits,
   guide_bits: Bits,
-  batches: [[Place]],
+  batches: [[Point]],
 ) -> Bool {
   have_guides(slots, guides, guide_bits)
     and (every guide in guides { is_among(batches, guide.mark()) })
