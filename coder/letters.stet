@@ -8,6 +8,9 @@ pub const case_bit: u8 = 0x20
 // The uppercase bases, in the order of their two-bit codes.
 pub const bases: [u8; 4] = ['A', 'C', 'T', 'G']
 
+// The bases in either case, for searching a text.
+pub const base_letters = ascii_set("ACGTacgt")
+
 pub inline fn upper(letter: u8) -> u8 { letter & ~case_bit }
 
 pub inline fn is_base(letter: u8) -> Bool {

@@ -13,16 +13,13 @@ import ./index { Match }
 import ./letters
 import ./meaning { State }
 import ./packed_text { PackedText }
-import ./phrases { Case, Trace, Writer }
+import ./phrases { Case, Trace, Writer, max_small_change }
 import ./reference { Reference }
 import ./sparse_suffixes { stride }
 import ./survey { Survey }
 
 // A copy has resumed if this many letters agree. That's seldom chance, as few positions are tried.
 const resume_size = 12
-
-// The most letters that a small change inserts, deletes or replaces.
-const max_small_change = 16
 
 // After a larger change, the copy is tried again at one position in this many.
 const resume_stride = 8

@@ -46,6 +46,11 @@ pub type Change = substitute(u8) | move(Int) | insert(Literal) | replace(Literal
 
 pub data Phrase { copy_size: Size, change: Change }
 
+// The most letters that a small change inserts, deletes or replaces. The parser and the finder have
+// to agree on it: the parser resumes a copy after such a change on little evidence, so the finder
+// has to judge the copies on both sides together. Changing it would change saved banks' places.
+pub const max_small_change = 16
+
 const move_kind = 4
 const insert_kind = 5
 const replace_kind = 6

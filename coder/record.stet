@@ -5,7 +5,8 @@ import ./letters
 import ./meaning { Mark, State, Step }
 import ./packed_text { PackedText }
 import ./phrases { Case, Change }
-import ./survey { Outline, min_stretch_size }
+import ./sightings { StretchSize }
+import ./survey { Outline }
 
 part proofs/record
 
@@ -202,8 +203,7 @@ fn unreadable() -> never { panic("the survey has read every phrase") }
 
 // Returns each unbroken part of the sequence that's spelled out and has at least `min_size`
 // letters.
-pub fn Record.uncopied(self, reference: PackedText, min_size: Size) -> List<List<u8>> {
-  require min_size >= min_stretch_size
+pub fn Record.uncopied(self, reference: PackedText, min_size: StretchSize) -> List<List<u8>> {
   proved require @is_valid()
   claim every part in result {
     part.size >= min_size and letters.has_part(@letters(reference), part)

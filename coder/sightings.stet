@@ -16,7 +16,9 @@ pub spec fn Growth.allows(self, stretch: [u8], sequences: [List<u8>]) -> Bool {
 pub type SequenceCount = Size where it >= 1
 
 // The parser might not find a much shorter stretch once it was in the reference.
-pub type StretchSize = Size where it >= 32
+pub const min_stretch_size = 32
+
+pub type StretchSize = Size where it >= min_stretch_size
 
 // One sequence had the stretch's letters from `start` up to `end`.
 pub data Sighting { sequence: Size, start: Size, end: Size }

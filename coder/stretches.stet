@@ -7,7 +7,7 @@ import masks
 import cpu/simd512
 import ./carriers { carries_codes }
 import ./codes { row_size }
-import ./letters
+import ./letters { base_letters }
 import ./sightings { StretchSize }
 
 pub const anchor_size = 24
@@ -61,7 +61,7 @@ pub fn in_text(text: [u8], min_size: StretchSize) -> List<Stretch> {
 
   var found = List<Stretch>(), start = 0
   while start < text.size {
-    end = text.skip(start, bases)
+    end = text.skip(start, base_letters)
     if end - start >= min_size {
       var stretch = Stretch.of(text[start..end], min_size)
       prove appears_at(text, text[start..end], start)
@@ -76,8 +76,6 @@ pub fn in_text(text: [u8], min_size: StretchSize) -> List<Stretch> {
 
   found
 }
-
-const bases = ascii_set("ACGTacgt")
 
 // In a run of A, every position ties. So once a key has come this many times in a row, only one
 // more in this many is kept.

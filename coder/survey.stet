@@ -5,10 +5,8 @@ import ./checkpoints { Checkpoints, Point, Slot }
 import ./meaning { Mark, leads }
 import ./phrases { Phrase }
 import ./record { Record }
+import ./sightings { min_stretch_size }
 import ./spans { Span }
-
-// No shorter stretch is ever added to the reference.
-pub const min_stretch_size = 32
 
 // The points that checkpoints are chosen from are at least this many phrases apart, and are usually
 // about twice as many.

@@ -1,9 +1,6 @@
 // Finds the parts of a coded sequence that are in step with the original reference.
-import ../coder/phrases
+import ../coder/phrases { max_small_change }
 import ./strands { Strand }
-
-// The parser passes a change of up to this many letters without a search.
-pub const max_small_change = 16
 
 // Pairs `size` letters of the sequence, from `position` on, with as many of the reference's, which
 // needn't be equal to them. `cursor` counts along the strand, so the other strand's 0 is at the

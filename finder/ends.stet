@@ -3,7 +3,8 @@
 // The parser codes any short tail as small changes, whatever its letters are. At the sequence's
 // start it waits for a long match instead. So the pairs are cut back to some that are sure, and
 // grown again by a rule that doesn't depend on the strand.
-import ./blocks { Block, max_small_change }
+import ../coder/phrases { max_small_change }
+import ./blocks { Block }
 import ./junctions
 import ./reading { Reading, min_evidence }
 import ./scores

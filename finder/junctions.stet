@@ -4,7 +4,8 @@
 // and in a repeat it may even take a few wrong turns first. So each block grows over its neighbors
 // for as long as it explains their letters as well: first upward in the reference, which clears
 // away the wrong turns, and then downward, which leaves each change at its lowest position.
-import ./blocks { Block, max_small_change }
+import ../coder/phrases { max_small_change }
+import ./blocks { Block }
 import ./reading { Reading }
 import ./scores
 

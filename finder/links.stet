@@ -6,7 +6,8 @@
 // A link is a "favorite" if neither of its segments has a likelier one at that end. As many of
 // those as possible are chosen, and then the others, likeliest first. Going by each link alone
 // would join two copies that are from one source, at the cost of both links that nest them.
-import ./blocks { Block, Jump, max_small_change }
+import ../coder/phrases { max_small_change }
+import ./blocks { Block, Jump }
 
 // Looking back past more segments would make a sequence of many pieces slow. An insertion of 10,000
 // letters can't hold so many.

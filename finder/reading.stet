@@ -2,6 +2,7 @@
 //
 // A turned reading sees the sequence's other strand. So each step of the search is written for one
 // direction, and is taken again on the turned reading for the other.
+import ../coder/letters { base_letters }
 import ../coder/packed_text { PackedText }
 import ../coder/record { Record }
 import ./blocks { Block }
@@ -88,7 +89,7 @@ pub fn Reading.is_evidence(self, block: Block) -> Bool {
       at = min(@gaps.run_at(:same, start + at).end - start, covered.size)
     }
 
-    at += 1 + (covered[at..].find_in(bases) else return false)
+    at += 1 + (covered[at..].find_in(base_letters) else return false)
   }
 
   true
@@ -97,8 +98,6 @@ pub fn Reading.is_evidence(self, block: Block) -> Bool {
 // The parser finds any match of this many bases. By chance, a run of so many is in the longest
 // human chromosome once in 36 million.
 pub const min_evidence = 27
-
-const bases = ascii_set("ACGTacgt")
 
 // The same pairs, as the turned reading sees them.
 pub fn Reading.turn_block(self, block: Block) -> Block {

@@ -3,7 +3,8 @@
 // Any copy will do for coding, and the parser takes one wherever it has to search: after a large
 // change, and at the start of each part. The right one is the copy that carries on from a neighbor,
 // or else the nearest.
-import ./blocks { Block, max_small_change }
+import ../coder/phrases { max_small_change }
+import ./blocks { Block }
 import ./reading { Reading, min_evidence }
 import ./scores
 import ./strands { Strand, turned }
