@@ -135,7 +135,7 @@ pub fn Bank.correct(edit self, id: Int, sequence: [u8]) fails LookupError {
     @growth() is some(growth) and growth.allows(@pieces()[number], @sequences())
   }
 
-  _ = @entry(id)
+  @check_id(id)
   recurred = @replace(id, sequence)
   @grow(recurred)
 }
@@ -280,7 +280,7 @@ pub fn Bank.places(self, id: Int, start: Int, end: Int) -> List<Place> fails Loo
     })
   }
 
-  _ = @entry(id)
+  @check_id(id)
   original = @original()
   if not (0 <= start <= end <= original.size) { fail :outside_reference(start, end, original.size) }
   places.find(Reading.new(@shelf.record(id), @reference.text, original, @gaps), start, end)
@@ -295,7 +295,12 @@ inline fn Bank.record_with_region(self, id: Int, start: Int, end: Int) -> Record
 }
 
 fn Bank.entry(self, id: Int) -> read Entry fails LookupError {
-  @shelf.entries.get(id) else fail :no_sequence(id)
+  @check_id(id)
+  @shelf.entries[id]
+}
+
+inline fn Bank.check_id(self, id: Int) fails LookupError {
+  if not (0 <= id < @count()) { fail :no_sequence(id) }
 }
 
 // Saves the whole bank, with its reference.

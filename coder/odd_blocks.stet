@@ -80,8 +80,7 @@ pub inline fn OddBlocks.letters_from(self, start: Size) -> [u8]? {
 
   count = @counts[start / block_size]
   if @numbers.get(count) != start / block_size { return none }
-  odd = @bytes[count * block_size + start % block_size..(count + 1) * block_size]
-  odd
+  @bytes[count * block_size + start % block_size..(count + 1) * block_size]
 }
 
 // Where the next odd block starts, from the one that `start` is in, or else `end`.

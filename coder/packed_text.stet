@@ -312,13 +312,11 @@ inline fn PackedText.rows(self, start: Size, count: Size) -> Rows {
     }
   }
 
-  rows = Rows {
+  Rows {
     count,
     codes: @codes[start >> 2..][..count * (row_size / 4)],
     cases: @cases[start >> 3..][..count * (row_size / 8)],
   }
-
-  rows
 }
 
 inline fn Rows.get(self, number: Size, case: Case) -> Row {

@@ -414,7 +414,7 @@ pub fn Writer.append(edit self, other: Writer) {
     put_head(Int(head & 7), edit @copy_size, edit @bytes)
     @bytes.extend(other.bytes[offset..])
     proof joined_phrases(old self, other, @bytes)
-  } else {}
+  }
 
   @copy_size += other.copy_size
   @trace = proof_only(@trace.then(other.trace))

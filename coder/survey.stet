@@ -124,9 +124,7 @@ fn part_before_seam(coded: [u8], reference_size: Size, seams: [Point], number: S
     return none
   }
 
-  part = try survey_part(coded[..end], start, reference_size)
-
-  part
+  survey_part(coded[..end], start, reference_size)
 }
 
 // Checks the phrases from `start` to the end of the bytes.

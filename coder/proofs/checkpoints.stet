@@ -64,8 +64,3 @@ spec fn are_slots(
         and mark.position <= number << slot_bits
     }
 }
-
-pub proof fn covers_less(checkpoints: Checkpoints, slots: [Slot], size: Size, position: Size) {
-  require checkpoints.cover(slots, size), position <= size
-  claim checkpoints.cover(slots, position)
-}

@@ -59,13 +59,6 @@ pub proof fn join(a: [u8], b: [u8], text: [u8], limit: Int, start: State, middle
   }
 }
 
-pub proof fn one_step(coded: [u8], step: Step, text: [u8], limit: Int, state: State) {
-  require first_step(coded) == step, step.byte_count == coded.size
-  claim end_state(coded, state) == step.after(state) and letter_count(coded) == step.size()
-  claim decoded(coded, text, state) == step.letters(text, state)
-  claim stays_inside(coded, state, limit) == step.stays_inside(state, limit)
-}
-
 // Phrases that keep to a reference decode the same after it has grown.
 pub proof fn outlasts_growth(coded: [u8], text: [u8], grown: [u8], limit: Int, state: State) {
   require agree(text, grown, limit), stays_inside(coded, state, limit)
@@ -129,16 +122,6 @@ pub proof fn leads_past_substitutions(
 
   substitutions_keep_in_step(run, limit, mark.state)
   leads_on(coded, limit, start, mark, end)
-}
-
-pub proof fn leads_in_more_bytes(coded: [u8], size: Int, limit: Int, start: Mark, end: Mark) {
-  require 0 <= size <= coded.size, leads(coded[..size], limit, start, end)
-  claim leads(coded, limit, start, end)
-}
-
-pub proof fn leads_to_end(coded: [u8], limit: Int, end: Mark) {
-  require leads(coded, limit, Mark {}, end), end.offset == coded.size
-  claim is_sequence(coded, limit, end.position)
 }
 
 // A decoder that hasn't reached a sequence's end has a phrase ahead, which gives the next letters.
