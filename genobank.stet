@@ -12,11 +12,12 @@ pub module
 
 import system
 import ./coder/archive
+import ./coder/census
 import ./coder/parser
 import ./coder/pool { Pool }
 import ./coder/record { Record, blank_letters }
 import ./coder/reference { Reference }
-import ./coder/shelf { Entry, Shelf }
+import ./coder/shelf { Entry, Shelf, Version }
 import ./coder/sightings
 import ./finder/differences
 import ./finder/gaps { Gaps }
@@ -90,31 +91,10 @@ pub fn Bank.add(edit self, sequence: [u8]) -> Size {
     @growth() is some(growth) and growth.allows(@pieces()[number], @sequences())
   }
 
-  recurred = @store(sequence)
+  id = @count()
+  recurred = @store(id, sequence)
   @grow(recurred)
-  @count() - 1
-}
-
-// Returns the stretches that have now recurred.
-fn Bank.store(edit self, sequence: [u8]) -> List<List<u8>> {
-  claim @sequences() == (old self).sequences() + [sequence]
-  claim @shelf.extends(old @shelf)
-    and @pieces() == (old self).pieces()
-    and @growth() == (old self).growth()
-  claim every stretch in result {
-    @growth() is some(growth) and growth.allows(stretch, @sequences())
-  }
-
-  @reference.update_index()
-  (coded, survey) = parser.encode(sequence, @reference)
-  var recurred = List<List<u8>>()
-  if edit @pool is some(pool) {
-    pool.catch_up(@shelf, @reference.text)
-    recurred = pool.observe_record(survey.record(coded), @reference.text)
-  }
-
-  @shelf.push(coded, survey)
-  recurred
+  id
 }
 
 // Puts other letters in place of a sequence's, under the same id. They're coded against the
@@ -136,29 +116,37 @@ pub fn Bank.correct(edit self, id: Int, sequence: [u8]) fails LookupError {
   }
 
   @check_id(id)
-  recurred = @replace(id, sequence)
+  recurred = @store(id, sequence)
   @grow(recurred)
 }
 
-// Returns the stretches that have now recurred.
-fn Bank.replace(edit self, id: Size, sequence: [u8]) -> List<List<u8>> {
-  proved require id < @count()
-  claim @sequences() == (old self).sequences().with_item_at(id, sequence)
-  claim @shelf.keeps_others(old @shelf, id)
-    and @pieces() == (old self).pieces()
-    and @growth() == (old self).growth()
+// Codes a sequence, and shelves it under the next id or in place of an earlier one. Returns the
+// stretches that have now recurred.
+fn Bank.store(edit self, id: Size, sequence: [u8]) -> List<List<u8>> {
+  proved require id <= @count()
+  claim if id < old @count() {
+    @sequences() == (old self).sequences().with_item_at(id, sequence)
+      and @shelf.keeps_others(old @shelf, id)
+  } else {
+    @sequences() == (old self).sequences() + [sequence] and @shelf.extends(old @shelf)
+  }
+
+  claim @pieces() == (old self).pieces() and @growth() == (old self).growth()
   claim every stretch in result {
     @growth() is some(growth) and growth.allows(stretch, @sequences())
   }
 
   @reference.update_index()
   (coded, survey) = parser.encode(sequence, @reference)
-  spells_same = @pool?.growth.min_size is some(min_size)
-    and survey.record(coded).uncopied(@reference.text, min_size)
-      == @shelf.record(id).uncopied(@reference.text, min_size)
-  @shelf.replace(id, coded, survey)
+  var replaced: Version? = none
+  if id < @count() {
+    replaced = @shelf.replace(id, coded, survey)
+  } else {
+    @shelf.push(coded, survey)
+  }
+
   edit pool = @pool else return []
-  pool.observe_correction(@shelf, id, spells_same, @reference.text)
+  census.update(edit pool, @shelf, id, replaced, @reference.text)
 }
 
 fn Bank.grow(edit self, take stretches: List<List<u8>>) {

@@ -4,21 +4,14 @@
 // The same stretch seldom comes out of the parser twice with just the same ends, and one carrier
 // may have a substitution in it or have it on the other strand. So stretches are matched piecewise
 // against the first one of their kind, its "candidate", and not compared whole.
-import parallel
 import ./anchor_table { AnchorTable }
 import ./carriers { carries_codes }
 import ./codes
-import ./packed_text { PackedText }
-import ./record { Record }
-import ./shelf { Shelf }
-import ./sightings { Growth, SequenceCount, Sighting, StretchSize, Tally }
+import ./sightings { Growth, SequenceCount, Sighting, Tally }
 import ./spans { Span }
 import ./stretches { Anchor, Stretch, anchor_size }
 
 part proofs/pool
-
-// Catching up gets this many sequences ready at a time, side by side.
-const records_per_batch = 16
 
 // Where its bases are in the pool's codes, and the sightings of those parts that haven't been added
 // yet, which count from its start. Every part needs at least `shortfall` more carriers, so its
@@ -41,7 +34,6 @@ pub type Pool {
 
   // The sequences that have been observed. A sighting has the id of one of them, and new ones get
   // `current_id`.
-  sequence_count: Size = 0,
   current_id: Size = 0,
   pub readonly sequences: ProofOnly<List<List<u8>>> = proof_only([]),
   codes: List<u8> = [],
@@ -51,7 +43,7 @@ pub type Pool {
   // For each sequence, the numbers of the candidates that it has had a sighting in.
   sighted: List<List<Size>> = [],
 }
-  claim @sequences.size == @sequence_count and @sighted.size == @sequence_count
+  claim @sighted.size == @sequences.size
   claim every numbers in @sighted {
     every number in numbers { number < @candidates.size }
   }
@@ -72,95 +64,31 @@ pub type Pool {
 
 pub fn Pool.new(growth: Growth) -> Pool { Pool { growth } }
 
-// A bank that was loaded has an empty pool, which first has to see the earlier sequences again.
-// What recurred among those is in the reference already. The stretches of the `skipped` one are
-// left for the caller to observe.
-pub fn Pool.catch_up(edit self, shelf: Shelf, reference: PackedText, skipped: Size? = none) {
-  spec all = shelf.sequences(reference.letters)
+// How many sequences it has.
+pub fn Pool.count(self) -> Size {
+  claim result == @sequences.size
 
-  proved require @sequences.is_prefix_of(all)
-  proved require every entry in shelf.entries { entry.outline.reference_size <= reference.size }
-  claim @sequences == all
-  claim never panics
-  claim terminates
-
-  min_size = @growth.min_size
-  while @sequence_count < shelf.entries.size {
-    invariant @sequence_count <= all.size and @sequences == all[..@sequence_count]
-    decreases shelf.entries.size - @sequence_count
-
-    first = @sequence_count
-    batch = parallel.filled_by(min(records_per_batch, shelf.entries.size - first), number => {
-      id = first + number
-      if id == skipped { List<Stretch>() } else { uncopied_on(shelf, id, reference, min_size) }
-    })
-
-    for number, uncopied in batch { _ = @observe(uncopied, proof_only(all[first + number])) }
-  }
+  @sighted.size
 }
 
-// Takes the next sequence, and returns the stretches that the reference should gain.
-pub fn Pool.observe_record(edit self, record: Record, reference: PackedText) -> List<List<u8>> {
-  proved require record.is_valid()
-  proved require record.outline.reference_size <= reference.size
-    and @sequences.size < Size.largest()
-  claim never panics
-  claim terminates
-  claim @sequences == old @sequences + [record.letters(reference)]
-  claim every stretch in result { @growth.allows(stretch, @sequences) }
+// How many letters it holds, including those of dropped candidates.
+pub fn Pool.letter_count(self) -> Int { 4 * @codes.size }
 
-  @observe(uncopied_in(record, reference, @growth.min_size), proof_only(record.letters(reference)))
-}
+// Gives the next id to a sequence, which has yet to be observed.
+pub fn Pool.enroll(edit self, sequence: ProofOnly<List<u8>>) {
+  claim @sequences == old @sequences + [sequence]
 
-// Takes the shelf once a sequence has been replaced, and returns the stretches that the reference
-// should gain. The old version no longer counts, but its candidates stay if the new one spells out
-// the same parts.
-pub fn Pool.observe_correction(
-  edit self,
-  shelf: Shelf,
-  id: Size,
-  spells_same: Bool,
-  reference: PackedText,
-) -> List<List<u8>> {
-  spec all = shelf.sequences(reference.letters)
-
-  proved require id < shelf.entries.size and @sequences.size <= all.size
-  proved require every other, sequence in @sequences { other == id or sequence == all[other] }
-  proved require every entry in shelf.entries { entry.outline.reference_size <= reference.size }
-  claim @sequences == all
-  claim every stretch in result { @growth.allows(stretch, all) }
-  claim never panics
-  claim terminates
-
-  // Dropped candidates take up memory until the pool starts again, as after a load. That's put off
-  // until half its letters, at four a byte, are more than the bank spells out. So on average it
-  // costs a correction about what an `add` does.
-  if not shelf.spells_out(2 * @codes.size, @growth.min_size) { self = Pool.new(@growth) }
-
-  var displaced = List<Size>()
-  if id < @sequence_count {
-    if not spells_same { displaced = @drop_old_version(id) }
-
-    @forget(id, proof_only(all[id]))
-  }
-
-  // The new version comes last, since what recurs among the others is dropped.
-  @catch_up(shelf, reference, skipped: id)
-  for other in displaced {
-    @forget(other, proof_only(all[other]))
-    _ = @observe_as(other, uncopied_on(shelf, other, reference, @growth.min_size))
-  }
-
-  @observe_as(id, uncopied_on(shelf, id, reference, @growth.min_size))
+  @sighted.push([])
+  @sequences = proof_only(@sequences + [sequence])
 }
 
 // The mistakes in an old version's candidates would divide the stretches that are matched against
 // them, and may have divided their carriers' own candidates. So this drops both, and returns the
 // other sequences that had any of them, in order.
-fn Pool.drop_old_version(edit self, id: Size) -> List<Size> {
-  proved require id < @sequence_count
+pub fn Pool.drop_old_version(edit self, id: Size) -> List<Size> {
+  proved require id < @sequences.size
   claim @sequences == old @sequences
-  claim every other in result { other < @sequence_count }
+  claim every other in result { other < @sequences.size }
 
   var carriers = Set<Size>()
   @drop_candidates(id, edit carriers)
@@ -170,9 +98,9 @@ fn Pool.drop_old_version(edit self, id: Size) -> List<Size> {
 
 // Drops the candidates that were taken from the sequence, and notes their carriers.
 fn Pool.drop_candidates(edit self, id: Size, edit carriers: Set<Size>) {
-  proved require id < @sequence_count and every each in carriers { each < @sequence_count }
+  proved require id < @sequences.size and every each in carriers { each < @sequences.size }
   claim @sequences == old @sequences
-  claim every each in carriers { each < @sequence_count }
+  claim every each in carriers { each < @sequences.size }
 
   for number in @sighted[id] {
     edit candidate = @candidates[number]
@@ -184,8 +112,8 @@ fn Pool.drop_candidates(edit self, id: Size, edit carriers: Set<Size>) {
 
 // Drops a sequence's sightings, so that it can be observed with those letters. Each `shortfall` is
 // still the least that its candidate needs.
-fn Pool.forget(edit self, id: Size, letters: ProofOnly<List<u8>>) {
-  proved require id < @sequence_count
+pub fn Pool.forget(edit self, id: Size, letters: ProofOnly<List<u8>>) {
+  proved require id < @sequences.size
   claim @sequences == old @sequences.with_item_at(id, letters)
 
   for done, number in @sighted[id] {
@@ -203,51 +131,10 @@ fn Pool.forget(edit self, id: Size, letters: ProofOnly<List<u8>>) {
   @sequences = proof_only(@sequences.with_item_at(id, letters))
 }
 
-fn uncopied_on(
-  shelf: Shelf,
-  id: Size,
-  reference: PackedText,
-  min_size: StretchSize,
-) -> List<Stretch> {
-  proved require id < shelf.entries.size
-    and shelf.entries[id].outline.reference_size <= reference.size
-  claim never panics
-  claim id < shelf.entries.size
-    and every stretch in result { stretch.is_in(shelf.sequences(reference.letters)[id]) }
-
-  uncopied_in(shelf.record(id), reference, min_size)
-}
-
-fn uncopied_in(record: Record, reference: PackedText, min_size: StretchSize) -> List<Stretch> {
-  proved require record.is_valid() and record.outline.reference_size <= reference.size
-  claim every stretch in result { stretch.is_in(record.letters(reference)) }
-
-  var all = List<Stretch>()
-  parts = record.uncopied(reference, min_size)
-  for number, found in take parallel.map(parts, part => stretches.in_text(part, min_size)) {
-    prove every stretch in found { stretch.is_in(record.letters(reference)) } by {
-      stretches.is_in_whole(stretch, parts[number], record.letters(reference))
-    }
-
-    all.append(found)
-  }
-
-  all
-}
-
-fn Pool.observe(edit self, uncopied: [Stretch], sequence: ProofOnly<List<u8>>) -> List<List<u8>> {
-  proved require every stretch in uncopied { stretch.is_in(sequence) }
-  claim @sequences == old @sequences + [sequence]
-  claim every stretch in result { @growth.allows(stretch, @sequences) }
-
-  @start_sequence(sequence)
-  @observe_as(@sequence_count - 1, uncopied)
-}
-
 // Takes all the stretches of one sequence that couldn't be copied. Returns those that have now
 // recurred often enough, in uppercase, and forgets their sightings.
-fn Pool.observe_as(edit self, id: Size, uncopied: [Stretch]) -> List<List<u8>> {
-  proved require id < @sequence_count
+pub fn Pool.observe(edit self, id: Size, uncopied: [Stretch]) -> List<List<u8>> {
+  proved require id < @sequences.size
     and every stretch in uncopied { stretch.is_in(@sequences[id]) }
   claim @sequences == old @sequences
   claim every stretch in result { @growth.allows(stretch, @sequences) }
@@ -268,14 +155,6 @@ fn Pool.observe_as(edit self, id: Size, uncopied: [Stretch]) -> List<List<u8>> {
   for number in touched { recurred.append(@take_recurred(number)) }
 
   recurred
-}
-
-fn Pool.start_sequence(edit self, sequence: ProofOnly<List<u8>>) {
-  claim @sequences == old @sequences + [sequence]
-
-  @sequence_count += 1
-  @sighted.push([])
-  @sequences = proof_only(@sequences + [sequence])
 }
 
 // The sequence that's being observed.
@@ -341,7 +220,7 @@ inline fn Pool.set_shortfall(edit self, number: Size, shortfall: SequenceCount) 
 // those parts that are long enough to matter.
 fn Pool.record_sightings(edit self, stretch: Stretch, edit touched: Set<Size>) -> List<Span> {
   proved require every number in touched { number < @candidates.size }
-  proved require @current_id < @sequence_count and stretch.is_in(@current())
+  proved require @current_id < @sequences.size and stretch.is_in(@current())
   claim @sequences == old @sequences
   claim every span in result { span.start <= span.end <= stretch.size }
   claim @candidates.size == old @candidates.size
@@ -366,7 +245,7 @@ fn Pool.record_sightings(edit self, stretch: Stretch, edit touched: Set<Size>) -
 }
 
 inline fn Pool.add_sighting(edit self, overlap: Overlap) {
-  proved require @current_id < @sequence_count and @is_real(overlap, @current())
+  proved require @current_id < @sequences.size and @is_real(overlap, @current())
   claim @sequences == old @sequences
 
   edit candidate = @candidates[overlap.candidate]
@@ -473,7 +352,7 @@ fn Pool.overlap(self, strand: [u8], size: Size, position: Size, at: Size) -> Ove
 }
 
 fn Pool.add_candidate(edit self, stretch: Stretch, span: Span) {
-  proved require @current_id < @sequence_count
+  proved require @current_id < @sequences.size
     and stretch.is_in(@current())
     and span.start <= span.end <= stretch.size
   claim @sequences == old @sequences

@@ -1,16 +1,19 @@
 import random
+import ./census
 import ./letters
 import ./parser
 import ./plain_pool { PlainPool }
 import ./reference { Reference }
 import ./samples { Few }
+import ./shelf { Shelf }
 
 const stretch = samples.bases(1, 300)
 
 fn pool_of(min_sequences: sightings.SequenceCount) -> Pool { Pool.new(Growth { min_sequences }) }
 
 fn Pool.see(edit self, parts: [List<u8>]) -> List<List<u8>> {
-  @observe(parts.flat_map(part => stretches.in_text(part, @growth.min_size)), proof_only([]))
+  @enroll(proof_only([]))
+  @observe(@count() - 1, parts.flat_map(part => stretches.in_text(part, @growth.min_size)))
 }
 
 test "a stretch recurs with the chosen sequence, and not before" {
@@ -172,14 +175,9 @@ test "old versions don't pile up in the pool" {
     if version < 5 {
       shelf.push(coded, survey)
     } else {
-      shelf.replace(version % 5, coded, survey)
-      expect pool.observe_correction(
-        shelf,
-        version % 5,
-        spells_same: false,
-        reference: reference.text,
-      ) == []
-      expect 4 * pool.codes.size <= 11_000 and pool.candidates.size <= 11
+      replaced = shelf.replace(version % 5, coded, survey)
+      expect census.update(edit pool, shelf, version % 5, replaced, reference.text) == []
+      expect pool.letter_count() <= 11_000 and pool.candidates.size <= 11
     }
   }
 }

@@ -21,6 +21,16 @@ pub type Shelf {
 // Where a sequence is in the two lists.
 pub data Entry { coded: Span, slots: Span, outline: Outline }
 
+// A sequence that has been taken off the shelf.
+pub data Version { coded: List<u8>, survey: Survey }
+
+pub fn Version.record(self) -> Record { @survey.record(@coded) }
+
+// Whether it can be decoded with a reference of that size.
+pub spec fn Version.fits(self, reference_size: Int) -> Bool {
+  @record().is_valid() and @survey.outline.reference_size <= reference_size
+}
+
 spec fn Entry.is_in(self, coded: [u8], slots: [Slot]) -> Bool {
   @coded.start <= @coded.end <= coded.size
     and @slots.start <= @slots.end <= slots.size
@@ -101,22 +111,30 @@ pub fn Shelf.push(edit self, coded: [u8], take survey: Survey) {
   @slots.extend(slots)
 }
 
-// Puts other bytes in place of a sequence's. The later sequences move, so no room is left unused.
-pub fn Shelf.replace(edit self, id: Size, take coded: List<u8>, take survey: Survey) {
+// Puts other bytes in place of a sequence's, and returns its old version. The later sequences move,
+// so no room is left unused.
+pub fn Shelf.replace(edit self, id: Size, take coded: List<u8>, take survey: Survey) -> Version {
   proved require id < @entries.size and survey.outline.describes(coded, survey.slots)
   claim @coded_of(id) == old coded and @keeps_others(old self, id)
   claim @entries[id].outline.reference_size == old survey.outline.reference_size
+  claim result.fits(old @entries[id].outline.reference_size)
 
   Survey { outline, slots } = take survey
   (old_coded, old_slots) = (@entries[id].coded, @entries[id].slots)
   (coded_gain, slot_gain) = (coded.size - old_coded.size(), slots.size - old_slots.size())
-  @coded.replace_range(old_coded.start, old_coded.end, coded)
-  @slots.replace_range(old_slots.start, old_slots.end, slots)
-  @entries[id] = Entry {
+  old_entry = replace(edit @entries[id], Entry {
     coded: Span { ..old_coded, end: old_coded.end + coded_gain },
     slots: Span { ..old_slots, end: old_slots.end + slot_gain },
     outline,
+  })
+
+  version = Version {
+    coded: @coded[old_coded.start..old_coded.end],
+    survey: Survey { outline: old_entry.outline, slots: @slots[old_slots.start..old_slots.end] },
   }
+
+  @coded.replace_range(old_coded.start, old_coded.end, coded)
+  @slots.replace_range(old_slots.start, old_slots.end, slots)
 
   spec unmoved = @entries
   for later in id + 1..@entries.size {
@@ -133,6 +151,8 @@ pub fn Shelf.replace(edit self, id: Size, take coded: List<u8>, take survey: Sur
     entry.coded = moved(entry.coded, coded_gain)
     entry.slots = moved(entry.slots, slot_gain)
   }
+
+  version
 }
 
 // Whether the sequences spell out that many letters, in parts of at least `min_size`.

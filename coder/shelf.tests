@@ -36,7 +36,8 @@ test "replacing a sequence leaves the shelf as if it had been there from the sta
     id = Int(choice) % texts.size
     texts[id] = text
     (coded, survey) = spelled(text)
-    shelf.replace(id, coded, survey)
+    old_coded = copy shelf.record(id).coded
+    expect shelf.replace(id, coded, survey).coded == old_coded
     expect shelf == shelf_of(texts)
   }
 }
