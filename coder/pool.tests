@@ -177,7 +177,7 @@ test "old versions don't pile up in the pool" {
     } else {
       replaced = shelf.replace(version % 5, coded, survey)
       expect census.update(edit pool, shelf, version % 5, replaced, reference.text) == []
-      expect pool.letter_count() <= 11_000 and pool.candidates.size <= 11
+      expect pool.letter_count() <= 11_000 and pool.logs.size <= 11
     }
   }
 }

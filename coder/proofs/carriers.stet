@@ -35,7 +35,7 @@ pub proof fn whole_carries(sequence: [u8], part: [u8], stretch: [u8]) {
   part_of_part(uppercase(sequence), uppercase(part), stretch)
 }
 
-proof fn carries_part(sequence: [u8], stretch: [u8], part: [u8], start: Int) {
+pub proof fn carries_part(sequence: [u8], stretch: [u8], part: [u8], start: Int) {
   require carries(sequence, stretch), appears_at(stretch, part, start)
   claim carries(sequence, part)
 
