@@ -29,9 +29,11 @@ fn Link.cost(self) -> (Bool, Int) { (not @is_insertion(), @size()) }
 // A link that leads to a second copy and also nests others takes two changes at one position. It's
 // likelier that what it nests is a part of either copy, which has a deletion.
 fn Link.size(self) -> Int {
-  is_two_changes = -@jump.deleted > max_inserted_copy and @from + 1 < @to
+  is_two_changes = -@jump.deleted > max_inserted_copy and @nests_others()
   if is_two_changes { max(@jump.size(), max_deletion_in_copy) } else { @jump.size() }
 }
+
+pub fn Link.nests_others(self) -> Bool { @from + 1 < @to }
 
 pub fn Link.is_insertion(self) -> Bool { @jump.deleted.abs() <= max_small_change }
 
