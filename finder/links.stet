@@ -22,13 +22,29 @@ const max_deletion_in_copy = 10_000
 // `from` and `to` are the numbers of two segments on one strand.
 pub data Link { from: Size, to: Size, jump: Jump }
 
-// An insertion is one change, however long it is, and any other reading of it takes two. Apart from
-// that, the smaller change is the likelier.
-fn Link.cost(self) -> (Bool, Int) { (not @is_insertion(), @size()) }
+// Some links are worth more if there are more of them, or else if they're likelier. An insertion is
+// one change, however long it is, and any other reading of it takes two. Apart from that, the
+// smaller penalty is the likelier.
+data Worth { count: Int = 0, insertion_count: Int = 0, negated_penalty: Int = 0 }
 
-// A link that leads to a second copy and also nests others takes two changes at one position. It's
-// likelier that what it nests is a part of either copy, which has a deletion.
-fn Link.size(self) -> Int {
+Worth is Ordered
+
+fn Link.worth(self) -> Worth {
+  Worth { count: 1, insertion_count: Int(@is_insertion()), negated_penalty: -@penalty() }
+}
+
+fn Worth.plus(self, other: Worth) -> Worth {
+  Worth {
+    count: @count + other.count,
+    insertion_count: @insertion_count + other.insertion_count,
+    negated_penalty: @negated_penalty + other.negated_penalty,
+  }
+}
+
+// The penalty is usually the size of the jump. But a link that leads to a second copy and also
+// nests others takes two changes at one position. It's likelier that what it nests is a part of
+// either copy, which has a deletion.
+fn Link.penalty(self) -> Int {
   is_two_changes = -@jump.deleted > max_inserted_copy and @nests_others()
   if is_two_changes { max(@jump.size(), max_deletion_in_copy) } else { @jump.size() }
 }
@@ -39,7 +55,8 @@ pub fn Link.is_insertion(self) -> Bool { @jump.deleted.abs() <= max_small_change
 
 // Returns each segment's link from an earlier one, if it has one.
 pub fn choose(segments: [[Block]]) -> List<Link?> {
-  links = candidates(segments).sorted_by(each => each.cost())
+  var links = candidates(segments)
+  links.sort_with((a, b) => a.worth() > b.worth())
   var to_each = List<Link?>.filled(segments.size, none), from_each = copy to_each
   for link in most_uncrossed(favorites(links, segments.size)) + links {
     if to_each[link.to] is not none or from_each[link.from] is not none { continue }
@@ -57,12 +74,13 @@ fn candidates(segments: [[Block]]) -> List<Link> {
   ends = segments.map(segment => segment[segment.size - 1])
   var links = List<Link>()
   for to, segment in segments {
-    var best: Link? = none
+    var best = Worth {}
     for from in reverse max(to - max_nested - 1, 0)..to {
       link = Link { from, to, jump: ends[from].jump_to(segment[0]) else continue }
-      if best is some(nearer) and nearer.cost() <= link.cost() { continue }
+      worth = link.worth()
+      if worth <= best { continue }
       links.push(link)
-      best = link
+      best = worth
       if link.is_insertion() { break }
     }
   }
@@ -80,23 +98,6 @@ fn favorites(links: [Link], segment_count: Size) -> List<Link?> {
   }
 
   to_each
-}
-
-// Some links are worth more if there are more of them, or else if they're likelier.
-data Worth { count: Int = 0, insertion_count: Int = 0, negated_size: Int = 0 }
-
-Worth is Ordered
-
-fn Link.worth(self) -> Worth {
-  Worth { count: 1, insertion_count: Int(@is_insertion()), negated_size: -@size() }
-}
-
-fn Worth.plus(self, other: Worth) -> Worth {
-  Worth {
-    count: @count + other.count,
-    insertion_count: @insertion_count + other.insertion_count,
-    negated_size: @negated_size + other.negated_size,
-  }
 }
 
 // Takes the link to each segment, and returns those that are worth the most without crossing.
