@@ -19,22 +19,17 @@ const batch_size = 64
 pub data Comparison { best_size: Int, best_gain: Int, whole_gain: Int? }
 
 // Compares the new pairs with the old ones, which they replace one for one. If there are fewer old
-// ones, the first new ones replace nothing. A tie goes to the new ones, unless it ends in a
-// mismatch.
+// ones, the first new ones replace nothing.
 pub fn compare(reading: Reading, new: Block, replaced: Block) -> Comparison {
   free = new.size - replaced.size
-  var gain = 0, best_size = 0, best_gain = 0, start = 0
-  while start < new.size {
-    end = min(start + batch_size, new.size)
+  var so_far = Progress {}
+  while so_far.size < new.size and not so_far.is_hopeless() {
+    (start, end) = (so_far.size, min(so_far.size + batch_size, new.size))
     won = scores_of(reading, new.part(start, end))
     lost = scores_of(reading, replaced.part(max(start - free, 0), max(end - free, 0)))
     for at, score in won {
-      gain += score - (lost.get(at - (won.size - lost.size)) else 0)
-      if gain < best_gain - max_drop {
-        return Comparison { best_size, best_gain, whole_gain: none }
-      }
-
-      if gain >= best_gain and score >= 0 { (best_size, best_gain) = (start + at + 1, gain) }
+      so_far.add(1, score, lost.get(at - (won.size - lost.size)) else 0)
+      if so_far.is_hopeless() { return so_far.comparison() }
     }
 
     // In a gap, each pair gains the same, so only the last can be the best or too far below it.
@@ -46,12 +41,28 @@ pub fn compare(reading: Reading, new: Block, replaced: Block) -> Comparison {
     }
 
     size = min(in_new.size, in_old.size)
-    (start, gain) = (end + size, gain + size * (in_new.score - in_old.score))
-    if gain < best_gain - max_drop { return Comparison { best_size, best_gain, whole_gain: none } }
-    if gain >= best_gain and size > 0 { (best_size, best_gain) = (start, gain) }
+    if size > 0 { so_far.add(size, in_new.score, in_old.score) }
   }
 
-  Comparison { best_size, best_gain, whole_gain: gain }
+  so_far.comparison()
+}
+
+// How many pairs a comparison has passed and what they gain, and the same for its best so far.
+data Progress { size: Int = 0, gain: Int = 0, best_size: Int = 0, best_gain: Int = 0 }
+
+// Passes `count` new pairs that each score `won`, in place of old ones that each scored `lost`. A
+// tie goes to the new ones, unless it ends in a mismatch.
+inline fn Progress.add(edit self, count: Int, won: Int, lost: Int) {
+  @size += count
+  @gain += count * (won - lost)
+  if @gain >= @best_gain and won >= 0 { (@best_size, @best_gain) = (@size, @gain) }
+}
+
+inline fn Progress.is_hopeless(self) -> Bool { @gain < @best_gain - max_drop }
+
+fn Progress.comparison(self) -> Comparison {
+  whole_gain = if @is_hopeless() { none } else { some(@gain) }
+  Comparison { best_size: @best_size, best_gain: @best_gain, whole_gain }
 }
 
 // Some pairs in a row whose letters of the sequence are all N, and that each have that score.
