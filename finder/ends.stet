@@ -30,25 +30,42 @@ pub fn with_last_paired(reading: Reading, paired: [Block]) -> List<Block> {
   []
 }
 
-// Pairs the last letters for as long as they mostly match or are unknown, also after a small
-// insertion or deletion. It pairs all of them if they're as many as the reference's.
+// Cuts the segment back, and grows it again by four rules, whose order matters.
 fn regrown(reading: Reading, segment: [Block]) -> List<Block> {
   var grown = cut_back(reading, segment)
   while edit grown.last() is some(last) {
-    rest = last.following(reading.room_after(last))
-    if rest.end() == reading.size() and rest.cursor_end() == reading.original.size {
-      last.size += rest.size
+    // 1. If the letters that are left are as many as the reference's, they're all paired. Otherwise
+    // rule 3 could take substitutions in a tandem repeat for an insertion.
+    if ends_in_step(reading, last) {
+      last.size += reading.room_after(last)
       return grown
     }
 
-    last.size += scores.compare(reading, rest, rest.following(0)).best_size
+    // 2. Letters are paired for as long as they mostly match or are unknown.
+    last.size += mostly_matching(reading, last)
+
+    // 3. Where that stops, they may resume after a small insertion or deletion. The rules then
+    // start again from there.
     next = resumed(reading, last) else resumed_sooner(reading, last) else break
     last.size = min(last.size, min(next.position - last.position, next.cursor - last.cursor))
     grown.push(next)
   }
 
+  // 4. Fewer letters can show such a change if they end the reference too. That's the weakest
+  // evidence, so it only gets the letters that the other rules have left.
   if closing(reading, grown[grown.size - 1]) is some(rest) { grown.push(rest) }
   grown
+}
+
+// Whether the sequence and the reference have equally many letters after the block.
+fn ends_in_step(reading: Reading, last: Block) -> Bool {
+  reading.size() - last.end() == reading.original.size - last.cursor_end()
+}
+
+// How many of the letters after the block do best if they're paired too.
+fn mostly_matching(reading: Reading, last: Block) -> Int {
+  rest = last.following(reading.room_after(last))
+  scores.compare(reading, rest, rest.following(0)).best_size
 }
 
 // Ends the segment where its last sure pairs start, or else its best ones.
@@ -69,7 +86,8 @@ fn cut_back(reading: Reading, segment: [Block]) -> List<Block> {
   segment[..count - 1].list() + [segment[count - 1].part(0, size)]
 }
 
-// Looks no further than the reference's next gap, since any gap matches another.
+// Looks no further than the reference's next gap. Any gap matches another, so unread letters would
+// seem to show a deletion up to it.
 fn resumed(reading: Reading, last: Block) -> Block? {
   cursor = last.cursor_end() + reading.distance_to_gap(last.following(0))
   junctions.resumed(reading, last, Block { ..last, position: reading.size(), cursor })

@@ -9,11 +9,19 @@ import ./repeats
 import ./scores
 
 // Returns the blocks in the sequence's order.
+//
+// Moving a repeat only looks at the block before it, and only a sequence's last letters are paired
+// again. But both strands have to give the same answer, so each step is also taken on the turned
+// reading, where it looks at the block after and pairs the first letters. Those two are taken in a
+// row, so that the blocks are only turned there and back once.
 pub fn blocks_of(reading: Reading) -> List<Block> {
-  forward = repeats.moved_on(reading, sure_blocks(reading))
-  backward = repeats.moved_on(reading.turned(), reading.turn(forward))
-  with_start = reading.turn(ends.with_last_paired(reading.turned(), backward))
-  with_inversions(reading, ends.with_last_paired(reading, with_start))
+  var paired = repeats.moved_on(reading, sure_blocks(reading))
+
+  turned = reading.turned()
+  backward = repeats.moved_on(turned, reading.turn(paired))
+  paired = turned.turn(ends.with_last_paired(turned, backward))
+
+  with_inversions(reading, ends.with_last_paired(reading, paired))
 }
 
 // The copies from the original reference, without the segments that could be chance.

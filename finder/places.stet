@@ -1,4 +1,19 @@
 // Finds where a sequence has a region of the original reference.
+//
+// These are the stages from its coded bytes to its places:
+//
+// 1. blocks.stet reads its copies from the original reference as "blocks" of paired letters. Blocks
+//    with only small changes between them make a "segment".
+// 2. pairing.stet drops the segments that could be chance, and corrects the rest. repeats.stet
+//    moves a block to the right copy of a repeat, and ends.stet pairs the first and last letters.
+// 3. links.stet decides which segment carries on from which, across the large changes.
+// 4. chains.stet joins those into "chains", and leaves out the short second copies.
+// 5. junctions.stet settles exactly where a chain's insertions and deletions are, and cuts it to
+//    the region. This is the first stage that depends on the region.
+// 6. Here, a chain is divided into places at its long insertions, and differences.stet lists how
+//    each one differs from the reference.
+//
+// The stages see the sequence through reading.stet, and weigh letters with scores.stet.
 import ./blocks { Block }
 import ./chains
 import ./differences { Difference }
