@@ -4,13 +4,12 @@
 import genobank { Bank }
 import random
 import ../synthetic { Population }
+import ./harness { Mismatch, Stopwatch }
 
 const region_count = 1_000_000
 const region_size = 100
 const gene_size = 2000
 const correction_count = 20
-
-data Mismatch { id: Int }
 
 fn main() -> u8 {
   numbers = Env.args().map(arg => arg.to_int() else 0)
@@ -19,13 +18,12 @@ fn main() -> u8 {
 
   population = Population.new(size)
   bank = build(population, count)
-  var time = 0s
-  saved = timed(edit time, () => bank.to_bytes())
-  Console.print("save      {saved.size.with_commas()} bytes in {time.ms()} ms")
+  var saving = Stopwatch(), loading = Stopwatch()
+  saved = saving.time(() => bank.to_bytes())
+  Console.print("save      {saved.size.with_commas()} bytes in {saving.total.ms()} ms")
 
-  time = 0s
-  loaded = timed(edit time, () => Bank.from_bytes(saved))
-  Console.print("load      {time.ms()} ms")
+  loaded = loading.time(() => Bank.from_bytes(saved))
+  Console.print("load      {loading.total.ms()} ms")
   check_all(loaded, population)
   time_regions(loaded)
   time_places(loaded, bank)
@@ -38,44 +36,36 @@ fn usage() -> u8 {
   2
 }
 
-// Adds the time that some work takes to a total.
-fn timed<T, E>(edit total: Duration, work: fn() -> T fails E) -> T fails E {
-  start = Clock.monotonic()
-  answer = work()
-  total += Clock.monotonic() - start
-  answer
-}
-
 fn speed(letter_count: Int, time: Duration) -> Text {
   billions = F64(letter_count) / time.float_seconds() / 1e9
   "{letter_count.with_commas()} letters in {time.ms()} ms, {billions.to_fixed(2)} billion a second"
 }
 
 fn build(population: Population, count: Int) -> Bank {
-  var bank = Bank.new(population.reference), time = 0s, letter_count = 0
+  var bank = Bank.new(population.reference), watch = Stopwatch(), letter_count = 0
   first = population.sequence(0)
-  _ = timed(edit time, () => bank.add(first))
-  Console.print("index     {time.ms()} ms, with the first sequence")
+  _ = watch.time(() => bank.add(first))
+  Console.print("index     {watch.total.ms()} ms, with the first sequence")
 
-  time = 0s
+  watch = Stopwatch()
   for member in 1..count {
     sequence = population.sequence(member)
-    _ = timed(edit time, () => bank.add(sequence))
+    _ = watch.time(() => bank.add(sequence))
     letter_count += sequence.size
   }
 
-  Console.print("add       {speed(letter_count, time)}")
+  Console.print("add       {speed(letter_count, watch.total)}")
   stretches = bank.added_stretches()
   Console.print("growth    {stretches.size} stretches, {stretches.sum(each => each.size)} letters")
   bank
 }
 
 fn check_all(bank: Bank, population: Population) {
-  var rng = random.new(1), out = List<u8>(), time = 0s, letter_count = 0
+  var rng = random.new(1), out = List<u8>(), watch = Stopwatch(), letter_count = 0
   for id in 0..bank.count() {
     expected = population.sequence(id)
     out.clear()
-    timed(edit time, () => bank.append_region(id, 0, bank.size_of(id), edit out))
+    watch.time(() => bank.append_region(id, 0, bank.size_of(id), edit out))
     letter_count += out.size
     if out != expected { fail Mismatch { id } }
     for _ in 0..100 {
@@ -85,12 +75,12 @@ fn check_all(bank: Bank, population: Population) {
     }
   }
 
-  Console.print("extract   {speed(letter_count, time)}, all exact")
+  Console.print("extract   {speed(letter_count, watch.total)}, all exact")
 }
 
 fn time_regions(bank: Bank) {
-  var rng = random.new(2), out = List<u8>(), time = 0s
-  timed(edit time, () => {
+  var rng = random.new(2), out = List<u8>(), watch = Stopwatch()
+  watch.time(() => {
     for _ in 0..region_count {
       id = rng.below(bank.count())
       start = rng.below(bank.size_of(id) - region_size)
@@ -99,15 +89,17 @@ fn time_regions(bank: Bank) {
     }
   })
 
-  Console.print("region    {time.micros() * 1000 / region_count} ns for {region_size} letters")
+  Console.print(
+    "region    {watch.total.micros() * 1000 / region_count} ns for {region_size} letters"
+  )
 }
 
 // Asks every sequence for the same gene, which the bank that was saved has to answer alike.
 fn time_places(loaded: Bank, bank: Bank) {
   start = bank.original().size / 5 * 3
-  var time = 0s, whole_count = 0
+  var watch = Stopwatch(), whole_count = 0
   for id in 0..bank.count() {
-    places = timed(edit time, () => loaded.places(id, start, start + gene_size))
+    places = watch.time(() => loaded.places(id, start, start + gene_size))
     if places != bank.places(id, start, start + gene_size) { fail Mismatch { id } }
     if places is [place] and place.reference_end - place.reference_start == gene_size {
       whole_count += 1
@@ -115,7 +107,7 @@ fn time_places(loaded: Bank, bank: Bank) {
   }
 
   Console.print(
-    "places    {time.ms()} ms for a gene, which {whole_count} sequences have in one place"
+    "places    {watch.total.ms()} ms for a gene, which {whole_count} sequences have in one place"
   )
 }
 
@@ -126,9 +118,9 @@ fn time_corrections(take loaded: Bank, bank: Bank, population: Population) {
   for id in 0..bank.count() by bank.count().ceil_div(correction_count) {
     members[id] = bank.count() + id
     sequence = population.sequence(members[id])
-    var time = 0s
-    timed(edit time, () => loaded.correct(id, sequence))
-    times.push(time)
+    var watch = Stopwatch()
+    watch.time(() => loaded.correct(id, sequence))
+    times.push(watch.total)
   }
 
   corrected = Bank.from_bytes(loaded.to_bytes())

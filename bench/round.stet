@@ -9,6 +9,7 @@ import crc
 import genobank { Bank }
 import random { Rng }
 import ../synthetic { Population }
+import ./harness { Mismatch, Stopwatch, changed, print_time, random_bases }
 
 // Besides the population's variants, a sequence has one new letter of its own for this many of the
 // reference's, and as many from a catalog of stretches that it shares with others.
@@ -16,15 +17,11 @@ const letters_per_new_letter = 1000
 const catalog_size = 1000
 const letters_per_substitution = 1000
 
-data Mismatch { id: Int }
+// A stopwatch for each kind of work, by its name.
+type Watches { by_name: Map<Text, Stopwatch> = Map() }
 
-type Stopwatch { totals: Map<Text, Duration> = Map() }
-
-fn Stopwatch.time<T, E>(edit self, name: Str, work: fn() -> T fails E) -> T fails E {
-  start = Clock.monotonic()
-  answer = work()
-  @totals.get_or_insert(name, 0s) += Clock.monotonic() - start
-  answer
+fn Watches.time<T, E>(edit self, name: Str, work: fn() -> T fails E) -> T fails E {
+  @by_name.get_or_insert(name, Stopwatch()).time(work)
 }
 
 fn main() -> u8 {
@@ -34,30 +31,30 @@ fn main() -> u8 {
   if size < 100_000 or count < 5 { return usage() }
 
   population = Population.new(size)
-  var rng = random.new(1), watch = Stopwatch {}, checksums = List<u32>()
+  var rng = random.new(1), watches = Watches {}, checksums = List<u32>()
   catalog = List.filled_by(catalog_size, _ => new_stretch(edit rng))
-  var bank = watch.time("new", () => Bank.new(population.reference))
+  var bank = watches.time("new", () => Bank.new(population.reference))
   for batch in [count * 4 / 5, count - count * 4 / 5] {
     for number in 0..batch {
       sequence = with_new_letters(edit rng, population.sequence(bank.count()), catalog)
       checksums.push(crc.crc32(0, sequence))
-      _ = watch.time(
+      _ = watches.time(
         if number == 0 { "first adds" } else { "other adds" },
         () => bank.add(sequence),
       )
     }
 
-    saved = watch.time("save", () => bank.to_bytes())
-    watch.time("load", () => { bank = Bank.from_bytes(saved) })
+    saved = watches.time("save", () => bank.to_bytes())
+    watches.time("load", () => { bank = Bank.from_bytes(saved) })
     added = bank.added_stretches().sum(stretch => stretch.size)
     Console.print("saved {saved.size} bytes, with {added} letters added to the reference")
   }
 
-  extract_all(bank, checksums, edit watch)
-  letter_sum = watch.time("regions", () => extract_regions(bank, region_count))
+  extract_all(bank, checksums, edit watches)
+  letter_sum = watches.time("regions", () => extract_regions(bank, region_count))
   Console.print("all exact, and the regions' ends add up to {letter_sum}")
-  for name, time in watch.totals { print_time(name, time) }
-  print_time("total", watch.totals.values().sum())
+  for name, watch in watches.by_name { print_time(name, watch.total) }
+  print_time("total", watches.by_name.values().map(watch => watch.total).sum())
   0
 }
 
@@ -66,18 +63,14 @@ fn usage() -> u8 {
   2
 }
 
-fn print_time(name: Str, time: Duration) {
-  Console.print("{name.pad_end(12)}{"{time.ms()}".pad_start(6)} ms")
-}
-
 fn new_stretch(edit rng: Rng) -> List<u8> {
-  rng.bytes(rng.between(300, 5000)).map(byte => "ACGT".bytes[byte & 3])
+  size = rng.between(300, 5000)
+  random_bases(edit rng, size)
 }
 
 fn shared_stretch(edit rng: Rng, catalog: [List<u8>]) -> List<u8> {
-  catalog[rng.below(catalog.size)].map(base => {
-    if rng.below(letters_per_substitution) > 0 { base } else if base == 'C' { u8('G') } else { 'C' }
-  })
+  stretch = catalog[rng.below(catalog.size)]
+  changed(edit rng, stretch, letters_per_substitution)
 }
 
 fn with_new_letters(edit rng: Rng, member: [u8], catalog: [List<u8>]) -> List<u8> {
@@ -95,27 +88,27 @@ fn with_new_letters(edit rng: Rng, member: [u8], catalog: [List<u8>]) -> List<u8
 
   var sequence = List<u8>(), done = 0
   sequence.reserve(member.size + letter_count)
-  for number, place in stretches.map(_ => rng.below(member.size)).sorted() {
-    sequence.extend(member[done..place])
+  for number, at in stretches.map(_ => rng.below(member.size)).sorted() {
+    sequence.extend(member[done..at])
     sequence.extend(stretches[number])
-    done = place
+    done = at
   }
 
   sequence.extend(member[done..])
   sequence
 }
 
-fn extract_all(bank: Bank, checksums: [u32], edit watch: Stopwatch) {
+fn extract_all(bank: Bank, checksums: [u32], edit watches: Watches) {
   var rng = random.new(2)
   for id, checksum in checksums {
-    var whole = watch.time("sequences", () => bank.sequence(id))
+    var whole = watches.time("sequences", () => bank.sequence(id))
     if crc.crc32(0, whole) != checksum { fail Mismatch { id } }
     for _ in 0..100 {
       (start, end) = random_region(edit rng, whole.size)
       if bank.region(id, start, end) != whole[start..end] { fail Mismatch { id } }
     }
 
-    watch.time("sequences", () => { whole = [] })
+    watches.time("sequences", () => { whole = [] })
   }
 }
 

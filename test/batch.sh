@@ -3,5 +3,5 @@
 set -e
 folder=$(mktemp -d)
 trap 'rm -r "$folder"' EXIT
-stet build bench/batch.stet -o "$folder/batch"
+stet build stress/batch.stet -o "$folder/batch"
 timeout 300 "$folder/batch"

@@ -3,7 +3,7 @@
 set -e
 folder=$(mktemp -d)
 trap 'rm -r "$folder"' EXIT
-stet build bench/cores.stet -o "$folder/cores"
+stet build stress/cores.stet -o "$folder/cores"
 for count in 1 2 3 8; do
   STET_CORES=$count "$folder/cores" > "$folder/on-$count"
   diff "$folder/on-1" "$folder/on-$count"

@@ -3,5 +3,5 @@
 set -e
 folder=$(mktemp -d)
 trap 'rm -r "$folder"' EXIT
-stet build bench/gaps.stet -o "$folder/gaps"
+stet build stress/gaps.stet -o "$folder/gaps"
 timeout 120 "$folder/gaps"

@@ -3,5 +3,5 @@
 set -e
 folder=$(mktemp -d)
 trap 'rm -r "$folder"' EXIT
-stet build bench/hard.stet -o "$folder/hard"
+stet build stress/hard_inputs.stet -o "$folder/hard"
 timeout 120 "$folder/hard"

@@ -1,6 +1,7 @@
 // Times the search for a gene in sequences that have a long gap of N somewhere else.
 import genobank { Bank }
 import random
+import ../bench/harness { Mismatch, Stopwatch, random_bases }
 import ../coder/letters { complement, other_strand }
 import ../synthetic { Population }
 
@@ -8,12 +9,9 @@ const call_count = 2000
 const gene_size = 2000
 const time_limit = 1s
 
-data Mismatch { start: Int }
-data TooSlow { time: Duration }
-
 fn main() {
   var rng = random.new(1)
-  genome = rng.bytes(5_000_000).map(byte => "ACGT".bytes[byte & 3])
+  genome = random_bases(edit rng, 5_000_000)
   bases = genome[..2_000_000]
   ask("partly read", genome, bases + gap(2_999_000), 1_000_000, 1_000_000)
   ask("a longer first gap", gap(3_000_000) + bases, gap(3_000_005) + bases, 4_000_000, 4_000_005)
@@ -64,11 +62,11 @@ fn ask(name: Str, reference: [u8], sequence: [u8], start: Int, position: Int) {
     (other_strand(sequence), sequence.size - position - gene_size),
   ] {
     id = bank.add(letters)
-    [place] = bank.places(id, start, start + gene_size) else fail Mismatch { start }
+    [place] = bank.places(id, start, start + gene_size) else fail Mismatch { id }
     if place.start != expected
         or place.letters != reference[start..][..gene_size]
         or not place.differences.is_empty() {
-      fail Mismatch { start }
+      fail Mismatch { id }
     }
 
     time_calls(name, bank, start, _ => id)
@@ -89,9 +87,10 @@ fn ask_partly_read_members() {
 }
 
 fn time_calls(name: Str, bank: Bank, start: Int, id_of: fn(Int) -> Int) {
-  began = Clock.monotonic()
-  for call in 0..call_count { _ = bank.places(id_of(call), start, start + gene_size) }
-  time = Clock.monotonic() - began
-  Console.print("{name.pad_end(40)}{"{time.ms()}".pad_start(6)} ms")
-  if time > time_limit { fail TooSlow { time } }
+  var watch = Stopwatch()
+  watch.time(() => {
+    for call in 0..call_count { _ = bank.places(id_of(call), start, start + gene_size) }
+  })
+
+  watch.check(name, time_limit)
 }

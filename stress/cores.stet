@@ -4,6 +4,7 @@
 import crc
 import genobank { Bank, Growth }
 import random { Rng }
+import ../bench/harness { Mismatch, random_bases }
 import ../synthetic { Population }
 
 const reference_size = 12_000_000
@@ -14,8 +15,6 @@ const region_sizes = [(1 << 20) - 1, 1 << 20, (1 << 20) + 3, (1 << 23) - 1, 1 <<
 
 // A load surveys 64 sequences at a time, so the last one here has two batches.
 const sequence_count = 70
-
-data Mismatch { id: Int, start: Int, end: Int }
 
 fn main() {
   population = Population.new(reference_size, seed: 7)
@@ -39,7 +38,7 @@ fn main() {
   Console.print("all exact, and saved as {crc.crc32(0, saved[..saved.size - 4])}")
 }
 
-// Changes some letters at each place where the parser will look for a cut between two parts.
+// Changes some letters at each position where the parser will look for a cut between two parts.
 fn disturb_cuts(edit rng: Rng, edit sequence: [u8]) {
   part_count = (sequence.size >> 18).clamp(1, 32)
   for number in 1..part_count {
@@ -49,7 +48,7 @@ fn disturb_cuts(edit rng: Rng, edit sequence: [u8]) {
     match rng.below(5) {
       0 => part.fill('N')
       1 => for edit letter in part { letter = letter.lower_ascii() }
-      2 => for edit letter in part { letter = "ACGT".bytes[rng.below(4)] }
+      2 => part.copy_from(random_bases(edit rng, part.size))
       3 => part.copy_from(rng.bytes(part.size))
       else => {}
     }
@@ -57,7 +56,7 @@ fn disturb_cuts(edit rng: Rng, edit sequence: [u8]) {
 }
 
 fn check(bank: Bank, id: Int, sequence: [u8], edit rng: Rng) {
-  if bank.sequence(id) != sequence { fail Mismatch { id, start: 0, end: sequence.size } }
+  if bank.sequence(id) != sequence { fail Mismatch { id } }
   for size in region_sizes.filter(size => size <= sequence.size) {
     start = rng.between(0, sequence.size - size)
     end = start + size
@@ -65,7 +64,7 @@ fn check(bank: Bank, id: Int, sequence: [u8], edit rng: Rng) {
     bank.append_region(id, start, end, edit out)
     if bank.region(id, start, end) != sequence[start..end]
         or out != concat([">", sequence[start..end]]) {
-      fail Mismatch { id, start, end }
+      fail Mismatch { id }
     }
   }
 }

@@ -1,7 +1,8 @@
 // Times correcting every sample of a bank, each of which has letters of its own, against adding
 // them.
 import genobank { Bank }
-import random { Rng }
+import random
+import ../bench/harness { Mismatch, Stopwatch, print_time, random_bases }
 
 const reference_size = 1_000_000
 const middle = 500_000
@@ -12,14 +13,11 @@ const piece_count = 500
 // Correcting all the samples may take this many times as long as adding them.
 const max_ratio = 10
 
-data Mismatch { id: Int }
-data TooSlow { adding: Duration, correcting: Duration }
-
 fn main() {
   var rng = random.new(1)
-  var reference = bases(edit rng, reference_size)
+  var reference = random_bases(edit rng, reference_size)
   reference[middle - 1..middle + 1].fill('A')
-  owns = List.filled_by(400, _ => concat(["C", bases(edit rng, own_size - 2), "C"]))
+  owns = List.filled_by(400, _ => concat(["C", random_bases(edit rng, own_size - 2), "C"]))
   var bank = corrected(
     "400 samples",
     reference,
@@ -29,7 +27,7 @@ fn main() {
   )
 
   pass_on(edit bank, owns[0])
-  stock = bases(edit rng, 2 * sample_count * own_size)
+  stock = random_bases(edit rng, 2 * sample_count * own_size)
   correct_all(reference, stock, :one_piece, :elsewhere)
   correct_all(reference, stock, :one_piece, :all_letters)
   for layout in Layout.all { correct_all(reference, stock, layout, :one_letter) }
@@ -78,10 +76,6 @@ fn sample(reference: [u8], layout: Layout, own: [u8]) -> List<u8> {
   sequence
 }
 
-fn bases(edit rng: Rng, count: Size) -> List<u8> {
-  rng.bytes(count).map(byte => "ACGT".bytes[byte & 3])
-}
-
 fn inserted(reference: [u8], letters: [u8]) -> List<u8> {
   concat([reference[..middle], letters, reference[middle..]])
 }
@@ -104,21 +98,16 @@ fn corrected(
   for id in 0..count { _ = bank.add(first(id)) }
 
   // The adds are timed in a second bank between the corrections, so both share the machine's load.
-  var timed = Bank.new(reference), adding = 0s, correcting = 0s
+  var second_bank = Bank.new(reference), adding = Stopwatch(), correcting = Stopwatch()
   for id in 0..count {
     added = first(id)
-    var start = Clock.monotonic()
-    _ = timed.add(added)
-    adding += Clock.monotonic() - start
-
+    _ = adding.time(() => second_bank.add(added))
     sequence = second(id)
-    start = Clock.monotonic()
-    bank.correct(id, sequence)
-    correcting += Clock.monotonic() - start
+    correcting.time(() => bank.correct(id, sequence))
   }
 
-  Console.print("{name.pad_end(40)}added in {adding.ms()} ms, corrected in {correcting.ms()} ms")
-  if correcting > adding * max_ratio { fail TooSlow { adding, correcting } }
+  print_time("{name}, added", adding.total)
+  correcting.check("  and corrected", adding.total * max_ratio)
   for id in 0..count {
     if bank.sequence(id) != second(id) or not bank.added_stretches().is_empty() {
       fail Mismatch { id }

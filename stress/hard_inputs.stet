@@ -2,6 +2,7 @@
 // letters, any of them would take hours if the time grew with the square of the size.
 import genobank { Bank, Growth }
 import random { Rng }
+import ../bench/harness { Mismatch, Stopwatch, changed, random_bases }
 import ../coder/letters { other_strand }
 
 const size = 2_000_000
@@ -12,19 +13,16 @@ const corrected_count = 2000
 // The slowest run takes about three seconds, and most take a tenth of one.
 const time_limit = 20s
 
-data Mismatch { id: Int }
-data TooSlow { time: Duration }
-
 fn main() {
   var rng = random.new(1)
-  genome = bases(edit rng, size)
-  satellite = bases(edit rng, 171).repeat(size / 171)
+  genome = random_bases(edit rng, size)
+  satellite = random_bases(edit rng, 171).repeat(size / 171)
   short_repeat = copy "ATTCC".repeat(size / 5).bytes
   poly_a = List.filled(size, u8('A'))
   gap = List.filled(size, u8('N'))
   flickering = genome.map(base => if rng.chance(0.5) { base.lower_ascii() } else { base })
 
-  run("unrelated", genome, bases(edit rng, size))
+  run("unrelated", genome, random_bases(edit rng, size))
   run("one base in 20 changed", genome, changed(edit rng, genome, 20))
   run("one base in 4 changed", genome, changed(edit rng, genome, 4))
   run("random case", genome, flickering)
@@ -46,23 +44,23 @@ fn main() {
   run("new exact run of one base", genome, poly_a)
   run("new exact short repeat", genome, short_repeat)
   run("new exact tandem repeat", genome, satellite)
-  run_carriers(bases(edit rng, 64))
+  check_load_is_quick_when_a_carrier_short(random_bases(edit rng, 64))
 
-  insertion = bases(edit rng, 5000)
-  correct_carriers(insertion)
-  count_carriers("carriers that differ", insertion, () => changed(edit rng, insertion, 1000))
-  count_carriers("carriers of any part", insertion, () => any_part(edit rng, insertion))
-  count_carriers("carriers of many parts", insertion, () => {
+  insertion = random_bases(edit rng, 5000)
+  check_corrections_dont_recount_all_carriers(insertion)
+  check_adds_dont_recount_all_carriers(
+    "carriers that differ",
+    insertion,
+    () => changed(edit rng, insertion, 1000),
+  )
+  check_adds_dont_recount_all_carriers(
+    "carriers of any part",
+    insertion,
+    () => any_part(edit rng, insertion),
+  )
+  check_adds_dont_recount_all_carriers("carriers of many parts", insertion, () => {
     List.filled_by(3, _ => any_part(edit rng, insertion).first_items(2000) + "N".bytes).flatten()
   })
-}
-
-fn bases(edit rng: Rng, count: Size) -> List<u8> {
-  rng.bytes(count).map(byte => "ACGT".bytes[byte & 3])
-}
-
-fn changed(edit rng: Rng, text: [u8], one_in: Int) -> List<u8> {
-  text.map(base => if rng.below(one_in) > 0 { base } else if base == 'C' { u8('G') } else { 'C' })
 }
 
 // Returns at least a quarter of the text, from anywhere in it and on either strand.
@@ -74,7 +72,10 @@ fn any_part(edit rng: Rng, text: [u8]) -> List<u8> {
 
 fn interleaved(edit rng: Rng, genome: [u8]) -> List<u8> {
   var sequence = List<u8>()
-  for chunk in genome[..size / 2].chunks(100) { sequence.append(chunk + bases(edit rng, 100)) }
+  for chunk in genome[..size / 2].chunks(100) {
+    sequence.append(chunk + random_bases(edit rng, 100))
+  }
+
   sequence
 }
 
@@ -95,85 +96,78 @@ fn run(name: Str, reference: [u8], sequence: [u8]) {
 }
 
 fn add_all(name: Str, reference: [u8], sequences: [List<u8>]) {
-  var bank = Bank.new(reference)
-  start = Clock.monotonic()
-  for sequence in sequences { _ = bank.add(sequence) }
-  time = Clock.monotonic() - start
+  var bank = Bank.new(reference), watch = Stopwatch()
+  for sequence in sequences { _ = watch.time(() => bank.add(sequence)) }
+  watch.check(name, time_limit)
   loaded = Bank.from_bytes(bank.to_bytes())
   for id, sequence in sequences {
     if loaded.sequence(id) != sequence { fail Mismatch { id } }
   }
 
-  sizes = List.filled_by(sequences.size, id => loaded.coded_size_of(id))
-  Console.print("{name.pad_end(26)}{"{time.ms()}".pad_start(6)} ms  coded in {sizes} bytes")
-  if time > time_limit { fail TooSlow { time } }
+  Console.print(
+    "    coded in {List.filled_by(sequences.size, id => loaded.coded_size_of(id))} bytes"
+  )
   find_places(loaded, sequences.size - 1)
   correct_first(loaded, sequences[1])
 }
 
 // The bank was just loaded, so this also builds the index and counts the others' stretches.
 fn correct_first(take bank: Bank, sequence: [u8]) {
-  start = Clock.monotonic()
-  bank.correct(0, sequence)
-  time = Clock.monotonic() - start
+  var watch = Stopwatch()
+  watch.time(() => bank.correct(0, sequence))
   if bank.sequence(0) != sequence or bank.sequence(1) != sequence { fail Mismatch { id: 0 } }
-  Console.print("{"    a correction".pad_end(26)}{"{time.ms()}".pad_start(6)} ms")
-  if time > time_limit { fail TooSlow { time } }
+  watch.check("    a correction", time_limit)
 }
 
 // Asks for the whole reference, which is the most work.
 fn find_places(bank: Bank, id: Int) {
-  start = Clock.monotonic()
-  places = bank.places(id, 0, bank.original().size)
-  time = Clock.monotonic() - start
-  Console.print("{"    {places.size} places".pad_end(26)}{"{time.ms()}".pad_start(6)} ms")
-  if time > time_limit { fail TooSlow { time } }
+  var watch = Stopwatch()
+  places = watch.time(() => bank.places(id, 0, bank.original().size))
+  watch.check("    {places.size} places", time_limit)
 }
 
 // A small bank in which one stretch is always a carrier short, as a forger might send. The first
 // add after a load counts them all again. The first sequence has the stretch many times, so there
 // are enough sightings from the start.
-fn run_carriers(stretch: [u8]) {
-  var bank = Bank.new("", Growth { min_sequences: carrier_count })
+fn check_load_is_quick_when_a_carrier_short(stretch: [u8]) {
+  var bank = Bank.new("", Growth { min_sequences: carrier_count }), watch = Stopwatch()
   _ = bank.add(concat([stretch, "N"]).repeat(carrier_count))
   while bank.count() < carrier_count - 1 { _ = bank.add(stretch) }
   if not bank.added_stretches().is_empty() { fail Mismatch { id: bank.count() - 1 } }
 
-  start = Clock.monotonic()
-  bank = Bank.from_bytes(bank.to_bytes())
-  id = bank.add(stretch)
-  time = Clock.monotonic() - start
+  id = watch.time(() => {
+    bank = Bank.from_bytes(bank.to_bytes())
+    bank.add(stretch)
+  })
+
   if bank.added_stretches() != [stretch] { fail Mismatch { id } }
-  Console.print("{"many carriers".pad_end(26)}{"{time.ms()}".pad_start(6)} ms")
+  watch.check("many carriers", time_limit)
 }
 
 // Corrects each carrier of a stretch that's always one short. The pool's copy of it comes from
 // one of the first two, so the others mustn't make it count them all again.
-fn correct_carriers(stretch: [u8]) {
-  var bank = Bank.new("", Growth { min_sequences: corrected_count + 1 })
+fn check_corrections_dont_recount_all_carriers(stretch: [u8]) {
+  var bank = Bank.new("", Growth { min_sequences: corrected_count + 1 }), watch = Stopwatch()
   for _ in 0..corrected_count { _ = bank.add(stretch) }
-  start = Clock.monotonic()
-  for id in 0..corrected_count { bank.correct(id, other_strand(stretch)) }
-  time = Clock.monotonic() - start
+  for id in 0..corrected_count { watch.time(() => bank.correct(id, other_strand(stretch))) }
   if not bank.added_stretches().is_empty() { fail Mismatch { id: corrected_count - 1 } }
   id = bank.add(stretch)
   if bank.added_stretches() != [other_strand(stretch)[..]] { fail Mismatch { id } }
-  Console.print("{"corrected carriers".pad_end(26)}{"{time.ms()}".pad_start(6)} ms")
-  if time > time_limit { fail TooSlow { time } }
+  watch.check("corrected carriers", time_limit)
 }
 
-// Adds the stretch, and then twice as many carriers as are needed. The first add after a load
-// counts them all again.
-fn count_carriers(name: Str, stretch: [u8], next_carrier: fn() -> List<u8>) {
-  var bank = Bank.new("", Growth { min_sequences: carrier_count })
+// Adds the stretch, and then twice as many carriers as are needed, which each have other parts of
+// it. It's far too slow if each add counts them all again, or each step of the replay after a load.
+fn check_adds_dont_recount_all_carriers(name: Str, stretch: [u8], next_carrier: fn() -> List<u8>) {
+  var bank = Bank.new("", Growth { min_sequences: carrier_count }), watch = Stopwatch()
   sequences = List.filled_by(2 * carrier_count, _ => next_carrier())
-  start = Clock.monotonic()
-  _ = bank.add(stretch)
-  for sequence in sequences { _ = bank.add(sequence) }
-  bank = Bank.from_bytes(bank.to_bytes())
-  id = bank.add(stretch)
-  time = Clock.monotonic() - start
+  id = watch.time(() => {
+    _ = bank.add(stretch)
+    for sequence in sequences { _ = bank.add(sequence) }
+    bank = Bank.from_bytes(bank.to_bytes())
+    bank.add(stretch)
+  })
+
   if bank.added_stretches().is_empty() { fail Mismatch { id } }
-  Console.print("{name.pad_end(26)}{"{time.ms()}".pad_start(6)} ms")
-  if time > time_limit { fail TooSlow { time } }
+  watch.check(name, time_limit)
 }
