@@ -4,8 +4,8 @@ import ./genobank { Bank, Difference, Growth, Place }
 import ./coder/letters { complement }
 import ./coder/samples { Few }
 import ./fixtures {
-  bank_of, carrier, first_part, first_version_bank, genome, novel, reloaded, second_part,
-  small_bank, with_parts_around,
+  bank_of, carrier, first_part, first_version_bank, genome, new_bases, novel, reloaded, replaced,
+  second_part, small_bank, with_parts_around,
 }
 
 fn gene_of(bank: Bank, id: Int) -> List<Place> { bank.places(id, 1000, 2000) }
@@ -220,6 +220,26 @@ test "a stretch's other carriers still count when its first is corrected" {
   expect bank.added_stretches() == []
   bank.correct(3, carrier)
   expect bank.added_stretches() == [novel[..]]
+}
+
+test "a sample's own letters are still counted once a whole batch has been corrected" {
+  set_time_limit(120s)
+  owns = List.filled_by(400, id => new_bases(100 + id, 50_000))
+  var bank = bank_of(owns.map(own => replaced(1500, 1500, own)))
+  for id in 0..owns.size {
+    var sequence = bank.sequence(id)
+    sequence[1000] = 'N'
+    bank.correct(id, sequence)
+  }
+
+  // The first sample's letters go to others, and are added once three have them at a time.
+  first = bank.sequence(0)
+  bank.correct(1, first)
+  bank.correct(0, genome)
+  bank.correct(2, first)
+  expect bank.added_stretches() == []
+  bank.correct(3, first)
+  expect bank.added_stretches() == [owns[0][..]]
 }
 
 // Stores the letters in the bank and in a plain list, as a new sequence or as a correction.

@@ -18,15 +18,14 @@ fn main() {
   var reference = random_bases(edit rng, reference_size)
   reference[middle - 1..middle + 1].fill('A')
   owns = List.filled_by(400, _ => concat(["C", random_bases(edit rng, own_size - 2), "C"]))
-  var bank = corrected(
+  time_corrections(
     "400 samples",
     reference,
     owns.size,
     id => inserted(reference, owns[id]),
-    id => { with_unknown(inserted(reference, owns[id])) },
+    id => with_unknown(inserted(reference, owns[id])),
   )
 
-  pass_on(edit bank, owns[0])
   stock = random_bases(edit rng, 2 * sample_count * own_size)
   correct_all(reference, stock, :one_piece, :elsewhere)
   correct_all(reference, stock, :one_piece, :all_letters)
@@ -41,7 +40,7 @@ type Layout = one_piece | many_pieces | twins | neighbors
 type Correction = elsewhere | one_letter | all_letters
 
 fn correct_all(reference: [u8], stock: [u8], layout: Layout, correction: Correction) {
-  _ = corrected(
+  time_corrections(
     "{layout.name}, {correction.name}",
     reference,
     sample_count,
@@ -87,13 +86,13 @@ fn with_unknown(take sequence: List<u8>) -> List<u8> {
 
 // Adds each sample's first version, and then corrects each to its second. No stretch has enough
 // carriers to be added.
-fn corrected(
+fn time_corrections(
   name: Str,
   reference: [u8],
   count: Size,
   first: fn(Int) -> List<u8>,
   second: fn(Int) -> List<u8>,
-) -> Bank {
+) {
   var bank = Bank.new(reference)
   for id in 0..count { _ = bank.add(first(id)) }
 
@@ -113,17 +112,4 @@ fn corrected(
       fail Mismatch { id }
     }
   }
-
-  bank
-}
-
-// The first sample's own letters go to others, and are added once three have them at a time.
-fn pass_on(edit bank: Bank, own: [u8]) {
-  (carrier, reference) = (bank.sequence(0), copy bank.original())
-  bank.correct(1, carrier)
-  bank.correct(0, reference)
-  bank.correct(2, carrier)
-  if not bank.added_stretches().is_empty() { fail Mismatch { id: 2 } }
-  bank.correct(3, carrier)
-  if bank.added_stretches() != [own] { fail Mismatch { id: 3 } }
 }
