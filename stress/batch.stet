@@ -1,5 +1,9 @@
 // Times correcting every sample of a bank, each of which has letters of its own, against adding
 // them.
+//
+//     batch whole|changed|shared
+//
+// Each group of cases has a script of its own, so that none takes over a minute.
 import genobank { Bank }
 import random
 import ../bench/harness { Mismatch, Stopwatch, print_time, random_bases }
@@ -13,23 +17,47 @@ const piece_count = 500
 // Correcting all the samples may take this many times as long as adding them.
 const max_ratio = 10
 
-fn main() {
+// The samples' own letters are left or replaced whole, or one of them is changed, in letters that
+// no other sample has or in ones that some do.
+type Group = whole | changed | shared
+
+fn main() -> u8 {
+  [name] = Env.args() else return usage()
+  group = Group.all.first_where(each => each.name == name) else return usage()
   var rng = random.new(1)
   var reference = random_bases(edit rng, reference_size)
   reference[middle - 1..middle + 1].fill('A')
   owns = List.filled_by(400, _ => concat(["C", random_bases(edit rng, own_size - 2), "C"]))
-  time_corrections(
-    "400 samples",
-    reference,
-    owns.size,
-    id => inserted(reference, owns[id]),
-    id => with_unknown(inserted(reference, owns[id])),
-  )
-
   stock = random_bases(edit rng, 2 * sample_count * own_size)
-  correct_all(reference, stock, :one_piece, :elsewhere)
-  correct_all(reference, stock, :one_piece, :all_letters)
-  for layout in Layout.all { correct_all(reference, stock, layout, :one_letter) }
+  match group {
+    :whole => {
+      time_corrections(
+        "400 samples",
+        reference,
+        owns.size,
+        id => inserted(reference, owns[id]),
+        id => with_unknown(inserted(reference, owns[id])),
+      )
+
+      correct_all(reference, stock, :one_piece, :elsewhere)
+      correct_all(reference, stock, :one_piece, :all_letters)
+    }
+    :changed => {
+      correct_all(reference, stock, :one_piece, :one_letter)
+      correct_all(reference, stock, :many_pieces, :one_letter)
+    }
+    :shared => {
+      correct_all(reference, stock, :twins, :one_letter)
+      correct_all(reference, stock, :neighbors, :one_letter)
+    }
+  }
+
+  0
+}
+
+fn usage() -> u8 {
+  Log.line("usage: batch whole|changed|shared")
+  2
 }
 
 // A sample's own letters are in one piece or in many. A twin has them too, or each of the samples

@@ -1,0 +1,8 @@
+#!/bin/sh
+# Correcting samples that have letters of their own takes at most ten times as long as adding them.
+# Here a correction leaves those letters alone, or replaces them all.
+set -e
+folder=$(mktemp -d)
+trap 'rm -r "$folder"' EXIT
+stet build stress/batch.stet -o "$folder/batch"
+timeout 300 "$folder/batch" whole
