@@ -29,8 +29,6 @@ None.
 - A short recurring stretch can be missed for good, if 16 or more new stretches that are nearly the same come between its carriers, as barcodes with common flanks do.
 - If a new stretch repeats a part of itself, one `add` may append that part more than once.
 - The sequence that completes the count still spells the stretch out. Only later ones copy it, and an earlier one is coded again only if it's corrected.
-- `min_size` can't be under 32, since the parser might not find a much shorter stretch.
-- `from_bytes` doesn't limit the reference by default, so 30 forged bytes can use up the machine's memory unless the caller passes `max_reference_size`.
 
 ### Places
 - On the other strand, a place's letters are reversed and complemented (A-T, C-G, R-Y, K-M, B-V, D-H), in their own case. Other bytes are only reversed.
@@ -41,7 +39,6 @@ None.
 - An insertion or deletion that could be at several positions is at the lowest in the reference, whatever the sequence's strand and whatever region is asked for.
 - An insertion exactly at either end of the region is outside it. A deletion that crosses an end, or only reaches it, shortens the part that's covered, and isn't a difference.
 - An empty region has no places.
-- An answer doesn't say when it's inside one of README.md's limits, and so may not be the changes that were made.
 
 ### Speed
 - One correction among 2,000 generated sequences of 5 million letters takes under a second.
