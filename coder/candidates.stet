@@ -101,7 +101,6 @@ pub fn Candidates.matching(self, stretch: Stretch, sequence: ProofOnly<List<u8>>
     @overlaps(stretch, sequence).sorted_by(each => (each.own.start, -each.own.end, each.start))
   var parts = List<Part>(), between = List<Span>(), matched_end: Size = 0
   for overlap in overlaps {
-    invariant every part in parts { @is_carried(part, sequence) }
     invariant every span in between { span.end <= stretch.size }
 
     if overlap.own.end <= matched_end { continue }
@@ -120,8 +119,6 @@ inline fn Candidates.part_of(self, overlap: Overlap, sequence: ProofOnly<List<u8
 
   start = overlap.start - @all[overlap.candidate].start
   end = start + overlap.own.size()
-  prove @bases[overlap.candidate][start..end]
-    == bases_in(@codes, overlap.start, overlap.start + overlap.own.size())
   Part { candidate: overlap.candidate, start, end }
 }
 

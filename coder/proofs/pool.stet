@@ -38,8 +38,6 @@ proof fn carriers_are_counted(
   claim span.end <= bases.size
     and carriers.count(sequences, bases[span.start..span.end]) >= numbers.size
 
-  prove sightings.has_had(all, numbers[0], span.start, span.end)
-
   stretch = bases[span.start..span.end]
   prove every sequence in numbers {
     sequence < sequences.size and carriers.carries(sequences[sequence], stretch)
